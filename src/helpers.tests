@@ -1,0 +1,28 @@
+// Steps that the scenes share. A scene runs the real server beside an empty database, on a
+// simulated network and clock.
+import json
+import server/db { Schema }
+import server/scenarios { TestClient, as_user }
+import server/test_db
+import ./database
+import ./main
+
+const admin_token: Str = "the-admin-token-for-tests"
+
+pub fn with_server(scene: fn()) {
+  test_db.run(main.main, database.Migrations.steps, settings: ["ADMIN_TOKEN={admin_token}"], scene)
+}
+
+pub fn with_token(name: Str, token: Str) -> TestClient {
+  as_user(name).with_header("authorization", "Bearer {token}")
+}
+
+pub fn agency() -> TestClient { with_token("agency", admin_token) }
+
+pub fn place_body(name: Str, town_id: Int? = none) -> Text {
+  json.object().put("name", name).put("town_id", town_id).finish()
+}
+
+pub fn make_place(name: Str, town_id: Int? = none) -> Int {
+  agency().post("/places", place_body(name, town_id)).int_at("id")
+}

@@ -1,0 +1,32 @@
+// The agency lists the towns, and the villages of each.
+import error
+import json { Json }
+import sql { Row }
+import server/db { Tx }
+import server/http { Created, Staff }
+import server/row_ids { Id }
+import server/verbs { Verbs }
+import ./access { Places }
+import ./fields { Name }
+
+pub fn add_routes(edit router: http.Router<Text>) { router.change("POST /places", add_place) }
+
+// A place with a `town_id` is a village of that town, and one without is a town.
+data Place is Json, Row { id: Id<Places>, name: Text, town_id: Int? }
+data NewPlace is Json { name: Name, town_id: Int? }
+
+fn add_place(agency: Staff<Text>, edit tx: Tx, new: NewPlace) -> Created<Place> {
+  if new.town_id is some(town_id) {
+    town = tx.find<Place>(access.places().where("town_id is null"), town_id)
+    _ = error.check_field("town_id", town, "isn't a town")
+  }
+
+  Created(
+    tx.execute_one<Place>("""
+      insert into {access.places_for_agency(agency)} (name, town_id)
+      values ({new.name}, {new.town_id})
+      on conflict do nothing returning *
+      """)
+      else fail error.conflict("that place is already listed", code: "name_taken")
+  )
+}

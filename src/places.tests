@@ -1,0 +1,24 @@
+import server/scenarios { anonymous }
+import ./helpers { make_place, agency, place_body, with_server }
+
+with scenarios
+
+test "the agency lists a town and its villages, each once" {
+  with_server(() => {
+    expect anonymous().post("/places", place_body("Palo")).status() == 401
+    (palo, tanauan) = (make_place("Palo"), make_place("Tanauan"))
+    expect agency().post("/places", place_body("San Jose", palo)).int_at("town_id") == palo
+    expect agency().post("/places", place_body("San Jose", tanauan)).status() == 201
+    expect agency().post("/places", place_body("san jose", palo)).status() == 409
+    expect agency().post("/places", place_body("PALO")).status() == 409
+    expect agency().post("/places", place_body("Palo ")).status() == 400
+  })
+}
+
+test "a village belongs to a town, and not to a village" {
+  with_server(() => {
+    village = make_place("Baras", make_place("Palo"))
+    expect agency().post("/places", place_body("Purok", village)).status() == 400
+    expect agency().post("/places", place_body("Purok", 99)).status() == 400
+  })
+}
