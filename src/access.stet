@@ -12,11 +12,14 @@ import server/tables
 // ## Callers
 
 // In order of rank, since the library knows a role by its number.
-pub type Role = member | staff
+pub type Role = donor | receiver | officer | agency
 pub Role is Json
 pub Role is Row
 
-// The first migration adds this account, which is staff.
+// Officers and receivers act for one place. Donors and the agency have none.
+pub fn Role.is_local(self) -> Bool { self is :officer | :receiver }
+
+// The first migration adds this account, which is the agency's.
 const admin_id: Str = "1"
 
 data TokenOwner is Row { id: Int, role: Role }
@@ -28,7 +31,7 @@ pub fn sign_in(request: http.SignInRequest, admin_token: keys.Key) -> auth.SignI
   }
 
   if proof is not none {
-    return auth.by_proof_lookup(proof, _ => :found(copy admin_id, Int(Role.staff)))
+    return auth.by_proof_lookup(proof, _ => :found(copy admin_id, Int(Role.agency)))
   }
 
   auth.by_hash(request.bearer(), hash => {
@@ -46,8 +49,13 @@ Accounts is tables.OfMember {
   member_column = "id"
 }
 
-pub fn accounts_for_staff(staff: Staff<Text>) -> sql.Writable<Accounts, sql.Everyone> {
-  Accounts.whole().for_staff(staff)
+pub Accounts is row_ids.Table {
+  Key = Int
+  fn column() -> row_ids.Column { Accounts.whole().ids_in("id") }
+}
+
+pub fn accounts_for_agency(agency: Staff<Text>) -> sql.Writable<Accounts, sql.Everyone> {
+  Accounts.whole().for_staff(agency)
 }
 
 pub type Places {}

@@ -1,14 +1,37 @@
 import server/scenarios
-import ./helpers { agency, with_server, with_token }
+import ./helpers { account_body, agency, make_place, make_user, with_server, with_token }
 
 with scenarios
 
-test "only staff hand out tokens, and a new token ends the last one" {
+test "only the agency hands out tokens, and a new token ends the last one" {
   with_server(() => {
-    id = agency().post("/accounts", `{"name":"ann","role":"member"}`).int_at("id")
-    ann = with_token("ann", agency().post("/accounts/{id}/token", "").text_at("token"))
-    expect ann.post("/accounts/{id}/token", "").status() == 403
-    expect agency().post("/accounts/{id}/token", "").status() == 201
-    expect ann.post("/accounts/{id}/token", "").status() == 401
+    ann = make_user("ann", "officer", make_place("Palo"))
+    expect ann.post("/accounts/2/token", "").status() == 403
+    expect ann.post("/accounts", account_body("bo", "agency")).status() == 403
+    expect ann.get("/accounts").status() == 403
+    expect agency().get("/accounts").text_at("items.1.role") == "officer"
+
+    again = with_token("ann", agency().post("/accounts/2/token", "").text_at("token"))
+    expect ann.get("/places").status() == 401 and again.get("/places").status() == 200
+    expect agency().delete("/accounts/2/token").status() == 204
+    expect again.get("/places").status() == 401
+  })
+}
+
+test "officers and receivers have a place, and nobody else does" {
+  with_server(() => {
+    palo = make_place("Palo")
+    for (role, is_local) in [
+      ("officer", true),
+      ("receiver", true),
+      ("donor", false),
+      ("agency", false),
+    ] {
+      placed = agency().post("/accounts", account_body("ann", role, palo))
+      placeless = agency().post("/accounts", account_body("ann", role))
+      expect (placed.status(), placeless.status()) == if is_local { (201, 400) } else { (400, 201) }
+    }
+
+    expect agency().post("/accounts", account_body("ann", "officer", 99)).status() == 400
   })
 }

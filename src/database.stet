@@ -21,7 +21,7 @@ pub Migrations is db.Schema {
           name text not null,
           role text not null,
           token_hash bytea unique);
-        insert into account (name, role) values ('admin', 'staff')
+        insert into account (name, role) values ('admin', 'agency')
         """,
     ),
     db.step(
@@ -33,6 +33,15 @@ pub Migrations is db.Schema {
           town_id bigint references place);
         create unique index place_listed_once on place (coalesce(town_id, 0), lower(name));
         create index place_by_town on place (town_id)
+        """,
+    ),
+    db.step(
+      "give_accounts_places",
+      """
+        alter table account
+          add place_id bigint references place,
+          add constraint local_roles_have_places
+            check ((place_id is not null) = (role in ('officer', 'receiver')))
         """,
     ),
   ]

@@ -26,3 +26,13 @@ pub fn place_body(name: Str, town_id: Int? = none) -> Text {
 pub fn make_place(name: Str, town_id: Int? = none) -> Int {
   agency().post("/places", place_body(name, town_id)).int_at("id")
 }
+
+pub fn account_body(name: Str, role: Str, place_id: Int? = none) -> Text {
+  json.object().put("name", name).put("role", role).put("place_id", place_id).finish()
+}
+
+// Returns a client who is signed in to a new account.
+pub fn make_user(name: Str, role: Str, place_id: Int? = none) -> TestClient {
+  id = agency().post("/accounts", account_body(name, role, place_id)).int_at("id")
+  with_token(name, agency().post("/accounts/{id}/token", "").text_at("token"))
+}

@@ -2,17 +2,31 @@
 import error
 import json { Json }
 import sql { Row }
-import server/db { Tx }
-import server/http { Created, Staff }
+import server/db { Page, Tx }
+import server/http { Created, SignedIn, Staff }
 import server/row_ids { Id }
 import server/verbs { Verbs }
 import ./access { Places }
-import ./fields { Name }
+import ./fields { Name, Paging }
 
-pub fn add_routes(edit router: http.Router<Text>) { router.change("POST /places", add_place) }
+pub fn add_routes(edit router: http.Router<Text>) {
+  router.change("POST /places", add_place)
+  router.read("GET /places", list_places)
+}
 
 // A place with a `town_id` is a village of that town, and one without is a town.
-data Place is Json, Row { id: Id<Places>, name: Text, town_id: Int? }
+pub data Place { id: Id<Places>, name: Text, town_id: Int? }
+pub Place is Json
+pub Place is Row
+
+data Filter is http.Query { town_id: Int? = none }
+
+fn list_places(_: SignedIn<Text>, filter: Filter, paging: Paging) -> Page<Place> {
+  var rows = access.places()
+  if filter.town_id is some(town_id) { rows = rows.where("town_id = {town_id}") }
+  db.page<Place>(rows, "id", paging.page())
+}
+
 data NewPlace is Json { name: Name, town_id: Int? }
 
 fn add_place(agency: Staff<Text>, edit tx: Tx, new: NewPlace) -> Created<Place> {

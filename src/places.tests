@@ -12,6 +12,8 @@ test "the agency lists a town and its villages, each once" {
     expect agency().post("/places", place_body("san jose", palo)).status() == 409
     expect agency().post("/places", place_body("PALO")).status() == 409
     expect agency().post("/places", place_body("Palo ")).status() == 400
+    expect agency().get("/places").int_at("items.size") == 4
+    expect agency().get("/places?town_id={palo}").int_at("items.size") == 1
   })
 }
 
