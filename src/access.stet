@@ -68,3 +68,17 @@ pub Places is row_ids.Table {
 
 pub fn places() -> sql.Rows<Places> { Places.rows().read_only() }
 pub fn places_for_agency(_: Staff<Text>) -> sql.Writable<Places, sql.Everyone> { Places.rows() }
+
+pub type Disasters {}
+Disasters is tables.Shared { name = "disaster" }
+
+pub Disasters is row_ids.Table {
+  Key = Int
+  fn column() -> row_ids.Column { Disasters.whole().ids_in("id") }
+}
+
+pub fn disasters() -> sql.Rows<Disasters> { Disasters.rows().read_only() }
+
+pub fn disasters_for_agency(_: Staff<Text>) -> sql.Writable<Disasters, sql.Everyone> {
+  Disasters.rows()
+}

@@ -44,5 +44,15 @@ pub Migrations is db.Schema {
             check ((place_id is not null) = (role in ('officer', 'receiver')))
         """,
     ),
+    db.step(
+      "create_disaster",
+      """
+        create table disaster (
+          id bigserial primary key,
+          name text not null,
+          pledge_hours integer not null check (pledge_hours > 0));
+        create unique index disaster_listed_once on disaster (lower(name))
+        """,
+    ),
   ]
 }
