@@ -82,3 +82,22 @@ pub fn disasters() -> sql.Rows<Disasters> { Disasters.rows().read_only() }
 pub fn disasters_for_agency(_: Staff<Text>) -> sql.Writable<Disasters, sql.Everyone> {
   Disasters.rows()
 }
+
+pub type Items {}
+Items is tables.Shared { name = "item" }
+
+pub Items is row_ids.Table {
+  fn column() -> row_ids.Column { Items.whole().ids_in("code") }
+}
+
+pub fn items() -> sql.Rows<Items> { Items.rows().read_only() }
+pub fn items_for_agency(_: Staff<Text>) -> sql.Writable<Items, sql.Everyone> { Items.rows() }
+
+pub type Contents {}
+Contents is tables.Shared { name = "content" }
+
+pub fn contents() -> sql.Rows<Contents> { Contents.rows().read_only() }
+
+pub fn contents_for_agency(_: Staff<Text>) -> sql.Writable<Contents, sql.Everyone> {
+  Contents.rows()
+}

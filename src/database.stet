@@ -54,5 +54,16 @@ pub Migrations is db.Schema {
         create unique index disaster_listed_once on disaster (lower(name))
         """,
     ),
+    db.step(
+      "create_item",
+      """
+        create table item (code text primary key, name text not null, unit text not null);
+        create table content (
+          code text not null references item,
+          item text not null references item,
+          quantity bigint not null check (quantity > 0),
+          primary key (code, item))
+        """,
+    ),
   ]
 }

@@ -36,3 +36,16 @@ pub fn make_user(name: Str, role: Str, place_id: Int? = none) -> TestClient {
   id = agency().post("/accounts", account_body(name, role, place_id)).int_at("id")
   with_token(name, agency().post("/accounts/{id}/token", "").text_at("token"))
 }
+
+// Lists water, rice, tarps, and a family pack of 20 liters of water and 6 kg of rice.
+pub fn make_items() {
+  for body in [
+    `{"code":"water","name":"Drinking water","unit":"liter"}`,
+    `{"code":"rice","name":"Rice","unit":"kg"}`,
+    `{"code":"tarp","name":"Tarpaulin","unit":"sheet"}`,
+    `{"code":"family_pack","name":"Family pack","unit":"pack","contents":`
+      + `[{"item":"water","quantity":20},{"item":"rice","quantity":6}]}`,
+  ] {
+    expect agency().post("/items", body).status() == 201
+  }
+}

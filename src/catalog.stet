@@ -1,0 +1,65 @@
+// What can be asked for and sent, and how a pack is counted by its contents.
+import json { Json }
+import sql { Row }
+
+// A quantity of one item, in that item's unit.
+pub type Amount = Int where it >= 0
+
+// So much of an item or a pack, which is named by its code.
+pub data Line { item: Text, quantity: Amount }
+pub Line is Json
+pub Line is Row
+
+// For each code, what one unit of it holds, in plain items. A plain item holds one of itself.
+pub data Catalog { contents: Map<Text, List<Line>> }
+
+pub fn Catalog.is_plain(self, code: Str) -> Bool {
+  @contents.get(code) is some(parts) and parts.any(part => part.item == code)
+}
+
+// How much there is of each plain item.
+pub type Counts = Map<Text, Amount>
+
+pub fn amount_of(counts: Counts, item: Str) -> Amount { counts.get(item) else 0 }
+
+pub spec fn quantity_in(lines: [Line], item: Str) -> Int {
+  lines.sum(line => if line.item == item { line.quantity } else { 0 })
+}
+
+pub spec fn Catalog.per_unit(self, code: Str, item: Str) -> Int {
+  if @contents.get(code) is some(parts) { quantity_in(parts, item) } else { 0 }
+}
+
+// Opens every pack, and adds up the plain items. Every line's code has to be in the catalog.
+pub fn Catalog.count(self, lines: [Line]) -> Counts {
+  claim every item: Text {
+    amount_of(result, item) == lines.sum(line => line.quantity * @per_unit(line.item, item))
+  }
+
+  var counts = Counts()
+  for at, line in lines {
+    invariant every item: Text {
+      amount_of(counts, item) == lines[..at].sum(each => each.quantity * @per_unit(each.item, item))
+    }
+
+    parts = @contents.get(line.item) else panic("a line's code is in the catalog")
+    add_parts(edit counts, parts, line.quantity)
+  }
+
+  counts
+}
+
+fn add_parts(edit counts: Counts, parts: [Line], units: Amount) {
+  claim every item: Text {
+    amount_of(counts, item) == amount_of(old counts, item) + units * quantity_in(parts, item)
+  }
+
+  for at, part in parts {
+    invariant every item: Text {
+      amount_of(counts, item)
+        == amount_of(old counts, item) + units * quantity_in(parts[..at], item)
+    }
+
+    counts[part.item] = amount_of(counts, part.item) + units * part.quantity
+  }
+}
