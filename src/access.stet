@@ -1,13 +1,16 @@
 // Who is calling, and which rows they may reach. A statement takes each table from one of these
-// functions, and the library adds the owner's condition, so a handler can't forget it.
+// functions, so a handler can't forget the rule.
 
+import error
 import json { Json }
 import keys
 import sql { Row }
 import server/auth
+import server/db { Tx }
 import server/http { MaybeStaff, SignedIn, Staff }
 import server/row_ids { Id }
 import server/tables
+import server/verbs
 
 // ## Callers
 
@@ -40,22 +43,42 @@ pub fn sign_in(request: http.SignInRequest, admin_token: keys.Key) -> auth.SignI
   })
 }
 
+// Anyone who is signed in, with their account as this transaction sees it.
+pub check User { pub id: Int, role: Role, place_id: Int? }
+
+data Profile is Row { id: Int, role: Role, place_id: Int? }
+
+pub User is verbs.Caller<Text> {
+  checks = ["account"]
+  fn admit(take by: SignedIn<Text>, _given: (), edit tx: Tx) -> User {
+    id = by.id.to_int() else panic("sign_in gives an account's number")
+    found = tx.find<Profile>(Accounts.rows(), id) else panic("accounts are never deleted")
+    User { id: found.id, role: found.role, place_id: found.place_id }
+  }
+}
+
+// The agency may stand in for any place, as when its phones are down.
+pub fn User.check_acts_for(self, place_id: Int, role: Role) {
+  claim succeeds == (@role == :agency or (@role == role and @place_id == some(place_id)))
+
+  if @role == :agency { return }
+  if @role != role or @place_id != some(place_id) {
+    fail error.forbidden("only that place's {role} or the agency may do that")
+  }
+}
+
 // ## Tables
 
 pub type Accounts {}
-
-Accounts is tables.OfMember {
-  name = "account"
-  member_column = "id"
-}
+Accounts is tables.Shared { name = "account" }
 
 pub Accounts is row_ids.Table {
   Key = Int
   fn column() -> row_ids.Column { Accounts.whole().ids_in("id") }
 }
 
-pub fn accounts_for_agency(agency: Staff<Text>) -> sql.Writable<Accounts, sql.Everyone> {
-  Accounts.whole().for_staff(agency)
+pub fn accounts_for_agency(_: Staff<Text>) -> sql.Writable<Accounts, sql.Everyone> {
+  Accounts.rows()
 }
 
 pub type Places {}
@@ -100,4 +123,58 @@ pub fn contents() -> sql.Rows<Contents> { Contents.rows().read_only() }
 
 pub fn contents_for_agency(_: Staff<Text>) -> sql.Writable<Contents, sql.Everyone> {
   Contents.rows()
+}
+
+pub type Requests {}
+
+Requests is tables.Shared {
+  name = "request"
+  fixed = ["disaster_id", "place_id", "town_id"]
+}
+
+pub Requests is row_ids.Table {
+  Key = Int
+  fn column() -> row_ids.Column { Requests.whole().ids_in("id") }
+}
+
+pub fn requests() -> sql.Rows<Requests> { Requests.rows().read_only() }
+
+pub fn requests_to_write(user: User) -> sql.Writable<Requests, sql.Everyone> {
+  match user.role {
+    :agency => Requests.rows()
+    :officer => Requests.rows().restrict_to("place_id = {user.place_id}")
+    :donor | :receiver => fail error.forbidden()
+  }
+}
+
+pub type Revisions {}
+
+Revisions is tables.OfParent {
+  name = "revision"
+  Parent = Requests
+  parent_column = "request_id"
+  mentions = ["author_id"]
+}
+
+pub fn revisions() -> sql.Rows<Revisions> {
+  Revisions.under(Requests.rows().as_parents()).readable()
+}
+
+pub fn revisions_to_write(user: User, request_id: Id<Requests>) -> sql.Writable<Revisions> {
+  Revisions.under(requests_to_write(user).as_parents()).writable().under_parent(request_id)
+}
+
+pub type Lines {}
+
+Lines is tables.OfParent {
+  name = "line"
+  Parent = Requests
+  parent_column = "request_id"
+  mentions = ["revision", "item"]
+}
+
+pub fn lines() -> sql.Rows<Lines> { Lines.under(Requests.rows().as_parents()).readable() }
+
+pub fn lines_to_write(user: User, request_id: Id<Requests>) -> sql.Writable<Lines> {
+  Lines.under(requests_to_write(user).as_parents()).writable().under_parent(request_id)
 }

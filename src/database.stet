@@ -65,5 +65,31 @@ pub Migrations is db.Schema {
           primary key (code, item))
         """,
     ),
+    db.step(
+      "create_request",
+      """
+        create table request (
+          id bigserial primary key,
+          disaster_id bigint not null references disaster,
+          place_id bigint not null references place,
+          town_id bigint not null references place,
+          revision bigint not null,
+          constraint requested_once unique (disaster_id, place_id));
+        create index request_by_town on request (disaster_id, town_id);
+        create table revision (
+          request_id bigint not null references request,
+          number bigint not null,
+          author_id bigint not null references account,
+          made_at timestamptz not null default now(),
+          primary key (request_id, number));
+        create table line (
+          request_id bigint not null references request,
+          revision bigint not null,
+          item text not null references item,
+          quantity bigint not null check (quantity > 0),
+          primary key (request_id, revision, item),
+          foreign key (request_id, revision) references revision)
+        """,
+    ),
   ]
 }

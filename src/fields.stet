@@ -7,6 +7,9 @@ pub type Paging = owned.Wanted<500>
 
 pub type Name = Text where 1 <= it.char_count() <= 100 and it == it.trim()
 
+pub const max_quantity = 1_000_000_000
+pub type Quantity = Int where 1 <= it <= max_quantity
+
 const code_letters = ascii_set_where(c => c is 'a'..='z' | '0'..='9' | '_')
 
 // The name of an item or a pack in the API, such as "family_pack".

@@ -1,8 +1,8 @@
 // Steps that the scenes share. A scene runs the real server beside an empty database, on a
 // simulated network and clock.
-import json
+import json { Json }
 import server/db { Schema }
-import server/scenarios { TestClient, as_user }
+import server/scenarios { Reply, TestClient, as_user }
 import server/test_db
 import ./database
 import ./main
@@ -48,4 +48,26 @@ pub fn make_items() {
   ] {
     expect agency().post("/items", body).status() == 201
   }
+}
+
+// The ids of a town and its two villages.
+pub data Palo { town: Int, baras: Int, cogon: Int }
+
+// Also makes the items, and the disaster, whose id is 1.
+pub fn set_up_palo() -> Palo {
+  make_items()
+  expect agency().post("/disasters", `{"name":"Haiyan"}`).int_at("id") == 1
+  town = make_place("Palo")
+  Palo { town, baras: make_place("Baras", town), cogon: make_place("Cogon", town) }
+}
+
+data SentLine is Json { item: Text, quantity: Int }
+
+fn lines_of(pairs: [(Str, Int)]) -> List<SentLine> {
+  pairs.map(((item, quantity)) => SentLine { item, quantity })
+}
+
+pub fn send_request(client: TestClient, place_id: Int, lines: [(Str, Int)]) -> Reply {
+  body = json.object().put("disaster_id", 1).put("place_id", place_id).put("lines", lines_of(lines))
+  client.post("/requests", body.finish())
 }

@@ -11,6 +11,7 @@ import server/http
 import ./access { Role }
 import ./accounts
 import ./database
+import ./requests
 import ./items
 import ./disasters
 import ./places
@@ -20,6 +21,7 @@ fn add_routes(edit router: http.Router<Text>) {
   places.add_routes(edit router)
   disasters.add_routes(edit router)
   items.add_routes(edit router)
+  requests.add_routes(edit router)
   router.health("/healthz", () => true)
 }
 

@@ -1,0 +1,113 @@
+// A place has one request in each disaster, which its officers submit.
+import error
+import json { Json }
+import sql { Row }
+import server/db { Page, Tx }
+import server/http { Created, SignedIn }
+import server/row_ids { Id }
+import server/verbs { Verbs }
+import ./access { Requests, User }
+import ./catalog { Line }
+import ./disasters { Disaster }
+import ./fields { Paging }
+import ./items
+import ./lists { NewLines }
+import ./places { Place }
+
+pub fn add_routes(edit router: http.Router<Text>) {
+  router.read("GET /requests", list_requests)
+  router.query("GET /requests/:id", show_request)
+  router.change("POST /requests", submit)
+}
+
+// `town_id` is the town that it's counted with, which for a town's request is the place itself.
+// `revision` is the number of the one that's in force.
+pub data Request { id: Id<Requests>, disaster_id: Int, place_id: Int, town_id: Int, revision: Int }
+pub Request is Json
+pub Request is Row
+
+data Filter is http.Query { disaster_id: Int? = none, place_id: Int? = none, town_id: Int? = none }
+
+fn list_requests(_: SignedIn<Text>, filter: Filter, paging: Paging) -> Page<Request> {
+  var rows = access.requests()
+  if filter.disaster_id is some(id) { rows = rows.where("disaster_id = {id}") }
+  if filter.place_id is some(id) { rows = rows.where("place_id = {id}") }
+  if filter.town_id is some(id) { rows = rows.where("town_id = {id}") }
+  db.page<Request>(rows, "id", paging.page())
+}
+
+data Signature is Row { author_id: Int, made_at: Moment }
+
+// A request as one of its revisions has it.
+data Revision is Json {
+  id: Id<Requests>,
+  disaster_id: Int,
+  place_id: Int,
+  revision: Int,
+  author_id: Int,
+  made_at: Moment,
+  lines: List<Line>,
+}
+
+Revision is row_ids.Searchable { skip lines }
+
+pub fn load_lines(edit tx: Tx, request: Request, number: Int) -> List<Line> {
+  tx.all<Line>("""
+    select * from {access.lines()}
+    where request_id = {request.id} and revision = {number} order by item
+    """)
+}
+
+fn load_revision(edit tx: Tx, request: Request, number: Int) -> Revision {
+  signature = error.found(tx.one<Signature>("""
+    select * from {access.revisions()} where request_id = {request.id} and number = {number}
+    """))
+
+  Revision {
+    id: request.id,
+    disaster_id: request.disaster_id,
+    place_id: request.place_id,
+    revision: number,
+    author_id: signature.author_id,
+    made_at: signature.made_at,
+    lines: load_lines(edit tx, request, number),
+  }
+}
+
+fn show_request(_: SignedIn<Text>, edit tx: Tx, id: Int) -> Revision {
+  request = error.found(tx.find<Request>(access.requests(), id))
+  load_revision(edit tx, request, request.revision)
+}
+
+data NewRequest is Json { disaster_id: Int, place_id: Int, lines: NewLines }
+
+fn submit(user: User, edit tx: Tx, new: NewRequest) -> Created<Revision> {
+  user.check_acts_for(new.place_id, :officer)
+  disaster = tx.find<Disaster>(access.disasters(), new.disaster_id)
+  _ = error.check_field("disaster_id", disaster, "isn't a disaster")
+  found = tx.find<Place>(access.places(), new.place_id)
+  place = error.check_field("place_id", found, "isn't a place")
+  lines = lists.checked_lines(new.lines, items.load_catalog(edit tx))
+
+  request = tx.execute_one<Request>("""
+    insert into {access.requests_to_write(user)} (disaster_id, place_id, town_id, revision)
+    values ({new.disaster_id}, {new.place_id}, {place.town_id else new.place_id}, 1)
+    on conflict do nothing returning *
+    """)
+    else fail error.conflict("that place has a request, so revise it", code: "already_requested")
+
+  Created(save_revision(edit tx, user, request, lines))
+}
+
+data LineRow is Row { revision: Int, line: Line }
+
+// Saves the lists of the revision that the request names.
+fn save_revision(edit tx: Tx, user: User, request: Request, lines: [Line]) -> Revision {
+  (id, revision) = (request.id, request.revision)
+  tx.execute("""
+    insert into {access.revisions_to_write(user, id)} (number, author_id)
+    values ({revision}, {user.id})
+    """)
+  _ = tx.insert_all(access.lines_to_write(user, id), lines.map(line => LineRow { revision, line }))
+  load_revision(edit tx, request, revision)
+}
