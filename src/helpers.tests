@@ -71,3 +71,8 @@ pub fn send_request(client: TestClient, place_id: Int, lines: [(Str, Int)]) -> R
   body = json.object().put("disaster_id", 1).put("place_id", place_id).put("lines", lines_of(lines))
   client.post("/requests", body.finish())
 }
+
+pub fn send_revision(client: TestClient, id: Int, replaces: Int, lines: [(Str, Int)]) -> Reply {
+  body = json.object().put("replaces", replaces).put("lines", lines_of(lines))
+  client.post("/requests/{id}/revisions", body.finish())
+}

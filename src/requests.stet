@@ -1,4 +1,5 @@
-// A place has one request in each disaster, which its officers submit.
+// A place has one request in each disaster, which its officers submit and revise. The request keeps
+// its id through every revision, so whatever has been sent for it stays with it.
 import error
 import json { Json }
 import sql { Row }
@@ -18,6 +19,8 @@ pub fn add_routes(edit router: http.Router<Text>) {
   router.read("GET /requests", list_requests)
   router.query("GET /requests/:id", show_request)
   router.change("POST /requests", submit)
+  router.query("GET /requests/:id/revisions/:number", show_revision)
+  router.change("POST /requests/:id/revisions", revise)
 }
 
 // `town_id` is the town that it's counted with, which for a town's request is the place itself.
@@ -79,6 +82,10 @@ fn show_request(_: SignedIn<Text>, edit tx: Tx, id: Int) -> Revision {
   load_revision(edit tx, request, request.revision)
 }
 
+fn show_revision(_: SignedIn<Text>, edit tx: Tx, id: Int, number: Int) -> Revision {
+  load_revision(edit tx, error.found(tx.find<Request>(access.requests(), id)), number)
+}
+
 data NewRequest is Json { disaster_id: Int, place_id: Int, lines: NewLines }
 
 fn submit(user: User, edit tx: Tx, new: NewRequest) -> Created<Revision> {
@@ -97,6 +104,28 @@ fn submit(user: User, edit tx: Tx, new: NewRequest) -> Created<Revision> {
     else fail error.conflict("that place has a request, so revise it", code: "already_requested")
 
   Created(save_revision(edit tx, user, request, lines))
+}
+
+data NewRevision is Json { replaces: Int, lines: NewLines }
+
+fn revise(user: User, edit tx: Tx, id: Int, new: NewRevision) -> Created<Revision> {
+  request = begin_revision(edit tx, user, id, new.replaces)
+  lines = lists.checked_lines(new.lines, items.load_catalog(edit tx))
+  Created(save_revision(edit tx, user, request, lines))
+}
+
+// Moves the request on to its next number. The caller says which revision they're replacing, so
+// that a list that arrives late can't undo a newer one.
+fn begin_revision(edit tx: Tx, user: User, id: Int, replaces: Int) -> Request {
+  before = error.found(tx.find<Request>(access.requests(), id))
+  user.check_acts_for(before.place_id, :officer)
+  if replaces != before.revision {
+    fail error.conflict("the request is at revision {before.revision}", code: "stale_revision")
+  }
+
+  after = Request { ..before, revision: before.revision + 1 }
+  tx.save(access.requests_to_write(user), before, after)
+  after
 }
 
 data LineRow is Row { revision: Int, line: Line }
