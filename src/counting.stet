@@ -1,0 +1,198 @@
+// How one item's needs and supplies add up in one town and its villages.
+//
+// The part of a village's need that its town has included is counted in the town's balance, and the
+// rest in the village's own. What's sent to a village meets its own part first, and then the part
+// that the town has included. It never meets another place's need.
+import json { Json }
+import ./catalog { Amount }
+
+// What has been promised to a place. Each unit is at one stage.
+pub data Supply { delivered: Amount = 0, in_transit: Amount = 0, pledged: Amount = 0 }
+
+// `included` is how much of its need the town says that its own request includes.
+pub data Village { requested: Amount, included: Amount = 0, supply: Supply = Supply {} }
+pub data Town { requested: Amount, supply: Supply = Supply {}, villages: List<Village> = [] }
+
+// One row of the advisory, or the sum of several.
+pub type Balance {
+  pub readonly requested: Amount = 0,
+  pub readonly overlap: Amount = 0,  // The part of `requested` that's counted in the town's row.
+  pub readonly need: Amount = 0,
+  pub readonly delivered: Amount = 0,
+  pub readonly unmet: Amount = 0,
+  pub readonly in_transit: Amount = 0,
+  pub readonly pledged: Amount = 0,
+  pub readonly open: Amount = 0,
+  pub readonly received: Amount = 0,  // What has been confirmed at this place, needed or not.
+  pub readonly surplus: Amount = 0,   // Delivered goods that meet no need.
+}
+  claim @requested == @overlap + @need
+  claim @need == @delivered + @unmet
+  claim @unmet == @in_transit + @pledged + @open
+
+pub Balance is Json
+
+pub fn Balance.zero() -> Balance { Balance {} }
+
+pub fn Balance.plus(self, other: Balance) -> Balance {
+  Balance {
+    requested: @requested + other.requested,
+    overlap: @overlap + other.overlap,
+    need: @need + other.need,
+    delivered: @delivered + other.delivered,
+    unmet: @unmet + other.unmet,
+    in_transit: @in_transit + other.in_transit,
+    pledged: @pledged + other.pledged,
+    open: @open + other.open,
+    received: @received + other.received,
+    surplus: @surplus + other.surplus,
+  }
+}
+
+// The units that go toward a need of this size. The surest are used first.
+fn Supply.toward(self, need: Amount) -> Supply {
+  delivered = min(@delivered, need)
+  in_transit = min(@in_transit, need - delivered)
+  Supply { delivered, in_transit, pledged: min(@pledged, need - delivered - in_transit) }
+}
+
+// A town can't take more off a village than the village asks for.
+pub fn Village.overlap(self) -> Amount { min(@included, @requested) }
+
+fn Village.own_need(self) -> Amount { @requested - @overlap() }
+
+// The part of a village's supply that meets the need that its town has included.
+fn Village.toward_overlap(self) -> Supply {
+  own = @supply.toward(@own_need())
+  rest = Supply {
+    delivered: @supply.delivered - own.delivered,
+    in_transit: @supply.in_transit - own.in_transit,
+    pledged: @supply.pledged - own.pledged,
+  }
+
+  rest.toward(@overlap())
+}
+
+fn balance(
+  need: Amount,
+  overlap: Amount,
+  supply: Supply,
+  received: Amount,
+  surplus: Amount,
+) -> Balance {
+  used = supply.toward(need)
+  Balance {
+    requested: need + overlap,
+    overlap,
+    need,
+    delivered: used.delivered,
+    unmet: need - used.delivered,
+    in_transit: used.in_transit,
+    pledged: used.pledged,
+    open: need - used.delivered - used.in_transit - used.pledged,
+    received,
+    surplus,
+  }
+}
+
+pub fn Village.balance(self) -> Balance {
+  surplus = max(@supply.delivered - @requested, 0)
+  balance(@own_need(), @overlap(), @supply, @supply.delivered, surplus)
+}
+
+pub fn Town.balance(self) -> Balance {
+  supply = Supply {
+    delivered: @supply.delivered + @villages.sum(village => village.toward_overlap().delivered),
+    in_transit: @supply.in_transit + @villages.sum(village => village.toward_overlap().in_transit),
+    pledged: @supply.pledged + @villages.sum(village => village.toward_overlap().pledged),
+  }
+
+  balance(@requested, 0, supply, @supply.delivered, max(supply.delivered - @requested, 0))
+}
+
+// The town's balance and its villages', added up.
+pub fn Town.total(self) -> Balance {
+  // An included need is counted once.
+  claim result.need
+    == @requested + @villages.sum(village => max(village.requested - village.included, 0))
+
+  // Only deliveries meet a need. Whatever is on its way or pledged only makes it less open.
+  claim result.unmet == @lacks(:delivered)
+  claim result.pledged + result.open == @lacks(:in_transit)
+  claim result.open == @lacks(:pledged)
+
+  // Each unit that has arrived is counted once.
+  claim result.received == @supply.delivered + @villages.sum(village => village.supply.delivered)
+  claim result.received == result.delivered + result.surplus
+
+  proof villages_add_up(@villages)
+  var total = @balance()
+  for at, village in @villages {
+    invariant total.unmet
+      == @balance().unmet + @villages[..at].sum(each => each.beyond_town(:delivered))
+    invariant total.pledged + total.open
+      == @balance().pledged
+        + @balance().open
+        + @villages[..at].sum(each => each.beyond_town(:in_transit))
+    invariant total.open
+      == @balance().open + @villages[..at].sum(each => each.beyond_town(:pledged))
+    invariant total.delivered + total.surplus
+      == @balance().delivered
+        + @balance().surplus
+        + @villages[..at].sum(each => each.supply.delivered - each.toward_overlap().delivered)
+
+    total = total.plus(village.balance())
+  }
+
+  total
+}
+
+spec type Stage = delivered | in_transit | pledged
+
+// How many units have got at least as far as this stage.
+spec fn Supply.reached(self, stage: Stage) -> Int {
+  match stage {
+    :delivered => @delivered
+    :in_transit => @delivered + @in_transit
+    :pledged => @delivered + @in_transit + @pledged
+  }
+}
+
+spec fn Village.lacks(self, stage: Stage) -> Int { max(@requested - @supply.reached(stage), 0) }
+
+// A village looks to its town for what it lacks, up to the included part.
+spec fn Village.from_town(self, stage: Stage) -> Int { min(@lacks(stage), @included) }
+spec fn Village.beyond_town(self, stage: Stage) -> Int { max(@lacks(stage) - @included, 0) }
+
+// What would still be lacking if just the units at this stage or further arrived.
+spec fn Town.lacks(self, stage: Stage) -> Int {
+  for_itself = @requested - @villages.sum(village => min(village.included, village.requested))
+  for_villages = @villages.sum(village => village.from_town(stage))
+  max(for_itself + for_villages - @supply.reached(stage), 0)
+    + @villages.sum(village => village.beyond_town(stage))
+}
+
+// Each unit of an overlap is either supplied at the village, or looked for from the town.
+proof fn villages_add_up(villages: [Village]) {
+  spec overlaps = villages.sum(village => min(village.included, village.requested))
+  spec delivered = villages.sum(village => village.toward_overlap().delivered)
+  spec in_transit = villages.sum(village => village.toward_overlap().in_transit)
+  spec pledged = villages.sum(village => village.toward_overlap().pledged)
+  claim overlaps == delivered + villages.sum(village => village.from_town(:delivered))
+  claim overlaps == delivered + in_transit + villages.sum(village => village.from_town(:in_transit))
+  claim overlaps
+    == delivered + in_transit + pledged + villages.sum(village => village.from_town(:pledged))
+}
+
+// Removing overlaps never makes anyone's need vanish, as long as the town hasn't said that it
+// includes more than it asks for.
+pub proof fn no_need_is_hidden(town: Town) {
+  require town.villages.sum(village => village.included) <= town.requested
+
+  claim town.total().need >= town.requested
+  claim town.total().need >= town.villages.sum(village => village.requested)
+
+  // One village's plenty doesn't cover for another. Only what reached the town can.
+  claim town.total().unmet + town.supply.delivered
+    >= town.villages.sum(village => max(village.requested - village.supply.delivered, 0))
+}

@@ -1,0 +1,34 @@
+fn delivered(amount: Amount) -> Supply { Supply { delivered: amount } }
+
+// The town asks for 1,000, which includes 300 of the 400 that its village asks for.
+fn palo(at_town: Supply, at_village: Supply) -> Town {
+  village = Village { requested: 400, included: 300, supply: at_village }
+  Town { requested: 1000, supply: at_town, villages: [village] }
+}
+
+test "an included need is counted once, in the town's row" {
+  town = palo(Supply {}, Supply {})
+  expect town.balance().need == 1000 and town.villages[0].balance().need == 100
+  expect town.total() is Balance { requested: 1400, overlap: 300, need: 1100, open: 1100, .. }
+}
+
+test "an included need can be met at either place" {
+  expect palo(delivered(1000), delivered(100)).total().unmet == 0
+  expect palo(delivered(700), delivered(400)).total().unmet == 0
+  expect palo(delivered(1000), delivered(400)).total() is Balance { unmet: 0, surplus: 300, .. }
+}
+
+test "a surplus doesn't meet a need that wasn't included" {
+  expect palo(delivered(5000), Supply {}).total() is Balance { unmet: 100, surplus: 4000, .. }
+  expect palo(Supply {}, delivered(5000)).total() is Balance { unmet: 700, surplus: 4600, .. }
+}
+
+test "a delivery displaces a pledge, and never the other way" {
+  total = palo(Supply { pledged: 1000, in_transit: 50 }, delivered(250)).total()
+  expect total is Balance { delivered: 250, unmet: 850, in_transit: 50, pledged: 800, open: 0, .. }
+}
+
+test "a town that includes more than the village asks for keeps its own figure" {
+  town = Town { requested: 1000, villages: [Village { requested: 200, included: 300 }] }
+  expect town.total() is Balance { overlap: 200, need: 1000, .. }
+}
