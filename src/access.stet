@@ -178,3 +178,18 @@ pub fn lines() -> sql.Rows<Lines> { Lines.under(Requests.rows().as_parents()).re
 pub fn lines_to_write(user: User, request_id: Id<Requests>) -> sql.Writable<Lines> {
   Lines.under(requests_to_write(user).as_parents()).writable().under_parent(request_id)
 }
+
+pub type Overlaps {}
+
+Overlaps is tables.OfParent {
+  name = "overlap"
+  Parent = Requests
+  parent_column = "request_id"
+  mentions = ["revision", "village_id", "item"]
+}
+
+pub fn overlaps() -> sql.Rows<Overlaps> { Overlaps.under(Requests.rows().as_parents()).readable() }
+
+pub fn overlaps_to_write(user: User, request_id: Id<Requests>) -> sql.Writable<Overlaps> {
+  Overlaps.under(requests_to_write(user).as_parents()).writable().under_parent(request_id)
+}

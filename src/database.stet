@@ -91,5 +91,19 @@ pub Migrations is db.Schema {
           foreign key (request_id, revision) references revision)
         """,
     ),
+    db.step(
+      "create_overlap",
+      """
+        create table overlap (
+          request_id bigint not null references request,
+          revision bigint not null,
+          village_id bigint not null references place,
+          item text not null references item,
+          included bigint not null check (included >= 0),
+          separate bigint not null check (separate >= 0),
+          primary key (request_id, revision, village_id, item),
+          foreign key (request_id, revision) references revision)
+        """,
+    ),
   ]
 }

@@ -9,6 +9,7 @@ pub type Name = Text where 1 <= it.char_count() <= 100 and it == it.trim()
 
 pub const max_quantity = 1_000_000_000
 pub type Quantity = Int where 1 <= it <= max_quantity
+pub type Portion = Int where 0 <= it <= max_quantity  // A quantity that may be nothing.
 
 const code_letters = ascii_set_where(c => c is 'a'..='z' | '0'..='9' | '_')
 

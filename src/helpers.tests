@@ -67,12 +67,34 @@ fn lines_of(pairs: [(Str, Int)]) -> List<SentLine> {
   pairs.map(((item, quantity)) => SentLine { item, quantity })
 }
 
-pub fn send_request(client: TestClient, place_id: Int, lines: [(Str, Int)]) -> Reply {
-  body = json.object().put("disaster_id", 1).put("place_id", place_id).put("lines", lines_of(lines))
-  client.post("/requests", body.finish())
+pub data SentOverlap { village_id: Int, item: Text, included: Int = 0, separate: Int = 0 }
+pub SentOverlap is Json
+
+pub fn includes(village_id: Int, item: Str, included: Int) -> SentOverlap {
+  SentOverlap { village_id, item, included }
 }
 
-pub fn send_revision(client: TestClient, id: Int, replaces: Int, lines: [(Str, Int)]) -> Reply {
+pub fn leaves_out(village_id: Int, item: Str, separate: Int) -> SentOverlap {
+  SentOverlap { village_id, item, separate }
+}
+
+pub fn send_request(
+  client: TestClient,
+  place_id: Int,
+  lines: [(Str, Int)],
+  overlaps: [SentOverlap] = [],
+) -> Reply {
+  body = json.object().put("disaster_id", 1).put("place_id", place_id)
+  client.post("/requests", body.put("lines", lines_of(lines)).put("overlaps", overlaps).finish())
+}
+
+pub fn send_revision(
+  client: TestClient,
+  id: Int,
+  replaces: Int,
+  lines: [(Str, Int)],
+  overlaps: [SentOverlap] = [],
+) -> Reply {
   body = json.object().put("replaces", replaces).put("lines", lines_of(lines))
-  client.post("/requests/{id}/revisions", body.finish())
+  client.post("/requests/{id}/revisions", body.put("overlaps", overlaps).finish())
 }

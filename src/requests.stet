@@ -8,19 +8,24 @@ import server/http { Created, SignedIn }
 import server/row_ids { Id }
 import server/verbs { Verbs }
 import ./access { Requests, User }
-import ./catalog { Line }
+import ./catalog { Catalog, Line }
 import ./disasters { Disaster }
 import ./fields { Paging }
 import ./items
-import ./lists { NewLines }
+import ./lists { NewLine, NewLines }
+import ./overlaps { NewOverlap, NewOverlaps, Overlap }
 import ./places { Place }
 
 pub fn add_routes(edit router: http.Router<Text>) {
   router.read("GET /requests", list_requests)
   router.query("GET /requests/:id", show_request)
-  router.change("POST /requests", submit)
   router.query("GET /requests/:id/revisions/:number", show_revision)
-  router.change("POST /requests/:id/revisions", revise)
+
+  // A large town's overlaps run to thousands of entries.
+  router.with(http.Options { max_body: 2_000_000 }, group => {
+    group.change("POST /requests", submit)
+    group.change("POST /requests/:id/revisions", revise)
+  })
 }
 
 // `town_id` is the town that it's counted with, which for a town's request is the place itself.
@@ -50,14 +55,25 @@ data Revision is Json {
   author_id: Int,
   made_at: Moment,
   lines: List<Line>,
+  overlaps: List<Overlap>,
 }
 
-Revision is row_ids.Searchable { skip lines }
+Revision is row_ids.Searchable {
+  skip lines
+  skip overlaps
+}
 
 pub fn load_lines(edit tx: Tx, request: Request, number: Int) -> List<Line> {
   tx.all<Line>("""
     select * from {access.lines()}
     where request_id = {request.id} and revision = {number} order by item
+    """)
+}
+
+fn load_overlaps(edit tx: Tx, request: Request, number: Int) -> List<Overlap> {
+  tx.all<Overlap>("""
+    select * from {access.overlaps()}
+    where request_id = {request.id} and revision = {number} order by village_id, item
     """)
 }
 
@@ -74,6 +90,7 @@ fn load_revision(edit tx: Tx, request: Request, number: Int) -> Revision {
     author_id: signature.author_id,
     made_at: signature.made_at,
     lines: load_lines(edit tx, request, number),
+    overlaps: load_overlaps(edit tx, request, number),
   }
 }
 
@@ -86,7 +103,12 @@ fn show_revision(_: SignedIn<Text>, edit tx: Tx, id: Int, number: Int) -> Revisi
   load_revision(edit tx, error.found(tx.find<Request>(access.requests(), id)), number)
 }
 
-data NewRequest is Json { disaster_id: Int, place_id: Int, lines: NewLines }
+data NewRequest is Json {
+  disaster_id: Int,
+  place_id: Int,
+  lines: NewLines,
+  overlaps: NewOverlaps = [],
+}
 
 fn submit(user: User, edit tx: Tx, new: NewRequest) -> Created<Revision> {
   user.check_acts_for(new.place_id, :officer)
@@ -94,7 +116,6 @@ fn submit(user: User, edit tx: Tx, new: NewRequest) -> Created<Revision> {
   _ = error.check_field("disaster_id", disaster, "isn't a disaster")
   found = tx.find<Place>(access.places(), new.place_id)
   place = error.check_field("place_id", found, "isn't a place")
-  lines = lists.checked_lines(new.lines, items.load_catalog(edit tx))
 
   request = tx.execute_one<Request>("""
     insert into {access.requests_to_write(user)} (disaster_id, place_id, town_id, revision)
@@ -103,15 +124,14 @@ fn submit(user: User, edit tx: Tx, new: NewRequest) -> Created<Revision> {
     """)
     else fail error.conflict("that place has a request, so revise it", code: "already_requested")
 
-  Created(save_revision(edit tx, user, request, lines))
+  Created(check_and_save(edit tx, user, request, new.lines, new.overlaps))
 }
 
-data NewRevision is Json { replaces: Int, lines: NewLines }
+data NewRevision is Json { replaces: Int, lines: NewLines, overlaps: NewOverlaps = [] }
 
 fn revise(user: User, edit tx: Tx, id: Int, new: NewRevision) -> Created<Revision> {
   request = begin_revision(edit tx, user, id, new.replaces)
-  lines = lists.checked_lines(new.lines, items.load_catalog(edit tx))
-  Created(save_revision(edit tx, user, request, lines))
+  Created(check_and_save(edit tx, user, request, new.lines, new.overlaps))
 }
 
 // Moves the request on to its next number. The caller says which revision they're replacing, so
@@ -128,15 +148,46 @@ fn begin_revision(edit tx: Tx, user: User, id: Int, replaces: Int) -> Request {
   after
 }
 
+fn check_and_save(
+  edit tx: Tx,
+  user: User,
+  request: Request,
+  sent_lines: [NewLine],
+  sent_overlaps: [NewOverlap],
+) -> Revision {
+  known = items.load_catalog(edit tx)
+  lines = lists.checked_lines(sent_lines, known)
+  declared = overlaps.opened(sent_overlaps, village_ids(edit tx, request), known)
+  save_revision(edit tx, user, request, lines, declared, known)
+}
+
+fn village_ids(edit tx: Tx, request: Request) -> Set<Int> {
+  Set.of(tx.all<Int>("select id from {access.places()} where town_id = {request.place_id}"))
+}
+
 data LineRow is Row { revision: Int, line: Line }
+data OverlapRow is Row { revision: Int, overlap: Overlap }
 
 // Saves the lists of the revision that the request names.
-fn save_revision(edit tx: Tx, user: User, request: Request, lines: [Line]) -> Revision {
+fn save_revision(
+  edit tx: Tx,
+  user: User,
+  request: Request,
+  lines: [Line],
+  declared: [Overlap],
+  known: Catalog,
+) -> Revision {
+  overlaps.check_fit(declared, lines, known)
+
   (id, revision) = (request.id, request.revision)
   tx.execute("""
     insert into {access.revisions_to_write(user, id)} (number, author_id)
     values ({revision}, {user.id})
     """)
   _ = tx.insert_all(access.lines_to_write(user, id), lines.map(line => LineRow { revision, line }))
+  _ = tx.insert_all(
+    access.overlaps_to_write(user, id),
+    declared.map(overlap => OverlapRow { revision, overlap }),
+  )
   load_revision(edit tx, request, revision)
 }

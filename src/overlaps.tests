@@ -1,0 +1,59 @@
+import server/scenarios
+import ./helpers {
+  agency, includes, leaves_out, make_place, send_request, send_revision, set_up_palo, with_server,
+}
+
+with scenarios
+
+test "a town's overlaps are kept by their contents, until a revision replaces them" {
+  with_server(() => {
+    palo = set_up_palo()
+    sent = send_request(
+      agency(),
+      palo.town,
+      [("family_pack", 50)],
+      [includes(palo.baras, "family_pack", 10), leaves_out(palo.baras, "water", 7)],
+    )
+    expect sent.json_at("overlaps")
+      == `[{"village_id":2,"item":"rice","included":60,"separate":0},`
+        + `{"village_id":2,"item":"water","included":200,"separate":7}]`
+
+    id = sent.int_at("id")
+    expect send_revision(agency(), id, 1, [("water", 5)]).int_at("overlaps.size") == 0
+    expect agency().get("/requests/{id}/revisions/1").int_at("overlaps.size") == 2
+  })
+}
+
+test "a town can't include more than it asks for" {
+  with_server(() => {
+    palo = set_up_palo()
+    both = [includes(palo.baras, "water", 300), includes(palo.cogon, "water", 101)]
+    refused = send_request(agency(), palo.town, [("family_pack", 20)], both)
+    expect refused.status() == 400 and refused.text_at("field") == "overlaps.water"
+
+    id = send_request(agency(), palo.town, [("family_pack", 20), ("water", 1)], both).int_at("id")
+    expect send_revision(agency(), id, 1, [("water", 400)], both).status() == 400
+    expect send_revision(agency(), id, 1, [("rice", 900)], both).status() == 400
+  })
+}
+
+test "only a town declares overlaps, each once, and with its own villages" {
+  with_server(() => {
+    palo = set_up_palo()
+    elsewhere = make_place("Calogcog", make_place("Tanauan"))
+    for (place, village) in [
+      (palo.town, elsewhere),
+      (palo.town, palo.town),
+      (palo.baras, palo.cogon),
+      (palo.baras, palo.baras),
+    ] {
+      refused = send_request(agency(), place, [("water", 9)], [includes(village, "water", 1)])
+      expect refused.text_at("field") == "overlaps[0].village_id"
+    }
+
+    twice = [includes(palo.baras, "water", 1), includes(palo.baras, "water", 2)]
+    expect send_request(agency(), palo.town, [("water", 9)], twice).status() == 400
+    unknown = [includes(palo.baras, "gold", 1)]
+    expect send_request(agency(), palo.town, [("water", 9)], unknown).status() == 400
+  })
+}
