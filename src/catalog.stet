@@ -10,8 +10,11 @@ pub data Line { item: Text, quantity: Amount }
 pub Line is Json
 pub Line is Row
 
-// For each code, what one unit of it holds, in plain items. A plain item holds one of itself.
-pub data Catalog { contents: Map<Text, List<Line>> }
+pub data Catalog {
+  // For each code, what one of it holds, in plain items. A plain item holds one of itself.
+  contents: Map<Text, List<Line>>,
+  units: Map<Text, Text> = Map(),
+}
 
 pub fn Catalog.is_plain(self, code: Str) -> Bool {
   @contents.get(code) is some(parts) and parts.any(part => part.item == code)

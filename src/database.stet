@@ -1,6 +1,10 @@
 // The tables. Every statement in the program is checked against them.
 import server/db
 import server/idempotency_sql
+import server/row
+
+// The database's clock, so that all copies of the server agree on the time.
+pub fn now(edit tx: db.Tx) -> Moment { row.required(tx.one<Moment>("select now()")) }
 
 pub type Migrations {}
 

@@ -2,7 +2,7 @@
 // simulated network and clock.
 import json { Json }
 import server/db { Schema }
-import server/scenarios { Reply, TestClient, as_user }
+import server/scenarios { Reply, TestClient, anonymous, as_user }
 import server/test_db
 import ./database
 import ./main
@@ -97,4 +97,45 @@ pub fn send_revision(
 ) -> Reply {
   body = json.object().put("replaces", replaces).put("lines", lines_of(lines))
   client.post("/requests/{id}/revisions", body.put("overlaps", overlaps).finish())
+}
+
+// A row of the advisory or of its totals. An item that has no row is all zeros.
+pub data Figures {
+  item: Text,
+  requested: Int = 0,
+  overlap: Int = 0,
+  need: Int = 0,
+  delivered: Int = 0,
+  unmet: Int = 0,
+  in_transit: Int = 0,
+  pledged: Int = 0,
+  open: Int = 0,
+  received: Int = 0,
+  surplus: Int = 0,
+}
+
+pub Figures is Json
+
+pub fn figures_for(rows: [Figures], item: Str) -> Figures {
+  rows.first_where(row => row.item == item) else Figures { item }
+}
+
+pub data ShownPlace { place_id: Int, needs: List<Figures> }
+pub data ShownTown { totals: List<Figures>, places: List<ShownPlace> }
+pub ShownTown is Json
+
+// The first town of the first disaster.
+pub fn shown_town() -> ShownTown {
+  json.decode<ShownTown>(anonymous().get("/disasters/1/advisory").json_at("towns.0"))
+}
+
+pub fn need_at(place_id: Int, item: Str) -> Figures {
+  town = shown_town()
+  place = town.places.first_where(each => each.place_id == place_id) else panic("it has a request")
+  figures_for(place.needs, item)
+}
+
+pub fn total_of(item: Str) -> Figures {
+  totals = agency().get("/disasters/1/totals").json_at("totals")
+  figures_for(json.decode<List<Figures>>(totals), item)
 }

@@ -16,6 +16,7 @@ pub fn add_routes(edit router: http.Router<Text>) {
   router.change("POST /items", add_item)
 }
 
+data Label is Row { code: Text, name: Text, unit: Text }
 data Content is Row { code: Text, line: Line }
 
 pub fn load_catalog(edit tx: Tx) -> Catalog {
@@ -24,10 +25,10 @@ pub fn load_catalog(edit tx: Tx) -> Catalog {
     contents.get_or_insert(content.code, []).push(content.line)
   }
 
-  Catalog { contents }
+  labels = tx.all<Label>("select * from {access.items()}")
+  Catalog { contents, units: Map.of(labels, label => (label.code, label.unit)) }
 }
 
-data Label is Row { code: Text, name: Text, unit: Text }
 data Item is Json { code: Id<Items>, name: Text, unit: Text, contents: List<Line> }
 Item is row_ids.Searchable { skip contents }
 data ItemList is Json { items: List<Item> }

@@ -11,6 +11,7 @@ import server/http
 import ./access { Role }
 import ./accounts
 import ./database
+import ./advisory
 import ./requests
 import ./items
 import ./disasters
@@ -22,6 +23,7 @@ fn add_routes(edit router: http.Router<Text>) {
   disasters.add_routes(edit router)
   items.add_routes(edit router)
   requests.add_routes(edit router)
+  advisory.add_routes(edit router)
   router.health("/healthz", () => true)
 }
 

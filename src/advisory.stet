@@ -1,0 +1,81 @@
+// What is still needed, and where. It's worked out afresh for each call, from one snapshot.
+import error
+import format { Flat }
+import json { Json }
+import sql { Row }
+import server/db { Tx }
+import server/http { Anyone, SignedIn }
+import server/owned
+import server/verbs { Verbs }
+import ./access
+import ./counting { Balance }
+import ./database
+import ./disasters { Disaster }
+import ./filings
+import ./items
+import ./reconcile { Total, TownReport }
+
+pub fn add_routes(edit router: http.Router<Text>) {
+  // These are the longest jobs, and when the server is busy they give way to the officers' writes.
+  router.with(http.Options { cpu: 5s, priority: :low }, group => {
+    group.query("GET /disasters/:id/advisory", show_advisory)
+    group.query("GET /disasters/:id/totals", show_totals)
+  })
+}
+
+// A large disaster has thousands of villages, so they're read this many towns at a time.
+const towns_at_once = 10
+
+data TownId is Row { id: Int }
+
+fn towns_in(disaster_id: Int) -> sql.Rows<TownId> {
+  "select distinct town_id as id from {access.requests()} where disaster_id = {disaster_id}"
+}
+
+data Filter is http.Query { town_id: Int? = none }
+data Advisory is Json { disaster: Disaster, as_of: Moment, towns: List<TownReport>, next: Text? }
+
+fn show_advisory(
+  _: Anyone,
+  edit tx: Tx,
+  id: Int,
+  filter: Filter,
+  paging: owned.Wanted<towns_at_once>,
+) -> Advisory {
+  disaster = error.found(tx.find<Disaster>(access.disasters(), id))
+  var wanted = towns_in(id)
+  if filter.town_id is some(town_id) { wanted = wanted.where("id = {town_id}") }
+  page = tx.page<TownId>(wanted, "id", paging.page())
+
+  as_of = database.now(edit tx)
+  known = items.load_catalog(edit tx)
+  towns = filings.load(edit tx, id, page.items.map(town => town.id))
+  Advisory {
+    disaster,
+    as_of,
+    towns: towns.map(town => reconcile.report(town, known)),
+    next: page.next,
+  }
+}
+
+data Totals is Json { disaster: Disaster, as_of: Moment, totals: List<Total> }
+
+// This reads the whole disaster, so it isn't open to the public.
+fn show_totals(_: SignedIn<Text>, edit tx: Tx, id: Int) -> Totals {
+  disaster = error.found(tx.find<Disaster>(access.disasters(), id))
+  as_of = database.now(edit tx)
+  known = items.load_catalog(edit tx)
+
+  var sums = Map<Text, Balance>()
+  for town_ids in tx.all<Int>("select id from {towns_in(id)} towns").chunks(towns_at_once) {
+    for town in filings.load(edit tx, id, town_ids) {
+      for total in reconcile.report(town, known).totals {
+        edit sum = sums.get_or_insert(total.item, Balance.zero())
+        sum = sum.plus(total.balance.value)
+      }
+    }
+  }
+
+  totals = sums.map((item, sum) => Total { item, unit: known.units[item], balance: Flat(sum) })
+  Totals { disaster, as_of, totals: totals.sorted_by(total => total.item[..]) }
+}

@@ -1,0 +1,71 @@
+import server/scenarios { anonymous }
+import ./helpers {
+  Figures, agency, includes, make_place, need_at, send_request, send_revision, set_up_palo,
+  total_of, with_server,
+}
+
+with scenarios
+
+test "a need that the town includes is counted once in every total" {
+  with_server(() => {
+    palo = set_up_palo()
+    _ = send_request(agency(), palo.baras, [("water", 400)])
+    _ = send_request(agency(), palo.cogon, [("water", 50)])
+    _ = send_request(agency(), palo.town, [("water", 1000)], [includes(palo.baras, "water", 300)])
+
+    expect need_at(palo.town, "water") is Figures { requested: 1000, need: 1000, .. }
+    expect need_at(palo.baras, "water") is Figures { requested: 400, overlap: 300, need: 100, .. }
+    expect need_at(palo.cogon, "water") is Figures { requested: 50, overlap: 0, need: 50, .. }
+    expect total_of("water") is Figures { requested: 1450, overlap: 300, unmet: 1150, .. }
+
+    shown = anonymous().get("/disasters/1/advisory")
+    expect shown.int_at("towns.0.totals.0.unmet") == 1150
+    expect shown.text_at("towns.0.totals.0.unit") == "liter"
+  })
+}
+
+test "packs and loose items overlap by their contents, whichever request comes first" {
+  with_server(() => {
+    palo = set_up_palo()
+    _ = send_request(
+      agency(),
+      palo.town,
+      [("family_pack", 50)],
+      [includes(palo.baras, "family_pack", 10)],
+    )
+    expect total_of("water").need == 1000
+
+    _ = send_request(agency(), palo.baras, [("water", 200), ("rice", 100)])
+    expect total_of("water").need == 1000 and total_of("rice").need == 340
+  })
+}
+
+test "only the latest revision is counted, and only in its own disaster" {
+  with_server(() => {
+    palo = set_up_palo()
+    id = send_request(agency(), palo.baras, [("water", 400), ("tarp", 9)]).int_at("id")
+    _ = send_revision(agency(), id, 1, [("water", 250)])
+    expect total_of("water").need == 250 and total_of("tarp").need == 0
+
+    _ = agency().post("/disasters", `{"name":"Rai"}`)
+    expect anonymous().get("/disasters/2/advisory").int_at("towns.size") == 0
+    expect agency().get("/disasters/2/totals").int_at("totals.size") == 0
+    expect anonymous().get("/disasters/3/advisory").status() == 404
+  })
+}
+
+test "the advisory comes a few towns at a time, and the totals cover them all" {
+  with_server(() => {
+    _ = set_up_palo()
+    towns = List.filled_by(12, i => make_place("Town {i}"))
+    for town in towns { _ = send_request(agency(), town, [("rice", 5)]) }
+
+    first = anonymous().get("/disasters/1/advisory")
+    second = anonymous().get("/disasters/1/advisory?after={first.text_at("next")}")
+    expect first.int_at("towns.size") == 10 and second.int_at("towns.size") == 2
+    expect second.int_at("towns.1.town_id") == towns[11]
+    expect anonymous().get("/disasters/1/advisory?town_id={towns[3]}").text_at("towns.0.name")
+      == "Town 3"
+    expect total_of("rice").need == 60
+  })
+}

@@ -1,0 +1,70 @@
+// Reads what the places of some towns have filed in one disaster.
+import sql { Row }
+import server/db { Tx }
+import ./access
+import ./catalog { Line }
+import ./overlaps { Overlap }
+import ./reconcile { Filing, TownFilings }
+
+data Heading is Row {
+  id: Int,
+  revision: Int,
+  place_id: Int,
+  name: Text,
+  town_id: Int,
+  town_name: Text,
+}
+
+data LineRow is Row { request_id: Int, line: Line }
+data OverlapRow is Row { request_id: Int, overlap: Overlap }
+
+// Returns the towns in order of id, without any where nothing has been requested.
+pub fn load(edit tx: Tx, disaster_id: Int, town_ids: [Int]) -> List<TownFilings> {
+  requests = access.requests().where("disaster_id = {disaster_id} and town_id = any({town_ids})")
+  headings = tx.all<Heading>("""
+    select request.id, revision, place_id, own.name, request.town_id, town.name as town_name
+    from {requests}
+    join (select id, name from {access.places()}) own on own.id = request.place_id
+    join (select id, name from {access.places()}) town on town.id = request.town_id
+    order by request.town_id, place_id
+    """)
+
+  var lines = Map<Int, List<Line>>()
+  for row in tx.all<LineRow>("""
+    select line.* from {requests}
+    join {access.lines()} on line.request_id = request.id and line.revision = request.revision
+    """) {
+    lines.get_or_insert(row.request_id, []).push(row.line)
+  }
+
+  var declared = Map<Int, List<Overlap>>()
+  for row in tx.all<OverlapRow>("""
+    select overlap.* from {requests}
+    join {access.overlaps()}
+      on overlap.request_id = request.id and overlap.revision = request.revision
+    """) {
+    declared.get_or_insert(row.request_id, []).push(row.overlap)
+  }
+
+  var towns = Map<Int, TownFilings>()
+  for heading in headings {
+    Heading { id, revision, place_id, name, town_id, town_name } = heading
+    filing = Filing {
+      request_id: id,
+      revision,
+      place_id,
+      name,
+      lines: lines.swap_remove(id) else [],
+    }
+
+    edit town = towns.get_or_insert(town_id, TownFilings { town_id, name: town_name })
+    if place_id == town_id {
+      town.own = filing
+      town.overlaps = declared.swap_remove(id) else []
+    } else {
+      town.villages.push(filing)
+    }
+  }
+
+  towns.values()
+}

@@ -1,0 +1,97 @@
+// Turns what a town and its villages have filed into that town's part of the advisory.
+import format { Flat }
+import json { Json }
+import ./catalog { Catalog, Counts, Line, amount_of }
+import ./counting { Balance, Supply, Town, Village }
+import ./overlaps { Overlap }
+
+// One place's request, at the revision that's in force.
+pub data Filing { request_id: Int, revision: Int, place_id: Int, name: Text, lines: List<Line> }
+
+// `own` is the town's own request, which may not have come yet. `overlaps` are part of it.
+pub data TownFilings {
+  town_id: Int,
+  name: Text,
+  own: Filing? = none,
+  overlaps: List<Overlap> = [],
+  villages: List<Filing> = [],
+}
+
+pub data Need { item: Text, unit: Text, balance: Flat<Balance> }
+
+pub data PlaceReport {
+  place_id: Int,
+  name: Text,
+  request_id: Int,
+  revision: Int,
+  needs: List<Need>,
+}
+
+pub data Total { item: Text, unit: Text, balance: Flat<Balance> }
+pub data TownReport { town_id: Int, name: Text, totals: List<Total>, places: List<PlaceReport> }
+pub TownReport is Json
+pub Total is Json
+
+// A filing, with its packs opened.
+data Opened { requested: Counts = Map() }
+
+fn Filing.opened(self, known: Catalog) -> Opened { Opened { requested: known.count(@lines) } }
+
+// Returns the figures for each plain item that any of the places has to do with, in order of code.
+// Each has all of the villages, in the order of `filings.villages`.
+fn by_item(filings: TownFilings, known: Catalog) -> List<(Text, Town)> {
+  own = filings.own.map(filing => filing.opened(known)) else Opened {}
+  villages = filings.villages.map(filing => filing.opened(known))
+  declared = Map.of(filings.overlaps, overlap => ((overlap.village_id, overlap.item), overlap))
+
+  var items = Set.of(own.requested.keys())
+  for village in villages { items.extend(village.requested.keys()) }
+
+  items.keys().sorted().map(item => {
+    var town = Town { requested: amount_of(own.requested, item) }
+    for at, village in villages {
+      overlap = declared.get((filings.villages[at].place_id, item))
+      town.villages.push(Village {
+        requested: amount_of(village.requested, item),
+        included: overlap?.included else 0,
+      })
+    }
+
+    (item, town)
+  })
+}
+
+fn Filing.empty_report(self) -> PlaceReport {
+  PlaceReport {
+    place_id: @place_id,
+    name: @name,
+    request_id: @request_id,
+    revision: @revision,
+    needs: [],
+  }
+}
+
+// Leaves out an item that the place has neither asked for nor received.
+fn PlaceReport.add(edit self, need: Need) {
+  if need.balance.value.requested > 0 or need.balance.value.received > 0 { @needs.push(need) }
+}
+
+pub fn report(filings: TownFilings, known: Catalog) -> TownReport {
+  var own = filings.own.map(filing => filing.empty_report())
+  var villages = filings.villages.map(filing => filing.empty_report())
+  var totals = List<Total>()
+  for (item, town) in by_item(filings, known) {
+    unit = known.units[item]
+    totals.push(Total { item, unit, balance: Flat(town.total()) })
+    if edit own is some(place) {
+      place.add(Need { item, unit, balance: Flat(town.balance()) })
+    }
+
+    for at, village in town.villages {
+      villages[at].add(Need { item, unit, balance: Flat(village.balance()) })
+    }
+  }
+
+  if take own is some(place) { villages.insert(0, place) }
+  TownReport { town_id: filings.town_id, name: filings.name, totals, places: villages }
+}
