@@ -1,7 +1,7 @@
 import server/scenarios { anonymous }
 import ./helpers {
-  Figures, agency, includes, make_place, need_at, send_request, send_revision, set_up_palo,
-  total_of, with_server,
+  Figures, ShownDoubt, shown_town, agency, includes, make_place, need_at, send_request,
+  send_revision, set_up_palo, total_of, with_server,
 }
 
 with scenarios
@@ -67,5 +67,37 @@ test "the advisory comes a few towns at a time, and the totals cover them all" {
     expect anonymous().get("/disasters/1/advisory?town_id={towns[3]}").text_at("towns.0.name")
       == "Town 3"
     expect total_of("rice").need == 60
+  })
+}
+
+test "an undeclared overlap is counted in both places, and marked" {
+  with_server(() => {
+    palo = set_up_palo()
+    _ = send_request(agency(), palo.baras, [("water", 400), ("tarp", 9)])
+    _ = send_request(agency(), palo.town, [("family_pack", 50)])
+
+    expect total_of("water").need == 1400
+    expect shown_town().for_review
+      == [ShownDoubt { village_id: palo.baras, item: "water", reason: "undeclared", at_stake: 400 }]
+    expect need_at(palo.baras, "water").is_doubtful and need_at(palo.town, "water").is_doubtful
+    expect not need_at(palo.baras, "tarp").is_doubtful
+      and not need_at(palo.town, "rice").is_doubtful
+  })
+}
+
+test "a village's revision puts the town's declaration in doubt" {
+  with_server(() => {
+    palo = set_up_palo()
+    id = send_request(agency(), palo.baras, [("water", 300)]).int_at("id")
+    _ = send_request(agency(), palo.town, [("water", 1000)], [includes(palo.baras, "water", 300)])
+    expect shown_town().for_review.is_empty()
+
+    _ = send_revision(agency(), id, 1, [("water", 450)])
+    expect shown_town().for_review is [ShownDoubt { reason: "undeclared", at_stake: 150, .. }]
+    expect total_of("water").need == 1150
+
+    _ = send_revision(agency(), id, 2, [])
+    expect shown_town().for_review is [ShownDoubt { reason: "outdated", at_stake: 300, .. }]
+    expect total_of("water").need == 1000
   })
 }

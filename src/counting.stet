@@ -9,8 +9,15 @@ import ./catalog { Amount }
 // What has been promised to a place. Each unit is at one stage.
 pub data Supply { delivered: Amount = 0, in_transit: Amount = 0, pledged: Amount = 0 }
 
-// `included` is how much of its need the town says that its own request includes.
-pub data Village { requested: Amount, included: Amount = 0, supply: Supply = Supply {} }
+// The town says that its own request includes `included` of the village's need, and leaves out
+// `separate`.
+pub data Village {
+  requested: Amount,
+  included: Amount = 0,
+  separate: Amount = 0,
+  supply: Supply = Supply {},
+}
+
 pub data Town { requested: Amount, supply: Supply = Supply {}, villages: List<Village> = [] }
 
 // One row of the advisory, or the sum of several.

@@ -112,6 +112,7 @@ pub data Figures {
   open: Int = 0,
   received: Int = 0,
   surplus: Int = 0,
+  is_doubtful: Bool = false,
 }
 
 pub Figures is Json
@@ -121,7 +122,8 @@ pub fn figures_for(rows: [Figures], item: Str) -> Figures {
 }
 
 pub data ShownPlace { place_id: Int, needs: List<Figures> }
-pub data ShownTown { totals: List<Figures>, places: List<ShownPlace> }
+pub data ShownDoubt { village_id: Int, item: Text, reason: Text, at_stake: Int }
+pub data ShownTown { totals: List<Figures>, places: List<ShownPlace>, for_review: List<ShownDoubt> }
 pub ShownTown is Json
 
 // The first town of the first disaster.

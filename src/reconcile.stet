@@ -1,8 +1,9 @@
 // Turns what a town and its villages have filed into that town's part of the advisory.
 import format { Flat }
 import json { Json }
-import ./catalog { Catalog, Counts, Line, amount_of }
+import ./catalog { Amount, Catalog, Counts, Line, amount_of }
 import ./counting { Balance, Supply, Town, Village }
+import ./doubts { Doubt }
 import ./overlaps { Overlap }
 
 // One place's request, at the revision that's in force.
@@ -17,7 +18,8 @@ pub data TownFilings {
   villages: List<Filing> = [],
 }
 
-pub data Need { item: Text, unit: Text, balance: Flat<Balance> }
+// `is_doubtful` marks both ends of a doubtful overlap.
+pub data Need { item: Text, unit: Text, balance: Flat<Balance>, is_doubtful: Bool }
 
 pub data PlaceReport {
   place_id: Int,
@@ -28,7 +30,25 @@ pub data PlaceReport {
 }
 
 pub data Total { item: Text, unit: Text, balance: Flat<Balance> }
-pub data TownReport { town_id: Int, name: Text, totals: List<Total>, places: List<PlaceReport> }
+
+pub data DoubtfulOverlap {
+  village_id: Int,
+  item: Text,
+  doubt: Flat<Doubt>,
+  town_requested: Amount,
+  village_requested: Amount,
+  included: Amount,
+  separate: Amount,
+}
+
+pub data TownReport {
+  town_id: Int,
+  name: Text,
+  totals: List<Total>,
+  places: List<PlaceReport>,
+  for_review: List<DoubtfulOverlap>,
+}
+
 pub TownReport is Json
 pub Total is Json
 
@@ -54,6 +74,7 @@ fn by_item(filings: TownFilings, known: Catalog) -> List<(Text, Town)> {
       town.villages.push(Village {
         requested: amount_of(village.requested, item),
         included: overlap?.included else 0,
+        separate: overlap?.separate else 0,
       })
     }
 
@@ -79,19 +100,33 @@ fn PlaceReport.add(edit self, need: Need) {
 pub fn report(filings: TownFilings, known: Catalog) -> TownReport {
   var own = filings.own.map(filing => filing.empty_report())
   var villages = filings.villages.map(filing => filing.empty_report())
-  var totals = List<Total>()
+  var totals = List<Total>(), for_review = List<DoubtfulOverlap>()
   for (item, town) in by_item(filings, known) {
     unit = known.units[item]
+    found = doubts.find(town)
     totals.push(Total { item, unit, balance: Flat(town.total()) })
     if edit own is some(place) {
-      place.add(Need { item, unit, balance: Flat(town.balance()) })
+      is_doubtful = found.any(doubt => doubt is not none)
+      place.add(Need { item, unit, balance: Flat(town.balance()), is_doubtful })
     }
 
     for at, village in town.villages {
-      villages[at].add(Need { item, unit, balance: Flat(village.balance()) })
+      is_doubtful = found[at] is not none
+      villages[at].add(Need { item, unit, balance: Flat(village.balance()), is_doubtful })
+      if found[at] is some(doubt) {
+        for_review.push(DoubtfulOverlap {
+          village_id: villages[at].place_id,
+          item,
+          doubt: Flat(doubt),
+          town_requested: town.requested,
+          village_requested: village.requested,
+          included: village.included,
+          separate: village.separate,
+        })
+      }
     }
   }
 
   if take own is some(place) { villages.insert(0, place) }
-  TownReport { town_id: filings.town_id, name: filings.name, totals, places: villages }
+  TownReport { town_id: filings.town_id, name: filings.name, totals, places: villages, for_review }
 }

@@ -1,0 +1,55 @@
+// Which overlaps the agency should look at. A doubt is worked out from the lists that are in force,
+// so it appears when a village revises, and goes when the town's declaration fits again.
+import json { Json }
+import ./catalog { Amount }
+import ./counting { Town, Village }
+
+// undeclared: the village asks for more than the town has spoken for, and the town's request has
+//   room to include it. It's counted in both places, so the total may be too high.
+// outdated: the village asks for less than the town has spoken for, so the town may have included a
+//   need that's gone.
+pub type Reason = undeclared | outdated
+pub Reason is Json
+
+// `at_stake` is the most that the total could be too high by, on this village's account.
+pub data Doubt { reason: Reason, at_stake: Amount }
+
+// Returns an answer for each of the town's villages.
+pub fn find(town: Town) -> List<Doubt?> {
+  claim result.size == town.villages.size
+  claim every at, village in town.villages {
+    (result[at] is not none) == (may_be_counted_twice(town, village) or may_be_gone(village))
+  }
+
+  // Where the town has said nothing of a need that both ask for, it's never passed in silence,
+  // unless all that the town asks for is matched to other villages.
+  claim every at, village in town.villages {
+    if village.requested > 0 and village.included + village.separate == 0 and result[at] is none {
+      town.requested <= town.villages.sum(each => min(each.included, each.requested))
+    }
+  }
+
+  unmatched = town.requested - town.villages.sum(village => village.overlap())
+  town.villages.map(village => doubt_about(village, unmatched))
+}
+
+// `unmatched` is the part of the town's request that isn't any village's overlap.
+fn doubt_about(village: Village, unmatched: Int) -> Doubt? {
+  unspoken = village.requested - village.included - village.separate
+  if unspoken > 0 and unmatched > 0 {
+    Doubt { reason: :undeclared, at_stake: min(unspoken, unmatched) }
+  } else if unspoken < 0 and village.included > 0 {
+    Doubt { reason: :outdated, at_stake: min(-unspoken, village.included) }
+  } else {
+    none
+  }
+}
+
+spec fn may_be_counted_twice(town: Town, village: Village) -> Bool {
+  village.requested > village.included + village.separate
+    and town.requested > town.villages.sum(each => min(each.included, each.requested))
+}
+
+spec fn may_be_gone(village: Village) -> Bool {
+  village.included > 0 and village.requested < village.included + village.separate
+}
