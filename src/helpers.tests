@@ -141,3 +141,8 @@ pub fn total_of(item: Str) -> Figures {
   totals = agency().get("/disasters/1/totals").json_at("totals")
   figures_for(json.decode<List<Figures>>(totals), item)
 }
+
+pub fn send_review(client: TestClient, id: Int, replaces: Int, overlaps: [SentOverlap]) -> Reply {
+  body = json.object().put("replaces", replaces).put("overlaps", overlaps)
+  client.post("/requests/{id}/reviews", body.finish())
+}

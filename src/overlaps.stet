@@ -54,6 +54,13 @@ pub fn opened(sent: [NewOverlap], village_ids: Set<Int>, known: Catalog) -> List
   overlaps
 }
 
+// Each of `changes` replaces what was said about its village and item. Two zeros take that back.
+pub fn amended(earlier: [Overlap], changes: [Overlap]) -> List<Overlap> {
+  var latest = Map.of(earlier, overlap => ((overlap.village_id, overlap.item), overlap))
+  for change in changes { latest[(change.village_id, change.item)] = change }
+  latest.values().filter(overlap => overlap.included > 0 or overlap.separate > 0)
+}
+
 // A town can't include more of an item than it asks for, or removing the overlaps would remove a
 // need that nobody else has counted.
 pub fn check_fit(overlaps: [Overlap], lines: [Line], known: Catalog) {

@@ -1,6 +1,7 @@
 import server/scenarios
 import ./helpers {
-  agency, includes, leaves_out, make_place, send_request, send_revision, set_up_palo, with_server,
+  agency, includes, leaves_out, make_place, make_user, send_review, shown_town, total_of,
+  send_request, send_revision, set_up_palo, with_server,
 }
 
 with scenarios
@@ -55,5 +56,30 @@ test "only a town declares overlaps, each once, and with its own villages" {
     expect send_request(agency(), palo.town, [("water", 9)], twice).status() == 400
     unknown = [includes(palo.baras, "gold", 1)]
     expect send_request(agency(), palo.town, [("water", 9)], unknown).status() == 400
+  })
+}
+
+test "a review settles the doubts that it names, and keeps the rest of the request" {
+  with_server(() => {
+    palo = set_up_palo()
+    _ = send_request(agency(), palo.baras, [("water", 400)])
+    _ = send_request(agency(), palo.cogon, [("water", 700)])
+    id = send_request(agency(), palo.town, [("water", 1000)]).int_at("id")
+    expect shown_town().for_review.size == 2 and total_of("water").need == 2100
+
+    baras = [includes(palo.baras, "water", 400)]
+    expect send_review(make_user("ann", "officer", palo.baras), id, 1, baras).status() == 403
+    expect send_review(agency(), id, 1, baras).int_at("revision") == 2
+    expect shown_town().for_review.size == 1 and total_of("water").need == 1700
+
+    cogon = [leaves_out(palo.cogon, "water", 700)]
+    expect send_review(agency(), id, 2, [includes(palo.cogon, "water", 700)]).status() == 400
+    expect send_review(agency(), id, 1, cogon).status() == 409
+    expect send_review(agency(), id, 2, cogon).status() == 201
+    expect shown_town().for_review.is_empty() and total_of("water").need == 1700
+
+    expect send_review(agency(), id, 3, [includes(palo.baras, "water", 0)]).int_at("overlaps.size")
+      == 1
+    expect shown_town().for_review.size == 1 and total_of("water").need == 2100
   })
 }

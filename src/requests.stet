@@ -25,6 +25,7 @@ pub fn add_routes(edit router: http.Router<Text>) {
   router.with(http.Options { max_body: 2_000_000 }, group => {
     group.change("POST /requests", submit)
     group.change("POST /requests/:id/revisions", revise)
+    group.change("POST /requests/:id/reviews", review)
   })
 }
 
@@ -132,6 +133,18 @@ data NewRevision is Json { replaces: Int, lines: NewLines, overlaps: NewOverlaps
 fn revise(user: User, edit tx: Tx, id: Int, new: NewRevision) -> Created<Revision> {
   request = begin_revision(edit tx, user, id, new.replaces)
   Created(check_and_save(edit tx, user, request, new.lines, new.overlaps))
+}
+
+data Review is Json { replaces: Int, overlaps: NewOverlaps }
+
+// Settles some of a town's overlaps. It's a revision that keeps the lines and the other overlaps.
+fn review(user: User, edit tx: Tx, id: Int, new: Review) -> Created<Revision> {
+  request = begin_revision(edit tx, user, id, new.replaces)
+  known = items.load_catalog(edit tx)
+  settled = overlaps.opened(new.overlaps, village_ids(edit tx, request), known)
+  declared = overlaps.amended(load_overlaps(edit tx, request, new.replaces), settled)
+  lines = load_lines(edit tx, request, new.replaces)
+  Created(save_revision(edit tx, user, request, lines, declared, known))
 }
 
 // Moves the request on to its next number. The caller says which revision they're replacing, so
