@@ -17,4 +17,4 @@ SPEC.md is a brief, so these were decided without the owner.
 4. When a pledge lapses, its unshipped part is an open need again, and its shipped part still counts.
 5. A family pack counts as exactly its contents.
 6. An overlap that may be counted wrongly is marked for review.
-7. Nobody but the agency speaks for another place, and nobody ships another donor's pledge.
+7. Nobody but the agency speaks for another place or another donor.

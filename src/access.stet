@@ -193,3 +193,36 @@ pub fn overlaps() -> sql.Rows<Overlaps> { Overlaps.under(Requests.rows().as_pare
 pub fn overlaps_to_write(user: User, request_id: Id<Requests>) -> sql.Writable<Overlaps> {
   Overlaps.under(requests_to_write(user).as_parents()).writable().under_parent(request_id)
 }
+
+pub type Pledges {}
+
+Pledges is tables.Shared {
+  name = "pledge"
+  fixed = ["request_id", "donor_id", "line", "item", "quantity", "lapses_at"]
+}
+
+pub Pledges is row_ids.Table {
+  Key = Int
+  fn column() -> row_ids.Column { Pledges.whole().ids_in("id") }
+}
+
+fn pledges_of(user: User) -> sql.Writable<Pledges, sql.Everyone> {
+  match user.role {
+    :agency => Pledges.rows()
+    :donor => Pledges.rows().restrict_to("donor_id = {user.id}")
+    :officer | :receiver => Pledges.rows().where(
+      "request_id in (select request.id from {requests()} where request.place_id = {user.place_id})"
+    )
+  }
+}
+
+// A donor sees their own pledges, and a place's people see those that were made to it.
+pub fn visible_pledges(user: User) -> sql.Rows<Pledges> { pledges_of(user).read_only() }
+
+pub fn pledges_to_write(user: User) -> sql.Writable<Pledges, sql.Everyone> {
+  if user.role.is_local() {
+    fail error.forbidden("only a donor or the agency may do that")
+  }
+
+  pledges_of(user)
+}

@@ -20,6 +20,11 @@ pub fn Catalog.is_plain(self, code: Str) -> Bool {
   @contents.get(code) is some(parts) and parts.any(part => part.item == code)
 }
 
+// The plain items in one of `code` that `other` has too.
+pub fn Catalog.in_common(self, code: Str, other: Str) -> List<Line> {
+  @contents[code].filter(part => @contents[other].any(each => each.item == part.item))
+}
+
 // How much there is of each plain item.
 pub type Counts = Map<Text, Amount>
 

@@ -109,5 +109,21 @@ pub Migrations is db.Schema {
           foreign key (request_id, revision) references revision)
         """,
     ),
+    db.step(
+      "create_pledge",
+      """
+        create table pledge (
+          id bigserial primary key,
+          request_id bigint not null references request,
+          donor_id bigint not null references account,
+          line text not null references item,
+          item text not null references item,
+          quantity bigint not null check (quantity > 0),
+          lapses_at timestamptz not null,
+          is_withdrawn boolean not null default false);
+        create index pledge_by_request on pledge (request_id, id);
+        create index pledge_by_donor on pledge (donor_id, id)
+        """,
+    ),
   ]
 }

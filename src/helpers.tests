@@ -146,3 +146,14 @@ pub fn send_review(client: TestClient, id: Int, replaces: Int, overlaps: [SentOv
   body = json.object().put("replaces", replaces).put("overlaps", overlaps)
   client.post("/requests/{id}/reviews", body.finish())
 }
+
+pub fn send_pledge(
+  client: TestClient,
+  request_id: Int,
+  line: Str,
+  quantity: Int,
+  item: Text? = none,
+) -> Reply {
+  body = json.object().put("request_id", request_id).put("line", line).put("item", item)
+  client.post("/pledges", body.put("quantity", quantity).finish())
+}

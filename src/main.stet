@@ -11,6 +11,7 @@ import server/http
 import ./access { Role }
 import ./accounts
 import ./database
+import ./pledges
 import ./advisory
 import ./requests
 import ./items
@@ -24,6 +25,7 @@ fn add_routes(edit router: http.Router<Text>) {
   items.add_routes(edit router)
   requests.add_routes(edit router)
   advisory.add_routes(edit router)
+  pledges.add_routes(edit router)
   router.health("/healthz", () => true)
 }
 

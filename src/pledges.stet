@@ -1,0 +1,138 @@
+// Donors pledge goods against a request's lines, and may withdraw what they haven't shipped.
+import error
+import json { Json }
+import sql { Row }
+import server/db { Page, Tx }
+import server/http { Created }
+import server/row
+import server/row_ids { Id }
+import server/verbs { Verbs }
+import ./access { Pledges, User }
+import ./catalog { Amount, Line }
+import ./database
+import ./disasters { Disaster }
+import ./fields { Code, Paging, Quantity }
+import ./items
+import ./lists
+import ./progress { Progress, Status }
+import ./requests { Request }
+
+pub fn add_routes(edit router: http.Router<Text>) {
+  router.query("GET /pledges", list_pledges)
+  router.query("GET /pledges/:id", show_pledge)
+  router.change("POST /pledges", add_pledge)
+  router.change("POST /pledges/:id/withdrawal", withdraw)
+}
+
+// `line` is the code of the line that it was made against, and `item` is what it promises.
+pub data Pledge {
+  id: Id<Pledges>,
+  request_id: Int,
+  donor_id: Int,
+  line: Text,
+  item: Text,
+  progress: Progress,
+}
+
+pub Pledge is Row
+
+pub fn with_progress(pledges: sql.Rows<Pledges>) -> sql.Rows<Pledge> {
+  "select pledge.*, 0 as shipped, 0 as in_transit, 0 as delivered from {pledges}"
+}
+
+pub fn find(edit tx: Tx, user: User, id: Int) -> Pledge {
+  error.found(tx.find<Pledge>(with_progress(access.visible_pledges(user)), id))
+}
+
+// The last five amounts add up to `quantity`.
+data Shown is Json {
+  id: Id<Pledges>,
+  request_id: Int,
+  donor_id: Int,
+  line: Text,
+  item: Text,
+  status: Status,
+  lapses_at: Moment,
+  quantity: Amount,
+  delivered: Amount,
+  in_transit: Amount,
+  pledged: Amount,
+  lost: Amount,
+  released: Amount,
+}
+
+fn Pledge.shown(self, now: Moment) -> Shown {
+  Progress { quantity, shipped, lapses_at, .. } = @progress
+  supply = @progress.supply(now)
+  Shown {
+    id: @id,
+    request_id: @request_id,
+    donor_id: @donor_id,
+    line: @line,
+    item: @item,
+    status: @progress.status(now),
+    lapses_at,
+    quantity,
+    delivered: supply.delivered,
+    in_transit: supply.in_transit,
+    pledged: supply.pledged,
+    lost: shipped - supply.delivered - supply.in_transit,
+    released: quantity - shipped - supply.pledged,
+  }
+}
+
+data Filter is http.Query { request_id: Int? = none }
+
+fn list_pledges(user: User, edit tx: Tx, filter: Filter, paging: Paging) -> Page<Shown> {
+  var rows = access.visible_pledges(user)
+  if filter.request_id is some(id) { rows = rows.where("request_id = {id}") }
+  page = tx.page<Pledge>(with_progress(rows), "id", paging.page())
+  now = database.now(edit tx)
+  Page { items: page.items.map(pledge => pledge.shown(now)), next: page.next }
+}
+
+fn show_pledge(user: User, edit tx: Tx, id: Int) -> Shown {
+  find(edit tx, user, id).shown(database.now(edit tx))
+}
+
+// The item is the line's own, unless it's given: packs may go against a line of water.
+data NewPledge is Json { request_id: Int, line: Code, item: Code?, quantity: Quantity }
+
+fn add_pledge(user: User, edit tx: Tx, new: NewPledge) -> Created<Shown> {
+  own = access.pledges_to_write(user)
+  found = tx.find<Request>(access.requests(), new.request_id)
+  request = error.check_field("request_id", found, "isn't a request")
+  if not requests.load_lines(edit tx, request, request.revision)
+      .any(line => line.item == new.line) {
+    fail error.conflict("the request has no such line now", code: "no_such_line")
+  }
+
+  known = items.load_catalog(edit tx)
+  item = new.item else new.line
+  lists.check_listed(known, item, "item")
+  lists.check_size(known.count([Line { item, quantity: new.quantity }]), "quantity")
+  if known.in_common(item, new.line).is_empty() {
+    fail fields.invalid("item", "has nothing that the line asks for")
+  }
+
+  now = database.now(edit tx)
+  disaster = row.required(tx.find<Disaster>(access.disasters(), request.disaster_id))
+  id = row.required(tx.execute_one<Int>("""
+    insert into {own} (request_id, donor_id, line, item, quantity, lapses_at)
+    values ({request.id}, {user.id}, {new.line}, {item}, {new.quantity},
+      {now + 1h * disaster.pledge_hours})
+    returning id
+    """))
+  Created(find(edit tx, user, id).shown(now))
+}
+
+// Releases the unshipped part at once. If there's none left to release, nothing changes.
+fn withdraw(user: User, edit tx: Tx, id: Int) -> Shown {
+  own = access.pledges_to_write(user)
+  now = database.now(edit tx)
+  if find(edit tx, user, id).progress.status(now) is :active {
+    tx.must_change("update {own} set is_withdrawn = true where id = {id}")
+  }
+
+  find(edit tx, user, id).shown(now)
+}

@@ -1,0 +1,59 @@
+import server/scenarios { move_clock }
+import ./helpers {
+  agency, make_user, send_pledge, send_request, send_revision, set_up_palo, with_server,
+}
+
+with scenarios
+
+test "a donor pledges against a line that's in force, with goods that fit it" {
+  with_server(() => {
+    palo = set_up_palo()
+    di = make_user("di", "donor")
+    id = send_request(agency(), palo.baras, [("water", 400), ("tarp", 9)]).int_at("id")
+    expect send_pledge(di, id, "water", 100).text_at("item") == "water"
+    expect send_pledge(di, id, "water", 5, item: "family_pack").status() == 201
+    expect send_pledge(di, id, "tarp", 5, item: "family_pack").status() == 400
+    expect send_pledge(di, id, "tarp", 5, item: "gold").status() == 400
+    expect send_pledge(di, id, "tarp", 0).status() == 400
+    expect send_pledge(di, 99, "tarp", 5).status() == 400
+    expect send_pledge(make_user("ann", "officer", palo.baras), id, "tarp", 5).status() == 403
+
+    _ = send_revision(agency(), id, 1, [("water", 400)])
+    expect send_pledge(di, id, "tarp", 5).text_at("code") == "no_such_line"
+  })
+}
+
+test "a pledge lapses after its disaster's time" {
+  with_server(() => {
+    di = make_user("di", "donor")
+    id = send_request(agency(), set_up_palo().baras, [("water", 400)]).int_at("id")
+    path = "/pledges/{send_pledge(di, id, "water", 100).int_at("id")}"
+
+    move_clock(72h - 1m)
+    expect di.get(path).text_at("status") == "active" and di.get(path).int_at("pledged") == 100
+    move_clock(1m)
+    expect di.get(path).text_at("status") == "lapsed" and di.get(path).int_at("released") == 100
+    expect di.post("{path}/withdrawal", "").text_at("status") == "lapsed"
+  })
+}
+
+test "a pledge is seen by its donor, its place and the agency, and withdrawn by its donor" {
+  with_server(() => {
+    palo = set_up_palo()
+    (di, ed) = (make_user("di", "donor"), make_user("ed", "donor"))
+    (here, there) =
+      (make_user("ann", "officer", palo.baras), make_user("bo", "receiver", palo.cogon))
+    id = send_request(here, palo.baras, [("water", 400)]).int_at("id")
+    path = "/pledges/{send_pledge(di, id, "water", 100).int_at("id")}"
+
+    for (client, count) in [(di, 1), (here, 1), (agency(), 1), (ed, 0), (there, 0)] {
+      expect client.get("/pledges?request_id={id}").int_at("items.size") == count
+      expect client.get(path).status() == if count == 1 { 200 } else { 404 }
+    }
+
+    expect ed.post("{path}/withdrawal", "").status() == 404
+    expect here.post("{path}/withdrawal", "").status() == 403
+    expect di.post("{path}/withdrawal", "").text_at("status") == "withdrawn"
+    expect di.get(path).int_at("released") == 100
+  })
+}
