@@ -219,6 +219,9 @@ fn pledges_of(user: User) -> sql.Writable<Pledges, sql.Everyone> {
 // A donor sees their own pledges, and a place's people see those that were made to it.
 pub fn visible_pledges(user: User) -> sql.Rows<Pledges> { pledges_of(user).read_only() }
 
+// Everyone's, for the advisory. package.stet lets only filings.stet call this.
+pub fn pledges_to_count() -> sql.Rows<Pledges> { Pledges.rows().read_only() }
+
 pub fn pledges_to_write(user: User) -> sql.Writable<Pledges, sql.Everyone> {
   if user.role.is_local() {
     fail error.forbidden("only a donor or the agency may do that")

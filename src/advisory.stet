@@ -49,7 +49,7 @@ fn show_advisory(
 
   as_of = database.now(edit tx)
   known = items.load_catalog(edit tx)
-  towns = filings.load(edit tx, id, page.items.map(town => town.id))
+  towns = filings.load(edit tx, id, page.items.map(town => town.id), as_of)
   Advisory {
     disaster,
     as_of,
@@ -68,7 +68,7 @@ fn show_totals(_: SignedIn<Text>, edit tx: Tx, id: Int) -> Totals {
 
   var sums = Map<Text, Balance>()
   for town_ids in tx.all<Int>("select id from {towns_in(id)} towns").chunks(towns_at_once) {
-    for town in filings.load(edit tx, id, town_ids) {
+    for town in filings.load(edit tx, id, town_ids, as_of) {
       for total in reconcile.report(town, known).totals {
         edit sum = sums.get_or_insert(total.item, Balance.zero())
         sum = sum.plus(total.balance.value)

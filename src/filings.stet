@@ -1,10 +1,11 @@
-// Reads what the places of some towns have filed in one disaster.
+// Reads what the places of some towns have filed in one disaster, and what has been sent to them.
 import sql { Row }
 import server/db { Tx }
 import ./access
 import ./catalog { Line }
 import ./overlaps { Overlap }
-import ./reconcile { Filing, TownFilings }
+import ./pledges { Pledge }
+import ./reconcile { Filing, Promised, TownFilings }
 
 data Heading is Row {
   id: Int,
@@ -19,7 +20,7 @@ data LineRow is Row { request_id: Int, line: Line }
 data OverlapRow is Row { request_id: Int, overlap: Overlap }
 
 // Returns the towns in order of id, without any where nothing has been requested.
-pub fn load(edit tx: Tx, disaster_id: Int, town_ids: [Int]) -> List<TownFilings> {
+pub fn load(edit tx: Tx, disaster_id: Int, town_ids: [Int], now: Moment) -> List<TownFilings> {
   requests = access.requests().where("disaster_id = {disaster_id} and town_id = any({town_ids})")
   headings = tx.all<Heading>("""
     select request.id, revision, place_id, own.name, request.town_id, town.name as town_name
@@ -46,6 +47,13 @@ pub fn load(edit tx: Tx, disaster_id: Int, town_ids: [Int]) -> List<TownFilings>
     declared.get_or_insert(row.request_id, []).push(row.overlap)
   }
 
+  made = access.pledges_to_count().where("request_id = any({headings.map(heading => heading.id)})")
+  var promised = Map<Int, List<Promised>>()
+  for pledge in tx.all<Pledge>("select * from {pledges.with_progress(made)} pledge") {
+    supply = pledge.progress.supply(now)
+    promised.get_or_insert(pledge.request_id, []).push(Promised { item: pledge.item, supply })
+  }
+
   var towns = Map<Int, TownFilings>()
   for heading in headings {
     Heading { id, revision, place_id, name, town_id, town_name } = heading
@@ -55,6 +63,7 @@ pub fn load(edit tx: Tx, disaster_id: Int, town_ids: [Int]) -> List<TownFilings>
       place_id,
       name,
       lines: lines.swap_remove(id) else [],
+      promised: promised.swap_remove(id) else [],
     }
 
     edit town = towns.get_or_insert(town_id, TownFilings { town_id, name: town_name })

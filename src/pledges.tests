@@ -1,6 +1,7 @@
 import server/scenarios { move_clock }
 import ./helpers {
-  agency, make_user, send_pledge, send_request, send_revision, set_up_palo, with_server,
+  Figures, includes, need_at, total_of, agency, make_user, send_pledge, send_request, send_revision,
+  set_up_palo, with_server,
 }
 
 with scenarios
@@ -55,5 +56,26 @@ test "a pledge is seen by its donor, its place and the agency, and withdrawn by 
     expect here.post("{path}/withdrawal", "").status() == 403
     expect di.post("{path}/withdrawal", "").text_at("status") == "withdrawn"
     expect di.get(path).int_at("released") == 100
+  })
+}
+
+test "a pledge leaves the need unmet, and opens it again when it lapses or is withdrawn" {
+  with_server(() => {
+    baras = set_up_palo().baras
+    di = make_user("di", "donor")
+    id = send_request(agency(), baras, [("water", 400), ("rice", 100)]).int_at("id")
+    _ = send_pledge(di, id, "water", 10, item: "family_pack")
+    move_clock(24h)
+    later = send_pledge(di, id, "water", 50).int_at("id")
+    expect need_at(baras, "water")
+      is Figures { delivered: 0, unmet: 400, pledged: 250, open: 150, .. }
+    expect total_of("rice") is Figures { delivered: 0, unmet: 100, pledged: 60, open: 40, .. }
+
+    move_clock(48h)
+    expect need_at(baras, "water") is Figures { unmet: 400, pledged: 50, open: 350, .. }
+    expect total_of("rice") is Figures { unmet: 100, pledged: 0, open: 100, .. }
+
+    _ = di.post("/pledges/{later}/withdrawal", "")
+    expect total_of("water").open == 400
   })
 }

@@ -6,8 +6,18 @@ import ./counting { Balance, Supply, Town, Village }
 import ./doubts { Doubt }
 import ./overlaps { Overlap }
 
-// One place's request, at the revision that's in force.
-pub data Filing { request_id: Int, revision: Int, place_id: Int, name: Text, lines: List<Line> }
+// What one pledge counts for now, in its own item or pack.
+pub data Promised { item: Text, supply: Supply }
+
+// One place's request, at the revision that's in force, and the pledges to any of its revisions.
+pub data Filing {
+  request_id: Int,
+  revision: Int,
+  place_id: Int,
+  name: Text,
+  lines: List<Line>,
+  promised: List<Promised>,
+}
 
 // `own` is the town's own request, which may not have come yet. `overlaps` are part of it.
 pub data TownFilings {
@@ -53,9 +63,38 @@ pub TownReport is Json
 pub Total is Json
 
 // A filing, with its packs opened.
-data Opened { requested: Counts = Map() }
+data Opened {
+  requested: Counts = Map(),
+  delivered: Counts = Map(),
+  in_transit: Counts = Map(),
+  pledged: Counts = Map(),
+}
 
-fn Filing.opened(self, known: Catalog) -> Opened { Opened { requested: known.count(@lines) } }
+fn Filing.opened(self, known: Catalog) -> Opened {
+  Opened {
+    requested: known.count(@lines),
+    delivered: known.count(@promised_lines(supply => supply.delivered)),
+    in_transit: known.count(@promised_lines(supply => supply.in_transit)),
+    pledged: known.count(@promised_lines(supply => supply.pledged)),
+  }
+}
+
+fn Filing.promised_lines(self, part: fn(Supply) -> Amount) -> List<Line> {
+  @promised
+    .map(each => Line { item: each.item, quantity: part(each.supply) })
+    .filter(line => line.quantity > 0)
+}
+
+// A delivery is still shown once a revision has dropped its line.
+fn Opened.items(self) -> List<Text> { @requested.keys() + @delivered.keys() }
+
+fn Opened.supply(self, item: Str) -> Supply {
+  Supply {
+    delivered: amount_of(@delivered, item),
+    in_transit: amount_of(@in_transit, item),
+    pledged: amount_of(@pledged, item),
+  }
+}
 
 // Returns the figures for each plain item that any of the places has to do with, in order of code.
 // Each has all of the villages, in the order of `filings.villages`.
@@ -64,17 +103,18 @@ fn by_item(filings: TownFilings, known: Catalog) -> List<(Text, Town)> {
   villages = filings.villages.map(filing => filing.opened(known))
   declared = Map.of(filings.overlaps, overlap => ((overlap.village_id, overlap.item), overlap))
 
-  var items = Set.of(own.requested.keys())
-  for village in villages { items.extend(village.requested.keys()) }
+  var items = Set.of(own.items())
+  for village in villages { items.extend(village.items()) }
 
   items.keys().sorted().map(item => {
-    var town = Town { requested: amount_of(own.requested, item) }
+    var town = Town { requested: amount_of(own.requested, item), supply: own.supply(item) }
     for at, village in villages {
       overlap = declared.get((filings.villages[at].place_id, item))
       town.villages.push(Village {
         requested: amount_of(village.requested, item),
         included: overlap?.included else 0,
         separate: overlap?.separate else 0,
+        supply: village.supply(item),
       })
     }
 
