@@ -117,6 +117,13 @@ pub fn Town.balance(self) -> Balance {
   balance(@requested, 0, supply, @supply.delivered, max(supply.delivered - @requested, 0))
 }
 
+// How much more this village could be sent without any going to waste. `town` is its town's
+// balance.
+pub fn Village.room(self, town: Balance) -> Amount {
+  lacking = max(@requested - @supply.delivered - @supply.in_transit - @supply.pledged, 0)
+  min(lacking, @balance().open + town.open)
+}
+
 // The town's balance and its villages', added up.
 pub fn Town.total(self) -> Balance {
   // An included need is counted once.

@@ -32,3 +32,24 @@ test "a town that includes more than the village asks for keeps its own figure" 
   town = Town { requested: 1000, villages: [Village { requested: 200, included: 300 }] }
   expect town.total() is Balance { overlap: 200, need: 1000, .. }
 }
+
+type Few = Int where 0 <= it <= 12
+data Drawn { requested: Few, included: Few, delivered: Few, in_transit: Few, pledged: Few }
+
+fn Drawn.village(self) -> Village {
+  supply = Supply { delivered: @delivered / 3, in_transit: @in_transit / 3, pledged: @pledged / 3 }
+  Village { requested: @requested, included: @included, supply }
+}
+
+test "a pledge to a village helps for as long as there's room, and no longer" (
+  own: Drawn,
+  first: Drawn,
+  others: List<Drawn>,
+  extra: Few,
+) {
+  villages = [first.village()] + others.map(other => other.village())
+  var town = Town { requested: own.requested, supply: own.village().supply, villages }
+  (room, open) = (town.villages[0].room(town.balance()), town.total().open)
+  town.villages[0].supply.pledged += extra
+  expect town.total().open == open - min(extra, room)
+}

@@ -8,13 +8,15 @@ import server/row
 import server/row_ids { Id }
 import server/verbs { Verbs }
 import ./access { Pledges, User }
-import ./catalog { Amount, Line }
+import ./catalog { Amount, Catalog, Line }
 import ./database
 import ./disasters { Disaster }
 import ./fields { Code, Paging, Quantity }
+import ./filings
 import ./items
 import ./lists
 import ./progress { Progress, Status }
+import ./reconcile
 import ./requests { Request }
 
 pub fn add_routes(edit router: http.Router<Text>) {
@@ -111,11 +113,17 @@ fn add_pledge(user: User, edit tx: Tx, new: NewPledge) -> Created<Shown> {
   item = new.item else new.line
   lists.check_listed(known, item, "item")
   lists.check_size(known.count([Line { item, quantity: new.quantity }]), "quantity")
-  if known.in_common(item, new.line).is_empty() {
+  parts = known.in_common(item, new.line)
+  if parts.is_empty() {
     fail fields.invalid("item", "has nothing that the line asks for")
   }
 
   now = database.now(edit tx)
+  most = most_to_pledge(edit tx, request, parts, known, now)
+  if new.quantity > most {
+    fail error.conflict("at most {most} more can be pledged there", code: "more_than_open")
+  }
+
   disaster = row.required(tx.find<Disaster>(access.disasters(), request.disaster_id))
   id = row.required(tx.execute_one<Int>("""
     insert into {own} (request_id, donor_id, line, item, quantity, lapses_at)
@@ -124,6 +132,20 @@ fn add_pledge(user: User, edit tx: Tx, new: NewPledge) -> Created<Shown> {
     returning id
     """))
   Created(find(edit tx, user, id).shown(now))
+}
+
+// This reads the whole town in the pledge's own transaction. So two donors can't both take the same
+// need, even if one comes to it through the town's request and one through the village's.
+fn most_to_pledge(
+  edit tx: Tx,
+  request: Request,
+  parts: [Line],
+  known: Catalog,
+  now: Moment,
+) -> Int {
+  [town] = filings.load(edit tx, request.disaster_id, [request.town_id], now)
+    else panic("a request is in one town")
+  reconcile.report(town, known).most_to_pledge(request.place_id, parts)
 }
 
 // Releases the unshipped part at once. If there's none left to release, nothing changes.

@@ -1,7 +1,8 @@
+import tasks
 import server/scenarios { move_clock }
 import ./helpers {
-  Figures, includes, need_at, total_of, agency, make_user, send_pledge, send_request, send_revision,
-  set_up_palo, with_server,
+  Figures, includes, includes, need_at, total_of, agency, make_user, send_pledge, send_request,
+  send_revision, set_up_palo, with_server,
 }
 
 with scenarios
@@ -77,5 +78,61 @@ test "a pledge leaves the need unmet, and opens it again when it lapses or is wi
 
     _ = di.post("/pledges/{later}/withdrawal", "")
     expect total_of("water").open == 400
+  })
+}
+
+test "no more is pledged than is open, in whole packs, until a pledge lapses" {
+  with_server(() => {
+    di = make_user("di", "donor")
+    id = send_request(agency(), set_up_palo().baras, [("water", 50), ("rice", 900)]).int_at("id")
+    expect send_pledge(di, id, "water", 51).text_at("code") == "more_than_open"
+    expect send_pledge(di, id, "water", 4, item: "family_pack").status() == 409
+    expect send_pledge(di, id, "water", 3, item: "family_pack").status() == 201
+    expect send_pledge(di, id, "water", 1).status() == 409
+
+    move_clock(72h)
+    expect send_pledge(di, id, "water", 50).status() == 201
+  })
+}
+
+test "a line of packs takes pledges until all of its contents are covered" {
+  with_server(() => {
+    di = make_user("di", "donor")
+    id = send_request(agency(), set_up_palo().baras, [("family_pack", 10)]).int_at("id")
+    expect send_pledge(di, id, "family_pack", 200, item: "water").status() == 201
+    expect send_pledge(di, id, "family_pack", 1, item: "water").status() == 409
+    expect send_pledge(di, id, "family_pack", 11).status() == 409
+    expect send_pledge(di, id, "family_pack", 10).status() == 201
+  })
+}
+
+test "when donors go for an included need at once, at the town and the village, one gets it" {
+  with_server(() => {
+    palo = set_up_palo()
+    donors = [make_user("di", "donor"), make_user("ed", "donor"), make_user("flo", "donor")]
+    ids = [
+      send_request(agency(), palo.baras, [("water", 300)]).int_at("id"),
+      send_request(agency(), palo.town, [("water", 300)], [includes(palo.baras, "water", 300)])
+        .int_at("id"),
+    ]
+    expect need_at(palo.baras, "water") is Figures { open: 0, can_pledge: 300, .. }
+
+    statuses = simulate(only: [], () => {
+      tasks.map_index(3, i => send_pledge(donors[i], ids[i % 2], "water", 300).status())
+    })
+
+    expect statuses.sorted() == [201, 409, 409]
+    expect total_of("water") is Figures { need: 300, pledged: 300, open: 0, .. }
+  })
+}
+
+// This runs many times, and loses a different reply each time.
+test "a retry doesn't pledge twice, even if a reply is lost" {
+  with_server(() => {
+    di = make_user("di", "donor").with_header("idempotency-key", "k")
+    id = send_request(agency(), set_up_palo().baras, [("water", 400)]).int_at("id")
+    _ = simulate(only: [:lost_reply], () => send_pledge(di, id, "water", 100))
+    expect send_pledge(di, id, "water", 100).status() == 201
+    expect total_of("water").pledged == 100
   })
 }

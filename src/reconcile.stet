@@ -28,8 +28,16 @@ pub data TownFilings {
   villages: List<Filing> = [],
 }
 
-// `is_doubtful` marks both ends of a doubtful overlap.
-pub data Need { item: Text, unit: Text, balance: Flat<Balance>, is_doubtful: Bool }
+// `can_pledge` is how much more this place could use. For a village, that takes in what's still
+// open of its overlap, so it doesn't add up across places. `is_doubtful` marks both ends of a
+// doubtful overlap.
+pub data Need {
+  item: Text,
+  unit: Text,
+  balance: Flat<Balance>,
+  can_pledge: Amount,
+  is_doubtful: Bool,
+}
 
 pub data PlaceReport {
   place_id: Int,
@@ -143,16 +151,23 @@ pub fn report(filings: TownFilings, known: Catalog) -> TownReport {
   var totals = List<Total>(), for_review = List<DoubtfulOverlap>()
   for (item, town) in by_item(filings, known) {
     unit = known.units[item]
-    found = doubts.find(town)
+    (at_town, found) = (town.balance(), doubts.find(town))
     totals.push(Total { item, unit, balance: Flat(town.total()) })
     if edit own is some(place) {
       is_doubtful = found.any(doubt => doubt is not none)
-      place.add(Need { item, unit, balance: Flat(town.balance()), is_doubtful })
+      place.add(Need { item, unit, balance: Flat(at_town), can_pledge: at_town.open, is_doubtful })
     }
 
     for at, village in town.villages {
-      is_doubtful = found[at] is not none
-      villages[at].add(Need { item, unit, balance: Flat(village.balance()), is_doubtful })
+      (can_pledge, is_doubtful) = (village.room(at_town), found[at] is not none)
+      villages[at].add(Need {
+        item,
+        unit,
+        balance: Flat(village.balance()),
+        can_pledge,
+        is_doubtful,
+      })
+
       if found[at] is some(doubt) {
         for_review.push(DoubtfulOverlap {
           village_id: villages[at].place_id,
@@ -169,4 +184,17 @@ pub fn report(filings: TownFilings, known: Catalog) -> TownReport {
 
   if take own is some(place) { villages.insert(0, place) }
   TownReport { town_id: filings.town_id, name: filings.name, totals, places: villages, for_review }
+}
+
+// The most that may be pledged to a place of something that holds these parts. That's enough to
+// fill the part that takes the most, since a pack can't be split.
+pub fn TownReport.most_to_pledge(self, place_id: Int, parts: [Line]) -> Int {
+  place = @places.first_where(each => each.place_id == place_id) else panic("it has a request")
+  var most = 0
+  for need in place.needs {
+    part = parts.first_where(each => each.item == need.item) else continue
+    most = max(most, need.can_pledge.ceil_div(part.quantity))
+  }
+
+  most
 }
