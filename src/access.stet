@@ -229,3 +229,30 @@ pub fn pledges_to_write(user: User) -> sql.Writable<Pledges, sql.Everyone> {
 
   pledges_of(user)
 }
+
+pub type Shipments {}
+
+Shipments is tables.OfParent {
+  name = "shipment"
+  Parent = Pledges
+  parent_column = "pledge_id"
+  fixed = ["quantity", "shipped_at"]
+}
+
+pub Shipments is row_ids.Table {
+  Key = Int
+  fn column() -> row_ids.Column { Shipments.whole(Pledges.whole()).ids_in("id") }
+}
+
+pub fn visible_shipments(user: User) -> sql.Rows<Shipments> {
+  Shipments.under(pledges_of(user).as_parents()).readable()
+}
+
+// Everyone's, for a pledge's sums. package.stet lets only pledges.stet call this.
+pub fn shipments_to_count() -> sql.Rows<Shipments> {
+  Shipments.under(Pledges.rows().as_parents()).readable()
+}
+
+pub fn shipments_to_send(user: User, pledge_id: Int) -> sql.Writable<Shipments> {
+  Shipments.under(pledges_to_write(user).as_parents()).writable().under_parent(pledge_id)
+}

@@ -1,5 +1,6 @@
 // The tables. Every statement in the program is checked against them.
 import server/db
+import server/db_rules
 import server/idempotency_sql
 import server/row
 
@@ -124,6 +125,22 @@ pub Migrations is db.Schema {
         create index pledge_by_request on pledge (request_id, id);
         create index pledge_by_donor on pledge (donor_id, id)
         """,
+    ),
+    db.step(
+      "create_shipment",
+      """
+        create table shipment (
+          id bigserial primary key,
+          pledge_id bigint not null references pledge,
+          quantity bigint not null check (quantity > 0),
+          shipped_at timestamptz not null default now());
+        create index shipment_by_pledge on shipment (pledge_id)
+        """,
+    ),
+    db_rules.always(
+      "shipped_within_pledge",
+      "pledge",
+      "quantity >= (select coalesce(sum(quantity), 0) from shipment where pledge_id = pledge.id)",
     ),
   ]
 }

@@ -158,3 +158,7 @@ pub fn send_pledge(
   body = json.object().put("request_id", request_id).put("line", line).put("item", item)
   client.post("/pledges", body.put("quantity", quantity).finish())
 }
+
+pub fn send_shipment(client: TestClient, pledge_id: Int, quantity: Int) -> Reply {
+  client.post("/pledges/{pledge_id}/shipments", json.object().put("quantity", quantity).finish())
+}

@@ -11,6 +11,7 @@ import server/http
 import ./access { Role }
 import ./accounts
 import ./database
+import ./shipments
 import ./pledges
 import ./advisory
 import ./requests
@@ -26,6 +27,7 @@ fn add_routes(edit router: http.Router<Text>) {
   requests.add_routes(edit router)
   advisory.add_routes(edit router)
   pledges.add_routes(edit router)
+  shipments.add_routes(edit router)
   router.health("/healthz", () => true)
 }
 

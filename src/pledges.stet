@@ -39,7 +39,14 @@ pub data Pledge {
 pub Pledge is Row
 
 pub fn with_progress(pledges: sql.Rows<Pledges>) -> sql.Rows<Pledge> {
-  "select pledge.*, 0 as shipped, 0 as in_transit, 0 as delivered from {pledges}"
+  """
+    select pledge.*, sums.* from {pledges} cross join lateral (
+      select
+        coalesce(sum(shipment.quantity), 0)::bigint as shipped,
+        coalesce(sum(shipment.quantity), 0)::bigint as in_transit,
+        0 as delivered
+      from {access.shipments_to_count()} where shipment.pledge_id = pledge.id) sums
+    """
 }
 
 pub fn find(edit tx: Tx, user: User, id: Int) -> Pledge {

@@ -1,0 +1,70 @@
+// A donor ships a pledge, in one part or several.
+import error
+import json { Json }
+import sql { Row }
+import server/db { Page, Tx }
+import server/http { Created }
+import server/row
+import server/row_ids { Id }
+import server/verbs { Verbs }
+import ./access { Shipments, User }
+import ./catalog { Amount }
+import ./database
+import ./fields { Paging, Quantity }
+import ./pledges
+
+pub fn add_routes(edit router: http.Router<Text>) {
+  router.query("GET /shipments", list_shipments)
+  router.change("POST /pledges/:id/shipments", ship)
+}
+
+data Shipment is Json, Row {
+  id: Id<Shipments>,
+  pledge_id: Int,
+  request_id: Int,
+  item: Text,
+  quantity: Amount,
+  shipped_at: Moment,
+}
+
+fn visible_to(user: User) -> sql.Rows<Shipment> {
+  """
+    select shipment.*, pledge.request_id, pledge.item
+    from {access.visible_shipments(user)}
+    join {access.visible_pledges(user)} on pledge.id = shipment.pledge_id
+    """
+}
+
+fn find(edit tx: Tx, user: User, id: Int) -> Shipment {
+  error.found(tx.find<Shipment>(visible_to(user), id))
+}
+
+data Filter is http.Query { request_id: Int? = none, pledge_id: Int? = none }
+
+fn list_shipments(user: User, edit tx: Tx, filter: Filter, paging: Paging) -> Page<Shipment> {
+  var rows = visible_to(user)
+  if filter.request_id is some(id) { rows = rows.where("request_id = {id}") }
+  if filter.pledge_id is some(id) { rows = rows.where("pledge_id = {id}") }
+  tx.page<Shipment>(rows, "id", paging.page())
+}
+
+data NewShipment is Json { quantity: Quantity }
+
+// A lapsed pledge can't be shipped, since another donor may have taken the need by now.
+fn ship(user: User, edit tx: Tx, id: Int, new: NewShipment) -> Created<Shipment> {
+  shipments = access.shipments_to_send(user, id)
+  progress = pledges.find(edit tx, user, id).progress
+  now = database.now(edit tx)
+  if progress.status(now) != :active {
+    fail error.conflict("the pledge is {progress.status(now)}", code: "pledge_closed")
+  }
+
+  left = progress.supply(now).pledged
+  if new.quantity > left {
+    fail error.conflict("the pledge has {left} left to ship", code: "more_than_pledged")
+  }
+
+  added =
+    tx.execute_one<Int>("insert into {shipments} (quantity) values ({new.quantity}) returning id")
+  Created(find(edit tx, user, row.required(added)))
+}
