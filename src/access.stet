@@ -57,6 +57,8 @@ pub User is verbs.Caller<Text> {
   }
 }
 
+pub fn User.is_agency(self) -> Bool { @role == :agency }
+
 // The agency may stand in for any place, as when its phones are down.
 pub fn User.check_acts_for(self, place_id: Int, role: Role) {
   claim succeeds == (@role == :agency or (@role == role and @place_id == some(place_id)))
@@ -236,6 +238,7 @@ Shipments is tables.OfParent {
   name = "shipment"
   Parent = Pledges
   parent_column = "pledge_id"
+  mentions = ["confirmed_by"]
   fixed = ["quantity", "shipped_at"]
 }
 
@@ -255,4 +258,11 @@ pub fn shipments_to_count() -> sql.Rows<Shipments> {
 
 pub fn shipments_to_send(user: User, pledge_id: Int) -> sql.Writable<Shipments> {
   Shipments.under(pledges_to_write(user).as_parents()).writable().under_parent(pledge_id)
+}
+
+pub fn shipments_to_confirm(user: User) -> sql.Writable<Shipments, sql.Children> {
+  match user.role {
+    :agency | :receiver => Shipments.under(pledges_of(user).as_parents()).writable()
+    :donor | :officer => fail error.forbidden("only a receiver or the agency may do that")
+  }
 }

@@ -142,5 +142,17 @@ pub Migrations is db.Schema {
       "pledge",
       "quantity >= (select coalesce(sum(quantity), 0) from shipment where pledge_id = pledge.id)",
     ),
+    db.step(
+      "confirm_deliveries",
+      """
+        alter table shipment
+          add delivered bigint,
+          add confirmed_by bigint references account,
+          add confirmed_at timestamptz,
+          add constraint delivered_within_shipment check (delivered between 0 and quantity),
+          add constraint delivery_is_signed
+            check (num_nulls(delivered, confirmed_by, confirmed_at) in (0, 3))
+        """,
+    ),
   ]
 }

@@ -162,3 +162,7 @@ pub fn send_pledge(
 pub fn send_shipment(client: TestClient, pledge_id: Int, quantity: Int) -> Reply {
   client.post("/pledges/{pledge_id}/shipments", json.object().put("quantity", quantity).finish())
 }
+
+pub fn send_delivery(client: TestClient, shipment_id: Int, quantity: Int) -> Reply {
+  client.put("/shipments/{shipment_id}/delivery", json.object().put("quantity", quantity).finish())
+}

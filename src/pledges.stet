@@ -43,8 +43,9 @@ pub fn with_progress(pledges: sql.Rows<Pledges>) -> sql.Rows<Pledge> {
     select pledge.*, sums.* from {pledges} cross join lateral (
       select
         coalesce(sum(shipment.quantity), 0)::bigint as shipped,
-        coalesce(sum(shipment.quantity), 0)::bigint as in_transit,
-        0 as delivered
+        coalesce(sum(shipment.quantity) filter (where shipment.delivered is null), 0)::bigint
+          as in_transit,
+        coalesce(sum(shipment.delivered), 0)::bigint as delivered
       from {access.shipments_to_count()} where shipment.pledge_id = pledge.id) sums
     """
 }

@@ -1,4 +1,4 @@
-// A donor ships a pledge, in one part or several.
+// A donor ships a pledge, in one part or several, and a receiver confirms what arrived of each.
 import error
 import json { Json }
 import sql { Row }
@@ -10,12 +10,13 @@ import server/verbs { Verbs }
 import ./access { Shipments, User }
 import ./catalog { Amount }
 import ./database
-import ./fields { Paging, Quantity }
+import ./fields { Paging, Portion, Quantity }
 import ./pledges
 
 pub fn add_routes(edit router: http.Router<Text>) {
   router.query("GET /shipments", list_shipments)
   router.change("POST /pledges/:id/shipments", ship)
+  router.change("PUT /shipments/:id/delivery", confirm)
 }
 
 data Shipment is Json, Row {
@@ -25,6 +26,9 @@ data Shipment is Json, Row {
   item: Text,
   quantity: Amount,
   shipped_at: Moment,
+  delivered: Amount?,  // This and the rest are none while it's in transit.
+  confirmed_by: Int?,
+  confirmed_at: Moment?,
 }
 
 fn visible_to(user: User) -> sql.Rows<Shipment> {
@@ -39,12 +43,17 @@ fn find(edit tx: Tx, user: User, id: Int) -> Shipment {
   error.found(tx.find<Shipment>(visible_to(user), id))
 }
 
-data Filter is http.Query { request_id: Int? = none, pledge_id: Int? = none }
+data Filter is http.Query {
+  request_id: Int? = none,
+  pledge_id: Int? = none,
+  is_confirmed: Bool? = none,
+}
 
 fn list_shipments(user: User, edit tx: Tx, filter: Filter, paging: Paging) -> Page<Shipment> {
   var rows = visible_to(user)
   if filter.request_id is some(id) { rows = rows.where("request_id = {id}") }
   if filter.pledge_id is some(id) { rows = rows.where("pledge_id = {id}") }
+  if filter.is_confirmed is some(wanted) { rows = rows.where("(delivered is not null) = {wanted}") }
   tx.page<Shipment>(rows, "id", paging.page())
 }
 
@@ -67,4 +76,33 @@ fn ship(user: User, edit tx: Tx, id: Int, new: NewShipment) -> Created<Shipment>
   added =
     tx.execute_one<Int>("insert into {shipments} (quantity) values ({new.quantity}) returning id")
   Created(find(edit tx, user, row.required(added)))
+}
+
+data Delivery is Json { quantity: Portion }
+
+// A shipment has one delivery, so confirming it again adds nothing. What didn't arrive is lost, and
+// is an open need again.
+fn confirm(user: User, edit tx: Tx, id: Int, delivery: Delivery) -> Shipment {
+  shipments = access.shipments_to_confirm(user)
+  shipment = find(edit tx, user, id)
+  if delivery.quantity > shipment.quantity {
+    fail fields.invalid("quantity", "is more than the {shipment.quantity} that were shipped")
+  }
+
+  if shipment.delivered is some(earlier) {
+    if earlier == delivery.quantity { return shipment }
+    if not user.is_agency() {
+      fail error.conflict(
+        "it was confirmed as {earlier}, which only the agency can correct",
+        code: "already_confirmed",
+      )
+    }
+  }
+
+  tx.must_change("""
+    update {shipments}
+    set delivered = {delivery.quantity}, confirmed_by = {user.id}, confirmed_at = now()
+    where id = {id}
+    """)
+  find(edit tx, user, id)
 }

@@ -1,8 +1,8 @@
 import tasks
-import server/scenarios { TestClient, move_clock }
+import server/scenarios { TestClient, kill, move_clock, start }
 import ./helpers {
-  Figures, Palo, agency, make_user, send_pledge, send_request, send_shipment, set_up_palo, total_of,
-  with_server,
+  Figures, need_at, send_delivery, send_revision, Palo, agency, make_user, send_pledge,
+  send_request, send_shipment, set_up_palo, total_of, with_server,
 }
 
 with scenarios
@@ -67,5 +67,71 @@ test "only its donor ships a pledge, and only its own people see the shipment" {
     expect donor.get("/shipments?pledge_id=99").int_at("items.size") == 0
     expect other.get("/shipments").int_at("items.size") == 0
     expect make_user("bo", "receiver", palo.cogon).get("/shipments").int_at("items.size") == 0
+  })
+}
+
+test "only what's confirmed is delivered, once, and a shortfall is open again" {
+  with_server(() => {
+    Pledged { palo, donor, pledge_id, .. } = set_up_pledge()
+    receiver = make_user("rey", "receiver", palo.baras)
+    id = send_shipment(donor, pledge_id, 10).int_at("id")
+    move_clock(100h)
+    expect receiver.get("/shipments?is_confirmed=false").int_at("items.0.id") == id
+
+    expect send_delivery(receiver, id, 11).status() == 400
+    expect send_delivery(receiver, id, 8).int_at("delivered") == 8
+    expect send_delivery(receiver, id, 8).status() == 200
+    expect send_delivery(receiver, id, 9).text_at("code") == "already_confirmed"
+    expect receiver.get("/shipments?is_confirmed=false").int_at("items.size") == 0
+    expect total_of("water") is Figures { delivered: 160, unmet: 240, in_transit: 0, open: 240, .. }
+    expect total_of("rice") is Figures { need: 0, received: 48, surplus: 48, .. }
+    expect donor.get("/pledges/{pledge_id}").int_at("lost") == 2
+
+    expect send_delivery(agency(), id, 9).int_at("confirmed_by") == 1
+    expect total_of("water").delivered == 180
+  })
+}
+
+test "only that place's receiver or the agency confirms a delivery" {
+  with_server(() => {
+    Pledged { palo, donor, pledge_id, .. } = set_up_pledge()
+    id = send_shipment(donor, pledge_id, 10).int_at("id")
+    expect send_delivery(donor, id, 10).status() == 403
+    expect send_delivery(make_user("ann", "officer", palo.baras), id, 10).status() == 403
+    expect send_delivery(make_user("bo", "receiver", palo.cogon), id, 10).status() == 404
+    expect send_delivery(make_user("cy", "receiver", palo.town), id, 10).status() == 404
+    expect total_of("water").delivered == 0
+  })
+}
+
+test "when two receivers confirm at once, one count stands" {
+  with_server(() => {
+    Pledged { palo, donor, pledge_id, .. } = set_up_pledge()
+    receivers = ["rey", "ria"].map(name => make_user(name, "receiver", palo.baras))
+    id = send_shipment(donor, pledge_id, 10).int_at("id")
+    statuses = simulate(only: [], () => {
+      tasks.map_index(2, i => send_delivery(receivers[i], id, 9 + i).status())
+    })
+
+    expect statuses.sorted() == [200, 409]
+    expect total_of("water").delivered == if statuses[0] == 200 { 180 } else { 200 }
+  })
+}
+
+test "a revised request keeps its deliveries, even across a dropped line and a restart" {
+  with_server(() => {
+    Pledged { palo, donor, request_id, pledge_id } = set_up_pledge()
+    _ = send_delivery(agency(), send_shipment(donor, pledge_id, 15).int_at("id"), 15)
+
+    _ = send_revision(agency(), request_id, 1, [("water", 1000)])
+    expect need_at(palo.baras, "water") is Figures { need: 1000, delivered: 300, unmet: 700, .. }
+    _ = send_revision(agency(), request_id, 2, [("tarp", 5)])
+    expect need_at(palo.baras, "water") is Figures { need: 0, received: 300, surplus: 300, .. }
+
+    kill()
+    start([])
+    _ = send_revision(agency(), request_id, 3, [("family_pack", 20)])
+    expect need_at(palo.baras, "water") is Figures { need: 400, delivered: 300, unmet: 100, .. }
+    expect need_at(palo.baras, "rice") is Figures { need: 120, delivered: 90, unmet: 30, .. }
   })
 }
