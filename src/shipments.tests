@@ -1,5 +1,7 @@
 import tasks
+import server/db
 import server/scenarios { TestClient, kill, move_clock, start }
+import server/test_db
 import ./helpers {
   Figures, need_at, send_delivery, send_revision, Palo, agency, make_user, send_pledge,
   send_request, send_shipment, set_up_palo, total_of, with_server,
@@ -133,5 +135,28 @@ test "a revised request keeps its deliveries, even across a dropped line and a r
     _ = send_revision(agency(), request_id, 3, [("family_pack", 20)])
     expect need_at(palo.baras, "water") is Figures { need: 400, delivered: 300, unmet: 100, .. }
     expect need_at(palo.baras, "rice") is Figures { need: 120, delivered: 90, unmet: 30, .. }
+  })
+}
+
+test "the database itself refuses to ship or deliver too much" {
+  with_server(() => {
+    Pledged { donor, pledge_id, .. } = set_up_pledge()
+    _ = send_shipment(donor, pledge_id, 10)
+    with db.Pool = db.new_pool(), db.Db = test_db.of_scene() {
+      expect db.execute(
+        "insert into shipment (pledge_id, quantity) values ({pledge_id}, 6)"
+      ) fails _
+      expect db.execute("insert into shipment (pledge_id, quantity) values ({pledge_id}, 5)") == 1
+      for (delivered, is_allowed) in [(11, false), (10, true)] {
+        changed = db.execute("""
+          update shipment set delivered = {delivered}, confirmed_by = 1, confirmed_at = now()
+          where quantity = 10
+          """) catch _ {
+          0
+        }
+
+        expect (changed == 1) == is_allowed
+      }
+    }
   })
 }

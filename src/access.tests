@@ -1,0 +1,70 @@
+import server/access_test { Customer }
+import server/request_search
+import server/scenarios
+import server/test_db
+import ./helpers {
+  agency, includes, make_items, make_place, make_user, send_delivery, send_pledge, send_request,
+  send_review, send_revision, send_shipment, with_server,
+}
+
+with scenarios
+
+fn with_disaster(scene: fn()) {
+  with_server(() => {
+    make_items()
+    _ = agency().post("/disasters", `{"name":"Haiyan"}`)
+    scene()
+  })
+}
+
+// A town with its own people and its own donor, part of the way through a delivery.
+fn set_up_town(name: Str) -> Customer {
+  town = make_place(name)
+  village = make_place("{name} village", town)
+  (officer, receiver) =
+    (make_user(name, "officer", town), make_user("{name} receiver", "receiver", town))
+  villager = make_user("{name} villager", "officer", village)
+  donor = make_user("{name} donor", "donor")
+
+  overlaps = [includes(village, "water", 20)]
+  _ = send_request(villager, village, [("water", 30)])
+  id = send_request(officer, town, [("family_pack", 5)], overlaps).int_at("id")
+  _ = send_revision(officer, id, 1, [("family_pack", 9)], overlaps)
+  _ = send_review(officer, id, 2, overlaps)
+
+  pledge_id = send_pledge(donor, id, "family_pack", 4).int_at("id")
+  _ = send_delivery(receiver, send_shipment(donor, pledge_id, 1).int_at("id"), 1)
+  _ = send_shipment(donor, pledge_id, 1)
+
+  Customer {
+    people: [officer, villager, donor, receiver],
+    staff: [agency()],
+    staff_only: ["/accounts/*", "POST /places", "POST /items", "POST /disasters"],
+    never_changes: [
+      ([donor, receiver], "select * from request"),
+      ([officer], "select * from request where place_id <> {town}"),
+      ([villager], "select * from request where place_id <> {village}"),
+      ([officer, receiver], "select * from pledge"),
+      ([officer, donor], "select * from shipment where delivered is not null"),
+    ],
+  }
+}
+
+// This finds each route by itself, so it covers those that are added later.
+test "no town or donor changes another's data, or sees their pledges" {
+  set_time_limit(10m)
+  access_test.run(with_disaster, set_up_town, read_rows: test_db.rows, except: [
+    // Everyone who is signed in reads the places, the catalog and the requests.
+    :shared("GET /places"),
+    :shared("GET /items"),
+    :shared("GET /disasters/*"),
+    :shared("GET /requests/*"),
+    :shared_input("POST /pledges", "request_id"),
+    :shared_input("POST /requests", "disaster_id"),
+  ])
+}
+
+test "no run of requests gets a 500" (seed: request_search.Seed) {
+  set_time_limit(10m)
+  request_search.run(with_disaster, seed, set_up_town)
+}
