@@ -1,0 +1,122 @@
+#!/usr/bin/env python3
+"""Runs two copies of the built server on one database, with the largest lists that it allows."""
+import json
+import os
+import subprocess
+import time
+import urllib.error
+import urllib.request
+from concurrent.futures import ThreadPoolExecutor
+
+TOKEN = "the-admin-token-for-tests"
+PORTS = [int(os.environ["PORT"]), int(os.environ["PORT"]) + 1]
+MOST = 1_000_000_000
+ITEMS = [f"item_{n:035}" for n in range(200)]
+opener = urllib.request.build_opener(urllib.request.ProxyHandler({}))
+
+
+def send(method, path, body=None, copy=0):
+    request = urllib.request.Request(
+        f"http://127.0.0.1:{PORTS[copy]}{path}",
+        None if body is None else json.dumps(body).encode(),
+        {"authorization": f"Bearer {TOKEN}", "content-type": "application/json"},
+        method=method,
+    )
+    try:
+        with opener.open(request, timeout=60) as reply:
+            return reply.status, reply.read()
+    except urllib.error.HTTPError as reply:
+        return reply.code, reply.read()
+
+
+def call(method, path, body=None):
+    status, reply = send(method, path, body)
+    assert status in (200, 201), (method, path, status, reply)
+    return json.loads(reply)
+
+
+def wait_until_up(copy):
+    for _ in range(300):
+        try:
+            if send("GET", "/healthz", copy=copy)[0] == 200:
+                return
+        except OSError:
+            pass
+        time.sleep(0.1)
+    raise TimeoutError("the server didn't start")
+
+
+def add_request(place, lines, overlaps=()):
+    body = {"disaster_id": 1, "place_id": place, "lines": lines, "overlaps": overlaps}
+    return call("POST", "/requests", body)["id"]
+
+
+def largest_lists():
+    """A town and 200 villages each ask for 200 items, and the town declares 10,000 overlaps."""
+    town = call("POST", "/places", {"name": "Large"})["id"]
+    villages = [call("POST", "/places", {"name": f"V{n}", "town_id": town})["id"] for n in range(200)]
+    lines = [{"item": item, "quantity": MOST} for item in ITEMS]
+    for village in villages:
+        add_request(village, lines)
+
+    share = MOST // 200
+    overlaps = [
+        {"village_id": village, "item": item, "included": share, "separate": MOST - share}
+        for village in villages
+        for item in ITEMS[:50]
+    ]
+    request = add_request(town, lines, overlaps)
+    call("POST", f"/requests/{request}/revisions", {"replaces": 1, "lines": lines, "overlaps": overlaps})
+    call("POST", f"/requests/{request}/reviews", {"replaces": 2, "overlaps": overlaps})
+    assert len(call("GET", f"/requests/{request}")["overlaps"]) == 10_000
+
+    body = {"request_id": request, "line": ITEMS[0], "item": "pack", "quantity": 10_000}
+    pledge = call("POST", "/pledges", body)["id"]
+    shipment = call("POST", f"/pledges/{pledge}/shipments", {"quantity": 10_000})["id"]
+    call("PUT", f"/shipments/{shipment}/delivery", {"quantity": 10_000})
+
+    [report] = call("GET", "/disasters/1/advisory")["towns"]
+    assert len(report["for_review"]) == 200 * 150
+    assert report["totals"] == call("GET", "/disasters/1/totals")["totals"]
+    assert [total["unmet"] for total in report["totals"]] == [199 * MOST] * 50 + [201 * MOST] * 150
+
+
+def racing_donors():
+    """Forty pledges of 10 go to both copies at once, for a need of 100 that two places have listed."""
+    town = call("POST", "/places", {"name": "Small"})["id"]
+    village = call("POST", "/places", {"name": "V", "town_id": town})["id"]
+    lines = [{"item": ITEMS[0], "quantity": 100}]
+    overlaps = [{"village_id": village, "item": ITEMS[0], "included": 100}]
+    requests = [add_request(village, lines), add_request(town, lines, overlaps)]
+
+    def pledge(n):
+        body = {"request_id": requests[n % 2], "line": ITEMS[0], "quantity": 10}
+        return send("POST", "/pledges", body, copy=n // 2 % 2)[0]
+
+    with ThreadPoolExecutor(16) as pool:
+        statuses = sorted(pool.map(pledge, range(40)))
+    assert statuses == [201] * 10 + [409] * 30, statuses
+
+
+def main():
+    call("POST", "/disasters", {"name": "Haiyan"})
+    for item in ITEMS:
+        call("POST", "/items", {"code": item, "name": item, "unit": "piece"})
+    contents = [{"item": item, "quantity": 100_000} for item in ITEMS[:50]]
+    call("POST", "/items", {"code": "pack", "name": "Pack", "unit": "pack", "contents": contents})
+    largest_lists()
+    racing_donors()
+
+
+servers = [
+    subprocess.Popen([os.environ["PROGRAM"]], env={**os.environ, "PORT": str(port), "ADMIN_TOKEN": TOKEN})
+    for port in PORTS
+]
+try:
+    wait_until_up(0)
+    wait_until_up(1)
+    main()
+finally:
+    for server in servers:
+        server.terminate()
+        server.wait()
