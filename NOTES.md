@@ -18,3 +18,19 @@ SPEC.md is a brief, so these were decided without the owner.
 5. A family pack counts as exactly its contents.
 6. An overlap that may be counted wrongly is marked for review.
 7. Nobody but the agency speaks for another place or another donor.
+
+## Other rules
+- A place has one request in each disaster. A revision gives the whole need since the disaster began, including what has been delivered, and an empty list withdraws it.
+- A revision that leaves out `overlaps` declares none. One that doesn't name the current revision in `replaces` gets 409.
+- A town may declare an overlap before its village has filed. Nothing is removed or marked until the village does.
+- If a village comes to ask for less than its town included, the town's figure stands until it's revised.
+- Overlaps that are sent as packs are kept as their contents. A review replaces them item by item, and two zeros take one back.
+- A pledge needs a line in the current revision, and goods that share some content with that line. It gets 409 if it's for more than the place could use, rounded up to a whole pack. All of a pack's contents count toward the place's needs, whichever line it was pledged against.
+- A pledge outlasts a revision that drops or lowers its line. It may still be shipped, and what isn't needed arrives as surplus.
+- A pledge that has lapsed or been withdrawn can't be shipped or renewed. The donor makes a new one.
+- A shipment is confirmed once, by a receiver of the very place that it was pledged to. Only the agency can change that count. What didn't arrive is open again, and can't be shipped again under the same pledge.
+- Surplus stays where it is. A town's only meets the village needs that the town included.
+- Disasters, places, items and packs can't be changed or removed, and nor can an account's role or place. Names are unique without regard to case, among disasters, among towns and among one town's villages.
+- A pack holds 1 to 50 plain items, up to 100,000 of each, and no other pack.
+- Quantities are whole numbers. A request or a pledge comes to at most 1,000,000,000 of any item, with its packs opened. A request has at most 200 lines and 10,000 overlaps.
+- Each page of the advisory is read at one moment, its `as_of`, and so are the totals. Two pages may be from different moments.
