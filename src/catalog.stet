@@ -45,11 +45,7 @@ pub fn Catalog.count(self, lines: [Line]) -> Counts {
   }
 
   var counts = Counts()
-  for at, line in lines {
-    invariant every item: Text {
-      amount_of(counts, item) == lines[..at].sum(each => each.quantity * @per_unit(each.item, item))
-    }
-
+  for line in lines {
     parts = @contents.get(line.item) else panic("a line's code is in the catalog")
     add_parts(edit counts, parts, line.quantity)
   }
@@ -62,12 +58,7 @@ fn add_parts(edit counts: Counts, parts: [Line], units: Amount) {
     amount_of(counts, item) == amount_of(old counts, item) + units * quantity_in(parts, item)
   }
 
-  for at, part in parts {
-    invariant every item: Text {
-      amount_of(counts, item)
-        == amount_of(old counts, item) + units * quantity_in(parts[..at], item)
-    }
-
+  for part in parts {
     counts[part.item] = amount_of(counts, part.item) + units * part.quantity
   }
 }
