@@ -66,5 +66,5 @@ test "no town or donor changes another's data, or sees their pledges" {
 
 test "no run of requests gets a 500" (seed: request_search.Seed) {
   set_time_limit(10m)
-  request_search.run(with_disaster, seed, set_up_town)
+  request_search.run(with_disaster, seed, set_up_town, requests: 250)
 }
