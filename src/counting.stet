@@ -39,9 +39,38 @@ pub type Balance {
 
 pub Balance is Json
 
+pub spec type Column =
+  | requested
+  | overlap
+  | need
+  | delivered
+  | unmet
+  | in_transit
+  | pledged
+  | open
+  | received
+  | surplus
+
+pub spec fn Balance.at(self, column: Column) -> Int {
+  match column {
+    :requested => @requested
+    :overlap => @overlap
+    :need => @need
+    :delivered => @delivered
+    :unmet => @unmet
+    :in_transit => @in_transit
+    :pledged => @pledged
+    :open => @open
+    :received => @received
+    :surplus => @surplus
+  }
+}
+
 pub fn Balance.zero() -> Balance { Balance {} }
 
 pub fn Balance.plus(self, other: Balance) -> Balance {
+  claim every column: Column { result.at(column) == @at(column) + other.at(column) }
+
   Balance {
     requested: @requested + other.requested,
     overlap: @overlap + other.overlap,
@@ -103,11 +132,16 @@ fn balance(
 }
 
 pub fn Village.balance(self) -> Balance {
+  claim every column: Column { result.at(column) == @row(column) }
+
   surplus = max(@supply.delivered - @requested, 0)
   balance(@own_need(), @overlap(), @supply, @supply.delivered, surplus)
 }
 
 pub fn Town.balance(self) -> Balance {
+  claim every column: Column { result.at(column) == @row(column) }
+
+  proof villages_add_up(@villages)
   supply = Supply {
     delivered: @supply.delivered + @villages.sum(village => village.toward_overlap().delivered),
     in_transit: @supply.in_transit + @villages.sum(village => village.toward_overlap().in_transit),
@@ -120,12 +154,19 @@ pub fn Town.balance(self) -> Balance {
 // How much more this village could be sent without any going to waste. `town` is its town's
 // balance.
 pub fn Village.room(self, town: Balance) -> Amount {
+  claim result == @could_use(town.open)
+
   lacking = max(@requested - @supply.delivered - @supply.in_transit - @supply.pledged, 0)
   min(lacking, @balance().open + town.open)
 }
 
 // The town's balance and its villages', added up.
 pub fn Town.total(self) -> Balance {
+  // The rows add up to it, in every column.
+  claim every column: Column {
+    result.at(column) == @row(column) + @villages.sum(village => village.row(column))
+  }
+
   // An included need is counted once.
   claim result.need
     == @requested + @villages.sum(village => max(village.requested - village.included, 0))
@@ -178,12 +219,55 @@ spec fn Village.lacks(self, stage: Stage) -> Int { max(@requested - @supply.reac
 spec fn Village.from_town(self, stage: Stage) -> Int { min(@lacks(stage), @included) }
 spec fn Village.beyond_town(self, stage: Stage) -> Int { max(@lacks(stage) - @included, 0) }
 
+// What the town's own goods have to cover, once its villages have used theirs.
+spec fn Town.looked_to_for(self, stage: Stage) -> Int {
+  for_itself = @requested - @villages.sum(village => min(village.included, village.requested))
+  for_itself + @villages.sum(village => village.from_town(stage))
+}
+
+spec fn Town.short_by(self, stage: Stage) -> Int {
+  max(@looked_to_for(stage) - @supply.reached(stage), 0)
+}
+
 // What would still be lacking if just the units at this stage or further arrived.
 spec fn Town.lacks(self, stage: Stage) -> Int {
-  for_itself = @requested - @villages.sum(village => min(village.included, village.requested))
-  for_villages = @villages.sum(village => village.from_town(stage))
-  max(for_itself + for_villages - @supply.reached(stage), 0)
-    + @villages.sum(village => village.beyond_town(stage))
+  @short_by(stage) + @villages.sum(village => village.beyond_town(stage))
+}
+
+// What a village's row has to say.
+pub spec fn Village.row(self, column: Column) -> Int {
+  need = max(@requested - @included, 0)
+  match column {
+    :requested => @requested
+    :overlap => min(@included, @requested)
+    :need => need
+    :delivered => min(@supply.delivered, need)
+    :unmet => @beyond_town(:delivered)
+    :in_transit => @beyond_town(:delivered) - @beyond_town(:in_transit)
+    :pledged => @beyond_town(:in_transit) - @beyond_town(:pledged)
+    :open => @beyond_town(:pledged)
+    :received => @supply.delivered
+    :surplus => max(@supply.delivered - @requested, 0)
+  }
+}
+
+pub spec fn Village.could_use(self, open_at_town: Int) -> Int {
+  @beyond_town(:pledged) + min(@from_town(:pledged), open_at_town)
+}
+
+// What the town's own row has to say.
+pub spec fn Town.row(self, column: Column) -> Int {
+  match column {
+    :requested | :need => @requested
+    :overlap => 0
+    :delivered => @requested - @short_by(:delivered)
+    :unmet => @short_by(:delivered)
+    :in_transit => @short_by(:delivered) - @short_by(:in_transit)
+    :pledged => @short_by(:in_transit) - @short_by(:pledged)
+    :open => @short_by(:pledged)
+    :received => @supply.delivered
+    :surplus => max(@supply.delivered - @looked_to_for(:delivered), 0)
+  }
 }
 
 // Each unit of an overlap is either supplied at the village, or looked for from the town.
@@ -209,4 +293,45 @@ pub proof fn no_need_is_hidden(town: Town) {
   // One village's plenty doesn't cover for another. Only what reached the town can.
   claim town.total().unmet + town.supply.delivered
     >= town.villages.sum(village => max(village.requested - village.supply.delivered, 0))
+}
+
+// A pledge to a village makes the total less open for as long as the village has room, and no
+// longer. It leaves as much unmet as there was.
+pub proof fn room_is_exact(before: Town, after: Town, at: Size, extra: Amount) {
+  require at < before.villages.size, at < after.villages.size
+
+  spec (was, now) = (before.villages[at], after.villages[at])
+
+  require after.requested == before.requested, after.supply == before.supply
+  require after.villages == before.villages.with_item_at(at, now)
+  require now.requested == was.requested, now.included == was.included
+  require now.supply.is_after_pledging(was.supply, extra)
+
+  claim after.total().open == before.total().open - min(extra, was.room(before.balance()))
+  claim after.total().unmet == before.total().unmet
+
+  prove every stage: Stage {
+    after.looked_to_for(stage) - now.from_town(stage)
+      == before.looked_to_for(stage) - was.from_town(stage)
+  }
+
+  prove every stage: Stage {
+    after.lacks(stage) - after.short_by(stage) - now.beyond_town(stage)
+      == before.lacks(stage) - before.short_by(stage) - was.beyond_town(stage)
+  }
+}
+
+// The same for a pledge to the town, whose room is what's open in its row.
+pub proof fn open_is_exact(before: Town, after: Town, extra: Amount) {
+  require after.requested == before.requested, after.villages == before.villages
+  require after.supply.is_after_pledging(before.supply, extra)
+
+  claim after.total().open == before.total().open - min(extra, before.balance().open)
+  claim after.total().unmet == before.total().unmet
+}
+
+spec fn Supply.is_after_pledging(self, before: Supply, extra: Int) -> Bool {
+  @delivered == before.delivered
+    and @in_transit == before.in_transit
+    and @pledged == before.pledged + extra
 }
