@@ -17,9 +17,7 @@ pub data Doubt { reason: Reason, at_stake: Amount }
 // Returns an answer for each of the town's villages.
 pub fn find(town: Town) -> List<Doubt?> {
   claim result.size == town.villages.size
-  claim every at, village in town.villages {
-    (result[at] is not none) == (may_be_counted_twice(town, village) or may_be_gone(village))
-  }
+  claim every at, village in town.villages { is_right(result[at], town, village) }
 
   // Where the town has said nothing of a need that both ask for, it's never passed in silence,
   // unless all that the town asks for is matched to other villages.
@@ -27,6 +25,11 @@ pub fn find(town: Town) -> List<Doubt?> {
     if village.requested > 0 and village.included + village.separate == 0 and result[at] is none {
       town.requested <= town.villages.sum(each => min(each.included, each.requested))
     }
+  }
+
+  // Nobody is asked to review an overlap that couldn't change the total.
+  claim every answer in result {
+    if answer is some(doubt) { doubt.at_stake > 0 }
   }
 
   unmatched = town.requested - town.villages.sum(village => village.overlap())
@@ -45,6 +48,20 @@ fn doubt_about(village: Village, unmatched: Int) -> Doubt? {
   }
 }
 
+// Whether this is what has to be said about the village.
+pub spec fn is_right(answer: Doubt?, town: Town, village: Village) -> Bool {
+  doubt = answer else return not may_be_counted_twice(town, village) and not may_be_gone(village)
+  match doubt.reason {
+    :undeclared => may_be_counted_twice(town, village)
+      and doubt.at_stake == min(
+        village.requested - village.included - village.separate,
+        town.requested - town.villages.sum(each => min(each.included, each.requested)),
+      )
+    :outdated => may_be_gone(village)
+      and doubt.at_stake == village.included - max(village.requested - village.separate, 0)
+  }
+}
+
 spec fn may_be_counted_twice(town: Town, village: Village) -> Bool {
   village.requested > village.included + village.separate
     and town.requested > town.villages.sum(each => min(each.included, each.requested))
@@ -52,4 +69,20 @@ spec fn may_be_counted_twice(town: Town, village: Village) -> Bool {
 
 spec fn may_be_gone(village: Village) -> Bool {
   village.included > 0 and village.requested < village.included + village.separate
+}
+
+// Suppose that `truth` is the same town, whose request really includes more of one village's need
+// than it has said, though none that it called separate. The published need is then too high by no
+// more than what's marked as at stake, and isn't too high at all if nothing is marked.
+pub proof fn double_counting_is_marked(said: Town, truth: Town, at: Size) {
+  require at < said.villages.size, at < truth.villages.size
+
+  spec (declared, real) = (said.villages[at], truth.villages[at])
+
+  require truth.requested == said.requested, truth.villages == said.villages.with_item_at(at, real)
+  require real.requested == declared.requested
+  require declared.included <= real.included <= declared.requested - declared.separate
+  require truth.villages.sum(village => village.included) <= truth.requested
+
+  claim said.total().need - truth.total().need <= (find(said)[at]?.at_stake else 0)
 }
