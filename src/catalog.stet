@@ -38,11 +38,14 @@ pub spec fn Catalog.per_unit(self, code: Str, item: Str) -> Int {
   if @contents.get(code) is some(parts) { quantity_in(parts, item) } else { 0 }
 }
 
+// How much of a plain item there is in these lines, loose or in packs.
+pub spec fn Catalog.amount_in(self, lines: [Line], item: Str) -> Int {
+  lines.sum(line => line.quantity * @per_unit(line.item, item))
+}
+
 // Opens every pack, and adds up the plain items. Every line's code has to be in the catalog.
 pub fn Catalog.count(self, lines: [Line]) -> Counts {
-  claim every item: Text {
-    amount_of(result, item) == lines.sum(line => line.quantity * @per_unit(line.item, item))
-  }
+  claim every item: Text { amount_of(result, item) == @amount_in(lines, item) }
 
   var counts = Counts()
   for line in lines {

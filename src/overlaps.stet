@@ -1,7 +1,7 @@
 // What a town says about its villages' needs, and the checks on that.
 import json { Json }
 import sql { Row }
-import ./catalog { Amount, Catalog, Line, amount_of }
+import ./catalog { Amount, Catalog, Counts, Line, amount_of }
 import ./fields { Code, Portion }
 import ./lists
 
@@ -54,26 +54,89 @@ pub fn opened(sent: [NewOverlap], village_ids: Set<Int>, known: Catalog) -> List
   overlaps
 }
 
+// What's said last about this village and item.
+pub spec fn said_about(overlaps: [Overlap], village_id: Int, item: Str) -> Overlap? {
+  last = try overlaps.last()
+  if last.village_id == village_id and last.item == item { return last }
+  said_about(overlaps[..overlaps.size - 1], village_id, item)
+}
+
+// Finds an overlap by its village and its item.
+pub type Declared = Map<(Int, Text), Overlap>
+
+pub fn by_key(overlaps: [Overlap]) -> Declared {
+  claim every village_id: Int, item: Text {
+    result.get((village_id, item)) == said_about(overlaps, village_id, item)
+  }
+
+  claim every key, overlap in result { key.0 == overlap.village_id and key.1 == overlap.item }
+
+  var declared = Declared()
+  for overlap in overlaps { declared[(overlap.village_id, overlap.item)] = overlap }
+  declared
+}
+
 // Each of `changes` replaces what was said about its village and item. Two zeros take that back.
 pub fn amended(earlier: [Overlap], changes: [Overlap]) -> List<Overlap> {
-  var latest = Map.of(earlier, overlap => ((overlap.village_id, overlap.item), overlap))
-  for change in changes { latest[(change.village_id, change.item)] = change }
+  claim every overlap: Overlap {
+    spec (village_id, item) = (overlap.village_id, overlap.item)
+    spec said = said_about(changes, village_id, item) else said_about(earlier, village_id, item)
+    result.has(overlap) == (said == overlap and overlap.included + overlap.separate > 0)
+  }
+
+  latest = by_key(earlier + changes)
+  prove every village_id: Int, item: Text {
+    said_about(earlier + changes, village_id, item)
+      == (said_about(changes, village_id, item) else said_about(earlier, village_id, item))
+  } by {
+    later_replaces_earlier(earlier, changes, village_id, item)
+  }
+
+  prove every overlap: Overlap {
+    latest.values().has(overlap) == (latest.get((overlap.village_id, overlap.item)) == overlap)
+  }
+
   latest.values().filter(overlap => overlap.included > 0 or overlap.separate > 0)
+}
+
+pub spec fn included_in(overlaps: [Overlap], item: Str) -> Int {
+  overlaps.sum(overlap => if overlap.item == item { overlap.included } else { 0 })
+}
+
+pub spec fn fit(overlaps: [Overlap], lines: [Line], known: Catalog) -> Bool {
+  every item: Text { included_in(overlaps, item) <= known.amount_in(lines, item) }
 }
 
 // A town can't include more of an item than it asks for, or removing the overlaps would remove a
 // need that nobody else has counted.
 pub fn check_fit(overlaps: [Overlap], lines: [Line], known: Catalog) {
+  claim succeeds == (overlaps.size <= max_overlaps and fit(overlaps, lines, known))
+
   if overlaps.size > max_overlaps {
     fail fields.invalid("overlaps", "comes to more than {max_overlaps} once its packs are opened")
   }
 
   requested = known.count(lines)
-  included = known.count(overlaps.map(each => Line { item: each.item, quantity: each.included }))
-  for item, amount in included {
+  for item, amount in included_by_item(overlaps) {
     asked = amount_of(requested, item)
     if amount > asked {
       fail fields.invalid("overlaps.{item}", "includes {amount}, but the request is for {asked}")
     }
   }
+}
+
+fn included_by_item(overlaps: [Overlap]) -> Counts {
+  claim every item: Text { amount_of(result, item) == included_in(overlaps, item) }
+
+  var counts = Counts()
+  for overlap in overlaps {
+    counts[overlap.item] = amount_of(counts, overlap.item) + overlap.included
+  }
+
+  counts
+}
+
+proof fn later_replaces_earlier(earlier: [Overlap], later: [Overlap], village_id: Int, item: Str) {
+  claim said_about(earlier + later, village_id, item)
+    == (said_about(later, village_id, item) else said_about(earlier, village_id, item))
 }
