@@ -154,5 +154,42 @@ pub Migrations is db.Schema {
             check (num_nulls(delivered, confirmed_by, confirmed_at) in (0, 3))
         """,
     ),
+    // A request is at its latest revision, and stays with its place and its town.
+    db_rules.always(
+      "request_is_at_latest_revision",
+      "request",
+      "revision = (select max(number) from revision where request_id = request.id)",
+    ).ignorable(),
+    db_rules.on_update(
+      "request_only_moves_on",
+      "request",
+      """
+        new.revision = old.revision + 1
+        and (new.disaster_id, new.place_id, new.town_id) = (old.disaster_id, old.place_id, old.town_id)
+        """,
+    ).ignorable(),
+    db_rules.on_insert(
+      "request_is_in_its_town",
+      "request",
+      "new.town_id = (select coalesce(town_id, id) from place where id = new.place_id)",
+    ).ignorable(),
+    // A revision stays as it was filed. `now()` is when the transaction began, so only the one that
+    // files a revision can add to its lists.
+    db_rules.on_update("revision_is_final", "revision", "false").ignorable(),
+    db_rules.on_delete("revision_is_kept", "revision", "false").ignorable(),
+    db_rules.on_update("line_is_final", "line", "false").ignorable(),
+    db_rules.on_delete("line_is_kept", "line", "false").ignorable(),
+    db_rules.on_insert(
+      "line_comes_with_revision",
+      "line",
+      "now() = (select made_at from revision where request_id = new.request_id and number = new.revision)",
+    ).ignorable(),
+    db_rules.on_update("overlap_is_final", "overlap", "false").ignorable(),
+    db_rules.on_delete("overlap_is_kept", "overlap", "false").ignorable(),
+    db_rules.on_insert(
+      "overlap_comes_with_revision",
+      "overlap",
+      "now() = (select made_at from revision where request_id = new.request_id and number = new.revision)",
+    ).ignorable(),
   ]
 }

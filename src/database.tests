@@ -1,0 +1,87 @@
+// No route should be able to break the database's rules, so these send it plain statements.
+import sql
+import server/db
+import server/scenarios { move_clock }
+import server/test_db
+import ./helpers {
+  agency, includes, make_place, send_request, send_revision, set_up_palo, with_server,
+}
+
+with scenarios
+
+// Sends the statements in one transaction. Returns "saved", or else the rule that they broke.
+fn outcome(statements: [Sql]) -> Text {
+  with db.Pool = db.new_pool(), db.Db = test_db.of_scene() {
+    db.transaction(
+      tx => for statement in statements { tx.execute(db.unchecked(statement)) }
+    ) catch e {
+      return "{e}".trim_prefix("it broke the rule ")
+    }
+  }
+
+  "saved"
+}
+
+// The places are Palo (1), its villages Baras (2) and Cogon (3), and the town of Tanauan (4).
+// Palo's request (1) is at revision 2.
+fn with_revised_request(scene: fn()) {
+  with_server(() => {
+    palo = set_up_palo()
+    _ = make_place("Tanauan")
+    overlaps = [includes(palo.baras, "water", 30)]
+    _ = send_request(agency(), palo.town, [("water", 50)], overlaps)
+    _ = send_revision(agency(), 1, 1, [("water", 90)], overlaps)
+    move_clock(1s)
+    scene()
+  })
+}
+
+const move_on: Sql = "update request set revision = 3"
+const file_third: Sql = "insert into revision (request_id, number, author_id) values (1, 3, 1)"
+
+test "a request is at its latest revision, and never goes back" {
+  with_revised_request(() => {
+    expect outcome([move_on]) == "request_is_at_latest_revision"
+    expect outcome([file_third]) == "request_is_at_latest_revision"
+    expect outcome(["insert into request values (9, 1, 2, 1, 1)"])
+      == "request_is_at_latest_revision"
+    expect outcome(["update request set revision = 1"]) == "request_is_at_latest_revision"
+    expect outcome([move_on, file_third]) == "saved"
+  })
+}
+
+test "a request is counted in its own town, and stays with its place" {
+  with_revised_request(() => {
+    first: Sql = "insert into revision (request_id, number, author_id) values (9, 1, 1)"
+    expect outcome(["insert into request values (9, 1, 2, 4, 1)", first])
+      == "request_is_in_its_town"
+    expect outcome(["insert into request values (9, 1, 2, 2, 1)", first])
+      == "request_is_in_its_town"
+    expect outcome(["update request set revision = 3, place_id = 4, town_id = 4", file_third])
+      == "request_only_moves_on"
+    expect outcome(["insert into request values (9, 1, 2, 1, 1)", first]) == "saved"
+  })
+}
+
+test "a revision stays as it was filed, whether or not it's in force" {
+  with_revised_request(() => {
+    for number in [1, 2] {
+      expect outcome(["update revision set made_at = now() where number = {number}"])
+        == "revision_is_final"
+      expect outcome(["update line set quantity = 99 where revision = {number}"]) == "line_is_final"
+      expect outcome(["delete from line where revision = {number}"]) == "line_is_kept"
+      expect outcome(["insert into line values (1, {number}, 'rice', 5)"])
+        == "line_comes_with_revision"
+      expect outcome(["update overlap set included = 1 where revision = {number}"])
+        == "overlap_is_final"
+      expect outcome(["delete from overlap where revision = {number}"]) == "overlap_is_kept"
+      expect outcome(["insert into overlap values (1, {number}, 3, 'water', 1, 0)"])
+        == "overlap_comes_with_revision"
+    }
+
+    // Nothing refers to an empty revision, so no foreign key keeps it.
+    _ = send_revision(agency(), 1, 2, [])
+    _ = send_revision(agency(), 1, 3, [])
+    expect outcome(["delete from revision where number = 3"]) == "revision_is_kept"
+  })
+}
