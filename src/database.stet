@@ -191,5 +191,49 @@ pub Migrations is db.Schema {
       "overlap",
       "now() = (select made_at from revision where request_id = new.request_id and number = new.revision)",
     ).ignorable(),
+    // The proof that no need is dropped relies on this. Once for each revision is enough, since
+    // neither its lists nor what they refer to can change. It isn't one of db_rules, because a rule
+    // of those that reads `content` has all of the places take turns to file. It fails with
+    // their code, so the log names the rule that was broken.
+    db.step(
+      "check_overlaps",
+      """
+        create function check_overlaps() returns trigger language plpgsql as $$
+        declare
+          filer bigint := (select place_id from request where id = new.request_id);
+        begin
+          if exists (
+            select from overlap where request_id = new.request_id and revision = new.number
+              and filer is distinct from (select town_id from place where id = village_id))
+          then
+            raise sqlstate '23R01' using constraint = 'overlaps_are_with_own_villages';
+          end if;
+
+          if exists (
+            select from (
+              select item, included as excess from overlap
+              where request_id = new.request_id and revision = new.number
+              union all
+              select content.item, -line.quantity * content.quantity
+              from line join content on content.code = line.item
+              where request_id = new.request_id and revision = new.number) parts
+            group by item having sum(excess) > 0)
+          then
+            raise sqlstate '23R01' using constraint = 'overlaps_fit_request';
+          end if;
+
+          return null;
+        end $$;
+        create constraint trigger check_overlaps after insert on revision
+          deferrable initially deferred for each row execute function check_overlaps()
+        """,
+    ).ignorable(),
+    db_rules.on_update(
+      "place_stays_in_its_town",
+      "place",
+      "new.town_id is not distinct from old.town_id",
+    ).ignorable(),
+    db_rules.on_update("content_is_final", "content", "false").ignorable(),
+    db_rules.on_delete("content_is_kept", "content", "false").ignorable(),
   ]
 }

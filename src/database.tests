@@ -85,3 +85,40 @@ test "a revision stays as it was filed, whether or not it's in force" {
     expect outcome(["delete from revision where number = 3"]) == "revision_is_kept"
   })
 }
+
+// Palo's third revision asks for 2 family packs and 5 more liters of water, so 45 liters in all.
+fn declaring(overlaps: Sql) -> Text {
+  outcome([
+    move_on,
+    file_third,
+    "insert into line values (1, 3, 'family_pack', 2), (1, 3, 'water', 5)",
+    "insert into overlap select 1, 3, *, 1000 from (values {overlaps}) said",
+  ])
+}
+
+test "a town includes no more than it asks for, once its packs are opened" {
+  with_revised_request(() => {
+    expect declaring("(2, 'water', 40), (3, 'water', 6)") == "overlaps_fit_request"
+    expect declaring("(2, 'rice', 13)") == "overlaps_fit_request"
+    expect declaring("(2, 'tarp', 1)") == "overlaps_fit_request"
+    expect declaring("(2, 'family_pack', 1)") == "overlaps_fit_request"
+    expect declaring("(2, 'water', 40), (3, 'water', 5), (2, 'rice', 12), (2, 'tarp', 0)")
+      == "saved"
+  })
+}
+
+test "an overlap is with one of the town's own villages" {
+  with_revised_request(() => {
+    for place in [1, 4, make_place("Calogcog", 4)] {
+      expect declaring("({place}, 'water', 1)") == "overlaps_are_with_own_villages"
+    }
+  })
+}
+
+test "what a request refers to can't change under it" {
+  with_revised_request(() => {
+    expect outcome(["update place set town_id = 4 where id = 2"]) == "place_stays_in_its_town"
+    expect outcome(["update content set quantity = 1 where quantity = 20"]) == "content_is_final"
+    expect outcome(["delete from content where quantity = 20"]) == "content_is_kept"
+  })
+}
