@@ -235,5 +235,33 @@ pub Migrations is db.Schema {
     ).ignorable(),
     db_rules.on_update("content_is_final", "content", "false").ignorable(),
     db_rules.on_delete("content_is_kept", "content", "false").ignorable(),
+    // What has been pledged and sent stays with its request, whatever is revised.
+    db_rules.on_update(
+      "pledge_is_only_withdrawn",
+      "pledge",
+      """
+        new.is_withdrawn
+        and (new.request_id, new.donor_id, new.line, new.item, new.quantity, new.lapses_at)
+          = (old.request_id, old.donor_id, old.line, old.item, old.quantity, old.lapses_at)
+        """,
+    ).ignorable(),
+    db_rules.on_delete("pledge_is_kept", "pledge", "false").ignorable(),
+    db_rules.on_insert(
+      "shipment_is_of_open_pledge",
+      "shipment",
+      """
+        new.delivered is null
+        and (select not is_withdrawn and new.shipped_at < lapses_at from pledge where id = new.pledge_id)
+        """,
+    ).ignorable(),
+    db_rules.on_update(
+      "shipment_is_only_confirmed",
+      "shipment",
+      """
+        new.delivered is not null
+        and (new.pledge_id, new.quantity, new.shipped_at) = (old.pledge_id, old.quantity, old.shipped_at)
+        """,
+    ).ignorable(),
+    db_rules.on_delete("shipment_is_kept", "shipment", "false").ignorable(),
   ]
 }

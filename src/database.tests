@@ -4,7 +4,8 @@ import server/db
 import server/scenarios { move_clock }
 import server/test_db
 import ./helpers {
-  agency, includes, make_place, send_request, send_revision, set_up_palo, with_server,
+  agency, includes, make_place, send_delivery, send_pledge, send_request, send_revision,
+  send_shipment, set_up_palo, with_server,
 }
 
 with scenarios
@@ -120,5 +121,61 @@ test "what a request refers to can't change under it" {
     expect outcome(["update place set town_id = 4 where id = 2"]) == "place_stays_in_its_town"
     expect outcome(["update content set quantity = 1 where quantity = 20"]) == "content_is_final"
     expect outcome(["delete from content where quantity = 20"]) == "content_is_kept"
+  })
+}
+
+// Pledges 1 and 2 are to Palo, and Baras has a request (2) too. Of the first pledge, shipment 1 has
+// been confirmed, and shipment 2 is in transit.
+fn with_shipments(scene: fn()) {
+  with_revised_request(() => {
+    _ = send_request(agency(), 2, [("water", 30)])
+    for _ in 0..2 { expect send_pledge(agency(), 1, "water", 20).status() == 201 }
+    for _ in 0..2 { expect send_shipment(agency(), 1, 5).status() == 201 }
+    expect send_delivery(agency(), 1, 4).status() == 200
+    scene()
+  })
+}
+
+test "a pledge can be withdrawn, for good, and nothing else about it changes" {
+  with_shipments(() => {
+    changes: List<Sql> = ["request_id = 2", "item = 'rice'", "quantity = 21", "lapses_at = now()"]
+    for change in changes {
+      expect outcome(["update pledge set is_withdrawn = true, {change}"])
+        == "pledge_is_only_withdrawn"
+    }
+
+    expect outcome(["delete from pledge where id = 2"]) == "pledge_is_kept"
+    expect outcome(["update pledge set is_withdrawn = true"]) == "saved"
+    expect outcome(["update pledge set is_withdrawn = false"]) == "pledge_is_only_withdrawn"
+  })
+}
+
+test "nothing is shipped under a pledge that has lapsed or been withdrawn" {
+  with_shipments(() => {
+    ship: Sql = "insert into shipment (pledge_id, quantity) values (1, 1)"
+    _ = agency().post("/pledges/2/withdrawal", "")
+    expect outcome(["insert into shipment (pledge_id, quantity) values (2, 1)"])
+      == "shipment_is_of_open_pledge"
+    expect outcome([ship]) == "saved"
+    move_clock(72h)
+    expect outcome([ship]) == "shipment_is_of_open_pledge"
+  })
+}
+
+test "a shipment begins in transit, and a delivery is never lost or moved" {
+  with_shipments(() => {
+    expect outcome(["insert into shipment values (9, 1, 1, now(), 1, 1, now())"])
+      == "shipment_is_of_open_pledge"
+    changes: List<Sql> = [
+      "pledge_id = 2",
+      "quantity = 4",
+      "delivered = null, confirmed_by = null, confirmed_at = null",
+    ]
+
+    for change in changes {
+      expect outcome(["update shipment set {change} where id = 1"]) == "shipment_is_only_confirmed"
+    }
+
+    expect outcome(["delete from shipment where id = 1"]) == "shipment_is_kept"
   })
 }
