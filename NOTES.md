@@ -27,7 +27,7 @@ SPEC.md is a brief, so these were decided without the owner.
 - Overlaps that are sent as packs are kept as their contents. A review replaces them item by item, and two zeros take one back.
 - A pledge needs a line in the current revision, and goods that share some content with that line. It gets 409 if it's for more than the place could use, rounded up to a whole pack. All of a pack's contents count toward the place's needs, whichever line it was pledged against.
 - A pledge outlasts a revision that drops or lowers its line. It may still be shipped, and what isn't needed arrives as surplus.
-- A pledge that has lapsed or been withdrawn can't be shipped or renewed. The donor makes a new one.
+- A pledge that has lapsed or been withdrawn can't be shipped or renewed. The donor makes a new one. A shipment that's sent just as its pledge lapses gets 409 if another pledge has been made in that town since.
 - A shipment is confirmed once, by a receiver of the very place that it was pledged to. Only the agency can change that count. What didn't arrive is open again, and can't be shipped again under the same pledge.
 - Surplus stays where it is. A town's only meets the village needs that the town included.
 - Disasters, places, items and packs can't be changed or removed, and nor can an account's role or place. Names are unique without regard to case, among disasters, among towns and among one town's villages.

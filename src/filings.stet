@@ -1,11 +1,14 @@
 // Reads what the places of some towns have filed in one disaster, and what has been sent to them.
 import sql { Row }
 import server/db { Tx }
+import server/row
 import ./access
 import ./catalog { Line }
+import ./disasters { Disaster }
 import ./overlaps { Overlap }
 import ./pledges { Pledge }
 import ./reconcile { Filing, Promised, TownFilings }
+import ./requests { Request }
 
 data Heading is Row {
   id: Int,
@@ -31,20 +34,20 @@ pub fn load(edit tx: Tx, disaster_id: Int, town_ids: [Int], now: Moment) -> List
     """)
 
   var lines = Map<Int, List<Line>>()
-  for row in tx.all<LineRow>("""
+  for each in tx.all<LineRow>("""
     select line.* from {requests}
     join {access.lines()} on line.request_id = request.id and line.revision = request.revision
     """) {
-    lines.get_or_insert(row.request_id, []).push(row.line)
+    lines.get_or_insert(each.request_id, []).push(each.line)
   }
 
   var declared = Map<Int, List<Overlap>>()
-  for row in tx.all<OverlapRow>("""
+  for each in tx.all<OverlapRow>("""
     select overlap.* from {requests}
     join {access.overlaps()}
       on overlap.request_id = request.id and overlap.revision = request.revision
     """) {
-    declared.get_or_insert(row.request_id, []).push(row.overlap)
+    declared.get_or_insert(each.request_id, []).push(each.overlap)
   }
 
   made = access.pledges_to_count().where("request_id = any({headings.map(heading => heading.id)})")
@@ -76,4 +79,16 @@ pub fn load(edit tx: Tx, disaster_id: Int, town_ids: [Int], now: Moment) -> List
   }
 
   towns.values()
+}
+
+// When the latest pledge was made to any place in this request's town, if one has been.
+pub fn last_pledged_at(edit tx: Tx, request_id: Int) -> Moment? {
+  request = row.required(tx.find<Request>(access.requests(), request_id))
+  disaster = row.required(tx.find<Disaster>(access.disasters(), request.disaster_id))
+  requests = access.requests().where("disaster_id = {disaster.id} and town_id = {request.town_id}")
+  lapses_at = try tx.one<Moment>("""
+    select lapses_at from {access.pledges_to_count()}
+    where request_id in (select request.id from {requests}) order by lapses_at desc limit 1
+    """)
+  lapses_at - 1h * disaster.pledge_hours
 }

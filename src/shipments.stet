@@ -11,7 +11,8 @@ import ./access { Shipments, User }
 import ./catalog { Amount }
 import ./database
 import ./fields { Paging, Portion, Quantity }
-import ./pledges
+import ./filings
+import ./pledges { Pledge }
 
 pub fn add_routes(edit router: http.Router<Text>) {
   router.query("GET /shipments", list_shipments)
@@ -62,8 +63,8 @@ data NewShipment is Json { quantity: Quantity }
 // A lapsed pledge can't be shipped, since another donor may have taken the need by now.
 fn ship(user: User, edit tx: Tx, id: Int, new: NewShipment) -> Created<Shipment> {
   shipments = access.shipments_to_send(user, id)
-  progress = pledges.find(edit tx, user, id).progress
-  now = database.now(edit tx)
+  pledge = pledges.find(edit tx, user, id)
+  (progress, now) = (pledge.progress, time_of_shipping(edit tx, pledge))
   if progress.status(now) != :active {
     fail error.conflict("the pledge is {progress.status(now)}", code: "pledge_closed")
   }
@@ -76,6 +77,18 @@ fn ship(user: User, edit tx: Tx, id: Int, new: NewShipment) -> Created<Shipment>
   added =
     tx.execute_one<Int>("insert into {shipments} (quantity) values ({new.quantity}) returning id")
   Created(find(edit tx, user, row.required(added)))
+}
+
+// No transaction lasts this long, since a request is stopped after 30 s.
+const longest_transaction = 10m
+
+// The database's `now` is when the transaction began, so a pledge can lapse while it's being
+// shipped, and another donor can take its need. Reading the town's pledges makes those two
+// transactions conflict, so that one of them runs again and sees the other.
+fn time_of_shipping(edit tx: Tx, pledge: Pledge) -> Moment {
+  now = database.now(edit tx)
+  if now + longest_transaction < pledge.progress.lapses_at { return now }
+  max(now, filings.last_pledged_at(edit tx, pledge.request_id) else now)
 }
 
 data Delivery is Json { quantity: Portion }

@@ -3,8 +3,8 @@ import server/db
 import server/scenarios { TestClient, kill, move_clock, start }
 import server/test_db
 import ./helpers {
-  Figures, need_at, send_delivery, send_revision, Palo, agency, make_user, send_pledge,
-  send_request, send_shipment, set_up_palo, total_of, with_server,
+  Figures, need_at, send_delivery, send_revision, Palo, agency, includes, make_place, make_user,
+  send_pledge, send_request, send_shipment, set_up_palo, total_of, with_server,
 }
 
 with scenarios
@@ -54,6 +54,68 @@ test "no more is shipped than was pledged, even by two calls at once" {
     expect statuses.sorted() == [201, 409]
     expect send_shipment(donor, pledge_id, 5).status() == 201
     expect donor.get("/pledges/{pledge_id}").text_at("status") == "shipped"
+  })
+}
+
+// In a small table, any two pledges share a page of the index, so their transactions conflict by
+// luck. A pledge that's about to lapse usually has days of others after it.
+fn add_pledges_elsewhere() {
+  id = send_request(agency(), make_place("Tanauan"), [("tarp", 1000)]).int_at("id")
+  with db.Pool = db.new_pool(), db.Db = test_db.of_scene() {
+    _ = db.execute("""
+      insert into pledge (request_id, donor_id, line, item, quantity, lapses_at)
+      select {id}, 2, 'tarp', 'tarp', 1, now() + {72h} from generate_series(1, 1000)
+      """)
+  }
+}
+
+// Keeps any shipment from being saved for this long.
+fn hold_up_shipments(time: Duration) {
+  with db.Pool = db.new_pool(), db.Db = test_db.of_scene() {
+    db.transaction_no_retry(tx => {
+      tx.execute("lock table shipment in share mode")
+      _ = tx.one<Int>("select 1")  // The lock is only sent with a read.
+      _ = tasks.sleep(time)
+    })
+  }
+}
+
+test "a pledge that lapses while it's being shipped doesn't share its need with a new one" {
+  is_to_town = each(false, true)
+  with_server(() => {
+    Pledged { palo, donor, request_id, pledge_id } = set_up_pledge()
+    other = make_user("ed", "donor")
+    town_request = send_request(
+      agency(),
+      palo.town,
+      [("water", 400)],
+      [includes(palo.baras, "water", 400)],
+    ).int_at("id")
+    add_pledges_elsewhere()
+    move_clock(72h - 1m)
+    expect send_shipment(donor, pledge_id, 5).status() == 201
+
+    // The shipment begins before the pledge lapses, and can't be saved until the next is made.
+    statuses = tasks.map_index(3, i => {
+      _ = tasks.sleep(500ms * i)
+      match i {
+        0 => {
+          hold_up_shipments(2s)
+          none
+        }
+        1 => some(send_shipment(donor, pledge_id, 10).status())
+        else => {
+          move_clock(1m)
+          some(
+            send_pledge(other, if is_to_town { town_request } else { request_id }, "water", 300)
+              .status()
+          )
+        }
+      }
+    })
+
+    expect statuses == [none, 409, 201]
+    expect donor.get("/pledges/{pledge_id}").int_at("released") == 10
   })
 }
 
