@@ -6,8 +6,18 @@
 import json { Json }
 import ./catalog { Amount }
 
+pub type Stage = delivered | in_transit | pledged
+
 // What has been promised to a place. Each unit is at one stage.
 pub data Supply { delivered: Amount = 0, in_transit: Amount = 0, pledged: Amount = 0 }
+
+pub fn Supply.at(self, stage: Stage) -> Amount {
+  match stage {
+    :delivered => @delivered
+    :in_transit => @in_transit
+    :pledged => @pledged
+  }
+}
 
 // The town says that its own request includes `included` of the village's need, and leaves out
 // `separate`.
@@ -201,8 +211,6 @@ pub fn Town.total(self) -> Balance {
 
   total
 }
-
-spec type Stage = delivered | in_transit | pledged
 
 // How many units have got at least as far as this stage.
 spec fn Supply.reached(self, stage: Stage) -> Int {
