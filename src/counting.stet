@@ -173,9 +173,7 @@ pub fn Village.room(self, town: Balance) -> Amount {
 // The town's balance and its villages', added up.
 pub fn Town.total(self) -> Balance {
   // The rows add up to it, in every column.
-  claim every column: Column {
-    result.at(column) == @row(column) + @villages.sum(village => village.row(column))
-  }
+  claim every column: Column { result.at(column) == @sum(column) }
 
   // An included need is counted once.
   claim result.need
@@ -278,6 +276,10 @@ pub spec fn Town.row(self, column: Column) -> Int {
   }
 }
 
+pub spec fn Town.sum(self, column: Column) -> Int {
+  @row(column) + @villages.sum(village => village.row(column))
+}
+
 // Each unit of an overlap is either supplied at the village, or looked for from the town.
 proof fn villages_add_up(villages: [Village]) {
   spec overlaps = villages.sum(village => min(village.included, village.requested))
@@ -290,10 +292,14 @@ proof fn villages_add_up(villages: [Village]) {
     == delivered + in_transit + pledged + villages.sum(village => village.from_town(:pledged))
 }
 
+pub spec fn Town.includes_no_more_than_it_asks(self) -> Bool {
+  @villages.sum(village => village.included) <= @requested
+}
+
 // Removing overlaps never makes anyone's need vanish, as long as the town hasn't said that it
 // includes more than it asks for.
 pub proof fn no_need_is_hidden(town: Town) {
-  require town.villages.sum(village => village.included) <= town.requested
+  require town.includes_no_more_than_it_asks()
 
   claim town.total().need >= town.requested
   claim town.total().need >= town.villages.sum(village => village.requested)

@@ -48,9 +48,13 @@ fn doubt_about(village: Village, unmatched: Int) -> Doubt? {
   }
 }
 
+pub spec fn is_doubtful(town: Town, village: Village) -> Bool {
+  may_be_counted_twice(town, village) or may_be_gone(village)
+}
+
 // Whether this is what has to be said about the village.
 pub spec fn is_right(answer: Doubt?, town: Town, village: Village) -> Bool {
-  doubt = answer else return not may_be_counted_twice(town, village) and not may_be_gone(village)
+  doubt = answer else return not is_doubtful(town, village)
   match doubt.reason {
     :undeclared => may_be_counted_twice(town, village)
       and doubt.at_stake == min(
