@@ -1,4 +1,6 @@
 // Turns what a town and its villages have filed into that town's part of the advisory.
+part proofs/published
+
 import format { Flat }
 import json { Json }
 import ./catalog { Amount, Catalog, Counts, Line, amount_of }
@@ -613,25 +615,26 @@ fn TownFilings.for_review(self, tallies: [Tally]) -> List<DoubtfulOverlap> {
   entries
 }
 
-pub fn report(filings: TownFilings, known: Catalog) -> TownReport {
-  // Each place that has filed is there, and no item is listed twice.
-  claim result.town_id == filings.town_id and are_for(result.places, filings)
-  claim result.totals.all_distinct(total => total.item)
-
-  // For every item, the rows, the total and the doubts are those that the filings come to.
-  claim every item: Text, town: Town {
-    if filings.come_to(town, item, known) { show_rows(result.places, filings, item, town) }
-  }
-
-  claim every item: Text, town: Town {
-    if filings.come_to(town, item, known) { show_total(result.totals, item, town) }
-  }
-
-  claim every item: Text, town: Town {
-    if filings.come_to(town, item, known) and town.includes_no_more_than_it_asks() {
-      lists_doubts(result.for_review, item, town, filings.villages)
+// Each place that has filed is there, and no item is listed twice. For every item, the rows, the
+// total and the doubts are those that the filings come to.
+pub spec fn TownReport.is_of(self, filings: TownFilings, known: Catalog) -> Bool {
+  @town_id == filings.town_id
+    and are_for(@places, filings)
+    and @totals.all_distinct(total => total.item)
+    and every item: Text, town: Town {
+      if filings.come_to(town, item, known) {
+        show_rows(@places, filings, item, town)
+          and show_total(@totals, item, town)
+          and if town.includes_no_more_than_it_asks() {
+            lists_doubts(@for_review, item, town, filings.villages)
+          }
+      }
     }
-  }
+}
+
+// proofs/published.stet has what follows from its claim.
+pub fn report(filings: TownFilings, known: Catalog) -> TownReport {
+  claim result.is_of(filings, known)
 
   tallies = filings.tallies(known)
   TownReport {
