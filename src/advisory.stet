@@ -1,6 +1,5 @@
 // What is still needed, and where. It's worked out afresh for each call, from one snapshot.
 import error
-import format { Flat }
 import json { Json }
 import sql { Row }
 import server/db { Tx }
@@ -8,12 +7,12 @@ import server/http { Anyone, SignedIn }
 import server/owned
 import server/verbs { Verbs }
 import ./access
-import ./counting { Balance }
 import ./database
 import ./disasters { Disaster }
 import ./filings
 import ./items
 import ./reconcile { Total, TownReport }
+import ./sums { Sums }
 
 pub fn add_routes(edit router: http.Router<Text>) {
   // These are the longest jobs, and when the server is busy they give way to the officers' writes.
@@ -66,16 +65,12 @@ fn show_totals(_: SignedIn<Text>, edit tx: Tx, id: Int) -> Totals {
   as_of = database.now(edit tx)
   known = items.load_catalog(edit tx)
 
-  var sums = Map<Text, Balance>()
+  var so_far = Sums()
   for town_ids in tx.all<Int>("select id from {towns_in(id)} towns").chunks(towns_at_once) {
-    for town in filings.load(edit tx, id, town_ids, as_of) {
-      for total in reconcile.report(town, known).totals {
-        edit sum = sums.get_or_insert(total.item, Balance.zero())
-        sum = sum.plus(total.balance.value)
-      }
-    }
+    so_far.add(
+      filings.load(edit tx, id, town_ids, as_of).map(town => reconcile.report(town, known))
+    )
   }
 
-  totals = sums.map((item, sum) => Total { item, unit: known.units[item], balance: Flat(sum) })
-  Totals { disaster, as_of, totals: totals.sorted_by(total => total.item[..]) }
+  Totals { disaster, as_of, totals: so_far.totals(known) }
 }
