@@ -649,12 +649,27 @@ pub fn report(filings: TownFilings, known: Catalog) -> TownReport {
 // The most that may be pledged to a place of something that holds these parts. That's enough to
 // fill the part that takes the most, since a pack can't be split.
 pub fn TownReport.most_to_pledge(self, place_id: Int, parts: [Line]) -> Int {
+  claim if @places.first_where(each => each.place_id == place_id) is some(place) {
+    // So many leave no room for any of the parts, and one fewer would.
+    result >= 0
+      and place.needs.all(need => need.is_filled_by(result, parts))
+      and (result == 0 or not place.needs.all(need => need.is_filled_by(result - 1, parts)))
+  }
+
   place = @places.first_where(each => each.place_id == place_id) else panic("it has a request")
   var most = 0
-  for need in place.needs {
+  for at, need in place.needs {
+    invariant most >= 0 and every i in 0..at { place.needs[i].is_filled_by(most, parts) }
+    invariant most == 0 or any i in 0..at { not place.needs[i].is_filled_by(most - 1, parts) }
+
     part = parts.first_where(each => each.item == need.item) else continue
     most = max(most, need.can_pledge.ceil_div(part.quantity))
   }
 
   most
+}
+
+spec fn Need.is_filled_by(self, quantity: Int, parts: [Line]) -> Bool {
+  part = parts.first_where(each => each.item == @item) else return true
+  quantity * part.quantity >= @can_pledge
 }
