@@ -38,6 +38,10 @@ pub spec fn Catalog.per_unit(self, code: Str, item: Str) -> Int {
   if @contents.get(code) is some(parts) { quantity_in(parts, item) } else { 0 }
 }
 
+pub spec fn Catalog.holds(self, code: Str, item: Str) -> Bool {
+  @contents.get(code) is some(parts) and parts.any(part => part.item == item)
+}
+
 // How much of a plain item there is in these lines, loose or in packs.
 pub spec fn Catalog.amount_in(self, lines: [Line], item: Str) -> Int {
   lines.sum(line => line.quantity * @per_unit(line.item, item))
@@ -46,6 +50,11 @@ pub spec fn Catalog.amount_in(self, lines: [Line], item: Str) -> Int {
 // Opens every pack, and adds up the plain items. Every line's code has to be in the catalog.
 pub fn Catalog.count(self, lines: [Line]) -> Counts {
   claim every item: Text { amount_of(result, item) == @amount_in(lines, item) }
+
+  // It lists each of their contents, even where the amount is 0.
+  claim every item: Text {
+    result.has(item) == lines.any(line => @holds(line.item, item))
+  }
 
   var counts = Counts()
   for line in lines {
@@ -59,6 +68,10 @@ pub fn Catalog.count(self, lines: [Line]) -> Counts {
 fn add_parts(edit counts: Counts, parts: [Line], units: Amount) {
   claim every item: Text {
     amount_of(counts, item) == amount_of(old counts, item) + units * quantity_in(parts, item)
+  }
+
+  claim every item: Text {
+    counts.has(item) == ((old counts).has(item) or parts.any(part => part.item == item))
   }
 
   for part in parts {

@@ -21,34 +21,105 @@ pub type NewOverlaps = List<NewOverlap> where it.size <= max_overlaps
 // Returns the overlaps with their packs opened. `village_ids` are the villages of the place that
 // sent them, so a village can't declare any.
 pub fn opened(sent: [NewOverlap], village_ids: Set<Int>, known: Catalog) -> List<Overlap> {
-  var by_village = Map<Int, List<NewOverlap>>()
+  claim if succeeds {
+    every village_id: Int, item: Text {
+      comes_to(
+        said_about(result, village_id, item),
+        sent.filter(each => each.village_id == village_id),
+        item,
+        known,
+      )
+    }
+  }
+
+  check_names(sent, village_ids, known)
+  groups = sent.group_by(each => each.village_id)
+  var overlaps = List<Overlap>()
+  for village_id, group in groups {
+    invariant every id: Int, item: Text {
+      if groups.has(id) and not _rest.has(id) {
+        comes_to(said_about(overlaps, id, item), groups[id], item, known)
+      } else {
+        said_about(overlaps, id, item) is none
+      }
+    }
+
+    more = opened_for(village_id, group, known)
+    prove every id: Int, item: Text {
+      said_about(overlaps + more, id, item)
+        == (said_about(more, id, item) else said_about(overlaps, id, item))
+    } by {
+      later_replaces_earlier(overlaps, more, id, item)
+    }
+
+    overlaps.append(more)
+  }
+
+  overlaps
+}
+
+// Whether that's what these entries say of a plain item, counting each pack by its contents.
+spec fn comes_to(said: Overlap?, sent: [NewOverlap], item: Str, known: Catalog) -> Bool {
+  (said?.included else 0) == sent.sum(each => each.included * known.per_unit(each.item, item))
+    and (said?.separate else 0) == sent.sum(each => each.separate * known.per_unit(each.item, item))
+}
+
+fn check_names(sent: [NewOverlap], village_ids: Set<Int>, known: Catalog) {
   for at, each in sent {
     lists.check_listed(known, each.item, "overlaps[{at}].item")
     if not village_ids.has(each.village_id) {
       fail fields.invalid("overlaps[{at}].village_id", "isn't a village of this place")
     }
-
-    by_village.get_or_insert(each.village_id, []).push(each)
   }
 
   if not fields.are_distinct(sent.map(each => (each.village_id, each.item))) {
     fail fields.invalid("overlaps", "has an item twice for one village")
   }
+}
+
+fn opened_for(village_id: Int, sent: [NewOverlap], known: Catalog) -> List<Overlap> {
+  claim if succeeds {
+    every item: Text {
+      comes_to(said_about(result, village_id, item), sent, item, known)
+    }
+  }
+
+  claim if succeeds {
+    every id: Int, item: Text { id == village_id or said_about(result, id, item) is none }
+  }
+
+  included = known.count(sent.map(each => Line { item: each.item, quantity: each.included }))
+  separate = known.count(sent.map(each => Line { item: each.item, quantity: each.separate }))
+  lists.check_size(included, "overlaps")
+  lists.check_size(separate, "overlaps")
+  prove every item: Text {
+    amount_of(included, item) == sent.sum(each => each.included * known.per_unit(each.item, item))
+  }
+
+  prove every item: Text {
+    amount_of(separate, item) == sent.sum(each => each.separate * known.per_unit(each.item, item))
+  }
+
+  prove every item: Text { included.has(item) == separate.has(item) }
 
   var overlaps = List<Overlap>()
-  for village_id, group in by_village {
-    included = known.count(group.map(each => Line { item: each.item, quantity: each.included }))
-    separate = known.count(group.map(each => Line { item: each.item, quantity: each.separate }))
-    lists.check_size(included, "overlaps")
-    lists.check_size(separate, "overlaps")
-    for item, amount in included {
-      overlaps.push(Overlap {
-        village_id,
-        item,
-        included: amount,
-        separate: amount_of(separate, item),
-      })
+  for item, amount in included {
+    invariant every id: Int, code: Text {
+      if id == village_id and included.has(code) and not _rest.has(code) {
+        said_about(overlaps, id, code) is some(said)
+          and said.included == included[code]
+          and said.separate == amount_of(separate, code)
+      } else {
+        said_about(overlaps, id, code) is none
+      }
     }
+
+    overlaps.push(Overlap {
+      village_id,
+      item,
+      included: amount,
+      separate: amount_of(separate, item),
+    })
   }
 
   overlaps
