@@ -191,6 +191,10 @@ pub fn Town.total(self) -> Balance {
   proof villages_add_up(@villages)
   var total = @balance()
   for at, village in @villages {
+    invariant every column: Column {
+      total.at(column) == @row(column) + @villages[..at].sum(each => each.row(column))
+    }
+
     invariant total.unmet
       == @balance().unmet + @villages[..at].sum(each => each.beyond_town(:delivered))
     invariant total.pledged + total.open
