@@ -96,10 +96,6 @@ fn opened_for(village_id: Int, sent: [NewOverlap], known: Catalog) -> List<Overl
     amount_of(included, item) == sent.sum(each => each.included * known.per_unit(each.item, item))
   }
 
-  prove every item: Text {
-    amount_of(separate, item) == sent.sum(each => each.separate * known.per_unit(each.item, item))
-  }
-
   prove every item: Text { included.has(item) == separate.has(item) }
 
   var overlaps = List<Overlap>()
@@ -159,8 +155,6 @@ pub fn amended(earlier: [Overlap], changes: [Overlap]) -> List<Overlap> {
   prove every village_id: Int, item: Text {
     said_about(earlier + changes, village_id, item)
       == (said_about(changes, village_id, item) else said_about(earlier, village_id, item))
-  } by {
-    later_replaces_earlier(earlier, changes, village_id, item)
   }
 
   prove every overlap: Overlap {

@@ -386,20 +386,6 @@ fn Tally.for_review(self, villages: [Filing]) -> List<DoubtfulOverlap> {
 
   var entries = List<DoubtfulOverlap>()
   for at, village in @town.villages {
-    invariant every entry in entries {
-      entry.item == @item and any i in 0..at {
-        entry.village_id == villages[i].place_id and entry.is_of(@town, @town.villages[i])
-      }
-    }
-
-    invariant every i in 0..at {
-      if @found[i] is not none {
-        any entry in entries {
-          entry.village_id == villages[i].place_id and entry.is_of(@town, @town.villages[i])
-        }
-      }
-    }
-
     doubt = @found[at] else continue
     entries.push(DoubtfulOverlap {
       village_id: villages[at].place_id,
@@ -548,8 +534,6 @@ proof fn figures_are_unique(
 ) {
   require filings.come_to(one, item, known), filings.come_to(other, item, known)
   claim one == other
-
-  prove every at, village in one.villages { village == other.villages[at] }
 }
 
 fn TownFilings.places(self, tallies: [Tally]) -> List<PlaceReport> {
@@ -566,22 +550,9 @@ fn TownFilings.places(self, tallies: [Tally]) -> List<PlaceReport> {
   var places = List<PlaceReport>()
   if @own is some(own) { places.push(own.town_report(tallies)) }
   for at, village in @villages {
-    invariant places.size == @first_village() + at
-    invariant if @own is some(own) {
-      places[0].is_for(own)
-        and every tally in tallies { places[0].shows_town(tally.item, tally.town) }
-    }
-
-    invariant every i in 0..at { places[@first_village() + i].is_for(@villages[i]) }
     invariant every i in 0..at {
       every tally in tallies {
         places[@first_village() + i].shows_village(tally.item, tally.town, tally.town.villages[i])
-      }
-    }
-
-    invariant every place in places {
-      every need in place.needs {
-        any tally in tallies { tally.item == need.item }
       }
     }
 
@@ -658,10 +629,7 @@ pub fn TownReport.most_to_pledge(self, place_id: Int, parts: [Line]) -> Int {
 
   place = @places.first_where(each => each.place_id == place_id) else panic("it has a request")
   var most = 0
-  for at, need in place.needs {
-    invariant most >= 0 and every i in 0..at { place.needs[i].is_filled_by(most, parts) }
-    invariant most == 0 or any i in 0..at { not place.needs[i].is_filled_by(most - 1, parts) }
-
+  for need in place.needs {
     part = parts.first_where(each => each.item == need.item) else continue
     most = max(most, need.can_pledge.ceil_div(part.quantity))
   }

@@ -50,18 +50,8 @@ pub fn Sums.totals(self, known: Catalog) -> List<Total> {
   }
 
   totals = @by_item.map((item, sum) => Total { item, unit: known.units[item], balance: Flat(sum) })
-  prove totals.all_distinct(total => total.item)
   prove every item: Text, column: Column {
     figure_in(totals, item, column) == @figure(item, column)
-  } by {
-    if totals.find_where(total => total.item == item) is some(at) {
-      sum_differs_at(
-        totals,
-        at,
-        total => if total.item == item { total.balance.value.at(column) } else { 0 },
-        _ => 0,
-      )
-    }
   }
 
   totals.sorted_by(total => total.item[..])

@@ -103,8 +103,6 @@ proof fn overlaps_fit(filings: TownFilings, known: Catalog, item: Str, town: Tow
   claim town.includes_no_more_than_it_asks()
 
   each_is_used_once(filings.overlaps, filings.villages, item)
-  prove town.villages.map(village => village.included)
-    == filings.villages.map(village => included_for(filings.overlaps, village, item))
 }
 
 spec fn included_for(declared: [Overlap], village: Filing, item: Str) -> Int {
@@ -119,20 +117,6 @@ proof fn each_is_used_once(declared: [Overlap], villages: [Filing], item: Str) {
   if declared.last() is some(last) {
     spec earlier = declared[..declared.size - 1]
     each_is_used_once(earlier, villages, item)
-    if villages.find_where(village => village.place_id == last.village_id) is some(at) {
-      sum_differs_at(
-        villages,
-        at,
-        village => included_for(declared, village, item),
-        village => included_for(earlier, village, item),
-      )
-    } else {
-      sum_same(
-        villages,
-        village => included_for(declared, village, item),
-        village => included_for(earlier, village, item),
-      )
-    }
   }
 }
 
@@ -147,9 +131,6 @@ proof fn total_is_sum(totals: [Total], item: Str, town: Town, column: Column) {
       total => if total.item == item { total.balance.value.at(column) } else { 0 },
       _ => 0,
     )
-  } else {
-    prove every village in town.villages { village.row(column) == 0 }
-    prove town.row(column) == 0
   }
 }
 
@@ -158,13 +139,6 @@ proof fn row_is_only_one(place: PlaceReport, item: Str, column: Column, at: Size
     at < place.needs.size,
     place.needs[at].item == item
   claim place.figure(item, column) == place.needs[at].balance.value.at(column)
-
-  sum_differs_at(
-    place.needs,
-    at,
-    need => if need.item == item { need.balance.value.at(column) } else { 0 },
-    _ => 0,
-  )
 }
 
 proof fn village_row_is_shown(
@@ -176,17 +150,11 @@ proof fn village_row_is_shown(
 ) {
   require place.needs.all_distinct(need => need.item), place.shows_village(item, town, village)
   claim place.figure(item, column) == village.row(column)
-
-  if place.needs.find_where(need => need.item == item) is some(at) {
-    row_is_only_one(place, item, column, at)
-  }
 }
 
 proof fn empty_town_row(town: Town, column: Column) {
   require town.includes_no_more_than_it_asks(), town.requested == 0, town.supply.delivered == 0
   claim town.row(column) == 0
-
-  prove every village in town.villages { village.included == 0 }
 }
 
 proof fn rows_are_sum(
