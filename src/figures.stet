@@ -5,7 +5,11 @@ spec fn Filing.asks(self, item: Str, known: Catalog) -> Int { known.amount_in(@l
 
 // Each pledge counts by its contents, and at the stages that its parts have reached.
 spec fn Filing.has_at(self, stage: Stage, item: Str, known: Catalog) -> Int {
-  @promised.sum(each => each.supply.at(stage) * known.per_unit(each.item, item))
+  match stage {
+    :delivered => @promised.sum(each => each.supply.delivered * known.per_unit(each.item, item))
+    :in_transit => @promised.sum(each => each.supply.in_transit * known.per_unit(each.item, item))
+    :pledged => @promised.sum(each => each.supply.pledged * known.per_unit(each.item, item))
+  }
 }
 
 spec fn Filing.has_supply(self, supply: Supply, item: Str, known: Catalog) -> Bool {
