@@ -83,8 +83,9 @@ pub fn send_request(
   place_id: Int,
   lines: [(Str, Int)],
   overlaps: [SentOverlap] = [],
+  disaster_id: Int = 1,
 ) -> Reply {
-  body = json.object().put("disaster_id", 1).put("place_id", place_id)
+  body = json.object().put("disaster_id", disaster_id).put("place_id", place_id)
   client.post("/requests", body.put("lines", lines_of(lines)).put("overlaps", overlaps).finish())
 }
 

@@ -1,108 +1,223 @@
 // A slow, plain model of the service, which calls none of its code. It keeps a list with an entry
 // for each unit of need, and ticks them off one at a time.
-import server/scenarios { move_clock }
+import json { Json }
+import server/scenarios { anonymous, move_clock }
 import ./helpers {
-  SentOverlap, agency, figures_for, make_user, send_delivery, send_pledge, send_request,
-  send_revision, send_shipment, set_up_palo, shown_town, total_of, with_server,
+  Figures, SentOverlap, ShownDoubt, ShownTown, agency, figures_for, make_place, send_delivery,
+  send_pledge, send_request, send_review, send_revision, send_shipment, set_up_palo, with_server,
 }
 
 with scenarios
 
-type Site = town | baras | cogon
-type Goods = water | rice | family_pack
-type Few = Int where 0 <= it <= 9
+// ## The world
+
+// They're made in this order, in an empty database.
+type Site = palo | baras | cogon | tanauan | calogcog
+
+table Storm | pledge_hours: Int {
+  haiyan    | 72
+  rai       | 24
+}
+
+fn Site.id(self) -> Int { Int(self) + 1 }
+fn Storm.id(self) -> Int { Int(self) + 1 }
+
+fn Site.town(self) -> Site {
+  if self is :palo | :baras | :cogon { :palo } else { :tanauan }
+}
+
+fn Site.villages(self) -> List<Site> {
+  Site.all.filter(site => site != self and site.town() == self)
+}
+
+// A place in one of the disasters.
+data Spot { storm: Storm, site: Site }
+
+fn Spot.at(self, site: Site) -> Spot { Spot { storm: @storm, site } }
+
+// The kit is small, so that amounts often tie.
+type Goods = water | rice | kit | family_pack
+const plain_goods: List<Goods> = [:water, :rice]
 
 fn holds(goods: Goods, item: Goods) -> Int {
   match (goods, item) {
     (:family_pack, :water) => 20
     (:family_pack, :rice) => 6
+    (:kit, :water) => 3
+    (:kit, :rice) => 2
     else => if goods == item { 1 } else { 0 }
   }
 }
 
-// The town's list also includes some packs for each village, on top of its own.
-data Asked { packs: Few, water: Few, for_baras: Few, for_cogon: Few }
-
-fn Asked.packs_at(self, site: Site) -> Int {
-  @packs + if site == :town { @for_baras + @for_cogon } else { 0 }
+fn set_up_world() {
+  _ = set_up_palo()
+  _ = make_place("Calogcog", make_place("Tanauan"))
+  expect agency().post("/disasters", `{"name":"Rai","pledge_hours":24}`).status() == 201
+  kit = `{"code":"kit","name":"Kit","unit":"kit","contents":`
+    + `[{"item":"water","quantity":3},{"item":"rice","quantity":2}]}`
+  expect agency().post("/items", kit).status() == 201
 }
 
-fn Asked.liters(self) -> Int { @water * 7 }
+// ## What's needed
 
-data Promise { id: Int, site: Site, goods: Goods, unshipped: Int, lapses_in_hours: Int = 72 }
-data Load { id: Int, site: Site, goods: Goods, quantity: Int, arrived: Int? = none }
-data Filed { id: Int, revision: Int, asked: Asked }
+type Few = Int where 0 <= it <= 9
 
-data Model { filed: Map<Site, Filed> = Map(), promises: List<Promise> = [], loads: List<Load> = [] }
+data Asked { water: Few = 0, rice: Few = 0, kits: Few = 0, packs: Few = 0 }
+
+fn Asked.of(self, goods: Goods) -> Int {
+  match goods {
+    :water => @water * 3
+    :rice => @rice
+    :kit => @kits
+    :family_pack => @packs / 3
+  }
+}
+
+fn Asked.in_all(self, item: Goods) -> Int {
+  Goods.all.sum(goods => @of(goods) * holds(goods, item))
+}
+
+// What a town has said of one village's need for a plain item.
+data Spoken { included: Int = 0, separate: Int = 0 }
+
+data Filed { id: Int, revision: Int, asked: Asked, spoken: Map<(Site, Goods), Spoken> }
+data Promise { id: Int, spot: Spot, goods: Goods, unshipped: Int, lapses_in_hours: Int }
+data Load { id: Int, spot: Spot, goods: Goods, quantity: Int, arrived: Int? = none }
+
+data Model { filed: Map<Spot, Filed> = Map(), promises: List<Promise> = [], loads: List<Load> = [] }
 
 // One unit of need. It's counted at one place, and may be met at either of two.
 data Unit { counted_at: Site, or_at: Site }
 
-fn Model.asks(self, site: Site, item: Goods) -> Int {
-  asked = (@filed.get(site) else return 0).asked
-  asked.packs_at(site) * holds(:family_pack, item) + asked.liters() * holds(:water, item)
+fn Model.asks(self, spot: Spot, item: Goods) -> Int {
+  (@filed.get(spot) else return 0).asked.in_all(item)
 }
 
-fn Model.needs(self, item: Goods) -> List<Unit> {
-  var units = List<Unit>(), at_town = @asks(:town, item)
-  for village in [Site.baras, :cogon] {
-    town = @filed.get(:town)?.asked
-    packs = (if village == :baras { town?.for_baras } else { town?.for_cogon }) else 0
-    for n in reverse 0..@asks(village, item) {
-      is_included = n < packs * holds(:family_pack, item)
-      units.push(Unit { counted_at: if is_included { :town } else { village }, or_at: village })
-      if is_included { at_town -= 1 }
+fn Model.spoken(self, village: Spot, item: Goods) -> Spoken {
+  town = @filed.get(village.at(village.site.town())) else return Spoken {}
+  town.spoken.get((village.site, item)) else Spoken {}
+}
+
+fn Model.needs(self, town: Spot, item: Goods) -> List<Unit> {
+  var units = List<Unit>(), at_town = @asks(town, item)
+  for village in town.site.villages() {
+    included = @spoken(town.at(village), item).included
+    for n in reverse 0..@asks(town.at(village), item) {
+      units.push(Unit {
+        counted_at: if n < included { town.site } else { village },
+        or_at: village,
+      })
+
+      if n < included { at_town -= 1 }
     }
   }
 
-  units + List.filled(at_town, Unit { counted_at: :town, or_at: :town })
+  units + List.filled(at_town, Unit { counted_at: town.site, or_at: town.site })
 }
 
 type Counting = arrived | sent | promised
 
-fn Model.stock(self, site: Site, item: Goods, counting: Counting) -> Int {
-  sent = @loads.filter(load => load.site == site).sum(load => {
+fn Model.stock(self, spot: Spot, item: Goods, counting: Counting) -> Int {
+  sent = @loads.filter(load => load.spot == spot).sum(load => {
     holds(load.goods, item)
       * (load.arrived else if counting == :arrived { 0 } else { load.quantity })
   })
 
-  live = @promises.filter(each => each.site == site and each.lapses_in_hours > 0)
-  sent
-    + if counting == :promised {
-      live.sum(each => each.unshipped * holds(each.goods, item))
-    } else {
-      0
-    }
+  if counting != :promised { return sent }
+  live = @promises.filter(each => each.spot == spot and each.lapses_in_hours > 0)
+  sent + live.sum(each => each.unshipped * holds(each.goods, item))
 }
 
-// The units that are left once the villages have handed out their stock, and then the town.
-fn Model.left(self, item: Goods, counting: Counting) -> List<Unit> {
-  var units = @needs(item)
-  for site in [Site.baras, :cogon, :town] {
-    for _ in 0..@stock(site, item, counting) {
-      at = units.find_where(unit => unit.counted_at == site or unit.or_at == site) else break
-      _ = units.remove(at)
+// The units of need and of stock that are left once the villages have handed out their stock, and
+// then the town.
+data Left { units: List<Unit>, spare: List<Site> }
+
+fn Model.left(self, town: Spot, item: Goods, counting: Counting) -> Left {
+  var left = Left { units: @needs(town, item), spare: [] }
+  for site in town.site.villages() + [town.site] {
+    for _ in 0..@stock(town.at(site), item, counting) {
+      if left.units.find_where(unit => unit.counted_at == site or unit.or_at == site) is some(at) {
+        _ = left.units.remove(at)
+      } else {
+        left.spare.push(site)
+      }
     }
   }
 
-  units
+  left
 }
 
-// Whether the last of so many would still meet a need. The line is of the same goods.
-fn Model.has_use_for(self, site: Site, goods: Goods, quantity: Int) -> Bool {
-  [Goods.water, :rice].any(item => {
-    left_after = [quantity - 1, quantity].map(unshipped => {
-      promises = @promises + [Promise { id: 0, site, goods, unshipped }]
-      Model { ..self, promises }.left(item, :promised).size
-    })
+// How many units of need would still be open in its town after this pledge.
+fn Model.open_after(self, spot: Spot, goods: Goods, quantity: Int, item: Goods) -> Int {
+  promise = Promise { id: 0, spot, goods, unshipped: quantity, lapses_in_hours: 1 }
+  Model { ..self, promises: @promises + [promise] }.left(
+    spot.at(spot.site.town()),
+    item,
+    :promised,
+  ).units.size
+}
 
-    left_after[1] < left_after[0]
+// Whether the last of so many would still meet a need for something in the line.
+fn Model.has_use_for(self, spot: Spot, line: Goods, goods: Goods, quantity: Int) -> Bool {
+  plain_goods.any(item => {
+    holds(line, item) > 0
+      and @open_after(spot, goods, quantity, item) < @open_after(spot, goods, quantity - 1, item)
   })
 }
 
+fn Model.doubt(self, village: Spot, item: Goods) -> ShownDoubt? {
+  if not @filed.has(village) { return none }
+  town = village.site.town()
+
+  // Each unit that the village asks for takes up one that the town spoke for, the separate first.
+  var spoken = @spoken(village, item), unspoken = 0
+  for _ in 0..@asks(village, item) {
+    if spoken.separate > 0 {
+      spoken.separate -= 1
+    } else if spoken.included > 0 {
+      spoken.included -= 1
+    } else {
+      unspoken += 1
+    }
+  }
+
+  towns_own = @needs(village.at(town), item).count(unit => unit.or_at == town)
+  (reason, at_stake) = if unspoken > 0 {
+    ("undeclared", min(unspoken, towns_own))
+  } else {
+    ("outdated", spoken.included)
+  }
+
+  if at_stake == 0 { return none }
+  ShownDoubt { village_id: village.site.id(), item: item.name, reason, at_stake }
+}
+
+// ## What people do
+
+// Most of what happens is in one town, so that it piles up.
+const spots: List<Spot> = [
+  Spot { storm: :haiyan, site: :palo },
+  Spot { storm: :haiyan, site: :baras },
+  Spot { storm: :haiyan, site: :cogon },
+  Spot { storm: :haiyan, site: :tanauan },
+  Spot { storm: :haiyan, site: :calogcog },
+  Spot { storm: :rai, site: :palo },
+  Spot { storm: :rai, site: :baras },
+  Spot { storm: :haiyan, site: :palo },
+  Spot { storm: :haiyan, site: :baras },
+  Spot { storm: :haiyan, site: :cogon },
+]
+
+data Said { village: Few, goods: Goods, included: Few, separate: Few }
+type Sayings = List<Said> where it.size <= 3
+
+fn Said.about(self, town: Site) -> Site { town.villages()[@village % town.villages().size] }
+
+// The first number of an `ask`, a `review` or a `pledge` is its place in `spots`.
 type Action =
-  | ask(Site, Asked)
-  | pledge(Site, is_packs: Bool, Few)
+  | ask(Few, Asked, Sayings)
+  | review(Few, Sayings)
+  | pledge(Few, line: Goods, goods: Goods, Few)
   | ship(Few, Few)
   | confirm(Few, Few)
   | withdraw(Few)
@@ -110,38 +225,84 @@ type Action =
 
 type Actions = List<Action> where it.size <= 16
 
-fn Model.ask(edit self, site: Site, asked: Asked) {
-  lines = [("family_pack"[..], asked.packs_at(site)), ("water"[..], asked.liters())].filter(
-    line => line.1 > 0
-  )
-  var overlaps = List<SentOverlap>()
-  if site == :town {
-    overlaps = [(Site.baras, asked.for_baras), (Site.cogon, asked.for_cogon)].map(
-      ((village, included)) => {
-        SentOverlap { village_id: village.id(), item: "family_pack", included }
-      }
-    )
-  }
-
-  reply = if @filed.get(site) is some(filed) {
-    send_revision(agency(), filed.id, filed.revision, lines, overlaps)
-  } else {
-    send_request(agency(), site.id(), lines, overlaps)
-  }
-
-  @filed[site] = Filed { id: reply.int_at("id"), revision: reply.int_at("revision"), asked }
+fn as_sent(said: [Said], town: Site) -> List<SentOverlap> {
+  said.map(each => SentOverlap {
+    village_id: each.about(town).id(),
+    item: each.goods.name,
+    included: each.included,
+    separate: each.separate,
+  })
 }
 
-// The places are made in this order, in an empty database.
-fn Site.id(self) -> Int { Int(self) + 1 }
+// Returns the request once the town has said this too, or none if that has to be refused.
+fn Filed.after_saying(self, said: [Said], town: Site) -> Filed? {
+  if Set.of(said.map(each => (each.about(town), each.goods))).size < said.size { return none }
 
-fn Model.pledge(edit self, site: Site, goods: Goods, quantity: Int) {
-  filed = @filed.get(site) else return
-  has_line = (if goods == :water { filed.asked.liters() } else { filed.asked.packs_at(site) }) > 0
-  reply = send_pledge(agency(), filed.id, goods.name, quantity)
-  expect reply.status() == if has_line and @has_use_for(site, goods, quantity) { 201 } else { 409 }
+  var spoken = copy @spoken
+  for item in plain_goods {
+    for village in town.villages() {
+      about = said.filter(each => each.about(town) == village and holds(each.goods, item) > 0)
+      if about.is_empty() { continue }
+      spoken[(village, item)] = Spoken {
+        included: about.sum(each => each.included * holds(each.goods, item)),
+        separate: about.sum(each => each.separate * holds(each.goods, item)),
+      }
+    }
+
+    included = town.villages().sum(village => spoken.get((village, item))?.included else 0)
+    if included > @asked.in_all(item) { return none }
+  }
+
+  Filed { ..self, revision: @revision + 1, spoken }
+}
+
+fn Model.ask(edit self, spot: Spot, asked: Asked, sayings: [Said]) {
+  said = sayings.filter(_ => spot.site == spot.site.town())
+  lines = Goods.all.map(goods => (goods.name, asked.of(goods))).filter(line => line.1 > 0)
+  earlier = @filed.get(spot)
+  reply = if earlier is some(filed) {
+    send_revision(agency(), filed.id, filed.revision, lines, as_sent(said, spot.site))
+  } else {
+    send_request(agency(), spot.site.id(), lines, as_sent(said, spot.site), spot.storm.id())
+  }
+
+  blank = Filed { id: 0, revision: earlier?.revision else 0, asked, spoken: Map() }
+  next = blank.after_saying(said, spot.site)
+  expect reply.status() == if next is none { 400 } else { 201 }
+  if next is some(filed) { @filed[spot] = Filed { ..filed, id: reply.int_at("id") } }
+}
+
+fn Model.review(edit self, town: Spot, said: [Said]) {
+  filed = @filed.get(town) else return
+  reply = send_review(agency(), filed.id, filed.revision, as_sent(said, town.site))
+  next = filed.after_saying(said, town.site)
+  expect reply.status() == if next is none { 400 } else { 201 }
+  if next is some(reviewed) { @filed[town] = reviewed }
+}
+
+fn Model.pledge(edit self, spot: Spot, line: Goods, goods: Goods, quantity: Int) {
+  filed = @filed.get(spot) else return
+  reply = send_pledge(agency(), filed.id, line.name, quantity, goods.name)
+  expect reply.status()
+    == if filed.asked.of(line) == 0 {
+      409
+    } else if plain_goods.all(item => holds(line, item) * holds(goods, item) == 0) {
+      400
+    } else if @has_use_for(spot, line, goods, quantity) {
+      201
+    } else {
+      409
+    }
+
   if reply.status() == 201 {
-    @promises.push(Promise { id: reply.int_at("id"), site, goods, unshipped: quantity })
+    lapses_in_hours = spot.storm.pledge_hours
+    @promises.push(Promise {
+      id: reply.int_at("id"),
+      spot,
+      goods,
+      unshipped: quantity,
+      lapses_in_hours,
+    })
   }
 }
 
@@ -153,15 +314,16 @@ fn Model.ship(edit self, which: Size, quantity: Int) {
   expect reply.status() == if is_allowed { 201 } else { 409 }
   if is_allowed {
     promise.unshipped -= quantity
-    @loads.push(Load { id: reply.int_at("id"), site: promise.site, goods: promise.goods, quantity })
+    @loads.push(Load { id: reply.int_at("id"), spot: promise.spot, goods: promise.goods, quantity })
   }
 }
 
 fn Model.take_step(edit self, action: Action) {
   match action {
-    :ask(site, asked) => @ask(site, asked)
-    :pledge(site, true, few) => @pledge(site, :family_pack, few + 1)
-    :pledge(site, false, few) => @pledge(site, :water, few * 9 + 1)
+    :ask(spot, asked, said) => @ask(spots[spot], asked, said)
+    :review(spot, said) => @review(spots[spot].at(spots[spot].site.town()), said)
+    :pledge(spot, line, goods, few) =>
+      @pledge(spots[spot], line, goods, if goods == :water { few * 5 + 1 } else { few + 1 })
     :ship(which, few) => @ship(which, few + 1)
     :confirm(which, lost) => if not @loads.is_empty() {
       edit load = @loads[which % @loads.size]
@@ -181,50 +343,147 @@ fn Model.take_step(edit self, action: Action) {
   }
 }
 
-fn Model.check(self) {
-  shown = shown_town()
-  for item in [Goods.water, :rice] {
-    needs = @needs(item)
-    (unmet, unsent, open) = (@left(item, :arrived), @left(item, :sent), @left(item, :promised))
-    for site, _ in @filed {
-      place = shown.places.first_where(each => each.place_id == site.id()) else panic("it's shown")
-      row = figures_for(place.needs, item.name)
-      expect [row.need, row.unmet, row.pledged + row.open, row.open]
-        == [needs, unmet, unsent, open].map(units => units.count(unit => unit.counted_at == site))
-      expect row.received == @stock(site, item, :arrived)
-    }
+// ## What's published
 
-    for total in [figures_for(shown.totals, item.name), total_of(item.name)] {
-      expect [total.need, total.unmet, total.open] == [needs.size, unmet.size, open.size]
-      expect total.delivered + total.surplus == Site.all.sum(site => @stock(site, item, :arrived))
+// The figures for these places together.
+fn Model.figures(self, storm: Storm, sites: [Site], item: Goods) -> Figures {
+  towns = Set.of(sites.map(site => Spot { storm, site: site.town() })).keys()
+  needs = towns.flat_map(town => @needs(town, item))
+  [unmet, unsent, open] = Counting.all.map(counting => {
+    towns.sum(town => @left(town, item, counting).units.count(unit => sites.has(unit.counted_at)))
+  }) else panic("there are three")
+
+  need = needs.count(unit => sites.has(unit.counted_at))
+  Figures {
+    item: item.name,
+    requested: sites.sum(site => @asks(Spot { storm, site }, item)),
+    overlap: needs.count(unit => unit.or_at != unit.counted_at and sites.has(unit.or_at)),
+    need,
+    delivered: need - unmet,
+    unmet,
+    in_transit: unmet - unsent,
+    pledged: unsent - open,
+    open,
+    received: sites.sum(site => @stock(Spot { storm, site }, item, :arrived)),
+    surplus: towns.sum(town => @left(town, item, :arrived).spare.count(site => sites.has(site))),
+  }
+}
+
+fn Model.row(self, spot: Spot, item: Goods) -> Figures? {
+  row = @figures(spot.storm, [spot.site], item)
+  if row.requested + row.received == 0 { return none }
+  open = @open_after(spot, item, 0, item)
+  ends = if spot.site == spot.site.town() { spot.site.villages() } else { [spot.site] }
+  Figures {
+    ..row,
+    can_pledge: open - @open_after(spot, item, open, item),
+    is_doubtful: ends.any(village => @doubt(spot.at(village), item) is not none),
+  }
+}
+
+fn Model.check_town(self, town: Spot, shown: ShownTown) {
+  sites = [town.site] + town.site.villages()
+  filed = sites.filter(site => @filed.has(town.at(site)))
+  expect shown.places.map(place => place.place_id) == filed.map(site => site.id())
+
+  items = plain_goods.sorted_by(item => item.name)
+  for at, site in filed {
+    expect shown.places[at].needs == items.filter_map(item => @row(town.at(site), item))
+  }
+
+  for item in items {
+    expect figures_for(shown.totals, item.name) == @figures(town.storm, sites, item)
+  }
+
+  expect shown.for_review == items.flat_map(item => {
+    town.site.villages().filter_map(village => @doubt(town.at(village), item))
+  })
+}
+
+data ShownAdvisory is Json { towns: List<ShownTown> }
+data ShownTotals is Json { totals: List<Figures> }
+
+fn Model.check(self) {
+  for storm in Storm.all {
+    shown = json.decode<ShownAdvisory>(anonymous().get("/disasters/{storm.id()}/advisory").body)
+    towns = [Site.palo, :tanauan].filter(town => {
+      @filed.any((spot, _) => spot.storm == storm and spot.site.town() == town)
+    })
+
+    expect shown.towns.size == towns.size
+    for at, site in towns { @check_town(Spot { storm, site }, shown.towns[at]) }
+
+    all = json.decode<ShownTotals>(agency().get("/disasters/{storm.id()}/totals").body)
+    for item in plain_goods {
+      expect figures_for(all.totals, item.name) == @figures(storm, Site.all, item)
     }
   }
 }
 
 // Few random runs would get as far as a delivery, so each begins with goods on the way to every
-// place.
+// place in one town, and to one in the other town and in the other disaster.
 const opening: List<Action> = [
-  :ask(:baras, Asked { packs: 4, water: 3, for_baras: 0, for_cogon: 0 }),
-  :ask(:cogon, Asked { packs: 3, water: 0, for_baras: 0, for_cogon: 0 }),
-  :ask(:town, Asked { packs: 2, water: 1, for_baras: 3, for_cogon: 2 }),
-  :pledge(:baras, true, 2),
-  :pledge(:cogon, true, 1),
-  :pledge(:town, true, 2),
-  :ship(0, 1),
-  :ship(1, 1),
-  :ship(2, 1),
+  :ask(1, Asked { water: 3, kits: 4, packs: 3 }, []),
+  :ask(2, Asked { rice: 2, kits: 5 }, []),
+  :ask(0, Asked { water: 4, rice: 3, kits: 9, packs: 6 }, [
+    Said { village: 0, goods: :family_pack, included: 1, separate: 0 },
+    Said { village: 0, goods: :water, included: 5, separate: 9 },
+    Said { village: 1, goods: :kit, included: 3, separate: 2 },
+  ]),
+  :ask(4, Asked { water: 5, kits: 2 }, []),
+  :ask(6, Asked { water: 2, rice: 4, kits: 3 }, []),
+  :pledge(1, :water, :kit, 8),
+  :pledge(2, :kit, :kit, 3),
+  :pledge(0, :kit, :family_pack, 1),
+  :pledge(4, :kit, :water, 2),
+  :pledge(6, :rice, :kit, 2),
+  :ship(0, 5),
+  :ship(1, 2),
+  :ship(2, 0),
+  :ship(3, 3),
+  :ship(4, 0),
 ]
 
-test "the advisory agrees with a list of every unit of need" (actions: Actions) {
-  set_time_limit(5m)
+fn check_after_each(actions: [Action]) {
   with_server(() => {
-    _ = set_up_palo()
+    set_up_world()
     var model = Model {}
     for action in opening { model.take_step(action) }
+    expect model.filed.size == 5 and model.loads.size == 5
     model.check()
     for action in actions {
       model.take_step(action)
       model.check()
     }
   })
+}
+
+test "the advisory agrees with a list of every unit of need" (actions: Actions) {
+  set_time_limit(5m)
+  check_after_each(actions)
+}
+
+// A quick run of the tests only draws a few lists, so this one has each kind of step.
+test "it agrees through deliveries, reviews, revisions and lapses" {
+  check_after_each([
+    :confirm(0, 0),
+    :confirm(2, 0),
+    :confirm(3, 3),
+    :review(0, [Said { village: 0, goods: :kit, included: 9, separate: 5 }]),
+    :review(0, [Said { village: 1, goods: :family_pack, included: 3, separate: 0 }]),
+    :review(0, [Said { village: 1, goods: :rice, included: 0, separate: 0 }]),
+    :ask(3, Asked { kits: 5 }, [Said { village: 0, goods: :water, included: 9, separate: 2 }]),
+    :ask(5, Asked { rice: 9 }, [Said { village: 1, goods: :rice, included: 4, separate: 0 }]),
+    :ask(1, Asked { rice: 4 }, []),
+    :pledge(1, :rice, :water, 0),
+    :pledge(1, :water, :water, 0),
+    :pledge(3, :kit, :rice, 9),
+    :pledge(3, :kit, :rice, 0),
+    :wait_40_hours,
+    :withdraw(1),
+    :ask(0, Asked { water: 2 }, []),
+    :wait_40_hours,
+    :ship(0, 0),
+    :ask(4, Asked {}, []),
+  ])
 }
