@@ -82,7 +82,15 @@ fn Filing.count_at(self, stage: Stage, known: Catalog) -> Counts {
   claim every item: Text { amount_of(result, item) == @has_at(stage, item, known) }
 
   lines = @promised.map(each => Line { item: each.item, quantity: each.supply.at(stage) })
-  known.count(lines.filter(line => line.quantity > 0))
+  counts = known.count(lines.filter(line => line.quantity > 0))
+
+  // Without this step, the claim takes a long search.
+  prove every item: Text {
+    amount_of(counts, item)
+      == @promised.sum(each => each.supply.at(stage) * known.per_unit(each.item, item))
+  }
+
+  counts
 }
 
 fn Opened.supply(self, item: Str) -> Supply {
