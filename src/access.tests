@@ -1,16 +1,23 @@
+import json
 import server/access_test { Customer }
 import server/request_search
 import server/scenarios
 import server/test_db
 import ./helpers {
-  agency, includes, make_items, make_place, make_user, send_delivery, send_pledge, send_request,
-  send_review, send_revision, send_shipment, with_server,
+  account_body, agency, includes, make_items, make_place, make_user, send_delivery, send_pledge,
+  send_request, send_review, send_revision, send_shipment, with_rows,
 }
 
 with scenarios
 
+// The test tells whose a record is by its id, so no two tables may have the same ones.
+const ids_apart: Sql = """
+  select setval('account_id_seq', 1000), setval('place_id_seq', 2000), setval('request_id_seq', 3000),
+    setval('pledge_id_seq', 4000), setval('shipment_id_seq', 5000)
+  """
+
 fn with_disaster(scene: fn()) {
-  with_server(() => {
+  with_rows([ids_apart], () => {
     make_items()
     _ = agency().post("/disasters", `{"name":"Haiyan"}`)
     scene()
@@ -35,6 +42,17 @@ fn set_up_town(name: Str) -> Customer {
   pledge_id = send_pledge(donor, id, "family_pack", 4).int_at("id")
   _ = send_delivery(receiver, send_shipment(donor, pledge_id, 1).int_at("id"), 1)
   _ = send_shipment(donor, pledge_id, 1)
+  _ = send_pledge(donor, id, "family_pack", 1)
+  for list in ["/places", "/pledges", "/shipments"] {
+    next = donor.get("{list}?limit=1").text_at("next")
+    expect donor.get("{list}?limit=1&after={next}").status() == 200
+  }
+
+  _ = agency().post("/accounts", account_body("{name} clerk", "agency"))
+  _ = agency()
+    .post("/disasters", json.object().put("name", "{name} storm").put("pledge_hours", 48).finish())
+  kit = `"unit":"kit","contents":[{"item":"rice","quantity":1},{"item":"tarp","quantity":2}]}`
+  _ = agency().post("/items", "\{\"code\":\"kit_{town}\",\"name\":\"Kit\"," + kit)
 
   Customer {
     people: [officer, villager, donor, receiver],
