@@ -1,25 +1,37 @@
 import json
 import server/access_test { Customer }
 import server/request_search
-import server/scenarios
+import server/scenarios { anonymous }
 import server/test_db
+import server/two_worlds
 import ./helpers {
   account_body, agency, includes, make_items, make_place, make_user, send_delivery, send_pledge,
-  send_request, send_review, send_revision, send_shipment, with_rows,
+  send_request, send_review, send_revision, send_shipment, set_up_palo, with_rows, with_server,
 }
 
 with scenarios
 
-// The test tells whose a record is by its id, so no two tables may have the same ones.
+// The access test tells whose a record is by its id, so no two tables may have the same ones.
 const ids_apart: Sql = """
   select setval('account_id_seq', 1000), setval('place_id_seq', 2000), setval('request_id_seq', 3000),
     setval('pledge_id_seq', 4000), setval('shipment_id_seq', 5000)
   """
 
-fn with_disaster(scene: fn()) {
+fn add_disaster() {
+  make_items()
+  _ = agency().post("/disasters", `{"name":"Haiyan"}`)
+}
+
+fn with_ids_apart(scene: fn()) {
   with_rows([ids_apart], () => {
-    make_items()
-    _ = agency().post("/disasters", `{"name":"Haiyan"}`)
+    add_disaster()
+    scene()
+  })
+}
+
+fn with_disaster(scene: fn()) {
+  with_server(() => {
+    add_disaster()
     scene()
   })
 }
@@ -42,17 +54,6 @@ fn set_up_town(name: Str) -> Customer {
   pledge_id = send_pledge(donor, id, "family_pack", 4).int_at("id")
   _ = send_delivery(receiver, send_shipment(donor, pledge_id, 1).int_at("id"), 1)
   _ = send_shipment(donor, pledge_id, 1)
-  _ = send_pledge(donor, id, "family_pack", 1)
-  for list in ["/places", "/pledges", "/shipments"] {
-    next = donor.get("{list}?limit=1").text_at("next")
-    expect donor.get("{list}?limit=1&after={next}").status() == 200
-  }
-
-  _ = agency().post("/accounts", account_body("{name} clerk", "agency"))
-  _ = agency()
-    .post("/disasters", json.object().put("name", "{name} storm").put("pledge_hours", 48).finish())
-  kit = `"unit":"kit","contents":[{"item":"rice","quantity":1},{"item":"tarp","quantity":2}]}`
-  _ = agency().post("/items", "\{\"code\":\"kit_{town}\",\"name\":\"Kit\"," + kit)
 
   Customer {
     people: [officer, villager, donor, receiver],
@@ -68,10 +69,36 @@ fn set_up_town(name: Str) -> Customer {
   }
 }
 
+// Also sends the inputs that the access test can't make up. They'd only thin out the search.
+fn set_up_with_examples(name: Str) -> Customer {
+  customer = set_up_town(name)
+  donor = customer.people[2]
+  request_id = donor.get("/pledges").int_at("items.0.request_id")
+  expect send_pledge(donor, request_id, "family_pack", 1).status() == 201
+  for list in ["/places", "/pledges", "/shipments"] {
+    next = donor.get("{list}?limit=1").text_at("next")
+    expect donor.get("{list}?limit=1&after={next}").status() == 200
+  }
+
+  parts = `[{"item":"rice","quantity":1},{"item":"tarp","quantity":2}]`
+  for (path, body) in [
+    ("/accounts", account_body("{name} clerk", "agency")),
+    ("/disasters", json.object().put("name", "{name} storm").put("pledge_hours", 48).finish()),
+    (
+      "/items",
+      `{"name":"Kit","unit":"kit","code":"kit_` + "{request_id}" + `","contents":` + parts + "}",
+    ),
+  ] {
+    expect agency().post(path, body).status() == 201
+  }
+
+  customer
+}
+
 // This finds each route by itself, so it covers those that are added later.
 test "no town or donor changes another's data, or sees their pledges" {
   set_time_limit(10m)
-  access_test.run(with_disaster, set_up_town, read_rows: test_db.rows, except: [
+  access_test.run(with_ids_apart, set_up_with_examples, read_rows: test_db.rows, except: [
     // Everyone who is signed in reads the places, the catalog and the requests.
     :shared("GET /places"),
     :shared("GET /items"),
@@ -85,4 +112,35 @@ test "no town or donor changes another's data, or sees their pledges" {
 test "no run of requests gets a 500" (seed: request_search.Seed) {
   set_time_limit(10m)
   request_search.run(with_disaster, seed, set_up_town, requests: 250)
+}
+
+// Everyone sees what a pledge counts for, so the two worlds differ only in who made it.
+test "nobody outside a pledge's place can tell which donor made it" {
+  set_time_limit(5m)
+  two_worlds.run(with_server, worlds => {
+    palo = set_up_palo()
+    (di, ed, flo) = (make_user("di", "donor"), make_user("ed", "donor"), make_user("flo", "donor"))
+    (mayor, neighbor) =
+      (make_user("ann", "officer", palo.town), make_user("bo", "receiver", palo.cogon))
+    id = send_request(agency(), palo.baras, [("water", 400)]).int_at("id")
+    own = send_request(mayor, palo.town, [("water", 500)]).int_at("id")
+    pledge_id = worlds
+      .secretly_either(
+        owner: agency(),
+        outsiders: [flo, mayor, neighbor, anonymous()],
+        () => send_pledge(di, id, "water", 300),
+        () => send_pledge(ed, id, "water", 300),
+      )
+      .int_at("id")
+    shipment_id = send_shipment(agency(), pledge_id, 100).int_at("id")
+
+    for outsider in [flo, neighbor, anonymous(), mayor] {
+      _ = send_review(outsider, own, 1, [includes(palo.baras, "water", 300)])
+    }
+
+    // Each of these is refused, and the refusal is about that pledge.
+    expect send_pledge(flo, id, "water", 101).status() == 409
+    expect send_shipment(flo, pledge_id, 1).status() == 404
+    expect send_delivery(neighbor, shipment_id, 1).status() == 404
+  })
 }
