@@ -54,6 +54,25 @@ test "only the latest revision is counted, and only in its own disaster" {
   })
 }
 
+test "each row says whose request it's from, and in what unit" {
+  with_server(() => {
+    palo = set_up_palo()
+    _ = send_request(agency(), palo.town, [("tarp", 1)])
+    id = send_request(agency(), palo.cogon, []).int_at("id")
+    _ = send_revision(agency(), id, 1, [("family_pack", 1)])
+
+    shown = anonymous().get("/disasters/1/advisory")
+    place = "towns.0.places.1"
+    expect shown.text_at("towns.0.name") == "Palo" and shown.text_at("{place}.name") == "Cogon"
+    expect shown.int_at("{place}.request_id") == id and shown.int_at("{place}.revision") == 2
+    expect [0, 1].map(at => shown.text_at("{place}.needs.{at}.unit")) == ["kg", "liter"]
+
+    totals = agency().get("/disasters/1/totals")
+    expect [0, 1, 2].map(at => totals.text_at("totals.{at}.unit")) == ["kg", "sheet", "liter"]
+    expect totals.json_at("totals") == shown.json_at("towns.0.totals")
+  })
+}
+
 test "the advisory comes a few towns at a time, and the totals cover them all" {
   with_server(() => {
     _ = set_up_palo()

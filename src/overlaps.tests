@@ -83,3 +83,24 @@ test "a review settles the doubts that it names, and keeps the rest of the reque
     expect shown_town().for_review.size == 1 and total_of("water").need == 2100
   })
 }
+
+test "a review keeps the lines of the latest revision" {
+  with_server(() => {
+    palo = set_up_palo()
+    id = send_request(agency(), palo.town, [("water", 1000)]).int_at("id")
+    _ = send_revision(agency(), id, 1, [("water", 600)])
+    expect send_review(agency(), id, 2, [includes(palo.baras, "water", 601)]).status() == 400
+    expect send_review(agency(), id, 2, [includes(palo.baras, "water", 600)]).json_at("lines")
+      == `[{"item":"water","quantity":600}]`
+  })
+}
+
+test "what's left to a village is within the limit once its packs are opened" {
+  with_server(() => {
+    palo = set_up_palo()
+    for (packs, status) in [(50_000_001, 400), (50_000_000, 201)] {
+      said = [leaves_out(palo.baras, "family_pack", packs)]
+      expect send_request(agency(), palo.town, [], said).status() == status
+    }
+  })
+}

@@ -95,6 +95,14 @@ test "no more is pledged than is open, in whole packs, until a pledge lapses" {
   })
 }
 
+test "a pledge is within the limit for all of its contents, and not just its line's" {
+  with_server(() => {
+    id = send_request(agency(), set_up_palo().baras, [("rice", 1_000_000_000)]).int_at("id")
+    expect send_pledge(agency(), id, "rice", 50_000_001, item: "family_pack").status() == 400
+    expect send_pledge(agency(), id, "rice", 50_000_000, item: "family_pack").status() == 201
+  })
+}
+
 test "a line of packs takes pledges until all of its contents are covered" {
   with_server(() => {
     di = make_user("di", "donor")

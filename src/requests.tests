@@ -57,7 +57,11 @@ test "a revision replaces the whole list, and the earlier one can still be read"
     expect send_revision(make_user("bo", "officer", palo.town), id, 1, []).status() == 403
     expect send_revision(ann, id, 1, [("gold", 1)]).status() == 400
     expect send_revision(ann, id, 1, [("water", 200)]).int_at("revision") == 2
-    expect send_revision(ann, id, 1, [("water", 900)]).text_at("code") == "stale_revision"
+    for replaces in [1, 3] {
+      expect send_revision(ann, id, replaces, [("water", 900)]).text_at("code") == "stale_revision"
+    }
+
+    expect ann.get("/requests/{id}").int_at("author_id") == 2
 
     expect ann.get("/requests/{id}").json_at("lines") == `[{"item":"water","quantity":200}]`
     expect ann.get("/requests/{id}/revisions/1").int_at("lines.size") == 2

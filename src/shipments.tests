@@ -85,13 +85,13 @@ test "a pledge that lapses while it's being shipped doesn't share its need with 
   with_server(() => {
     Pledged { palo, donor, request_id, pledge_id } = set_up_pledge()
     other = make_user("ed", "donor")
+    add_pledges_elsewhere()
     town_request = send_request(
       agency(),
       palo.town,
       [("water", 400)],
       [includes(palo.baras, "water", 400)],
     ).int_at("id")
-    add_pledges_elsewhere()
     move_clock(72h - 1m)
     expect send_shipment(donor, pledge_id, 5).status() == 201
 
@@ -153,6 +153,19 @@ test "only what's confirmed is delivered, once, and a shortfall is open again" {
 
     expect send_delivery(agency(), id, 9).int_at("confirmed_by") == 1
     expect total_of("water").delivered == 180
+  })
+}
+
+test "equal shipments each count, and each is signed by whoever confirmed it" {
+  with_server(() => {
+    Pledged { palo, donor, pledge_id, .. } = set_up_pledge()
+    receiver = make_user("rey", "receiver", palo.baras)
+    ids = List.filled_by(4, _ => send_shipment(donor, pledge_id, 3).int_at("id"))
+    for id in ids[..2] {
+      expect send_delivery(receiver, id, 3).int_at("confirmed_by") == 3
+    }
+
+    expect total_of("water") is Figures { delivered: 120, in_transit: 120, pledged: 60, .. }
   })
 }
 
