@@ -12,12 +12,14 @@ SPEC.md is a brief, so these were decided without the owner.
 
 ## Rules that must always hold
 1. A need that is included in a town's request is counted once in every total, and no need is dropped.
-2. A revised request replaces the earlier one, and keeps its deliveries.
+2. A revised request replaces the earlier one, and keeps its deliveries. Every revision stays as it was filed.
 3. A pledge never counts as delivered. Only what a receiver confirms does, and it counts once.
 4. When a pledge lapses, its unshipped part is an open need again, and its shipped part still counts.
 5. A family pack counts as exactly its contents.
 6. An overlap that may be counted wrongly is marked for review.
 7. Nobody but the agency speaks for another place or another donor.
+8. Only a pledge's donor, the people of its place and the agency can tell who made it.
+9. The rows of a town's places add up to its total, and the towns' totals to the disaster's.
 
 ## Other rules
 - A place has one request in each disaster. A revision gives the whole need since the disaster began, including what has been delivered, and an empty list withdraws it.
@@ -27,7 +29,7 @@ SPEC.md is a brief, so these were decided without the owner.
 - Overlaps that are sent as packs are kept as their contents. A review replaces them item by item, and two zeros take one back.
 - A pledge needs a line in the current revision, and goods that share some content with that line. It gets 409 if it's for more than the place could use, rounded up to a whole pack. All of a pack's contents count toward the place's needs, whichever line it was pledged against.
 - A pledge outlasts a revision that drops or lowers its line. It may still be shipped, and what isn't needed arrives as surplus.
-- A pledge that has lapsed or been withdrawn can't be shipped or renewed. The donor makes a new one. A shipment that's sent just as its pledge lapses gets 409 if another pledge has been made in that town since.
+- A pledge that has lapsed or been withdrawn can't be shipped or renewed. The donor makes a new one. A shipment that's sent just as its pledge lapses gets 409 if another pledge has been made in that town since the lapse.
 - A shipment is confirmed once, by a receiver of the very place that it was pledged to. Only the agency can change that count. What didn't arrive is open again, and can't be shipped again under the same pledge.
 - Surplus stays where it is. A town's only meets the village needs that the town included.
 - Disasters, places, items and packs can't be changed or removed, and nor can an account's role or place. Names are unique without regard to case, among disasters, among towns and among one town's villages.

@@ -83,14 +83,42 @@ What's sent to a village meets its own part first, and then its overlap, which s
 An overlap is `undeclared` if the village asks for more than the town has called `included` or `separate`, and the town's request has room for it. It's `outdated` if the town includes some, and the village asks for less than the town has spoken for. `at_stake` is how much it might add to the total wrongly.
 
 ## What's proved, and what's tested
-These are proved for every input whose sums fit in 64 bits. They're about the arithmetic, given the figures that it's handed.
-- A town's total for an item counts an included need once. If the town includes no more than it asks for, that total is never below the town's request, or below its villages' together, and one village's surplus never hides another's need.
-- In that total, only deliveries reduce what's unmet, and each unit that arrived is counted once, as delivered or as surplus. What's open is what would still be lacking if all that's shipped and pledged arrived.
+### Proved
+The proofs begin at the rows that have been read from the database, and end at the records that are written as JSON. They hold for every call that returns, so they say nothing if a sum doesn't fit in 64 bits or a code isn't in the catalog.
+
+For a town's part of the advisory, given its places' lists, overlaps and pledges (`reconcile.report`):
+- Each place that has filed is shown, with one row for each item that it asks for or has received. Every number in that row is exactly what the table above describes, with packs counted by their contents, and so is `is_doubtful`.
 - In every row and total, `requested` is `overlap` plus `need`, `need` is `delivered` plus `unmet`, and `unmet` is `in_transit` plus `pledged` plus `open`.
+
+These also rely on what the database keeps true, that a place has one request and a town includes no more than it asks for (src/proofs/published.stet):
+- The places' rows add up to the town's total, in each of its columns.
+- That total counts an included need once. It's never below the town's request, or below its villages' together, and one village's surplus never hides another's need.
+- Each unit that arrived is counted once, as delivered or as surplus, and nothing that's only pledged or shipped is counted as either.
+- `for_review` has every overlap that's `undeclared` or `outdated`, and no other, with the right `reason` and `at_stake`.
+
+For the other parts, each by itself:
+- Adding towns' reports to a disaster's totals adds exactly their totals, and lists each item once.
+- If a town's request really includes more of one village's need than it has said, and none that it called separate, the town's `need` is too high by no more than that village's `at_stake`. This is for one village at a time.
+- More of an item that's pledged to a place makes the town's total less open by just that much, up to the place's `can_pledge`, and leaves as much unmet. The limit on a pledge is the fewest that would use up `can_pledge` for each of the contents that it's given.
 - A pledge's unshipped part counts as pledged until the moment that it lapses or is withdrawn, and never as delivered. What was shipped doesn't lapse.
-- A list of packs and items counts as exactly its contents.
-- An overlap is found doubtful in exactly the two cases above.
+- Overlaps that are accepted are kept as their contents. A review replaces those that it names, and keeps the rest, dropping any that's two zeros.
+- The check on a town's overlaps passes just when there are at most 10,000, and they include no more of any item than the town asks for.
+- The check on who may file for a place passes just for its officers and the agency.
 
-The database refuses a second request for a place in one disaster, shipments beyond their pledge, and a delivery beyond its shipment. That a town includes no more than it asks for is checked on every write.
+### Checked by the database, at each commit
+These aren't proved, but Postgres refuses a change that breaks one, whichever route or program makes it. src/database.stet has them. Most look at the change, so they weren't run on rows from before they were added.
+- A place has one request in a disaster, which is counted in its own town. It's at its latest revision, and only ever moves on by one.
+- A revision, its lines and its overlaps stay as they were filed. Nothing is added to them later, changed or removed.
+- A town includes no more than it asks for, and only from its own villages. A village stays in its town, and what's listed as a pack's contents can't be changed or removed.
+- A pledge stays with its request, and can only be withdrawn. Shipments stay with their pledge, don't come to more than it, and aren't begun once it has lapsed or been withdrawn.
+- A shipment begins in transit. Its delivery is no more than was shipped, and can be corrected but not removed. So no revision can lose one.
 
-The rest is only tested: reading the right rows and handing them to that arithmetic, that a revision replaces the last and keeps its deliveries, how a total is split among places, the sum across towns, `at_stake`, the limit on a pledge, and who may do what. The tests run the server on Postgres, compare it with a model that lists every unit of need, and race its callers. A script runs two built copies with the largest lists.
+### Only tested
+- The SQL that reads the revisions in force and adds up each pledge's shipments, and that the totals read every town once.
+- That the routes hand the right values to the proved functions, and save and send what those return. That includes which contents a pledge's limit goes by.
+- Each row's `unit`, the order of the lists, and that no doubt is listed twice.
+- That nothing is added to a pack, which no route does and the database doesn't refuse.
+- Who may do what, apart from the one check above, and that outsiders can't tell who made a pledge.
+- Callers who race: two donors for one need, two revisions, two receivers, and a shipment against its pledge's lapse.
+
+The tests run the server on Postgres. They compare every figure that it publishes, for two towns in two disasters, with a model that lists each unit of need. Another tries every route as every role, and a script runs two built copies with the largest lists.
