@@ -170,6 +170,8 @@ proof fn rows_are_sum(
   claim places.sum(place => place.figure(item, column)) == town.sum(column)
 
   spec first = filings.first_village()
+
+  // A village's row is only left out where all of its figures are 0.
   prove every at, village in town.villages {
     places[first + at].figure(item, column) == village.row(column)
   } by {
@@ -178,6 +180,8 @@ proof fn rows_are_sum(
 
   prove places[first..].map(place => place.figure(item, column))
     == town.villages.map(village => village.row(column))
+
+  // So is the town's, since a town that asks for nothing includes nothing.
   if first == 1 and places[0].needs.find_where(need => need.item == item) is some(at) {
     row_is_only_one(places[0], item, column, at)
   } else {
