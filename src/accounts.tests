@@ -1,4 +1,5 @@
-import server/scenarios
+import tasks
+import server/scenarios { Reply, TestClient, wait }
 import ./helpers { account_body, agency, make_place, make_user, with_server, with_token }
 
 with scenarios
@@ -33,5 +34,29 @@ test "officers and receivers have a place, and nobody else does" {
     }
 
     expect agency().post("/accounts", account_body("ann", "officer", 99)).status() == 400
+  })
+}
+
+// Makes a call that has been signed in before `meanwhile` runs, and whose body only arrives after.
+fn straddling(client: TestClient, call: fn(TestClient) -> Reply, meanwhile: fn()) -> Reply {
+  (reply, _) = tasks.all(
+    () => call(client.with_slow_body(1s)),
+    () => {
+      wait(200ms)
+      meanwhile()
+    },
+  )
+
+  reply
+}
+
+test "a token that has been revoked can't get itself a new one" {
+  with_server(() => {
+    reply = straddling(
+      make_user("thief", "agency"),
+      thief => thief.post("/accounts/2/token", `{    }`),
+      () => { expect agency().delete("/accounts/2/token").status() == 204 },
+    )
+    expect reply.status() == 401
   })
 }
