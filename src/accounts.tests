@@ -1,6 +1,9 @@
 import tasks
 import server/scenarios { Reply, TestClient, wait }
-import ./helpers { account_body, agency, make_place, make_user, with_server, with_token }
+import ./helpers {
+  account_body, agency, make_place, make_user, send_pledge, send_request, send_shipment,
+  set_up_palo, with_server, with_token,
+}
 
 with scenarios
 
@@ -58,5 +61,60 @@ test "a token that has been revoked can't get itself a new one" {
       () => { expect agency().delete("/accounts/2/token").status() == 204 },
     )
     expect reply.status() == 401
+  })
+}
+
+data Write { role: Text, method: Text = "POST", path: Text, body: Text = `{    }` }
+
+// One for each route that saves. Each succeeds after `set_up_shipment`.
+const writes: List<Write> = [
+  Write { role: "agency", path: "/accounts", body: `{"name":"bo","role":"agency"}` },
+  Write { role: "agency", path: "/accounts/3/token" },
+  Write { role: "agency", method: "DELETE", path: "/accounts/3/token" },
+  Write { role: "agency", path: "/places", body: `{"name":"Tanauan"}` },
+  Write { role: "agency", path: "/disasters", body: `{"name":"Rai"}` },
+  Write { role: "agency", path: "/items", body: `{"code":"soap","name":"Soap","unit":"bar"}` },
+  Write { role: "agency", path: "/requests", body: `{"disaster_id":1,"place_id":2,"lines":[]}` },
+  Write { role: "officer", path: "/requests/1/revisions", body: `{"replaces":1,"lines":[]}` },
+  Write { role: "officer", path: "/requests/1/reviews", body: `{"replaces":1,"overlaps":[]}` },
+  Write { role: "donor", path: "/pledges", body: `{"request_id":1,"line":"water","quantity":1}` },
+  Write { role: "donor", path: "/pledges/1/shipments", body: `{"quantity":1}` },
+  Write { role: "donor", path: "/pledges/1/withdrawal" },
+  Write { role: "receiver", method: "PUT", path: "/shipments/1/delivery", body: `{"quantity":1}` },
+]
+
+// Returns account 2, which has this role in a shipment to Palo.
+fn set_up_shipment(role: Str) -> TestClient {
+  town = set_up_palo().town
+  user = make_user("ann", role, if role is "officer" | "receiver" { town } else { none })
+  other = make_user("di", "donor")
+  donor = if role == "donor" { user } else { other }
+  _ = send_request(agency(), town, [("water", 9)])
+  _ = send_pledge(donor, 1, "water", 5)
+  expect send_shipment(donor, 1, 1).status() == 201
+  user
+}
+
+type Fate = kept | revoked | replaced
+
+test "a write is only saved if its token still stands when its transaction begins" {
+  (write, fate) = (each(writes), each(Fate.all))
+  with_server(() => {
+    user = set_up_shipment(write.role)
+    reply = straddling(
+      user,
+      slow => slow.call(write.method, write.path, write.body),
+      () => {
+        match fate {
+          :kept => {}
+          :revoked => { expect agency().delete("/accounts/2/token").status() == 204 }
+          :replaced => {
+            expect agency().post("/accounts/2/token", "").status() == 201
+          }
+        }
+      },
+    )
+
+    if fate == :kept { expect reply.status() / 100 == 2 } else { expect reply.status() == 401 }
   })
 }
