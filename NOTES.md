@@ -20,6 +20,7 @@ SPEC.md is a brief, so these were decided without the owner.
 7. Nobody but the agency speaks for another place or another donor.
 8. Only a pledge's donor, the people of its place and the agency can tell who made it.
 9. The rows of a town's places add up to its total, and the towns' totals to the disaster's.
+10. Once a token has been revoked or replaced, no transaction that begins afterward saves anything for it.
 
 ## Other rules
 - A place has one request in each disaster. A revision gives the whole need since the disaster began, including what has been delivered, and an empty list withdraws it.

@@ -23,37 +23,60 @@ pub Role is Row
 pub fn Role.is_local(self) -> Bool { self is :officer | :receiver }
 
 // The first migration adds this account, which is the agency's.
-const admin_id: Str = "1"
+const admin_id = 1
 
-data TokenOwner is Row { id: Int, role: Role }
+// Who has signed in, and with which stored token. ADMIN_TOKEN isn't stored, so it has no hash.
+pub type Bearer { account_id: Int, token_hash: [u8; 32]? }
 
-// The admin's token is a setting. Every other is stored, as its hash.
-pub fn sign_in(request: http.SignInRequest, admin_token: keys.Key) -> auth.SignIn<Text> {
+fn Bearer.account(self) -> Text { "{@account_id}" }
+
+data Profile is Row { id: Int, role: Role, place_id: Int? }
+
+pub fn sign_in(request: http.SignInRequest, admin_token: keys.Key) -> auth.SignIn<Bearer> {
   proof = auth.verify_key("ADMIN_TOKEN", request.bearer(), admin_token) catch e {
     return auth.key_unavailable(e)
   }
 
   if proof is not none {
-    return auth.by_proof_lookup(proof, _ => :found(copy admin_id, Int(Role.agency)))
+    admin = Bearer { account_id: admin_id, token_hash: none }
+    return auth.by_proof_lookup_with_id(proof, _ => :found(admin, Int(Role.agency)), Bearer.account)
   }
 
-  auth.by_hash(request.bearer(), hash => {
-    owner = Accounts.whole().find_by_token<TokenOwner>("token_hash", hash) else return :unknown
-    :found("{owner.id}", Int(owner.role))
-  })
+  auth.by_hash_with_id(request.bearer(), find_bearer, Bearer.account)
+}
+
+fn find_bearer(take hash: [u8; 32]) -> auth.LookupResult<Bearer> {
+  owner = Accounts.whole().find_by_token<Profile>("token_hash", hash) else return :unknown
+  :found(Bearer { account_id: owner.id, token_hash: hash }, Int(owner.role))
+}
+
+// A token can be revoked after sign-in, while its call is still arriving or waiting. So it's looked
+// up again in the call's transaction, before any table is handed out for writing.
+fn Bearer.profile(self, edit tx: Tx) -> Profile {
+  var accounts = Accounts.rows()
+  if @token_hash is some(hash) { accounts = accounts.where("token_hash = {hash}") }
+  tx.find<Profile>(accounts, @account_id) else fail error.new(401, code: "token_revoked")
 }
 
 // Anyone who is signed in, with their account as this transaction sees it.
 pub check User { pub id: Int, role: Role, place_id: Int? }
 
-data Profile is Row { id: Int, role: Role, place_id: Int? }
+pub User is verbs.Caller<Bearer> {
+  checks = ["account", "token"]
+  fn admit(take by: SignedIn<Bearer>, _given: (), edit tx: Tx) -> User {
+    Profile { id, role, place_id } = by.id.profile(edit tx)
+    User { id, role, place_id }
+  }
+}
 
-pub User is verbs.Caller<Text> {
-  checks = ["account"]
-  fn admit(take by: SignedIn<Text>, _given: (), edit tx: Tx) -> User {
-    id = by.id.to_int() else panic("sign_in gives an account's number")
-    found = tx.find<Profile>(Accounts.rows(), id) else panic("accounts are never deleted")
-    User { id: found.id, role: found.role, place_id: found.place_id }
+// The caller of a route that's for the agency alone.
+pub check Agency {}
+
+pub Agency is verbs.Caller<Bearer> {
+  checks = ["token"]
+  fn admit(take by: Staff<Bearer>, _given: (), edit tx: Tx) -> Agency {
+    _ = by.id.profile(edit tx)
+    Agency {}
   }
 }
 
@@ -79,9 +102,7 @@ pub Accounts is row_ids.Table {
   fn column() -> row_ids.Column { Accounts.whole().ids_in("id") }
 }
 
-pub fn accounts_for_agency(_: Staff<Text>) -> sql.Writable<Accounts, sql.Everyone> {
-  Accounts.rows()
-}
+pub fn accounts_for_agency(_: Agency) -> sql.Writable<Accounts, sql.Everyone> { Accounts.rows() }
 
 pub type Places {}
 Places is tables.Shared { name = "place" }
@@ -92,7 +113,7 @@ pub Places is row_ids.Table {
 }
 
 pub fn places() -> sql.Rows<Places> { Places.rows().read_only() }
-pub fn places_for_agency(_: Staff<Text>) -> sql.Writable<Places, sql.Everyone> { Places.rows() }
+pub fn places_for_agency(_: Agency) -> sql.Writable<Places, sql.Everyone> { Places.rows() }
 
 pub type Disasters {}
 Disasters is tables.Shared { name = "disaster" }
@@ -104,9 +125,7 @@ pub Disasters is row_ids.Table {
 
 pub fn disasters() -> sql.Rows<Disasters> { Disasters.rows().read_only() }
 
-pub fn disasters_for_agency(_: Staff<Text>) -> sql.Writable<Disasters, sql.Everyone> {
-  Disasters.rows()
-}
+pub fn disasters_for_agency(_: Agency) -> sql.Writable<Disasters, sql.Everyone> { Disasters.rows() }
 
 pub type Items {}
 Items is tables.Shared { name = "item" }
@@ -116,16 +135,14 @@ pub Items is row_ids.Table {
 }
 
 pub fn items() -> sql.Rows<Items> { Items.rows().read_only() }
-pub fn items_for_agency(_: Staff<Text>) -> sql.Writable<Items, sql.Everyone> { Items.rows() }
+pub fn items_for_agency(_: Agency) -> sql.Writable<Items, sql.Everyone> { Items.rows() }
 
 pub type Contents {}
 Contents is tables.Shared { name = "content" }
 
 pub fn contents() -> sql.Rows<Contents> { Contents.rows().read_only() }
 
-pub fn contents_for_agency(_: Staff<Text>) -> sql.Writable<Contents, sql.Everyone> {
-  Contents.rows()
-}
+pub fn contents_for_agency(_: Agency) -> sql.Writable<Contents, sql.Everyone> { Contents.rows() }
 
 pub type Requests {}
 

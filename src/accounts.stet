@@ -4,16 +4,16 @@ import json { Json }
 import sql { Row }
 import server/auth
 import server/db { Page, Tx }
-import server/http { Created, Staff }
+import server/http { Created }
 import server/row
 import server/row_ids { Id }
 import server/verbs { Verbs }
-import ./access { Accounts, Role }
+import ./access { Accounts, Agency, Bearer, Role }
 import ./fields { Name, Paging }
 import ./places { Place }
 
-pub fn add_routes(edit router: http.Router<Text>) {
-  router.read("GET /accounts", list_accounts)
+pub fn add_routes(edit router: http.Router<Bearer>) {
+  router.query("GET /accounts", list_accounts)
   router.change("POST /accounts", add_account)
 
   // A token is never stored, so a retry can't be sent the same one. It gets a new one.
@@ -23,13 +23,13 @@ pub fn add_routes(edit router: http.Router<Text>) {
 
 data Account is Json, Row { id: Id<Accounts>, name: Text, role: Role, place_id: Int? }
 
-fn list_accounts(agency: Staff<Text>, paging: Paging) -> Page<Account> {
-  db.page<Account>(access.accounts_for_agency(agency), "id", paging.page())
+fn list_accounts(agency: Agency, edit tx: Tx, paging: Paging) -> Page<Account> {
+  tx.page<Account>(access.accounts_for_agency(agency), "id", paging.page())
 }
 
 data NewAccount is Json { name: Name, role: Role, place_id: Int? }
 
-fn add_account(agency: Staff<Text>, edit tx: Tx, new: NewAccount) -> Created<Account> {
+fn add_account(agency: Agency, edit tx: Tx, new: NewAccount) -> Created<Account> {
   error.check(
     new.role.is_local() == (new.place_id is not none),
     "an officer or a receiver needs a place_id, and nobody else has one",
@@ -45,7 +45,7 @@ fn add_account(agency: Staff<Text>, edit tx: Tx, new: NewAccount) -> Created<Acc
 }
 
 // The account's last token stops working.
-fn replace_token(agency: Staff<Text>, edit tx: Tx, id: Int) -> http.Response {
+fn replace_token(agency: Agency, edit tx: Tx, id: Int) -> http.Response {
   token = auth.new_token()
   tx.must_change(
     "update {access.accounts_for_agency(agency)} set token_hash = {token.hash} where id = {id}"
@@ -53,7 +53,7 @@ fn replace_token(agency: Staff<Text>, edit tx: Tx, id: Int) -> http.Response {
   http.json_with_token(201, "token", token)
 }
 
-fn revoke_token(agency: Staff<Text>, edit tx: Tx, id: Int) {
+fn revoke_token(agency: Agency, edit tx: Tx, id: Int) {
   tx.must_change(
     "update {access.accounts_for_agency(agency)} set token_hash = null where id = {id}"
   )

@@ -6,7 +6,7 @@ import server/db { Tx }
 import server/http { Anyone, SignedIn }
 import server/owned
 import server/verbs { Verbs }
-import ./access
+import ./access { Bearer }
 import ./database
 import ./disasters { Disaster }
 import ./filings
@@ -14,7 +14,7 @@ import ./items
 import ./reconcile { Total, TownReport }
 import ./sums { Sums }
 
-pub fn add_routes(edit router: http.Router<Text>) {
+pub fn add_routes(edit router: http.Router<Bearer>) {
   // These are the longest jobs, and when the server is busy they give way to the officers' writes.
   router.with(http.Options { cpu: 5s, priority: :low }, group => {
     group.query("GET /disasters/:id/advisory", show_advisory)
@@ -60,7 +60,7 @@ fn show_advisory(
 data Totals is Json { disaster: Disaster, as_of: Moment, totals: List<Total> }
 
 // This reads the whole disaster, so it isn't open to the public.
-fn show_totals(_: SignedIn<Text>, edit tx: Tx, id: Int) -> Totals {
+fn show_totals(_: SignedIn<Bearer>, edit tx: Tx, id: Int) -> Totals {
   disaster = error.found(tx.find<Disaster>(access.disasters(), id))
   as_of = database.now(edit tx)
   known = items.load_catalog(edit tx)

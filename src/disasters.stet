@@ -3,13 +3,13 @@ import error
 import json { Json }
 import sql { Row }
 import server/db { Page, Tx }
-import server/http { Anyone, Created, Staff }
+import server/http { Anyone, Created }
 import server/row_ids { Id }
 import server/verbs { Verbs }
-import ./access { Disasters }
+import ./access { Agency, Bearer, Disasters }
 import ./fields { Name, Paging }
 
-pub fn add_routes(edit router: http.Router<Text>) {
+pub fn add_routes(edit router: http.Router<Bearer>) {
   router.read("GET /disasters", list_disasters)
   router.change("POST /disasters", add_disaster)
 }
@@ -27,7 +27,7 @@ fn list_disasters(_: Anyone, paging: Paging) -> Page<Disaster> {
 
 data NewDisaster is Json { name: Name, pledge_hours: PledgeHours = 72 }
 
-fn add_disaster(agency: Staff<Text>, edit tx: Tx, new: NewDisaster) -> Created<Disaster> {
+fn add_disaster(agency: Agency, edit tx: Tx, new: NewDisaster) -> Created<Disaster> {
   Created(
     tx.execute_one<Disaster>("""
       insert into {access.disasters_for_agency(agency)} (name, pledge_hours)

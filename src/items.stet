@@ -4,14 +4,14 @@ import error
 import json { Json }
 import sql { Row }
 import server/db { Tx }
-import server/http { Created, SignedIn, Staff }
+import server/http { Created, SignedIn }
 import server/row_ids { Id }
 import server/verbs { Verbs }
-import ./access { Items }
+import ./access { Agency, Bearer, Items }
 import ./catalog { Catalog, Line }
 import ./fields { Code, Name }
 
-pub fn add_routes(edit router: http.Router<Text>) {
+pub fn add_routes(edit router: http.Router<Bearer>) {
   router.query("GET /items", list_items)
   router.change("POST /items", add_item)
 }
@@ -37,7 +37,7 @@ fn Label.with_contents(self, contents: [Line]) -> Item {
   Item { code: Id<Items>(@code), name: @name, unit: @unit, contents }
 }
 
-fn list_items(_: SignedIn<Text>, edit tx: Tx) -> ItemList {
+fn list_items(_: SignedIn<Bearer>, edit tx: Tx) -> ItemList {
   known = load_catalog(edit tx)
   labels = tx.all<Label>("select * from {access.items()} order by code")
   ItemList { items: labels.map(label => label.with_contents(known.contents[label.code])) }
@@ -50,7 +50,7 @@ type Parts = List<Part> where 1 <= it.size <= 50
 // It's a pack if it has contents.
 data NewItem is Json { code: Code, name: Name, unit: Name, contents: Parts? }
 
-fn add_item(agency: Staff<Text>, edit tx: Tx, new: NewItem) -> Created<Item> {
+fn add_item(agency: Agency, edit tx: Tx, new: NewItem) -> Created<Item> {
   contents = contents_of(new, load_catalog(edit tx))
   label = tx.execute_one<Label>("""
     insert into {access.items_for_agency(agency)} (code, name, unit)

@@ -3,13 +3,13 @@ import error
 import json { Json }
 import sql { Row }
 import server/db { Page, Tx }
-import server/http { Created, SignedIn, Staff }
+import server/http { Created, SignedIn }
 import server/row_ids { Id }
 import server/verbs { Verbs }
-import ./access { Places }
+import ./access { Agency, Bearer, Places }
 import ./fields { Name, Paging }
 
-pub fn add_routes(edit router: http.Router<Text>) {
+pub fn add_routes(edit router: http.Router<Bearer>) {
   router.change("POST /places", add_place)
   router.read("GET /places", list_places)
 }
@@ -21,7 +21,7 @@ pub Place is Row
 
 data Filter is http.Query { town_id: Int? = none }
 
-fn list_places(_: SignedIn<Text>, filter: Filter, paging: Paging) -> Page<Place> {
+fn list_places(_: SignedIn<Bearer>, filter: Filter, paging: Paging) -> Page<Place> {
   var rows = access.places()
   if filter.town_id is some(town_id) { rows = rows.where("town_id = {town_id}") }
   db.page<Place>(rows, "id", paging.page())
@@ -29,7 +29,7 @@ fn list_places(_: SignedIn<Text>, filter: Filter, paging: Paging) -> Page<Place>
 
 data NewPlace is Json { name: Name, town_id: Int? }
 
-fn add_place(agency: Staff<Text>, edit tx: Tx, new: NewPlace) -> Created<Place> {
+fn add_place(agency: Agency, edit tx: Tx, new: NewPlace) -> Created<Place> {
   if new.town_id is some(town_id) {
     town = tx.find<Place>(access.places().where("town_id is null"), town_id)
     _ = error.check_field("town_id", town, "isn't a town")

@@ -7,7 +7,7 @@ import server/http { Created }
 import server/row
 import server/row_ids { Id }
 import server/verbs { Verbs }
-import ./access { Pledges, User }
+import ./access { Bearer, Pledges, User }
 import ./catalog { Amount, Catalog, Line }
 import ./database
 import ./disasters { Disaster }
@@ -19,7 +19,7 @@ import ./progress { Progress, Status }
 import ./reconcile
 import ./requests { Request }
 
-pub fn add_routes(edit router: http.Router<Text>) {
+pub fn add_routes(edit router: http.Router<Bearer>) {
   router.query("GET /pledges", list_pledges)
   router.query("GET /pledges/:id", show_pledge)
   router.change("POST /pledges", add_pledge)

@@ -7,7 +7,7 @@ import server/db { Page, Tx }
 import server/http { Created, SignedIn }
 import server/row_ids { Id }
 import server/verbs { Verbs }
-import ./access { Requests, User }
+import ./access { Bearer, Requests, User }
 import ./catalog { Catalog, Line }
 import ./disasters { Disaster }
 import ./fields { Paging }
@@ -16,7 +16,7 @@ import ./lists { NewLine, NewLines }
 import ./overlaps { NewOverlap, NewOverlaps, Overlap }
 import ./places { Place }
 
-pub fn add_routes(edit router: http.Router<Text>) {
+pub fn add_routes(edit router: http.Router<Bearer>) {
   router.read("GET /requests", list_requests)
   router.query("GET /requests/:id", show_request)
   router.query("GET /requests/:id/revisions/:number", show_revision)
@@ -37,7 +37,7 @@ pub Request is Row
 
 data Filter is http.Query { disaster_id: Int? = none, place_id: Int? = none, town_id: Int? = none }
 
-fn list_requests(_: SignedIn<Text>, filter: Filter, paging: Paging) -> Page<Request> {
+fn list_requests(_: SignedIn<Bearer>, filter: Filter, paging: Paging) -> Page<Request> {
   var rows = access.requests()
   if filter.disaster_id is some(id) { rows = rows.where("disaster_id = {id}") }
   if filter.place_id is some(id) { rows = rows.where("place_id = {id}") }
@@ -95,12 +95,12 @@ fn load_revision(edit tx: Tx, request: Request, number: Int) -> Revision {
   }
 }
 
-fn show_request(_: SignedIn<Text>, edit tx: Tx, id: Int) -> Revision {
+fn show_request(_: SignedIn<Bearer>, edit tx: Tx, id: Int) -> Revision {
   request = error.found(tx.find<Request>(access.requests(), id))
   load_revision(edit tx, request, request.revision)
 }
 
-fn show_revision(_: SignedIn<Text>, edit tx: Tx, id: Int, number: Int) -> Revision {
+fn show_revision(_: SignedIn<Bearer>, edit tx: Tx, id: Int, number: Int) -> Revision {
   load_revision(edit tx, error.found(tx.find<Request>(access.requests(), id)), number)
 }
 

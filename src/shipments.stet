@@ -7,14 +7,14 @@ import server/http { Created }
 import server/row
 import server/row_ids { Id }
 import server/verbs { Verbs }
-import ./access { Shipments, User }
+import ./access { Bearer, Shipments, User }
 import ./catalog { Amount }
 import ./database
 import ./fields { Paging, Portion, Quantity }
 import ./filings
 import ./pledges { Pledge }
 
-pub fn add_routes(edit router: http.Router<Text>) {
+pub fn add_routes(edit router: http.Router<Bearer>) {
   router.query("GET /shipments", list_shipments)
   router.change("POST /pledges/:id/shipments", ship)
   router.change("PUT /shipments/:id/delivery", confirm)
