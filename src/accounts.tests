@@ -118,3 +118,7 @@ test "a write is only saved if its token still stands when its transaction begin
     if fate == :kept { expect reply.status() / 100 == 2 } else { expect reply.status() == 401 }
   })
 }
+
+test "ADMIN_TOKEN is a setting, so a call to revoke it is refused" {
+  with_server(() => { expect agency().delete("/accounts/1/token").status() == 409 })
+}
