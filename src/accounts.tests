@@ -122,3 +122,20 @@ test "a write is only saved if its token still stands when its transaction begin
 test "ADMIN_TOKEN is a setting, so a call to revoke it is refused" {
   with_server(() => { expect agency().delete("/accounts/1/token").status() == 409 })
 }
+
+test "a token stops working exactly if the call to end it succeeds, for every account" {
+  (id, method) = (each(1..=5), each("DELETE", "POST"))
+  with_server(() => {
+    palo = make_place("Palo")
+    holders = [
+      agency(),
+      make_user("ann", "agency"),
+      make_user("bo", "officer", palo),
+      make_user("cy", "receiver", palo),
+      make_user("di", "donor"),
+    ]
+    has_ended = agency().call(method, "/accounts/{id}/token", "").status() / 100 == 2
+    expect holders[id - 1].get("/places").status() == if has_ended { 401 } else { 200 }
+    expect has_ended or id == 1
+  })
+}
