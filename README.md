@@ -48,7 +48,7 @@ Send a token as `Authorization: Bearer …`. A list takes `limit`, and `after` w
 | `POST /places` | | `name`, and a village's `town_id` |
 | `POST /items` | | `code`, `name`, `unit`, and a pack's `contents` |
 | `POST /accounts`, `GET /accounts` | | `name`, `role` (`agency`, `officer`, `receiver` or `donor`), and an officer's or receiver's `place_id` |
-| `POST` or `DELETE /accounts/:id/token` | | Replaces or revokes its token |
+| `POST` or `DELETE /accounts/:id/token` | | Replaces or revokes its token. Account 1 gets 409, since its token is `ADMIN_TOKEN` |
 | `POST /requests` | The place's officers | `disaster_id`, `place_id`, `lines`, `overlaps`? |
 | `POST /requests/:id/revisions` | The place's officers | `replaces` (the current revision), `lines`, `overlaps`? |
 | `POST /requests/:id/reviews` | The town's officers | `replaces`, and just the `overlaps` to change |

@@ -22,8 +22,8 @@ pub Role is Row
 // Officers and receivers act for one place. Donors and the agency have none.
 pub fn Role.is_local(self) -> Bool { self is :officer | :receiver }
 
-// The first migration adds this account, which is the agency's.
-const admin_id = 1
+// The first migration adds this account, which ADMIN_TOKEN signs in to.
+pub const admin_id = 1
 
 // Who has signed in, and with which stored token. ADMIN_TOKEN isn't stored, so it has no hash.
 pub type Bearer { account_id: Int, token_hash: [u8; 32]? }

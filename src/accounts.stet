@@ -44,17 +44,21 @@ fn add_account(agency: Agency, edit tx: Tx, new: NewAccount) -> Created<Account>
     """)))
 }
 
-// The account's last token stops working.
 fn replace_token(agency: Agency, edit tx: Tx, id: Int) -> http.Response {
   token = auth.new_token()
-  tx.must_change(
-    "update {access.accounts_for_agency(agency)} set token_hash = {token.hash} where id = {id}"
-  )
+  set_token(agency, edit tx, id, token.hash)
   http.json_with_token(201, "token", token)
 }
 
-fn revoke_token(agency: Agency, edit tx: Tx, id: Int) {
+fn revoke_token(agency: Agency, edit tx: Tx, id: Int) { set_token(agency, edit tx, id, none) }
+
+// The account's last token stops working.
+fn set_token(agency: Agency, edit tx: Tx, id: Int, hash: [u8; 32]?) {
+  if id == access.admin_id {
+    fail error.conflict("change ADMIN_TOKEN and restart instead", code: "token_is_a_setting")
+  }
+
   tx.must_change(
-    "update {access.accounts_for_agency(agency)} set token_hash = null where id = {id}"
+    "update {access.accounts_for_agency(agency)} set token_hash = {hash} where id = {id}"
   )
 }

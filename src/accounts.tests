@@ -1,5 +1,9 @@
 import tasks
+import server/db { Schema }
 import server/scenarios { Reply, TestClient, wait }
+import server/test_db
+import ./database
+import ./main
 import ./helpers {
   account_body, agency, make_place, make_user, send_pledge, send_request, send_shipment,
   set_up_palo, with_server, with_token,
@@ -138,4 +142,20 @@ test "a token stops working exactly if the call to end it succeeds, for every ac
     expect holders[id - 1].get("/places").status() == if has_ended { 401 } else { 200 }
     expect has_ended or id == 1
   })
+}
+
+test "an upgrade ends a token that was stored for the admin, and keeps the others" {
+  test_db.run(
+    main.main,
+    database.Migrations.steps[..33],  // Those before admin_has_no_stored_token.
+    settings: ["ADMIN_TOKEN=some-other-admin-token"],
+    inserts: [
+      "update account set token_hash = sha256('admins')",
+      "insert into account (name, role, token_hash) values ('ann', 'agency', sha256('anns'))",
+    ],
+    () => {
+      expect with_token("admin", "admins").get("/accounts").status() == 401
+      expect with_token("ann", "anns").get("/accounts").status() == 200
+    },
+  )
 }

@@ -263,5 +263,14 @@ pub Migrations is db.Schema {
         """,
     ).ignorable(),
     db_rules.on_delete("shipment_is_kept", "shipment", "false").ignorable(),
+    // No route changes the admin's token, so one that was stored for it could never be revoked.
+    db.step(
+      "admin_has_no_stored_token",
+      """
+        update account set token_hash = null where id = 1;
+        alter table account add constraint admin_has_no_stored_token
+          check (id <> 1 or token_hash is null)
+        """,
+    ).ignorable(),
   ]
 }
