@@ -1,3 +1,4 @@
+import json
 import server/scenarios { anonymous }
 import ./helpers { agency, make_user, with_server }
 
@@ -11,5 +12,14 @@ test "the agency opens a disaster, and anyone can find it" {
     expect agency().post("/disasters", `{"name":"Rai","pledge_hours":0}`).status() == 400
     expect agency().post("/disasters", `{"name":"Rai","pledge_hours":24}`).status() == 201
     expect anonymous().get("/disasters").int_at("items.1.pledge_hours") == 24
+  })
+}
+
+test "a disaster's name is the same however its accents were typed" {
+  with_server(() => {
+    for (name, status) in [("El Nin\u{303}o", 201), ("EL NIÑO", 409)] {
+      expect agency().post("/disasters", json.object().put("name", name).finish()).status()
+        == status
+    }
   })
 }

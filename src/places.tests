@@ -24,3 +24,20 @@ test "a village belongs to a town, and not to a village" {
     expect agency().post("/places", place_body("Purok", 99)).status() == 400
   })
 }
+
+test "a name is the same however its accents were typed, and has no space at its ends" {
+  with_server(() => {
+    for town_id in [none, some(make_place("Palo"))] {
+      expect agency().post("/places", place_body("Santo Niño", town_id)).status() == 201
+      for (name, status) in [
+        ("Santo Nin\u{303}o", 409),
+        ("SANTO NIÑO", 409),
+        ("Santo Niño\u{a0}", 400),
+        ("\u{a0}", 400),
+        ("Santo Nino", 201),
+      ] {
+        expect agency().post("/places", place_body(name, town_id)).status() == status
+      }
+    }
+  })
+}
