@@ -33,7 +33,7 @@ SPEC.md is a brief, so these were decided without the owner.
 - A pledge that has lapsed or been withdrawn can't be shipped or renewed. The donor makes a new one. A shipment that's sent just as its pledge lapses gets 409 if another pledge has been made in that town since the lapse.
 - A shipment is confirmed once, by a receiver of the very place that it was pledged to. Only the agency can change that count. What didn't arrive is open again, and can't be shipped again under the same pledge.
 - Surplus stays where it is. A town's only meets the village needs that the town included.
-- Disasters, places, items and packs can't be changed or removed, and nor can an account's role or place. Names are unique without regard to case, among disasters, among towns and among one town's villages.
+- Disasters, places, items and packs can't be changed or removed, and nor can an account's role or place. Names are unique without regard to case or to how an accent was typed, among disasters, among towns and among one town's villages.
 - A pack holds 1 to 50 plain items, up to 100,000 of each, and no other pack.
 - Quantities are whole numbers. A request or a pledge comes to at most 1,000,000,000 of any item, with its packs opened. A request has at most 200 lines and 10,000 overlaps.
 - Each page of the advisory is read at one moment, its `as_of`, and so are the totals. Two pages may be from different moments.

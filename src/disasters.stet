@@ -28,12 +28,19 @@ fn list_disasters(_: Anyone, paging: Paging) -> Page<Disaster> {
 data NewDisaster is Json { name: Name, pledge_hours: PledgeHours = 72 }
 
 fn add_disaster(agency: Agency, edit tx: Tx, new: NewDisaster) -> Created<Disaster> {
+  listed = tx.all<Text>("select name from {access.disasters()}")
+  if fields.has_name(listed, new.name) { fail name_taken() }
+
   Created(
     tx.execute_one<Disaster>("""
       insert into {access.disasters_for_agency(agency)} (name, pledge_hours)
       values ({new.name}, {new.pledge_hours})
       on conflict do nothing returning *
       """)
-      else fail error.conflict("that disaster is already listed", code: "name_taken")
+      else fail name_taken()
   )
+}
+
+fn name_taken() -> error.Error {
+  error.conflict("that disaster is already listed", code: "name_taken")
 }

@@ -1,11 +1,17 @@
 // The values that several routes read, with their limits.
 import error
+import unicode
 import server/owned
 
 // A list's `after` and `limit`, from the query string.
 pub type Paging = owned.Wanted<500>
 
-pub type Name = Text where 1 <= it.char_count() <= 100 and it == it.trim()
+pub type Name = Text where 1 <= it.char_count() <= 100 and it == unicode.trim(it)
+
+// The database's unique indexes only know case, and not that an ñ can be typed in two ways.
+pub fn has_name(listed: [Text], name: Str) -> Bool {
+  listed.map(each => unicode.name_key(each)).has(unicode.name_key(name))
+}
 
 pub const max_quantity = 1_000_000_000
 pub type Quantity = Int where 1 <= it <= max_quantity

@@ -35,12 +35,21 @@ fn add_place(agency: Agency, edit tx: Tx, new: NewPlace) -> Created<Place> {
     _ = error.check_field("town_id", town, "isn't a town")
   }
 
+  listed = tx.all<Text>(
+    "select name from {access.places()} where coalesce(town_id, 0) = {new.town_id else 0}"
+  )
+  if fields.has_name(listed, new.name) { fail name_taken() }
+
   Created(
     tx.execute_one<Place>("""
       insert into {access.places_for_agency(agency)} (name, town_id)
       values ({new.name}, {new.town_id})
       on conflict do nothing returning *
       """)
-      else fail error.conflict("that place is already listed", code: "name_taken")
+      else fail name_taken()
   )
+}
+
+fn name_taken() -> error.Error {
+  error.conflict("that place is already listed", code: "name_taken")
 }

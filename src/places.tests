@@ -1,3 +1,4 @@
+import tasks
 import server/scenarios { anonymous }
 import ./helpers { make_place, agency, place_body, with_server }
 
@@ -39,5 +40,16 @@ test "a name is the same however its accents were typed, and has no space at its
         expect agency().post("/places", place_body(name, town_id)).status() == status
       }
     }
+  })
+}
+
+test "when a name is listed in three spellings at once, one is kept" {
+  with_server(() => {
+    names = ["Niño", "Nin\u{303}o", "NIÑO"]
+    statuses = simulate(only: [], () => {
+      tasks.map_index(3, i => agency().post("/places", place_body(names[i])).status())
+    })
+
+    expect statuses.sorted() == [201, 409, 409]
   })
 }
