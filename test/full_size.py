@@ -46,8 +46,8 @@ def wait_until_up(copy):
     raise TimeoutError("the server didn't start")
 
 
-def add_request(place, lines, overlaps=()):
-    body = {"disaster_id": 1, "place_id": place, "lines": lines, "overlaps": overlaps}
+def add_request(place, lines, overlaps=(), disaster=1):
+    body = {"disaster_id": disaster, "place_id": place, "lines": lines, "overlaps": overlaps}
     return call("POST", "/requests", body)["id"]
 
 
@@ -98,6 +98,33 @@ def racing_donors():
     assert statuses == [201] * 10 + [409] * 30, statuses
 
 
+def many_large_towns():
+    """Ten towns have 200 villages each, which all ask for 12 packs that hold 600 items."""
+    disaster = call("POST", "/disasters", {"name": "Rai"})["id"]
+    for pack in range(12):
+        contents = [{"item": f"part_{pack}_{n}", "quantity": 1} for n in range(50)]
+        for part in contents:
+            call("POST", "/items", {"code": part["item"], "name": "Part", "unit": "piece"})
+        call("POST", "/items", {"code": f"kit_{pack}", "name": "Kit", "unit": "kit", "contents": contents})
+
+    lines = [{"item": f"kit_{pack}", "quantity": 1} for pack in range(12)]
+    towns = [call("POST", "/places", {"name": f"Town {n}"})["id"] for n in range(10)]
+    for town in towns:
+        for n in range(200):
+            village = call("POST", "/places", {"name": f"V{n}", "town_id": town})["id"]
+            add_request(village, lines, disaster=disaster)
+
+    totals = call("GET", f"/disasters/{disaster}/totals")["totals"]
+    assert [total["unmet"] for total in totals] == [2000] * 600
+
+    shown, after = [], ""
+    while after is not None:
+        page = call("GET", f"/disasters/{disaster}/advisory?after={after}")
+        shown += [(town["town_id"], len(town["places"])) for town in page["towns"]]
+        after = page.get("next")
+    assert shown == [(town, 200) for town in towns]
+
+
 def main():
     call("POST", "/disasters", {"name": "Haiyan"})
     for item in ITEMS:
@@ -106,6 +133,7 @@ def main():
     call("POST", "/items", {"code": "pack", "name": "Pack", "unit": "pack", "contents": contents})
     largest_lists()
     racing_donors()
+    many_large_towns()
 
 
 servers = [
