@@ -1,7 +1,7 @@
 // What is still needed, and where. It's worked out afresh for each call, from one snapshot.
 import error
 import json { Json }
-import sql { Row }
+import sql
 import server/db { Tx }
 import server/http { Anyone, SignedIn }
 import server/owned
@@ -9,7 +9,7 @@ import server/verbs { Verbs }
 import ./access { Bearer }
 import ./database
 import ./disasters { Disaster }
-import ./filings
+import ./filings { TownSize }
 import ./items
 import ./reconcile { Total, TownReport }
 import ./sums { Sums }
@@ -25,10 +25,11 @@ pub fn add_routes(edit router: http.Router<Bearer>) {
 // A large disaster has thousands of villages, so they're read this many towns at a time.
 const towns_at_once = 10
 
-data TownId is Row { id: Int }
-
-fn towns_in(disaster_id: Int) -> sql.Rows<TownId> {
-  "select distinct town_id as id from {access.requests()} where disaster_id = {disaster_id}"
+fn towns_in(disaster_id: Int) -> sql.Rows<TownSize> {
+  """
+    select town_id as id, count(*) as places from {access.requests()}
+    where disaster_id = {disaster_id} group by town_id
+    """
 }
 
 data Filter is http.Query { town_id: Int? = none }
@@ -44,17 +45,12 @@ fn show_advisory(
   disaster = error.found(tx.find<Disaster>(access.disasters(), id))
   var wanted = towns_in(id)
   if filter.town_id is some(town_id) { wanted = wanted.where("id = {town_id}") }
-  page = tx.page<TownId>(wanted, "id", paging.page())
+  page = tx.page<TownSize>(wanted, "id", paging.page())
 
   as_of = database.now(edit tx)
   known = items.load_catalog(edit tx)
-  towns = filings.load(edit tx, id, page.items.map(town => town.id), as_of)
-  Advisory {
-    disaster,
-    as_of,
-    towns: towns.map(town => reconcile.report(town, known)),
-    next: page.next,
-  }
+  towns = filings.reports(edit tx, id, page.items, known, as_of)
+  Advisory { disaster, as_of, towns, next: page.next }
 }
 
 data Totals is Json { disaster: Disaster, as_of: Moment, totals: List<Total> }
@@ -66,10 +62,8 @@ fn show_totals(_: SignedIn<Bearer>, edit tx: Tx, id: Int) -> Totals {
   known = items.load_catalog(edit tx)
 
   var so_far = Sums()
-  for town_ids in tx.all<Int>("select id from {towns_in(id)} towns").chunks(towns_at_once) {
-    so_far.add(
-      filings.load(edit tx, id, town_ids, as_of).map(town => reconcile.report(town, known))
-    )
+  for towns in tx.all<TownSize>("select * from {towns_in(id)} towns").chunks(towns_at_once) {
+    so_far.add(filings.reports(edit tx, id, towns, known, as_of))
   }
 
   Totals { disaster, as_of, totals: so_far.totals(known) }

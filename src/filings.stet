@@ -3,12 +3,46 @@ import sql { Row }
 import server/db { Tx }
 import server/row
 import ./access
-import ./catalog { Line }
+import ./catalog { Catalog, Line }
 import ./disasters { Disaster }
 import ./overlaps { Overlap }
 import ./pledges { Pledge }
-import ./reconcile { Filing, Promised, TownFilings }
+import ./reconcile { Filing, Promised, TownFilings, TownReport }
 import ./requests { Request }
+
+// `places` is how many have filed there, counting the town itself.
+pub data TownSize { id: Int, places: Size }
+pub TownSize is Row
+
+// Each row takes up to about 700 bytes, of the 256 MiB that a call may use.
+pub const max_rows = 100_000
+
+// Whether these towns can be worked out together. Each place may have a row for every item in the
+// catalog. A town can't be split, so one alone is always tried.
+pub spec fn fit_together(towns: [TownSize], known: Catalog) -> Bool {
+  towns.size <= 1 or towns.sum(town => town.places) * known.contents.size <= max_rows
+}
+
+// Returns their parts of the advisory, in order of id.
+pub fn reports(
+  edit tx: Tx,
+  disaster_id: Int,
+  towns: [TownSize],
+  known: Catalog,
+  now: Moment,
+) -> List<TownReport> {
+  proved require fit_together(towns, known)
+
+  filed = load(edit tx, disaster_id, towns.map(town => town.id), now)
+  filed.map(town => reconcile.report(town, known))
+}
+
+// The report on the whole town that this request is counted in.
+pub fn report_around(edit tx: Tx, request: Request, known: Catalog, now: Moment) -> TownReport {
+  [town] = load(edit tx, request.disaster_id, [request.town_id], now)
+    else panic("a request is in one town")
+  reconcile.report(town, known)
+}
 
 data Heading is Row {
   id: Int,
@@ -23,7 +57,7 @@ data LineRow is Row { request_id: Int, line: Line }
 data OverlapRow is Row { request_id: Int, overlap: Overlap }
 
 // Returns the towns in order of id, without any where nothing has been requested.
-pub fn load(edit tx: Tx, disaster_id: Int, town_ids: [Int], now: Moment) -> List<TownFilings> {
+fn load(edit tx: Tx, disaster_id: Int, town_ids: [Int], now: Moment) -> List<TownFilings> {
   requests = access.requests().where("disaster_id = {disaster_id} and town_id = any({town_ids})")
   headings = tx.all<Heading>("""
     select request.id, revision, place_id, own.name, request.town_id, town.name as town_name

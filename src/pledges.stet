@@ -16,7 +16,6 @@ import ./filings
 import ./items
 import ./lists
 import ./progress { Progress, Status }
-import ./reconcile
 import ./requests { Request }
 
 pub fn add_routes(edit router: http.Router<Bearer>) {
@@ -126,8 +125,10 @@ fn add_pledge(user: User, edit tx: Tx, new: NewPledge) -> Created<Shown> {
     fail fields.invalid("item", "has nothing that the line asks for")
   }
 
+  // This reads the whole town in the pledge's own transaction. So two donors can't both take the
+  // same need, even if one comes to it through the town's request and one through the village's.
   now = database.now(edit tx)
-  most = most_to_pledge(edit tx, request, parts, known, now)
+  most = filings.report_around(edit tx, request, known, now).most_to_pledge(request.place_id, parts)
   if new.quantity > most {
     fail error.conflict("at most {most} more can be pledged there", code: "more_than_open")
   }
@@ -140,20 +141,6 @@ fn add_pledge(user: User, edit tx: Tx, new: NewPledge) -> Created<Shown> {
     returning id
     """))
   Created(find(edit tx, user, id).shown(now))
-}
-
-// This reads the whole town in the pledge's own transaction. So two donors can't both take the same
-// need, even if one comes to it through the town's request and one through the village's.
-fn most_to_pledge(
-  edit tx: Tx,
-  request: Request,
-  parts: [Line],
-  known: Catalog,
-  now: Moment,
-) -> Int {
-  [town] = filings.load(edit tx, request.disaster_id, [request.town_id], now)
-    else panic("a request is in one town")
-  reconcile.report(town, known).most_to_pledge(request.place_id, parts)
 }
 
 // Releases the unshipped part at once. If there's none left to release, nothing changes.
