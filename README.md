@@ -61,7 +61,7 @@ Send a token as `Authorization: Bearer …`. A list takes `limit`, and `after` w
 | `GET /requests`, `/requests/:id`, `/requests/:id/revisions/:number` | Anyone signed in | `disaster_id`?, `place_id`?, `town_id`? |
 | `GET /places`, `/items` | Anyone signed in | `town_id`? for places |
 | `GET /disasters/:id/totals` | Anyone signed in | Adds up all of the towns |
-| `GET /disasters/:id/advisory` | The public | `town_id`?. It has ten towns to a page |
+| `GET /disasters/:id/advisory` | The public | `town_id`?. A page has up to ten towns, and fewer if they're large |
 | `GET /disasters`, `/healthz` | The public | |
 
 ## Reading the advisory

@@ -22,8 +22,8 @@ pub fn add_routes(edit router: http.Router<Bearer>) {
   })
 }
 
-// A large disaster has thousands of villages, so they're read this many towns at a time.
-const towns_at_once = 10
+// A page ends sooner if its towns are large.
+const towns_per_page = 10
 
 fn towns_in(disaster_id: Int) -> sql.Rows<TownSize> {
   """
@@ -40,17 +40,24 @@ fn show_advisory(
   edit tx: Tx,
   id: Int,
   filter: Filter,
-  paging: owned.Wanted<towns_at_once>,
+  paging: owned.Wanted<towns_per_page>,
 ) -> Advisory {
   disaster = error.found(tx.find<Disaster>(access.disasters(), id))
   var wanted = towns_in(id)
   if filter.town_id is some(town_id) { wanted = wanted.where("id = {town_id}") }
+  known = items.load_catalog(edit tx)
   page = tx.page<TownSize>(wanted, "id", paging.page())
+  limit = filings.count_that_fit(page.items, known)
 
   as_of = database.now(edit tx)
-  known = items.load_catalog(edit tx)
-  towns = filings.reports(edit tx, id, page.items, known, as_of)
-  Advisory { disaster, as_of, towns, next: page.next }
+  towns = filings.reports(edit tx, id, page.items[..limit], known, as_of)
+  next = if limit == page.items.size {
+    page.next
+  } else {
+    tx.page<TownSize>(wanted, "id", db.PageRequest { ..paging.page(), limit }).next
+  }
+
+  Advisory { disaster, as_of, towns, next }
 }
 
 data Totals is Json { disaster: Disaster, as_of: Moment, totals: List<Total> }
@@ -61,9 +68,12 @@ fn show_totals(_: SignedIn<Bearer>, edit tx: Tx, id: Int) -> Totals {
   as_of = database.now(edit tx)
   known = items.load_catalog(edit tx)
 
-  var so_far = Sums()
-  for towns in tx.all<TownSize>("select * from {towns_in(id)} towns").chunks(towns_at_once) {
-    so_far.add(filings.reports(edit tx, id, towns, known, as_of))
+  towns = tx.all<TownSize>("select * from {towns_in(id)} towns")
+  var so_far = Sums(), left = towns[..]
+  while not left.is_empty() {
+    count = filings.count_that_fit(left, known)
+    so_far.add(filings.reports(edit tx, id, left[..count], known, as_of))
+    left = left[count..]
   }
 
   Totals { disaster, as_of, totals: so_far.totals(known) }

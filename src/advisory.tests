@@ -1,7 +1,8 @@
+import json { Json }
 import server/scenarios { anonymous }
 import ./helpers {
   Figures, ShownDoubt, shown_town, agency, includes, make_place, need_at, send_request,
-  send_revision, set_up_palo, total_of, with_server,
+  send_revision, set_up_palo, total_of, with_rows, with_server,
 }
 
 with scenarios
@@ -86,6 +87,39 @@ test "the advisory comes a few towns at a time, and the totals cover them all" {
     expect anonymous().get("/disasters/1/advisory?town_id={towns[3]}").text_at("towns.0.name")
       == "Town 3"
     expect total_of("rice").need == 60
+  })
+}
+
+// With 1,000 items, 100 places fit together. Towns 1 to 6 have 101, 1, 49, 50, 1 and 100 villages,
+// and each village asks for one of an item.
+const uneven_towns: Sql = """
+  insert into disaster values (1, 'Haiyan', 72);
+  insert into item (code, name, unit) select n, n, 'piece' from generate_series(1, 1000) n;
+  insert into content select code, code, 1 from item;
+  insert into place (name) select n from generate_series(1, 6) n;
+  insert into place (name, town_id)
+    select generate_series(1, (array[101, 1, 49, 50, 1, 100])[id]), id from place;
+  with
+    filed as (
+      insert into request select id, 1, id, town_id, 1 from place where town_id > 0 returning id),
+    signed as (insert into revision (request_id, number, author_id) select id, 1, 1 from filed)
+  insert into line select id, 1, '1', 1 from filed
+  """
+
+data PagedTown { town_id: Int }
+data ShownPage is Json { towns: List<PagedTown>, next: Text? }
+
+test "a page ends early where its towns are large, and no town is skipped or repeated" {
+  with_rows([uneven_towns], () => {
+    var pages = List<List<Int>>(), next: Text? = ""
+    while next is some(after) {
+      page = json.decode<ShownPage>(anonymous().get("/disasters/1/advisory?after={after}").body)
+      pages.push(page.towns.map(town => town.town_id))
+      next = page.next
+    }
+
+    expect pages == [[1], [2, 3, 4], [5], [6]]
+    expect total_of("1").need == 302
   })
 }
 

@@ -15,12 +15,26 @@ pub data TownSize { id: Int, places: Size }
 pub TownSize is Row
 
 // Each row takes up to about 700 bytes, of the 256 MiB that a call may use.
-pub const max_rows = 100_000
+const max_rows = 100_000
 
 // Whether these towns can be worked out together. Each place may have a row for every item in the
 // catalog. A town can't be split, so one alone is always tried.
 pub spec fn fit_together(towns: [TownSize], known: Catalog) -> Bool {
   towns.size <= 1 or towns.sum(town => town.places) * known.contents.size <= max_rows
+}
+
+// How many of the first towns fit together.
+pub fn count_that_fit(towns: [TownSize], known: Catalog) -> Size {
+  claim result <= towns.size and fit_together(towns[..result], known)
+  claim result == towns.size or not fit_together(towns[..result + 1], known)
+
+  var places = 0
+  for at, town in towns {
+    places += town.places
+    if at > 0 and places * known.contents.size > max_rows { return at }
+  }
+
+  towns.size
 }
 
 // Returns their parts of the advisory, in order of id.
