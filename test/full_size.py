@@ -136,15 +136,20 @@ def main():
     many_large_towns()
 
 
-servers = [
-    subprocess.Popen([os.environ["PROGRAM"]], env={**os.environ, "PORT": str(port), "ADMIN_TOKEN": TOKEN})
-    for port in PORTS
-]
-try:
-    wait_until_up(0)
-    wait_until_up(1)
-    main()
-finally:
-    for server in servers:
-        server.terminate()
-        server.wait()
+def with_servers(scene):
+    servers = [
+        subprocess.Popen([os.environ["PROGRAM"]], env={**os.environ, "PORT": str(port), "ADMIN_TOKEN": TOKEN})
+        for port in PORTS
+    ]
+    try:
+        wait_until_up(0)
+        wait_until_up(1)
+        scene()
+    finally:
+        for server in servers:
+            server.terminate()
+            server.wait()
+
+
+if __name__ == "__main__":
+    with_servers(main)
