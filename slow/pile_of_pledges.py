@@ -7,7 +7,6 @@ import os
 import subprocess
 import sys
 
-sys.dont_write_bytecode = True
 sys.path.append(os.path.join(os.path.dirname(__file__), "../test"))
 from full_size import add_request, call, with_servers
 

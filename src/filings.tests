@@ -1,0 +1,96 @@
+import server/scenarios { move_clock }
+import server/test_db
+import ./counting { Stage }
+import ./helpers {
+  agency, send_delivery, send_pledge, send_request, send_shipment, set_up_palo, with_server,
+}
+
+with scenarios
+
+type Few = Int where 0 <= it <= 3
+
+// One pledge's story, and how long passes before the next is made.
+data Story {
+  is_pack: Bool,
+  shipped: Few,
+  unshipped: Few,
+  arrived: Few?,
+  is_withdrawn: Bool,
+  days: Few,
+}
+
+type Stories = List<Story> where 1 <= it.size <= 3
+
+fn Story.play(self) {
+  item = if @is_pack { "family_pack" } else { "water" }
+  id = send_pledge(agency(), 1, "water", max(@shipped + @unshipped, 1), item).int_at("id")
+  if @shipped > 0 {
+    shipment_id = send_shipment(agency(), id, @shipped).int_at("id")
+    if @arrived is some(arrived) {
+      expect send_delivery(agency(), shipment_id, min(arrived, @shipped)).status() == 200
+    }
+  }
+
+  if @is_withdrawn {
+    expect agency().post("/pledges/{id}/withdrawal", "").status() == 200
+  }
+
+  move_clock(24h * @days + 1s)
+}
+
+// Plays each story five times. No more than four entries may then be read for an item.
+fn check_reading(stories: [Story]) {
+  with_server(() => {
+    town = set_up_palo().town
+    _ = send_request(agency(), town, [("water", 10_000)])
+    for _ in 0..5 {
+      for story in stories { story.play() }
+    }
+
+    with db.Pool = db.new_pool(), db.Db = test_db.of_scene() {
+      all = db.all<Pledge>(
+        "select * from {pledges.with_progress(access.pledges_to_count())} pledge"
+      )
+
+      // It's tried at the very moment that each pledge lapses, and just before.
+      for now in all.map(each => each.progress.lapses_at)
+          + all.map(each => each.progress.lapses_at - 1us) {
+        own = db.snapshot(tx => load(edit tx, 1, [town], now))[0].own else panic("it has filed")
+        for item in ["water", "family_pack"] {
+          found = own.promised.filter(each => each.item == item)
+          made = all.filter(each => each.item == item)
+          expect found.size <= 4
+          for stage in Stage.all {
+            expect found.sum(each => each.supply.at(stage))
+              == made.sum(each => each.progress.supply(now).at(stage))
+          }
+        }
+      }
+    }
+  })
+}
+
+test "what's read for a request doesn't grow with its pledges, and counts for just what they do" (
+  stories: Stories,
+) {
+  set_time_limit(120s)
+  check_reading(stories)
+}
+
+test "it doesn't grow with pledges that are untouched, withdrawn, in transit or delivered" {
+  plain = Story {
+    is_pack: false,
+    shipped: 0,
+    unshipped: 3,
+    arrived: none,
+    is_withdrawn: false,
+    days: 0,
+  }
+
+  check_reading([
+    plain,
+    Story { ..plain, shipped: 1, is_withdrawn: true },
+    Story { ..plain, shipped: 3, unshipped: 0, arrived: 2, days: 1 },
+    Story { ..plain, is_pack: true, shipped: 2 },
+  ])
+}
