@@ -7,6 +7,7 @@ import ./catalog { Catalog, Line }
 import ./disasters { Disaster }
 import ./overlaps { Overlap }
 import ./pledges { Pledge }
+import ./progress { Progress }
 import ./reconcile { Filing, Promised, TownFilings, TownReport }
 import ./requests { Request }
 
@@ -70,6 +71,19 @@ data Heading is Row {
 data LineRow is Row { request_id: Int, line: Line }
 data OverlapRow is Row { request_id: Int, overlap: Overlap }
 
+data Lot is Row { request_id: Int, item: Text, progress: Progress }
+
+// Nothing limits how many pledges a request has had, so the database adds up those that count
+// alike. They're for the same goods, and all or none of them have lapsed or been withdrawn.
+fn in_lots(made: sql.Rows<Pledge>, now: Moment) -> sql.Rows<Lot> {
+  """
+    select request_id, item, is_withdrawn, min(lapses_at) as lapses_at,
+      sum(quantity)::bigint as quantity, sum(shipped)::bigint as shipped,
+      sum(in_transit)::bigint as in_transit, sum(delivered)::bigint as delivered
+    from {made} pledge group by request_id, item, is_withdrawn, lapses_at > {now}
+    """
+}
+
 // Returns the towns in order of id, without any where nothing has been requested.
 fn load(edit tx: Tx, disaster_id: Int, town_ids: [Int], now: Moment) -> List<TownFilings> {
   requests = access.requests().where("disaster_id = {disaster_id} and town_id = any({town_ids})")
@@ -100,9 +114,9 @@ fn load(edit tx: Tx, disaster_id: Int, town_ids: [Int], now: Moment) -> List<Tow
 
   made = access.pledges_to_count().where("request_id = any({headings.map(heading => heading.id)})")
   var promised = Map<Int, List<Promised>>()
-  for pledge in tx.all<Pledge>("select * from {pledges.with_progress(made)} pledge") {
-    supply = pledge.progress.supply(now)
-    promised.get_or_insert(pledge.request_id, []).push(Promised { item: pledge.item, supply })
+  for lot in tx.all<Lot>("select * from {in_lots(pledges.with_progress(made), now)} lot") {
+    supply = lot.progress.supply(now)
+    promised.get_or_insert(lot.request_id, []).push(Promised { item: lot.item, supply })
   }
 
   var towns = Map<Int, TownFilings>()

@@ -8,7 +8,7 @@ import ./counting { Balance, Column, Stage, Supply, Town, Village }
 import ./doubts { Doubt }
 import ./overlaps { Overlap }
 
-// What one pledge counts for now, in its own item or pack.
+// What some pledges of one item or pack count for now.
 pub data Promised { item: Text, supply: Supply }
 
 // One place's request, at the revision that's in force, and the pledges to any of its revisions.
