@@ -179,3 +179,18 @@ test "a shipment begins in transit, and a delivery is never lost or moved" {
     expect outcome(["delete from shipment where id = 1"]) == "shipment_is_kept"
   })
 }
+
+test "nothing is added to an item or a pack once it's listed" {
+  with_revised_request(() => {
+    codes: List<Sql> = ["'family_pack'", "'water'"]
+    for code in codes {
+      expect outcome(["insert into content values ({code}, 'tarp', 1)"])
+        == "content_comes_with_item"
+    }
+
+    expect outcome([
+      "insert into item values ('kit', 'Kit', 'kit')",
+      "insert into content values ('kit', 'tarp', 1)",
+    ]) == "saved"
+  })
+}
