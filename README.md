@@ -109,7 +109,7 @@ For the other parts, each by itself:
 These aren't proved, but Postgres refuses a change that breaks one, whichever route or program makes it. src/database.stet has them. Most look at the change, so they weren't run on rows from before they were added.
 - A place has one request in a disaster, which is counted in its own town. It's at its latest revision, and only ever moves on by one.
 - A revision, its lines and its overlaps stay as they were filed. Nothing is added to them later, changed or removed.
-- A town includes no more than it asks for, and only from its own villages. A village stays in its town, and what's listed as a pack's contents can't be changed or removed.
+- A town includes no more than it asks for, and only from its own villages. A village stays in its town, and a pack's contents can't be added to, changed or removed.
 - A pledge stays with its request, and can only be withdrawn. Shipments stay with their pledge, don't come to more than it, and aren't begun once it has lapsed or been withdrawn.
 - A shipment begins in transit. Its delivery is no more than was shipped, and can be corrected but not removed. So no revision can lose one.
 
@@ -117,7 +117,6 @@ These aren't proved, but Postgres refuses a change that breaks one, whichever ro
 - The SQL that reads the revisions in force and adds up each pledge's shipments, and that the totals read every town once.
 - That the routes hand the right values to the proved functions, and save and send what those return. That includes which contents a pledge's limit goes by.
 - Each row's `unit`, the order of the lists, and that no doubt is listed twice.
-- That nothing is added to a pack, which no route does and the database doesn't refuse.
 - Who may do what, apart from the one check above, and that outsiders can't tell who made a pledge.
 - Callers who race: two donors for one need, two revisions, two receivers, and a shipment against its pledge's lapse.
 

@@ -272,5 +272,14 @@ pub Migrations is db.Schema {
           check (id <> 1 or token_hash is null)
         """,
     ).ignorable(),
+    // Only the transaction that lists an item can say what it holds.
+    db.step("date_items", "alter table item add listed_at timestamptz not null default now()")
+      .ignorable(),
+    db_rules.on_insert(
+      "content_comes_with_item",
+      "content",
+      "now() = (select listed_at from item where code = new.code)",
+    ).ignorable(),
+    db_rules.on_update("item_keeps_its_date", "item", "new.listed_at = old.listed_at").ignorable(),
   ]
 }

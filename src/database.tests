@@ -188,6 +188,7 @@ test "nothing is added to an item or a pack once it's listed" {
         == "content_comes_with_item"
     }
 
+    expect outcome(["update item set listed_at = now()"]) == "item_keeps_its_date"
     expect outcome([
       "insert into item values ('kit', 'Kit', 'kit')",
       "insert into content values ('kit', 'tarp', 1)",
