@@ -195,3 +195,11 @@ test "nothing is added to an item or a pack once it's listed" {
     ]) == "saved"
   })
 }
+
+test "a shipment can't be dated back to before its pledge lapsed" {
+  with_shipments(() => {
+    move_clock(72h)
+    expect outcome(["insert into shipment values (9, 1, 1, now() - interval '1 day')"])
+      == "shipment_is_dated_now"
+  })
+}
