@@ -281,5 +281,7 @@ pub Migrations is db.Schema {
       "now() = (select listed_at from item where code = new.code)",
     ).ignorable(),
     db_rules.on_update("item_keeps_its_date", "item", "new.listed_at = old.listed_at").ignorable(),
+    // shipment_is_of_open_pledge goes by this date.
+    db_rules.on_insert("shipment_is_dated_now", "shipment", "new.shipped_at = now()").ignorable(),
   ]
 }
