@@ -90,3 +90,45 @@ pub proof fn double_counting_is_marked(said: Town, truth: Town, at: Size) {
 
   claim said.total().need - truth.total().need <= (find(said)[at]?.at_stake else 0)
 }
+
+// The same where the town has understated any number of its villages at once.
+pub proof fn all_double_counting_is_marked(said: Town, truth: Town) {
+  require truth.requested == said.requested, truth.villages.size == said.villages.size
+  require every at, declared in said.villages { may_understate(declared, truth.villages[at]) }
+  require truth.villages.sum(village => village.included) <= truth.requested
+
+  claim said.total().need - truth.total().need <= find(said).sum(doubt => doubt?.at_stake else 0)
+
+  spec unmatched = said.requested - said.villages.sum(each => min(each.included, each.requested))
+  prove truth.villages.sum(each => min(each.included, each.requested)) <= truth.requested
+  stakes_cover(said.villages, truth.villages, find(said), unmatched)
+}
+
+proof fn stakes_cover(said: [Village], truth: [Village], found: [Doubt?], unmatched: Int) {
+  require truth.size == said.size, found.size == said.size
+  require every at, declared in said { may_understate(declared, truth[at]) }
+  require every at, declared in said {
+    (found[at]?.at_stake else 0)
+      >= min(declared.requested - declared.included - declared.separate, unmatched)
+  }
+
+  spec extra = truth.sum(each => min(each.included, each.requested))
+    - said.sum(each => min(each.included, each.requested))
+  claim extra >= 0
+  claim extra
+    == said.sum(each => max(each.requested - each.included, 0))
+      - truth.sum(each => max(each.requested - each.included, 0))
+  claim min(extra, unmatched) <= found.sum(doubt => doubt?.at_stake else 0)
+
+  if not said.is_empty() {
+    spec last = said.size - 1
+    stakes_cover(said[..last], truth[..last], found[..last], unmatched)
+  }
+}
+
+spec fn may_understate(declared: Village, real: Village) -> Bool {
+  real.requested == declared.requested
+    and declared.included
+      <= real.included
+      <= max(declared.included, declared.requested - declared.separate)
+}

@@ -15,11 +15,11 @@ ITEMS = [f"item_{n:035}" for n in range(200)]
 opener = urllib.request.build_opener(urllib.request.ProxyHandler({}))
 
 
-def send(method, path, body=None, copy=0):
+def send(method, path, body=None, copy=0, token=TOKEN):
     request = urllib.request.Request(
         f"http://127.0.0.1:{PORTS[copy]}{path}",
         None if body is None else json.dumps(body).encode(),
-        {"authorization": f"Bearer {TOKEN}", "content-type": "application/json"},
+        {"authorization": f"Bearer {token}", "content-type": "application/json"},
         method=method,
     )
     try:
@@ -98,6 +98,42 @@ def racing_donors():
     assert statuses == [201] * 10 + [409] * 30, statuses
 
 
+def at_once(*calls, token=TOKEN):
+    """Sends the calls to the two copies in turn, all at the same time."""
+    with ThreadPoolExecutor(len(calls)) as pool:
+        return list(pool.map(lambda n: send(*calls[n], copy=n % 2, token=token), range(len(calls))))
+
+
+def winner(replies, status):
+    """Returns the one reply that has this status. The others have to be 409."""
+    assert sorted(code for code, _ in replies) == [status] + [409] * (len(replies) - 1), replies
+    return json.loads(min(replies)[1])
+
+
+def racing_at_each_step():
+    """A hundred times over, four calls race to pledge a need, to ship it, and to confirm it."""
+    for n in range(100):
+        town = call("POST", "/places", {"name": f"Race {n}"})["id"]
+        village = call("POST", "/places", {"name": "V", "town_id": town})["id"]
+        lines = [{"item": ITEMS[0], "quantity": 10}]
+        overlaps = [{"village_id": village, "item": ITEMS[0], "included": 10}]
+        requests = [add_request(village, lines), add_request(town, lines, overlaps)]
+
+        bodies = [{"request_id": request, "line": ITEMS[0], "quantity": 10} for request in requests * 2]
+        pledge = winner(at_once(*[("POST", "/pledges", body) for body in bodies]), 201)
+        ship = ("POST", f"/pledges/{pledge['id']}/shipments", {"quantity": 6})
+        shipment = winner(at_once(*[ship] * 4), 201)["id"]
+
+        place = village if pledge["request_id"] == requests[0] else town
+        receiver = call("POST", "/accounts", {"name": "Rey", "role": "receiver", "place_id": place})
+        token = call("POST", f"/accounts/{receiver['id']}/token")["token"]
+        counts = [("PUT", f"/shipments/{shipment}/delivery", {"quantity": count}) for count in range(4)]
+        delivered = winner(at_once(*counts, token=token), 200)["delivered"]
+
+        [total] = call("GET", f"/disasters/1/advisory?town_id={town}")["towns"][0]["totals"]
+        assert (total["delivered"], total["pledged"], total["open"]) == (delivered, 4, 6 - delivered)
+
+
 def many_large_towns():
     """Ten towns have 200 villages each, which all ask for 12 packs that hold 600 items."""
     disaster = call("POST", "/disasters", {"name": "Rai"})["id"]
@@ -133,6 +169,7 @@ def main():
     call("POST", "/items", {"code": "pack", "name": "Pack", "unit": "pack", "contents": contents})
     largest_lists()
     racing_donors()
+    racing_at_each_step()
     many_large_towns()
 
 
