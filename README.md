@@ -40,7 +40,7 @@ Of water, the `need` is 1,100, with 200 `delivered`, 300 `pledged` and 600 `open
       "overlaps": [{"village_id": 2, "item": "water", "included": 300, "separate": 100}]}'
 
 ## Routes
-Send a token as `Authorization: Bearer …`. A list takes `limit`, and `after` with the last page's `next`. A write that's repeated with the same `Idempotency-Key` header is only done once, so send one with each pledge and shipment.
+Send a token as `Authorization: Bearer …`. Each list but `/items` takes `limit`, and `after` with the last page's `next`. A write that's repeated within a day with the same `Idempotency-Key` header is only done once, so send one with each pledge and shipment.
 
 | Route | Who, besides the agency | Body or query |
 |-|-|-|
@@ -80,7 +80,7 @@ Each town has its `totals`, its `places` with a row for each plain item, and the
 
 What's sent to a village meets its own part first, and then its overlap, which shows in the town's row.
 
-An overlap is `undeclared` if the village asks for more than the town has called `included` or `separate`, and the town's request has room for it. It's `outdated` if the town includes some, and the village asks for less than the town has spoken for. `at_stake` is how much it might add to the total wrongly.
+An overlap is `undeclared` if the village asks for more than the town has called `included` or `separate`, and some of the town's request isn't matched to a need that a village has filed. It's `outdated` if the town includes some, and the village asks for less than the town has spoken for. `at_stake` is how much it might add to the total wrongly.
 
 ## What's proved, and what's tested
 ### Proved
@@ -98,7 +98,8 @@ These also rely on what the database keeps true, that a place has one request an
 
 For the other parts, each by itself:
 - Adding towns' reports to a disaster's totals adds exactly their totals, and lists each item once.
-- If a town's request really includes more of one village's need than it has said, and none that it called separate, the town's `need` is too high by no more than that village's `at_stake`. This is for one village at a time.
+- If a town's request really includes more of its villages' needs than it has said, and none that it called separate, the town's `need` is too high by no more than the sum of their `at_stake`.
+- Several towns are only worked out together if their places, times the items in the catalog, come to at most 100,000. Counting those places, and that so many fit in memory, are only tested.
 - More of an item that's pledged to a place makes the town's total less open by just that much, up to the place's `can_pledge`, and leaves as much unmet. The limit on a pledge is the fewest that would use up `can_pledge` for each of the contents that it's given.
 - A pledge's unshipped part counts as pledged until the moment that it lapses or is withdrawn, and never as delivered. What was shipped doesn't lapse.
 - Overlaps that are accepted are kept as their contents. A review replaces those that it names, and keeps the rest, dropping any that's two zeros.
@@ -114,10 +115,12 @@ These aren't proved, but Postgres refuses a change that breaks one, whichever ro
 - A shipment begins in transit. Its delivery is no more than was shipped, and can be corrected but not removed. So no revision can lose one.
 
 ### Only tested
-- The SQL that reads the revisions in force and adds up each pledge's shipments, and that the totals read every town once.
+- The SQL that reads the revisions in force, adds up each pledge's shipments, and adds together the pledges that count alike, keeping lapsed and withdrawn ones apart.
+- That the totals and the advisory's pages have every town once.
+- That valid overlaps aren't refused, and a pledge's `status`, `lost` and `released`.
 - That the routes hand the right values to the proved functions, and save and send what those return. That includes which contents a pledge's limit goes by.
 - Each row's `unit`, the order of the lists, and that no doubt is listed twice.
-- Who may do what, apart from the one check above, and that outsiders can't tell who made a pledge.
+- Who may do what, apart from the one check above, that a revoked token saves nothing, and that outsiders can't tell who made a pledge.
 - Callers who race: two donors for one need, two revisions, two receivers, and a shipment against its pledge's lapse.
 
-The tests run the server on Postgres. They compare every figure that it publishes, for two towns in two disasters, with a model that lists each unit of need. Another tries every route as every role, and a script runs two built copies with the largest lists.
+The tests run the server on Postgres. They compare every figure that it publishes, for two towns in two disasters, with a model that lists each unit of need. Another tries every route as every role, and a script runs two built copies with the longest lists, ten large towns and racing callers. slow/pile_of_pledges.py, which the gate doesn't run, gives one town 1,500,000 pledges.

@@ -27,7 +27,7 @@ pub fn find(town: Town) -> List<Doubt?> {
     }
   }
 
-  // Nobody is asked to review an overlap that couldn't change the total.
+  // No doubt is listed with nothing at stake.
   claim every answer in result {
     if answer is some(doubt) { doubt.at_stake > 0 }
   }
