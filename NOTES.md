@@ -8,14 +8,10 @@ SPEC.md is a brief, so these were decided without the owner.
 - **When is a pledge stale?** A fixed time after it's made, which the agency sets for each disaster: 72 hours unless it says otherwise. Shipping a part doesn't extend it.
 - **Does a shipment go stale?** No. It stays in transit, and its need stays unmet, until someone confirms what arrived, which may be nothing.
 - **What about goods that nobody pledged?** They can't be recorded. A delivery is always of a shipment, and a shipment of a pledge.
-- **Who may read the advisory?** Anyone, since the service is there to publish it. It names no donor or officer. Nothing limits how often, so a flood of readers slows the officers and donors.
-- **Are 10,000 overlaps enough for a town?** Each village and plain item takes one, so a city of 897 villages can't include a 12-item pack for all of them. What it can't declare stays counted twice, and marked. A higher limit would make each revision larger.
-- **Should an account have a quota?** None has, since the agency hands out the accounts and can revoke them. Each revision or review stores all of its town's overlaps again, which is up to 1.3 MB, and each pledge that a town has ever had slows its advisory and its next pledge a little.
-- **How large can one town be?** A town is always worked out whole, and one that doesn't fit in 256 MiB makes its page, its pledges and the disaster's totals fail until its lists are cut. 897 villages that each ask for 200 items fit. They don't if one of them asks for packs that hold 3,000 different items. Larger towns would need pages of villages, or a limit on the catalog.
-- **Does a town have room for an undeclared overlap if it has included all of its request for villages that ask for less, or haven't filed?** Yes, so another village's need is marked, in case the town named the wrong one. The town can only include that need by taking back another. Going by what it declared would mark fewer.
+- **Who may read the advisory?** Anyone, since the service is there to publish it. It names no donor or officer.
 
 ## Rules that must always hold
-1. A need that is included in a town's request is counted once in every total, and no need is dropped.
+1. A need that is included in a town's request is counted once in every total, in the largest city too, and no need is dropped.
 2. A revised request replaces the earlier one, and keeps its deliveries. Every revision stays as it was filed.
 3. A pledge never counts as delivered. Only what a receiver confirms does, and it counts once.
 4. When a pledge lapses, its unshipped part is an open need again, and its shipped part still counts.
@@ -25,8 +21,15 @@ SPEC.md is a brief, so these were decided without the owner.
 8. Only a pledge's donor, the people of its place and the agency can tell who made it.
 9. The rows of a town's places add up to its total, and the towns' totals to the disaster's.
 10. Once a token has been revoked or replaced, no transaction that begins afterward saves anything for it.
+11. While every town is within the limit that README.md gives, nothing that has been filed stops the advisory, the totals or a pledge.
+12. The `lines` and `overlaps` that a request shows are accepted again as they are.
 
 ## Other rules
+The owner has settled the first four.
+- Accounts have no quotas, and readers have no rate limit.
+- A village's need stays marked when its town has included its whole request for villages that ask for less, or haven't filed.
+- Editing the database by hand isn't supported, so old rows need no check at startup.
+- Pledges in one town may take turns, so long as two donors never take the same need.
 - A place has one request in each disaster. A revision gives the whole need since the disaster began, including what has been delivered, and an empty list withdraws it.
 - A revision that leaves out `overlaps` declares none. One that doesn't name the current revision in `replaces` gets 409.
 - A town may declare an overlap before its village has filed. Nothing is removed or marked until the village does.
@@ -40,5 +43,5 @@ SPEC.md is a brief, so these were decided without the owner.
 - A name can't begin or end with a space of any kind.
 - Disasters, places, items and packs can't be changed or removed, and nor can an account's role or place. Names are unique without regard to case or to how an accent was typed, among disasters, among towns and among one town's villages.
 - A pack holds 1 to 50 plain items, up to 100,000 of each, and no other pack.
-- Quantities are whole numbers. A request or a pledge comes to at most 1,000,000,000 of any item, with its packs opened. A request has at most 200 lines and 10,000 overlaps.
+- Quantities are whole numbers. A request or a pledge comes to at most 1,000,000,000 of any item, with its packs opened. A request has at most 200 lines, and 50,000 overlaps with its packs opened.
 - Each page of the advisory is read at one moment, its `as_of`, and so are the totals. Two pages may be from different moments.
