@@ -105,6 +105,10 @@ fn Supply.toward(self, need: Amount) -> Supply {
 // A town can't take more off a village than the village asks for.
 pub fn Village.overlap(self) -> Amount { min(@included, @requested) }
 
+// A village that takes no part in an item has no row for it, and changes none of its town's
+// figures.
+pub fn Village.takes_part(self) -> Bool { @requested > 0 or @supply.delivered > 0 or @included > 0 }
+
 fn Village.own_need(self) -> Amount { @requested - @overlap() }
 
 // The part of a village's supply that meets the need that its town has included.
@@ -294,6 +298,17 @@ proof fn villages_add_up(villages: [Village]) {
   claim overlaps == delivered + in_transit + villages.sum(village => village.from_town(:in_transit))
   claim overlaps
     == delivered + in_transit + pledged + villages.sum(village => village.from_town(:pledged))
+}
+
+pub spec fn Town.is_short_for(self, whole: Town) -> Bool {
+  @requested == whole.requested
+    and @supply == whole.supply
+    and @villages == whole.villages.filter(village => village.takes_part())
+}
+
+pub proof fn short_town_is_enough(short: Town, whole: Town, column: Column) {
+  require short.is_short_for(whole)
+  claim short.row(column) == whole.row(column) and short.sum(column) == whole.sum(column)
 }
 
 pub spec fn Town.includes_no_more_than_it_asks(self) -> Bool {

@@ -32,12 +32,26 @@ pub fn find(town: Town) -> List<Doubt?> {
     if answer is some(doubt) { doubt.at_stake > 0 }
   }
 
-  unmatched = town.requested - town.villages.sum(village => village.overlap())
+  unmatched = unmatched_in(town)
   town.villages.map(village => doubt_about(village, unmatched))
 }
 
-// `unmatched` is the part of the town's request that isn't any village's overlap.
-fn doubt_about(village: Village, unmatched: Int) -> Doubt? {
+// The part of the town's request that isn't any village's overlap.
+pub fn unmatched_in(town: Town) -> Int {
+  claim is_unmatched_in(town, result)
+
+  town.requested - town.villages.sum(village => village.overlap())
+}
+
+pub spec fn is_unmatched_in(town: Town, amount: Int) -> Bool {
+  amount == town.requested - town.villages.sum(each => min(each.included, each.requested))
+}
+
+pub fn doubt_about(village: Village, unmatched: Int) -> Doubt? {
+  claim every town: Town {
+    if is_unmatched_in(town, unmatched) { is_right(result, town, village) }
+  }
+
   unspoken = village.requested - village.included - village.separate
   if unspoken > 0 and unmatched > 0 {
     Doubt { reason: :undeclared, at_stake: min(unspoken, unmatched) }
@@ -89,6 +103,9 @@ pub proof fn double_counting_is_marked(said: Town, truth: Town, at: Size) {
   require truth.villages.sum(village => village.included) <= truth.requested
 
   claim said.total().need - truth.total().need <= (find(said)[at]?.at_stake else 0)
+
+  // Without this step, the claim takes a long search.
+  prove truth.villages.sum(each => min(each.included, each.requested)) <= truth.requested
 }
 
 // The same where the town has understated any number of its villages at once.

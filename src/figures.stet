@@ -3,7 +3,7 @@ part of reconcile
 
 spec fn Filing.asks(self, item: Str, known: Catalog) -> Int { known.amount_in(@lines, item) }
 
-// Each pledge counts by its contents, and at the stages that its parts have reached.
+// Each pledge counts by its contents, and at the stages that its shares have reached.
 spec fn Filing.has_at(self, stage: Stage, item: Str, known: Catalog) -> Int {
   match stage {
     :delivered => @promised.sum(each => each.supply.delivered * known.per_unit(each.item, item))
@@ -101,125 +101,169 @@ fn Opened.supply(self, item: Str) -> Supply {
   }
 }
 
-// A delivery is still shown once a revision has dropped its line.
-fn Opened.add_items(self, edit items: Set<Text>) {
-  claim every item: Text {
-    items.has(item) == ((old items).has(item) or @mentions(item))
-  }
+// A village's figures for each plain item that it takes part in, in order of code.
+type Shares = Map<Text, Village>
 
-  items.extend(@requested.keys())
-  items.extend(@delivered.keys())
+spec fn says(shares: Shares, item: Str, village: Village) -> Bool {
+  shares.get(item) == if village.takes_part() { some(village) } else { none }
 }
 
-spec fn Opened.mentions(self, item: Str) -> Bool { @requested.has(item) or @delivered.has(item) }
-
-fn items_in(own: Opened, villages: [Opened]) -> List<Text> {
-  claim result.all_distinct(item => item)
-  claim every item: Text {
-    if own.mentions(item) { result.has(item) }
+spec fn TownFilings.has_shares(self, filing: Filing, shares: Shares, known: Catalog) -> Bool {
+  every item: Text, village: Village {
+    if @has_village(filing, village, item, known) { says(shares, item, village) }
   }
+}
 
-  claim every village in villages {
-    every item: Text {
-      if village.mentions(item) { result.has(item) }
-    }
-  }
+// `said` is what the town has said about this village. A delivery is still shown once a revision
+// has dropped its line.
+fn Opened.shares(self, said: Map<Text, Overlap>) -> Shares {
+  claim every item: Text { says(result, item, @village(item, said)) }
 
-  var items = Set<Text>()
-  own.add_items(edit items)
-  for at, village in villages {
-    invariant every item: Text {
-      if own.mentions(item) { items.has(item) }
-    }
-
-    invariant every i in 0..at {
-      every item: Text {
-        if villages[i].mentions(item) { items.has(item) }
+  items = (@requested.keys() + @delivered.keys() + said.keys()).sorted()
+  var shares = Shares()
+  for at, item in items {
+    invariant every code: Text {
+      if items[..at].has(code) {
+        says(shares, code, @village(code, said))
+      } else {
+        not shares.has(code)
       }
     }
 
-    village.add_items(edit items)
+    village = @village(item, said)
+    if village.takes_part() { shares[item] = village }
   }
 
-  items.keys().sorted()
+  shares
 }
 
-// A town's filings, with their packs opened.
-data OpenedTown { own: Opened, villages: List<Opened>, declared: overlaps.Declared }
-
-spec fn OpenedTown.is_of(self, filings: TownFilings, known: Catalog) -> Bool {
-  is_own_right = if filings.own is some(own) {
-    @own.is_of(own, known)
-  } else {
-    every item: Text {
-      amount_of(@own.requested, item) == 0 and @own.supply(item) == Supply {}
-    }
-  }
-
-  is_own_right
-    and @villages.size == filings.villages.size
-    and (every at, filing in filings.villages { @villages[at].is_of(filing, known) })
-    and every id: Int, item: Text {
-      @declared.get((id, item)) == overlaps.said_about(filings.overlaps, id, item)
-    }
-}
-
-fn TownFilings.opened(self, known: Catalog) -> OpenedTown {
-  claim result.is_of(self, known)
-
-  OpenedTown {
-    own: @own.map(filing => filing.opened(known)) else Opened {},
-    villages: @villages.map(filing => filing.opened(known)),
-    declared: overlaps.by_key(@overlaps),
+fn Opened.village(self, item: Str, said: Map<Text, Overlap>) -> Village {
+  overlap = said.get(item)
+  Village {
+    requested: amount_of(@requested, item),
+    included: overlap?.included else 0,
+    separate: overlap?.separate else 0,
+    supply: @supply(item),
   }
 }
 
-fn OpenedTown.figures(self, filings: TownFilings, item: Str) -> Town {
-  claim every known: Catalog {
-    if @is_of(filings, known) { filings.come_to(result, item, known) }
-  }
+spec fn TownFilings.have_shares(self, villages: [Shares], known: Catalog) -> Bool {
+  villages.size == @villages.size
+    and every at, filing in @villages { @has_shares(filing, villages[at], known) }
+}
 
-  var villages = List<Village>()
-  for at, village in @villages {
+// Only one village's packs are open at a time, since most of what they hold may make no row.
+fn TownFilings.shares(self, known: Catalog) -> List<Shares> {
+  claim @have_shares(result, known)
+
+  said = overlaps.by_village(@overlaps)
+  var villages = List<Shares>()
+  for at, filing in @villages {
     invariant villages.size == at
-    invariant every known: Catalog {
-      if @is_of(filings, known) {
-        every i in 0..at {
-          filings.has_village(filings.villages[i], villages[i], item, known)
-        }
+
+    shares = filing.opened(known).shares(said.get(filing.place_id) else Map())
+    prove @has_shares(filing, shares, known)
+    villages.push(shares)
+  }
+
+  villages
+}
+
+spec fn in_item(villages: [Shares], item: Str) -> [Village] {
+  last = villages.last() else return []
+  earlier = in_item(villages[..villages.size - 1], item)
+  if last.get(item) is some(village) { earlier + [village] } else { earlier }
+}
+
+spec fn listed_for(towns: Map<Text, List<Village>>, item: Str) -> [Village] {
+  if towns.get(item) is some(villages) { villages } else { [] }
+}
+
+// Returns the villages that take part in each item.
+fn by_item(villages: [Shares]) -> Map<Text, List<Village>> {
+  claim every item: Text { listed_for(result, item) == in_item(villages, item) }
+
+  var found = Map<Text, List<Village>>()
+  for shares in villages { add_village(edit found, shares) }
+
+  found
+}
+
+fn add_village(edit found: Map<Text, List<Village>>, shares: Shares) {
+  claim every item: Text {
+    spec earlier = listed_for(old found, item)
+    listed_for(found, item)
+      == if shares.get(item) is some(village) { earlier + [village] } else { earlier }
+  }
+
+  for item, village in shares { found.get_or_insert(item, []).push(village) }
+}
+
+// Whether there's a tally for each item that these filings have to do with.
+spec fn are_of(tallies: Tallies, filings: TownFilings, known: Catalog) -> Bool {
+  every item: Text, town: Town {
+    if filings.come_to(town, item, known) { has_right(tallies, item, town) }
+  }
+}
+
+fn TownFilings.tallies(self, shares: [Shares], known: Catalog) -> Tallies {
+  proved require @have_shares(shares, known)
+  claim are_of(result, self, known)
+
+  own = @own.map(filing => filing.opened(known)) else Opened {}
+  tallies = own.tallies(by_item(shares), known)
+  prove every item: Text, town: Town {
+    if @come_to(town, item, known) {
+      in_item(shares, item) == town.villages.filter(village => village.takes_part())
+    }
+  } by {
+    shares_are_filtered(shares, town.villages, item)
+  }
+
+  tallies
+}
+
+proof fn shares_are_filtered(shares: [Shares], villages: [Village], item: Str) {
+  require shares.size == villages.size
+  require every at, village in villages { says(shares[at], item, village) }
+  claim in_item(shares, item) == villages.filter(village => village.takes_part())
+
+  if not shares.is_empty() {
+    shares_are_filtered(shares[..shares.size - 1], villages[..shares.size - 1], item)
+  }
+}
+
+// `self` is the town's own filing.
+fn Opened.tallies(self, villages: Map<Text, List<Village>>, known: Catalog) -> Tallies {
+  claim every item: Text, town: Town {
+    if town.requested == amount_of(@requested, item)
+        and town.supply == @supply(item)
+        and listed_for(villages, item) == town.villages.filter(village => village.takes_part()) {
+      has_right(result, item, town)
+    }
+  }
+
+  items = (@requested.keys() + @delivered.keys() + villages.keys()).sorted()
+  var tallies = Tallies()
+  for at, item in items {
+    invariant every code: Text { tallies.has(code) == items[..at].has(code) }
+    invariant every code: Text, town: Town {
+      if town.requested == amount_of(@requested, code)
+          and town.supply == @supply(code)
+          and listed_for(villages, code) == town.villages.filter(village => village.takes_part()) {
+        if tallies.get(code) is some(tally) { tally.is_of(town) }
       }
     }
 
-    overlap = @declared.get((filings.villages[at].place_id, item))
-    villages.push(Village {
-      requested: amount_of(village.requested, item),
-      included: overlap?.included else 0,
-      separate: overlap?.separate else 0,
-      supply: village.supply(item),
-    })
-  }
-
-  Town { requested: amount_of(@own.requested, item), supply: @own.supply(item), villages }
-}
-
-// Returns the figures for each plain item that any of the places has to do with, in order of code.
-// Each has all of the villages, in the order of `filings.villages`.
-fn by_item(filings: TownFilings, known: Catalog) -> List<(Text, Town)> {
-  claim every (item, town) in result { filings.come_to(town, item, known) }
-  claim result.all_distinct(entry => entry.0)
-  claim every item: Text, town: Town {
-    if filings.come_to(town, item, known) {
-      is_unheard_of(town) or result.any(entry => entry.0 == item)
+    if tallies.has(item) { continue }
+    short = Town {
+      requested: amount_of(@requested, item),
+      supply: @supply(item),
+      villages: villages.get(item) else [],
     }
+
+    tallies[item] = Tally.of(short, known.units[item])
   }
 
-  opened = filings.opened(known)
-  items = items_in(opened.own, opened.villages)
-  entries = items.map(item => (item, opened.figures(filings, item)))
-  prove entries.size == items.size and every i, item in items { entries[i].0 == item }
-  prove every item: Text, town: Town {
-    if filings.come_to(town, item, known) and not items.has(item) { is_unheard_of(town) }
-  }
-
-  entries
+  tallies
 }

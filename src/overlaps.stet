@@ -129,9 +129,9 @@ pub spec fn said_about(overlaps: [Overlap], village_id: Int, item: Str) -> Overl
 }
 
 // Finds an overlap by its village and its item.
-pub type Declared = Map<(Int, Text), Overlap>
+type Declared = Map<(Int, Text), Overlap>
 
-pub fn by_key(overlaps: [Overlap]) -> Declared {
+fn by_key(overlaps: [Overlap]) -> Declared {
   claim every village_id: Int, item: Text {
     result.get((village_id, item)) == said_about(overlaps, village_id, item)
   }
@@ -141,6 +141,24 @@ pub fn by_key(overlaps: [Overlap]) -> Declared {
   var declared = Declared()
   for overlap in overlaps { declared[(overlap.village_id, overlap.item)] = overlap }
   declared
+}
+
+// Finds all that's said about one village, and then an item's overlap.
+pub fn by_village(overlaps: [Overlap]) -> Map<Int, Map<Text, Overlap>> {
+  claim every village_id: Int, item: Text {
+    if result.get(village_id) is some(said) {
+      said.get(item) == said_about(overlaps, village_id, item)
+    } else {
+      said_about(overlaps, village_id, item) is none
+    }
+  }
+
+  var villages = Map<Int, Map<Text, Overlap>>()
+  for overlap in overlaps {
+    villages.get_or_insert(overlap.village_id, Map())[overlap.item] = overlap
+  }
+
+  villages
 }
 
 // Each of `changes` replaces what was said about its village and item. Two zeros take that back.

@@ -1,4 +1,5 @@
-// Turns what a town and its villages have filed into that town's part of the advisory.
+// Turns what a town and its villages have filed into that town's part of the advisory. The claims
+// speak of every village for every item, but the code only visits those that take part in it.
 part figures, proofs/published
 
 import format { Flat }
@@ -72,24 +73,59 @@ pub data TownReport {
 pub TownReport is Json
 pub Total is Json
 
-// One item's figures, with what all of its rows need to know.
-type Tally { item: Text, unit: Text, town: Town, at_town: Balance, found: List<Doubt?> }
-  claim every column: Column { @at_town.at(column) == @town.row(column) }
-  claim @found.size == @town.villages.size
-  claim every at, village in @town.villages { doubts.is_right(@found[at], @town, village) }
+// One item's figures for the whole town, which are all that a village's row needs to know of it.
+data Tally { unit: Text, at_town: Balance, total: Balance, unmatched: Int, is_doubtful: Bool }
 
-fn Tally.of(item: Text, town: Town, known: Catalog) -> Tally {
-  Tally { item, unit: known.units[item], town, at_town: town.balance(), found: doubts.find(town) }
+// By item, in order of code.
+type Tallies = Map<Text, Tally>
+
+spec fn Tally.is_of(self, town: Town) -> Bool {
+  (every column: Column { @at_town.at(column) == town.row(column) })
+    and (every column: Column { @total.at(column) == town.sum(column) })
+    and doubts.is_unmatched_in(town, @unmatched)
+    and @is_doubtful == town.villages.any(village => doubts.is_doubtful(town, village))
+}
+
+// `short` only needs the villages that take part in the item.
+fn Tally.of(short: Town, unit: Str) -> Tally {
+  claim every town: Town {
+    if short.is_short_for(town) { result.is_of(town) }
+  }
+
+  tally = Tally {
+    unit,
+    at_town: short.balance(),
+    total: short.total(),
+    unmatched: doubts.unmatched_in(short),
+    is_doubtful: doubts.find(short).any(doubt => doubt is not none),
+  }
+
+  prove every town: Town {
+    if short.is_short_for(town) { tally.is_of(town) }
+  } by {
+    tally_is_of_whole(tally, short, town)
+  }
+
+  tally
+}
+
+proof fn tally_is_of_whole(tally: Tally, short: Town, whole: Town) {
+  require tally.is_of(short), short.is_short_for(whole)
+  claim tally.is_of(whole)
+
+  prove every column: Column {
+    short.row(column) == whole.row(column) and short.sum(column) == whole.sum(column)
+  } by {
+    counting.short_town_is_enough(short, whole, column)
+  }
+
+  prove every village: Village {
+    doubts.is_doubtful(short, village) == doubts.is_doubtful(whole, village)
+  }
 }
 
 spec fn Total.is_of(self, town: Town) -> Bool {
   every column: Column { @balance.value.at(column) == town.sum(column) }
-}
-
-fn Tally.total(self) -> Total {
-  claim result.item == @item and result.is_of(@town)
-
-  Total { item: @item, unit: @unit, balance: Flat(@town.total()) }
 }
 
 spec fn Need.is_of_town(self, town: Town) -> Bool {
@@ -98,15 +134,18 @@ spec fn Need.is_of_town(self, town: Town) -> Bool {
     and @is_doubtful == town.villages.any(village => doubts.is_doubtful(town, village))
 }
 
-fn Tally.town_need(self) -> Need {
-  claim result.item == @item and result.is_of_town(@town)
+fn Tally.town_need(self, item: Str) -> Need {
+  claim result.item == item
+  claim every town: Town {
+    if @is_of(town) { result.is_of_town(town) }
+  }
 
   Need {
-    item: @item,
+    item,
     unit: @unit,
     balance: Flat(@at_town),
     can_pledge: @at_town.open,
-    is_doubtful: @found.any(doubt => doubt is not none),
+    is_doubtful: @is_doubtful,
   }
 }
 
@@ -116,17 +155,18 @@ spec fn Need.is_of_village(self, town: Town, village: Village) -> Bool {
     and @is_doubtful == doubts.is_doubtful(town, village)
 }
 
-fn Tally.village_need(self, at: Size) -> Need {
-  require at < @town.villages.size
-  claim result.item == @item and result.is_of_village(@town, @town.villages[at])
+fn Tally.village_need(self, item: Str, village: Village) -> Need {
+  claim result.item == item
+  claim every town: Town {
+    if @is_of(town) { result.is_of_village(town, village) }
+  }
 
-  village = @town.villages[at]
   Need {
-    item: @item,
+    item,
     unit: @unit,
     balance: Flat(village.balance()),
     can_pledge: village.room(@at_town),
-    is_doubtful: @found[at] is not none,
+    is_doubtful: doubts.doubt_about(village, @unmatched) is not none,
   }
 }
 
@@ -164,26 +204,27 @@ spec fn lists_doubts(
     }
 }
 
-fn Tally.for_review(self, villages: [Filing]) -> List<DoubtfulOverlap> {
-  require villages.size == @town.villages.size
-  claim every entry in result { entry.item == @item }
-  claim lists_doubts(result, @item, @town, villages)
-
-  var entries = List<DoubtfulOverlap>()
-  for at, village in @town.villages {
-    doubt = @found[at] else continue
-    entries.push(DoubtfulOverlap {
-      village_id: villages[at].place_id,
-      item: @item,
-      doubt: Flat(doubt),
-      town_requested: @town.requested,
-      village_requested: village.requested,
-      included: village.included,
-      separate: village.separate,
-    })
+fn Tally.for_review(self, item: Str, village_id: Int, village: Village) -> DoubtfulOverlap? {
+  claim if result is some(entry) { entry.item == item and entry.village_id == village_id }
+  claim every town: Town {
+    if @is_of(town) {
+      if result is some(entry) {
+        entry.is_of(town, village)
+      } else {
+        not doubts.is_doubtful(town, village)
+      }
+    }
   }
 
-  entries
+  DoubtfulOverlap {
+    village_id,
+    item,
+    doubt: Flat(try doubts.doubt_about(village, @unmatched)),
+    town_requested: @at_town.requested,
+    village_requested: village.requested,
+    included: village.included,
+    separate: village.separate,
+  }
 }
 
 // An item that the place has neither asked for nor received is left out.
@@ -227,30 +268,28 @@ spec fn PlaceReport.shows_village(self, item: Str, town: Town, village: Village)
       or any need in @needs { need.item == item })
 }
 
-fn Filing.town_report(self, tallies: [Tally]) -> PlaceReport {
-  proved require tallies.all_distinct(tally => tally.item)
-  claim result.is_for(self)
-  claim every tally in tallies { result.shows_town(tally.item, tally.town) }
-  claim every need in result.needs {
-    any tally in tallies { tally.item == need.item }
-  }
-
-  @report(tallies.map(tally => tally.town_need()))
+spec fn has_right(tallies: Tallies, item: Str, town: Town) -> Bool {
+  if tallies.get(item) is some(tally) { tally.is_of(town) } else { is_unheard_of(town) }
 }
 
-fn Filing.village_report(self, at: Size, tallies: [Tally]) -> PlaceReport {
-  proved require tallies.all_distinct(tally => tally.item)
-  proved require every tally in tallies { at < tally.town.villages.size }
+fn Filing.town_report(self, tallies: Tallies) -> PlaceReport {
   claim result.is_for(self)
-  claim every tally in tallies {
-    result.shows_village(tally.item, tally.town, tally.town.villages[at])
+  claim every item: Text, town: Town {
+    if has_right(tallies, item, town) { result.shows_town(item, town) }
   }
 
-  claim every need in result.needs {
-    any tally in tallies { tally.item == need.item }
+  @report(tallies.map((item, tally) => tally.town_need(item)))
+}
+
+fn Filing.village_report(self, shares: Shares, tallies: Tallies) -> PlaceReport {
+  claim result.is_for(self)
+  claim every item: Text, town: Town, village: Village {
+    if has_right(tallies, item, town) and says(shares, item, village) {
+      result.shows_village(item, town, village)
+    }
   }
 
-  @report(tallies.map(tally => tally.village_need(at)))
+  @report(shares.map((item, village) => tallies[item].village_need(item, village)))
 }
 
 // The town's own place comes first, if it has filed.
@@ -280,94 +319,106 @@ spec fn show_total(totals: [Total], item: Str, town: Town) -> Bool {
   }) and (is_unheard_of(town) or any total in totals { total.item == item })
 }
 
-// Whether there's one tally for each item that these filings have to do with.
-spec fn are_of(tallies: [Tally], filings: TownFilings, known: Catalog) -> Bool {
-  tallies.all_distinct(tally => tally.item)
-    and (every tally in tallies { filings.come_to(tally.town, tally.item, known) })
-    and every item: Text, town: Town {
-      if filings.come_to(town, item, known) {
-        (is_unheard_of(town) and every tally in tallies { tally.item != item })
-          or any tally in tallies { tally.item == item and tally.town == town }
-      }
-    }
-}
-
-fn TownFilings.tallies(self, known: Catalog) -> List<Tally> {
-  claim are_of(result, self, known)
-
-  entries = by_item(self, known)
-  tallies = entries.map(((item, town)) => Tally.of(item, town, known))
-  prove tallies.size == entries.size
-    and every i, entry in entries { tallies[i].item == entry.0 and tallies[i].town == entry.1 }
-  prove every item: Text, town: Town {
-    every tally in tallies {
-      if @come_to(town, item, known) and tally.item == item { tally.town == town }
-    }
-  } by {
-    figures_are_unique(self, known, item, town, tally.town)
+fn totals_of(tallies: Tallies) -> List<Total> {
+  claim result.all_distinct(total => total.item)
+  claim every item: Text, town: Town {
+    if has_right(tallies, item, town) { show_total(result, item, town) }
   }
 
-  tallies
+  tallies.map((item, tally) => Total { item, unit: tally.unit, balance: Flat(tally.total) })
 }
 
-proof fn figures_are_unique(
-  filings: TownFilings,
-  known: Catalog,
-  item: Str,
-  one: Town,
-  other: Town,
-) {
-  require filings.come_to(one, item, known), filings.come_to(other, item, known)
-  claim one == other
+// Whether the villages' shares and the tallies have the figures that `town` has for this item.
+spec fn agree(shares: [Shares], tallies: Tallies, item: Str, town: Town) -> Bool {
+  has_right(tallies, item, town)
+    and shares.size == town.villages.size
+    and every at, village in town.villages { says(shares[at], item, village) }
 }
 
-fn TownFilings.places(self, tallies: [Tally]) -> List<PlaceReport> {
-  proved require tallies.all_distinct(tally => tally.item)
-  proved require every tally in tallies { tally.town.villages.size == @villages.size }
+fn TownFilings.places(self, shares: [Shares], tallies: Tallies) -> List<PlaceReport> {
+  proved require shares.size == @villages.size
   claim are_for(result, self)
-  claim every tally in tallies { show_rows(result, self, tally.item, tally.town) }
-  claim every place in result {
-    every need in place.needs {
-      any tally in tallies { tally.item == need.item }
-    }
+  claim every item: Text, town: Town {
+    if agree(shares, tallies, item, town) { show_rows(result, self, item, town) }
   }
 
   var places = List<PlaceReport>()
   if @own is some(own) { places.push(own.town_report(tallies)) }
   for at, village in @villages {
-    invariant every i in 0..at {
-      every tally in tallies {
-        places[@first_village() + i].shows_village(tally.item, tally.town, tally.town.villages[i])
+    invariant every item: Text, town: Town {
+      if agree(shares, tallies, item, town) {
+        (if @own is not none { places[0].shows_town(item, town) }) and every i in 0..at {
+          places[@first_village() + i].shows_village(item, town, town.villages[i])
+        }
       }
     }
 
-    places.push(village.village_report(at, tallies))
+    places.push(village.village_report(shares[at], tallies))
   }
 
   places
 }
 
-fn TownFilings.for_review(self, tallies: [Tally]) -> List<DoubtfulOverlap> {
-  proved require tallies.all_distinct(tally => tally.item)
-  proved require every tally in tallies { tally.town.villages.size == @villages.size }
-  claim every tally in tallies { lists_doubts(result, tally.item, tally.town, @villages) }
-  claim every entry in result {
-    any tally in tallies { tally.item == entry.item }
+// Whether these entries have any doubt about this village's need for the item, and no other.
+spec fn lists_doubt(entries: [DoubtfulOverlap], item: Str, town: Town, village: Village) -> Bool {
+  (if doubts.is_doubtful(town, village) {
+    any entry in entries { entry.item == item }
+  })
+    and every entry in entries {
+      if entry.item == item { entry.is_of(town, village) }
+    }
+}
+
+fn Filing.for_review(self, shares: Shares, tallies: Tallies) -> List<DoubtfulOverlap> {
+  claim every entry in result { entry.village_id == @place_id }
+  claim every item: Text, town: Town, village: Village {
+    if has_right(tallies, item, town) and says(shares, item, village) {
+      lists_doubt(result, item, town, village)
+    }
+  }
+
+  shares.filter_map((item, village) => tallies[item].for_review(item, @place_id, village))
+}
+
+// Returns them in order of code, and then of village.
+fn TownFilings.for_review(self, shares: [Shares], tallies: Tallies) -> List<DoubtfulOverlap> {
+  proved require shares.size == @villages.size
+  claim every item: Text, town: Town {
+    if agree(shares, tallies, item, town) { lists_doubts(result, item, town, @villages) }
   }
 
   var entries = List<DoubtfulOverlap>()
-  for at, tally in tallies {
-    invariant every i in 0..at {
-      lists_doubts(entries, tallies[i].item, tallies[i].town, @villages)
+  for at, filing in @villages {
+    invariant every item: Text, town: Town {
+      if agree(shares, tallies, item, town) {
+        every i in 0..at {
+          if doubts.is_doubtful(town, town.villages[i]) {
+            any entry in entries {
+              entry.item == item
+                and entry.village_id == @villages[i].place_id
+                and entry.is_of(town, town.villages[i])
+            }
+          }
+        }
+      }
     }
 
-    invariant every entry in entries {
-      any i in 0..at { tallies[i].item == entry.item }
+    invariant every item: Text, town: Town {
+      if agree(shares, tallies, item, town) {
+        every entry in entries {
+          if entry.item == item {
+            any i in 0..at {
+              entry.village_id == @villages[i].place_id and entry.is_of(town, town.villages[i])
+            }
+          }
+        }
+      }
     }
 
-    entries.append(tally.for_review(@villages))
+    entries.append(filing.for_review(shares[at], tallies))
   }
 
+  entries.sort_by(entry => entry.item[..])
   entries
 }
 
@@ -392,13 +443,14 @@ pub spec fn TownReport.is_of(self, filings: TownFilings, known: Catalog) -> Bool
 pub fn report(filings: TownFilings, known: Catalog) -> TownReport {
   claim result.is_of(filings, known)
 
-  tallies = filings.tallies(known)
+  shares = filings.shares(known)
+  tallies = filings.tallies(shares, known)
   TownReport {
     town_id: filings.town_id,
     name: filings.name,
-    totals: tallies.map(tally => tally.total()),
-    places: filings.places(tallies),
-    for_review: filings.for_review(tallies),
+    totals: totals_of(tallies),
+    places: filings.places(shares, tallies),
+    for_review: filings.for_review(shares, tallies),
   }
 }
 
