@@ -58,12 +58,21 @@ def each_village_asks_for_its_own(manila, villages):
     assert [(doubt["reason"], doubt["at_stake"]) for doubt in town["for_review"]] == [("undeclared", 10)] * 17_940
 
 
+def many_small_towns():
+    towns = [add_town(f"Town {n}", 30) for n in range(150)]
+    lines = dict.fromkeys(ITEMS[:10], 100)
+    disaster, _ = add_disaster("Wide", {place: lines for town, villages in towns for place in [town] + villages})
+    assert [len(page) for page in pages(disaster)] == [10] * 15
+    assert totals(disaster) == dict.fromkeys(lines, 465_000)
+
+
 def main():
     add_items(["water"] + ITEMS, {**KITS, "family": ITEMS[:12]})
     manila, villages = add_town("Manila", 897)
     palo, _ = add_town("Palo", 0)
     one_village_asks_for_everything(manila, villages, palo)
     each_village_asks_for_its_own(manila, villages)
+    many_small_towns()
 
 
 if __name__ == "__main__":
