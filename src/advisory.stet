@@ -1,7 +1,7 @@
 // What is still needed, and where. It's worked out afresh for each call, from one snapshot.
 import error
 import json { Json }
-import sql
+import sql { Row }
 import server/db { Tx }
 import server/http { Anyone, SignedIn }
 import server/owned
@@ -9,7 +9,7 @@ import server/verbs { Verbs }
 import ./access { Bearer }
 import ./database
 import ./disasters { Disaster }
-import ./filings { TownSize }
+import ./filings
 import ./items
 import ./reconcile { Total, TownReport }
 import ./sums { Sums }
@@ -25,11 +25,10 @@ pub fn add_routes(edit router: http.Router<Bearer>) {
 // A page ends sooner if its towns are large.
 const towns_per_page = 10
 
-fn towns_in(disaster_id: Int) -> sql.Rows<TownSize> {
-  """
-    select town_id as id, count(*) as places from {access.requests()}
-    where disaster_id = {disaster_id} group by town_id
-    """
+data TownId is Row { id: Int }
+
+fn towns_in(disaster_id: Int) -> sql.Rows<TownId> {
+  "select distinct town_id as id from {access.requests()} where disaster_id = {disaster_id}"
 }
 
 data Filter is http.Query { town_id: Int? = none }
@@ -46,15 +45,16 @@ fn show_advisory(
   var wanted = towns_in(id)
   if filter.town_id is some(town_id) { wanted = wanted.where("id = {town_id}") }
   known = items.load_catalog(edit tx)
-  page = tx.page<TownSize>(wanted, "id", paging.page())
-  limit = filings.count_that_fit(page.items, known)
+  page = tx.page<TownId>(wanted, "id", paging.page())
+  sizes = filings.sizes(edit tx, id, page.items.map(town => town.id))
+  limit = filings.count_that_fit(sizes, known)
 
   as_of = database.now(edit tx)
-  towns = filings.reports(edit tx, id, page.items[..limit], known, as_of)
+  towns = filings.reports(edit tx, id, sizes[..limit], known, as_of)
   next = if limit == page.items.size {
     page.next
   } else {
-    tx.page<TownSize>(wanted, "id", db.PageRequest { ..paging.page(), limit }).next
+    tx.page<TownId>(wanted, "id", db.PageRequest { ..paging.page(), limit }).next
   }
 
   Advisory { disaster, as_of, towns, next }
@@ -68,7 +68,7 @@ fn show_totals(_: SignedIn<Bearer>, edit tx: Tx, id: Int) -> Totals {
   as_of = database.now(edit tx)
   known = items.load_catalog(edit tx)
 
-  towns = tx.all<TownSize>("select * from {towns_in(id)} towns")
+  towns = filings.sizes(edit tx, id, tx.all<Int>("select id from {towns_in(id)} towns"))
   var so_far = Sums(), left = towns[..]
   while not left.is_empty() {
     count = filings.count_that_fit(left, known)

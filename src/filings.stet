@@ -2,7 +2,7 @@
 import sql { Row }
 import server/db { Tx }
 import server/row
-import ./access
+import ./access { Requests }
 import ./catalog { Catalog, Line }
 import ./disasters { Disaster }
 import ./overlaps { Overlap }
@@ -11,28 +11,55 @@ import ./progress { Progress }
 import ./reconcile { Filing, Promised, TownFilings, TownReport }
 import ./requests { Request }
 
-// `places` is how many have filed there, counting the town itself.
-pub data TownSize { id: Int, places: Size }
+// A town has an entry for each place that has filed and for each overlap. It also has one for each
+// of the contents of all that a place asks for or has been pledged, and so at least one for each
+// row.
+pub data TownSize { id: Int, places: Size, entries: Size }
 pub TownSize is Row
 
-// Each row takes up to about 700 bytes, of the 256 MiB that a call may use.
-const max_rows = 100_000
+// Returns them in order of id.
+pub fn sizes(edit tx: Tx, disaster_id: Int, town_ids: [Int]) -> List<TownSize> {
+  requests = requests_in(disaster_id, town_ids)
+  tx.all<TownSize>("""
+    select town_id as id, sum(places)::bigint as places, sum(entries)::bigint as entries from (
+      select town_id, 1 as places, 1 + (
+        select count(*) from {access.overlaps()}
+        where overlap.request_id = request.id and overlap.revision = request.revision) as entries
+      from {requests}
+      union all
+      select town_id, 0, count(*) * (select count(*) from {access.contents()} where code = goods.item)
+      from {requests} cross join lateral (
+        select item from {access.lines()}
+        where line.request_id = request.id and line.revision = request.revision
+        union
+        select item from {access.pledges_to_count()} where pledge.request_id = request.id) goods
+      group by town_id, goods.item) counts
+    group by town_id order by town_id
+    """)
+}
 
-// Whether these towns can be worked out together. Each place may have a row for every item in the
-// catalog. A town can't be split, so one alone is always tried.
-pub spec fn fit_together(towns: [TownSize], known: Catalog) -> Bool {
-  towns.size <= 1 or towns.sum(town => town.places) * known.contents.size <= max_rows
+fn requests_in(disaster_id: Int, town_ids: [Int]) -> sql.Rows<Requests> {
+  access.requests().where("disaster_id = {disaster_id} and town_id = any({town_ids})")
+}
+
+// Several towns together are never more work than the largest town that README.md allows for.
+const max_entries = 200_000
+
+// Whether these towns can be worked out together. A town can't be split, so one alone is always
+// tried.
+pub spec fn fit_together(towns: [TownSize]) -> Bool {
+  towns.size <= 1 or towns.sum(town => town.entries) <= max_entries
 }
 
 // How many of the first towns fit together.
 pub fn count_that_fit(towns: [TownSize], known: Catalog) -> Size {
-  claim result <= towns.size and fit_together(towns[..result], known)
-  claim result == towns.size or not fit_together(towns[..result + 1], known)
+  claim result <= towns.size and fit_together(towns[..result])
+  claim result == towns.size or not fit_together(towns[..result + 1])
 
   var places = 0
   for at, town in towns {
     places += town.places
-    if at > 0 and places * known.contents.size > max_rows { return at }
+    if at > 0 and places * known.contents.size > 100_000 { return at }
   }
 
   towns.size
@@ -46,7 +73,7 @@ pub fn reports(
   known: Catalog,
   now: Moment,
 ) -> List<TownReport> {
-  proved require fit_together(towns, known)
+  proved require fit_together(towns)
 
   filed = load(edit tx, disaster_id, towns.map(town => town.id), now)
   filed.map(town => reconcile.report(town, known))
@@ -86,7 +113,7 @@ fn in_lots(made: sql.Rows<Pledge>, now: Moment) -> sql.Rows<Lot> {
 
 // Returns the towns in order of id, without any where nothing has been requested.
 fn load(edit tx: Tx, disaster_id: Int, town_ids: [Int], now: Moment) -> List<TownFilings> {
-  requests = access.requests().where("disaster_id = {disaster_id} and town_id = any({town_ids})")
+  requests = requests_in(disaster_id, town_ids)
   headings = tx.all<Heading>("""
     select request.id, revision, place_id, own.name, request.town_id, town.name as town_name
     from {requests}

@@ -2,7 +2,8 @@ import server/scenarios { move_clock }
 import server/test_db
 import ./counting { Stage }
 import ./helpers {
-  agency, send_delivery, send_pledge, send_request, send_shipment, set_up_palo, with_server,
+  agency, shown_town, includes, leaves_out, send_revision, send_delivery, send_pledge, send_request,
+  send_shipment, set_up_palo, with_server,
 }
 
 with scenarios
@@ -93,4 +94,49 @@ test "it doesn't grow with pledges that are untouched, withdrawn, in transit or 
     Story { ..plain, shipped: 3, unshipped: 0, arrived: 2, days: 1 },
     Story { ..plain, is_pack: true, shipped: 2 },
   ])
+}
+
+// What a village asks for once it has revised, and whether it was sent packs before that.
+data Wants { tarps: Few, packs: Few, was_sent_packs: Bool }
+
+fn Wants.file(self, place_id: Int) {
+  id = send_request(agency(), place_id, [("water", 100)]).int_at("id")
+  for _ in 0..if @was_sent_packs { 2 } else { 0 } {
+    pledge_id = send_pledge(agency(), id, "water", 1, "family_pack").int_at("id")
+    _ = send_delivery(agency(), send_shipment(agency(), pledge_id, 1).int_at("id"), 1)
+  }
+
+  lines = [("tarp", Int(@tarps)), ("family_pack", Int(@packs))].filter(line => line.1 > 0)
+  expect send_revision(agency(), id, 1, lines).status() == 201
+}
+
+test "a town's size goes by its places, rows and overlaps, and not by the catalog" (
+  baras: Wants,
+  cogon: Wants,
+  overlap_count: Few,
+  unused_items: Few,
+) {
+  set_time_limit(120s)
+  with_server(() => {
+    palo = set_up_palo()
+    for n in 0..unused_items {
+      _ = agency().post("/items", "\{\"code\":\"i{n}\",\"name\":\"Unused\",\"unit\":\"kg\"}")
+    }
+
+    baras.file(palo.baras)
+    cogon.file(palo.cogon)
+    said = [
+      includes(palo.baras, "rice", 1),
+      includes(palo.cogon, "rice", 1),
+      leaves_out(palo.cogon, "tarp", 1),
+    ]
+    id = send_request(agency(), palo.town, [("rice", 5)], said).int_at("id")
+    _ = send_revision(agency(), id, 1, [("rice", 5)], said[..overlap_count])
+
+    rows = shown_town().places.sum(place => place.needs.size)
+    with db.Pool = db.new_pool(), db.Db = test_db.of_scene() {
+      found = db.snapshot(tx => sizes(edit tx, 1, [palo.town]))
+      expect found.map(town => town.entries) == [3 + rows + overlap_count]
+    }
+  })
 }
