@@ -47,7 +47,7 @@ fn show_advisory(
   known = items.load_catalog(edit tx)
   page = tx.page<TownId>(wanted, "id", paging.page())
   sizes = filings.sizes(edit tx, id, page.items.map(town => town.id))
-  limit = filings.count_that_fit(sizes, known)
+  limit = filings.count_that_fit(sizes)
 
   as_of = database.now(edit tx)
   towns = filings.reports(edit tx, id, sizes[..limit], known, as_of)
@@ -71,7 +71,7 @@ fn show_totals(_: SignedIn<Bearer>, edit tx: Tx, id: Int) -> Totals {
   towns = filings.sizes(edit tx, id, tx.all<Int>("select id from {towns_in(id)} towns"))
   var so_far = Sums(), left = towns[..]
   while not left.is_empty() {
-    count = filings.count_that_fit(left, known)
+    count = filings.count_that_fit(left)
     so_far.add(filings.reports(edit tx, id, left[..count], known, as_of))
     left = left[count..]
   }

@@ -90,12 +90,14 @@ test "the advisory comes a few towns at a time, and the totals cover them all" {
   })
 }
 
-// With 1,000 items, 100 places fit together. Towns 1 to 6 have 101, 1, 49, 50, 1 and 100 villages,
-// and each village asks for one of an item.
+// Towns 1 to 6 have 101, 1, 49, 50, 1 and 100 villages. Each village asks for 40 packs, which hold
+// 1,999 contents among them, so 100 villages fit together.
 const uneven_towns: Sql = """
   insert into disaster values (1, 'Haiyan', 72);
-  insert into item (code, name, unit) select n, n, 'piece' from generate_series(1, 1000) n;
-  insert into content select code, code, 1 from item;
+  insert into item (code, name, unit) select n, n, 'piece' from generate_series(1, 90) n;
+  insert into content select n, n, 1 from generate_series(1, 50) n;
+  insert into content select pack, n, 1 from generate_series(51, 90) pack, generate_series(1, 50) n
+    where (pack, n) <> (90, 50);
   insert into place (name) select n from generate_series(1, 6) n;
   insert into place (name, town_id)
     select generate_series(1, (array[101, 1, 49, 50, 1, 100])[id]), id from place;
@@ -103,7 +105,7 @@ const uneven_towns: Sql = """
     filed as (
       insert into request select id, 1, id, town_id, 1 from place where town_id > 0 returning id),
     signed as (insert into revision (request_id, number, author_id) select id, 1, 1 from filed)
-  insert into line select id, 1, '1', 1 from filed
+  insert into line select id, 1, pack, 1 from filed, generate_series(51, 90) pack
   """
 
 data PagedTown { town_id: Int }
@@ -119,7 +121,7 @@ test "a page ends early where its towns are large, and no town is skipped or rep
     }
 
     expect pages == [[1], [2, 3, 4], [5], [6]]
-    expect total_of("1").need == 302
+    expect total_of("1").need == 302 * 40
   })
 }
 

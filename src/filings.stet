@@ -14,20 +14,20 @@ import ./requests { Request }
 // A town has an entry for each place that has filed and for each overlap. It also has one for each
 // of the contents of all that a place asks for or has been pledged, and so at least one for each
 // row.
-pub data TownSize { id: Int, places: Size, entries: Size }
+pub data TownSize { id: Int, entries: Size }
 pub TownSize is Row
 
 // Returns them in order of id.
 pub fn sizes(edit tx: Tx, disaster_id: Int, town_ids: [Int]) -> List<TownSize> {
   requests = requests_in(disaster_id, town_ids)
   tx.all<TownSize>("""
-    select town_id as id, sum(places)::bigint as places, sum(entries)::bigint as entries from (
-      select town_id, 1 as places, 1 + (
+    select town_id as id, sum(entries)::bigint as entries from (
+      select town_id, 1 + (
         select count(*) from {access.overlaps()}
         where overlap.request_id = request.id and overlap.revision = request.revision) as entries
       from {requests}
       union all
-      select town_id, 0, count(*) * (select count(*) from {access.contents()} where code = goods.item)
+      select town_id, count(*) * (select count(*) from {access.contents()} where code = goods.item)
       from {requests} cross join lateral (
         select item from {access.lines()}
         where line.request_id = request.id and line.revision = request.revision
@@ -52,14 +52,14 @@ pub spec fn fit_together(towns: [TownSize]) -> Bool {
 }
 
 // How many of the first towns fit together.
-pub fn count_that_fit(towns: [TownSize], known: Catalog) -> Size {
+pub fn count_that_fit(towns: [TownSize]) -> Size {
   claim result <= towns.size and fit_together(towns[..result])
   claim result == towns.size or not fit_together(towns[..result + 1])
 
-  var places = 0
+  var entries = 0
   for at, town in towns {
-    places += town.places
-    if at > 0 and places * known.contents.size > 100_000 { return at }
+    entries += town.entries
+    if at > 0 and entries > max_entries { return at }
   }
 
   towns.size
