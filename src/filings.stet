@@ -28,11 +28,15 @@ pub fn sizes(edit tx: Tx, disaster_id: Int, town_ids: [Int]) -> List<TownSize> {
       from {requests}
       union all
       select town_id, count(*) * (select count(*) from {access.contents()} where code = goods.item)
-      from {requests} cross join lateral (
-        select item from {access.lines()}
-        where line.request_id = request.id and line.revision = request.revision
-        union
-        select item from {access.pledges_to_count()} where pledge.request_id = request.id) goods
+      from (
+        select town_id, request_id, item from {requests}
+        join {access.lines()} on line.request_id = request.id and line.revision = request.revision
+        union all
+        select distinct town_id, request_id, item from {requests}
+        join {access.pledges_to_count()} on pledge.request_id = request.id
+        where not exists (
+          select from {access.lines()}
+          where (line.request_id, line.revision, line.item) = (request.id, request.revision, pledge.item))) goods
       group by town_id, goods.item) counts
     group by town_id order by town_id
     """)
