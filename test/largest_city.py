@@ -1,5 +1,7 @@
 #!/usr/bin/env python3
 """Runs the built server on Manila, which has 897 villages, with a catalog of 3,000 items."""
+import json
+
 from full_size import add_request, call, send, with_servers
 from seeds import add_disaster, add_items, add_town
 
@@ -58,6 +60,64 @@ def each_village_asks_for_its_own(manila, villages):
     assert [(doubt["reason"], doubt["at_stake"]) for doubt in town["for_review"]] == [("undeclared", 10)] * 17_940
 
 
+def includes(villages, item, quantity):
+    return [{"village_id": village, "item": item, "included": quantity} for village in villages]
+
+
+def city_includes_packs(manila, villages, pack, contents):
+    """Returns the disaster and the city's request."""
+    disaster, _ = add_disaster(pack, {village: {pack: 100} for village in villages})
+    request = add_request(manila, as_lines({pack: 100_000}), includes(villages, pack, 100), disaster)
+    for column, figure in [("requested", 189_700), ("overlap", 89_700), ("need", 100_000)]:
+        assert totals(disaster, column) == dict.fromkeys(contents, figure)
+    assert published(disaster)[0]["for_review"] == []
+    return disaster, request
+
+
+def city_revises_and_reviews(manila, villages):
+    disaster, request = city_includes_packs(manila, villages, "kit0", KITS["kit0"])
+    [before] = published(disaster)
+    shown = call("GET", f"/requests/{request}")
+    assert len(shown["overlaps"]) == 44_850
+    body = {"replaces": 1, "lines": shown["lines"], "overlaps": shown["overlaps"]}
+    call("POST", f"/requests/{request}/revisions", body)
+    before["places"][0]["revision"] = 2
+    assert published(disaster) == [before]
+
+    call("POST", f"/requests/{request}/reviews", {"replaces": 2, "overlaps": includes(villages[:1], "kit0", 0)})
+    assert totals(disaster) == dict.fromkeys(KITS["kit0"], 100_100)
+    doubts = published(disaster)[0]["for_review"]
+    assert [(doubt["item"], doubt["reason"], doubt["at_stake"]) for doubt in doubts] == [
+        (item, "undeclared", 100) for item in sorted(KITS["kit0"])
+    ]
+
+
+def one_overlap_too_many():
+    town, villages = add_town("Thousand", 1000)
+    disaster = call("POST", "/disasters", {"name": "Full"})["id"]
+    lines, most = as_lines({"kit0": 1000}), includes(villages, "kit0", 1)
+    extra = [{"village_id": villages[0], "item": "water", "separate": 1}]
+
+    def check_refused(path, body):
+        status, reply = send("POST", path, body)
+        assert (status, json.loads(reply).get("field")) == (400, "overlaps"), (status, reply)
+
+    check_refused("/requests", {"disaster_id": disaster, "place_id": town, "lines": lines, "overlaps": most + extra})
+    request = add_request(town, lines, most, disaster)
+    plain = call("GET", f"/requests/{request}")["overlaps"]
+    every_kit = [overlap for kit in KITS for overlap in includes(villages, kit, 1)]
+    check_refused(f"/requests/{request}/reviews", {"replaces": 1, "overlaps": extra})
+    for overlaps in (most + extra, plain + extra, every_kit):
+        check_refused(f"/requests/{request}/revisions", {"replaces": 1, "lines": lines, "overlaps": overlaps})
+        check_refused(f"/requests/{request}/reviews", {"replaces": 1, "overlaps": overlaps})
+    assert call("GET", f"/requests/{request}")["revision"] == 1
+
+    # Zeros that take nothing back count for nothing, however many they come to.
+    zeros = [overlap for kit in KITS for overlap in includes(villages, kit, 0)]
+    reviewed = call("POST", f"/requests/{request}/reviews", {"replaces": 1, "overlaps": zeros + extra})
+    assert reviewed["overlaps"] == [{**extra[0], "included": 0}]
+
+
 def many_small_towns():
     towns = [add_town(f"Town {n}", 30) for n in range(150)]
     lines = dict.fromkeys(ITEMS[:10], 100)
@@ -72,6 +132,9 @@ def main():
     palo, _ = add_town("Palo", 0)
     one_village_asks_for_everything(manila, villages, palo)
     each_village_asks_for_its_own(manila, villages)
+    city_includes_packs(manila, villages, "family", ITEMS[:12])
+    city_revises_and_reviews(manila, villages)
+    one_overlap_too_many()
     many_small_towns()
 
 
