@@ -193,7 +193,7 @@ pub spec fn fit(overlaps: [Overlap], lines: [Line], known: Catalog) -> Bool {
 // A town can't include more of an item than it asks for, or removing the overlaps would remove a
 // need that nobody else has counted.
 pub fn check_fit(overlaps: [Overlap], lines: [Line], known: Catalog) {
-  claim succeeds == (overlaps.size <= max_overlaps and fit(overlaps, lines, known))
+  claim succeeds == (overlaps.size <= 50_000 and fit(overlaps, lines, known))
 
   if overlaps.size > max_overlaps {
     fail fields.invalid("overlaps", "comes to more than {max_overlaps} once its packs are opened")
