@@ -43,5 +43,5 @@ The owner has settled the first four.
 - A name can't begin or end with a space of any kind.
 - Disasters, places, items and packs can't be changed or removed, and nor can an account's role or place. Names are unique without regard to case or to how an accent was typed, among disasters, among towns and among one town's villages.
 - A pack holds 1 to 50 plain items, up to 100,000 of each, and no other pack.
-- Quantities are whole numbers. A request or a pledge comes to at most 1,000,000,000 of any item, with its packs opened. A request has at most 200 lines, and 50,000 overlaps with its packs opened.
+- Quantities are whole numbers. A request or a pledge comes to at most 1,000,000,000 of any item, with its packs opened. A request has at most 200 lines, and 50,000 overlaps with its packs opened. A review may send up to 100,000 entries, so that it can take them all back and declare others.
 - Each page of the advisory is read at one moment, its `as_of`, and so are the totals. Two pages may be from different moments.

@@ -1,4 +1,5 @@
 // What a town says about its villages' needs, and the checks on that.
+import error
 import json { Json }
 import sql { Row }
 import ./catalog { Amount, Catalog, Counts, Line, amount_of }
@@ -11,16 +12,29 @@ pub data Overlap { village_id: Int, item: Text, included: Amount, separate: Amou
 pub Overlap is Json
 pub Overlap is Row
 
-const max_overlaps = 10_000
+const max_overlaps = 50_000
+
+// A review may take back all of them, and declare as many others.
+const max_changes = 2 * max_overlaps
+
+fn too_many() -> error.Error {
+  fields.invalid("overlaps", "comes to more than {max_overlaps} once its packs are opened")
+}
 
 // The item may be a pack.
 pub data NewOverlap { village_id: Int, item: Code, included: Portion = 0, separate: Portion = 0 }
 pub NewOverlap is Json
-pub type NewOverlaps = List<NewOverlap> where it.size <= max_overlaps
+pub type NewOverlaps = List<NewOverlap> where it.size <= max_changes
 
 // Returns the overlaps with their packs opened. `village_ids` are the villages of the place that
-// sent them, so a village can't declare any.
-pub fn opened(sent: [NewOverlap], village_ids: Set<Int>, known: Catalog) -> List<Overlap> {
+// sent them, so a village can't declare any. A review passes the overlaps that it changes as
+// `earlier`, and zeros that take none of those back are then left out.
+pub fn opened(
+  sent: [NewOverlap],
+  village_ids: Set<Int>,
+  known: Catalog,
+  earlier: Declared? = none,
+) -> List<Overlap> {
   claim if succeeds {
     every village_id: Int, item: Text {
       comes_to(
@@ -32,6 +46,16 @@ pub fn opened(sent: [NewOverlap], village_ids: Set<Int>, known: Catalog) -> List
     }
   }
 
+  // Whatever was said before is replaced just if it's named, even by zeros.
+  claim if succeeds {
+    every village_id: Int, item: Text {
+      if was_said(earlier, village_id, item) {
+        (said_about(result, village_id, item) is not none)
+          == names(sent.filter(each => each.village_id == village_id), item, known)
+      }
+    }
+  }
+
   check_names(sent, village_ids, known)
   groups = sent.group_by(each => each.village_id)
   var overlaps = List<Overlap>()
@@ -39,12 +63,15 @@ pub fn opened(sent: [NewOverlap], village_ids: Set<Int>, known: Catalog) -> List
     invariant every id: Int, item: Text {
       if groups.has(id) and not _rest.has(id) {
         comes_to(said_about(overlaps, id, item), groups[id], item, known)
+          and if was_said(earlier, id, item) {
+            (said_about(overlaps, id, item) is not none) == names(groups[id], item, known)
+          }
       } else {
         said_about(overlaps, id, item) is none
       }
     }
 
-    more = opened_for(village_id, group, known)
+    more = opened_for(village_id, group, known, earlier)
     prove every id: Int, item: Text {
       said_about(overlaps + more, id, item)
         == (said_about(more, id, item) else said_about(overlaps, id, item))
@@ -53,6 +80,9 @@ pub fn opened(sent: [NewOverlap], village_ids: Set<Int>, known: Catalog) -> List
     }
 
     overlaps.append(more)
+
+    // Packs could open to millions, so this doesn't wait for `check_fit`.
+    if overlaps.size > max_changes { fail too_many() }
   }
 
   overlaps
@@ -62,6 +92,14 @@ pub fn opened(sent: [NewOverlap], village_ids: Set<Int>, known: Catalog) -> List
 spec fn comes_to(said: Overlap?, sent: [NewOverlap], item: Str, known: Catalog) -> Bool {
   (said?.included else 0) == sent.sum(each => each.included * known.per_unit(each.item, item))
     and (said?.separate else 0) == sent.sum(each => each.separate * known.per_unit(each.item, item))
+}
+
+spec fn names(sent: [NewOverlap], item: Str, known: Catalog) -> Bool {
+  sent.any(each => known.holds(each.item, item))
+}
+
+spec fn was_said(earlier: Declared?, village_id: Int, item: Text) -> Bool {
+  earlier is some(declared) and declared.has((village_id, item))
 }
 
 fn check_names(sent: [NewOverlap], village_ids: Set<Int>, known: Catalog) {
@@ -77,7 +115,12 @@ fn check_names(sent: [NewOverlap], village_ids: Set<Int>, known: Catalog) {
   }
 }
 
-fn opened_for(village_id: Int, sent: [NewOverlap], known: Catalog) -> List<Overlap> {
+fn opened_for(
+  village_id: Int,
+  sent: [NewOverlap],
+  known: Catalog,
+  earlier: Declared?,
+) -> List<Overlap> {
   claim if succeeds {
     every item: Text {
       comes_to(said_about(result, village_id, item), sent, item, known)
@@ -86,6 +129,14 @@ fn opened_for(village_id: Int, sent: [NewOverlap], known: Catalog) -> List<Overl
 
   claim if succeeds {
     every id: Int, item: Text { id == village_id or said_about(result, id, item) is none }
+  }
+
+  claim if succeeds {
+    every item: Text {
+      if was_said(earlier, village_id, item) {
+        (said_about(result, village_id, item) is not none) == names(sent, item, known)
+      }
+    }
   }
 
   included = known.count(sent.map(each => Line { item: each.item, quantity: each.included }))
@@ -101,7 +152,12 @@ fn opened_for(village_id: Int, sent: [NewOverlap], known: Catalog) -> List<Overl
   var overlaps = List<Overlap>()
   for item, amount in included {
     invariant every id: Int, code: Text {
-      if id == village_id and included.has(code) and not _rest.has(code) {
+      if id == village_id
+          and included.has(code)
+          and not _rest.has(code)
+          and (earlier is none
+            or was_said(earlier, id, code)
+            or included[code] + amount_of(separate, code) > 0) {
         said_about(overlaps, id, code) is some(said)
           and said.included == included[code]
           and said.separate == amount_of(separate, code)
@@ -110,12 +166,14 @@ fn opened_for(village_id: Int, sent: [NewOverlap], known: Catalog) -> List<Overl
       }
     }
 
-    overlaps.push(Overlap {
-      village_id,
-      item,
-      included: amount,
-      separate: amount_of(separate, item),
-    })
+    left_out = amount_of(separate, item)
+    if amount + left_out == 0
+        and earlier is some(declared)
+        and not declared.has((village_id, item)) {
+      continue
+    }
+
+    overlaps.push(Overlap { village_id, item, included: amount, separate: left_out })
   }
 
   overlaps
@@ -129,9 +187,9 @@ pub spec fn said_about(overlaps: [Overlap], village_id: Int, item: Str) -> Overl
 }
 
 // Finds an overlap by its village and its item.
-type Declared = Map<(Int, Text), Overlap>
+pub type Declared = Map<(Int, Text), Overlap>
 
-fn by_key(overlaps: [Overlap]) -> Declared {
+pub fn by_key(overlaps: [Overlap]) -> Declared {
   claim every village_id: Int, item: Text {
     result.get((village_id, item)) == said_about(overlaps, village_id, item)
   }
@@ -195,9 +253,7 @@ pub spec fn fit(overlaps: [Overlap], lines: [Line], known: Catalog) -> Bool {
 pub fn check_fit(overlaps: [Overlap], lines: [Line], known: Catalog) {
   claim succeeds == (overlaps.size <= 50_000 and fit(overlaps, lines, known))
 
-  if overlaps.size > max_overlaps {
-    fail fields.invalid("overlaps", "comes to more than {max_overlaps} once its packs are opened")
-  }
+  if overlaps.size > max_overlaps { fail too_many() }
 
   requested = known.count(lines)
   for item, amount in included_by_item(overlaps) {

@@ -21,8 +21,8 @@ pub fn add_routes(edit router: http.Router<Bearer>) {
   router.query("GET /requests/:id", show_request)
   router.query("GET /requests/:id/revisions/:number", show_revision)
 
-  // A large town's overlaps run to thousands of entries.
-  router.with(http.Options { max_body: 2_000_000 }, group => {
+  // A review may have 100,000 overlaps, and the longest takes about 125 bytes before it's indented.
+  router.with(http.Options { max_body: 20_000_000, cpu: 5s }, group => {
     group.change("POST /requests", submit)
     group.change("POST /requests/:id/revisions", revise)
     group.change("POST /requests/:id/reviews", review)
@@ -141,8 +141,10 @@ data Review is Json { replaces: Int, overlaps: NewOverlaps }
 fn review(user: User, edit tx: Tx, id: Int, new: Review) -> Created<Revision> {
   request = begin_revision(edit tx, user, id, new.replaces)
   known = items.load_catalog(edit tx)
-  settled = overlaps.opened(new.overlaps, village_ids(edit tx, request), known)
-  declared = overlaps.amended(load_overlaps(edit tx, request, new.replaces), settled)
+  earlier = load_overlaps(edit tx, request, new.replaces)
+  settled =
+    overlaps.opened(new.overlaps, village_ids(edit tx, request), known, overlaps.by_key(earlier))
+  declared = overlaps.amended(earlier, settled)
   lines = load_lines(edit tx, request, new.replaces)
   Created(save_revision(edit tx, user, request, lines, declared, known))
 }
