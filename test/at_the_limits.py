@@ -1,10 +1,12 @@
 #!/usr/bin/env python3
 """Runs the built server on a town that's at every limit at once, with the longest texts and numbers."""
 from full_size import MOST, add_request, call, with_servers
-from largest_city import as_lines
+from largest_city import as_lines, includes, pages, pledge, rows_in, totals
 from seeds import add_disaster, add_items, add_town
 
-ITEMS = [f"item_{n:035}" for n in range(300)]
+ITEMS = [f"item_{n:035}" for n in range(250)]
+PACKS = {f"pack_{n}": ITEMS[50 * n : 50 * n + 50] for n in range(5)}
+KITS = {f"kit{n}": [f"i{50 * n + k}" for k in range(50)] for n in range(12)}
 UNIT = "\x01" * 100  # No character is longer in JSON.
 
 
@@ -31,9 +33,41 @@ def longest_overlaps():
     assert call("POST", f"/requests/{request}/reviews", body)["overlaps"] == second
 
 
+def most_rows():
+    """Two towns have 200,000 rows and 50,000 overlaps, and each village's row and each overlap is in doubt."""
+    towns = [add_town(f"Town {n}", 1000) for n in range(2)]
+    lists = {
+        village: dict.fromkeys(list(PACKS)[:packs], MOST)
+        for _, villages in towns
+        for village, packs in zip(villages, [0, 3] + [4] * 998)
+    }
+    disaster, requests = add_disaster("Most", lists)
+    for town, villages in towns:
+        add_request(town, as_lines(dict.fromkeys(PACKS, MOST)), includes(villages, "pack_4", MOST // 1000), disaster)
+
+    [[first], [second]] = pages(disaster)
+    for town in (first, second):
+        assert (rows_in(town), len(town["for_review"])) == (200_000, 199_750 + 50_000)
+    assert totals(disaster) == dict(zip(ITEMS, [2000 * MOST] * 150 + [1998 * MOST] * 50 + [2 * MOST] * 50))
+    assert [pledge(requests[towns[0][1][2]], "pack_0", quantity) for quantity in (MOST, 1)] == [201, 409]
+
+
+def larger_town():
+    """538,200 rows are beyond the limit, and are served too."""
+    _, villages = add_town("Larger", 897)
+    disaster, requests = add_disaster("Larger", {village: dict.fromkeys(KITS, 1) for village in villages})
+    [[town]] = pages(disaster)
+    assert rows_in(town) == 538_200
+    assert set(totals(disaster).values()) == {897}
+    assert pledge(requests[villages[0]], "kit0", 1) == 201
+
+
 def main():
-    add_items(ITEMS, {}, UNIT)
+    add_items(ITEMS, PACKS, UNIT)
+    add_items([item for contents in KITS.values() for item in contents], KITS)
     longest_overlaps()
+    most_rows()
+    larger_town()
 
 
 with_servers(main)
