@@ -16,9 +16,14 @@ import ./sums { Sums }
 
 pub fn add_routes(edit router: http.Router<Bearer>) {
   // These are the longest jobs, and when the server is busy they give way to the officers' writes.
-  router.with(http.Options { cpu: 5s, priority: :low }, group => {
+  router.with(http.Options { ..filings.room_for_a_town, priority: :low }, group => {
     group.query("GET /disasters/:id/advisory", show_advisory)
-    group.query("GET /disasters/:id/totals", show_totals)
+
+    // Nothing limits how many towns there are. With a time limit of its own, which is the longest
+    // that a transaction may last, the limit on CPU time is for each batch and not for them all.
+    group.with(http.Options { time_limit: 30m }, long => {
+      long.query("GET /disasters/:id/totals", show_totals)
+    })
   })
 }
 

@@ -1,6 +1,7 @@
 // Reads what the places of some towns have filed in one disaster, and what has been sent to them.
 import sql { Row }
 import server/db { Tx }
+import server/http
 import server/row
 import ./access { Requests }
 import ./catalog { Catalog, Line }
@@ -45,6 +46,10 @@ pub fn sizes(edit tx: Tx, disaster_id: Int, town_ids: [Int]) -> List<TownSize> {
 fn requests_in(disaster_id: Int, town_ids: [Int]) -> sql.Rows<Requests> {
   access.requests().where("disaster_id = {disaster_id} and town_id = any({town_ids})")
 }
+
+// For a route that works out whole towns. With the longest texts, the largest that README.md allows
+// for is far beyond the defaults.
+pub const room_for_a_town = http.Options { cpu: 20s, memory: 2 << 30 }
 
 // Several towns together are never more work than the largest town that README.md allows for.
 const max_entries = 200_000

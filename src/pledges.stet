@@ -21,7 +21,7 @@ import ./requests { Request }
 pub fn add_routes(edit router: http.Router<Bearer>) {
   router.query("GET /pledges", list_pledges)
   router.query("GET /pledges/:id", show_pledge)
-  router.change("POST /pledges", add_pledge)
+  router.with(filings.room_for_a_town, group => group.change("POST /pledges", add_pledge))
   router.change("POST /pledges/:id/withdrawal", withdraw)
 }
 

@@ -79,7 +79,7 @@ fn ship(user: User, edit tx: Tx, id: Int, new: NewShipment) -> Created<Shipment>
   Created(find(edit tx, user, row.required(added)))
 }
 
-// No transaction lasts this long, since a request is stopped after 30 s.
+// No write lasts this long, since its request is stopped after 30 s.
 const longest_transaction = 10m
 
 // The database's `now` is when the transaction began, so a pledge can lapse while it's being
