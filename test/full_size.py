@@ -1,5 +1,5 @@
 #!/usr/bin/env python3
-"""Runs two copies of the built server on one database, with the largest lists that it allows."""
+"""Runs two copies of the built server on one database, with long lists and racing callers."""
 import json
 import os
 import subprocess
@@ -12,6 +12,7 @@ TOKEN = "the-admin-token-for-tests"
 PORTS = [int(os.environ["PORT"]), int(os.environ["PORT"]) + 1]
 MOST = 1_000_000_000
 ITEMS = [f"item_{n:035}" for n in range(200)]
+seconds_to_answer = 60
 opener = urllib.request.build_opener(urllib.request.ProxyHandler({}))
 
 
@@ -23,7 +24,7 @@ def send(method, path, body=None, copy=0, token=TOKEN):
         method=method,
     )
     try:
-        with opener.open(request, timeout=60) as reply:
+        with opener.open(request, timeout=seconds_to_answer) as reply:
             return reply.status, reply.read()
     except urllib.error.HTTPError as reply:
         return reply.code, reply.read()

@@ -2,6 +2,7 @@
 """Runs the built server on Manila, which has 897 villages, with a catalog of 3,000 items."""
 import json
 
+import full_size
 from full_size import add_request, call, send, with_servers
 from seeds import add_disaster, add_items, add_town
 
@@ -127,6 +128,7 @@ def many_small_towns():
 
 
 def main():
+    full_size.seconds_to_answer = 10
     add_items(["water"] + ITEMS, {**KITS, "family": ITEMS[:12]})
     manila, villages = add_town("Manila", 897)
     palo, _ = add_town("Palo", 0)
