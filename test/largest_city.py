@@ -4,7 +4,7 @@ import json
 
 import full_size
 from full_size import add_request, call, send, with_servers
-from seeds import add_disaster, add_items, add_town
+from seeds import add_disaster, add_items, add_town, sql
 
 ITEMS = [f"i{n}" for n in range(3000)]
 KITS = {f"kit{n}": ITEMS[50 * n : 50 * n + 50] for n in range(60)}
@@ -134,10 +134,13 @@ def main():
     palo, _ = add_town("Palo", 0)
     one_village_asks_for_everything(manila, villages, palo)
     each_village_asks_for_its_own(manila, villages)
-    city_includes_packs(manila, villages, "family", ITEMS[:12])
     city_revises_and_reviews(manila, villages)
-    one_overlap_too_many()
+
+    # Postgres then plans by having seen that every overlap belongs to one request.
+    sql("analyze overlap")
     many_small_towns()
+    city_includes_packs(manila, villages, "family", ITEMS[:12])
+    one_overlap_too_many()
 
 
 if __name__ == "__main__":
