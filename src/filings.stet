@@ -18,15 +18,18 @@ import ./requests { Request }
 pub data TownSize { id: Int, entries: Size }
 pub TownSize is Row
 
-// Returns them in order of id.
+// Returns them in order of id. A subquery for each request would read the whole table each time,
+// once Postgres has seen that one request has most of its rows. So these are joins.
 pub fn sizes(edit tx: Tx, disaster_id: Int, town_ids: [Int]) -> List<TownSize> {
   requests = requests_in(disaster_id, town_ids)
   tx.all<TownSize>("""
     select town_id as id, sum(entries)::bigint as entries from (
-      select town_id, 1 + (
-        select count(*) from {access.overlaps()}
-        where overlap.request_id = request.id and overlap.revision = request.revision) as entries
-      from {requests}
+      select town_id, count(*) as entries from {requests} group by town_id
+      union all
+      select town_id, count(*) from {requests}
+      join {access.overlaps()}
+        on overlap.request_id = request.id and overlap.revision = request.revision
+      group by town_id
       union all
       select town_id, count(*) * (select count(*) from {access.contents()} where code = goods.item)
       from (
