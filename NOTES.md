@@ -9,6 +9,7 @@ SPEC.md is a brief, so these were decided without the owner.
 - **Does a shipment go stale?** No. It stays in transit, and its need stays unmet, until someone confirms what arrived, which may be nothing.
 - **What about goods that nobody pledged?** They can't be recorded. A delivery is always of a shipment, and a shipment of a pledge.
 - **Who may read the advisory?** Anyone, since the service is there to publish it. It names no donor or officer.
+- **What if a town has few rows, but millions of pledges or lines?** Nothing limits those, since accounts have no quotas, and they take time to read even where they make no row. A town with 3,000,000 pledges, each for another village or item, took the advisory past its 30 s. So rule 11 doesn't hold that far. 200,000 pledges took 2 s, and 800,000 lines 3 s.
 
 ## Rules that must always hold
 1. A need that is included in a town's request is counted once in every total, in the largest city too, and no need is dropped.
@@ -44,4 +45,6 @@ The owner has settled the first four.
 - Disasters, places, items and packs can't be changed or removed, and nor can an account's role or place. Names are unique without regard to case or to how an accent was typed, among disasters, among towns and among one town's villages.
 - A pack holds 1 to 50 plain items, up to 100,000 of each, and no other pack.
 - Quantities are whole numbers. A request or a pledge comes to at most 1,000,000,000 of any item, with its packs opened. A request has at most 200 lines, and 50,000 overlaps with its packs opened. A review may send up to 100,000 entries, so that it can take them all back and declare others.
+- A page of the advisory has fewer than ten towns only if it's the last, or if the next would take it past 200,000 entries. A town has an entry for each place that has filed, each overlap, and each of the contents of every item or pack that a place asks for or has been pledged.
+- The totals may take up to 30 minutes, where any other call has 30 s.
 - Each page of the advisory is read at one moment, its `as_of`, and so are the totals. Two pages may be from different moments.

@@ -64,6 +64,11 @@ Send a token as `Authorization: Bearer …`. Each list but `/items` takes `limit
 | `GET /disasters/:id/advisory` | The public | `town_id`?. A page has up to ten towns, and fewer if they're large |
 | `GET /disasters`, `/healthz` | The public | |
 
+## How large a town may be
+A town of up to **200,000 rows** is published, added into the totals and open to pledges, with any overlaps and doubts that it may have. A row is one place and one plain item that it asks for or has received. Items that nobody there asks for don't count. A town may have up to **50,000 overlaps**, with its packs opened, which is 50 items for each of 1,000 villages.
+
+No request is refused for its town's rows. A larger town is served too, so long as a call about it takes no more than 2 GiB of memory, 20 s of CPU time and 30 s in all. One of 538,200 rows is tested. Give each copy at least 4 GiB, since a page of 200,000 rows with the longest texts is 350 MB of JSON.
+
 ## Reading the advisory
 Each town has its `totals`, its `places` with a row for each plain item, and the overlaps that are `for_review`.
 
@@ -99,11 +104,11 @@ These also rely on what the database keeps true, that a place has one request an
 For the other parts, each by itself:
 - Adding towns' reports to a disaster's totals adds exactly their totals, and lists each item once.
 - If a town's request really includes more of its villages' needs than it has said, and none that it called separate, the town's `need` is too high by no more than the sum of their `at_stake`.
-- Several towns are only worked out together if their places, times the items in the catalog, come to at most 100,000. Counting those places, and that so many fit in memory, are only tested.
+- Several towns are only worked out together if their entries come to at most 200,000, and no fewer are taken than fit. NOTES.md says what an entry is. Counting them is only tested.
 - More of an item that's pledged to a place makes the town's total less open by just that much, up to the place's `can_pledge`, and leaves as much unmet. The limit on a pledge is the fewest that would use up `can_pledge` for each of the contents that it's given.
 - A pledge's unshipped part counts as pledged until the moment that it lapses or is withdrawn, and never as delivered. What was shipped doesn't lapse.
-- Overlaps that are accepted are kept as their contents. A review replaces those that it names, and keeps the rest, dropping any that's two zeros.
-- The check on a town's overlaps passes just when there are at most 10,000, and they include no more of any item than the town asks for.
+- Overlaps that are accepted are kept as their contents. A review replaces those that it names, even with zeros, and keeps the rest, dropping any that's two zeros.
+- The check on a town's overlaps passes just when there are at most 50,000, and they include no more of any item than the town asks for.
 - The check on who may file for a place passes just for its officers and the agency.
 
 ### Checked by the database, at each commit
@@ -117,10 +122,11 @@ These aren't proved, but Postgres refuses a change that breaks one, whichever ro
 ### Only tested
 - The SQL that reads the revisions in force, adds up each pledge's shipments, and adds together the pledges that count alike, keeping lapsed and withdrawn ones apart.
 - That the totals and the advisory's pages have every town once.
-- That valid overlaps aren't refused, and a pledge's `status`, `lost` and `released`.
+- That a town's memory goes by its rows and overlaps, and that the largest fits in a call's memory and time.
+- That valid overlaps aren't refused, including those that a request shows, and a pledge's `status`, `lost` and `released`.
 - That the routes hand the right values to the proved functions, and save and send what those return. That includes which contents a pledge's limit goes by.
 - Each row's `unit`, the order of the lists, and that no doubt is listed twice.
 - Who may do what, apart from the one check above, that a revoked token saves nothing, and that outsiders can't tell who made a pledge.
 - Callers who race: two donors for one need, two revisions, two receivers, and a shipment against its pledge's lapse.
 
-The tests run the server on Postgres. They compare every figure that it publishes, for two towns in two disasters, with a model that lists each unit of need. Another tries every route as every role, and a script runs two built copies with the longest lists, ten large towns and racing callers. slow/pile_of_pledges.py, which the gate doesn't run, gives one town 1,500,000 pledges.
+The tests run the server on Postgres. They compare every figure that it publishes, for two towns in two disasters, with a model that lists each unit of need. Another tries every route as every role, and the scripts in test/ run two built copies with the longest lists, ten large towns, racing callers, a city of 897 villages and towns at every limit. Two of them need `psql`. slow/pile_of_pledges.py, which the gate doesn't run, gives one town 1,500,000 pledges.
