@@ -141,17 +141,6 @@ proof fn row_is_only_one(place: PlaceReport, item: Str, column: Column, at: Size
   claim place.figure(item, column) == place.needs[at].balance.value.at(column)
 }
 
-proof fn village_row_is_shown(
-  place: PlaceReport,
-  item: Str,
-  town: Town,
-  village: Village,
-  column: Column,
-) {
-  require place.needs.all_distinct(need => need.item), place.shows_village(item, town, village)
-  claim place.figure(item, column) == village.row(column)
-}
-
 proof fn empty_town_row(town: Town, column: Column) {
   require town.includes_no_more_than_it_asks(), town.requested == 0, town.supply.delivered == 0
   claim town.row(column) == 0
@@ -174,8 +163,6 @@ proof fn rows_are_sum(
   // A village's row is only left out where all of its figures are 0.
   prove every at, village in town.villages {
     places[first + at].figure(item, column) == village.row(column)
-  } by {
-    village_row_is_shown(places[first + at], item, town, village, column)
   }
 
   prove places[first..].map(place => place.figure(item, column))
