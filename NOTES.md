@@ -9,7 +9,7 @@ SPEC.md is a brief, so these were decided without the owner.
 - **Does a shipment go stale?** No. It stays in transit, and its need stays unmet, until someone confirms what arrived, which may be nothing.
 - **What about goods that nobody pledged?** They can't be recorded. A delivery is always of a shipment, and a shipment of a pledge.
 - **Who may read the advisory?** Anyone, since the service is there to publish it. It names no donor or officer.
-- **What if a town has few rows, but millions of pledges or lines?** Nothing limits those, since accounts have no quotas, and they take time to read even where they make no row. A town with 3,000,000 pledges, each for another village or item, took the advisory past its 30 s. So rule 11 doesn't hold that far. 200,000 pledges took 2 s, and 800,000 lines 3 s.
+- **What if a town has few rows, but millions of pledges, lines or empty requests?** Nothing limits those, since accounts have no quotas, and they take time to read even where they make no row. A town with 3,000,000 pledges, each for another village or item, took the advisory past its 30 s. So rule 11 doesn't hold that far. 200,000 pledges took 2 s, and 800,000 lines 3 s.
 
 ## Rules that must always hold
 1. A need that is included in a town's request is counted once in every total, in the largest city too, and no need is dropped.

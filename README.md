@@ -65,7 +65,7 @@ Send a token as `Authorization: Bearer …`. Each list but `/items` takes `limit
 | `GET /disasters`, `/healthz` | The public | |
 
 ## How large a town may be
-A town of up to **200,000 rows** is published, added into the totals and open to pledges, with any overlaps and doubts that it may have. A row is one place and one plain item that it asks for or has received. Items that nobody there asks for don't count. A town may have up to **50,000 overlaps**, with its packs opened, which is 50 items for each of 1,000 villages.
+A town of up to **200,000 rows** is published, added into the totals and open to pledges, with any overlaps and doubts that it may have. A row is one place and one plain item that it asks for or has received. The rest of the catalog doesn't count. A town may have up to **50,000 overlaps**, with its packs opened, which is 50 items for each of 1,000 villages.
 
 No request is refused for its town's rows. A larger town is served too, so long as a call about it takes no more than 2 GiB of memory, 20 s of CPU time and 30 s in all. One of 538,200 rows is tested. Give each copy at least 4 GiB, since a page of 200,000 rows with the longest texts is 350 MB of JSON.
 
