@@ -42,6 +42,7 @@ pub type Balance {
   pub readonly open: Amount = 0,
   pub readonly received: Amount = 0,  // What has been confirmed at this place, needed or not.
   pub readonly surplus: Amount = 0,   // Delivered goods that meet no need.
+  pub readonly waiting: Amount = 0,   // The part of `overlap` that hasn't reached the village.
 }
   claim @requested == @overlap + @need
   claim @need == @delivered + @unmet
@@ -60,6 +61,7 @@ pub spec type Column =
   | open
   | received
   | surplus
+  | waiting
 
 pub spec fn Balance.at(self, column: Column) -> Int {
   match column {
@@ -73,6 +75,7 @@ pub spec fn Balance.at(self, column: Column) -> Int {
     :open => @open
     :received => @received
     :surplus => @surplus
+    :waiting => @waiting
   }
 }
 
@@ -92,6 +95,7 @@ pub fn Balance.plus(self, other: Balance) -> Balance {
     open: @open + other.open,
     received: @received + other.received,
     surplus: @surplus + other.surplus,
+    waiting: @waiting + other.waiting,
   }
 }
 
@@ -129,6 +133,7 @@ fn balance(
   supply: Supply,
   received: Amount,
   surplus: Amount,
+  waiting: Amount,
 ) -> Balance {
   used = supply.toward(need)
   Balance {
@@ -142,6 +147,7 @@ fn balance(
     open: need - used.delivered - used.in_transit - used.pledged,
     received,
     surplus,
+    waiting,
   }
 }
 
@@ -149,7 +155,8 @@ pub fn Village.balance(self) -> Balance {
   claim every column: Column { result.at(column) == @row(column) }
 
   surplus = max(@supply.delivered - @requested, 0)
-  balance(@own_need(), @overlap(), @supply, @supply.delivered, surplus)
+  waiting = (@requested - @supply.delivered).clamp(0, @overlap())
+  balance(@own_need(), @overlap(), @supply, @supply.delivered, surplus, waiting)
 }
 
 pub fn Town.balance(self) -> Balance {
@@ -162,7 +169,8 @@ pub fn Town.balance(self) -> Balance {
     pledged: @supply.pledged + @villages.sum(village => village.toward_overlap().pledged),
   }
 
-  balance(@requested, 0, supply, @supply.delivered, max(supply.delivered - @requested, 0))
+  surplus = max(supply.delivered - @requested, 0)
+  balance(@requested, 0, supply, @supply.delivered, surplus, waiting: 0)
 }
 
 // How much more this village could be sent without any going to waste. `town` is its town's
@@ -172,6 +180,13 @@ pub fn Village.room(self, town: Balance) -> Amount {
 
   lacking = max(@requested - @supply.delivered - @supply.in_transit - @supply.pledged, 0)
   min(lacking, @balance().open + town.open)
+}
+
+// How much another place may send this village. A promise isn't goods, so pledges don't lower it.
+pub fn Village.can_receive(self) -> Amount {
+  claim result == @lacks(:in_transit)
+
+  max(@requested - @supply.delivered - @supply.in_transit, 0)
 }
 
 // The town's balance and its villages', added up.
@@ -227,7 +242,7 @@ spec fn Supply.reached(self, stage: Stage) -> Int {
   }
 }
 
-spec fn Village.lacks(self, stage: Stage) -> Int { max(@requested - @supply.reached(stage), 0) }
+pub spec fn Village.lacks(self, stage: Stage) -> Int { max(@requested - @supply.reached(stage), 0) }
 
 // A village looks to its town for what it lacks, up to the included part.
 spec fn Village.from_town(self, stage: Stage) -> Int { min(@lacks(stage), @included) }
@@ -262,6 +277,7 @@ pub spec fn Village.row(self, column: Column) -> Int {
     :open => @beyond_town(:pledged)
     :received => @supply.delivered
     :surplus => max(@supply.delivered - @requested, 0)
+    :waiting => @from_town(:delivered)
   }
 }
 
@@ -273,7 +289,7 @@ pub spec fn Village.could_use(self, open_at_town: Int) -> Int {
 pub spec fn Town.row(self, column: Column) -> Int {
   match column {
     :requested | :need => @requested
-    :overlap => 0
+    :overlap | :waiting => 0
     :delivered => @requested - @short_by(:delivered)
     :unmet => @short_by(:delivered)
     :in_transit => @short_by(:delivered) - @short_by(:in_transit)

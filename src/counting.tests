@@ -53,3 +53,15 @@ test "a pledge to a village helps for as long as there's room, and no longer" (
   town.villages[0].supply.pledged += extra
   expect town.total().open == open - min(extra, room)
 }
+
+test "a village waits for its overlap until it's there, whatever its town has" {
+  expect palo(delivered(1000), Supply {}).total() is Balance { unmet: 100, waiting: 300, .. }
+  expect palo(Supply {}, delivered(100)).total().waiting == 300
+  expect palo(Supply {}, Supply { delivered: 250, in_transit: 150 }).total().waiting == 150
+  expect palo(Supply {}, delivered(5000)).total().waiting == 0
+}
+
+test "goods on the road lower what a village can receive, and pledges don't" {
+  supply = Supply { delivered: 100, in_transit: 50, pledged: 250 }
+  expect palo(delivered(1000), supply).villages[0].can_receive() == 250
+}

@@ -123,7 +123,9 @@ pub data Figures {
   open: Int = 0,
   received: Int = 0,
   surplus: Int = 0,
+  waiting: Int = 0,
   can_pledge: Int = 0,
+  can_receive: Int = 0,
   is_doubtful: Bool = false,
 }
 

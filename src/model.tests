@@ -147,6 +147,17 @@ fn Model.left(self, town: Spot, item: Goods, counting: Counting) -> Left {
   left
 }
 
+// The units that this place asks for and that its own stock doesn't meet.
+fn Model.left_by_itself(self, spot: Spot, item: Goods, counting: Counting) -> List<Unit> {
+  units = @needs(spot.at(spot.site.town()), item).filter(unit => unit.or_at == spot.site)
+  units.last_items(max(units.size - @stock(spot, item, counting), 0))
+}
+
+fn Model.can_receive(self, spot: Spot, item: Goods) -> Int {
+  if spot.site != spot.site.town() { return @left_by_itself(spot, item, :sent).size }
+  @left(spot, item, :sent).units.count(unit => unit.counted_at == spot.site)
+}
+
 // How many units of need would still be open in its town after this pledge.
 fn Model.open_after(self, spot: Spot, goods: Goods, quantity: Int, item: Goods) -> Int {
   promise = Promise { id: 0, spot, goods, unshipped: quantity, lapses_in_hours: 1 }
@@ -354,6 +365,10 @@ fn Model.figures(self, storm: Storm, sites: [Site], item: Goods) -> Figures {
   }) else panic("there are three")
 
   need = needs.count(unit => sites.has(unit.counted_at))
+  waiting = sites.sum(site => {
+    @left_by_itself(Spot { storm, site }, item, :arrived).count(unit => unit.counted_at != site)
+  })
+
   Figures {
     item: item.name,
     requested: sites.sum(site => @asks(Spot { storm, site }, item)),
@@ -366,6 +381,7 @@ fn Model.figures(self, storm: Storm, sites: [Site], item: Goods) -> Figures {
     open,
     received: sites.sum(site => @stock(Spot { storm, site }, item, :arrived)),
     surplus: towns.sum(town => @left(town, item, :arrived).spare.count(site => sites.has(site))),
+    waiting,
   }
 }
 
@@ -377,6 +393,7 @@ fn Model.row(self, spot: Spot, item: Goods) -> Figures? {
   Figures {
     ..row,
     can_pledge: open - @open_after(spot, item, open, item),
+    can_receive: @can_receive(spot, item),
     is_doubtful: ends.any(village => @doubt(spot.at(village), item) is not none),
   }
 }

@@ -32,13 +32,14 @@ pub data TownFilings {
 }
 
 // `can_pledge` is how much more this place could use. For a village, that takes in what's still
-// open of its overlap, so it doesn't add up across places. `is_doubtful` marks both ends of a
-// doubtful overlap.
+// open of its overlap, so it doesn't add up across places. Nor does `can_receive`, which is how
+// much another place may send it. `is_doubtful` marks both ends of a doubtful overlap.
 pub data Need {
   item: Text,
   unit: Text,
   balance: Flat<Balance>,
   can_pledge: Amount,
+  can_receive: Amount,
   is_doubtful: Bool,
 }
 
@@ -131,6 +132,7 @@ spec fn Total.is_of(self, town: Town) -> Bool {
 spec fn Need.is_of_town(self, town: Town) -> Bool {
   (every column: Column { @balance.value.at(column) == town.row(column) })
     and @can_pledge == town.row(:open)
+    and @can_receive == town.row(:unmet) - town.row(:in_transit)
     and @is_doubtful == town.villages.any(village => doubts.is_doubtful(town, village))
 }
 
@@ -145,6 +147,7 @@ fn Tally.town_need(self, item: Str) -> Need {
     unit: @unit,
     balance: Flat(@at_town),
     can_pledge: @at_town.open,
+    can_receive: @at_town.unmet - @at_town.in_transit,
     is_doubtful: @is_doubtful,
   }
 }
@@ -152,6 +155,7 @@ fn Tally.town_need(self, item: Str) -> Need {
 spec fn Need.is_of_village(self, town: Town, village: Village) -> Bool {
   (every column: Column { @balance.value.at(column) == village.row(column) })
     and @can_pledge == village.could_use(town.row(:open))
+    and @can_receive == village.lacks(:in_transit)
     and @is_doubtful == doubts.is_doubtful(town, village)
 }
 
@@ -166,6 +170,7 @@ fn Tally.village_need(self, item: Str, village: Village) -> Need {
     unit: @unit,
     balance: Flat(village.balance()),
     can_pledge: village.room(@at_town),
+    can_receive: village.can_receive(),
     is_doubtful: doubts.doubt_about(village, @unmatched) is not none,
   }
 }
