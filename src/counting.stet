@@ -6,18 +6,16 @@
 import json { Json }
 import ./catalog { Amount }
 
-pub type Stage = delivered | in_transit | pledged
+pub spec type Stage = delivered | in_transit | pledged
 
-// What has been promised to a place. Each unit is at one stage.
+// What a place holds, and what's coming to it. Each unit is at one stage.
 pub data Supply { delivered: Amount = 0, in_transit: Amount = 0, pledged: Amount = 0 }
 
-pub fn Supply.at(self, stage: Stage) -> Amount {
-  match stage {
-    :delivered => @delivered
-    :in_transit => @in_transit
-    :pledged => @pledged
-  }
-}
+// How a place came by what it holds. That's what donors delivered and what transfers brought, less
+// all that it has sent, arrived or not.
+pub data Ledger { received: Amount = 0, transferred_in: Amount = 0, transferred_out: Amount = 0 }
+
+pub spec fn Ledger.held(self) -> Int { @received + @transferred_in - @transferred_out }
 
 // The town says that its own request includes `included` of the village's need, and leaves out
 // `separate`.
@@ -26,9 +24,15 @@ pub data Village {
   included: Amount = 0,
   separate: Amount = 0,
   supply: Supply = Supply {},
+  ledger: Ledger = Ledger {},
 }
 
-pub data Town { requested: Amount, supply: Supply = Supply {}, villages: List<Village> = [] }
+pub data Town {
+  requested: Amount,
+  supply: Supply = Supply {},
+  ledger: Ledger = Ledger {},
+  villages: List<Village> = [],
+}
 
 // One row of the advisory, or the sum of several.
 pub type Balance {
@@ -40,9 +44,11 @@ pub type Balance {
   pub readonly in_transit: Amount = 0,
   pub readonly pledged: Amount = 0,
   pub readonly open: Amount = 0,
-  pub readonly received: Amount = 0,  // What has been confirmed at this place, needed or not.
-  pub readonly surplus: Amount = 0,   // Delivered goods that meet no need.
-  pub readonly waiting: Amount = 0,   // The part of `overlap` that hasn't reached the village.
+  pub readonly received: Amount = 0,  // What donors have delivered to this place, needed or not.
+  pub readonly surplus: Amount = 0,   // Goods that are held and meet no need.
+  pub readonly transferred_in: Amount = 0,
+  pub readonly transferred_out: Amount = 0,
+  pub readonly waiting: Amount = 0,  // The part of `overlap` that hasn't reached the village.
 }
   claim @requested == @overlap + @need
   claim @need == @delivered + @unmet
@@ -61,6 +67,8 @@ pub spec type Column =
   | open
   | received
   | surplus
+  | transferred_in
+  | transferred_out
   | waiting
 
 pub spec fn Balance.at(self, column: Column) -> Int {
@@ -75,6 +83,8 @@ pub spec fn Balance.at(self, column: Column) -> Int {
     :open => @open
     :received => @received
     :surplus => @surplus
+    :transferred_in => @transferred_in
+    :transferred_out => @transferred_out
     :waiting => @waiting
   }
 }
@@ -95,6 +105,8 @@ pub fn Balance.plus(self, other: Balance) -> Balance {
     open: @open + other.open,
     received: @received + other.received,
     surplus: @surplus + other.surplus,
+    transferred_in: @transferred_in + other.transferred_in,
+    transferred_out: @transferred_out + other.transferred_out,
     waiting: @waiting + other.waiting,
   }
 }
@@ -111,7 +123,9 @@ pub fn Village.overlap(self) -> Amount { min(@included, @requested) }
 
 // A village that takes no part in an item has no row for it, and changes none of its town's
 // figures.
-pub fn Village.takes_part(self) -> Bool { @requested > 0 or @supply.delivered > 0 or @included > 0 }
+pub fn Village.takes_part(self) -> Bool {
+  @requested > 0 or @supply.delivered > 0 or @included > 0 or @ledger != Ledger {}
+}
 
 fn Village.own_need(self) -> Amount { @requested - @overlap() }
 
@@ -131,7 +145,7 @@ fn balance(
   need: Amount,
   overlap: Amount,
   supply: Supply,
-  received: Amount,
+  ledger: Ledger,
   surplus: Amount,
   waiting: Amount,
 ) -> Balance {
@@ -145,8 +159,10 @@ fn balance(
     in_transit: used.in_transit,
     pledged: used.pledged,
     open: need - used.delivered - used.in_transit - used.pledged,
-    received,
+    received: ledger.received,
     surplus,
+    transferred_in: ledger.transferred_in,
+    transferred_out: ledger.transferred_out,
     waiting,
   }
 }
@@ -156,7 +172,7 @@ pub fn Village.balance(self) -> Balance {
 
   surplus = max(@supply.delivered - @requested, 0)
   waiting = (@requested - @supply.delivered).clamp(0, @overlap())
-  balance(@own_need(), @overlap(), @supply, @supply.delivered, surplus, waiting)
+  balance(@own_need(), @overlap(), @supply, @ledger, surplus, waiting)
 }
 
 pub fn Town.balance(self) -> Balance {
@@ -170,7 +186,7 @@ pub fn Town.balance(self) -> Balance {
   }
 
   surplus = max(supply.delivered - @requested, 0)
-  balance(@requested, 0, supply, @supply.delivered, surplus, waiting: 0)
+  balance(@requested, 0, supply, @ledger, surplus, waiting: 0)
 }
 
 // How much more this village could be sent without any going to waste. `town` is its town's
@@ -203,9 +219,10 @@ pub fn Town.total(self) -> Balance {
   claim result.pledged + result.open == @lacks(:in_transit)
   claim result.open == @lacks(:pledged)
 
-  // Each unit that has arrived is counted once.
-  claim result.received == @supply.delivered + @villages.sum(village => village.supply.delivered)
-  claim result.received == result.delivered + result.surplus
+  // Each unit that donors have delivered is counted once, and so is each that's held.
+  claim result.received == @ledger.received + @villages.sum(village => village.ledger.received)
+  claim result.delivered + result.surplus
+    == @supply.delivered + @villages.sum(village => village.supply.delivered)
 
   proof villages_add_up(@villages)
   var total = @balance()
@@ -275,8 +292,10 @@ pub spec fn Village.row(self, column: Column) -> Int {
     :in_transit => @beyond_town(:delivered) - @beyond_town(:in_transit)
     :pledged => @beyond_town(:in_transit) - @beyond_town(:pledged)
     :open => @beyond_town(:pledged)
-    :received => @supply.delivered
+    :received => @ledger.received
     :surplus => max(@supply.delivered - @requested, 0)
+    :transferred_in => @ledger.transferred_in
+    :transferred_out => @ledger.transferred_out
     :waiting => @from_town(:delivered)
   }
 }
@@ -295,8 +314,10 @@ pub spec fn Town.row(self, column: Column) -> Int {
     :in_transit => @short_by(:delivered) - @short_by(:in_transit)
     :pledged => @short_by(:in_transit) - @short_by(:pledged)
     :open => @short_by(:pledged)
-    :received => @supply.delivered
+    :received => @ledger.received
     :surplus => max(@supply.delivered - @looked_to_for(:delivered), 0)
+    :transferred_in => @ledger.transferred_in
+    :transferred_out => @ledger.transferred_out
   }
 }
 
@@ -319,6 +340,7 @@ proof fn villages_add_up(villages: [Village]) {
 pub spec fn Town.is_short_for(self, whole: Town) -> Bool {
   @requested == whole.requested
     and @supply == whole.supply
+    and @ledger == whole.ledger
     and @villages == whole.villages.filter(village => village.takes_part())
 }
 

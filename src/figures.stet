@@ -3,19 +3,34 @@ part of reconcile
 
 spec fn Filing.asks(self, item: Str, known: Catalog) -> Int { known.amount_in(@lines, item) }
 
-// Each pledge counts by its contents, and at the stages that its shares have reached.
-spec fn Filing.has_at(self, stage: Stage, item: Str, known: Catalog) -> Int {
-  match stage {
-    :delivered => @promised.sum(each => each.supply.delivered * known.per_unit(each.item, item))
+// The ways in which goods count at a place.
+type Flow = received | transferred_in | transferred_out | in_transit | pledged
+
+// Pledges and transfers count by their contents. On the road, one is as good as the other.
+spec fn Filing.has(self, flow: Flow, item: Str, known: Catalog) -> Int {
+  match flow {
+    :received => @promised.sum(each => each.supply.delivered * known.per_unit(each.item, item))
+    :transferred_in => @moved.sum(each => each.arrived * known.per_unit(each.item, item))
+    :transferred_out => @moved.sum(each => each.sent * known.per_unit(each.item, item))
     :in_transit => @promised.sum(each => each.supply.in_transit * known.per_unit(each.item, item))
+      + @moved.sum(each => each.arriving * known.per_unit(each.item, item))
     :pledged => @promised.sum(each => each.supply.pledged * known.per_unit(each.item, item))
   }
 }
 
-spec fn Filing.has_supply(self, supply: Supply, item: Str, known: Catalog) -> Bool {
-  supply.delivered == @has_at(:delivered, item, known)
-    and supply.in_transit == @has_at(:in_transit, item, known)
-    and supply.pledged == @has_at(:pledged, item, known)
+spec fn Filing.holds(self, item: Str, known: Catalog) -> Int {
+  @has(:received, item, known)
+    + @has(:transferred_in, item, known)
+    - @has(:transferred_out, item, known)
+}
+
+spec fn Filing.has_goods(self, supply: Supply, ledger: Ledger, item: Str, known: Catalog) -> Bool {
+  supply.delivered == @holds(item, known)
+    and supply.in_transit == @has(:in_transit, item, known)
+    and supply.pledged == @has(:pledged, item, known)
+    and ledger.received == @has(:received, item, known)
+    and ledger.transferred_in == @has(:transferred_in, item, known)
+    and ledger.transferred_out == @has(:transferred_out, item, known)
 }
 
 spec fn TownFilings.has_village(
@@ -29,15 +44,15 @@ spec fn TownFilings.has_village(
   village.requested == filing.asks(item, known)
     and village.included == (said?.included else 0)
     and village.separate == (said?.separate else 0)
-    and filing.has_supply(village.supply, item, known)
+    and filing.has_goods(village.supply, village.ledger, item, known)
 }
 
 // Whether `town` has the figures that these filings give for one plain item.
 pub spec fn TownFilings.come_to(self, town: Town, item: Str, known: Catalog) -> Bool {
   is_own_right = if @own is some(own) {
-    town.requested == own.asks(item, known) and own.has_supply(town.supply, item, known)
+    town.requested == own.asks(item, known) and own.has_goods(town.supply, town.ledger, item, known)
   } else {
-    town.requested == 0 and town.supply == Supply {}
+    town.requested == 0 and town.supply == Supply {} and town.ledger == Ledger {}
   }
 
   is_own_right
@@ -49,13 +64,58 @@ pub spec fn TownFilings.come_to(self, town: Town, item: Str, known: Catalog) -> 
 spec fn is_unheard_of(town: Town) -> Bool {
   town.requested == 0
     and town.supply.delivered == 0
-    and every village in town.villages { village.requested == 0 and village.supply.delivered == 0 }
+    and town.ledger == Ledger {}
+    and every village in town.villages {
+      village.requested == 0 and village.supply.delivered == 0 and village.ledger == Ledger {}
+    }
+}
+
+// What a place has had and has sent, with its packs opened. `held` lists each item that has ever
+// been there, even if none is left.
+type Stock {
+  received: Counts = Map(),
+  transferred_in: Counts = Map(),
+  transferred_out: Counts = Map(),
+  held: Counts = Map(),
+}
+  claim every item: Text {
+    if not @held.has(item) { @ledger(item) == Ledger {} }
+  }
+
+fn Stock.ledger(self, item: Str) -> Ledger {
+  Ledger {
+    received: amount_of(@received, item),
+    transferred_in: amount_of(@transferred_in, item),
+    transferred_out: amount_of(@transferred_out, item),
+  }
+}
+
+fn Filing.stock(self, known: Catalog) -> Stock {
+  claim every item: Text {
+    amount_of(result.received, item) == @has(:received, item, known)
+      and amount_of(result.transferred_in, item) == @has(:transferred_in, item, known)
+      and amount_of(result.transferred_out, item) == @has(:transferred_out, item, known)
+      and amount_of(result.held, item) == @holds(item, known)
+  }
+
+  received = @count(:received, known)
+  transferred_in = @count(:transferred_in, known)
+  transferred_out = @count(:transferred_out, known)
+
+  var held = copy received
+  for item, amount in transferred_in { held[item] = amount_of(held, item) + amount }
+  for item, amount in transferred_out {
+    held[item] =
+      Amount.of(amount_of(held, item) - amount) else panic("no place holds less than nothing")
+  }
+
+  Stock { received, transferred_in, transferred_out, held }
 }
 
 // A filing, with its packs opened.
 data Opened {
   requested: Counts = Map(),
-  delivered: Counts = Map(),
+  stock: Stock = Stock {},
   in_transit: Counts = Map(),
   pledged: Counts = Map(),
 }
@@ -63,7 +123,7 @@ data Opened {
 spec fn Opened.is_of(self, filing: Filing, known: Catalog) -> Bool {
   every item: Text {
     amount_of(@requested, item) == filing.asks(item, known)
-      and filing.has_supply(@supply(item), item, known)
+      and filing.has_goods(@supply(item), @stock.ledger(item), item, known)
   }
 }
 
@@ -72,30 +132,30 @@ fn Filing.opened(self, known: Catalog) -> Opened {
 
   Opened {
     requested: known.count(@lines),
-    delivered: @count_at(:delivered, known),
-    in_transit: @count_at(:in_transit, known),
-    pledged: @count_at(:pledged, known),
+    stock: @stock(known),
+    in_transit: @count(:in_transit, known),
+    pledged: @count(:pledged, known),
   }
 }
 
-fn Filing.count_at(self, stage: Stage, known: Catalog) -> Counts {
-  claim every item: Text { amount_of(result, item) == @has_at(stage, item, known) }
+fn Filing.count(self, flow: Flow, known: Catalog) -> Counts {
+  claim every item: Text { amount_of(result, item) == @has(flow, item, known) }
 
-  lines = @promised.map(each => Line { item: each.item, quantity: each.supply.at(stage) })
-  counts = known.count(lines.filter(line => line.quantity > 0))
-
-  // Without this step, the claim takes a long search.
-  prove every item: Text {
-    amount_of(counts, item)
-      == @promised.sum(each => each.supply.at(stage) * known.per_unit(each.item, item))
+  lines = match flow {
+    :received => @promised.map(each => Line { item: each.item, quantity: each.supply.delivered })
+    :transferred_in => @moved.map(each => Line { item: each.item, quantity: each.arrived })
+    :transferred_out => @moved.map(each => Line { item: each.item, quantity: each.sent })
+    :in_transit => @promised.map(each => Line { item: each.item, quantity: each.supply.in_transit })
+      + @moved.map(each => Line { item: each.item, quantity: each.arriving })
+    :pledged => @promised.map(each => Line { item: each.item, quantity: each.supply.pledged })
   }
 
-  counts
+  known.count(lines.filter(line => line.quantity > 0))
 }
 
 fn Opened.supply(self, item: Str) -> Supply {
   Supply {
-    delivered: amount_of(@delivered, item),
+    delivered: amount_of(@stock.held, item),
     in_transit: amount_of(@in_transit, item),
     pledged: amount_of(@pledged, item),
   }
@@ -119,7 +179,7 @@ spec fn TownFilings.has_shares(self, filing: Filing, shares: Shares, known: Cata
 fn Opened.shares(self, said: Map<Text, Overlap>) -> Shares {
   claim every item: Text { says(result, item, @village(item, said)) }
 
-  items = (@requested.keys() + @delivered.keys() + said.keys()).sorted()
+  items = (@requested.keys() + @stock.held.keys() + said.keys()).sorted()
   var shares = Shares()
   for at, item in items {
     invariant every code: Text {
@@ -144,6 +204,7 @@ fn Opened.village(self, item: Str, said: Map<Text, Overlap>) -> Village {
     included: overlap?.included else 0,
     separate: overlap?.separate else 0,
     supply: @supply(item),
+    ledger: @stock.ledger(item),
   }
 }
 
@@ -238,18 +299,20 @@ fn Opened.tallies(self, villages: Map<Text, List<Village>>, known: Catalog) -> T
   claim every item: Text, town: Town {
     if town.requested == amount_of(@requested, item)
         and town.supply == @supply(item)
+        and town.ledger == @stock.ledger(item)
         and listed_for(villages, item) == town.villages.filter(village => village.takes_part()) {
       has_right(result, item, town)
     }
   }
 
-  items = (@requested.keys() + @delivered.keys() + villages.keys()).sorted()
+  items = (@requested.keys() + @stock.held.keys() + villages.keys()).sorted()
   var tallies = Tallies()
   for at, item in items {
     invariant every code: Text { tallies.has(code) == items[..at].has(code) }
     invariant every code: Text, town: Town {
       if town.requested == amount_of(@requested, code)
           and town.supply == @supply(code)
+          and town.ledger == @stock.ledger(code)
           and listed_for(villages, code) == town.villages.filter(village => village.takes_part()) {
         if tallies.get(code) is some(tally) { tally.is_of(town) }
       }
@@ -259,6 +322,7 @@ fn Opened.tallies(self, villages: Map<Text, List<Village>>, known: Catalog) -> T
     short = Town {
       requested: amount_of(@requested, item),
       supply: @supply(item),
+      ledger: @stock.ledger(item),
       villages: villages.get(item) else [],
     }
 

@@ -1,6 +1,6 @@
 import server/scenarios { move_clock }
 import server/test_db
-import ./counting { Stage }
+import ./counting { Supply }
 import ./helpers {
   agency, shown_town, includes, leaves_out, send_revision, send_delivery, send_pledge, send_request,
   send_shipment, set_up_palo, with_server,
@@ -39,6 +39,14 @@ fn Story.play(self) {
   move_clock(24h * @days + 1s)
 }
 
+fn in_all(supplies: [Supply]) -> Supply {
+  Supply {
+    delivered: supplies.sum(each => each.delivered),
+    in_transit: supplies.sum(each => each.in_transit),
+    pledged: supplies.sum(each => each.pledged),
+  }
+}
+
 // Plays each story five times. No more than four entries may then be read for an item.
 fn check_reading(stories: [Story]) {
   with_server(() => {
@@ -61,10 +69,8 @@ fn check_reading(stories: [Story]) {
           found = own.promised.filter(each => each.item == item)
           made = all.filter(each => each.item == item)
           expect found.size <= 4
-          for stage in Stage.all {
-            expect found.sum(each => each.supply.at(stage))
-              == made.sum(each => each.progress.supply(now).at(stage))
-          }
+          expect in_all(found.map(each => each.supply))
+            == in_all(made.map(each => each.progress.supply(now)))
         }
       }
     }

@@ -5,14 +5,19 @@ part figures, proofs/published
 import format { Flat }
 import json { Json }
 import ./catalog { Amount, Catalog, Counts, Line, amount_of }
-import ./counting { Balance, Column, Stage, Supply, Town, Village }
+import ./counting { Balance, Column, Ledger, Supply, Town, Village }
 import ./doubts { Doubt }
 import ./overlaps { Overlap }
 
 // What some pledges of one item or pack count for now.
 pub data Promised { item: Text, supply: Supply }
 
-// One place's request, at the revision that's in force, and the pledges to any of its revisions.
+// A place's transfers of one item or pack, without any that were cancelled. `sent` is all that has
+// left it. The others are of the transfers to it.
+pub data Moved { item: Text, sent: Amount = 0, arriving: Amount = 0, arrived: Amount = 0 }
+
+// One place's request, at the revision that's in force, and the pledges and transfers of any of its
+// revisions.
 pub data Filing {
   request_id: Int,
   revision: Int,
@@ -20,6 +25,7 @@ pub data Filing {
   name: Text,
   lines: List<Line>,
   promised: List<Promised>,
+  moved: List<Moved> = [],
 }
 
 // `own` is the town's own request, which may not have come yet. `overlaps` are part of it.
@@ -232,8 +238,15 @@ fn Tally.for_review(self, item: Str, village_id: Int, village: Village) -> Doubt
   }
 }
 
-// An item that the place has neither asked for nor received is left out.
-fn Need.is_shown(self) -> Bool { @balance.value.requested > 0 or @balance.value.received > 0 }
+// An item that the place has neither asked for nor had is left out.
+fn Need.is_shown(self) -> Bool {
+  row = @balance.value
+  row.requested > 0 or row.received > 0 or row.transferred_in > 0
+}
+
+spec fn has_row(requested: Int, ledger: Ledger) -> Bool {
+  requested + ledger.received + ledger.transferred_in > 0
+}
 
 spec fn PlaceReport.is_for(self, filing: Filing) -> Bool {
   @place_id == filing.place_id
@@ -262,15 +275,14 @@ fn Filing.report(self, needs: [Need]) -> PlaceReport {
 spec fn PlaceReport.shows_town(self, item: Str, town: Town) -> Bool {
   (every need in @needs {
     if need.item == item { need.is_of_town(town) }
-  }) and (town.requested + town.supply.delivered == 0 or any need in @needs { need.item == item })
+  }) and (not has_row(town.requested, town.ledger) or any need in @needs { need.item == item })
 }
 
 spec fn PlaceReport.shows_village(self, item: Str, town: Town, village: Village) -> Bool {
   (every need in @needs {
     if need.item == item { need.is_of_village(town, village) }
   })
-    and (village.requested + village.supply.delivered == 0
-      or any need in @needs { need.item == item })
+    and (not has_row(village.requested, village.ledger) or any need in @needs { need.item == item })
 }
 
 spec fn has_right(tallies: Tallies, item: Str, town: Town) -> Bool {

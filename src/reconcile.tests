@@ -78,3 +78,44 @@ test "it does for lists, deliveries, pledges and overlaps alike" {
   )
   check_memory([habit], each(0, 9))
 }
+
+// Manila asks for 10 kits, and has had them. It includes its one village's 4 of the item "i0".
+fn rows_after(at_town: Moved, at_village: Moved) -> List<List<Need>> {
+  own = Filing {
+    request_id: 0,
+    revision: 1,
+    place_id: 0,
+    name: "Manila",
+    lines: [Line { item: "kit0", quantity: 10 }],
+    promised: [Promised { item: "kit0", supply: Supply { delivered: 10 } }],
+    moved: [at_town],
+  }
+
+  lines: List<Line> = [Line { item: "i0", quantity: 4 }]
+  village = Filing { ..own, place_id: 1, lines, promised: [], moved: [at_village] }
+  said = Overlap { village_id: 1, item: "i0", included: 4, separate: 0 }
+  town = TownFilings { town_id: 0, name: "Manila", own, overlaps: [said], villages: [village] }
+  report(town, wide_catalog()).places.map(place => place.needs)
+}
+
+test "goods leave the sender at once, and are in transit until they're confirmed" {
+  rows = rows_after(Moved { item: "kit0", sent: 3 }, Moved { item: "kit0", arriving: 3 })
+  expect rows[0][0].balance.value
+    is Balance { received: 10, transferred_out: 3, delivered: 7, in_transit: 3, open: 0, .. }
+  expect rows[0][1].balance.value is Balance { delivered: 7, in_transit: 0, open: 3, .. }
+  expect rows[1].map(row => (row.balance.value.waiting, row.can_receive)) == [(4, 1)]
+}
+
+test "what a transfer brings meets needs or is surplus, and each of its contents has a row" {
+  rows = rows_after(Moved { item: "kit0", sent: 3 }, Moved { item: "kit0", arrived: 2 })
+  expect rows[0][0].balance.value is Balance { delivered: 9, in_transit: 0, open: 1, .. }
+  expect rows[1].size == 50
+  expect rows[1][0].balance.value is Balance { received: 0, transferred_in: 2, waiting: 2, .. }
+  expect rows[1][1].balance.value is Balance { requested: 0, surplus: 2, waiting: 0, .. }
+}
+
+test "a row stays once its goods have been sent on" {
+  there_and_back = Moved { item: "i1", sent: 3, arrived: 3 }
+  expect rows_after(there_and_back, there_and_back)[1][1].balance.value
+    is Balance { transferred_in: 3, transferred_out: 3, surplus: 0, .. }
+}
