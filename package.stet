@@ -7,6 +7,6 @@ limits src/main.stet
 
   // One file says which rows a statement can reach. Plain SQL can reach any.
   only src/access may use server/tables
-  only src/filings may use src/access.pledges_to_count
+  only src/filings may use src/access.pledges_to_count, src/access.transfers_to_count
   only src/pledges may use src/access.shipments_to_count
   nobody may use db.unchecked

@@ -158,6 +158,8 @@ pub Requests is row_ids.Table {
 
 pub fn requests() -> sql.Rows<Requests> { Requests.rows().read_only() }
 
+fn own_requests(user: User) -> sql.Rows<Requests> { requests().where("place_id = {user.place_id}") }
+
 pub fn requests_to_write(user: User) -> sql.Writable<Requests, sql.Everyone> {
   match user.role {
     :agency => Requests.rows()
@@ -229,9 +231,8 @@ fn pledges_of(user: User) -> sql.Writable<Pledges, sql.Everyone> {
   match user.role {
     :agency => Pledges.rows()
     :donor => Pledges.rows().restrict_to("donor_id = {user.id}")
-    :officer | :receiver => Pledges.rows().where(
-      "request_id in (select request.id from {requests()} where request.place_id = {user.place_id})"
-    )
+    :officer | :receiver =>
+      Pledges.rows().where("request_id in (select id from {own_requests(user)})")
   }
 }
 
@@ -281,5 +282,40 @@ pub fn shipments_to_confirm(user: User) -> sql.Writable<Shipments, sql.Children>
   match user.role {
     :agency | :receiver => Shipments.under(pledges_of(user).as_parents()).writable()
     :donor | :officer => fail error.forbidden("only a receiver or the agency may do that")
+  }
+}
+
+pub type Transfers {}
+
+Transfers is tables.Shared {
+  name = "transfer"
+  fixed = ["from_request_id", "to_request_id", "item", "quantity"]
+}
+
+pub Transfers is row_ids.Table {
+  Key = Int
+  fn column() -> row_ids.Column { Transfers.whole().ids_in("id") }
+}
+
+// A place's people see those that are from it or to it. A donor has no place, and so sees none.
+pub fn visible_transfers(user: User) -> sql.Rows<Transfers> {
+  if user.is_agency() { return Transfers.rows().read_only() }
+  Transfers.rows().read_only().where_any([
+    "from_request_id in (select id from {own_requests(user)})",
+    "to_request_id in (select id from {own_requests(user)})",
+  ])
+}
+
+// Everyone's that count, for the advisory. package.stet lets only filings.stet call this.
+pub fn transfers_to_count() -> sql.Rows<Transfers> {
+  Transfers.rows().read_only().where("status <> 'cancelled'")
+}
+
+pub fn transfers_to_send(user: User) -> sql.Writable<Transfers, sql.Everyone> {
+  match user.role {
+    :agency => Transfers.rows()
+    :officer =>
+      Transfers.rows().restrict_to("from_request_id in (select id from {own_requests(user)})")
+    :donor | :receiver => fail error.forbidden("only an officer or the agency may do that")
   }
 }

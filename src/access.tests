@@ -6,7 +6,8 @@ import server/test_db
 import server/two_worlds
 import ./helpers {
   account_body, agency, includes, make_items, make_place, make_user, send_delivery, send_pledge,
-  send_request, send_review, send_revision, send_shipment, set_up_palo, with_rows, with_server,
+  send_request, send_review, send_revision, send_shipment, send_transfer, set_up_palo, with_rows,
+  with_server,
 }
 
 with scenarios
@@ -14,7 +15,7 @@ with scenarios
 // The access test tells whose a record is by its id, so no two tables may have the same ones.
 const ids_apart: Sql = """
   select setval('account_id_seq', 1000), setval('place_id_seq', 2000), setval('request_id_seq', 3000),
-    setval('pledge_id_seq', 4000), setval('shipment_id_seq', 5000)
+    setval('pledge_id_seq', 4000), setval('shipment_id_seq', 5000), setval('transfer_id_seq', 6000)
   """
 
 fn add_disaster() {
@@ -46,7 +47,7 @@ fn set_up_town(name: Str) -> Customer {
   donor = make_user("{name} donor", "donor")
 
   overlaps = [includes(village, "water", 20)]
-  _ = send_request(villager, village, [("water", 30)])
+  village_request = send_request(villager, village, [("water", 30)]).int_at("id")
   id = send_request(officer, town, [("family_pack", 5)], overlaps).int_at("id")
   _ = send_revision(officer, id, 1, [("family_pack", 9)], overlaps)
   _ = send_review(officer, id, 2, overlaps)
@@ -54,6 +55,7 @@ fn set_up_town(name: Str) -> Customer {
   pledge_id = send_pledge(donor, id, "family_pack", 4).int_at("id")
   _ = send_delivery(receiver, send_shipment(donor, pledge_id, 1).int_at("id"), 1)
   _ = send_shipment(donor, pledge_id, 1)
+  expect send_transfer(officer, id, village_request, 2).status() == 201
 
   Customer {
     people: [officer, villager, donor, receiver],
@@ -64,6 +66,7 @@ fn set_up_town(name: Str) -> Customer {
       ([officer], "select * from request where place_id <> {town}"),
       ([villager], "select * from request where place_id <> {village}"),
       ([officer, receiver], "select * from pledge"),
+      ([donor], "select * from transfer"),
       ([officer, donor], "select * from shipment where delivered is not null"),
     ],
   }
@@ -106,6 +109,7 @@ test "no town or donor changes another's data, or sees their pledges" {
     :shared("GET /requests/*"),
     :shared_input("POST /pledges", "request_id"),
     :shared_input("POST /requests", "disaster_id"),
+    :shared_input("POST /transfers", "to_request_id"),
   ])
 }
 
@@ -136,6 +140,7 @@ test "nobody outside a pledge's place can tell which donor made it" {
 
     for outsider in [flo, neighbor, anonymous(), mayor] {
       _ = send_review(outsider, own, 1, [includes(palo.baras, "water", 300)])
+      _ = send_transfer(outsider, own, id, 1)
     }
 
     // Each of these is refused, and the refusal is about that pledge.

@@ -283,5 +283,24 @@ pub Migrations is db.Schema {
     db_rules.on_update("item_keeps_its_date", "item", "new.listed_at = old.listed_at").ignorable(),
     // shipment_is_of_open_pledge goes by this date.
     db_rules.on_insert("shipment_is_dated_now", "shipment", "new.shipped_at = now()").ignorable(),
+    // This isn't ignorable, since an older build counts goods at a place that has sent them on.
+    db.step(
+      "create_transfer",
+      """
+        create table transfer (
+          id bigserial primary key,
+          from_request_id bigint not null references request,
+          to_request_id bigint not null references request,
+          item text not null references item,
+          quantity bigint not null check (quantity > 0),
+          delivered bigint,
+          status text not null default 'in_transit',
+          constraint delivered_within_transfer check (delivered between 0 and quantity),
+          constraint status_fits_delivery check (
+            status in ('cancelled', case when delivered is null then 'in_transit' else 'confirmed' end)));
+        create index transfer_by_sender on transfer (from_request_id, id);
+        create index transfer_by_destination on transfer (to_request_id, id)
+        """,
+    ),
   ]
 }

@@ -112,6 +112,15 @@ fn Filing.stock(self, known: Catalog) -> Stock {
   Stock { received, transferred_in, transferred_out, held }
 }
 
+// Whether the place holds these goods, loose or in any packs.
+pub fn Filing.can_give_up(self, goods: Line, known: Catalog) -> Bool {
+  // It's just when that would leave the place with no less than nothing of anything.
+  claim result == every item: Text { @holds(item, known) >= known.amount_in([goods], item) }
+
+  held = @stock(known).held
+  known.count([goods]).all((item, amount) => amount <= amount_of(held, item))
+}
+
 // A filing, with its packs opened.
 data Opened {
   requested: Counts = Map(),

@@ -3,13 +3,15 @@ import sql { Row }
 import server/db { Tx }
 import server/http
 import server/row
+import server/row_ids { Id }
 import ./access { Requests }
 import ./catalog { Catalog, Line }
+import ./database
 import ./disasters { Disaster }
 import ./overlaps { Overlap }
 import ./pledges { Pledge }
 import ./progress { Progress }
-import ./reconcile { Filing, Promised, TownFilings, TownReport }
+import ./reconcile { Filing, Moved, Promised, TownFilings, TownReport }
 import ./requests { Request }
 
 // A town has an entry for each place that has filed and for each overlap. It also has one for each
@@ -98,6 +100,24 @@ pub fn report_around(edit tx: Tx, request: Request, known: Catalog, now: Moment)
   reconcile.report(town, known)
 }
 
+// Whether this request's place holds these goods.
+pub fn can_give_up(edit tx: Tx, request_id: Id<Requests>, goods: Line, known: Catalog) -> Bool {
+  alone = load_alone(edit tx, request_id)
+  (alone.own else alone.villages[0]).can_give_up(goods, known)
+}
+
+// The most of an item or a pack that may be transferred to this request. What a village can receive
+// doesn't depend on the rest of its town, so that isn't read.
+pub fn most_to_receive(edit tx: Tx, request: Request, item: Str, known: Catalog) -> Int {
+  report = if request.place_id == request.town_id {
+    report_around(edit tx, request, known, database.now(edit tx))
+  } else {
+    reconcile.report(load_alone(edit tx, request.id), known)
+  }
+
+  report.most_by(:transfer, request.place_id, known.contents[item])
+}
+
 data Heading is Row {
   id: Int,
   revision: Int,
@@ -123,9 +143,53 @@ fn in_lots(made: sql.Rows<Pledge>, now: Moment) -> sql.Rows<Lot> {
     """
 }
 
+data MovedRow is Row { request_id: Int, moved: Moved }
+
+// Has a row for each end of a transfer that's at one of these requests.
+fn transfer_ends(requests: sql.Rows<Requests>) -> sql.Rows<MovedRow> {
+  """
+    select request.id as request_id, item, quantity as sent, 0 as arriving, 0 as arrived
+    from {requests} join {access.transfers_to_count()} on from_request_id = request.id
+    union all
+    select request.id, item, 0, case when delivered is null then quantity else 0 end,
+      coalesce(delivered, 0)
+    from {requests} join {access.transfers_to_count()} on to_request_id = request.id
+    """
+}
+
 // Returns the towns in order of id, without any where nothing has been requested.
 fn load(edit tx: Tx, disaster_id: Int, town_ids: [Int], now: Moment) -> List<TownFilings> {
   requests = requests_in(disaster_id, town_ids)
+  var declared = Map<Int, List<Overlap>>()
+  for each in tx.all<OverlapRow>("""
+    select overlap.* from {requests}
+    join {access.overlaps()}
+      on overlap.request_id = request.id and overlap.revision = request.revision
+    """) {
+    declared.get_or_insert(each.request_id, []).push(each.overlap)
+  }
+
+  var towns = load_without_overlaps(edit tx, requests, now)
+  for edit town in towns {
+    town.overlaps = declared.swap_remove(town.own?.request_id else continue) else []
+  }
+
+  towns
+}
+
+// The request's town, as if nothing else had been filed there.
+fn load_alone(edit tx: Tx, request_id: Id<Requests>) -> TownFilings {
+  requests = access.requests().where("id = {request_id}")
+  [town] = load_without_overlaps(edit tx, requests, database.now(edit tx))
+    else panic("a request is in one town")
+  town
+}
+
+fn load_without_overlaps(
+  edit tx: Tx,
+  requests: sql.Rows<Requests>,
+  now: Moment,
+) -> List<TownFilings> {
   headings = tx.all<Heading>("""
     select request.id, revision, place_id, own.name, request.town_id, town.name as town_name
     from {requests}
@@ -142,20 +206,20 @@ fn load(edit tx: Tx, disaster_id: Int, town_ids: [Int], now: Moment) -> List<Tow
     lines.get_or_insert(each.request_id, []).push(each.line)
   }
 
-  var declared = Map<Int, List<Overlap>>()
-  for each in tx.all<OverlapRow>("""
-    select overlap.* from {requests}
-    join {access.overlaps()}
-      on overlap.request_id = request.id and overlap.revision = request.revision
-    """) {
-    declared.get_or_insert(each.request_id, []).push(each.overlap)
-  }
-
   made = access.pledges_to_count().where("request_id = any({headings.map(heading => heading.id)})")
   var promised = Map<Int, List<Promised>>()
   for lot in tx.all<Lot>("select * from {in_lots(pledges.with_progress(made), now)} lot") {
     supply = lot.progress.supply(now)
     promised.get_or_insert(lot.request_id, []).push(Promised { item: lot.item, supply })
+  }
+
+  var moved = Map<Int, List<Moved>>()
+  for each in tx.all<MovedRow>("""
+    select request_id, item, sum(sent)::bigint as sent, sum(arriving)::bigint as arriving,
+      sum(arrived)::bigint as arrived
+    from {transfer_ends(requests)} ends group by request_id, item
+    """) {
+    moved.get_or_insert(each.request_id, []).push(each.moved)
   }
 
   var towns = Map<Int, TownFilings>()
@@ -168,15 +232,11 @@ fn load(edit tx: Tx, disaster_id: Int, town_ids: [Int], now: Moment) -> List<Tow
       name,
       lines: lines.swap_remove(id) else [],
       promised: promised.swap_remove(id) else [],
+      moved: moved.swap_remove(id) else [],
     }
 
     edit town = towns.get_or_insert(town_id, TownFilings { town_id, name: town_name })
-    if place_id == town_id {
-      town.own = filing
-      town.overlaps = declared.swap_remove(id) else []
-    } else {
-      town.villages.push(filing)
-    }
+    if place_id == town_id { town.own = filing } else { town.villages.push(filing) }
   }
 
   towns.values()

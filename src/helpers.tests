@@ -123,6 +123,8 @@ pub data Figures {
   open: Int = 0,
   received: Int = 0,
   surplus: Int = 0,
+  transferred_in: Int = 0,
+  transferred_out: Int = 0,
   waiting: Int = 0,
   can_pledge: Int = 0,
   can_receive: Int = 0,
@@ -146,8 +148,9 @@ pub fn shown_town() -> ShownTown {
 }
 
 pub fn need_at(place_id: Int, item: Str) -> Figures {
-  town = shown_town()
-  place = town.places.first_where(each => each.place_id == place_id) else panic("it has a request")
+  towns = json.decode<List<ShownTown>>(anonymous().get("/disasters/1/advisory").json_at("towns"))
+  place = towns.flat_map(town => town.places).first_where(each => each.place_id == place_id)
+    else panic("it has a request")
   figures_for(place.needs, item)
 }
 
@@ -178,4 +181,15 @@ pub fn send_shipment(client: TestClient, pledge_id: Int, quantity: Int) -> Reply
 
 pub fn send_delivery(client: TestClient, shipment_id: Int, quantity: Int) -> Reply {
   client.put("/shipments/{shipment_id}/delivery", json.object().put("quantity", quantity).finish())
+}
+
+pub fn send_transfer(
+  client: TestClient,
+  from: Int,
+  to: Int,
+  quantity: Int,
+  item: Str = "water",
+) -> Reply {
+  body = json.object().put("from_request_id", from).put("to_request_id", to).put("item", item)
+  client.post("/transfers", body.put("quantity", quantity).finish())
 }

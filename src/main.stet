@@ -18,6 +18,7 @@ import ./requests
 import ./items
 import ./disasters
 import ./places
+import ./transfers
 
 fn add_routes(edit router: http.Router<Bearer>) {
   accounts.add_routes(edit router)
@@ -28,6 +29,7 @@ fn add_routes(edit router: http.Router<Bearer>) {
   advisory.add_routes(edit router)
   pledges.add_routes(edit router)
   shipments.add_routes(edit router)
+  transfers.add_routes(edit router)
   router.health("/healthz", () => true)
 }
 

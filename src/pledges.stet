@@ -128,7 +128,8 @@ fn add_pledge(user: User, edit tx: Tx, new: NewPledge) -> Created<Shown> {
   // This reads the whole town in the pledge's own transaction. So two donors can't both take the
   // same need, even if one comes to it through the town's request and one through the village's.
   now = database.now(edit tx)
-  most = filings.report_around(edit tx, request, known, now).most_to_pledge(request.place_id, parts)
+  town = filings.report_around(edit tx, request, known, now)
+  most = town.most_by(:pledge, request.place_id, parts)
   if new.quantity > most {
     fail error.conflict("at most {most} more can be pledged there", code: "more_than_open")
   }

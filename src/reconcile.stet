@@ -4,6 +4,7 @@ part figures, proofs/published
 
 import format { Flat }
 import json { Json }
+import sql { Row }
 import ./catalog { Amount, Catalog, Counts, Line, amount_of }
 import ./counting { Balance, Column, Ledger, Supply, Town, Village }
 import ./doubts { Doubt }
@@ -15,6 +16,7 @@ pub data Promised { item: Text, supply: Supply }
 // A place's transfers of one item or pack, without any that were cancelled. `sent` is all that has
 // left it. The others are of the transfers to it.
 pub data Moved { item: Text, sent: Amount = 0, arriving: Amount = 0, arrived: Amount = 0 }
+pub Moved is Row
 
 // One place's request, at the revision that's in force, and the pledges and transfers of any of its
 // revisions.
@@ -471,27 +473,37 @@ pub fn report(filings: TownFilings, known: Catalog) -> TownReport {
   }
 }
 
-// The most that may be pledged to a place of something that holds these parts. That's enough to
+// The ways to give a place more, each with its own limit.
+pub type Way = pledge | transfer
+
+fn Need.room(self, way: Way) -> Amount {
+  match way {
+    :pledge => @can_pledge
+    :transfer => @can_receive
+  }
+}
+
+// The most that may be given to a place of something that holds these parts. That's enough to
 // fill the part that takes the most, since a pack can't be split.
-pub fn TownReport.most_to_pledge(self, place_id: Int, parts: [Line]) -> Int {
+pub fn TownReport.most_by(self, way: Way, place_id: Int, parts: [Line]) -> Int {
   claim if @places.first_where(each => each.place_id == place_id) is some(place) {
     // So many leave no room for any of the parts, and one fewer would.
     result >= 0
-      and place.needs.all(need => need.is_filled_by(result, parts))
-      and (result == 0 or not place.needs.all(need => need.is_filled_by(result - 1, parts)))
+      and place.needs.all(need => need.is_filled_by(way, result, parts))
+      and (result == 0 or not place.needs.all(need => need.is_filled_by(way, result - 1, parts)))
   }
 
   place = @places.first_where(each => each.place_id == place_id) else panic("it has a request")
   var most = 0
   for need in place.needs {
     part = parts.first_where(each => each.item == need.item) else continue
-    most = max(most, need.can_pledge.ceil_div(part.quantity))
+    most = max(most, need.room(way).ceil_div(part.quantity))
   }
 
   most
 }
 
-spec fn Need.is_filled_by(self, quantity: Int, parts: [Line]) -> Bool {
+spec fn Need.is_filled_by(self, way: Way, quantity: Int, parts: [Line]) -> Bool {
   part = parts.first_where(each => each.item == @item) else return true
-  quantity * part.quantity >= @can_pledge
+  quantity * part.quantity >= if way == :pledge { @can_pledge } else { @can_receive }
 }

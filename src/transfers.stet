@@ -1,0 +1,81 @@
+// A place sends goods that it holds to another in the same disaster.
+import error
+import json { Json }
+import sql { Row }
+import server/db { Tx }
+import server/http { Created }
+import server/row
+import server/row_ids { Id }
+import server/verbs { Verbs }
+import ./access { Bearer, Transfers, User }
+import ./catalog { Amount, Line }
+import ./fields { Code, Quantity }
+import ./filings
+import ./items
+import ./lists
+import ./requests { Request }
+
+pub fn add_routes(edit router: http.Router<Bearer>) {
+  router.query("GET /transfers/:id", show_transfer)
+  router.with(filings.room_for_a_town, group => { group.change("POST /transfers", send) })
+}
+
+type Status = in_transit | confirmed | cancelled
+Status is Json
+Status is Row
+
+data Transfer is Json, Row {
+  id: Id<Transfers>,
+  from_request_id: Int,
+  to_request_id: Int,
+  item: Text,
+  quantity: Amount,
+  delivered: Amount?,  // It's none until it's confirmed.
+  status: Status,
+}
+
+fn show_transfer(user: User, edit tx: Tx, id: Int) -> Transfer {
+  error.found(tx.find<Transfer>(access.visible_transfers(user), id))
+}
+
+data NewTransfer is Json {
+  from_request_id: Int,
+  to_request_id: Int,
+  item: Code,
+  quantity: Quantity,
+}
+
+fn send(user: User, edit tx: Tx, new: NewTransfer) -> Created<Transfer> {
+  own = access.transfers_to_send(user)
+  sender = named_request(edit tx, "from_request_id", new.from_request_id)
+  user.check_acts_for(sender.place_id, :officer)
+  destination = named_request(edit tx, "to_request_id", new.to_request_id)
+  if destination.id == sender.id or destination.disaster_id != sender.disaster_id {
+    fail fields.invalid("to_request_id", "isn't another request in the same disaster")
+  }
+
+  known = items.load_catalog(edit tx)
+  goods = Line { item: new.item, quantity: new.quantity }
+  lists.check_listed(known, new.item, "item")
+  lists.check_size(known.count([goods]), "quantity")
+
+  // Both ends are read in the transfer's own transaction. So two transfers can't both take the same
+  // goods, or fill the same need.
+  if not filings.can_give_up(edit tx, sender.id, goods, known) {
+    fail error.conflict("the place doesn't hold that much", code: "more_than_held")
+  }
+
+  most = filings.most_to_receive(edit tx, destination, new.item, known)
+  if new.quantity > most {
+    fail error.conflict("at most {most} more can be sent there", code: "more_than_needed")
+  }
+
+  Created(row.required(tx.execute_one<Transfer>("""
+    insert into {own} (from_request_id, to_request_id, item, quantity)
+    values ({sender.id}, {destination.id}, {new.item}, {new.quantity}) returning *
+    """)))
+}
+
+fn named_request(edit tx: Tx, field: Str, id: Int) -> Request {
+  error.check_field(field, tx.find<Request>(access.requests(), id), "isn't a request")
+}

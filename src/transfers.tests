@@ -1,0 +1,140 @@
+import tasks
+import server/scenarios { TestClient }
+import ./helpers {
+  Figures, Palo, agency, includes, make_place, make_user, need_at, send_delivery, send_pledge,
+  send_request, send_revision, send_shipment, send_transfer, set_up_palo, total_of, with_server,
+}
+
+with scenarios
+
+// The places and their requests are made in the same order, so they have the same ids.
+const palo = 1
+const baras = 2
+const cogon = 3
+const tanauan = 4
+
+// Palo's request is revised, and still includes both villages in full.
+fn revise_palo(lines: [(Str, Int)]) {
+  overlaps = [includes(baras, "water", 400), includes(cogon, "water", 300)]
+  expect send_revision(agency(), palo, 1, lines, overlaps).status() == 201
+}
+
+fn donate(request_id: Int, item: Str, quantity: Int) {
+  pledge_id = send_pledge(agency(), request_id, item, quantity).int_at("id")
+  shipment_id = send_shipment(agency(), pledge_id, quantity).int_at("id")
+  expect send_delivery(agency(), shipment_id, quantity).status() == 200
+}
+
+fn tanauan_asks(quantity: Int) {
+  expect send_request(agency(), tanauan, [("water", quantity)]).int_at("id") == tanauan
+}
+
+// Baras asks for 400 liters, and Cogon for 300. Palo asks for 1,000, includes both, and has had
+// them from a donor. The scene is given Palo's officer.
+fn with_water_at_palo(scene: fn(TestClient)) {
+  with_server(() => {
+    expect set_up_palo() == Palo { town: palo, baras, cogon } and make_place("Tanauan") == tanauan
+    overlaps = [includes(baras, "water", 400), includes(cogon, "water", 300)]
+    _ = send_request(agency(), palo, [("water", 1000)], overlaps)
+    _ = send_request(agency(), baras, [("water", 400)])
+    _ = send_request(agency(), cogon, [("water", 300)])
+    donate(palo, "water", 1000)
+    scene(make_user("ann", "officer", palo))
+  })
+}
+
+fn water_at(place_id: Int) -> Figures { need_at(place_id, "water") }
+
+test "goods leave a town at once, and its village waits while they're on the road" {
+  with_water_at_palo(mayor => {
+    expect water_at(baras) is Figures { waiting: 400, can_receive: 400, .. }
+    expect water_at(cogon) is Figures { waiting: 300, can_receive: 300, .. }
+    expect total_of("water") is Figures { unmet: 0, waiting: 700, .. }
+
+    sent = send_transfer(mayor, palo, baras, 400)
+    expect sent.status() == 201
+    expect sent.body
+      == `{"id":1,"from_request_id":1,"to_request_id":2,"item":"water",`
+        + `"quantity":400,"status":"in_transit"}`
+    expect mayor.get("/transfers/1").body == sent.body
+    expect water_at(palo) is Figures {
+      received: 1000,
+      transferred_out: 400,
+      delivered: 600,
+      in_transit: 400,
+      open: 0,
+      ..,
+    }
+
+    expect water_at(baras).waiting == 400
+    expect send_transfer(mayor, palo, baras, 1).text_at("code") == "more_than_needed"
+  })
+}
+
+test "goods go to another town ahead of its pledges, and may reopen the sender's need" {
+  with_water_at_palo(mayor => {
+    tanauan_asks(500)
+    _ = send_pledge(agency(), tanauan, "water", 100)
+    revise_palo([("water", 800)])
+    expect water_at(palo).surplus == 200
+    expect water_at(tanauan) is Figures { can_receive: 500, can_pledge: 400, .. }
+
+    expect send_transfer(mayor, palo, tanauan, 200).status() == 201
+    expect water_at(palo) is Figures { delivered: 800, surplus: 0, .. }
+    expect water_at(tanauan) is Figures { in_transit: 200, pledged: 100, open: 200, .. }
+    expect send_pledge(agency(), tanauan, "water", 201).status() == 409
+
+    expect send_transfer(mayor, palo, tanauan, 301).text_at("code") == "more_than_needed"
+    expect send_transfer(mayor, palo, tanauan, 300).status() == 201
+    expect water_at(palo).open == 300
+    expect water_at(tanauan) is Figures { in_transit: 500, pledged: 0, .. }
+  })
+}
+
+test "a transfer is from the sender's officer, to another request in its disaster" {
+  with_water_at_palo(mayor => {
+    for other in [
+      make_user("di", "donor"),
+      make_user("rey", "receiver", palo),
+      make_user("bo", "officer", baras),
+    ] {
+      expect send_transfer(other, palo, baras, 100).status() == 403
+    }
+
+    _ = agency().post("/disasters", `{"name":"Rai"}`)
+    elsewhere = send_request(agency(), baras, [("water", 400)], disaster_id: 2).int_at("id")
+    for to in [palo, elsewhere, 99] { expect send_transfer(mayor, palo, to, 100).status() == 400 }
+    expect send_transfer(mayor, 99, baras, 100).status() == 400
+    expect send_transfer(mayor, palo, baras, 100, "tea").status() == 400
+    for quantity in [0, 1_000_000_001] {
+      expect send_transfer(mayor, palo, baras, quantity).status() == 400
+    }
+
+    expect send_transfer(mayor, palo, baras, 50_000_001, "family_pack").status() == 400
+    expect send_transfer(mayor, palo, baras, 50_000_000, "family_pack").status() == 409
+    expect total_of("water").transferred_out == 0
+  })
+}
+
+// This runs many times, and loses a different reply each time.
+test "a retry doesn't send twice, even if a reply is lost" {
+  with_water_at_palo(mayor => {
+    keyed = mayor.with_header("idempotency-key", "k")
+    _ = simulate(only: [:lost_reply], () => send_transfer(keyed, palo, baras, 100))
+    expect send_transfer(keyed, palo, baras, 100).status() == 201
+    expect total_of("water").transferred_out == 100
+  })
+}
+
+test "transfers that are sent at once don't take the same goods, or fill the same need" {
+  (asked, refusal) = each((5000, "more_than_held"), (600, "more_than_needed"))
+  with_water_at_palo(mayor => {
+    tanauan_asks(asked)
+    replies = simulate(only: [], () => {
+      tasks.map_index(2, _ => send_transfer(mayor, palo, tanauan, min(asked, 1000) / 2 + 1))
+    })
+
+    expect replies.map(reply => reply.status()).sorted() == [201, 409]
+    expect replies.any(reply => reply.contains(refusal))
+  })
+}
