@@ -10,14 +10,20 @@ import server/verbs { Verbs }
 import ./access { Bearer, Shipments, User }
 import ./catalog { Amount }
 import ./database
-import ./fields { Paging, Portion, Quantity }
+import ./deliveries { Delivery, Load }
+import ./fields { Paging, Quantity }
 import ./filings
 import ./pledges { Pledge }
 
 pub fn add_routes(edit router: http.Router<Bearer>) {
   router.query("GET /shipments", list_shipments)
   router.change("POST /pledges/:id/shipments", ship)
-  router.change("PUT /shipments/:id/delivery", confirm)
+
+  // A correction counts all that the place holds.
+  router.with(
+    filings.room_for_a_town,
+    group => group.change("PUT /shipments/:id/delivery", confirm),
+  )
 }
 
 data Shipment is Json, Row {
@@ -91,26 +97,12 @@ fn time_of_shipping(edit tx: Tx, pledge: Pledge) -> Moment {
   max(now, filings.last_pledged_at(edit tx, pledge.request_id) else now)
 }
 
-data Delivery is Json { quantity: Portion }
-
-// A shipment has one delivery, so confirming it again adds nothing. What didn't arrive is lost, and
-// is an open need again.
 fn confirm(user: User, edit tx: Tx, id: Int, delivery: Delivery) -> Shipment {
   shipments = access.shipments_to_confirm(user)
   shipment = find(edit tx, user, id)
-  if delivery.quantity > shipment.quantity {
-    fail fields.invalid("quantity", "is more than the {shipment.quantity} that were shipped")
-  }
-
-  if shipment.delivered is some(earlier) {
-    if earlier == delivery.quantity { return shipment }
-    if not user.is_agency() {
-      fail error.conflict(
-        "it was confirmed as {earlier}, which only the agency can correct",
-        code: "already_confirmed",
-      )
-    }
-  }
+  Shipment { request_id, item, quantity, delivered, .. } = shipment
+  Load { request_id, item, quantity, delivered }.check_count(edit tx, user, delivery.quantity)
+  if delivered == some(delivery.quantity) { return shipment }
 
   tx.must_change("""
     update {shipments}

@@ -138,3 +138,38 @@ test "transfers that are sent at once don't take the same goods, or fill the sam
     expect replies.any(reply => reply.contains(refusal))
   })
 }
+
+test "a donor's delivery can't be corrected to less than has been sent on" {
+  with_water_at_palo(mayor => {
+    _ = send_transfer(mayor, palo, baras, 400)
+    _ = send_transfer(mayor, palo, cogon, 300)
+    refused = send_delivery(agency(), 1, 699)
+    expect refused.status() == 409 and refused.text_at("code") == "already_sent_on"
+    expect send_delivery(agency(), 1, 700).status() == 200
+    expect water_at(palo) is Figures { delivered: 0, in_transit: 700, open: 300, .. }
+  })
+}
+
+test "a correction of packs needs each of their contents to be there still" {
+  with_water_at_palo(mayor => {
+    revise_palo([("water", 1000), ("family_pack", 10)])
+    donate(palo, "family_pack", 10)
+    _ = send_revision(agency(), baras, 1, [("rice", 100)])
+    expect send_transfer(mayor, palo, baras, 49, "rice").status() == 201
+    expect send_delivery(agency(), 2, 8).text_at("code") == "already_sent_on"
+    expect send_delivery(agency(), 2, 9).status() == 200
+  })
+}
+
+test "a transfer and a correction that come at once don't both take the same goods" {
+  with_water_at_palo(mayor => {
+    statuses = simulate(only: [], () => {
+      tasks.map_index(2, i => {
+        if i == 0 { return send_transfer(mayor, palo, baras, 400).status() }
+        send_delivery(agency(), 1, 399).status()
+      })
+    })
+
+    expect statuses == [201, 409] or statuses == [409, 200]
+  })
+}
