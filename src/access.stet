@@ -319,3 +319,11 @@ pub fn transfers_to_send(user: User) -> sql.Writable<Transfers, sql.Everyone> {
     :donor | :receiver => fail error.forbidden("only an officer or the agency may do that")
   }
 }
+
+pub fn transfers_to_confirm(user: User) -> sql.Writable<Transfers, sql.Everyone> {
+  match user.role {
+    :agency => Transfers.rows()
+    :receiver => Transfers.rows().where("to_request_id in (select id from {own_requests(user)})")
+    :donor | :officer => fail error.forbidden("only a receiver or the agency may do that")
+  }
+}

@@ -5,9 +5,9 @@ import server/scenarios { anonymous }
 import server/test_db
 import server/two_worlds
 import ./helpers {
-  account_body, agency, includes, make_items, make_place, make_user, send_delivery, send_pledge,
-  send_request, send_review, send_revision, send_shipment, send_transfer, set_up_palo, with_rows,
-  with_server,
+  account_body, agency, includes, make_items, make_place, make_user, send_arrival, send_delivery,
+  send_pledge, send_request, send_review, send_revision, send_shipment, send_transfer, set_up_palo,
+  with_rows, with_server,
 }
 
 with scenarios
@@ -56,6 +56,9 @@ fn set_up_town(name: Str) -> Customer {
   _ = send_delivery(receiver, send_shipment(donor, pledge_id, 1).int_at("id"), 1)
   _ = send_shipment(donor, pledge_id, 1)
   expect send_transfer(officer, id, village_request, 2).status() == 201
+  _ = send_arrival(agency(), send_transfer(officer, id, village_request, 5).int_at("id"), 5)
+  _ = send_arrival(receiver, send_transfer(villager, village_request, id, 1).int_at("id"), 1)
+  expect send_transfer(villager, village_request, id, 1).status() == 201
 
   Customer {
     people: [officer, villager, donor, receiver],
@@ -67,6 +70,8 @@ fn set_up_town(name: Str) -> Customer {
       ([villager], "select * from request where place_id <> {village}"),
       ([officer, receiver], "select * from pledge"),
       ([donor], "select * from transfer"),
+      ([officer, villager], "select * from transfer where delivered is not null"),
+      ([receiver], "select * from transfer where to_request_id <> {id}"),
       ([officer, donor], "select * from shipment where delivered is not null"),
     ],
   }

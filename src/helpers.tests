@@ -193,3 +193,7 @@ pub fn send_transfer(
   body = json.object().put("from_request_id", from).put("to_request_id", to).put("item", item)
   client.post("/transfers", body.put("quantity", quantity).finish())
 }
+
+pub fn send_arrival(client: TestClient, transfer_id: Int, quantity: Int) -> Reply {
+  client.put("/transfers/{transfer_id}/delivery", json.object().put("quantity", quantity).finish())
+}

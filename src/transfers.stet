@@ -1,4 +1,5 @@
-// A place sends goods that it holds to another in the same disaster.
+// A place sends goods that it holds to another in the same disaster, whose receiver confirms what
+// arrived.
 import error
 import json { Json }
 import sql { Row }
@@ -9,6 +10,7 @@ import server/row_ids { Id }
 import server/verbs { Verbs }
 import ./access { Bearer, Transfers, User }
 import ./catalog { Amount, Line }
+import ./deliveries { Delivery, Load }
 import ./fields { Code, Quantity }
 import ./filings
 import ./items
@@ -16,8 +18,11 @@ import ./lists
 import ./requests { Request }
 
 pub fn add_routes(edit router: http.Router<Bearer>) {
-  router.query("GET /transfers/:id", show_transfer)
-  router.with(filings.room_for_a_town, group => { group.change("POST /transfers", send) })
+  router.query("GET /transfers/:id", find)
+  router.with(filings.room_for_a_town, group => {
+    group.change("POST /transfers", send)
+    group.change("PUT /transfers/:id/delivery", confirm)
+  })
 }
 
 type Status = in_transit | confirmed | cancelled
@@ -34,7 +39,11 @@ data Transfer is Json, Row {
   status: Status,
 }
 
-fn show_transfer(user: User, edit tx: Tx, id: Int) -> Transfer {
+fn Transfer.load(self) -> Load {
+  Load { request_id: @to_request_id, item: @item, quantity: @quantity, delivered: @delivered }
+}
+
+fn find(user: User, edit tx: Tx, id: Int) -> Transfer {
   error.found(tx.find<Transfer>(access.visible_transfers(user), id))
 }
 
@@ -78,4 +87,18 @@ fn send(user: User, edit tx: Tx, new: NewTransfer) -> Created<Transfer> {
 
 fn named_request(edit tx: Tx, field: Str, id: Int) -> Request {
   error.check_field(field, tx.find<Request>(access.requests(), id), "isn't a request")
+}
+
+fn place_of(edit tx: Tx, request_id: Int) -> Int {
+  row.required(tx.find<Request>(access.requests(), request_id)).place_id
+}
+
+fn confirm(user: User, edit tx: Tx, id: Int, delivery: Delivery) -> Transfer {
+  before = find(user, edit tx, id)
+  user.check_acts_for(place_of(edit tx, before.to_request_id), :receiver)
+  before.load().check_count(edit tx, user, delivery.quantity)
+
+  after = Transfer { ..copy before, delivered: delivery.quantity, status: :confirmed }
+  tx.save(access.transfers_to_confirm(user), before, after)
+  after
 }

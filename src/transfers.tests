@@ -1,8 +1,9 @@
 import tasks
-import server/scenarios { TestClient }
+import server/scenarios { TestClient, move_clock }
 import ./helpers {
-  Figures, Palo, agency, includes, make_place, make_user, need_at, send_delivery, send_pledge,
-  send_request, send_revision, send_shipment, send_transfer, set_up_palo, total_of, with_server,
+  Figures, Palo, agency, includes, make_place, make_user, need_at, send_arrival, send_delivery,
+  send_pledge, send_request, send_revision, send_shipment, send_transfer, set_up_palo, total_of,
+  with_server,
 }
 
 with scenarios
@@ -45,6 +46,12 @@ fn with_water_at_palo(scene: fn(TestClient)) {
 
 fn water_at(place_id: Int) -> Figures { need_at(place_id, "water") }
 
+fn check_baras_is_served() {
+  expect water_at(baras) is Figures { received: 0, transferred_in: 400, waiting: 0, .. }
+  expect total_of("water")
+    is Figures { need: 1000, received: 1000, delivered: 1000, waiting: 300, .. }
+}
+
 test "goods leave a town at once, and its village waits while they're on the road" {
   with_water_at_palo(mayor => {
     expect water_at(baras) is Figures { waiting: 400, can_receive: 400, .. }
@@ -68,6 +75,10 @@ test "goods leave a town at once, and its village waits while they're on the roa
 
     expect water_at(baras).waiting == 400
     expect send_transfer(mayor, palo, baras, 1).text_at("code") == "more_than_needed"
+
+    confirmed = send_arrival(make_user("rey", "receiver", baras), 1, 400)
+    expect confirmed.text_at("status") == "confirmed" and confirmed.int_at("delivered") == 400
+    check_baras_is_served()
   })
 }
 
@@ -171,5 +182,61 @@ test "a transfer and a correction that come at once don't both take the same goo
     })
 
     expect statuses == [201, 409] or statuses == [409, 200]
+  })
+}
+
+test "a transfer is confirmed once, what didn't arrive is lost, and only the agency corrects it" {
+  with_water_at_palo(mayor => {
+    receiver = make_user("rey", "receiver", baras)
+    _ = send_transfer(mayor, palo, baras, 400)
+    move_clock(1000h)
+    expect send_arrival(receiver, 1, 450).status() == 400
+    expect send_arrival(receiver, 1, 350).status() == 200
+    expect water_at(palo) is Figures { delivered: 950, open: 50, .. }
+    expect water_at(baras) is Figures { waiting: 50, can_receive: 50, can_pledge: 50, .. }
+
+    expect send_arrival(receiver, 1, 350).status() == 200
+    expect send_arrival(receiver, 1, 400).text_at("code") == "already_confirmed"
+    expect send_arrival(agency(), 1, 400).status() == 200
+    check_baras_is_served()
+  })
+}
+
+test "packs are made up and opened, and a row stays once its goods have gone" {
+  with_water_at_palo(mayor => {
+    revise_palo([("water", 1000), ("rice", 150)])
+    donate(palo, "rice", 150)
+    _ = send_revision(agency(), baras, 1, [("water", 390)])
+    for (packs, refusal) in [(26, "more_than_held"), (21, "more_than_needed")] {
+      refused = send_transfer(mayor, palo, baras, packs, "family_pack")
+      expect refused.status() == 409 and refused.text_at("code") == refusal
+    }
+
+    expect send_transfer(mayor, palo, baras, 20, "family_pack").status() == 201
+    _ = send_arrival(agency(), 1, 20)
+    expect water_at(baras).surplus == 10
+    expect need_at(baras, "rice") is Figures { requested: 0, transferred_in: 120, surplus: 120, .. }
+    expect water_at(palo).open == 10 and need_at(palo, "rice").open == 120
+
+    _ = send_transfer(make_user("bo", "officer", baras), baras, palo, 120, "rice")
+    _ = send_arrival(make_user("rey", "receiver", palo), 2, 120)
+    expect need_at(baras, "rice") is Figures { transferred_in: 120, surplus: 0, .. }
+    expect total_of("rice")
+      is Figures { received: 150, delivered: 150, transferred_in: 240, transferred_out: 240, .. }
+  })
+}
+
+test "only the destination's receivers confirm a transfer" {
+  with_water_at_palo(mayor => {
+    _ = send_transfer(mayor, palo, baras, 100)
+    for other in [mayor, make_user("rey", "receiver", palo), make_user("bo", "officer", baras)] {
+      expect send_arrival(other, 1, 100).status() == 403
+    }
+
+    for outsider in [make_user("cy", "receiver", cogon), make_user("di", "donor")] {
+      expect send_arrival(outsider, 1, 100).status() == 404
+    }
+
+    expect total_of("water").transferred_in == 0
   })
 }
