@@ -71,7 +71,9 @@ fn set_up_town(name: Str) -> Customer {
       ([officer, receiver], "select * from pledge"),
       ([donor], "select * from transfer"),
       ([officer, villager], "select * from transfer where delivered is not null"),
-      ([receiver], "select * from transfer where to_request_id <> {id}"),
+      ([receiver], "select * from transfer where (to_request_id <> {id} or status = 'cancelled')"),
+      ([officer], "select * from transfer where from_request_id <> {id}"),
+      ([villager], "select * from transfer where from_request_id <> {village_request}"),
       ([officer, donor], "select * from shipment where delivered is not null"),
     ],
   }

@@ -197,3 +197,7 @@ pub fn send_transfer(
 pub fn send_arrival(client: TestClient, transfer_id: Int, quantity: Int) -> Reply {
   client.put("/transfers/{transfer_id}/delivery", json.object().put("quantity", quantity).finish())
 }
+
+pub fn send_cancellation(client: TestClient, transfer_id: Int) -> Reply {
+  client.post("/transfers/{transfer_id}/cancellation", "")
+}

@@ -22,6 +22,7 @@ pub fn add_routes(edit router: http.Router<Bearer>) {
   router.with(filings.room_for_a_town, group => {
     group.change("POST /transfers", send)
     group.change("PUT /transfers/:id/delivery", confirm)
+    group.change("POST /transfers/:id/cancellation", cancel)
   })
 }
 
@@ -96,9 +97,32 @@ fn place_of(edit tx: Tx, request_id: Int) -> Int {
 fn confirm(user: User, edit tx: Tx, id: Int, delivery: Delivery) -> Transfer {
   before = find(user, edit tx, id)
   user.check_acts_for(place_of(edit tx, before.to_request_id), :receiver)
+  if before.status is :cancelled {
+    fail error.conflict("the transfer was cancelled", code: "transfer_cancelled")
+  }
+
   before.load().check_count(edit tx, user, delivery.quantity)
 
   after = Transfer { ..copy before, delivered: delivery.quantity, status: :confirmed }
   tx.save(access.transfers_to_confirm(user), before, after)
+  after
+}
+
+// Makes it count for nothing, at both ends.
+fn cancel(user: User, edit tx: Tx, id: Int) -> Transfer {
+  before = find(user, edit tx, id)
+  user.check_acts_for(place_of(edit tx, before.from_request_id), :officer)
+  if before.status is :cancelled { return before }
+  if before.status is :confirmed and not user.is_agency() {
+    fail error.conflict(
+      "it was confirmed, so only the agency can cancel it",
+      code: "already_confirmed",
+    )
+  }
+
+  before.load().check_not_sent_on(edit tx, 0)
+
+  after = Transfer { ..copy before, status: :cancelled }
+  tx.save(access.transfers_to_send(user), before, after)
   after
 }

@@ -1,9 +1,9 @@
 import tasks
-import server/scenarios { TestClient, move_clock }
+import server/scenarios { TestClient, anonymous, move_clock }
 import ./helpers {
-  Figures, Palo, agency, includes, make_place, make_user, need_at, send_arrival, send_delivery,
-  send_pledge, send_request, send_revision, send_shipment, send_transfer, set_up_palo, total_of,
-  with_server,
+  Figures, Palo, agency, includes, make_place, make_user, need_at, send_arrival, send_cancellation,
+  send_delivery, send_pledge, send_request, send_revision, send_shipment, send_transfer,
+  set_up_palo, total_of, with_server,
 }
 
 with scenarios
@@ -238,5 +238,81 @@ test "only the destination's receivers confirm a transfer" {
     }
 
     expect total_of("water").transferred_in == 0
+  })
+}
+
+fn every_figure() -> Text { anonymous().get("/disasters/1/advisory").json_at("towns") }
+
+test "a cancelled transfer counts for nothing, and only the agency cancels a confirmed one" {
+  with_water_at_palo(mayor => {
+    (at_first, receiver) = (every_figure(), make_user("cy", "receiver", cogon))
+    _ = send_transfer(mayor, palo, cogon, 300)
+    for _ in 0..2 {
+      cancelled = send_cancellation(mayor, 1)
+      expect cancelled.status() == 200 and cancelled.text_at("status") == "cancelled"
+    }
+
+    expect every_figure() == at_first
+    expect send_arrival(receiver, 1, 300).status() == 409
+
+    _ = send_transfer(mayor, palo, cogon, 300)
+    expect send_arrival(receiver, 2, 300).status() == 200
+    expect send_cancellation(mayor, 2).status() == 409
+    for client in [agency(), agency(), mayor] {
+      expect send_cancellation(client, 2).status() == 200
+    }
+
+    expect send_arrival(agency(), 2, 300).text_at("code") == "transfer_cancelled"
+    expect every_figure() == at_first
+  })
+}
+
+test "a transfer can't be cancelled or corrected to less than has been sent on" {
+  with_water_at_palo(mayor => {
+    _ = send_transfer(mayor, palo, baras, 400)
+    _ = send_transfer(mayor, palo, cogon, 300)
+    _ = send_delivery(agency(), 1, 700)
+    _ = send_arrival(agency(), 1, 400)
+    _ = send_revision(agency(), baras, 1, [])
+    expect water_at(baras).surplus == 400
+    expect send_transfer(make_user("bo", "officer", baras), baras, palo, 300).status() == 201
+
+    for refused in [send_cancellation(agency(), 1), send_arrival(agency(), 1, 299)] {
+      expect refused.status() == 409 and refused.text_at("code") == "already_sent_on"
+    }
+
+    expect send_arrival(agency(), 1, 300).status() == 200
+    expect water_at(palo) is Figures { in_transit: 600, open: 400, .. }
+  })
+}
+
+test "only the sender's officers cancel a transfer" {
+  with_water_at_palo(mayor => {
+    _ = send_transfer(mayor, palo, baras, 100)
+    for other in [make_user("rey", "receiver", palo), make_user("bo", "officer", baras)] {
+      expect send_cancellation(other, 1).status() == 403
+    }
+
+    for outsider in [make_user("cy", "officer", cogon), make_user("di", "donor")] {
+      expect send_cancellation(outsider, 1).status() == 404
+    }
+
+    expect total_of("water").transferred_out == 100
+  })
+}
+
+test "when a transfer is cancelled and confirmed at once, one of them stands" {
+  with_water_at_palo(mayor => {
+    receiver = make_user("rey", "receiver", baras)
+    _ = send_transfer(mayor, palo, baras, 400)
+    statuses = simulate(only: [], () => {
+      tasks.map_index(2, i => {
+        if i == 0 { return send_cancellation(mayor, 1).status() }
+        send_arrival(receiver, 1, 400).status()
+      })
+    })
+
+    expect statuses.sorted() == [200, 409]
+    expect water_at(baras).waiting == if statuses[0] == 200 { 400 } else { 0 }
   })
 }
