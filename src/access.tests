@@ -90,6 +90,10 @@ fn set_up_with_examples(name: Str) -> Customer {
     expect donor.get("{list}?limit=1&after={next}").status() == 200
   }
 
+  officer = customer.people[0]
+  next_transfer = officer.get("/transfers?limit=1").text_at("next")
+  expect officer.get("/transfers?limit=1&after={next_transfer}").status() == 200
+
   parts = `[{"item":"rice","quantity":1},{"item":"tarp","quantity":2}]`
   for (path, body) in [
     ("/accounts", account_body("{name} clerk", "agency")),

@@ -3,7 +3,7 @@
 import error
 import json { Json }
 import sql { Row }
-import server/db { Tx }
+import server/db { Page, Tx }
 import server/http { Created }
 import server/row
 import server/row_ids { Id }
@@ -11,13 +11,14 @@ import server/verbs { Verbs }
 import ./access { Bearer, Transfers, User }
 import ./catalog { Amount, Line }
 import ./deliveries { Delivery, Load }
-import ./fields { Code, Quantity }
+import ./fields { Code, Paging, Quantity }
 import ./filings
 import ./items
 import ./lists
 import ./requests { Request }
 
 pub fn add_routes(edit router: http.Router<Bearer>) {
+  router.query("GET /transfers", list_transfers)
   router.query("GET /transfers/:id", find)
   router.with(filings.room_for_a_town, group => {
     group.change("POST /transfers", send)
@@ -46,6 +47,18 @@ fn Transfer.load(self) -> Load {
 
 fn find(user: User, edit tx: Tx, id: Int) -> Transfer {
   error.found(tx.find<Transfer>(access.visible_transfers(user), id))
+}
+
+data Filter is http.Query { request_id: Int? = none, status: Status? = none }
+
+fn list_transfers(user: User, edit tx: Tx, filter: Filter, paging: Paging) -> Page<Transfer> {
+  var rows = access.visible_transfers(user)
+  if filter.request_id is some(id) {
+    rows = rows.where_any(["from_request_id = {id}", "to_request_id = {id}"])
+  }
+
+  if filter.status is some(status) { rows = rows.where("status = {status}") }
+  tx.page<Transfer>(rows, "id", paging.page())
 }
 
 data NewTransfer is Json {

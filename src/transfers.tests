@@ -316,3 +316,52 @@ test "when a transfer is cancelled and confirmed at once, one of them stands" {
     expect water_at(baras).waiting == if statuses[0] == 200 { 400 } else { 0 }
   })
 }
+
+fn listed_for(client: TestClient, query: Str = "") -> List<Int> {
+  page = client.get("/transfers?{query}")
+  List.filled_by(page.int_at("items.size"), at => page.int_at("items.{at}.id"))
+}
+
+test "a transfer is shown to its two places' people and the agency, and to nobody else" {
+  with_water_at_palo(mayor => {
+    _ = send_transfer(mayor, palo, baras, 100)
+    for insider in [
+      agency(),
+      mayor,
+      make_user("rey", "receiver", palo),
+      make_user("bo", "officer", baras),
+      make_user("ria", "receiver", baras),
+    ] {
+      expect insider.get("/transfers/1").status() == 200 and listed_for(insider) == [1]
+    }
+
+    for outsider in [
+      make_user("cy", "officer", cogon),
+      make_user("flo", "receiver", cogon),
+      make_user("di", "donor"),
+    ] {
+      expect outsider.get("/transfers/1").status() == 404
+      expect listed_for(outsider) == [] and listed_for(outsider, "request_id={palo}") == []
+    }
+
+    expect anonymous().get("/transfers").status() == 401
+  })
+}
+
+test "the list is paged, and goes by either end and by status" {
+  with_water_at_palo(mayor => {
+    _ = send_arrival(agency(), send_transfer(mayor, palo, baras, 100).int_at("id"), 100)
+    _ = send_cancellation(mayor, send_transfer(mayor, palo, cogon, 100).int_at("id"))
+    _ = send_transfer(agency(), baras, cogon, 50)
+    _ = send_transfer(mayor, palo, baras, 100)
+
+    expect listed_for(agency(), "request_id={baras}") == [1, 3, 4]
+    expect listed_for(mayor) == [1, 2, 4] and listed_for(mayor, "request_id={cogon}") == [2]
+    expect Status.all.map(status => listed_for(agency(), "status={status}")) == [[3, 4], [1], [2]]
+    expect mayor.get("/transfers?status=lost").status() == 400
+
+    villager = make_user("bo", "officer", baras)
+    next = villager.get("/transfers?limit=2").text_at("next")
+    expect listed_for(villager, "limit=2") == [1, 3] and listed_for(villager, "after={next}") == [4]
+  })
+}
