@@ -1,10 +1,11 @@
 // A slow, plain model of the service, which calls none of its code. It keeps a list with an entry
 // for each unit of need, and ticks them off one at a time.
 import json { Json }
-import server/scenarios { anonymous, move_clock }
+import server/scenarios { Reply, anonymous, move_clock }
 import ./helpers {
-  Figures, SentOverlap, ShownDoubt, ShownTown, agency, figures_for, make_place, send_delivery,
-  send_pledge, send_request, send_review, send_revision, send_shipment, set_up_palo, with_server,
+  Figures, SentOverlap, ShownDoubt, ShownTown, agency, figures_for, make_place, send_arrival,
+  send_cancellation, send_transfer, send_delivery, send_pledge, send_request, send_review,
+  send_revision, send_shipment, set_up_palo, with_server,
 }
 
 with scenarios
@@ -84,7 +85,15 @@ data Filed { id: Int, revision: Int, asked: Asked, spoken: Map<(Site, Goods), Sp
 data Promise { id: Int, spot: Spot, goods: Goods, unshipped: Int, lapses_in_hours: Int }
 data Load { id: Int, spot: Spot, goods: Goods, quantity: Int, arrived: Int? = none }
 
-data Model { filed: Map<Spot, Filed> = Map(), promises: List<Promise> = [], loads: List<Load> = [] }
+// A transfer is a load that comes from another place.
+data Move { from: Spot, load: Load, is_cancelled: Bool = false }
+
+data Model {
+  filed: Map<Spot, Filed> = Map(),
+  promises: List<Promise> = [],
+  loads: List<Load> = [],
+  moves: List<Move> = [],
+}
 
 // One unit of need. It's counted at one place, and may be met at either of two.
 data Unit { counted_at: Site, or_at: Site }
@@ -117,15 +126,30 @@ fn Model.needs(self, town: Spot, item: Goods) -> List<Unit> {
 
 type Counting = arrived | sent | promised
 
-fn Model.stock(self, spot: Spot, item: Goods, counting: Counting) -> Int {
-  sent = @loads.filter(load => load.spot == spot).sum(load => {
+fn brought_by(loads: [Load], spot: Spot, item: Goods, counting: Counting) -> Int {
+  loads.filter(load => load.spot == spot).sum(load => {
     holds(load.goods, item)
       * (load.arrived else if counting == :arrived { 0 } else { load.quantity })
   })
+}
 
+fn Model.live_moves(self) -> List<Move> { @moves.filter(move => not move.is_cancelled) }
+fn Model.moved_loads(self) -> List<Load> { @live_moves().map(move => move.load) }
+
+fn Model.moved_out(self, spot: Spot, item: Goods) -> Int {
+  moves = @live_moves().filter(move => move.from == spot)
+  moves.sum(move => move.load.quantity * holds(move.load.goods, item))
+}
+
+fn Model.stock(self, spot: Spot, item: Goods, counting: Counting) -> Int {
+  sent = brought_by(@loads + @moved_loads(), spot, item, counting) - @moved_out(spot, item)
   if counting != :promised { return sent }
   live = @promises.filter(each => each.spot == spot and each.lapses_in_hours > 0)
   sent + live.sum(each => each.unshipped * holds(each.goods, item))
+}
+
+fn Model.is_overdrawn(self) -> Bool {
+  spots.any(spot => plain_goods.any(item => @stock(spot, item, :arrived) < 0))
 }
 
 // The units of need and of stock that are left once the villages have handed out their stock, and
@@ -224,7 +248,8 @@ type Sayings = List<Said> where it.size <= 3
 
 fn Said.about(self, town: Site) -> Site { town.villages()[@village % town.villages().size] }
 
-// The first number of an `ask`, a `review` or a `pledge` is its place in `spots`.
+// The first number of an `ask`, a `review` or a `pledge` is its place in `spots`, and so are the
+// first two of a `transfer`.
 type Action =
   | ask(Few, Asked, Sayings)
   | review(Few, Sayings)
@@ -233,6 +258,9 @@ type Action =
   | confirm(Few, Few)
   | withdraw(Few)
   | wait_40_hours
+  | transfer(Few, Few, Goods, Few)
+  | arrive(Few, Few)
+  | cancel(Few)
 
 type Actions = List<Action> where it.size <= 16
 
@@ -329,6 +357,38 @@ fn Model.ship(edit self, which: Size, quantity: Int) {
   }
 }
 
+fn Model.transfer(edit self, from: Spot, to: Spot, goods: Goods, quantity: Int) {
+  sender = @filed.get(from) else return
+  destination = @filed.get(to) else return
+  reply = send_transfer(agency(), sender.id, destination.id, quantity, goods.name)
+  var move = Move { from, load: Load { id: 0, spot: to, goods, quantity } }
+  is_last_one_needed = plain_goods.any(item => {
+    holds(goods, item) > 0 and (quantity - 1) * holds(goods, item) < @can_receive(to, item)
+  })
+
+  if from == to or from.storm != to.storm {
+    expect reply.status() == 400
+  } else if (Model { ..self, moves: @moves + [move] }).is_overdrawn() {
+    expect reply.text_at("code") == "more_than_held"
+  } else if not is_last_one_needed {
+    expect reply.text_at("code") == "more_than_needed"
+  } else {
+    expect reply.status() == 201
+    move.load.id = reply.int_at("id")
+    @moves.push(move)
+  }
+}
+
+// A confirmation or a cancellation stands unless it would leave a place with less than nothing.
+fn Model.settle(edit self, take next: Model, reply: Reply) {
+  if next.is_overdrawn() {
+    expect reply.text_at("code") == "already_sent_on"
+  } else {
+    expect reply.status() == 200
+    self = next
+  }
+}
+
 fn Model.take_step(edit self, action: Action) {
   match action {
     :ask(spot, asked, said) => @ask(spots[spot], asked, said)
@@ -337,10 +397,28 @@ fn Model.take_step(edit self, action: Action) {
       @pledge(spots[spot], line, goods, if goods == :water { few * 5 + 1 } else { few + 1 })
     :ship(which, few) => @ship(which, few + 1)
     :confirm(which, lost) => if not @loads.is_empty() {
-      edit load = @loads[which % @loads.size]
+      var next = copy self
+      edit load = next.loads[which % @loads.size]
       arrived = max(load.quantity - lost / 3, 0)
-      expect send_delivery(agency(), load.id, arrived).status() == 200
       load.arrived = arrived
+      reply = send_delivery(agency(), load.id, arrived)
+      @settle(next, reply)
+    }
+    :transfer(from, to, goods, few) => @transfer(spots[from], spots[to], goods, few + 1)
+    :arrive(which, lost) => if not @moves.is_empty() {
+      var next = copy self
+      edit move = next.moves[which % @moves.size]
+      arrived = max(move.load.quantity - lost / 3, 0)
+      move.load.arrived = arrived
+      reply = send_arrival(agency(), move.load.id, arrived)
+      if move.is_cancelled { expect reply.status() == 409 } else { @settle(next, reply) }
+    }
+    :cancel(which) => if not @moves.is_empty() {
+      var next = copy self
+      edit move = next.moves[which % @moves.size]
+      move.is_cancelled = true
+      reply = send_cancellation(agency(), move.load.id)
+      @settle(next, reply)
     }
     :withdraw(which) => if not @promises.is_empty() {
       edit promise = @promises[which % @promises.size]
@@ -379,15 +457,19 @@ fn Model.figures(self, storm: Storm, sites: [Site], item: Goods) -> Figures {
     in_transit: unmet - unsent,
     pledged: unsent - open,
     open,
-    received: sites.sum(site => @stock(Spot { storm, site }, item, :arrived)),
+    received: sites.sum(site => brought_by(@loads, Spot { storm, site }, item, :arrived)),
     surplus: towns.sum(town => @left(town, item, :arrived).spare.count(site => sites.has(site))),
+    transferred_in: sites.sum(
+      site => brought_by(@moved_loads(), Spot { storm, site }, item, :arrived)
+    ),
+    transferred_out: sites.sum(site => @moved_out(Spot { storm, site }, item)),
     waiting,
   }
 }
 
 fn Model.row(self, spot: Spot, item: Goods) -> Figures? {
   row = @figures(spot.storm, [spot.site], item)
-  if row.requested + row.received == 0 { return none }
+  if row.requested + row.received + row.transferred_in == 0 { return none }
   open = @open_after(spot, item, 0, item)
   ends = if spot.site == spot.site.town() { spot.site.villages() } else { [spot.site] }
   Figures {
@@ -432,7 +514,15 @@ fn Model.check(self) {
 
     all = json.decode<ShownTotals>(agency().get("/disasters/{storm.id()}/totals").body)
     for item in plain_goods {
-      expect figures_for(all.totals, item.name) == @figures(storm, Site.all, item)
+      total = figures_for(all.totals, item.name)
+      expect total == @figures(storm, Site.all, item)
+
+      // Moving goods never makes more.
+      on_the_road_or_lost = @moved_loads().filter(load => load.spot.storm == storm).sum(load => {
+        (load.quantity - (load.arrived else 0)) * holds(load.goods, item)
+      })
+
+      expect total.received == total.delivered + total.surplus + on_the_road_or_lost
     }
   }
 }
@@ -461,12 +551,14 @@ const opening: List<Action> = [
   :ship(4, 0),
 ]
 
-fn check_after_each(actions: [Action]) {
+fn check_after_each(actions: [Action], before: [Action] = []) {
   with_server(() => {
     set_up_world()
     var model = Model {}
     for action in opening { model.take_step(action) }
     expect model.filed.size == 5 and model.loads.size == 5
+    for action in before { model.take_step(action) }
+    expect model.moves.size == before.count(action => action is :transfer(_, _, _, _))
     model.check()
     for action in actions {
       model.take_step(action)
@@ -503,4 +595,46 @@ test "it agrees through deliveries, reviews, revisions and lapses" {
     :ship(0, 0),
     :ask(4, Asked {}, []),
   ])
+}
+
+// Every place in Palo then holds goods, and Cogon has sent on most of what a transfer brought it.
+const goods_on_the_move: List<Action> = [
+  :confirm(0, 0),
+  :confirm(2, 0),
+  :confirm(3, 0),
+  :transfer(1, 2, :kit, 1),
+  :arrive(0, 0),
+  :transfer(2, 4, :water, 4),
+  :transfer(0, 1, :water, 8),
+  :transfer(4, 0, :water, 1),
+]
+
+test "it agrees while goods are sent from place to place" (actions: Actions) {
+  set_time_limit(5m)
+  check_after_each(actions, before: goods_on_the_move)
+}
+
+test "it agrees through transfers, their losses, corrections and cancellations" {
+  actions: List<Action> = [
+    :arrive(0, 3),
+    :cancel(0),
+    :transfer(0, 1, :family_pack, 0),
+    :transfer(1, 6, :water, 0),
+    :transfer(1, 4, :kit, 3),
+    :transfer(1, 4, :kit, 1),
+    :confirm(0, 9),
+    :confirm(0, 6),
+    :arrive(2, 6),
+    :arrive(4, 0),
+    :ask(1, Asked {}, []),
+    :transfer(0, 1, :rice, 0),
+    :transfer(1, 0, :water, 9),
+    :wait_40_hours,
+    :cancel(1),
+    :arrive(1, 0),
+    :cancel(0),
+    :ask(0, Asked {}, []),
+  ]
+
+  check_after_each(actions, before: goods_on_the_move)
 }
