@@ -302,5 +302,71 @@ pub Migrations is db.Schema {
         create index transfer_by_destination on transfer (to_request_id, id)
         """,
     ),
+    db_rules.on_insert(
+      "transfer_is_within_its_disaster",
+      "transfer",
+      """
+        new.status = 'in_transit' and new.from_request_id <> new.to_request_id
+        and (select disaster_id from request where id = new.from_request_id)
+          = (select disaster_id from request where id = new.to_request_id)
+        """,
+    ).ignorable(),
+    db_rules.on_update(
+      "transfer_is_only_settled",
+      "transfer",
+      """
+        old.status <> 'cancelled' and new.status <> 'in_transit'
+        and (new.from_request_id, new.to_request_id, new.item, new.quantity)
+          = (old.from_request_id, old.to_request_id, old.item, old.quantity)
+        """,
+    ).ignorable(),
+    db_rules.on_delete("transfer_is_kept", "transfer", "false").ignorable(),
+    // The advisory relies on this, and an older build that's still serving would correct a delivery
+    // without looking. It isn't one of db_rules, for the same reason as check_overlaps. So it only
+    // covers a race between serializable transactions, as all of the server's are.
+    db.step(
+      "check_holdings",
+      """
+        create function check_holdings() returns trigger language plpgsql as $$
+        declare
+          holder bigint;
+        begin
+          if tg_table_name = 'shipment' then
+            holder := (select request_id from pledge where id = new.pledge_id);
+          elsif tg_op = 'INSERT' then
+            holder := new.from_request_id;
+          else
+            holder := new.to_request_id;
+          end if;
+
+          if exists (
+            select from content join (
+              select item as code, sum(amount) as amount from (
+                select item, delivered as amount from pledge join shipment on pledge_id = pledge.id
+                where request_id = holder
+                union all
+                select item, delivered from transfer
+                where to_request_id = holder and status = 'confirmed'
+                union all
+                select item, -quantity from transfer
+                where from_request_id = holder and status <> 'cancelled') flows
+              group by item) goods using (code)
+            group by content.item having sum(amount * content.quantity) < 0)
+          then
+            raise sqlstate '23R01' using constraint = 'no_place_holds_less_than_nothing';
+          end if;
+
+          return null;
+        end $$;
+        create constraint trigger check_sender after insert on transfer
+          deferrable initially deferred for each row execute function check_holdings();
+        create constraint trigger check_destination after update on transfer
+          deferrable initially deferred for each row when (old.status = 'confirmed')
+          execute function check_holdings();
+        create constraint trigger check_correction after update on shipment
+          deferrable initially deferred for each row when (new.delivered < old.delivered)
+          execute function check_holdings()
+        """,
+    ).ignorable(),
   ]
 }

@@ -4,8 +4,8 @@ import server/db
 import server/scenarios { move_clock }
 import server/test_db
 import ./helpers {
-  agency, includes, make_place, send_delivery, send_pledge, send_request, send_revision,
-  send_shipment, set_up_palo, with_server,
+  agency, includes, make_place, send_arrival, send_transfer, send_delivery, send_pledge,
+  send_request, send_revision, send_shipment, set_up_palo, with_server,
 }
 
 with scenarios
@@ -201,5 +201,59 @@ test "a shipment can't be dated back to before its pledge lapsed" {
     move_clock(72h)
     expect outcome(["insert into shipment values (9, 1, 1, now() - interval '1 day')"])
       == "shipment_is_dated_now"
+  })
+}
+
+// Palo has had 4 liters. It sent 3 to Baras (transfer 1), which confirmed them and is sending 2
+// back (transfer 2).
+fn with_transfers(scene: fn()) {
+  with_shipments(() => {
+    expect send_transfer(agency(), 1, 2, 3).status() == 201
+    expect send_arrival(agency(), 1, 3).status() == 200
+    expect send_transfer(agency(), 2, 1, 2).status() == 201
+    scene()
+  })
+}
+
+fn sending(values: Sql) -> Text { outcome(["insert into transfer values (9, {values})"]) }
+
+test "a transfer begins in transit, stays between its requests, and is cancelled for good" {
+  with_transfers(() => {
+    _ = agency().post("/disasters", `{"name":"Rai"}`)
+    _ = send_request(agency(), 2, [("water", 30)], disaster_id: 2)
+    refused: List<Sql> = [
+      "1, 1, 'water', 1",
+      "1, 3, 'water', 1",
+      "1, 2, 'water', 1, 1, 'confirmed'",
+    ]
+    for values in refused { expect sending(values) == "transfer_is_within_its_disaster" }
+
+    changes: List<Sql> = ["to_request_id = 3", "quantity = 1", "item = 'rice'"]
+    for change in changes {
+      expect outcome(["update transfer set status = 'cancelled', {change} where id = 2"])
+        == "transfer_is_only_settled"
+    }
+
+    expect outcome(["update transfer set delivered = 4 where id = 1"]) != "saved"
+    expect outcome(["delete from transfer where id = 2"]) == "transfer_is_kept"
+    expect outcome(["update transfer set status = 'cancelled' where id = 2"]) == "saved"
+    expect outcome(["update transfer set status = 'confirmed', delivered = 2 where id = 2"])
+      == "transfer_is_only_settled"
+  })
+}
+
+test "no place holds less than nothing, once its packs are opened" {
+  with_transfers(() => {
+    broken = "no_place_holds_less_than_nothing"
+    expect sending("1, 2, 'water', 2") == broken
+    expect sending("1, 2, 'family_pack', 1") == broken
+    expect outcome(["update shipment set delivered = 2 where id = 1"]) == broken
+    expect outcome(["update transfer set delivered = 1 where id = 1"]) == broken
+    expect outcome(["update transfer set status = 'cancelled' where id = 1"]) == broken
+
+    expect sending("1, 2, 'water', 1") == "saved"
+    expect outcome(["update transfer set delivered = 2 where id = 1"]) == "saved"
+    expect outcome(["update transfer set status = 'cancelled'"]) == "saved"
+    expect outcome(["update shipment set delivered = 0 where id = 1"]) == "saved"
   })
 }
