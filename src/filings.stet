@@ -15,8 +15,8 @@ import ./reconcile { Filing, Moved, Promised, TownFilings, TownReport }
 import ./requests { Request }
 
 // A town has an entry for each place that has filed and for each overlap. It also has one for each
-// of the contents of all that a place asks for or has been pledged, and so at least one for each
-// row.
+// of the contents of all that a place asks for, has been pledged, has sent or has been sent, and so
+// at least one for each row.
 pub data TownSize { id: Int, entries: Size }
 pub TownSize is Row
 
@@ -38,11 +38,18 @@ pub fn sizes(edit tx: Tx, disaster_id: Int, town_ids: [Int]) -> List<TownSize> {
         select town_id, request_id, item from {requests}
         join {access.lines()} on line.request_id = request.id and line.revision = request.revision
         union all
-        select distinct town_id, request_id, item from {requests}
-        join {access.pledges_to_count()} on pledge.request_id = request.id
+        select town_id, id, item from (
+          select town_id, request.id, revision, item from {requests}
+          join {access.pledges_to_count()} on pledge.request_id = request.id
+          union
+          select town_id, request.id, revision, item from {requests}
+          join {access.transfers_to_count()} on from_request_id = request.id
+          union
+          select town_id, request.id, revision, item from {requests}
+          join {access.transfers_to_count()} on to_request_id = request.id) given
         where not exists (
           select from {access.lines()}
-          where (line.request_id, line.revision, line.item) = (request.id, request.revision, pledge.item))) goods
+          where (line.request_id, line.revision, line.item) = (given.id, given.revision, given.item))) goods
       group by town_id, goods.item) counts
     group by town_id order by town_id
     """)

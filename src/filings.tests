@@ -3,7 +3,7 @@ import server/test_db
 import ./counting { Supply }
 import ./helpers {
   agency, shown_town, includes, leaves_out, send_revision, send_delivery, send_pledge, send_request,
-  send_shipment, set_up_palo, with_server,
+  send_shipment, send_transfer, send_cancellation, set_up_palo, with_server,
 }
 
 with scenarios
@@ -143,6 +143,32 @@ test "a town's size goes by its places, rows and overlaps, and not by the catalo
     with db.Pool = db.new_pool(), db.Db = test_db.of_scene() {
       found = db.snapshot(tx => sizes(edit tx, 1, [palo.town]))
       expect found.map(town => town.entries) == [3 + rows + overlap_count]
+    }
+  })
+}
+
+test "goods count toward a town's size once at each end of their transfers" {
+  with_server(() => {
+    palo = set_up_palo()
+    _ = send_request(agency(), palo.baras, [("water", 100), ("rice", 100)])
+    _ = send_request(agency(), palo.cogon, [("water", 100)])
+    for (item, quantity) in [("water", 100), ("rice", 100)] {
+      pledge_id = send_pledge(agency(), 1, item, quantity).int_at("id")
+      _ = send_delivery(
+        agency(),
+        send_shipment(agency(), pledge_id, quantity).int_at("id"),
+        quantity,
+      )
+    }
+
+    with db.Pool = db.new_pool(), db.Db = test_db.of_scene() {
+      for (item, entries) in [("water", 5), ("family_pack", 9), ("family_pack", 9)] {
+        expect send_transfer(agency(), 1, 2, 1, item).status() == 201
+        expect db.snapshot(tx => sizes(edit tx, 1, [palo.town]))[0].entries == entries
+      }
+
+      for id in [2, 3] { _ = send_cancellation(agency(), id) }
+      expect db.snapshot(tx => sizes(edit tx, 1, [palo.town]))[0].entries == 5
     }
   })
 }
