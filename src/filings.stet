@@ -38,13 +38,13 @@ pub fn sizes(edit tx: Tx, disaster_id: Int, town_ids: [Int]) -> List<TownSize> {
         select town_id, request_id, item from {requests}
         join {access.lines()} on line.request_id = request.id and line.revision = request.revision
         union all
-        select town_id, id, item from (
+        select distinct town_id, id, item from (
           select town_id, request.id, revision, item from {requests}
           join {access.pledges_to_count()} on pledge.request_id = request.id
-          union
+          union all
           select town_id, request.id, revision, item from {requests}
           join {access.transfers_to_count()} on from_request_id = request.id
-          union
+          union all
           select town_id, request.id, revision, item from {requests}
           join {access.transfers_to_count()} on to_request_id = request.id) given
         where not exists (
@@ -61,7 +61,7 @@ fn requests_in(disaster_id: Int, town_ids: [Int]) -> sql.Rows<Requests> {
 
 // For a route that works out whole towns. With the longest texts, the largest that README.md allows
 // for is far beyond the defaults.
-pub const room_for_a_town = http.Options { cpu: 20s, memory: 2 << 30 }
+pub const room_for_a_town = http.Options { cpu: 30s, memory: 3 << 30 }
 
 // Several towns together are never more work than the largest town that README.md allows for.
 const max_entries = 200_000

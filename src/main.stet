@@ -19,6 +19,7 @@ import ./items
 import ./disasters
 import ./places
 import ./transfers
+import ./filings
 
 fn add_routes(edit router: http.Router<Bearer>) {
   accounts.add_routes(edit router)
@@ -51,6 +52,10 @@ pub fn main() {
   // Transactions behave as if they ran one at a time, across all copies of the server. So what a
   // handler has checked is still true when it commits.
   var opened = db.open_from_settings(db.all_serializable())
+
+  // A pledge or a transfer may work out a whole town between two statements. The largest that
+  // README.md allows for takes half of the default 3 s, and larger ones are served too.
+  opened.idle_transaction_timeout = filings.room_for_a_town.cpu
   opened.migrate<database.Migrations>()
 
   // Up to four cores serve requests. They share what's created above, and the database's

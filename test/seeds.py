@@ -46,3 +46,11 @@ def add_disaster(name, lists):
         where disaster_id = {disaster}
     """)
     return disaster, dict(zip(sorted(lists), ids))
+
+
+def sql_unchecked(tables, text):
+    """For piles of rows, where checking the database's rules for each would take too long."""
+    def triggers(verb):
+        return "".join(f"alter table {table} {verb} trigger user;\n" for table in tables)
+
+    return sql(f"{triggers('disable')}{text};\n{triggers('enable')}")
