@@ -78,3 +78,25 @@ fn add_parts(edit counts: Counts, parts: [Line], units: Amount) {
     counts[part.item] = amount_of(counts, part.item) + units * part.quantity
   }
 }
+
+pub fn add_all(edit counts: Counts, more: Counts) {
+  claim every item: Text {
+    amount_of(counts, item) == amount_of(old counts, item) + amount_of(more, item)
+      and counts.has(item) == ((old counts).has(item) or more.has(item))
+  }
+
+  for item, amount in more { counts[item] = amount_of(counts, item) + amount }
+}
+
+// There has to be enough of each. An item stays listed when none of it is left.
+pub fn take_all(edit counts: Counts, gone: Counts) {
+  claim every item: Text {
+    amount_of(counts, item) == amount_of(old counts, item) - amount_of(gone, item)
+      and counts.has(item) == ((old counts).has(item) or gone.has(item))
+  }
+
+  for item, amount in gone {
+    counts[item] =
+      Amount.of(amount_of(counts, item) - amount) else panic("no more is taken than there is")
+  }
+}

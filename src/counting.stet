@@ -353,6 +353,15 @@ pub spec fn Town.includes_no_more_than_it_asks(self) -> Bool {
   @villages.sum(village => village.included) <= @requested
 }
 
+// If each place's supply begins with what its ledger says that it holds, the town's sums agree too.
+pub proof fn held_is_delivered_or_surplus(town: Town) {
+  require town.supply.delivered == town.ledger.held()
+  require every village in town.villages { village.supply.delivered == village.ledger.held() }
+
+  claim town.sum(:delivered) + town.sum(:surplus)
+    == town.sum(:received) + town.sum(:transferred_in) - town.sum(:transferred_out)
+}
+
 // Removing overlaps never makes anyone's need vanish, as long as the town hasn't said that it
 // includes more than it asks for.
 pub proof fn no_need_is_hidden(town: Town) {

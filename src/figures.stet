@@ -103,12 +103,8 @@ fn Filing.stock(self, known: Catalog) -> Stock {
   transferred_out = @count(:transferred_out, known)
 
   var held = copy received
-  for item, amount in transferred_in { held[item] = amount_of(held, item) + amount }
-  for item, amount in transferred_out {
-    held[item] =
-      Amount.of(amount_of(held, item) - amount) else panic("no place holds less than nothing")
-  }
-
+  catalog.add_all(edit held, transferred_in)
+  catalog.take_all(edit held, transferred_out)
   Stock { received, transferred_in, transferred_out, held }
 }
 
@@ -157,6 +153,10 @@ fn Filing.count(self, flow: Flow, known: Catalog) -> Counts {
     :in_transit => @promised.map(each => Line { item: each.item, quantity: each.supply.in_transit })
       + @moved.map(each => Line { item: each.item, quantity: each.arriving })
     :pledged => @promised.map(each => Line { item: each.item, quantity: each.supply.pledged })
+  }
+
+  prove every item: Text { known.amount_in(lines, item) == @has(flow, item, known) } by {
+    cases flow
   }
 
   known.count(lines.filter(line => line.quantity > 0))

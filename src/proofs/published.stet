@@ -59,8 +59,8 @@ pub proof fn need_is_counted_once(
   total_is_sum(shown.totals, item, town, :need)
 }
 
-// No more is shown as delivered than receivers have confirmed, whatever has been pledged or
-// shipped. And one village's plenty never hides what another lacks.
+// No more is shown as delivered than the places hold, whatever has been pledged or is on the
+// road. And one village's plenty never hides what another lacks.
 pub proof fn only_deliveries_count(
   shown: TownReport,
   filings: TownFilings,
@@ -80,6 +80,55 @@ pub proof fn only_deliveries_count(
   total_is_sum(totals, item, town, :delivered)
   total_is_sum(totals, item, town, :surplus)
   total_is_sum(totals, item, town, :unmet)
+}
+
+// Moving goods never makes more. What donors have delivered is all still there, but for what has
+// been sent out and hasn't come in.
+pub proof fn moving_makes_no_more(
+  shown: TownReport,
+  filings: TownFilings,
+  known: Catalog,
+  item: Text,
+  town: Town,
+) {
+  require shown.is_of(filings, known), filings.come_to(town, item, known)
+
+  spec totals = shown.totals
+  claim figure_in(totals, item, :received)
+    == figure_in(totals, item, :delivered)
+      + figure_in(totals, item, :surplus)
+      + figure_in(totals, item, :transferred_out)
+      - figure_in(totals, item, :transferred_in)
+
+  total_is_sum(totals, item, town, :received)
+  total_is_sum(totals, item, town, :delivered)
+  total_is_sum(totals, item, town, :surplus)
+  total_is_sum(totals, item, town, :transferred_out)
+  total_is_sum(totals, item, town, :transferred_in)
+  counting.held_is_delivered_or_surplus(town)
+}
+
+// A village whose need its town has included is shown as waiting until it holds all that it asks
+// for, whatever its town holds and whatever is on the road.
+pub proof fn waits_until_it_holds(
+  shown: TownReport,
+  filings: TownFilings,
+  known: Catalog,
+  item: Text,
+  town: Town,
+  at: Size,
+) {
+  require shown.is_of(filings, known),
+    filings.come_to(town, item, known),
+    at < filings.villages.size
+
+  spec filing = filings.villages[at]
+
+  require town.villages[at].included > 0, filing.holds(item, known) < filing.asks(item, known)
+
+  claim any need in shown.places[filings.first_village() + at].needs {
+    need.item == item and need.balance.value.waiting > 0
+  }
 }
 
 // The list for review has every doubtful overlap, and no other.
@@ -143,6 +192,7 @@ proof fn row_is_only_one(place: PlaceReport, item: Str, column: Column, at: Size
 
 proof fn empty_town_row(town: Town, column: Column) {
   require town.includes_no_more_than_it_asks(), town.requested == 0, town.supply.delivered == 0
+  require town.ledger == Ledger {}
   claim town.row(column) == 0
 }
 
