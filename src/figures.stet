@@ -155,9 +155,8 @@ fn Filing.count(self, flow: Flow, known: Catalog) -> Counts {
     :pledged => @promised.map(each => Line { item: each.item, quantity: each.supply.pledged })
   }
 
-  prove every item: Text { known.amount_in(lines, item) == @has(flow, item, known) } by {
-    cases flow
-  }
+  // Without this step, the search reaches its limit.
+  prove every item: Text { known.amount_in(lines, item) == @has(flow, item, known) }
 
   known.count(lines.filter(line => line.quantity > 0))
 }
