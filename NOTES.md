@@ -11,6 +11,7 @@ SPEC.md is a brief, so these were decided without the owner.
 - **Who may read the advisory?** Anyone, since the service is there to publish it. It names no donor or officer.
 - **What does someone get for confirming or cancelling a transfer that isn't theirs to?** 404 if they can't see it, whatever their role, and 403 if they can.
 - **What's left of a confirmed transfer that the agency cancels?** It still shows its `delivered`, which counts for nothing. Cancelling it again gets 200, for the sender's officers too.
+- **What if a town has many millions of shipments?** The limit on a town doesn't name them, and nothing bounds how many parts a pledge is shipped in. The database adds them up for each call, so rule 11 can't hold for any number.
 
 ## Rules that must always hold
 1. A need that is included in a town's request is counted once in every total, in the largest city too, and no need is dropped.

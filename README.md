@@ -1,6 +1,6 @@
 # Relief Requests Counted Once
 
-An HTTP service for a disaster agency. Villages and towns ask for goods, donors pledge and ship them, and receivers confirm what arrives. The service removes the overlaps that towns declare, counts packs by their contents, releases stale pledges, and publishes what is still needed in each place. It keeps its data in Postgres 14 or later, which any number of copies can share. NOTES.md has the decisions that the brief left open.
+An HTTP service for a disaster agency. Villages and towns ask for goods, donors pledge and ship them, and receivers confirm what arrives. Places then send goods on to those that are waiting. The service removes the overlaps that towns declare, counts packs by their contents, releases stale pledges, and publishes what is still needed in each place. It keeps its data in Postgres 14 or later, which any number of copies can share. NOTES.md has the decisions that the brief left open.
 
 ## Running it
 
@@ -39,8 +39,13 @@ Of water, the `need` is 1,100, with 200 `delivered`, 300 `pledged` and 600 `open
     api /requests/2/reviews --json '{"replaces": 1,
       "overlaps": [{"village_id": 2, "item": "water", "included": 300, "separate": 100}]}'
 
+The village is still `waiting` for 300 liters. The town sends on the 200 that it holds, and the village confirms them:
+
+    api /transfers --json '{"from_request_id": 2, "to_request_id": 1, "item": "water", "quantity": 200}'
+    api /transfers/1/delivery -X PUT --json '{"quantity": 200}'
+
 ## Routes
-Send a token as `Authorization: Bearer …`. Each list but `/items` takes `limit`, and `after` with the last page's `next`. A write that's repeated within a day with the same `Idempotency-Key` header is only done once, so send one with each pledge and shipment.
+Send a token as `Authorization: Bearer …`. Each list but `/items` takes `limit`, and `after` with the last page's `next`. A write that's repeated within a day with the same `Idempotency-Key` header is only done once, so send one with each pledge, shipment and transfer.
 
 | Route | Who, besides the agency | Body or query |
 |-|-|-|
@@ -58,6 +63,10 @@ Send a token as `Authorization: Bearer …`. Each list but `/items` takes `limit
 | `PUT /shipments/:id/delivery` | The place's receivers | The `quantity` that arrived |
 | `GET /pledges`, `/pledges/:id` | Its donor, and the place's people | `request_id`? |
 | `GET /shipments` | The same | `request_id`?, `pledge_id`?, `is_confirmed`? |
+| `POST /transfers` | The sending place's officers | `from_request_id`, `to_request_id`, `item`, `quantity` |
+| `PUT /transfers/:id/delivery` | The destination's receivers | The `quantity` that arrived |
+| `POST /transfers/:id/cancellation` | The sending place's officers, until it's confirmed | Makes it count for nothing |
+| `GET /transfers`, `/transfers/:id` | Its two places' people | `request_id`? (either end), `status`? (`in_transit`, `confirmed` or `cancelled`) |
 | `GET /requests`, `/requests/:id`, `/requests/:id/revisions/:number` | Anyone signed in | `disaster_id`?, `place_id`?, `town_id`? |
 | `GET /places`, `/items` | Anyone signed in | `town_id`? for places |
 | `GET /disasters/:id/totals` | Anyone signed in | Adds up all of the towns |
@@ -65,22 +74,25 @@ Send a token as `Authorization: Bearer …`. Each list but `/items` takes `limit
 | `GET /disasters`, `/healthz` | The public | |
 
 ## How large a town may be
-A town of up to **200,000 rows** is published, added into the totals and open to pledges, with any overlaps and doubts that it may have. A row is one place and one plain item that it asks for or has received. The rest of the catalog doesn't count. A town may have up to **50,000 overlaps**, with its packs opened, which is 50 items for each of 1,000 villages.
+A town of up to **200,000 each of rows, requests, lines, pledges and transfers** in a disaster is published, added into the totals and open to pledges and transfers, with any overlaps and doubts that it may have. A row is one place and one plain item that it asks for or has had, from a donor or by a transfer. The rest of the catalog doesn't count. Lines are those of the revisions in force, and transfers are those to or from any of its places. A town may have up to **50,000 overlaps**, with its packs opened, which is 50 items for each of 1,000 villages.
 
-No request is refused for its town's rows. A larger town is served too, so long as a call about it takes no more than 2 GiB of memory, 20 s of CPU time and 30 s in all. One of 538,200 rows is tested. Give each copy at least 4 GiB, since a page of 200,000 rows with the longest texts is 350 MB of JSON.
+Nothing is refused for passing those 200,000. A larger town is served too, so long as a call about it takes no more than 3 GiB of memory and 30 s. One of 538,200 rows is tested. Give each copy at least 4 GiB, since a page of 200,000 rows with the longest texts is 370 MB of JSON, and 8 GiB for a town of millions of rows. A transaction may compute for all of its 30 s, so a copy that freezes holds its locks that long.
 
 ## Reading the advisory
-Each town has its `totals`, its `places` with a row for each plain item, and the overlaps that are `for_review`.
+Each town has its `totals`, its `places` with a row for each plain item, and the overlaps that are `for_review`. A place *holds* its `received`, plus `transferred_in`, less `transferred_out`.
 
 | Field | Meaning |
 |-|-|
 | `requested` | What the current list asks for, with its packs opened |
 | `overlap` | The part of a village's request that's counted in its town's row |
 | `need` | `requested` less `overlap` |
-| `delivered`, `unmet` | The parts of `need` that confirmed deliveries have and haven't met |
-| `in_transit`, `pledged`, `open` | The parts of `unmet` that are shipped, only promised, and taken by nobody |
-| `received`, `surplus` | All that was confirmed at the place, and the delivered goods that meet no need |
+| `delivered`, `unmet` | The parts of `need` that the goods which are held do and don't meet |
+| `in_transit`, `pledged`, `open` | The parts of `unmet` that are on the road from a donor or another place, only promised, and taken by nobody |
+| `received`, `surplus` | All that donors have delivered to the place, and the goods that are held and meet no need |
+| `transferred_in`, `transferred_out` | What was confirmed at the place by transfers, and all that it has sent, arrived or not |
+| `waiting` | A village's `requested` less what it holds, kept between 0 and its `overlap`. A town's own row has 0 |
 | `can_pledge` | How much more the place could use. A village's includes what's open of its overlap, so don't add these up |
+| `can_receive` | How much may be transferred to the place. A village's is `requested` less what it holds and all that's on the road to it, and at least 0. A town's is `unmet` less `in_transit`. Don't add these up either |
 | `is_doubtful` | The row is one end of an overlap in `for_review` |
 
 What's sent to a village meets its own part first, and then its overlap, which shows in the town's row.
@@ -89,27 +101,30 @@ An overlap is `undeclared` if the village asks for more than the town has called
 
 ## What's proved, and what's tested
 ### Proved
-The proofs begin at the rows that have been read from the database, and end at the records that are written as JSON. They hold for every call that returns, so they say nothing if a sum doesn't fit in 64 bits or a code isn't in the catalog.
+The proofs begin at the rows that have been read from the database, and end at the records that are written as JSON. They hold for every call that returns, so they say nothing if a sum doesn't fit in 64 bits, a code isn't in the catalog, or the rows have a place holding less than nothing. Those calls fail.
 
-For a town's part of the advisory, given its places' lists, overlaps and pledges (`reconcile.report`):
-- Each place that has filed is shown, with one row for each item that it asks for or has received. Every number in that row is exactly what the table above describes, with packs counted by their contents, and so is `is_doubtful`.
+For a town's part of the advisory, given its places' lists, overlaps, pledges and sums of transfers (`reconcile.report`):
+- Each place that has filed is shown, with one row for each item that it asks for or has had. Every number in that row is exactly what the table above describes, with packs counted by their contents, and so is `is_doubtful`.
 - In every row and total, `requested` is `overlap` plus `need`, `need` is `delivered` plus `unmet`, and `unmet` is `in_transit` plus `pledged` plus `open`.
+- In the town's total, `received` is `delivered` plus `surplus` plus `transferred_out`, less `transferred_in`. That a disaster's difference between those two is just what transfers have on the road or have lost is only tested.
+- A village that has an overlap is `waiting` until it holds all that it asks for, whatever is on the road.
 
 These also rely on what the database keeps true, that a place has one request and a town includes no more than it asks for (src/proofs/published.stet):
 - The places' rows add up to the town's total, in each of its columns.
 - That total counts an included need once. It's never below the town's request, or below its villages' together, and one village's surplus never hides another's need.
-- Each unit that arrived is counted once, as delivered or as surplus, and nothing that's only pledged or shipped is counted as either.
+- Each unit that's held is counted once, as delivered or as surplus, and nothing that's only pledged or on the road is counted as either.
 - `for_review` has every overlap that's `undeclared` or `outdated`, and no other, with the right `reason` and `at_stake`.
 
 For the other parts, each by itself:
 - Adding towns' reports to a disaster's totals adds exactly their totals, and lists each item once.
 - If a town's request really includes more of its villages' needs than it has said, and none that it called separate, the town's `need` is too high by no more than the sum of their `at_stake`.
 - Several towns are only worked out together if their entries come to at most 200,000, and no fewer are taken than fit. NOTES.md says what an entry is. Counting them is only tested.
-- More of an item that's pledged to a place makes the town's total less open by just that much, up to the place's `can_pledge`, and leaves as much unmet. The limit on a pledge is the fewest that would use up `can_pledge` for each of the contents that it's given.
+- More of an item that's pledged to a place makes the town's total less open by just that much, up to the place's `can_pledge`, and leaves as much unmet. The limit on a pledge is the fewest that would use up `can_pledge` for each of the contents that it's given, and the limit on a transfer is the same for `can_receive`.
+- The check on goods that a place sends, or that a correction or a cancellation takes back, passes just when it would leave the place with no less than nothing of every item.
 - A pledge's unshipped part counts as pledged until the moment that it lapses or is withdrawn, and never as delivered. What was shipped doesn't lapse.
 - Overlaps that are accepted are kept as their contents. A review replaces those that it names, even with zeros, and keeps the rest, dropping any that's two zeros.
 - The check on a town's overlaps passes just when there are at most 50,000, and they include no more of any item than the town asks for.
-- The check on who may file for a place passes just for its officers and the agency.
+- The check on who may file, send or cancel for a place passes just for its officers and the agency, and the one on who may confirm a transfer just for its receivers and the agency.
 
 ### Checked by the database, at each commit
 These aren't proved, but Postgres refuses a change that breaks one, whichever route or program makes it. src/database.stet has them. Most look at the change, so they weren't run on rows from before they were added.
@@ -118,15 +133,17 @@ These aren't proved, but Postgres refuses a change that breaks one, whichever ro
 - A town includes no more than it asks for, and only from its own villages. A village stays in its town, and a pack's contents can't be added to, changed or removed.
 - A pledge stays with its request, and can only be withdrawn. Shipments stay with their pledge, don't come to more than it, and aren't begun once it has lapsed or been withdrawn.
 - A shipment begins in transit. Its delivery is no more than was shipped, and can be corrected but not removed. So no revision can lose one.
+- A transfer begins in transit, between two requests of one disaster. It can only be confirmed, for no more than was sent, corrected or cancelled for good.
+- No transfer, correction or cancellation leaves a place holding less than nothing. Where two race, that needs both to be serializable, as the server's are.
 
 ### Only tested
-- The SQL that reads the revisions in force, adds up each pledge's shipments, and adds together the pledges that count alike, keeping lapsed and withdrawn ones apart.
+- The SQL that reads the revisions in force, adds up each pledge's shipments, and adds together the pledges that count alike, keeping lapsed and withdrawn ones apart. The same goes for adding up each transfer at both of its ends, unless it's cancelled.
 - That the totals and the advisory's pages have every town once.
 - That a town's memory goes by its rows and overlaps, and that the largest fits in a call's memory and time.
 - That valid overlaps aren't refused, including those that a request shows, and a pledge's `status`, `lost` and `released`.
-- That the routes hand the right values to the proved functions, and save and send what those return. That includes which contents a pledge's limit goes by.
+- That the routes hand the right values to the proved functions, and save and send what those return. That includes which contents a pledge's limit goes by, and which place and goods a transfer's checks are about.
 - Each row's `unit`, the order of the lists, and that no doubt is listed twice.
-- Who may do what, apart from the one check above, that a revoked token saves nothing, and that outsiders can't tell who made a pledge.
-- Callers who race: two donors for one need, two revisions, two receivers, and a shipment against its pledge's lapse.
+- Who may do what, apart from the checks above, who sees a transfer, that a revoked token saves nothing, and that outsiders can't tell who made a pledge.
+- Callers who race: two donors for one need, two revisions, two receivers, a shipment against its pledge's lapse, and transfers against each other, corrections and cancellations.
 
-The tests run the server on Postgres. They compare every figure that it publishes, for two towns in two disasters, with a model that lists each unit of need. Another tries every route as every role, and the scripts in test/ run two built copies with the longest lists, ten large towns, racing callers, a city of 897 villages and towns at every limit. Two of them need `psql`. slow/pile_of_pledges.py, which the gate doesn't run, gives one town 1,500,000 pledges.
+The tests run the server on Postgres. They compare every figure that it publishes, for two towns in two disasters, with a model that lists each unit of need. Another tries every route as every role, and the scripts in test/ run two built copies with the longest lists, ten large towns, racing callers, a city that supplies its 897 villages, and towns at every limit. All but one need `psql`. The gate doesn't run those in slow/, which give one town 1,500,000 pledges, another 5,800,000 rows, and a third 600,000 each of lines, pledges and transfers.
