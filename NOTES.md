@@ -9,9 +9,7 @@ SPEC.md is a brief, so these were decided without the owner.
 - **Does a shipment go stale?** No. It stays in transit, and its need stays unmet, until someone confirms what arrived, which may be nothing.
 - **What about goods that nobody pledged?** They can't be recorded. Goods only enter a disaster by a shipment, and a shipment is of a pledge.
 - **Who may read the advisory?** Anyone, since the service is there to publish it. It names no donor or officer.
-- **What does someone get for confirming or cancelling a transfer that isn't theirs to?** 404 if they can't see it, whatever their role, and 403 if they can.
-- **What's left of a confirmed transfer that the agency cancels?** It still shows its `delivered`, which counts for nothing. Cancelling it again gets 200, for the sender's officers too.
-- **What if a town has many millions of shipments?** The limit on a town doesn't name them, and nothing bounds how many parts a pledge is shipped in. The database adds them up for each call, so rule 11 can't hold for any number.
+- **Can a village move while its town has declared an overlap with it?** No. It gets 409 `overlap_declared` while the town's current revision in any disaster names it, even as `separate` or with two zeros. A move files no revision, so an included need would be counted in both towns (rule 1), and the old town's request would show an overlap that it can't send again (rule 12). The town or the agency first takes those back, by a review or a revision.
 
 ## Rules that must always hold
 1. A need that is included in a town's request is counted once in every total, in the largest city too, and no need is dropped.
@@ -25,19 +23,23 @@ SPEC.md is a brief, so these were decided without the owner.
 9. The rows of a town's places add up to its total, and the towns' totals to the disaster's.
 10. Once a token has been revoked or replaced, no transaction that begins afterward saves anything for it.
 11. While every town is within the limit that README.md gives, nothing that has been filed stops the advisory, the totals, a pledge or a transfer.
-12. The `lines` and `overlaps` that a request shows are accepted again as they are.
+12. The `lines` and `overlaps` that a request's current revision shows are accepted again as they are.
 13. Moving goods never makes more. In a disaster's totals, `received` is `delivered` plus `surplus` plus what transfers have on the road or have lost.
 14. No place ever holds less than nothing, even when callers race.
 15. Goods that are still on the road never count as delivered, or end a village's `waiting`.
 16. A transfer is shown only to its two places' people and the agency.
+17. A move loses nothing that the village has asked for, been promised, received or sent.
+18. At any moment a village is in just one town, the same in every disaster and every list, even when callers race.
 
 ## Other rules
-The owner has settled the first five.
+The owner has settled the first seven.
 - Accounts have no quotas, and readers have no rate limit.
 - A village's need stays marked when its town has included its whole request for villages that ask for less, or haven't filed.
 - Editing the database by hand isn't supported, so old rows need no check at startup.
 - Pledges in one town may take turns, so long as two donors never take the same need.
-- The limit on a town names 200,000 each of requests, lines, pledges and transfers. Nothing is refused for passing it, and what was served before there were transfers stays served.
+- The limit on a town names 200,000 each of requests, lines, pledges, shipments and transfers. Nothing is refused for passing it, not even a move, and what was served before it named shipments or transfers stays served.
+- Confirming or cancelling a transfer that isn't theirs to gets 404 for someone who can't see it, whatever their role, and 403 for someone who can.
+- A confirmed transfer that the agency cancels still shows its `delivered`, which counts for nothing. Cancelling it again gets 200, for the sender's officers too.
 - A place has one request in each disaster. A revision gives the whole need since the disaster began, including what has been delivered, and an empty list withdraws it.
 - A revision that leaves out `overlaps` declares none. One that doesn't name the current revision in `replaces` gets 409.
 - A town may declare an overlap before its village has filed. Nothing is removed or marked until the village does.
@@ -53,10 +55,12 @@ The owner has settled the first five.
 - A transfer is confirmed as a shipment is, and what didn't arrive is lost. The sender's officers may cancel it until then, and get 409 `already_confirmed` afterward. The agency may at any time. Confirming a cancelled one gets 409 `transfer_cancelled`.
 - A cancellation, or a correction of a transfer's or a donor's delivery, gets 409 `already_sent_on` if a place would then hold less than nothing.
 - A name can't begin or end with a space of any kind.
-- Disasters, places, items and packs can't be changed or removed, and nor can an account's role or place. Names are unique without regard to case or to how an accent was typed, among disasters, among towns and among one town's villages.
+- The agency may move a village to another town, which files no revision. It gets 409 `name_taken` if that town has a village of its name, and only otherwise `overlap_declared`. Moving it to the town that it's in always gets 200.
+- An earlier revision still shows its overlaps with a village that has since moved. They count for nothing, even if the village moves back.
+- Apart from a village's town, disasters, places, items and packs can't be changed or removed, and nor can an account's role or place. Names are unique without regard to case or to how an accent was typed, among disasters, among towns and among one town's villages.
 - A pack holds 1 to 50 plain items, up to 100,000 of each, and no other pack.
 - Quantities are whole numbers. A request, a pledge or a transfer comes to at most 1,000,000,000 of any item, with its packs opened. A request has at most 200 lines, and 50,000 overlaps with its packs opened. A review may send up to 100,000 entries, so that it can take them all back and declare others.
 - A page of the advisory has fewer than ten towns only if it's the last, or if the next would take it past 200,000 entries. A town has an entry for each place that has filed, each overlap, and each of the contents of every item or pack that a place asks for, has been pledged, has sent or has been sent.
 - A write whose reply was over 1 MiB, as with thousands of overlaps, gets 409 `already_done` when it is repeated with its `Idempotency-Key`.
 - The totals may take up to 30 minutes, where any other call has 30 s.
-- Each page of the advisory is read at one moment, its `as_of`, and so are the totals. Two pages may be from different moments.
+- Each page of the advisory is read at one moment, its `as_of`, and so are the totals. Two pages may be from different moments, so a village that's moved between them may be on both or on neither.
