@@ -368,5 +368,69 @@ pub Migrations is db.Schema {
           execute function check_holdings()
         """,
     ).ignorable(),
+    db.step(
+      "index_request_by_place",
+      "create index concurrently if not exists request_by_place on request (place_id)",
+    ),
+    // A village may move to another town, and its requests go with it. It can't leave an overlap in
+    // force behind, since check_overlaps only looks when a revision is filed. These two aren't of
+    // db_rules, which would have all of the places take turns to file. So like check_holdings, they
+    // only cover a race between serializable transactions.
+    db.step(
+      "check_village_move",
+      """
+        create function check_village_move() returns trigger language plpgsql as $$
+        begin
+          if old.town_id is null
+            or not exists (select from place where id = new.town_id and town_id is null)
+          then
+            raise sqlstate '23R01' using constraint = 'only_villages_move_to_towns';
+          end if;
+
+          if exists (select from request where place_id = new.id and town_id <> new.town_id) then
+            raise sqlstate '23R01' using constraint = 'village_takes_its_requests';
+          end if;
+
+          if exists (
+            select from request
+            join overlap on overlap.request_id = request.id and overlap.revision = request.revision
+            where request.place_id = old.town_id and village_id = new.id)
+          then
+            raise sqlstate '23R01' using constraint = 'village_leaves_no_overlap';
+          end if;
+
+          return null;
+        end $$;
+        create constraint trigger check_village_move after update on place
+          deferrable initially deferred for each row when (new.town_id is distinct from old.town_id)
+          execute function check_village_move()
+        """,
+    ).ignorable(),
+    db.step(
+      "check_request_move",
+      """
+        create function check_request_move() returns trigger language plpgsql as $$
+        begin
+          if not exists (select from place where id = new.place_id and town_id = new.town_id) then
+            raise sqlstate '23R01' using constraint = 'request_follows_its_village';
+          end if;
+
+          return null;
+        end $$;
+        create constraint trigger check_request_move after update on request
+          deferrable initially deferred for each row when (new.town_id <> old.town_id)
+          execute function check_request_move()
+        """,
+    ).ignorable(),
+    db_rules.on_update(
+      "request_moves_on_or_changes_town",
+      "request",
+      """
+        new.revision = old.revision + case when new.town_id = old.town_id then 1 else 0 end
+        and (new.disaster_id, new.place_id) = (old.disaster_id, old.place_id)
+        """,
+    ).ignorable(),
+    db_rules.drop("request_only_moves_on").ignorable(),
+    db_rules.drop("place_stays_in_its_town").ignorable(),
   ]
 }

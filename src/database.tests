@@ -59,7 +59,9 @@ test "a request is counted in its own town, and stays with its place" {
     expect outcome(["insert into request values (9, 1, 2, 2, 1)", first])
       == "request_is_in_its_town"
     expect outcome(["update request set revision = 3, place_id = 4, town_id = 4", file_third])
-      == "request_only_moves_on"
+      == "request_follows_its_village"
+    expect outcome(["update request set revision = 3, place_id = 3", file_third])
+      == "request_moves_on_or_changes_town"
     expect outcome(["insert into request values (9, 1, 2, 1, 1)", first]) == "saved"
   })
 }
@@ -118,9 +120,59 @@ test "an overlap is with one of the town's own villages" {
 
 test "what a request refers to can't change under it" {
   with_revised_request(() => {
-    expect outcome(["update place set town_id = 4 where id = 2"]) == "place_stays_in_its_town"
+    expect outcome(["update place set town_id = 4 where id = 2"]) == "village_leaves_no_overlap"
     expect outcome(["update content set quantity = 1 where quantity = 20"]) == "content_is_final"
     expect outcome(["delete from content where quantity = 20"]) == "content_is_kept"
+  })
+}
+
+test "only a village moves, and only to a town" {
+  with_revised_request(() => {
+    other = make_place("Tolosa")
+    changes: List<Sql> = [
+      "town_id = 4 where name = 'Tolosa'",
+      "town_id = null where id = 3",
+      "town_id = 2 where id = 3",
+      "town_id = 3 where id = 3",
+    ]
+
+    for change in changes {
+      expect outcome(["update place set {change}"]) == "only_villages_move_to_towns"
+    }
+
+    expect outcome(["update place set town_id = {other} where id = 3"]) == "saved"
+  })
+}
+
+test "a village and all of its requests move together, with no revision" {
+  with_revised_request(() => {
+    _ = agency().post("/disasters", `{"name":"Rai"}`)
+    for disaster_id in [1, 2] {
+      _ = send_request(agency(), 3, [("water", 5)], [], disaster_id)
+    }
+
+    village: Sql = "update place set town_id = 4 where id = 3"
+    requests: Sql = "update request set town_id = 4 where place_id = 3"
+
+    expect outcome([village]) == "village_takes_its_requests"
+    expect outcome([village, "{requests} and disaster_id = 1"]) == "village_takes_its_requests"
+    expect outcome([requests]) == "request_follows_its_village"
+    expect outcome([
+      village,
+      "update request set town_id = 4, revision = 2 where place_id = 3",
+      "insert into revision select id, 2, 1 from request where place_id = 3",
+    ]) == "request_moves_on_or_changes_town"
+    expect outcome([village, requests]) == "saved"
+  })
+}
+
+test "a village can leave once no revision that's in force names it" {
+  with_revised_request(() => {
+    leave: Sql = "update place set town_id = 4 where id = 2"
+    _ = send_revision(agency(), 1, 2, [], [includes(2, "water", 0)])
+    expect outcome([leave]) == "village_leaves_no_overlap"
+    _ = send_revision(agency(), 1, 3, [])
+    expect outcome([leave]) == "saved"
   })
 }
 
