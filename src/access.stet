@@ -148,7 +148,7 @@ pub type Requests {}
 
 Requests is tables.Shared {
   name = "request"
-  fixed = ["disaster_id", "place_id", "town_id"]
+  fixed = ["disaster_id", "place_id"]
 }
 
 pub Requests is row_ids.Table {
@@ -157,6 +157,7 @@ pub Requests is row_ids.Table {
 }
 
 pub fn requests() -> sql.Rows<Requests> { Requests.rows().read_only() }
+pub fn requests_for_agency(_: Agency) -> sql.Writable<Requests, sql.Everyone> { Requests.rows() }
 
 fn own_requests(user: User) -> sql.Rows<Requests> { requests().where("place_id = {user.place_id}") }
 

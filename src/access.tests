@@ -6,8 +6,8 @@ import server/test_db
 import server/two_worlds
 import ./helpers {
   account_body, agency, includes, make_items, make_place, make_user, send_arrival, send_delivery,
-  send_pledge, send_request, send_review, send_revision, send_shipment, send_transfer, set_up_palo,
-  with_rows, with_server,
+  send_move, send_pledge, send_request, send_review, send_revision, send_shipment, send_transfer,
+  set_up_palo, with_rows, with_server,
 }
 
 with scenarios
@@ -41,6 +41,8 @@ fn with_disaster(scene: fn()) {
 fn set_up_town(name: Str) -> Customer {
   town = make_place(name)
   village = make_place("{name} village", town)
+  misplaced = make_place("{name} hamlet", make_place("{name} neighbor"))
+  expect send_move(agency(), misplaced, town).status() == 200
   (officer, receiver) =
     (make_user(name, "officer", town), make_user("{name} receiver", "receiver", town))
   villager = make_user("{name} villager", "officer", village)
@@ -63,8 +65,15 @@ fn set_up_town(name: Str) -> Customer {
   Customer {
     people: [officer, villager, donor, receiver],
     staff: [agency()],
-    staff_only: ["/accounts/*", "POST /places", "POST /items", "POST /disasters"],
+    staff_only: [
+      "/accounts/*",
+      "POST /places",
+      "PUT /places/:id/town",
+      "POST /items",
+      "POST /disasters",
+    ],
     never_changes: [
+      ([officer, villager, donor, receiver], "select * from place"),
       ([donor, receiver], "select * from request"),
       ([officer], "select * from request where place_id <> {town}"),
       ([villager], "select * from request where place_id <> {village}"),
@@ -152,6 +161,7 @@ test "nobody outside a pledge's place can tell which donor made it" {
     for outsider in [flo, neighbor, anonymous(), mayor] {
       _ = send_review(outsider, own, 1, [includes(palo.baras, "water", 300)])
       _ = send_transfer(outsider, own, id, 1)
+      _ = send_move(outsider, palo.baras, palo.town)
     }
 
     // Each of these is refused, and the refusal is about that pledge.

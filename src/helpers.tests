@@ -201,3 +201,7 @@ pub fn send_arrival(client: TestClient, transfer_id: Int, quantity: Int) -> Repl
 pub fn send_cancellation(client: TestClient, transfer_id: Int) -> Reply {
   client.post("/transfers/{transfer_id}/cancellation", "")
 }
+
+pub fn send_move(client: TestClient, place_id: Int, town_id: Int) -> Reply {
+  client.put("/places/{place_id}/town", json.object().put("town_id", town_id).finish())
+}

@@ -1,4 +1,4 @@
-// The agency lists the towns, and the villages of each.
+// The agency lists the towns and the villages of each, and moves a village that's in the wrong one.
 import error
 import json { Json }
 import sql { Row }
@@ -12,6 +12,7 @@ import ./fields { Name, Paging }
 pub fn add_routes(edit router: http.Router<Bearer>) {
   router.change("POST /places", add_place)
   router.read("GET /places", list_places)
+  router.change("PUT /places/:id/town", move_village)
 }
 
 // A place with a `town_id` is a village of that town, and one without is a town.
@@ -30,15 +31,8 @@ fn list_places(_: SignedIn<Bearer>, filter: Filter, paging: Paging) -> Page<Plac
 data NewPlace is Json { name: Name, town_id: Int? }
 
 fn add_place(agency: Agency, edit tx: Tx, new: NewPlace) -> Created<Place> {
-  if new.town_id is some(town_id) {
-    town = tx.find<Place>(access.places().where("town_id is null"), town_id)
-    _ = error.check_field("town_id", town, "isn't a town")
-  }
-
-  listed = tx.all<Text>(
-    "select name from {access.places()} where coalesce(town_id, 0) = {new.town_id else 0}"
-  )
-  if fields.has_name(listed, new.name) { fail name_taken() }
+  if new.town_id is some(town_id) { check_is_town(edit tx, town_id) }
+  check_name_is_free(edit tx, new.name, new.town_id)
 
   Created(
     tx.execute_one<Place>("""
@@ -48,6 +42,57 @@ fn add_place(agency: Agency, edit tx: Tx, new: NewPlace) -> Created<Place> {
       """)
       else fail name_taken()
   )
+}
+
+data Move is Json { town_id: Int }
+
+// Whatever else is the village's refers to it or to its requests, and so needs no change.
+fn move_village(agency: Agency, edit tx: Tx, id: Int, move: Move) -> Place {
+  before = error.found(tx.find<Place>(access.places(), id))
+  old_town_id = before.town_id else fail error.bad_request("only a village can be moved")
+  check_is_town(edit tx, move.town_id)
+  if move.town_id == old_town_id { return before }
+  check_name_is_free(edit tx, before.name, move.town_id)
+  check_has_no_overlap(edit tx, id, old_town_id)
+
+  after = Place { ..copy before, town_id: move.town_id }
+  tx.save(access.places_for_agency(agency), before, after)
+  tx.execute(
+    "update {access.requests_for_agency(agency)} set town_id = {move.town_id} where place_id = {id}"
+  )
+  after
+}
+
+// A move files no revision. So a need that the town has included would then be counted in both
+// towns, and its request would show an overlap, of any kind, that it couldn't send again.
+fn check_has_no_overlap(edit tx: Tx, village_id: Int, town_id: Int) {
+  request_id = tx.one<Int>("""
+    select request.id from {access.requests()}
+    join {access.overlaps()}
+      on overlap.request_id = request.id and overlap.revision = request.revision
+    where place_id = {town_id} and village_id = {village_id} order by request.id limit 1
+    """)
+    else return
+
+  fail error.conflict(
+    "its town's request {request_id} has an overlap with it, so take that back first",
+    code: "overlap_declared",
+  )
+}
+
+fn check_is_town(edit tx: Tx, town_id: Int) {
+  town = tx.find<Place>(access.places().where("town_id is null"), town_id)
+  _ = error.check_field("town_id", town, "isn't a town")
+}
+
+// Looks among this town's villages, or else among the towns. The unique index has its own idea of
+// case, and may take two names for one where `has_name` doesn't.
+fn check_name_is_free(edit tx: Tx, name: Str, town_id: Int?) {
+  others = access.places().where("coalesce(town_id, 0) = {town_id else 0}")
+  in_index = tx.one<Int>("select id from {others} where lower(name) = lower({name})")
+  if in_index is not none or fields.has_name(tx.all<Text>("select name from {others}"), name) {
+    fail name_taken()
+  }
 }
 
 fn name_taken() -> error.Error {

@@ -1,0 +1,253 @@
+// Moving a village to another town. The numbered cases are the ticket's.
+import json { Json }
+import server/scenarios { anonymous }
+import ./helpers {
+  Figures, ShownDoubt, agency, figures_for, includes, leaves_out, make_items, make_place, make_user,
+  need_at, place_body, send_revision, send_arrival, send_delivery, send_move, send_pledge,
+  send_request, send_review, send_shipment, send_transfer, total_of, with_server,
+}
+
+with scenarios
+
+// Each is the id of a place, and of its request in the first disaster.
+const palo = 1
+const baras = 2
+const san_jose = 3
+const tanauan = 4
+
+// San Jose is listed as Palo's, and Palo includes just Baras's need.
+fn with_wrong_town(scene: fn()) {
+  with_server(() => {
+    make_items()
+    expect add_disaster("Haiyan") == 1
+    for (name, town_id, id) in [
+      ("Palo", none, palo),
+      ("Baras", some(palo), baras),
+      ("San Jose", some(palo), san_jose),
+      ("Tanauan", none, tanauan),
+    ] {
+      expect make_place(name, town_id) == id
+    }
+
+    _ = send_request(agency(), palo, [("water", 1000)], [includes(baras, "water", 400)])
+    for (place, quantity) in [(baras, 400), (san_jose, 200), (tanauan, 500)] {
+      expect send_request(agency(), place, [("water", quantity)]).int_at("id") == place
+    }
+
+    scene()
+  })
+}
+
+fn add_disaster(name: Str) -> Int {
+  agency().post("/disasters", json.object().put("name", name).finish()).int_at("id")
+}
+
+fn move_san_jose(town_id: Int) {
+  expect send_move(agency(), san_jose, town_id).status() == 200
+}
+
+// The advisory, without its `as_of`.
+fn published(disaster_id: Int = 1) -> Text {
+  anonymous().get("/disasters/{disaster_id}/advisory").json_at("towns")
+}
+
+data ShownPlace { place_id: Int }
+
+data ShownTown is Json {
+  town_id: Int,
+  totals: List<Figures>,
+  places: List<ShownPlace>,
+  for_review: List<ShownDoubt>,
+}
+
+fn towns_in(disaster_id: Int = 1) -> List<ShownTown> {
+  json.decode<List<ShownTown>>(published(disaster_id))
+}
+
+// Each town of the advisory, with its total need for water.
+fn needs_in(disaster_id: Int = 1) -> List<(Int, Int)> {
+  towns_in(disaster_id).map(town => (town.town_id, figures_for(town.totals, "water").need))
+}
+
+data Listed is Json { id: Int }
+
+fn ids_in(list: Str) -> List<Int> {
+  json.decode<List<Listed>>(agency().get(list).json_at("items")).map(each => each.id)
+}
+
+test "1: a village is totaled, doubted and listed in its new town" {
+  with_wrong_town(() => {
+    doubt = ShownDoubt { village_id: san_jose, item: "water", reason: "undeclared", at_stake: 200 }
+    expect needs_in() == [(palo, 1200), (tanauan, 500)] and total_of("water").need == 1700
+    expect towns_in().map(town => town.for_review) == [[doubt], []]
+
+    moved = send_move(agency(), san_jose, tanauan)
+    expect moved.status() == 200 and moved.body == `{"id":3,"name":"San Jose","town_id":4}`
+    expect needs_in() == [(palo, 1000), (tanauan, 700)] and total_of("water").need == 1700
+    expect towns_in().map(town => town.for_review) == [[], [doubt]]
+
+    expect agency().get("/places?town_id={tanauan}").json_at("items") == "[{moved.body}]"
+    expect ids_in("/places?town_id={palo}") == [baras]
+    expect ids_in("/requests?town_id={tanauan}") == [san_jose, tanauan]
+    expect ids_in("/requests?town_id={palo}") == [palo, baras]
+    for id in 1..=4 {
+      expect agency().get("/requests/{id}").int_at("revision") == 1
+    }
+  })
+}
+
+test "2: its new town may declare overlaps with it, and its old town may not" {
+  with_wrong_town(() => {
+    (ann, tom) = (make_user("ann", "officer", palo), make_user("tom", "officer", tanauan))
+    said = [includes(san_jose, "water", 200)]
+    expect send_review(tom, tanauan, 1, said).status() == 400
+
+    move_san_jose(tanauan)
+    expect send_review(tom, tanauan, 1, said).status() == 201
+    expect send_review(ann, palo, 1, said).status() == 400
+    expect needs_in() == [(palo, 1000), (tanauan, 500)] and total_of("water").need == 1500
+    expect need_at(san_jose, "water") is Figures { overlap: 200, waiting: 200, .. }
+    expect towns_in().all(town => town.for_review.is_empty())
+  })
+}
+
+test "3: its people, pledges, shipments and transfers carry on" {
+  with_wrong_town(() => {
+    (donor, officer) = (make_user("di", "donor"), make_user("jo", "officer", san_jose))
+    (rey, bo) = (make_user("rey", "receiver", san_jose), make_user("bo", "receiver", baras))
+    pledge_id = send_pledge(donor, san_jose, "water", 150).int_at("id")
+    expect send_delivery(rey, send_shipment(donor, pledge_id, 60).int_at("id"), 60).status() == 200
+    shipment_id = send_shipment(donor, pledge_id, 40).int_at("id")
+    transfer_id = send_transfer(officer, san_jose, baras, 20).int_at("id")
+    row = need_at(san_jose, "water")
+    expect row is Figures { received: 60, transferred_out: 20, delivered: 40, .. }
+    expect row is Figures { in_transit: 40, pledged: 50, open: 70, .. }
+
+    move_san_jose(tanauan)
+    expect need_at(san_jose, "water") == row
+    expect towns_in()[1].places.map(place => place.place_id) == [tanauan, san_jose]
+
+    expect send_delivery(rey, shipment_id, 40).status() == 200
+    expect send_shipment(donor, pledge_id, 50).status() == 201
+    expect send_arrival(bo, transfer_id, 20).status() == 200
+    expect need_at(san_jose, "water")
+      is Figures { received: 100, delivered: 80, in_transit: 50, pledged: 0, open: 70, .. }
+    expect need_at(palo, "water").delivered == 20
+    expect total_of("water") is Figures { received: 100, delivered: 100, .. }
+    expect send_revision(officer, san_jose, 1, [("water", 300)]).int_at("revision") == 2
+  })
+}
+
+test "4: it moves in every disaster, and moving it back undoes that" {
+  with_wrong_town(() => {
+    rai = add_disaster("Rai")
+    _ = send_request(agency(), san_jose, [("water", 80)], disaster_id: rai)
+    at_first = (published(), published(rai))
+    expect needs_in(rai) == [(palo, 80)]
+
+    move_san_jose(tanauan)
+    expect needs_in(rai) == [(tanauan, 80)]
+    move_san_jose(palo)
+    expect (published(), published(rai)) == at_first
+  })
+}
+
+test "5: a move that's refused, or is to the same town, changes nothing" {
+  with_wrong_town(() => {
+    at_first = published()
+    for (client, place_id, town_id, status) in [
+      (anonymous(), san_jose, tanauan, 401),
+      (make_user("di", "donor"), san_jose, tanauan, 403),
+      (make_user("jo", "officer", san_jose), san_jose, tanauan, 403),
+      (make_user("ann", "officer", palo), san_jose, tanauan, 403),
+      (make_user("tom", "officer", tanauan), san_jose, tanauan, 403),
+      (agency(), 99, tanauan, 404),
+      (agency(), palo, tanauan, 400),
+      (agency(), palo, palo, 400),
+      (agency(), san_jose, baras, 400),
+      (agency(), san_jose, san_jose, 400),
+      (agency(), san_jose, 99, 400),
+      (agency(), san_jose, palo, 200),
+    ] {
+      expect send_move(client, place_id, town_id).status() == status
+      expect published() == at_first
+    }
+
+    for body in [`{}`, `{"town_id":null}`, `{"town_id":4,"name":"San Juan"}`] {
+      expect agency().put("/places/{san_jose}/town", body).status() == 400
+      expect published() == at_first
+    }
+
+    _ = make_place("SAN JOSE", tanauan)
+    refused = send_move(agency(), san_jose, tanauan)
+    expect refused.status() == 409 and refused.text_at("code") == "name_taken"
+    expect published() == at_first and ids_in("/places?town_id={palo}") == [baras, san_jose]
+  })
+}
+
+test "a name is taken for a move just when it is for a new village" {
+  with_wrong_town(() => {
+    for (listed, name) in [
+      ("Santo Niño", "Santo Nin\u{303}o"),
+      ("Peña", "PEÑA"),
+      ("Cañas", "Canas"),
+      ("Ilog", "İlog"),
+      ("Libertad", "Tanauan"),
+    ] {
+      _ = make_place(listed, tanauan)
+      other_town = make_place("With {listed}")
+      _ = make_place(listed, other_town)
+      moved = send_move(agency(), make_place(name, palo), tanauan)
+      if agency().post("/places", place_body(name, other_town)).status() == 201 {
+        expect moved.status() == 200
+      } else {
+        expect moved.text_at("code") == "name_taken"
+      }
+    }
+  })
+}
+
+test "a village takes its name with it" {
+  with_wrong_town(() => {
+    move_san_jose(tanauan)
+    expect agency().post("/places", place_body("san jose", tanauan)).status() == 409
+    expect agency().post("/places", place_body("san jose", palo)).status() == 201
+    expect send_move(agency(), san_jose, palo).text_at("code") == "name_taken"
+  })
+}
+
+test "a village can't leave a town that includes its need, until the town takes that back" {
+  with_wrong_town(() => {
+    at_first = published()
+    refused = send_move(agency(), baras, tanauan)
+    expect refused.status() == 409 and refused.text_at("code") == "overlap_declared"
+    expect send_move(agency(), baras, palo).status() == 200
+    expect published() == at_first
+
+    expect send_revision(agency(), palo, 1, [("water", 600)]).status() == 201
+    expect send_move(agency(), baras, tanauan).status() == 200
+    expect needs_in() == [(palo, 800), (tanauan, 900)] and total_of("water").need == 1700
+
+    // The first revision stays as it was filed, and counts for nothing if the village comes back.
+    expect agency().get("/requests/{palo}/revisions/1").int_at("overlaps.0.village_id") == baras
+    expect send_move(agency(), baras, palo).status() == 200
+    expect need_at(baras, "water").overlap == 0
+  })
+}
+
+test "any overlap keeps a village in its town, even in a disaster where it hasn't filed" {
+  said = each(
+    includes(san_jose, "family_pack", 1),
+    leaves_out(san_jose, "water", 5),
+    includes(san_jose, "tarp", 0),
+  )
+
+  with_wrong_town(() => {
+    rai = add_disaster("Rai")
+    id = send_request(agency(), palo, [("family_pack", 9)], [said], rai).int_at("id")
+    expect send_move(agency(), san_jose, tanauan).text_at("code") == "overlap_declared"
+
+    expect send_review(agency(), id, 1, [includes(san_jose, said.item, 0)]).status() == 201
+    move_san_jose(tanauan)
+  })
+}
