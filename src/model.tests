@@ -4,8 +4,8 @@ import json { Json }
 import server/scenarios { Reply, anonymous, move_clock }
 import ./helpers {
   Figures, SentOverlap, ShownDoubt, ShownTown, agency, figures_for, make_place, send_arrival,
-  send_cancellation, send_transfer, send_delivery, send_pledge, send_request, send_review,
-  send_revision, send_shipment, set_up_palo, with_server,
+  send_cancellation, send_transfer, send_delivery, send_move, send_pledge, send_request,
+  send_review, send_revision, send_shipment, set_up_palo, with_server,
 }
 
 with scenarios
@@ -23,13 +23,7 @@ table Storm | pledge_hours: Int {
 fn Site.id(self) -> Int { Int(self) + 1 }
 fn Storm.id(self) -> Int { Int(self) + 1 }
 
-fn Site.town(self) -> Site {
-  if self is :palo | :baras | :cogon { :palo } else { :tanauan }
-}
-
-fn Site.villages(self) -> List<Site> {
-  Site.all.filter(site => site != self and site.town() == self)
-}
+fn Site.is_town(self) -> Bool { self is :palo | :tanauan }
 
 // A place in one of the disasters.
 data Spot { storm: Storm, site: Site }
@@ -89,10 +83,19 @@ data Load { id: Int, spot: Spot, goods: Goods, quantity: Int, arrived: Int? = no
 data Move { from: Spot, load: Load, is_cancelled: Bool = false }
 
 data Model {
+  towns: Map<Site, Site> =
+    Map.of_pairs([(Site.baras, Site.palo), (:cogon, :palo), (:calogcog, :tanauan)]),
   filed: Map<Spot, Filed> = Map(),
   promises: List<Promise> = [],
   loads: List<Load> = [],
   moves: List<Move> = [],
+}
+
+fn Model.town(self, site: Site) -> Site { @towns.get(site) else site }
+fn Model.town_around(self, spot: Spot) -> Spot { spot.at(@town(spot.site)) }
+
+fn Model.villages(self, town: Site) -> List<Site> {
+  Site.all.filter(site => site != town and @town(site) == town)
 }
 
 // One unit of need. It's counted at one place, and may be met at either of two.
@@ -103,13 +106,13 @@ fn Model.asks(self, spot: Spot, item: Goods) -> Int {
 }
 
 fn Model.spoken(self, village: Spot, item: Goods) -> Spoken {
-  town = @filed.get(village.at(village.site.town())) else return Spoken {}
+  town = @filed.get(@town_around(village)) else return Spoken {}
   town.spoken.get((village.site, item)) else Spoken {}
 }
 
 fn Model.needs(self, town: Spot, item: Goods) -> List<Unit> {
   var units = List<Unit>(), at_town = @asks(town, item)
-  for village in town.site.villages() {
+  for village in @villages(town.site) {
     included = @spoken(town.at(village), item).included
     for n in reverse 0..@asks(town.at(village), item) {
       units.push(Unit {
@@ -158,7 +161,7 @@ data Left { units: List<Unit>, spare: List<Site> }
 
 fn Model.left(self, town: Spot, item: Goods, counting: Counting) -> Left {
   var left = Left { units: @needs(town, item), spare: [] }
-  for site in town.site.villages() + [town.site] {
+  for site in @villages(town.site) + [town.site] {
     for _ in 0..@stock(town.at(site), item, counting) {
       if left.units.find_where(unit => unit.counted_at == site or unit.or_at == site) is some(at) {
         _ = left.units.remove(at)
@@ -173,12 +176,12 @@ fn Model.left(self, town: Spot, item: Goods, counting: Counting) -> Left {
 
 // The units that this place asks for and that its own stock doesn't meet.
 fn Model.left_by_itself(self, spot: Spot, item: Goods, counting: Counting) -> List<Unit> {
-  units = @needs(spot.at(spot.site.town()), item).filter(unit => unit.or_at == spot.site)
+  units = @needs(@town_around(spot), item).filter(unit => unit.or_at == spot.site)
   units.last_items(max(units.size - @stock(spot, item, counting), 0))
 }
 
 fn Model.can_receive(self, spot: Spot, item: Goods) -> Int {
-  if spot.site != spot.site.town() { return @left_by_itself(spot, item, :sent).size }
+  if not spot.site.is_town() { return @left_by_itself(spot, item, :sent).size }
   @left(spot, item, :sent).units.count(unit => unit.counted_at == spot.site)
 }
 
@@ -186,7 +189,7 @@ fn Model.can_receive(self, spot: Spot, item: Goods) -> Int {
 fn Model.open_after(self, spot: Spot, goods: Goods, quantity: Int, item: Goods) -> Int {
   promise = Promise { id: 0, spot, goods, unshipped: quantity, lapses_in_hours: 1 }
   Model { ..self, promises: @promises + [promise] }.left(
-    spot.at(spot.site.town()),
+    @town_around(spot),
     item,
     :promised,
   ).units.size
@@ -202,7 +205,7 @@ fn Model.has_use_for(self, spot: Spot, line: Goods, goods: Goods, quantity: Int)
 
 fn Model.doubt(self, village: Spot, item: Goods) -> ShownDoubt? {
   if not @filed.has(village) { return none }
-  town = village.site.town()
+  town = @town(village.site)
 
   // Each unit that the village asks for takes up one that the town spoke for, the separate first.
   var spoken = @spoken(village, item), unspoken = 0
@@ -246,10 +249,13 @@ const spots: List<Spot> = [
 data Said { village: Few, goods: Goods, included: Few, separate: Few }
 type Sayings = List<Said> where it.size <= 3
 
-fn Said.about(self, town: Site) -> Site { town.villages()[@village % town.villages().size] }
+// It's mostly one of the town's own villages, and otherwise Baras, wherever that is.
+fn Said.about(self, villages: [Site]) -> Site {
+  if @village == 9 or villages.is_empty() { :baras } else { villages[@village % villages.size] }
+}
 
-// The first number of an `ask`, a `review` or a `pledge` is its place in `spots`, and so are the
-// first two of a `transfer`.
+// The first number of an `ask`, a `review`, a `pledge` or a `move_place` is its place in `spots`,
+// and so are the first two of a `transfer`.
 type Action =
   | ask(Few, Asked, Sayings)
   | review(Few, Sayings)
@@ -261,12 +267,13 @@ type Action =
   | transfer(Few, Few, Goods, Few)
   | arrive(Few, Few)
   | cancel(Few)
+  | move_place(Few, to_tanauan: Bool)
 
 type Actions = List<Action> where it.size <= 16
 
-fn as_sent(said: [Said], town: Site) -> List<SentOverlap> {
+fn as_sent(said: [Said], villages: [Site]) -> List<SentOverlap> {
   said.map(each => SentOverlap {
-    village_id: each.about(town).id(),
+    village_id: each.about(villages).id(),
     item: each.goods.name,
     included: each.included,
     separate: each.separate,
@@ -274,13 +281,14 @@ fn as_sent(said: [Said], town: Site) -> List<SentOverlap> {
 }
 
 // Returns the request once the town has said this too, or none if that has to be refused.
-fn Filed.after_saying(self, said: [Said], town: Site) -> Filed? {
-  if Set.of(said.map(each => (each.about(town), each.goods))).size < said.size { return none }
+fn Filed.after_saying(self, said: [Said], villages: [Site]) -> Filed? {
+  if said.any(each => not villages.has(each.about(villages))) { return none }
+  if Set.of(said.map(each => (each.about(villages), each.goods))).size < said.size { return none }
 
   var spoken = copy @spoken
   for item in plain_goods {
-    for village in town.villages() {
-      about = said.filter(each => each.about(town) == village and holds(each.goods, item) > 0)
+    for village in villages {
+      about = said.filter(each => each.about(villages) == village and holds(each.goods, item) > 0)
       if about.is_empty() { continue }
       spoken[(village, item)] = Spoken {
         included: about.sum(each => each.included * holds(each.goods, item)),
@@ -288,7 +296,7 @@ fn Filed.after_saying(self, said: [Said], town: Site) -> Filed? {
       }
     }
 
-    included = town.villages().sum(village => spoken.get((village, item))?.included else 0)
+    included = villages.sum(village => spoken.get((village, item))?.included else 0)
     if included > @asked.in_all(item) { return none }
   }
 
@@ -296,27 +304,46 @@ fn Filed.after_saying(self, said: [Said], town: Site) -> Filed? {
 }
 
 fn Model.ask(edit self, spot: Spot, asked: Asked, sayings: [Said]) {
-  said = sayings.filter(_ => spot.site == spot.site.town())
+  said = sayings.filter(_ => spot.site.is_town())
+  villages = @villages(spot.site)
   lines = Goods.all.map(goods => (goods.name, asked.of(goods))).filter(line => line.1 > 0)
   earlier = @filed.get(spot)
   reply = if earlier is some(filed) {
-    send_revision(agency(), filed.id, filed.revision, lines, as_sent(said, spot.site))
+    send_revision(agency(), filed.id, filed.revision, lines, as_sent(said, villages))
   } else {
-    send_request(agency(), spot.site.id(), lines, as_sent(said, spot.site), spot.storm.id())
+    send_request(agency(), spot.site.id(), lines, as_sent(said, villages), spot.storm.id())
   }
 
   blank = Filed { id: 0, revision: earlier?.revision else 0, asked, spoken: Map() }
-  next = blank.after_saying(said, spot.site)
+  next = blank.after_saying(said, villages)
   expect reply.status() == if next is none { 400 } else { 201 }
   if next is some(filed) { @filed[spot] = Filed { ..filed, id: reply.int_at("id") } }
 }
 
 fn Model.review(edit self, town: Spot, said: [Said]) {
   filed = @filed.get(town) else return
-  reply = send_review(agency(), filed.id, filed.revision, as_sent(said, town.site))
-  next = filed.after_saying(said, town.site)
+  villages = @villages(town.site)
+  reply = send_review(agency(), filed.id, filed.revision, as_sent(said, villages))
+  next = filed.after_saying(said, villages)
   expect reply.status() == if next is none { 400 } else { 201 }
-  if next is some(reviewed) { @filed[town] = reviewed }
+  if next is some(reviewed) {
+    @filed[town] = reviewed
+    @filed[town].spoken.retain((_, spoken) => spoken != Spoken {})
+  }
+}
+
+// Nothing changes but which town it's in.
+fn Model.move_place(edit self, site: Site, town: Site) {
+  reply = send_move(agency(), site.id(), town.id())
+  is_spoken_of = @filed.any((_, filed) => filed.spoken.any((about, _) => about.0 == site))
+  if site.is_town() {
+    expect reply.status() == 400
+  } else if town != @town(site) and is_spoken_of {
+    expect reply.text_at("code") == "overlap_declared"
+  } else {
+    expect reply.status() == 200
+    @towns[site] = town
+  }
 }
 
 fn Model.pledge(edit self, spot: Spot, line: Goods, goods: Goods, quantity: Int) {
@@ -392,7 +419,7 @@ fn Model.settle(edit self, take next: Model, reply: Reply) {
 fn Model.take_step(edit self, action: Action) {
   match action {
     :ask(spot, asked, said) => @ask(spots[spot], asked, said)
-    :review(spot, said) => @review(spots[spot].at(spots[spot].site.town()), said)
+    :review(spot, said) => @review(@town_around(spots[spot]), said)
     :pledge(spot, line, goods, few) =>
       @pledge(spots[spot], line, goods, if goods == :water { few * 5 + 1 } else { few + 1 })
     :ship(which, few) => @ship(which, few + 1)
@@ -425,6 +452,8 @@ fn Model.take_step(edit self, action: Action) {
       expect agency().post("/pledges/{promise.id}/withdrawal", "").status() == 200
       promise.unshipped = 0
     }
+    :move_place(spot, to_tanauan) =>
+      @move_place(spots[spot].site, if to_tanauan { :tanauan } else { :palo })
     :wait_40_hours => {
       move_clock(40h)
       for edit promise in @promises { promise.lapses_in_hours -= 40 }
@@ -436,7 +465,7 @@ fn Model.take_step(edit self, action: Action) {
 
 // The figures for these places together.
 fn Model.figures(self, storm: Storm, sites: [Site], item: Goods) -> Figures {
-  towns = Set.of(sites.map(site => Spot { storm, site: site.town() })).keys()
+  towns = Set.of(sites.map(site => Spot { storm, site: @town(site) })).keys()
   needs = towns.flat_map(town => @needs(town, item))
   [unmet, unsent, open] = Counting.all.map(counting => {
     towns.sum(town => @left(town, item, counting).units.count(unit => sites.has(unit.counted_at)))
@@ -471,7 +500,7 @@ fn Model.row(self, spot: Spot, item: Goods) -> Figures? {
   row = @figures(spot.storm, [spot.site], item)
   if row.requested + row.received + row.transferred_in == 0 { return none }
   open = @open_after(spot, item, 0, item)
-  ends = if spot.site == spot.site.town() { spot.site.villages() } else { [spot.site] }
+  ends = if spot.site.is_town() { @villages(spot.site) } else { [spot.site] }
   Figures {
     ..row,
     can_pledge: open - @open_after(spot, item, open, item),
@@ -481,7 +510,7 @@ fn Model.row(self, spot: Spot, item: Goods) -> Figures? {
 }
 
 fn Model.check_town(self, town: Spot, shown: ShownTown) {
-  sites = [town.site] + town.site.villages()
+  sites = [town.site] + @villages(town.site)
   filed = sites.filter(site => @filed.has(town.at(site)))
   expect shown.places.map(place => place.place_id) == filed.map(site => site.id())
 
@@ -495,7 +524,7 @@ fn Model.check_town(self, town: Spot, shown: ShownTown) {
   }
 
   expect shown.for_review == items.flat_map(item => {
-    town.site.villages().filter_map(village => @doubt(town.at(village), item))
+    @villages(town.site).filter_map(village => @doubt(town.at(village), item))
   })
 }
 
@@ -503,14 +532,29 @@ data ShownAdvisory is Json { towns: List<ShownTown> }
 data ShownTotals is Json { totals: List<Figures> }
 
 fn Model.check(self) {
+  places = agency().get("/places")
+  for site, town in @towns {
+    expect places.int_at("items.{Int(site)}.town_id") == town.id()
+  }
+
   for storm in Storm.all {
     shown = json.decode<ShownAdvisory>(anonymous().get("/disasters/{storm.id()}/advisory").body)
     towns = [Site.palo, :tanauan].filter(town => {
-      @filed.any((spot, _) => spot.storm == storm and spot.site.town() == town)
+      @filed.any((spot, _) => spot.storm == storm and @town(spot.site) == town)
     })
 
     expect shown.towns.size == towns.size
     for at, site in towns { @check_town(Spot { storm, site }, shown.towns[at]) }
+
+    // No move files a revision, or leaves a town's request with an overlap that isn't its own.
+    for site in towns {
+      filed = @filed.get(Spot { storm, site }) else continue
+      request = agency().get("/requests/{filed.id}")
+      expect request.int_at("revision") == filed.revision
+      for overlap in json.decode<List<SentOverlap>>(request.json_at("overlaps")) {
+        expect @villages(site).any(village => village.id() == overlap.village_id)
+      }
+    }
 
     all = json.decode<ShownTotals>(agency().get("/disasters/{storm.id()}/totals").body)
     for item in plain_goods {
@@ -637,4 +681,41 @@ test "it agrees through transfers, their losses, corrections and cancellations" 
   ]
 
   check_after_each(actions, before: goods_on_the_move)
+}
+
+// Baras has left for Tanauan with goods on the way to it and from it, and Calogcog for Palo.
+const villages_swapped: List<Action> = goods_on_the_move + [
+  :ask(0, Asked { water: 4, rice: 3, kits: 9 }, []),
+  :move_place(1, to_tanauan: true),
+  :move_place(4, to_tanauan: false),
+]
+
+test "it agrees while villages are moved from town to town" (actions: Actions) {
+  set_time_limit(5m)
+  check_after_each(actions, before: villages_swapped)
+}
+
+test "it agrees through moves, their refusals, and the overlaps that they allow" {
+  actions: List<Action> = [
+    :move_place(0, to_tanauan: true),
+    :review(0, [Said { village: 9, goods: :water, included: 1, separate: 0 }]),
+    :ask(3, Asked { kits: 5 }, [Said { village: 0, goods: :kit, included: 4, separate: 2 }]),
+    :move_place(1, to_tanauan: false),
+    :move_place(1, to_tanauan: true),
+    :arrive(2, 0),
+    :ship(0, 1),
+    :confirm(5, 0),
+    :ask(5, Asked { rice: 9 }, [Said { village: 0, goods: :rice, included: 0, separate: 0 }]),
+    :move_place(2, to_tanauan: true),
+    :review(5, []),
+    :move_place(2, to_tanauan: true),
+    :move_place(4, to_tanauan: true),
+    :review(3, [Said { village: 0, goods: :kit, included: 0, separate: 0 }]),
+    :move_place(1, to_tanauan: false),
+    :wait_40_hours,
+    :wait_40_hours,
+    :pledge(1, :water, :water, 0),
+  ]
+
+  check_after_each(actions, before: villages_swapped)
 }
