@@ -1,5 +1,6 @@
 // Moving a village to another town. The numbered cases are the ticket's.
 import json { Json }
+import tasks
 import server/scenarios { anonymous }
 import ./helpers {
   Figures, ShownDoubt, agency, figures_for, includes, leaves_out, make_items, make_place, make_user,
@@ -249,5 +250,74 @@ test "any overlap keeps a village in its town, even in a disaster where it hasn'
 
     expect send_review(agency(), id, 1, [includes(san_jose, said.item, 0)]).status() == 201
     move_san_jose(tanauan)
+  })
+}
+
+// The towns under which this disaster's advisory shows San Jose.
+fn towns_of_san_jose(disaster_id: Int) -> List<Int> {
+  towns_in(disaster_id).flat_map(town => {
+    town.places.filter(place => place.place_id == san_jose).map(_ => town.town_id)
+  })
+}
+
+fn listed_town() -> Int {
+  agency().get("/places").int_at("items.{san_jose - 1}.town_id")
+}
+
+test "6: a request that's filed during a move is in the village's new town" {
+  with_wrong_town(() => {
+    officer = make_user("jo", "officer", san_jose)
+    statuses = simulate(only: [], () => {
+      rai = add_disaster("Rai")
+      tasks.map_index(2, i => match i {
+        0 => send_move(agency(), san_jose, tanauan).status()
+        else => send_request(officer, san_jose, [("water", 50)], disaster_id: rai).status()
+      })
+    })
+
+    expect statuses == [200, 201] and listed_town() == tanauan
+    for disaster_id in [1, 2] { expect towns_of_san_jose(disaster_id) == [tanauan] }
+  })
+}
+
+test "when a village is moved as its town includes it, just one of those is done" {
+  with_wrong_town(() => {
+    statuses = simulate(only: [], () => {
+      tasks.map_index(2, i => match i {
+        0 => send_move(agency(), san_jose, tanauan).status()
+        else => send_review(agency(), palo, 1, [includes(san_jose, "water", 200)]).status()
+      })
+    })
+
+    expect (statuses, listed_town()) == ([200, 400], tanauan)
+      or (statuses, listed_town()) == ([409, 201], palo)
+  })
+}
+
+test "when a village is moved to two towns at once, it ends up in one" {
+  with_wrong_town(() => {
+    towns = [tanauan, make_place("Tolosa")]
+    statuses = simulate(only: [], () => {
+      tasks.map_index(2, i => send_move(agency(), san_jose, towns[i]).status())
+    })
+
+    expect statuses == [200, 200] and towns.has(listed_town())
+    expect towns_of_san_jose(1) == [listed_town()]
+  })
+}
+
+test "when three villages of one name come to a town at once, it gets one" {
+  with_wrong_town(() => {
+    villages = [make_place("Niño", palo), make_place("Nin\u{303}o", make_place("Tolosa"))]
+    replies = simulate(only: [], () => {
+      tasks.map_index(3, i => match i {
+        2 => agency().post("/places", place_body("NIÑO", tanauan))
+        else => send_move(agency(), villages[i], tanauan)
+      })
+    })
+
+    refusals = replies.filter(reply => reply.status() >= 400).map(reply => reply.text_at("code"))
+    expect refusals == ["name_taken", "name_taken"]
+    expect ids_in("/places?town_id={tanauan}").size == 1
   })
 }
