@@ -8,11 +8,16 @@ import server/row_ids { Id }
 import server/verbs { Verbs }
 import ./access { Agency, Bearer, Places }
 import ./fields { Name, Paging }
+import ./filings
 
 pub fn add_routes(edit router: http.Router<Bearer>) {
-  router.change("POST /places", add_place)
   router.read("GET /places", list_places)
-  router.change("PUT /places/:id/town", move_village)
+
+  // These compare a name with those of all of a town's villages.
+  router.with(filings.room_for_a_town, group => {
+    group.change("POST /places", add_place)
+    group.change("PUT /places/:id/town", move_village)
+  })
 }
 
 // A place with a `town_id` is a village of that town, and one without is a town.

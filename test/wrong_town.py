@@ -1,12 +1,12 @@
 #!/usr/bin/env python3
-"""Runs two copies of the built server, and moves villages while others file, list and declare."""
+"""Runs two copies of the built server, and moves villages while others race, and between the largest towns."""
 from concurrent.futures import ThreadPoolExecutor
 
 import full_size
 from full_size import add_request, at_once, call, send, with_servers
 from largest_city import as_lines, includes, published
-from last_mile import outcomes
-from seeds import add_items, add_town
+from last_mile import KIT, outcomes
+from seeds import add_items, add_town, sql, sql_unchecked
 
 
 def move(village, town):
@@ -63,13 +63,33 @@ def listing_during_a_move(towns):
         assert found in ([200, "name_taken"], ["name_taken", 201]), found
 
 
+def between_the_largest_towns():
+    """A village that's in 1,000 disasters leaves a town with 50,000 overlaps, for one with 200,000 long names."""
+    manila, [*included, village] = add_town("Manila", 1001)
+    crowded, _ = add_town("Crowded", 0)
+    sql(f"insert into place (name, town_id) select repeat('Ñ', 94) || n, {crowded} from generate_series(1, 199998) n")
+    disasters = sql("insert into disaster (name, pledge_hours) select n, 72 from generate_series(1, 1000) n returning id")
+    sql_unchecked(["request", "revision"], f"""
+        insert into request (disaster_id, place_id, town_id, revision) select unnest(array{disasters}), {village}, {manila}, 1;
+        insert into revision (request_id, number, author_id) select id, 1, 1 from request where place_id = {village}
+    """)
+    add_request(manila, as_lines({"kit": 1000}), includes(included, "kit", 1), disasters[0])
+
+    twin = call(*add_village("n\u0303" + "ñ" * 93 + "1", manila))["id"]
+    calls = [move(twin, crowded), move(included[-1], crowded), move(village, crowded), add_village("Last", crowded)]
+    full_size.seconds_to_answer = 30
+    assert outcomes([send(*each) for each in calls]) == ["name_taken", "overlap_declared", 200, 201]
+    assert sql(f"select distinct town_id from request where place_id = {village}") == [crowded]
+
+
 def main():
     full_size.seconds_to_answer = 10
-    add_items(["water"], {})
+    add_items(["water"] + KIT, {"kit": KIT})
     towns = [add_town(name, 0)[0] for name in ("Palo", "Tanauan")]
     filing_during_a_move(towns)
     declaring_during_a_move(towns)
     listing_during_a_move(towns)
+    between_the_largest_towns()
 
 
 if __name__ == "__main__":
