@@ -432,5 +432,18 @@ pub Migrations is db.Schema {
     ).ignorable(),
     db_rules.drop("request_only_moves_on").ignorable(),
     db_rules.drop("place_stays_in_its_town").ignorable(),
+    // Once Postgres had seen that one pledge has most of the shipments, it would read the whole
+    // table for each of the other pledges. This tells it to expect few, and so to use the index. It
+    // takes effect when the table is next analyzed, but an empty one would then be planned for as
+    // empty.
+    db.step(
+      "expect_few_shipments_per_pledge",
+      """
+        alter table shipment alter pledge_id set (n_distinct = -1);
+        do $$ begin
+          if exists (select from shipment) then analyze shipment; end if;
+        end $$
+        """,
+    ).ignorable(),
   ]
 }

@@ -1,5 +1,5 @@
 #!/usr/bin/env python3
-"""Runs the built server on a town with about 200,000 each of rows, requests, lines, pledges and transfers."""
+"""Runs the built server on a town with about 200,000 each of rows, requests, lines, pledges, shipments and transfers."""
 from full_size import add_request, call, send, with_servers
 from largest_city import as_lines, includes, pledge, published, rows_in, totals
 from last_mile import arrival, donate, outcomes, transfer
