@@ -410,6 +410,31 @@ pub proof fn open_is_exact(before: Town, after: Town, extra: Amount) {
   claim after.total().unmet == before.total().unmet
 }
 
+// A village whose need isn't included takes just its own row from one town's total to the other's.
+// So moving it loses nothing in any column, and leaves both towns' own rows as they were.
+pub proof fn moving_loses_nothing(
+  old_town: Town,
+  new_town: Town,
+  left: Town,
+  joined: Town,
+  from: Size,
+  to: Size,
+  column: Column,
+) {
+  require from < old_town.villages.size, to <= new_town.villages.size
+
+  spec (were, are) = (old_town.villages, new_town.villages)
+  spec village = were[from]
+
+  require village.included == 0
+  require left == Town { ..old_town, villages: were[..from] + were[from + 1..] }
+  require joined == Town { ..new_town, villages: are[..to] + [village] + are[to..] }
+
+  claim left.row(column) == old_town.row(column) and joined.row(column) == new_town.row(column)
+  claim left.sum(column) == old_town.sum(column) - village.row(column)
+  claim joined.sum(column) == new_town.sum(column) + village.row(column)
+}
+
 spec fn Supply.is_after_pledging(self, before: Supply, extra: Int) -> Bool {
   @delivered == before.delivered
     and @in_transit == before.in_transit
