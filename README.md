@@ -51,6 +51,7 @@ Send a token as `Authorization: Bearer …`. Each list but `/items` takes `limit
 |-|-|-|
 | `POST /disasters` | | `name`, `pledge_hours`? |
 | `POST /places` | | `name`, and a village's `town_id` |
+| `PUT /places/:id/town` | | The `town_id` that a village moves to |
 | `POST /items` | | `code`, `name`, `unit`, and a pack's `contents` |
 | `POST /accounts`, `GET /accounts` | | `name`, `role` (`agency`, `officer`, `receiver` or `donor`), and an officer's or receiver's `place_id` |
 | `POST` or `DELETE /accounts/:id/token` | | Replaces or revokes its token. Account 1 gets 409, since its token is `ADMIN_TOKEN` |
@@ -73,8 +74,10 @@ Send a token as `Authorization: Bearer …`. Each list but `/items` takes `limit
 | `GET /disasters/:id/advisory` | The public | `town_id`?. A page has up to ten towns, and fewer if they're large |
 | `GET /disasters`, `/healthz` | The public | |
 
+A village that's moved is its new town's in every disaster, and keeps its people, requests, pledges, shipments and transfers. The move gets 409 `name_taken` if that town has a village of its name. It gets 409 `overlap_declared` while a request of its old town, in any disaster, has an overlap with it. So first take those back, by a review with zeros, or by a revision if the town should now ask for less.
+
 ## How large a town may be
-A town of up to **200,000 each of rows, requests, lines, pledges and transfers** in a disaster is published, added into the totals and open to pledges and transfers, with any overlaps and doubts that it may have. A row is one place and one plain item that it asks for or has had, from a donor or by a transfer. The rest of the catalog doesn't count. Lines are those of the revisions in force, and transfers are those to or from any of its places. A town may have up to **50,000 overlaps**, with its packs opened, which is 50 items for each of 1,000 villages.
+A town of up to **200,000 each of rows, requests, lines, pledges, shipments and transfers** in a disaster is published, added into the totals and open to pledges and transfers, with any overlaps and doubts that it may have. A row is one place and one plain item that it asks for or has had, from a donor or by a transfer. The rest of the catalog doesn't count. Lines are those of the revisions in force, and transfers are those to or from any of its places. A town may have up to **50,000 overlaps**, with its packs opened, which is 50 items for each of 1,000 villages.
 
 Nothing is refused for passing those 200,000. A larger town is served too, so long as a call about it takes no more than 3 GiB of memory and 30 s. One of 538,200 rows is tested. Give each copy at least 4 GiB, since a page of 200,000 rows with the longest texts is 370 MB of JSON, and 8 GiB for a town of millions of rows. A transaction may compute for all of its 30 s, so a copy that freezes holds its locks that long.
 
@@ -120,6 +123,7 @@ For the other parts, each by itself:
 - If a town's request really includes more of its villages' needs than it has said, and none that it called separate, the town's `need` is too high by no more than the sum of their `at_stake`.
 - Several towns are only worked out together if their entries come to at most 200,000, and no fewer are taken than fit. NOTES.md says what an entry is. Counting them is only tested.
 - More of an item that's pledged to a place makes the town's total less open by just that much, up to the place's `can_pledge`, and leaves as much unmet. The limit on a pledge is the fewest that would use up `can_pledge` for each of the contents that it's given, and the limit on a transfer is the same for `can_receive`.
+- When a village with none of its need included is taken from one town's figures and added to another's, just its own row goes from the one total to the other, in every column, and both towns' own rows stay as they were. That a move does no more than that is only tested.
 - The check on goods that a place sends, or that a correction or a cancellation takes back, passes just when it would leave the place with no less than nothing of every item.
 - A pledge's unshipped part counts as pledged until the moment that it lapses or is withdrawn, and never as delivered. What was shipped doesn't lapse.
 - Overlaps that are accepted are kept as their contents. A review replaces those that it names, even with zeros, and keeps the rest, dropping any that's two zeros.
@@ -130,7 +134,8 @@ For the other parts, each by itself:
 These aren't proved, but Postgres refuses a change that breaks one, whichever route or program makes it. src/database.stet has them. Most look at the change, so they weren't run on rows from before they were added.
 - A place has one request in a disaster, which is counted in its own town. It's at its latest revision, and only ever moves on by one.
 - A revision, its lines and its overlaps stay as they were filed. Nothing is added to them later, changed or removed.
-- A town includes no more than it asks for, and only from its own villages. A village stays in its town, and a pack's contents can't be added to, changed or removed.
+- A town includes no more than it asks for, and only from its own villages. A pack's contents can't be added to, changed or removed.
+- Only a village changes towns, and only to a town. All of its requests go with it, at the revisions that they're at, and it leaves no overlap in force behind. Where a move races with a filing, that needs both to be serializable, as the server's are.
 - A pledge stays with its request, and can only be withdrawn. Shipments stay with their pledge, don't come to more than it, and aren't begun once it has lapsed or been withdrawn.
 - A shipment begins in transit. Its delivery is no more than was shipped, and can be corrected but not removed. So no revision can lose one.
 - A transfer begins in transit, between two requests of one disaster. It can only be confirmed, for no more than was sent, corrected or cancelled for good.
@@ -142,8 +147,9 @@ These aren't proved, but Postgres refuses a change that breaks one, whichever ro
 - That a town's memory goes by its rows and overlaps, and that the largest fits in a call's memory and time.
 - That valid overlaps aren't refused, including those that a request shows, and a pledge's `status`, `lost` and `released`.
 - That the routes hand the right values to the proved functions, and save and send what those return. That includes which contents a pledge's limit goes by, and which place and goods a transfer's checks are about.
+- Which moves are refused, and that a moved village's people, pledges, shipments and transfers carry on.
 - Each row's `unit`, the order of the lists, and that no doubt is listed twice.
 - Who may do what, apart from the checks above, who sees a transfer, that a revoked token saves nothing, and that outsiders can't tell who made a pledge.
-- Callers who race: two donors for one need, two revisions, two receivers, a shipment against its pledge's lapse, and transfers against each other, corrections and cancellations.
+- Callers who race: two donors for one need, two revisions, two receivers, a shipment against its pledge's lapse, transfers against each other, corrections and cancellations, and moves against each other, filings, overlaps and new names.
 
-The tests run the server on Postgres. They compare every figure that it publishes, for two towns in two disasters, with a model that lists each unit of need. Another tries every route as every role, and the scripts in test/ run two built copies with the longest lists, ten large towns, racing callers, a city that supplies its 897 villages, and towns at every limit. All but one need `psql`. The gate doesn't run those in slow/, which give one town 1,500,000 pledges, another 5,800,000 rows, and a third 600,000 each of lines, pledges and transfers.
+The tests run the server on Postgres. They compare every figure that it publishes, for two towns in two disasters and villages that move between them, with a model that lists each unit of need. Another tries every route as every role, and the scripts in test/ run two built copies with the longest lists, ten large towns, racing callers, a city that supplies its 897 villages, moves between the largest towns, and towns at every limit. All but one need `psql`. The gate doesn't run those in slow/, which give one town 1,500,000 pledges, another 5,800,000 rows, and a third 600,000 each of lines, pledges and transfers.
