@@ -104,31 +104,34 @@ An overlap is `undeclared` if the village asks for more than the town has called
 
 ## What's proved, and what's tested
 ### Proved
-The proofs begin at the rows that have been read from the database, and end at the records that are written as JSON. They hold for every call that returns, so they say nothing if a sum doesn't fit in 64 bits, a code isn't in the catalog, or the rows have a place holding less than nothing. Those calls fail.
+The proofs cover the arithmetic and some of the checks. Reading the database, sorting its rows into places and towns, and each route's use of the proved code are only tested.
+
+They say what a call answers, and not that it answers in time. A call fails if a sum doesn't fit in 64 bits, a code isn't in the catalog, or the database has a place holding less than nothing.
 
 For a town's part of the advisory, given its places' lists, overlaps, pledges and sums of transfers (`reconcile.report`):
 - Each place that has filed is shown, with one row for each item that it asks for or has had. Every number in that row is exactly what the table above describes, with packs counted by their contents, and so is `is_doubtful`.
 - In every row and total, `requested` is `overlap` plus `need`, `need` is `delivered` plus `unmet`, and `unmet` is `in_transit` plus `pledged` plus `open`.
-- In the town's total, `received` is `delivered` plus `surplus` plus `transferred_out`, less `transferred_in`. That a disaster's difference between those two is just what transfers have on the road or have lost is only tested.
-- A village that has an overlap is `waiting` until it holds all that it asks for, whatever is on the road.
+- In the town's total, `received` is `delivered` plus `surplus` plus `transferred_out`, less `transferred_in`. For a whole disaster, `transferred_out` less `transferred_in` is what transfers have on the road or have lost, but that's only tested.
+- A village whose need its town has `included` is `waiting` until it holds all that it asks for, whatever is on the road.
 
 These also rely on what the database keeps true, that a place has one request and a town includes no more than it asks for (src/proofs/published.stet):
 - The places' rows add up to the town's total, in each of its columns.
 - That total counts an included need once. It's never below the town's request, or below its villages' together, and one village's surplus never hides another's need.
 - Each unit that's held is counted once, as delivered or as surplus, and nothing that's only pledged or on the road is counted as either.
-- `for_review` has every overlap that's `undeclared` or `outdated`, and no other, with the right `reason` and `at_stake`.
+- `for_review` has every overlap that's `undeclared` or `outdated`, and no other, with the right `reason` and `at_stake`. A village that hasn't filed is never listed, whatever its town has declared.
 
 For the other parts, each by itself:
 - Adding towns' reports to a disaster's totals adds exactly their totals, and lists each item once.
-- If a town's request really includes more of its villages' needs than it has said, and none that it called separate, the town's `need` is too high by no more than the sum of their `at_stake`.
+- If a town's request includes more of its villages' needs than it has declared, its total `need` is too high by at most the sum of their `at_stake`. That assumes that what it called `separate` really is. It doesn't cover a village that has moved away, whose need may still be in the old town's request, unmarked.
 - Several towns are only worked out together if their entries come to at most 200,000, and no fewer are taken than fit. NOTES.md says what an entry is. Counting them is only tested.
-- More of an item that's pledged to a place makes the town's total less open by just that much, up to the place's `can_pledge`, and leaves as much unmet. The limit on a pledge is the fewest that would use up `can_pledge` for each of the contents that it's given, and the limit on a transfer is the same for `can_receive`.
-- When a village with none of its need included is taken from one town's figures and added to another's, just its own row goes from the one total to the other, in every column, and both towns' own rows stay as they were. That a move does no more than that is only tested.
-- The check on goods that a place sends, or that a correction or a cancellation takes back, passes just when it would leave the place with no less than nothing of every item.
+- Pledging an item to a place lowers `open` in the town's total by just that much, up to the place's `can_pledge`. It never lowers `unmet`.
+- The limit on a pledge is the place's `can_pledge`, and on a transfer its `can_receive`. For a pack, it's rounded up to a whole one, by whichever content allows the most. Which of its contents count is only tested.
+- When a village with none of its need included changes towns, the old town's total falls by just that village's row, and the new town's rises by it. The amounts in the towns' own rows stay as they were, though their doubts may change. That a move changes nothing else is only tested.
+- The check on goods that a place sends, or that a correction or a cancellation takes back, passes just when the place holds enough of every item in them.
 - A pledge's unshipped part counts as pledged until the moment that it lapses or is withdrawn, and never as delivered. What was shipped doesn't lapse.
 - Overlaps that are accepted are kept as their contents. A review replaces those that it names, even with zeros, and keeps the rest, dropping any that's two zeros.
 - The check on a town's overlaps passes just when there are at most 50,000, and they include no more of any item than the town asks for.
-- The check on who may file, send or cancel for a place passes just for its officers and the agency, and the one on who may confirm a transfer just for its receivers and the agency.
+- The check on who acts for a place passes just for the agency, and for that place's people in the role that a route asks for. That it takes an officer to file, send or cancel, and a receiver to confirm, is only tested.
 
 ### Checked by the database, at each commit
 These aren't proved, but Postgres refuses a change that breaks one, whichever route or program makes it. src/database.stet has them. Most look at the change, so they weren't run on rows from before they were added.
@@ -142,14 +145,15 @@ These aren't proved, but Postgres refuses a change that breaks one, whichever ro
 - No transfer, correction or cancellation leaves a place holding less than nothing. Where two race, that needs both to be serializable, as the server's are.
 
 ### Only tested
-- The SQL that reads the revisions in force, adds up each pledge's shipments, and adds together the pledges that count alike, keeping lapsed and withdrawn ones apart. The same goes for adding up each transfer at both of its ends, unless it's cancelled.
+- The SQL that reads the catalog and the revisions in force, adds up each pledge's shipments, and adds together the pledges that count alike, keeping lapsed and withdrawn ones apart. The same goes for adding up each transfer at both of its ends, unless it's cancelled.
 - That the totals and the advisory's pages have every town once.
 - That a town's memory goes by its rows and overlaps, and that the largest fits in a call's memory and time.
 - That valid overlaps aren't refused, including those that a request shows, and a pledge's `status`, `lost` and `released`.
-- That the routes hand the right values to the proved functions, and save and send what those return. That includes which contents a pledge's limit goes by, and which place and goods a transfer's checks are about.
+- That each place gets its own rows from the database, and is put under its own town.
+- That the routes call the proved functions with the right values, and save and send what those return. That includes which place and goods each check is about.
 - Which moves are refused, and that a moved village's people, pledges, shipments and transfers carry on.
 - Each row's `unit`, the order of the lists, and that no doubt is listed twice.
-- Who may do what, apart from the checks above, who sees a transfer, that a revoked token saves nothing, and that outsiders can't tell who made a pledge.
+- Who may do what, apart from the check above, who sees a transfer, that a revoked token saves nothing, and that outsiders can't tell who made a pledge.
 - Callers who race: two donors for one need, two revisions, two receivers, a shipment against its pledge's lapse, transfers against each other, corrections and cancellations, and moves against each other, filings, overlaps and new names.
 
 The tests run the server on Postgres. They compare every figure that it publishes, for two towns in two disasters and villages that move between them, with a model that lists each unit of need. Another tries every route as every role, and the scripts in test/ run two built copies with the longest lists, ten large towns, racing callers, a city that supplies its 897 villages, moves between the largest towns, and towns at the limits on rows, overlaps, pledges and shipments. All but one need `psql`. The gate doesn't run those in slow/, which put one town at about every limit at once, and give others 1,500,000 pledges, 5,800,000 rows, and 600,000 each of lines, pledges and transfers.
