@@ -21,3 +21,26 @@ These follow README.md and NOTES.md, but could hurt someone. I saw each.
 - **A shipment that never arrives blocks its need.** Withdrawing the pledge doesn't free it, and other donors get 409 until a receiver or the agency confirms it as 0. A donor can't take back one that was entered by mistake.
 - **Names that look the same can both be listed,** so a place could be counted twice. `San Jose` was accepted again in its town with two spaces, and with a no-break space. `Palo` was accepted again with a zero-width space (U+200B) after it, although NOTES.md rules out "a space of any kind" there.
 - **A village that's moved between two pages of the advisory can be on neither,** and nothing tells the reader.
+
+## 2027-01-09, a second look at the same code
+I looked where the review above didn't, on Postgres 15 and 4 cores, and didn't try its two bugs again. I found one small bug, and no wrong figure, lost write or leak. I tried:
+- Upgrading while six callers pledged, shipped and confirmed, from the builds before transfers and before moves, with moves made beside them. I then cut the database's connections at random, 60 times. All 1,962 pledges and shipments were saved once.
+- A shipment held up across its pledge's lapse, while its village moved and another donor took the need.
+- 64 callers filing and pledging at once, and a city's pledges, transfers and reviews beside steady writes in 40 other towns.
+- 31 random databases seeded by SQL, with up to three disasters, 1,500 towns and 190,000 each of pledges and transfers in a disaster, some with stale statistics. I read and wrote as each role, and no call took 4 s.
+- The largest towns with `STET_MEMORY` at the 4 and 8 GiB that README.md gives, 100 public readers of a city at once, slow readers, and a catalog of 6,000 packs. In the largest crowds the server held off some readers, and every pledge got 201.
+- Misspelled fields, and keys that are repeated by another account, with a new token or after a refusal.
+
+### Bugs
+**1. Repeating the call for a token, with its `Idempotency-Key`, replaces the token again.**
+- Input: the agency adds an officer, account 2, and sends `POST /accounts/2/token` with `Idempotency-Key: k1`. The officer signs in with that token. The same call arrives again, as a retry or a delayed first try would. The agency then sends `DELETE /accounts/2/token`, and the call arrives a third time.
+- Right answer: the repeats change nothing, so the officer's token works until it's revoked, and the account then stays shut. README.md says that a write that's repeated within a day with the same key is only done once, and neither it nor NOTES.md excepts this route. A comment in src/accounts.stet shows that a new token is meant, so the owner may prefer to change that promise.
+- What it did: each repeat got 201 with a new token. After the first, the officer's token got 401. After the second, the revoked account had a working token again, which only that reply showed.
+
+### For the owner to decide
+These follow README.md and NOTES.md, but could hurt someone. I saw each.
+- **An officer who revises to what's still needed hides that need.** A village asks for 400 and receives 300. It revises to the 100 that it lacks. The advisory then has nothing `unmet`, 200 `surplus` and nothing for review, and a pledge gets 409. NOTES.md says that a revision gives the whole need, but README.md doesn't, and the reply gives no warning. Should a revision to less than has been received be marked?
+- **A village that's listed as a town is counted twice for good, and unmarked.** Baras is listed with no `town_id`, and asks for 400. Palo's 1,000 includes that. The two needs come to 1,400, with nothing for review. Palo's overlap gets 400, and so does the move, as the ticket asks.
+- **Goods whose shipment is entered late can't be recorded.** A donor sends the 400 that they pledged, but only says so after the pledge has lapsed and another donor has taken the need. The shipment and a new pledge both get 409, for the agency too. The 400 stay `unmet`, unless the other pledge is withdrawn or lapses first.
+- **Answering a doubt with just `separate` takes back what was included.** A town includes 300 of a village's 400, and the other 100 are for review. A review sends `"separate": 100` and leaves out `included`. It gets 201, and the need goes from 1,100 to 1,400, with 300 marked.
+- **A body that's sent with a withdrawal or a cancellation is ignored.** Withdrawing a pledge of 100 with `{"quantity": 5}` releases all 100, and cancelling a transfer of 5 with `{"quantity": 2}` cancels all 5, for good. Routes that take a body refuse a field that they don't know.
