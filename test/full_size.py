@@ -182,7 +182,7 @@ def with_servers(scene):
     try:
         wait_until_up(0)
         wait_until_up(1)
-        scene()
+        return scene()
     finally:
         for server in servers:
             server.terminate()

@@ -1,8 +1,9 @@
 """Adds rows by SQL, where so many calls would take minutes. The database's rules still check them."""
 import os
 import subprocess
+import time
 
-from full_size import call
+from full_size import call, with_servers
 
 
 def sql(text):
@@ -49,8 +50,39 @@ def add_disaster(name, lists):
 
 
 def sql_unchecked(tables, text):
-    """For piles of rows, where checking the database's rules for each would take too long."""
+    """For piles of rows, where checking the database's rules and foreign keys for each would take too long."""
     def triggers(verb):
         return "".join(f"alter table {table} {verb} trigger user;\n" for table in tables)
 
-    return sql(f"{triggers('disable')}{text};\n{triggers('enable')}")
+    return sql(f"""
+        create temporary table foreign_key as
+        select conrelid::regclass as owner, conname, pg_get_constraintdef(oid) as definition
+        from pg_constraint where contype = 'f' and conrelid = any(array{tables}::regclass[]);
+        select format('alter table %s drop constraint %I', owner, conname) from foreign_key \\gexec
+        {triggers('disable')}{text};
+        {triggers('enable')}
+        select format('alter table %s add constraint %I %s not valid', owner, conname, replace(definition, 'NOT VALID', ''))
+        from foreign_key \\gexec
+    """)
+
+
+def vacuum_and_analyze():
+    quietly = ["psql", "-Xq", "-c", "set client_min_messages = error"]
+    subprocess.run([*quietly, "-c", "vacuum analyze", os.environ["DATABASE_URL"]], check=True)
+
+
+def rows_read(tables, scene):
+    """Runs the scene on servers of its own, and returns how many rows of these tables Postgres went through."""
+    def so_far():
+        # A session may keep its counts to itself until it ends.
+        others = "datname = current_database() and usename = current_user and pid <> pg_backend_pid()"
+        while sql(f"select count(*) from pg_stat_activity where {others}") != [0]:
+            time.sleep(0.05)
+        return sum(sql(f"""
+            select seq_tup_read from pg_stat_user_tables where relname = any(array{tables});
+            select idx_tup_read from pg_stat_user_indexes where relname = any(array{tables})
+        """))
+
+    before = so_far()
+    with_servers(scene)
+    return so_far() - before

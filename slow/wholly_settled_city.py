@@ -1,0 +1,17 @@
+#!/usr/bin/env python3
+"""A city settles all of its 897 villages, which leaves 40 million overlaps behind. Sixteen callers then pledge at once.
+The gate doesn't run this, which needs psql and 7 GB of disk. After `stet build`, run:
+
+    DATA=$(mktemp -d) PORT=8090 PROGRAM=tmp/main kit/bin/with-database slow/wholly_settled_city.py
+"""
+import os
+import sys
+
+sys.path.append(os.path.join(os.path.dirname(__file__), "../test"))
+import full_size
+from full_size import with_servers
+from settled_city import before_and_after, pledge_and_read
+
+full_size.seconds_to_answer = 10
+before, after = before_and_after(897, lambda settled: with_servers(lambda: pledge_and_read(settled, 16)))
+assert all(now < 2 * then + 0.5 for then, now in zip(before, after)), (before, after)
