@@ -22,7 +22,7 @@ SPEC.md is a brief, so these were decided without the owner.
 8. Only a pledge's donor, the people of its place and the agency can tell who made it.
 9. The rows of a town's places add up to its total, and the towns' totals to the disaster's.
 10. Once a token has been revoked or replaced, no transaction that begins afterward saves anything for it.
-11. While every town is within the limit that README.md gives, nothing that has been filed stops the advisory, the totals, a pledge or a transfer.
+11. While every town is within the limit that README.md gives, nothing that has been filed stops the advisory, the totals, a pledge or a transfer, however often it was revised or reviewed. Earlier revisions don't slow a call about what's in force.
 12. The `lines` and `overlaps` that a request's current revision shows are accepted again as they are.
 13. Moving goods never makes more. In a disaster's totals, `received` is `delivered` plus `surplus` plus what transfers have on the road or have lost.
 14. No place ever holds less than nothing, even when callers race.

@@ -186,34 +186,24 @@ pub fn revisions_to_write(user: User, request_id: Id<Requests>) -> sql.Writable<
   Revisions.under(requests_to_write(user).as_parents()).writable().under_parent(request_id)
 }
 
+// Lines and overlaps aren't `OfParent`, which would join each read to `request` a second time, by
+// its id alone. Postgres may then fetch the rows of all of a request's revisions to find one's.
 pub type Lines {}
+Lines is tables.Shared { name = "line" }
 
-Lines is tables.OfParent {
-  name = "line"
-  Parent = Requests
-  parent_column = "request_id"
-  mentions = ["revision", "item"]
-}
+pub fn lines() -> sql.Rows<Lines> { Lines.rows().read_only() }
 
-pub fn lines() -> sql.Rows<Lines> { Lines.under(Requests.rows().as_parents()).readable() }
-
-pub fn lines_to_write(user: User, request_id: Id<Requests>) -> sql.Writable<Lines> {
-  Lines.under(requests_to_write(user).as_parents()).writable().under_parent(request_id)
+pub fn lines_to_write(user: User) -> sql.Writable<Lines, sql.Everyone> {
+  Lines.rows().restrict_to("request_id in (select id from {requests_to_write(user)})")
 }
 
 pub type Overlaps {}
+Overlaps is tables.Shared { name = "overlap" }
 
-Overlaps is tables.OfParent {
-  name = "overlap"
-  Parent = Requests
-  parent_column = "request_id"
-  mentions = ["revision", "village_id", "item"]
-}
+pub fn overlaps() -> sql.Rows<Overlaps> { Overlaps.rows().read_only() }
 
-pub fn overlaps() -> sql.Rows<Overlaps> { Overlaps.under(Requests.rows().as_parents()).readable() }
-
-pub fn overlaps_to_write(user: User, request_id: Id<Requests>) -> sql.Writable<Overlaps> {
-  Overlaps.under(requests_to_write(user).as_parents()).writable().under_parent(request_id)
+pub fn overlaps_to_write(user: User) -> sql.Writable<Overlaps, sql.Everyone> {
+  Overlaps.rows().restrict_to("request_id in (select id from {requests_to_write(user)})")
 }
 
 pub type Pledges {}

@@ -445,5 +445,25 @@ pub Migrations is db.Schema {
         end $$
         """,
     ).ignorable(),
+    // The same goes for a request that has been revised so often that it has most of the lines or
+    // the overlaps. Postgres would expect as many in each request's revision in force.
+    db.step(
+      "expect_few_lines_per_request",
+      """
+        alter table line alter request_id set (n_distinct = -1);
+        do $$ begin
+          if exists (select from line) then analyze line; end if;
+        end $$
+        """,
+    ).ignorable(),
+    db.step(
+      "expect_few_overlaps_per_request",
+      """
+        alter table overlap alter request_id set (n_distinct = -1);
+        do $$ begin
+          if exists (select from overlap) then analyze overlap; end if;
+        end $$
+        """,
+    ).ignorable(),
   ]
 }

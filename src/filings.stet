@@ -37,19 +37,15 @@ pub fn sizes(edit tx: Tx, disaster_id: Int, town_ids: [Int]) -> List<TownSize> {
       from (
         select town_id, request_id, item from {requests}
         join {access.lines()} on line.request_id = request.id and line.revision = request.revision
-        union all
-        select distinct town_id, id, item from (
-          select town_id, request.id, revision, item from {requests}
-          join {access.pledges_to_count()} on pledge.request_id = request.id
-          union all
-          select town_id, request.id, revision, item from {requests}
-          join {access.transfers_to_count()} on from_request_id = request.id
-          union all
-          select town_id, request.id, revision, item from {requests}
-          join {access.transfers_to_count()} on to_request_id = request.id) given
-        where not exists (
-          select from {access.lines()}
-          where (line.request_id, line.revision, line.item) = (given.id, given.revision, given.item))) goods
+        union
+        select town_id, request.id, item from {requests}
+        join {access.pledges_to_count()} on pledge.request_id = request.id
+        union
+        select town_id, request.id, item from {requests}
+        join {access.transfers_to_count()} on from_request_id = request.id
+        union
+        select town_id, request.id, item from {requests}
+        join {access.transfers_to_count()} on to_request_id = request.id) goods
       group by town_id, goods.item) counts
     group by town_id order by town_id
     """)
@@ -186,7 +182,9 @@ fn load(edit tx: Tx, disaster_id: Int, town_ids: [Int], now: Moment) -> List<Tow
 
 // The request's town, as if nothing else had been filed there.
 fn load_alone(edit tx: Tx, request_id: Id<Requests>) -> TownFilings {
-  requests = access.requests().where("id = {request_id}")
+  // Given a plain `id =`, Postgres may fetch the lines by that alone, and so those of every
+  // revision.
+  requests = access.requests().where("id = any({[request_id]})")
   [town] = load_without_overlaps(edit tx, requests, database.now(edit tx))
     else panic("a request is in one town")
   town

@@ -180,8 +180,8 @@ fn village_ids(edit tx: Tx, request: Request) -> Set<Int> {
   Set.of(tx.all<Int>("select id from {access.places()} where town_id = {request.place_id}"))
 }
 
-data LineRow is Row { revision: Int, line: Line }
-data OverlapRow is Row { revision: Int, overlap: Overlap }
+data LineRow is Row { request_id: Id<Requests>, revision: Int, line: Line }
+data OverlapRow is Row { request_id: Id<Requests>, revision: Int, overlap: Overlap }
 
 // Saves the lists of the revision that the request names.
 fn save_revision(
@@ -194,15 +194,18 @@ fn save_revision(
 ) -> Revision {
   overlaps.check_fit(declared, lines, known)
 
-  (id, revision) = (request.id, request.revision)
+  (request_id, revision) = (request.id, request.revision)
   tx.execute("""
-    insert into {access.revisions_to_write(user, id)} (number, author_id)
+    insert into {access.revisions_to_write(user, request_id)} (number, author_id)
     values ({revision}, {user.id})
     """)
-  _ = tx.insert_all(access.lines_to_write(user, id), lines.map(line => LineRow { revision, line }))
   _ = tx.insert_all(
-    access.overlaps_to_write(user, id),
-    declared.map(overlap => OverlapRow { revision, overlap }),
+    access.lines_to_write(user),
+    lines.map(line => LineRow { request_id, revision, line }),
+  )
+  _ = tx.insert_all(
+    access.overlaps_to_write(user),
+    declared.map(overlap => OverlapRow { request_id, revision, overlap }),
   )
   load_revision(edit tx, request, revision)
 }
