@@ -60,7 +60,7 @@ The owner has settled the first seven.
 - Apart from a village's town, disasters, places, items and packs can't be changed or removed, and nor can an account's role or place. Names are unique without regard to case or to how an accent was typed, among disasters, among towns and among one town's villages.
 - A pack holds 1 to 50 plain items, up to 100,000 of each, and no other pack.
 - Quantities are whole numbers. A request, a pledge or a transfer comes to at most 1,000,000,000 of any item, with its packs opened. A request has at most 200 lines, and 50,000 overlaps with its packs opened. A review may send up to 100,000 entries, so that it can take them all back and declare others.
-- A page of the advisory has fewer than ten towns only if it's the last, or if the next would take it past 200,000 entries. A town has an entry for each place that has filed, each overlap, and each of the contents of every item or pack that a place asks for, has been pledged, has sent or has been sent.
+- A page of the advisory has fewer than ten towns only if it's the last, or if the next would take it past 200,000 entries, pledges, shipments, transfers from its places or transfers to them, counting those that were withdrawn or cancelled. A town has an entry for each place that has filed, each overlap, and each of the contents of every item or pack that a place asks for, has been pledged, has sent or has been sent.
 - A write whose reply was over 1 MiB, as with thousands of overlaps, gets 409 `already_done` when it is repeated with its `Idempotency-Key`.
 - The totals may take up to 30 minutes, where any other call has 30 s.
 - Each page of the advisory is read at one moment, its `as_of`, and so are the totals. Two pages may be from different moments, so a village that's moved between them may be on both or on neither.

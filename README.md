@@ -71,7 +71,7 @@ Send a token as `Authorization: Bearer …`. Each list but `/items` takes `limit
 | `GET /requests`, `/requests/:id`, `/requests/:id/revisions/:number` | Anyone signed in | `disaster_id`?, `place_id`?, `town_id`? |
 | `GET /places`, `/items` | Anyone signed in | `town_id`? for places |
 | `GET /disasters/:id/totals` | Anyone signed in | Adds up all of the towns |
-| `GET /disasters/:id/advisory` | The public | `town_id`?. A page has up to ten towns, and fewer if they're large |
+| `GET /disasters/:id/advisory` | The public | `town_id`?. A page has up to ten towns, and fewer if they're large or busy |
 | `GET /disasters`, `/healthz` | The public | |
 
 A village that's moved is its new town's in every disaster, and keeps its people, requests, pledges, shipments and transfers. The move gets 409 `name_taken` if that town has a village of its name. It gets 409 `overlap_declared` while a request of its old town, in any disaster, has an overlap with it. So first take those back, by a review with zeros, or by a revision if the town should now ask for less.

@@ -297,10 +297,8 @@ pub fn visible_transfers(user: User) -> sql.Rows<Transfers> {
   ])
 }
 
-// Everyone's that count, for the advisory. package.stet lets only filings.stet call this.
-pub fn transfers_to_count() -> sql.Rows<Transfers> {
-  Transfers.rows().read_only().where("status <> 'cancelled'")
-}
+// Everyone's, for the advisory. package.stet lets only filings.stet call this.
+pub fn transfers_to_count() -> sql.Rows<Transfers> { Transfers.rows().read_only() }
 
 pub fn transfers_to_send(user: User) -> sql.Writable<Transfers, sql.Everyone> {
   match user.role {

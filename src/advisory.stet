@@ -27,7 +27,7 @@ pub fn add_routes(edit router: http.Router<Bearer>) {
   })
 }
 
-// A page ends sooner if its towns are large.
+// A page ends sooner if its towns are large or busy.
 const towns_per_page = 10
 
 data TownId is Row { id: Int }
@@ -51,11 +51,11 @@ fn show_advisory(
   if filter.town_id is some(town_id) { wanted = wanted.where("id = {town_id}") }
   known = items.load_catalog(edit tx)
   page = tx.page<TownId>(wanted, "id", paging.page())
-  sizes = filings.sizes(edit tx, id, page.items.map(town => town.id))
-  limit = filings.count_that_fit(sizes)
+  sizes = filings.first_that_fit(edit tx, id, page.items.map(town => town.id))
+  limit = sizes.size
 
   as_of = database.now(edit tx)
-  towns = filings.reports(edit tx, id, sizes[..limit], known, as_of)
+  towns = filings.reports(edit tx, id, sizes, known, as_of)
   next = if limit == page.items.size {
     page.next
   } else {

@@ -4,7 +4,7 @@ import server/db { Tx }
 import server/http
 import server/row
 import server/row_ids { Id }
-import ./access { Requests }
+import ./access { Requests, Transfers }
 import ./catalog { Catalog, Line }
 import ./database
 import ./disasters { Disaster }
@@ -42,10 +42,10 @@ pub fn sizes(edit tx: Tx, disaster_id: Int, town_ids: [Int]) -> List<TownSize> {
         join {access.pledges_to_count()} on pledge.request_id = request.id
         union
         select town_id, request.id, item from {requests}
-        join {access.transfers_to_count()} on from_request_id = request.id
+        join {standing_transfers()} on from_request_id = request.id
         union
         select town_id, request.id, item from {requests}
-        join {access.transfers_to_count()} on to_request_id = request.id) goods
+        join {standing_transfers()} on to_request_id = request.id) goods
       group by town_id, goods.item) counts
     group by town_id order by town_id
     """)
@@ -53,6 +53,10 @@ pub fn sizes(edit tx: Tx, disaster_id: Int, town_ids: [Int]) -> List<TownSize> {
 
 fn requests_in(disaster_id: Int, town_ids: [Int]) -> sql.Rows<Requests> {
   access.requests().where("disaster_id = {disaster_id} and town_id = any({town_ids})")
+}
+
+fn standing_transfers() -> sql.Rows<Transfers> {
+  access.transfers_to_count().where("status <> 'cancelled'")
 }
 
 // For a route that works out whole towns. With the longest texts, the largest that README.md allows
@@ -80,6 +84,52 @@ pub fn count_that_fit(towns: [TownSize]) -> Size {
   }
 
   towns.size
+}
+
+// What the database goes through one by one to read a town, with the quickest to count first. Most
+// are only returned as sums, so they take time without adding entries.
+type Record = request | line | pledge | transfer_out | transfer_in | shipment
+
+data InTown is Row { town_id: Int }
+
+// Has a row for each record of this kind that's at one of these requests.
+fn Record.at(self, requests: sql.Rows<Requests>) -> sql.Rows<InTown> {
+  (made, sent) = (access.pledges_to_count(), access.transfers_to_count())
+  match self {
+    :request => "select town_id from {requests}"
+    :line => """
+      select town_id from {requests}
+      join {access.lines()} on line.request_id = request.id and line.revision = request.revision
+      """
+    :pledge => "select town_id from {requests} join {made} on request_id = request.id"
+    :transfer_out => "select town_id from {requests} join {sent} on from_request_id = request.id"
+    :transfer_in => "select town_id from {requests} join {sent} on to_request_id = request.id"
+    :shipment => """
+      select town_id from {requests}
+      join {pledges.shipments_of(made)} shipment on request_id = request.id
+      """
+  }
+}
+
+// Returns the sizes of as many of the first towns as can be read while a caller waits. They have to
+// fit together by their entries, and also with each kind of record counted as the entries. Towns
+// are dropped after each count, since counting all that ten busy ones have would itself be slow.
+pub fn first_that_fit(edit tx: Tx, disaster_id: Int, town_ids: [Int]) -> List<TownSize> {
+  claim if succeeds { fit_together(result) }
+
+  var kept = copy town_ids
+  for record in Record.all {
+    if kept.size <= 1 { break }
+    counts = tx.all<TownSize>("""
+      select town_id as id, count(*) as entries
+      from {record.at(requests_in(disaster_id, kept))} record group by town_id order by town_id
+      """)
+    first_left_out = counts.get(count_that_fit(counts)) else continue
+    kept.retain(id => id < first_left_out.id)
+  }
+
+  towns = sizes(edit tx, disaster_id, kept)
+  towns[..count_that_fit(towns)]
 }
 
 // Returns their parts of the advisory, in order of id.
@@ -152,11 +202,11 @@ data MovedRow is Row { request_id: Int, moved: Moved }
 fn transfer_ends(requests: sql.Rows<Requests>) -> sql.Rows<MovedRow> {
   """
     select request.id as request_id, item, quantity as sent, 0 as arriving, 0 as arrived
-    from {requests} join {access.transfers_to_count()} on from_request_id = request.id
+    from {requests} join {standing_transfers()} on from_request_id = request.id
     union all
     select request.id, item, 0, case when delivered is null then quantity else 0 end,
       coalesce(delivered, 0)
-    from {requests} join {access.transfers_to_count()} on to_request_id = request.id
+    from {requests} join {standing_transfers()} on to_request_id = request.id
     """
 }
 

@@ -49,6 +49,25 @@ pub fn with_progress(pledges: sql.Rows<Pledges>) -> sql.Rows<Pledge> {
     """
 }
 
+// A shipment, beside what decides how its pledge counts.
+pub data Shipped {
+  request_id: Int,
+  item: Text,
+  lapses_at: Moment,
+  is_withdrawn: Bool,
+  quantity: Amount,
+  delivered: Amount?,
+}
+
+pub Shipped is Row
+
+pub fn shipments_of(pledges: sql.Rows<Pledges>) -> sql.Rows<Shipped> {
+  """
+    select request_id, item, lapses_at, is_withdrawn, shipment.quantity, delivered
+    from {pledges} join {access.shipments_to_count()} on shipment.pledge_id = pledge.id
+    """
+}
+
 pub fn find(edit tx: Tx, user: User, id: Int) -> Pledge {
   error.found(tx.find<Pledge>(with_progress(access.visible_pledges(user)), id))
 }
