@@ -4,7 +4,7 @@ import server/db { Tx }
 import server/http
 import server/row
 import server/row_ids { Id }
-import ./access { Requests, Transfers }
+import ./access { Pledges, Requests, Transfers }
 import ./catalog { Catalog, Line }
 import ./database
 import ./disasters { Disaster }
@@ -38,13 +38,13 @@ pub fn sizes(edit tx: Tx, disaster_id: Int, town_ids: [Int]) -> List<TownSize> {
         select town_id, request_id, item from {requests}
         join {access.lines()} on line.request_id = request.id and line.revision = request.revision
         union
-        select town_id, request.id, item from {requests}
+        select distinct town_id, request.id, item from {requests}
         join {access.pledges_to_count()} on pledge.request_id = request.id
         union
-        select town_id, request.id, item from {requests}
+        select distinct town_id, request.id, item from {requests}
         join {standing_transfers()} on from_request_id = request.id
         union
-        select town_id, request.id, item from {requests}
+        select distinct town_id, request.id, item from {requests}
         join {standing_transfers()} on to_request_id = request.id) goods
       group by town_id, goods.item) counts
     group by town_id order by town_id
@@ -186,27 +186,39 @@ data OverlapRow is Row { request_id: Int, overlap: Overlap }
 data Lot is Row { request_id: Int, item: Text, progress: Progress }
 
 // Nothing limits how many pledges a request has had, so the database adds up those that count
-// alike. They're for the same goods, and all or none of them have lapsed or been withdrawn.
-fn in_lots(made: sql.Rows<Pledge>, now: Moment) -> sql.Rows<Lot> {
+// alike. They're for the same goods, and all or none of them have lapsed or been withdrawn. The
+// pledges and their shipments are added up apart, since that's faster than a sum for each pledge.
+fn in_lots(made: sql.Rows<Pledges>, now: Moment) -> sql.Rows<Lot> {
   """
     select request_id, item, is_withdrawn, min(lapses_at) as lapses_at,
       sum(quantity)::bigint as quantity, sum(shipped)::bigint as shipped,
       sum(in_transit)::bigint as in_transit, sum(delivered)::bigint as delivered
-    from {made} pledge group by request_id, item, is_withdrawn, lapses_at > {now}
+    from (
+      select request_id, item, is_withdrawn, min(lapses_at) as lapses_at, sum(quantity) as quantity,
+        0 as shipped, 0 as in_transit, 0 as delivered
+      from {made} group by request_id, item, is_withdrawn, lapses_at > {now}
+      union all
+      select request_id, item, is_withdrawn, min(lapses_at), 0, sum(quantity),
+        coalesce(sum(quantity) filter (where delivered is null), 0), coalesce(sum(delivered), 0)
+      from {pledges.shipments_of(made)} shipment
+      group by request_id, item, is_withdrawn, lapses_at > {now}) parts
+    group by request_id, item, is_withdrawn, lapses_at > {now}
     """
 }
 
 data MovedRow is Row { request_id: Int, moved: Moved }
 
-// Has a row for each end of a transfer that's at one of these requests.
+// Adds up what each of these requests has sent, and apart from that, what it has been sent.
 fn transfer_ends(requests: sql.Rows<Requests>) -> sql.Rows<MovedRow> {
   """
-    select request.id as request_id, item, quantity as sent, 0 as arriving, 0 as arrived
+    select request.id as request_id, item, sum(quantity) as sent, 0 as arriving, 0 as arrived
     from {requests} join {standing_transfers()} on from_request_id = request.id
+    group by request.id, item
     union all
-    select request.id, item, 0, case when delivered is null then quantity else 0 end,
-      coalesce(delivered, 0)
+    select request.id, item, 0, coalesce(sum(quantity) filter (where delivered is null), 0),
+      coalesce(sum(delivered), 0)
     from {requests} join {standing_transfers()} on to_request_id = request.id
+    group by request.id, item
     """
 }
 
@@ -263,7 +275,7 @@ fn load_without_overlaps(
 
   made = access.pledges_to_count().where("request_id = any({headings.map(heading => heading.id)})")
   var promised = Map<Int, List<Promised>>()
-  for lot in tx.all<Lot>("select * from {in_lots(pledges.with_progress(made), now)} lot") {
+  for lot in tx.all<Lot>("select * from {in_lots(made, now)} lot") {
     supply = lot.progress.supply(now)
     promised.get_or_insert(lot.request_id, []).push(Promised { item: lot.item, supply })
   }
