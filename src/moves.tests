@@ -3,9 +3,10 @@ import json { Json }
 import tasks
 import server/scenarios { anonymous }
 import ./helpers {
-  Figures, ShownDoubt, agency, figures_for, includes, leaves_out, make_items, make_place, make_user,
-  need_at, place_body, send_revision, send_arrival, send_delivery, send_move, send_pledge,
-  send_request, send_review, send_shipment, send_transfer, total_of, with_server,
+  Figures, SentOverlap, ShownDoubt, agency, figures_for, includes, leaves_out, make_items,
+  make_place, make_user, need_at, place_body, send_revision, send_arrival, send_delivery, send_move,
+  send_pledge, send_request, send_review, send_shipment, send_transfer, set_up_palo, total_of,
+  with_server,
 }
 
 with scenarios
@@ -250,6 +251,83 @@ test "any overlap keeps a village in its town, even in a disaster where it hasn'
 
     expect send_review(agency(), id, 1, [includes(san_jose, said.item, 0)]).status() == 201
     move_san_jose(tanauan)
+  })
+}
+
+// Palo asks for 1,000 with these overlaps, Baras for 400, and Tanauan for nothing.
+fn with_baras(overlaps: [SentOverlap], scene: fn()) {
+  with_server(() => {
+    expect set_up_palo().baras == baras and make_place("Tanauan") == tanauan
+    expect send_request(agency(), palo, [("water", 1000)], overlaps).int_at("id") == palo
+    expect send_request(agency(), baras, [("water", 400)]).status() == 201
+    scene()
+  })
+}
+
+fn review_baras(replaces: Int, included: Int) {
+  said = SentOverlap { village_id: baras, item: "water", included, separate: 0 }
+  expect send_review(agency(), palo, replaces, [said]).status() == 201
+}
+
+// Baras can't be moved, and the refusal says which request to lower.
+fn check_refused(code: Str, request_id: Int = palo) {
+  refused = send_move(agency(), baras, tanauan)
+  expect refused.status() == 409 and refused.text_at("code") == code
+  expect refused.contains("request {request_id} ") and refused.contains("lower its list")
+}
+
+test "a need that a review took back keeps its village in the town, until the town revises" {
+  with_baras([includes(baras, "water", 400)], () => {
+    expect send_move(agency(), baras, tanauan).text_at("code") == "overlap_declared"
+    for replaces in [1, 2] {
+      review_baras(replaces, 0)
+      check_refused("revision_needed")
+      expect needs_in() == [(palo, 1400)] and total_of("water").need == 1400
+      expect towns_in()[0].for_review
+        == [ShownDoubt { village_id: baras, item: "water", reason: "undeclared", at_stake: 400 }]
+    }
+
+    expect send_move(agency(), baras, palo).status() == 200
+    expect send_revision(agency(), palo, 3, [("water", 600)]).status() == 201
+    expect send_move(agency(), baras, tanauan).status() == 200
+    expect total_of("water").need == 1000 and towns_in().all(town => town.for_review.is_empty())
+  })
+}
+
+test "only a revision of the request that included it frees a village, even with the same lines" {
+  with_baras([], () => {
+    review_baras(1, 400)
+    review_baras(2, 0)
+    check_refused("revision_needed")
+
+    id = send_request(agency(), palo, [("water", 50)], [], add_disaster("Rai")).int_at("id")
+    expect send_revision(agency(), id, 1, [("water", 40)]).status() == 201
+    check_refused("revision_needed")
+
+    expect send_revision(agency(), palo, 3, [("water", 1000)]).status() == 201
+    expect send_move(agency(), baras, tanauan).status() == 200
+  })
+}
+
+test "what was only ever separate may be taken back by a review" {
+  with_baras([leaves_out(baras, "water", 400)], () => {
+    check_refused("overlap_declared")
+    review_baras(1, 0)
+    expect send_move(agency(), baras, tanauan).status() == 200
+    expect total_of("water").need == 1400
+  })
+}
+
+test "name_taken comes first, and then overlap_declared, whichever disaster it's in" {
+  with_baras([includes(baras, "water", 400)], () => {
+    review_baras(1, 0)
+    said = [leaves_out(baras, "water", 5)]
+    check_refused(
+      "overlap_declared",
+      send_request(agency(), palo, [], said, add_disaster("Rai")).int_at("id"),
+    )
+    _ = make_place("Baras", tanauan)
+    expect send_move(agency(), baras, tanauan).text_at("code") == "name_taken"
   })
 }
 
