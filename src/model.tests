@@ -75,7 +75,16 @@ fn Asked.in_all(self, item: Goods) -> Int {
 // What a town has said of one village's need for a plain item.
 data Spoken { included: Int = 0, separate: Int = 0 }
 
-data Filed { id: Int, revision: Int, asked: Asked, spoken: Map<(Site, Goods), Spoken> }
+data Filed {
+  id: Int,
+  revision: Int,
+  asked: Asked,
+  spoken: Map<(Site, Goods), Spoken>,
+
+  // The villages whose needs the town has ever said are part of this very list.
+  asked_for: Set<Site> = Set(),
+}
+
 data Promise { id: Int, spot: Spot, goods: Goods, unshipped: Int, lapses_in_hours: Int }
 data Load { id: Int, spot: Spot, goods: Goods, quantity: Int, arrived: Int? = none }
 
@@ -285,7 +294,7 @@ fn Filed.after_saying(self, said: [Said], villages: [Site]) -> Filed? {
   if said.any(each => not villages.has(each.about(villages))) { return none }
   if Set.of(said.map(each => (each.about(villages), each.goods))).size < said.size { return none }
 
-  var spoken = copy @spoken
+  var spoken = copy @spoken, asked_for = copy @asked_for
   for item in plain_goods {
     for village in villages {
       about = said.filter(each => each.about(villages) == village and holds(each.goods, item) > 0)
@@ -294,13 +303,15 @@ fn Filed.after_saying(self, said: [Said], villages: [Site]) -> Filed? {
         included: about.sum(each => each.included * holds(each.goods, item)),
         separate: about.sum(each => each.separate * holds(each.goods, item)),
       }
+
+      if spoken[(village, item)].included > 0 { asked_for.add(village) }
     }
 
     included = villages.sum(village => spoken.get((village, item))?.included else 0)
     if included > @asked.in_all(item) { return none }
   }
 
-  Filed { ..self, revision: @revision + 1, spoken }
+  Filed { ..self, revision: @revision + 1, spoken, asked_for }
 }
 
 fn Model.ask(edit self, spot: Spot, asked: Asked, sayings: [Said]) {
@@ -340,6 +351,8 @@ fn Model.move_place(edit self, site: Site, town: Site) {
     expect reply.status() == 400
   } else if town != @town(site) and is_spoken_of {
     expect reply.text_at("code") == "overlap_declared"
+  } else if town != @town(site) and @filed.any((_, filed) => filed.asked_for.has(site)) {
+    expect reply.status() == 409 and reply.text_at("code") == "revision_needed"
   } else {
     expect reply.status() == 200
     @towns[site] = town
@@ -712,10 +725,48 @@ test "it agrees through moves, their refusals, and the overlaps that they allow"
     :move_place(4, to_tanauan: true),
     :review(3, [Said { village: 0, goods: :kit, included: 0, separate: 0 }]),
     :move_place(1, to_tanauan: false),
+    :ask(3, Asked { kits: 1 }, []),
+    :move_place(1, to_tanauan: false),
     :wait_40_hours,
     :wait_40_hours,
     :pledge(1, :water, :water, 0),
   ]
 
   check_after_each(actions, before: villages_swapped)
+}
+
+// Palo says something of Baras or of Cogon.
+type Bit = Int where 0 <= it <= 1
+data Remark { village: Bit, is_kit: Bool, included: Bit, separate: Bit }
+type Remarks = List<Remark> where it.size <= 2
+
+fn Remark.said(self) -> Said {
+  goods: Goods = if @is_kit { :kit } else { :water }
+  Said { village: @village, goods, included: @included, separate: @separate }
+}
+
+data Turn { is_in_rai: Bool, sends_lines: Bool, remarks: Remarks, then_takes_back: Bool }
+type Turns = List<Turn> where 1 <= it.size <= 6
+
+test "a village may leave just when none of its need can be in its old town's lists" (
+  turns: Turns,
+) {
+  set_time_limit(5m)
+  with_server(() => {
+    set_up_world()
+    var model = Model {}
+    asked = Asked { kits: 9 }
+    for spot in [0, 5] { model.ask(spots[spot], asked, []) }
+    for turn in turns {
+      palo = spots[if turn.is_in_rai { 5 } else { 0 }]
+      said = turn.remarks.map(remark => remark.said())
+      if turn.sends_lines { model.ask(palo, asked, said) } else { model.review(palo, said) }
+      if turn.then_takes_back {
+        zeros = Said { village: 0, goods: :kit, included: 0, separate: 0 }
+        for spot in [0, 5] { model.review(spots[spot], [zeros]) }
+      }
+
+      for town in [Site.tanauan, :palo] { model.move_place(:baras, town) }
+    }
+  })
 }
