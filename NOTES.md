@@ -9,7 +9,6 @@ SPEC.md is a brief, so these were decided without the owner.
 - **Does a shipment go stale?** No. It stays in transit, and its need stays unmet, until someone confirms what arrived, which may be nothing.
 - **What about goods that nobody pledged?** They can't be recorded. Goods only enter a disaster by a shipment, and a shipment is of a pledge.
 - **Who may read the advisory?** Anyone, since the service is there to publish it. It names no donor or officer.
-- **Can a village move while its town has declared an overlap with it?** No. It gets 409 `overlap_declared` while the town's current revision in any disaster names it, even as `separate` or with two zeros. A move files no revision, so an included need would be counted in both towns (rule 1), and the old town's request would show an overlap that it can't send again (rule 12). The town or the agency first takes those back, by a review or a revision.
 
 ## Rules that must always hold
 1. A need that is included in a town's request is counted once in every total, in the largest city too, and no need is dropped.
@@ -30,6 +29,7 @@ SPEC.md is a brief, so these were decided without the owner.
 16. A transfer is shown only to its two places' people and the agency.
 17. A move loses nothing that the village has asked for, been promised, received or sent.
 18. At any moment a village is in just one town, the same in every disaster and every list, even when callers race.
+19. A village doesn't leave a town that has included some of its need since the town last sent its lines, in any disaster.
 
 ## Other rules
 The owner has settled the first seven.
@@ -55,7 +55,7 @@ The owner has settled the first seven.
 - A transfer is confirmed as a shipment is, and what didn't arrive is lost. The sender's officers may cancel it until then, and get 409 `already_confirmed` afterward. The agency may at any time. Confirming a cancelled one gets 409 `transfer_cancelled`.
 - A cancellation, or a correction of a transfer's or a donor's delivery, gets 409 `already_sent_on` if a place would then hold less than nothing.
 - A name can't begin or end with a space of any kind.
-- The agency may move a village to another town, which files no revision. It gets 409 `name_taken` if that town has a village of its name, and only otherwise `overlap_declared`. Moving it to the town that it's in always gets 200.
+- The agency may move a village to another town, which files no revision. It gets 409 `overlap_declared` while its town's current revision in any disaster names it, even as `separate` or with two zeros. Reviews that were filed before there was `revision_needed` count as revisions. Moving it to the town that it's in always gets 200.
 - An earlier revision still shows its overlaps with a village that has since moved. They count for nothing, even if the village moves back.
 - Apart from a village's town, disasters, places, items and packs can't be changed or removed, and nor can an account's role or place. Names are unique without regard to case or to how an accent was typed, among disasters, among towns and among one town's villages.
 - A pack holds 1 to 50 plain items, up to 100,000 of each, and no other pack.

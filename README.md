@@ -74,7 +74,12 @@ Send a token as `Authorization: Bearer …`. Each list but `/items` takes `limit
 | `GET /disasters/:id/advisory` | The public | `town_id`?. A page has up to ten towns, and fewer if they're large or busy |
 | `GET /disasters`, `/healthz` | The public | |
 
-A village that's moved is its new town's in every disaster, and keeps its people, requests, pledges, shipments and transfers. The move gets 409 `name_taken` if that town has a village of its name. It gets 409 `overlap_declared` while a request of its old town, in any disaster, has an overlap with it. So first take those back, by a review with zeros, or by a revision if the town should now ask for less.
+A village that's moved is its new town's in every disaster, and keeps its people, requests, pledges, shipments and transfers. The move gets 409 for the first of these that applies, in any disaster:
+- `name_taken`, if the new town has a village of its name.
+- `overlap_declared`, while a request of its old town has an overlap with it.
+- `revision_needed`, if such a request has `included` some of it at any time since the town last sent its `lines`, counting that call. A review keeps the lines, so taking the overlap back by one isn't enough.
+
+The last two name the request. Revise it with no overlap for the village, and **lower the town's list by what it had included**, or that need will be counted in both towns. The service can't check this: any such revision frees the village, even one with the same lines. What was only ever `separate` may be taken back by a review with two zeros instead.
 
 ## How large a town may be
 A town of up to **200,000 each of rows, requests, lines, pledges, shipments and transfers** in a disaster is published, added into the totals and open to pledges and transfers, with any overlaps and doubts that it may have. A row is one place and one plain item that it asks for or has had, from a donor or by a transfer. The rest of the catalog doesn't count. Lines are those of the revisions in force, and transfers are those to or from any of its places. A town may have up to **50,000 overlaps**, with its packs opened, which is 50 items for each of 1,000 villages.

@@ -465,5 +465,9 @@ pub Migrations is db.Schema {
         end $$
         """,
     ).ignorable(),
+    // A review keeps the lines of the revision before it. Those that were filed without this column
+    // count as having sent their own.
+    db.step("mark_reviews", "alter table revision add is_review boolean not null default false")
+      .ignorable(),
   ]
 }

@@ -250,6 +250,11 @@ test "any overlap keeps a village in its town, even in a disaster where it hasn'
     expect send_move(agency(), san_jose, tanauan).text_at("code") == "overlap_declared"
 
     expect send_review(agency(), id, 1, [includes(san_jose, said.item, 0)]).status() == 201
+    if said.item == "family_pack" {
+      expect send_move(agency(), san_jose, tanauan).text_at("code") == "revision_needed"
+      expect send_revision(agency(), id, 2, [("family_pack", 8)]).status() == 201
+    }
+
     move_san_jose(tanauan)
   })
 }

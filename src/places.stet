@@ -59,6 +59,7 @@ fn move_village(agency: Agency, edit tx: Tx, id: Int, move: Move) -> Place {
   if move.town_id == old_town_id { return before }
   check_name_is_free(edit tx, before.name, move.town_id)
   check_has_no_overlap(edit tx, id, old_town_id)
+  check_is_in_no_list(edit tx, id, old_town_id)
 
   after = Place { ..copy before, town_id: move.town_id }
   tx.save(access.places_for_agency(agency), before, after)
@@ -80,8 +81,32 @@ fn check_has_no_overlap(edit tx: Tx, village_id: Int, town_id: Int) {
     else return
 
   fail error.conflict(
-    "its town's request {request_id} has an overlap with it, so take that back first",
+    "its town's request {request_id} has an overlap with it, so revise that without the overlap, and lower its list by what it had included",
     code: "overlap_declared",
+  )
+}
+
+// A review keeps the town's lines. So a need that has been included since those were sent may still
+// be in them, though its overlap was taken back. Each revision since then takes one look-up.
+fn check_is_in_no_list(edit tx: Tx, village_id: Int, town_id: Int) {
+  request_id = tx.one<Int>("""
+    select request.id from {access.requests()}
+    cross join lateral (
+      select number from {access.revisions()} where request_id = request.id and not is_review
+      order by number desc limit 1) sent
+    cross join generate_series(sent.number, request.revision) since
+    cross join lateral (
+      select from {access.overlaps()}
+      where (request_id, overlap.revision, village_id) = (request.id, since, {village_id})
+        and included > 0
+      limit 1) found
+    where place_id = {town_id} order by request.id limit 1
+    """)
+    else return
+
+  fail error.conflict(
+    "its town's request {request_id} had included some of its need, so revise that, and lower its list by what it had included",
+    code: "revision_needed",
   )
 }
 

@@ -146,7 +146,7 @@ fn review(user: User, edit tx: Tx, id: Int, new: Review) -> Created<Revision> {
     overlaps.opened(new.overlaps, village_ids(edit tx, request), known, overlaps.by_key(earlier))
   declared = overlaps.amended(earlier, settled)
   lines = load_lines(edit tx, request, new.replaces)
-  Created(save_revision(edit tx, user, request, lines, declared, known))
+  Created(save_revision(edit tx, user, request, lines, declared, known, is_review: true))
 }
 
 // Moves the request on to its next number. The caller says which revision they're replacing, so
@@ -173,7 +173,7 @@ fn check_and_save(
   known = items.load_catalog(edit tx)
   lines = lists.checked_lines(sent_lines, known)
   declared = overlaps.opened(sent_overlaps, village_ids(edit tx, request), known)
-  save_revision(edit tx, user, request, lines, declared, known)
+  save_revision(edit tx, user, request, lines, declared, known, is_review: false)
 }
 
 fn village_ids(edit tx: Tx, request: Request) -> Set<Int> {
@@ -191,13 +191,14 @@ fn save_revision(
   lines: [Line],
   declared: [Overlap],
   known: Catalog,
+  is_review: Bool,
 ) -> Revision {
   overlaps.check_fit(declared, lines, known)
 
   (request_id, revision) = (request.id, request.revision)
   tx.execute("""
-    insert into {access.revisions_to_write(user, request_id)} (number, author_id)
-    values ({revision}, {user.id})
+    insert into {access.revisions_to_write(user, request_id)} (number, author_id, is_review)
+    values ({revision}, {user.id}, {is_review})
     """)
   _ = tx.insert_all(
     access.lines_to_write(user),

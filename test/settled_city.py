@@ -5,6 +5,7 @@ import time
 from full_size import add_request, at_once, call, with_servers
 from largest_city import as_lines, includes, published, totals
 from seeds import add_disaster, add_items, add_town, rows_read, sql, sql_unchecked, vacuum_and_analyze
+from wrong_town import add_village, move
 
 KIT = [f"i{n:02}" for n in range(50)]
 CITY = 1
@@ -37,7 +38,7 @@ def settle(count):
 
     review(1)
     sql_unchecked(["request", "revision", "line", "overlap"], f"""
-        insert into revision (request_id, number, author_id) select {request}, generate_series(3, {count}), 1;
+        insert into revision (request_id, number, author_id, is_review) select {request}, generate_series(3, {count}), 1, true;
         insert into line select {request}, n, unnest(array{KIT}), 1000000 from generate_series(3, {count}) n;
         insert into overlap
         select {request}, n, village, unnest(array{KIT}), 1000, case when village <= n then 99000 else 0 end
@@ -53,7 +54,8 @@ def settle(count):
 def pledge_and_read(settled, callers):
     """Returns how long the town's pledges took, the city's, and the advisory."""
     times = []
-    for town in sql("select id from place where name = 'Town of 103'") + [CITY]:
+    [other] = sql("select id from place where name = 'Town of 103'")
+    for town in (other, CITY):
         bodies = [{"request_id": request, "line": KIT[0], "quantity": 1} for request in requests_of(town)[1 : callers + 1]]
         began = time.monotonic()
         assert [status for status, _ in at_once(*[("POST", "/pledges", body) for body in bodies])] == [201] * callers
@@ -64,6 +66,10 @@ def pledge_and_read(settled, callers):
     times.append(time.monotonic() - began)
     assert (doubts[0], sum(doubts)) == (44_850 - 50 * settled, 96_050 - 50 * settled)
     assert totals(1)[KIT[0]] == 383_243_000
+
+    # No review names this village, so each one is looked at before it may leave.
+    newcomer = call(*add_village(f"After {settled}", CITY))["id"]
+    call(*move(newcomer, other))
     return times
 
 
