@@ -143,7 +143,7 @@ These aren't proved, but Postgres refuses a change that breaks one, whichever ro
 - A place has one request in a disaster, which is counted in its own town. It's at its latest revision, and only ever moves on by one.
 - A revision, its lines and its overlaps stay as they were filed. Nothing is added to them later, changed or removed.
 - A town includes no more than it asks for, and only from its own villages. A pack's contents can't be added to, changed or removed.
-- Only a village changes towns, and only to a town. All of its requests go with it, at the revisions that they're at, and it leaves no overlap in force behind. Where a move races with a filing, that needs both to be serializable, as the server's are.
+- Only a village changes towns, and only to a town. All of its requests go with it, at the revisions that they're at, and it leaves behind no overlap in force, nor a need that was included since the town last sent its lines. Where a move races with a filing, that needs both to be serializable, as the server's are.
 - A pledge stays with its request, and can only be withdrawn. Shipments stay with their pledge, don't come to more than it, and aren't begun once it has lapsed or been withdrawn.
 - A shipment begins in transit. Its delivery is no more than was shipped, and can be corrected but not removed. So no revision can lose one.
 - A transfer begins in transit, between two requests of one disaster. It can only be confirmed, for no more than was sent, corrected or cancelled for good.

@@ -469,5 +469,34 @@ pub Migrations is db.Schema {
     // count as having sent their own.
     db.step("mark_reviews", "alter table revision add is_review boolean not null default false")
       .ignorable(),
+    // This goes with check_village_move, and an older build that's still serving wouldn't look.
+    db.step(
+      "check_village_is_in_no_list",
+      """
+        create function check_village_is_in_no_list() returns trigger language plpgsql as $$
+        begin
+          if exists (
+            select from request
+            cross join lateral (
+              select max(number) as number from revision
+              where request_id = request.id and not is_review) sent
+            cross join generate_series(sent.number, request.revision - 1) since
+            cross join lateral (
+              select from overlap
+              where (request_id, overlap.revision, village_id) = (request.id, since, new.id)
+                and included > 0
+              limit 1) taken_back
+            where request.place_id = old.town_id)
+          then
+            raise sqlstate '23R01' using constraint = 'village_leaves_no_included_need';
+          end if;
+
+          return null;
+        end $$;
+        create constraint trigger check_village_is_in_no_list after update on place
+          deferrable initially deferred for each row when (new.town_id <> old.town_id)
+          execute function check_village_is_in_no_list()
+        """,
+    ).ignorable(),
   ]
 }

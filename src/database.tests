@@ -4,8 +4,8 @@ import server/db
 import server/scenarios { move_clock }
 import server/test_db
 import ./helpers {
-  agency, includes, make_place, send_arrival, send_transfer, send_delivery, send_pledge,
-  send_request, send_revision, send_shipment, set_up_palo, with_server,
+  SentOverlap, agency, includes, make_place, send_arrival, send_review, send_transfer,
+  send_delivery, send_pledge, send_request, send_revision, send_shipment, set_up_palo, with_server,
 }
 
 with scenarios
@@ -172,6 +172,21 @@ test "a village can leave once no revision that's in force names it" {
     _ = send_revision(agency(), 1, 2, [], [includes(2, "water", 0)])
     expect outcome([leave]) == "village_leaves_no_overlap"
     _ = send_revision(agency(), 1, 3, [])
+    expect outcome([leave]) == "saved"
+  })
+}
+
+test "a village can't leave while its need may be in the lines that a review kept" {
+  with_revised_request(() => {
+    leave: Sql = "update place set town_id = 4 where id = 2"
+    zeros = SentOverlap { village_id: 2, item: "water", included: 0, separate: 0 }
+    for replaces in [2, 3] {
+      _ = send_review(agency(), 1, replaces, [zeros])
+      expect outcome([leave]) == "village_leaves_no_included_need"
+    }
+
+    expect outcome(["update place set town_id = 4 where id = 3"]) == "saved"
+    _ = send_revision(agency(), 1, 4, [("water", 60)])
     expect outcome([leave]) == "saved"
   })
 }

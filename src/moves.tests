@@ -404,3 +404,19 @@ test "when three villages of one name come to a town at once, it gets one" {
     expect ids_in("/places?town_id={tanauan}").size == 1
   })
 }
+
+test "when a village is moved as its town revises and includes it again, it isn't counted twice" {
+  with_baras([includes(baras, "water", 400)], () => {
+    review_baras(1, 0)
+    statuses = simulate(only: [], () => {
+      tasks.map_index(3, i => match i {
+        0 => send_move(agency(), baras, tanauan).status()
+        1 => send_revision(agency(), palo, 2, [("water", 600)]).status()
+        else => send_review(agency(), palo, 2, [includes(baras, "water", 400)]).status()
+      })
+    })
+
+    expect [[200, 201, 409], [409, 201, 409], [409, 409, 201]].any(each => statuses == each)
+    expect total_of("water").need == 1000
+  })
+}
