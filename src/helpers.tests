@@ -77,15 +77,16 @@ fn lines_of(pairs: [(Str, Int)]) -> List<SentLine> {
   pairs.map(((item, quantity)) => SentLine { item, quantity })
 }
 
-pub data SentOverlap { village_id: Int, item: Text, included: Int = 0, separate: Int = 0 }
+// A part that's none is left out.
+pub data SentOverlap { village_id: Int, item: Text, included: Int? = none, separate: Int? = none }
 pub SentOverlap is Json
 
 pub fn includes(village_id: Int, item: Str, included: Int) -> SentOverlap {
-  SentOverlap { village_id, item, included }
+  SentOverlap { village_id, item, included, separate: 0 }
 }
 
 pub fn leaves_out(village_id: Int, item: Str, separate: Int) -> SentOverlap {
-  SentOverlap { village_id, item, separate }
+  SentOverlap { village_id, item, included: 0, separate }
 }
 
 pub fn send_request(

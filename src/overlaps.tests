@@ -1,7 +1,8 @@
+import json
 import server/scenarios
 import ./helpers {
-  agency, includes, leaves_out, make_place, make_user, send_review, shown_town, total_of,
-  send_request, send_revision, set_up_palo, with_server,
+  Palo, SentOverlap, agency, includes, leaves_out, make_place, make_user, send_review, shown_town,
+  total_of, send_request, send_revision, set_up_palo, with_server,
 }
 
 with scenarios
@@ -81,6 +82,73 @@ test "a review settles the doubts that it names, and keeps the rest of the reque
     expect send_review(agency(), id, 3, [includes(palo.baras, "water", 0)]).int_at("overlaps.size")
       == 1
     expect shown_town().for_review.size == 1 and total_of("water").need == 2100
+  })
+}
+
+fn just_included(village_id: Int, item: Str, included: Int) -> SentOverlap {
+  SentOverlap { village_id, item, included }
+}
+
+fn just_separate(village_id: Int, item: Str, separate: Int) -> SentOverlap {
+  SentOverlap { village_id, item, separate }
+}
+
+// Each `included` and `separate` that the first request shows, in order of village and item.
+fn shown_parts() -> List<(Int?, Int?)> {
+  shown = json.decode<List<SentOverlap>>(agency().get("/requests/1").json_at("overlaps"))
+  shown.map(each => (each.included, each.separate))
+}
+
+test "a review keeps the part that it leaves out, and a revision doesn't" {
+  with_server(() => {
+    Palo { town, baras, .. } = set_up_palo()
+    _ = send_request(agency(), town, [("water", 1000)], [just_included(baras, "water", 300)])
+    _ = send_request(agency(), baras, [("water", 400)])
+    expect total_of("water").need == 1100 and shown_town().for_review[0].at_stake == 100
+
+    for at, (said, included, need, at_stake) in [
+      (just_separate(baras, "water", 100), 300, 1100, 0),
+      (just_included(baras, "water", 250), 250, 1150, 50),
+      (just_included(baras, "water", 0), 0, 1400, 300),
+    ] {
+      neither = SentOverlap { village_id: baras, item: "water" }
+      expect send_review(agency(), 1, at + 1, [neither]).status() == 400
+      expect send_review(agency(), 1, at + 1, [said]).status() == 201
+      expect shown_parts() == [(some(included), some(100))] and total_of("water").need == need
+      expect shown_town().for_review.sum(doubt => doubt.at_stake) == at_stake
+    }
+
+    _ = send_revision(agency(), 1, 4, [("water", 1000)], [just_included(baras, "water", 300)])
+    expect shown_parts() == [(some(300), some(0))]
+  })
+}
+
+test "a part is kept unless one of the entries that share its content gives it" {
+  with_server(() => {
+    Palo { town, baras, .. } = set_up_palo()
+    said = [just_included(baras, "water", 300), just_included(baras, "rice", 30)]
+    _ = send_request(agency(), town, [("water", 1000), ("rice", 300)], said)
+    _ = send_request(agency(), baras, [("water", 400), ("rice", 120)])
+
+    _ = send_review(agency(), 1, 1, [just_separate(baras, "family_pack", 5)])
+    expect shown_parts() == [(some(30), some(30)), (some(300), some(100))]
+
+    both = [just_included(baras, "family_pack", 10), just_included(baras, "water", 50)]
+    _ = send_review(agency(), 1, 2, both)
+    expect shown_parts() == [(some(60), some(30)), (some(250), some(100))]
+  })
+}
+
+test "a filing may leave out both parts, and nothing may send a null for one" {
+  with_server(() => {
+    Palo { town, baras, .. } = set_up_palo()
+    _ = send_request(agency(), town, [], [SentOverlap { village_id: baras, item: "water" }])
+    expect shown_parts() == [(some(0), some(0))]
+
+    overlaps = `"overlaps":[{"village_id":2,"item":"water","included":null,"separate":1}]}`
+    expect agency().post("/requests/1/reviews", `{"replaces":1,` + overlaps).status() == 400
+    expect agency().post("/requests/1/revisions", `{"replaces":1,"lines":[],` + overlaps).status()
+      == 400
   })
 }
 
