@@ -255,7 +255,8 @@ const spots: List<Spot> = [
   Spot { storm: :haiyan, site: :cogon },
 ]
 
-data Said { village: Few, goods: Goods, included: Few, separate: Few }
+// A part that's none is left out.
+data Said { village: Few, goods: Goods, included: Few?, separate: Few? }
 type Sayings = List<Said> where it.size <= 3
 
 // It's mostly one of the town's own villages, and otherwise Baras, wherever that is.
@@ -284,8 +285,8 @@ fn as_sent(said: [Said], villages: [Site]) -> List<SentOverlap> {
   said.map(each => SentOverlap {
     village_id: each.about(villages).id(),
     item: each.goods.name,
-    included: each.included,
-    separate: each.separate,
+    included: each.included.map(few => Int(few)),
+    separate: each.separate.map(few => Int(few)),
   })
 }
 
@@ -299,12 +300,12 @@ fn Filed.after_saying(self, said: [Said], villages: [Site]) -> Filed? {
     for village in villages {
       about = said.filter(each => each.about(villages) == village and holds(each.goods, item) > 0)
       if about.is_empty() { continue }
-      spoken[(village, item)] = Spoken {
-        included: about.sum(each => each.included * holds(each.goods, item)),
-        separate: about.sum(each => each.separate * holds(each.goods, item)),
-      }
-
-      if spoken[(village, item)].included > 0 { asked_for.add(village) }
+      included = about.filter_map(each => (try each.included) * holds(each.goods, item))
+      separate = about.filter_map(each => (try each.separate) * holds(each.goods, item))
+      edit now = spoken.get_or_insert((village, item), Spoken {})
+      if not included.is_empty() { now.included = included.sum() }
+      if not separate.is_empty() { now.separate = separate.sum() }
+      if now.included > 0 { asked_for.add(village) }
     }
 
     included = villages.sum(village => spoken.get((village, item))?.included else 0)
@@ -312,6 +313,18 @@ fn Filed.after_saying(self, said: [Said], villages: [Site]) -> Filed? {
   }
 
   Filed { ..self, revision: @revision + 1, spoken, asked_for }
+}
+
+fn Filed.check_overlaps(self, reply: Reply) {
+  shown = json.decode<List<SentOverlap>>(reply.json_at("overlaps"))
+  spoken = @spoken.map(((village, item), parts) => SentOverlap {
+    village_id: village.id(),
+    item: item.name,
+    included: parts.included,
+    separate: parts.separate,
+  })
+
+  expect shown == spoken.sorted_by(each => (each.village_id, each.item[..]))
 }
 
 fn Model.ask(edit self, spot: Spot, asked: Asked, sayings: [Said]) {
@@ -328,18 +341,23 @@ fn Model.ask(edit self, spot: Spot, asked: Asked, sayings: [Said]) {
   blank = Filed { id: 0, revision: earlier?.revision else 0, asked, spoken: Map() }
   next = blank.after_saying(said, villages)
   expect reply.status() == if next is none { 400 } else { 201 }
-  if next is some(filed) { @filed[spot] = Filed { ..filed, id: reply.int_at("id") } }
+  if next is some(filed) {
+    filed.check_overlaps(reply)
+    @filed[spot] = Filed { ..filed, id: reply.int_at("id") }
+  }
 }
 
 fn Model.review(edit self, town: Spot, said: [Said]) {
   filed = @filed.get(town) else return
   villages = @villages(town.site)
   reply = send_review(agency(), filed.id, filed.revision, as_sent(said, villages))
-  next = filed.after_saying(said, villages)
+  says_nothing = said.any(each => each.included is none and each.separate is none)
+  next = if says_nothing { none } else { filed.after_saying(said, villages) }
   expect reply.status() == if next is none { 400 } else { 201 }
   if next is some(reviewed) {
     @filed[town] = reviewed
     @filed[town].spoken.retain((_, spoken) => spoken != Spoken {})
+    @filed[town].check_overlaps(reply)
   }
 }
 
@@ -737,12 +755,17 @@ test "it agrees through moves, their refusals, and the overlaps that they allow"
 
 // Palo says something of Baras or of Cogon.
 type Bit = Int where 0 <= it <= 1
-data Remark { village: Bit, is_kit: Bool, included: Bit, separate: Bit }
+data Remark { village: Bit, is_kit: Bool, included: Bit?, separate: Bit? }
 type Remarks = List<Remark> where it.size <= 2
 
 fn Remark.said(self) -> Said {
   goods: Goods = if @is_kit { :kit } else { :water }
-  Said { village: @village, goods, included: @included, separate: @separate }
+  Said {
+    village: @village,
+    goods,
+    included: @included.map(bit => Few(bit)),
+    separate: @separate.map(bit => Few(bit)),
+  }
 }
 
 data Turn { is_in_rai: Bool, sends_lines: Bool, remarks: Remarks, then_takes_back: Bool }
@@ -768,5 +791,18 @@ test "a village may leave just when none of its need can be in its old town's li
 
       for town in [Site.tanauan, :palo] { model.move_place(:baras, town) }
     }
+  })
+}
+
+type Reviews = List<Remarks> where 1 <= it.size <= 4
+
+test "a review changes only the figures that it gives" (reviews: Reviews) {
+  set_time_limit(5m)
+  with_server(() => {
+    set_up_world()
+    var model = Model {}
+    at_first = [Said { village: 0, goods: :kit, included: 2, separate: 3 }]
+    model.ask(spots[0], Asked { kits: 9 }, at_first)
+    for remarks in reviews { model.review(spots[0], remarks.map(remark => remark.said())) }
   })
 }
