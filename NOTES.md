@@ -9,6 +9,7 @@ SPEC.md is a brief, so these were decided without the owner.
 - **Does a shipment go stale?** No. It stays in transit, and its need stays unmet, until someone confirms what arrived, which may be nothing.
 - **What about goods that nobody pledged?** They can't be recorded. Goods only enter a disaster by a shipment, and a shipment is of a pledge.
 - **Who may read the advisory?** Anyone, since the service is there to publish it. It names no donor or officer.
+- **May a filing or a revision have an overlap with neither part?** Yes, and it's two zeros. The 400 for such an entry was read as being for reviews alone.
 
 ## Rules that must always hold
 1. A need that is included in a town's request is counted once in every total, in the largest city too, and no need is dropped.
@@ -30,6 +31,7 @@ SPEC.md is a brief, so these were decided without the owner.
 17. A move loses nothing that the village has asked for, been promised, received or sent.
 18. At any moment a village is in just one town, the same in every disaster and every list, even when callers race.
 19. A village doesn't leave a town that has included some of its need since the town last sent its lines, in any disaster.
+20. A review changes only the figures that it gives.
 
 ## Other rules
 The owner has settled the first seven.
@@ -44,7 +46,7 @@ The owner has settled the first seven.
 - A revision that leaves out `overlaps` declares none. One that doesn't name the current revision in `replaces` gets 409.
 - A town may declare an overlap before its village has filed. Nothing is removed or marked until the village does.
 - If a village comes to ask for less than its town included, the town's figure stands until it's revised.
-- Overlaps that are sent as packs are kept as their contents. A review replaces them item by item, and two zeros take one back.
+- Overlaps that are sent as packs are kept as their contents. A review changes them item by item, and drops any that's then two zeros, whether or not it named that one. A null for a part gets 400.
 - A pledge needs a line in the current revision, and goods that share some content with that line. It gets 409 if it's for more than the place could use, rounded up to a whole pack. All of a pack's contents count toward the place's needs, whichever line it was pledged against.
 - A pledge outlasts a revision that drops or lowers its line. It may still be shipped, and what isn't needed arrives as surplus.
 - A pledge that has lapsed or been withdrawn can't be shipped or renewed. The donor makes a new one. A shipment that's sent just as its pledge lapses gets 409 if another pledge has been made in that town since the lapse.

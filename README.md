@@ -37,7 +37,7 @@ The agency can stand in for every role, so this uses its token throughout.
 Of water, the `need` is 1,100, with 200 `delivered`, 300 `pledged` and 600 `open`. The town said nothing of the village's other 100 liters, so they're listed in `for_review`. This settles that:
 
     api /requests/2/reviews --json '{"replaces": 1,
-      "overlaps": [{"village_id": 2, "item": "water", "included": 300, "separate": 100}]}'
+      "overlaps": [{"village_id": 2, "item": "water", "separate": 100}]}'
 
 The village is still `waiting` for 300 liters. The town sends on the 200 that it holds, and the village confirms them:
 
@@ -73,6 +73,10 @@ Send a token as `Authorization: Bearer …`. Each list but `/items` takes `limit
 | `GET /disasters/:id/totals` | Anyone signed in | Adds up all of the towns |
 | `GET /disasters/:id/advisory` | The public | `town_id`?. A page has up to ten towns, and fewer if they're large or busy |
 | `GET /disasters`, `/healthz` | The public | |
+
+**A revision gives the whole need since the disaster began, including what has arrived.** A village that asked for 400 and has had 300 still asks for 400. If it revises to the 100 that it lacks, the advisory shows nothing `unmet`, and pledges to it get 409.
+
+An overlap has a `village_id`, an `item` or a pack, and the parts `included` and `separate`. Entries that share a content add up. In a filing or a revision, a part that's left out is 0. In a review, a part that no entry gives keeps what's in force for that village and plain item, or 0 if there's nothing, and an entry with neither part gets 400. Two written zeros take an overlap back.
 
 A village that's moved is its new town's in every disaster, and keeps its people, requests, pledges, shipments and transfers. The move gets 409 for the first of these that applies, in any disaster:
 - `name_taken`, if the new town has a village of its name.
@@ -134,7 +138,7 @@ For the other parts, each by itself:
 - When a village with none of its need included changes towns, the old town's total falls by just that village's row, and the new town's rises by it. The amounts in the towns' own rows stay as they were, though their doubts may change. That a move changes nothing else is only tested.
 - The check on goods that a place sends, or that a correction or a cancellation takes back, passes just when the place holds enough of every item in them.
 - A pledge's unshipped part counts as pledged until the moment that it lapses or is withdrawn, and never as delivered. What was shipped doesn't lapse.
-- Overlaps that are accepted are kept as their contents. A review replaces those that it names, even with zeros, and keeps the rest, dropping any that's two zeros.
+- Overlaps that are accepted are kept as their contents. A review changes just the figures that it gives, even to zero, and keeps the rest, dropping any overlap that's then two zeros.
 - The check on a town's overlaps passes just when there are at most 50,000, and they include no more of any item than the town asks for.
 - The check on who acts for a place passes just for the agency, and for that place's people in the role that a route asks for. That it takes an officer to file, send or cancel, and a receiver to confirm, is only tested.
 

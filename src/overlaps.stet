@@ -21,14 +21,40 @@ fn too_many() -> error.Error {
   fields.invalid("overlaps", "comes to more than {max_overlaps} once its packs are opened")
 }
 
-// The item may be a pack.
-pub data NewOverlap { village_id: Int, item: Code, included: Portion = 0, separate: Portion = 0 }
-pub NewOverlap is Json
+// The item may be a pack, and a part that's left out is none.
+pub data NewOverlap { village_id: Int, item: Code, included: Portion?, separate: Portion? }
+pub NewOverlap is Json { null_is_none = false }
 pub type NewOverlaps = List<NewOverlap> where it.size <= max_changes
+
+// Returns the overlaps that are in force after a review.
+pub fn reviewed(
+  earlier: [Overlap],
+  sent: [NewOverlap],
+  village_ids: Set<Int>,
+  known: Catalog,
+) -> List<Overlap> {
+  // It changes just the figures that it gives, and drops an overlap that's then two zeros.
+  claim if succeeds {
+    every overlap: Overlap {
+      spec (village_id, item) = (overlap.village_id, overlap.item)
+      spec about = sent.filter(each => each.village_id == village_id)
+      result.has(overlap)
+        == (comes_to(overlap, about, item, known, said_about(earlier, village_id, item))
+          and overlap.included + overlap.separate > 0)
+    }
+  }
+
+  if sent.find_where(each => each.included is none and each.separate is none) is some(at) {
+    fail fields.invalid("overlaps[{at}]", "gives neither included nor separate")
+  }
+
+  amended(earlier, opened(sent, village_ids, known, by_key(earlier)))
+}
 
 // Returns the overlaps with their packs opened. `village_ids` are the villages of the place that
 // sent them, so a village can't declare any. A review passes the overlaps that it changes as
-// `earlier`, and zeros that take none of those back are then left out.
+// `earlier`. A part that it leaves out is then as it was there, and zeros that take none of those
+// back are left out.
 pub fn opened(
   sent: [NewOverlap],
   village_ids: Set<Int>,
@@ -37,22 +63,13 @@ pub fn opened(
 ) -> List<Overlap> {
   claim if succeeds {
     every village_id: Int, item: Text {
-      comes_to(
+      is_opened(
         said_about(result, village_id, item),
         sent.filter(each => each.village_id == village_id),
         item,
         known,
+        said_before(earlier, village_id, item),
       )
-    }
-  }
-
-  // Whatever was said before is replaced just if it's named, even by zeros.
-  claim if succeeds {
-    every village_id: Int, item: Text {
-      if was_said(earlier, village_id, item) {
-        (said_about(result, village_id, item) is not none)
-          == names(sent.filter(each => each.village_id == village_id), item, known)
-      }
     }
   }
 
@@ -62,10 +79,13 @@ pub fn opened(
   for village_id, group in groups {
     invariant every id: Int, item: Text {
       if groups.has(id) and not _rest.has(id) {
-        comes_to(said_about(overlaps, id, item), groups[id], item, known)
-          and if was_said(earlier, id, item) {
-            (said_about(overlaps, id, item) is not none) == names(groups[id], item, known)
-          }
+        is_opened(
+          said_about(overlaps, id, item),
+          groups[id],
+          item,
+          known,
+          said_before(earlier, id, item),
+        )
       } else {
         said_about(overlaps, id, item) is none
       }
@@ -88,18 +108,44 @@ pub fn opened(
   overlaps
 }
 
-// Whether that's what these entries say of a plain item, counting each pack by its contents.
-spec fn comes_to(said: Overlap?, sent: [NewOverlap], item: Str, known: Catalog) -> Bool {
-  (said?.included else 0) == sent.sum(each => each.included * known.per_unit(each.item, item))
-    and (said?.separate else 0) == sent.sum(each => each.separate * known.per_unit(each.item, item))
+// Whether that's what these entries say of a plain item, counting each pack by its contents. A part
+// that none of them gives is as it was before, or else 0.
+spec fn comes_to(
+  said: Overlap?,
+  sent: [NewOverlap],
+  item: Str,
+  known: Catalog,
+  before: Overlap?,
+) -> Bool {
+  included = if sent.any(each => each.included is not none and known.holds(each.item, item)) {
+    sent.sum(each => (each.included else 0) * known.per_unit(each.item, item))
+  } else {
+    before?.included else 0
+  }
+
+  separate = if sent.any(each => each.separate is not none and known.holds(each.item, item)) {
+    sent.sum(each => (each.separate else 0) * known.per_unit(each.item, item))
+  } else {
+    before?.separate else 0
+  }
+
+  (said?.included else 0) == included and (said?.separate else 0) == separate
 }
 
-spec fn names(sent: [NewOverlap], item: Str, known: Catalog) -> Bool {
-  sent.any(each => known.holds(each.item, item))
+// Whatever was said before is replaced just if it's named, even by zeros.
+spec fn is_opened(
+  said: Overlap?,
+  sent: [NewOverlap],
+  item: Str,
+  known: Catalog,
+  before: Overlap?,
+) -> Bool {
+  if not sent.any(each => known.holds(each.item, item)) { return said is none }
+  comes_to(said, sent, item, known, before) and (before is none or said is not none)
 }
 
-spec fn was_said(earlier: Declared?, village_id: Int, item: Text) -> Bool {
-  earlier is some(declared) and declared.has((village_id, item))
+spec fn said_before(earlier: Declared?, village_id: Int, item: Text) -> Overlap? {
+  if earlier is some(declared) { declared.get((village_id, item)) } else { none }
 }
 
 fn check_names(sent: [NewOverlap], village_ids: Set<Int>, known: Catalog) {
@@ -123,7 +169,13 @@ fn opened_for(
 ) -> List<Overlap> {
   claim if succeeds {
     every item: Text {
-      comes_to(said_about(result, village_id, item), sent, item, known)
+      is_opened(
+        said_about(result, village_id, item),
+        sent,
+        item,
+        known,
+        said_before(earlier, village_id, item),
+      )
     }
   }
 
@@ -131,56 +183,96 @@ fn opened_for(
     every id: Int, item: Text { id == village_id or said_about(result, id, item) is none }
   }
 
-  claim if succeeds {
-    every item: Text {
-      if was_said(earlier, village_id, item) {
-        (said_about(result, village_id, item) is not none) == names(sent, item, known)
-      }
-    }
-  }
-
-  included = known.count(sent.map(each => Line { item: each.item, quantity: each.included }))
-  separate = known.count(sent.map(each => Line { item: each.item, quantity: each.separate }))
+  included =
+    count_given(sent.map(each => Given { item: each.item, quantity: each.included }), known)
+  separate =
+    count_given(sent.map(each => Given { item: each.item, quantity: each.separate }), known)
   lists.check_size(included, "overlaps")
   lists.check_size(separate, "overlaps")
   prove every item: Text {
-    amount_of(included, item) == sent.sum(each => each.included * known.per_unit(each.item, item))
+    included.has(item)
+      == sent.any(each => each.included is not none and known.holds(each.item, item))
   }
 
-  prove every item: Text { included.has(item) == separate.has(item) }
+  prove every item: Text {
+    separate.has(item)
+      == sent.any(each => each.separate is not none and known.holds(each.item, item))
+  }
 
+  prove every item: Text {
+    amount_of(included, item)
+      == sent.sum(each => (each.included else 0) * known.per_unit(each.item, item))
+  }
+
+  prove every item: Text {
+    amount_of(separate, item)
+      == sent.sum(each => (each.separate else 0) * known.per_unit(each.item, item))
+  }
+
+  named = known.count(sent.map(each => Line { item: each.item, quantity: 0 }))
   var overlaps = List<Overlap>()
-  for item, amount in included {
+  for item, _ in named {
     invariant every id: Int, code: Text {
-      if id == village_id
-          and included.has(code)
-          and not _rest.has(code)
-          and (earlier is none
-            or was_said(earlier, id, code)
-            or included[code] + amount_of(separate, code) > 0) {
-        said_about(overlaps, id, code) is some(said)
-          and said.included == included[code]
-          and said.separate == amount_of(separate, code)
+      if id == village_id and named.has(code) and not _rest.has(code) {
+        is_opened(said_about(overlaps, id, code), sent, code, known, said_before(earlier, id, code))
       } else {
         said_about(overlaps, id, code) is none
       }
     }
 
-    left_out = amount_of(separate, item)
-    if amount + left_out == 0
-        and earlier is some(declared)
-        and not declared.has((village_id, item)) {
-      continue
+    before = if earlier is some(declared) { declared.get((village_id, item)) } else { none }
+    overlap = Overlap {
+      village_id,
+      item,
+      included: included.get(item) else before?.included else 0,
+      separate: separate.get(item) else before?.separate else 0,
     }
 
-    overlaps.push(Overlap { village_id, item, included: amount, separate: left_out })
+    if earlier is none or before is not none or overlap.included + overlap.separate > 0 {
+      overlaps.push(overlap)
+    }
   }
 
   overlaps
 }
 
+// One part of an entry.
+data Given { item: Text, quantity: Portion? }
+
+// It lists a plain item just if some quantity of that is given, even 0.
+fn count_given(parts: [Given], known: Catalog) -> Counts {
+  claim every item: Text {
+    result.has(item)
+      == parts.any(part => part.quantity is not none and known.holds(part.item, item))
+  }
+
+  claim every item: Text {
+    amount_of(result, item)
+      == parts.sum(part => (part.quantity else 0) * known.per_unit(part.item, item))
+  }
+
+  var lines = List<Line>()
+  for at, part in parts {
+    invariant every item: Text {
+      lines.any(line => known.holds(line.item, item))
+        == parts[..at].any(each => each.quantity is not none and known.holds(each.item, item))
+    }
+
+    invariant every item: Text {
+      known.amount_in(lines, item)
+        == parts[..at].sum(each => (each.quantity else 0) * known.per_unit(each.item, item))
+    }
+
+    lines.push(Line { item: part.item, quantity: part.quantity else continue })
+  }
+
+  known.count(lines)
+}
+
 // What's said last about this village and item.
 pub spec fn said_about(overlaps: [Overlap], village_id: Int, item: Str) -> Overlap? {
+  claim if result is some(said) { said.village_id == village_id and said.item == item }
+
   last = try overlaps.last()
   if last.village_id == village_id and last.item == item { return last }
   said_about(overlaps[..overlaps.size - 1], village_id, item)
@@ -189,7 +281,7 @@ pub spec fn said_about(overlaps: [Overlap], village_id: Int, item: Str) -> Overl
 // Finds an overlap by its village and its item.
 pub type Declared = Map<(Int, Text), Overlap>
 
-pub fn by_key(overlaps: [Overlap]) -> Declared {
+fn by_key(overlaps: [Overlap]) -> Declared {
   claim every village_id: Int, item: Text {
     result.get((village_id, item)) == said_about(overlaps, village_id, item)
   }
@@ -220,7 +312,7 @@ pub fn by_village(overlaps: [Overlap]) -> Map<Int, Map<Text, Overlap>> {
 }
 
 // Each of `changes` replaces what was said about its village and item. Two zeros take that back.
-pub fn amended(earlier: [Overlap], changes: [Overlap]) -> List<Overlap> {
+fn amended(earlier: [Overlap], changes: [Overlap]) -> List<Overlap> {
   claim every overlap: Overlap {
     spec (village_id, item) = (overlap.village_id, overlap.item)
     spec said = said_about(changes, village_id, item) else said_about(earlier, village_id, item)

@@ -142,9 +142,7 @@ fn review(user: User, edit tx: Tx, id: Int, new: Review) -> Created<Revision> {
   request = begin_revision(edit tx, user, id, new.replaces)
   known = items.load_catalog(edit tx)
   earlier = load_overlaps(edit tx, request, new.replaces)
-  settled =
-    overlaps.opened(new.overlaps, village_ids(edit tx, request), known, overlaps.by_key(earlier))
-  declared = overlaps.amended(earlier, settled)
+  declared = overlaps.reviewed(earlier, new.overlaps, village_ids(edit tx, request), known)
   lines = load_lines(edit tx, request, new.replaces)
   Created(save_revision(edit tx, user, request, lines, declared, known, is_review: true))
 }
