@@ -1,6 +1,6 @@
 import tasks
 import server/db { Schema }
-import server/scenarios { Reply, TestClient, wait }
+import server/scenarios { Reply, TestClient, move_clock, wait }
 import server/test_db
 import ./database
 import ./main
@@ -41,6 +41,46 @@ test "officers and receivers have a place, and nobody else does" {
     }
 
     expect agency().post("/accounts", account_body("ann", "officer", 99)).status() == 400
+  })
+}
+
+fn ask_for_token(key: Str) -> Reply {
+  agency().with_header("idempotency-key", key).post("/accounts/2/token", "")
+}
+
+fn status_with(given: Reply) -> Int {
+  with_token("ann", given.text_at("token")).get("/places").status()
+}
+
+fn is_already_done(reply: Reply) -> Bool {
+  reply.status() == 409
+    and reply.text_at("code") == "already_done"
+    and not reply.body.contains(`"token"`)
+}
+
+test "a repeated call for a token neither replaces it nor reopens the account" {
+  with_server(() => {
+    _ = agency().post("/accounts", account_body("ann", "officer", make_place("Palo")))
+    first = ask_for_token("k1")
+    expect first.status() == 201
+    expect is_already_done(ask_for_token("k1")) and status_with(first) == 200
+
+    expect agency().delete("/accounts/2/token").status() == 204
+    move_clock(23h)
+    expect is_already_done(ask_for_token("k1")) and status_with(first) == 401
+    expect test_db.rows("select id from account where token_hash is not null").is_empty()
+
+    second = ask_for_token("k2")
+    expect second.status() == 201 and status_with(second) == 200
+  })
+}
+
+test "of eight calls at once for a token, with one key, just one gets it" {
+  with_server(() => {
+    _ = agency().post("/accounts", account_body("ann", "officer", make_place("Palo")))
+    replies = simulate(only: [], () => tasks.map_index(8, _ => ask_for_token("k3")))
+    expect replies.count(reply => is_already_done(reply)) == 7
+    expect replies.any(reply => reply.status() == 201 and status_with(reply) == 200)
   })
 }
 
