@@ -5,8 +5,8 @@ import server/test_db
 import ./database
 import ./main
 import ./helpers {
-  account_body, agency, make_place, make_user, send_pledge, send_request, send_shipment,
-  set_up_palo, with_server, with_token,
+  Palo, account_body, agency, make_place, make_user, send_arrival, send_delivery, send_move,
+  send_pledge, send_request, send_shipment, send_transfer, set_up_palo, with_server, with_token,
 }
 
 with scenarios
@@ -125,17 +125,29 @@ const writes: List<Write> = [
   Write { role: "donor", path: "/pledges/1/shipments", body: `{"quantity":1}` },
   Write { role: "donor", path: "/pledges/1/withdrawal" },
   Write { role: "receiver", method: "PUT", path: "/shipments/1/delivery", body: `{"quantity":1}` },
+  Write {
+    role: "officer",
+    path: "/transfers",
+    body: `{"from_request_id":1,"to_request_id":2,"item":"water","quantity":1}`,
+  },
+  Write { role: "officer", path: "/transfers/1/cancellation" },
+  Write { role: "agency", method: "PUT", path: "/transfers/1/delivery", body: `{"quantity":1}` },
+  Write { role: "agency", method: "PUT", path: "/places/3/town", body: `{"town_id":4}` },
 ]
 
-// Returns account 2, which has this role in a shipment to Palo.
+// Returns account 2, which has this role in a shipment to Palo. Palo is sending Cogon some of an
+// earlier one.
 fn set_up_shipment(role: Str) -> TestClient {
-  town = set_up_palo().town
+  Palo { town, cogon, .. } = set_up_palo()
   user = make_user("ann", role, if role is "officer" | "receiver" { town } else { none })
   other = make_user("di", "donor")
   donor = if role == "donor" { user } else { other }
   _ = send_request(agency(), town, [("water", 9)])
   _ = send_pledge(donor, 1, "water", 5)
-  expect send_shipment(donor, 1, 1).status() == 201
+  for quantity in [1, 3] { expect send_shipment(donor, 1, quantity).status() == 201 }
+  _ = send_delivery(agency(), 2, 3)
+  _ = send_request(agency(), cogon, [("water", 9)])
+  expect send_transfer(agency(), 1, 2, 1).status() == 201 and make_place("Tolosa") == 4
   user
 }
 
@@ -160,6 +172,26 @@ test "a write is only saved if its token still stands when its transaction begin
     )
 
     if fate == :kept { expect reply.status() / 100 == 2 } else { expect reply.status() == 401 }
+  })
+}
+
+test "a write that's repeated within a day with its key is done once, on every route" {
+  write = each(writes)
+  with_server(() => {
+    user = set_up_shipment(write.role).with_header("idempotency-key", "k1")
+    before = test_db.read_rows()
+    first = user.call(write.method, write.path, write.body)
+    expect first.status() / 100 == 2 and test_db.read_rows() != before
+
+    // A repeat mustn't undo what has happened since.
+    _ = agency().post("/accounts/3/token", "")
+    _ = send_move(agency(), 3, 1)
+    _ = send_arrival(agency(), 1, 0)
+    move_clock(23h)
+    saved = test_db.read_rows()
+    again = user.call(write.method, write.path, write.body)
+    expect test_db.read_rows() == saved
+    expect (again.status(), again.body) == (first.status(), first.body) or is_already_done(again)
   })
 }
 

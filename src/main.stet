@@ -22,6 +22,10 @@ import ./transfers
 import ./filings
 
 fn add_routes(edit router: http.Router<Bearer>) {
+  // No route that saves ignores its Idempotency-Key.
+  claim before http.Router.use_of_keys(_, given) { given is not :ignored }
+  claim http.Router.ignore_idempotency_keys never called
+
   accounts.add_routes(edit router)
   places.add_routes(edit router)
   disasters.add_routes(edit router)
