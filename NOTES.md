@@ -32,6 +32,8 @@ SPEC.md is a brief, so these were decided without the owner.
 18. At any moment a village is in just one town, the same in every disaster and every list, even when callers race.
 19. A village doesn't leave a town that has included some of its need since the town last sent its lines, in any disaster.
 20. A review changes only the figures that it gives.
+21. A write that's repeated within a day with its key is done once, on every route.
+22. A token is never stored.
 
 ## Other rules
 The owner has settled the first seven.

@@ -45,7 +45,7 @@ The village is still `waiting` for 300 liters. The town sends on the 200 that it
     api /transfers/1/delivery -X PUT --json '{"quantity": 200}'
 
 ## Routes
-Send a token as `Authorization: Bearer …`. Each list but `/items` takes `limit`, and `after` with the last page's `next`. A write that's repeated within a day with the same `Idempotency-Key` header is only done once, so send one with each pledge, shipment and transfer.
+Send a token as `Authorization: Bearer …`. Each list but `/items` takes `limit`, and `after` with the last page's `next`. A write that's repeated within a day with the same `Idempotency-Key` header is only done once, so send one with each pledge, shipment and transfer. A token is never stored, so repeating the call for one gets 409 `already_done`. If its reply was lost, call again with a new key.
 
 | Route | Who, besides the agency | Body or query |
 |-|-|-|

@@ -16,8 +16,8 @@ pub fn add_routes(edit router: http.Router<Bearer>) {
   router.query("GET /accounts", list_accounts)
   router.change("POST /accounts", add_account)
 
-  // A token is never stored, so a retry can't be sent the same one. It gets a new one.
-  router.change("POST /accounts/:id/token", replace_token, key: :ignored)
+  // A reply that has a token is never stored, so a repeat gets 409 `already_done`.
+  router.change("POST /accounts/:id/token", replace_token)
   router.change("DELETE /accounts/:id/token", revoke_token)
 }
 
