@@ -193,8 +193,9 @@ Lines is tables.Shared { name = "line" }
 
 pub fn lines() -> sql.Rows<Lines> { Lines.rows().read_only() }
 
-pub fn lines_to_write(user: User) -> sql.Writable<Lines, sql.Everyone> {
-  Lines.rows().restrict_to("request_id in (select id from {requests_to_write(user)})")
+pub fn lines_to_write(user: User, request_id: Id<Requests>) -> sql.Writable<Lines, sql.Everyone> {
+  own = requests_to_write(user).where("id = {request_id}")
+  Lines.rows().restrict_to("request_id = (select id from {own})")
 }
 
 pub type Overlaps {}
@@ -202,8 +203,12 @@ Overlaps is tables.Shared { name = "overlap" }
 
 pub fn overlaps() -> sql.Rows<Overlaps> { Overlaps.rows().read_only() }
 
-pub fn overlaps_to_write(user: User) -> sql.Writable<Overlaps, sql.Everyone> {
-  Overlaps.rows().restrict_to("request_id in (select id from {requests_to_write(user)})")
+pub fn overlaps_to_write(
+  user: User,
+  request_id: Id<Requests>,
+) -> sql.Writable<Overlaps, sql.Everyone> {
+  own = requests_to_write(user).where("id = {request_id}")
+  Overlaps.rows().restrict_to("request_id = (select id from {own})")
 }
 
 pub type Pledges {}

@@ -199,11 +199,11 @@ fn save_revision(
     values ({revision}, {user.id}, {is_review})
     """)
   _ = tx.insert_all(
-    access.lines_to_write(user),
+    access.lines_to_write(user, request_id),
     lines.map(line => LineRow { request_id, revision, line }),
   )
   _ = tx.insert_all(
-    access.overlaps_to_write(user),
+    access.overlaps_to_write(user, request_id),
     declared.map(overlap => OverlapRow { request_id, revision, overlap }),
   )
   load_revision(edit tx, request, revision)
