@@ -165,4 +165,4 @@ These aren't proved, but Postgres refuses a change that breaks one, whichever ro
 - Who may do what, apart from the check above, who sees a transfer, that a revoked token saves nothing, and that outsiders can't tell who made a pledge.
 - Callers who race: two donors for one need, two revisions, two receivers, a shipment against its pledge's lapse, transfers against each other, corrections and cancellations, and moves against each other, filings, overlaps and new names.
 
-The tests run the server on Postgres. They compare every figure that it publishes, for two towns in two disasters and villages that move between them, with a model that lists each unit of need. Another tries every route as every role, and the scripts in test/ run two built copies with the longest lists, ten large towns, racing callers, a city that supplies its 897 villages, moves between the largest towns, and towns at the limits on rows, overlaps, pledges and shipments. All but one need `psql`. The gate doesn't run those in slow/, which put one town at about every limit at once, and give others 1,500,000 pledges, 5,800,000 rows, and 600,000 each of lines, pledges and transfers.
+The tests run the server on Postgres. They compare every figure that it publishes, for two towns in two disasters and villages that move between them, with a model that lists each unit of need. Another tries every route as every role, and the scripts in test/ run two built copies with the longest lists, ten large towns, racing callers, a city that supplies its 897 villages, moves between the largest towns, towns at the limits on rows, overlaps, pledges and shipments, and one at about every limit at once. All but one need `psql`. The gate doesn't run those in slow/, which give towns 1,500,000 pledges, 5,800,000 rows, and 600,000 each of lines, pledges and transfers.

@@ -1,13 +1,5 @@
 #!/usr/bin/env python3
-"""Runs the built server on a town with about 200,000 each of rows, requests, lines, pledges, shipments and transfers.
-The gate doesn't run this, which needs psql and takes a minute. After `stet build`, run:
-
-    DATA=$(mktemp -d) PORT=8090 PROGRAM=tmp/main kit/bin/with-database slow/crowded_town.py
-"""
-import os
-import sys
-
-sys.path.append(os.path.join(os.path.dirname(__file__), "../test"))
+"""Runs the built server on a town with about 200,000 each of rows, requests, lines, pledges, shipments and transfers."""
 from full_size import add_request, call, send, with_servers
 from largest_city import as_lines, includes, pledge, published, rows_in, totals
 from last_mile import arrival, donate, outcomes, transfer
