@@ -86,7 +86,7 @@ A village that's moved is its new town's in every disaster, and keeps its people
 The last two name the request. Revise it with no overlap for the village, and **lower the town's list by what it had included**, or that need will be counted in both towns. The service can't check this: any such revision frees the village, even one with the same lines. What was only ever `separate` may be taken back by a review with two zeros instead.
 
 ## How large a town may be
-A town of up to **200,000 each of rows, requests, lines, pledges, shipments and transfers** in a disaster is published, added into the totals and open to pledges and transfers, with any overlaps and doubts that it may have. A row is one place and one plain item that it asks for or has had, from a donor or by a transfer. The rest of the catalog doesn't count. Lines are those of the revisions in force, and transfers are those to or from any of its places. A town may have up to **50,000 overlaps**, with its packs opened, which is 50 items for each of 1,000 villages.
+A town of up to **200,000 each of rows, requests, lines, pledges, shipments and transfers** in a disaster is published, added into the totals and open to pledges and transfers, with any overlaps and doubts that it may have. A row is one place and one plain item that it asks for or has had, from a donor or by a transfer. The rest of the catalog doesn't count. Lines are those of the revisions in force, however many came before, and transfers are those to or from any of its places. A town may have up to **50,000 overlaps**, with its packs opened, which is 50 items for each of 1,000 villages.
 
 Nothing is refused for passing those 200,000. A larger town is served too, so long as a call about it takes no more than 3 GiB of memory and 30 s. One of 538,200 rows is tested. Give each copy at least 4 GiB, since a page of 200,000 rows with the longest texts is 370 MB of JSON, and 8 GiB for a town of millions of rows. A transaction may compute for all of its 30 s, so a copy that freezes holds its locks that long.
 
@@ -132,7 +132,7 @@ These also rely on what the database keeps true, that a place has one request an
 For the other parts, each by itself:
 - Adding towns' reports to a disaster's totals adds exactly their totals, and lists each item once.
 - If a town's request includes more of its villages' needs than it has declared, its total `need` is too high by at most the sum of their `at_stake`. That assumes that what it called `separate` really is. It doesn't cover a village that has moved away, whose need may still be in the old town's request, unmarked.
-- Several towns are only worked out together if their entries come to at most 200,000, and no fewer are taken than fit. NOTES.md says what an entry is. Counting them is only tested.
+- Several towns are only worked out together if their entries come to at most 200,000, and each such count drops no town that fits. NOTES.md says what an entry is. Counting them is only tested, and so is ending a page by its pledges, shipments and transfers.
 - Pledging an item to a place lowers `open` in the town's total by just that much, up to the place's `can_pledge`. It never lowers `unmet`.
 - The limit on a pledge is the place's `can_pledge`, and on a transfer its `can_receive`. For a pack, it's rounded up to a whole one, by whichever content allows the most. Which of its contents count is only tested.
 - When a village with none of its need included changes towns, the old town's total falls by just that village's row, and the new town's rises by it. The amounts in the towns' own rows stay as they were, though their doubts may change. That a move changes nothing else is only tested.
@@ -140,6 +140,7 @@ For the other parts, each by itself:
 - A pledge's unshipped part counts as pledged until the moment that it lapses or is withdrawn, and never as delivered. What was shipped doesn't lapse.
 - Overlaps that are accepted are kept as their contents. A review changes just the figures that it gives, even to zero, and keeps the rest, dropping any overlap that's then two zeros.
 - The check on a town's overlaps passes just when there are at most 50,000, and they include no more of any item than the town asks for.
+- No route is set to ignore its `Idempotency-Key`. That a repeat changes nothing is only tested, on each route that saves.
 - The check on who acts for a place passes just for the agency, and for that place's people in the role that a route asks for. That it takes an officer to file, send or cancel, and a receiver to confirm, is only tested.
 
 ### Checked by the database, at each commit
@@ -157,7 +158,8 @@ These aren't proved, but Postgres refuses a change that breaks one, whichever ro
 - The SQL that reads the catalog and the revisions in force, adds up each pledge's shipments, and adds together the pledges that count alike, keeping lapsed and withdrawn ones apart. The same goes for adding up each transfer at both of its ends, unless it's cancelled.
 - That the totals and the advisory's pages have every town once.
 - That a town's memory goes by its rows and overlaps, and that the largest fits in a call's memory and time.
-- That valid overlaps aren't refused, including those that a request shows, and a pledge's `status`, `lost` and `released`.
+- That calls about what's in force don't go through earlier revisions. That rests on how Postgres plans them, so the scripts count the rows that it reads.
+- That valid overlaps aren't refused, including those that a request shows, that a review's entry needs a part, and a pledge's `status`, `lost` and `released`.
 - That each place gets its own rows from the database, and is put under its own town.
 - That the routes call the proved functions with the right values, and save and send what those return. That includes which place and goods each check is about.
 - Which moves are refused, and that a moved village's people, pledges, shipments and transfers carry on.
@@ -165,4 +167,4 @@ These aren't proved, but Postgres refuses a change that breaks one, whichever ro
 - Who may do what, apart from the check above, who sees a transfer, that a revoked token saves nothing, and that outsiders can't tell who made a pledge.
 - Callers who race: two donors for one need, two revisions, two receivers, a shipment against its pledge's lapse, transfers against each other, corrections and cancellations, and moves against each other, filings, overlaps and new names.
 
-The tests run the server on Postgres. They compare every figure that it publishes, for two towns in two disasters and villages that move between them, with a model that lists each unit of need. Another tries every route as every role, and the scripts in test/ run two built copies with the longest lists, ten large towns, racing callers, a city that supplies its 897 villages, moves between the largest towns, towns at the limits on rows, overlaps, pledges and shipments, and one at about every limit at once. All but one need `psql`. The gate doesn't run those in slow/, which give towns 1,500,000 pledges, 5,800,000 rows, and 600,000 each of lines, pledges and transfers.
+The tests run the server on Postgres. They compare every figure that it publishes, for two towns in two disasters and villages that move between them, with a model that lists each unit of need. Another tries every route as every role, and the scripts in test/ run two built copies with the longest lists, ten large towns, racing callers, a city that supplies its 897 villages and one that reviews them, long runs of revisions, busy towns' pages, moves between the largest towns, towns at the limits on rows, overlaps, pledges and shipments, and one at about every limit at once. All but one need `psql`. The gate doesn't run those in slow/, which have a city review all of its villages, page through ten towns with 199,500 each of pledges, shipments and transfers, and give other towns 1,500,000 pledges, 5,800,000 rows, and 600,000 each of lines, pledges and transfers.
