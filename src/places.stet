@@ -94,11 +94,11 @@ fn check_is_in_no_list(edit tx: Tx, village_id: Int, town_id: Int) {
     cross join lateral (
       select number from {access.revisions()} where request_id = request.id and not is_review
       order by number desc limit 1) sent
-    cross join generate_series(sent.number, request.revision) since
+    cross join generate_series(sent.number, request.revision) since (number)
     cross join lateral (
       select from {access.overlaps()}
-      where (request_id, overlap.revision, village_id) = (request.id, since, {village_id})
-        and included > 0
+      where request_id = request.id and overlap.revision = since.number
+        and village_id = {village_id} and included > 0
       limit 1) found
     where place_id = {town_id} order by request.id limit 1
     """)
