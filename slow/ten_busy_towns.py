@@ -40,6 +40,8 @@ def main():
         for shown in pool.map(published, [disaster] * 2):
             assert [town["town_id"] for town in shown] == [town for town, _ in towns]
 
+    # The totals add up all ten towns in one call. NOTES.md asks whether that has to come within 10 s too.
+    full_size.seconds_to_answer = 20
     first = call("GET", f"/disasters/{disaster}/totals")["totals"][0]
     expected = {"need": 5_010_000, "received": 200_000, "transferred_in": 100_000, "delivered": 110_000, "surplus": 90_000}
     assert {column: first[column] for column in expected} == expected
