@@ -3,7 +3,7 @@
 ## Open questions
 SPEC.md is a brief, so these were decided without the owner.
 
-- **Must the totals come within 10 s, as a page does?** They keep their 30 minutes, since they add up every pledge, shipment and transfer in the disaster. For ten towns with 199,500 of each they take 7 to 14 s on four cores, so they don't always meet the 10 s that the ticket's cases give each call. Being sure of that would take running sums that every write keeps up.
+- **Must the totals come within 10 s, as a page does?** They keep their 30 minutes, since they add up every pledge, shipment and transfer in the disaster. For ten towns with 199,500 of each they take 7 to 15 s on four cores, so they don't always meet the 10 s that the ticket's cases give each call. Being sure of that would take running sums that every write keeps up.
 - **Where is an included need counted?** In the town's row, since the town has taken it on. The village's row still shows what it asked for and received, and is `waiting` until goods are confirmed there.
 - **What is counted while an overlap is in doubt?** Only a declared overlap is removed. An undeclared one is counted in both places and marked, because sending too much is safer than sending too little.
 - **When is a pledge stale?** A fixed time after it's made, which the agency sets for each disaster: 72 hours unless it says otherwise. Shipping a part doesn't extend it.

@@ -132,7 +132,7 @@ These also rely on what the database keeps true, that a place has one request an
 For the other parts, each by itself:
 - Adding towns' reports to a disaster's totals adds exactly their totals, and lists each item once.
 - If a town's request includes more of its villages' needs than it has declared, its total `need` is too high by at most the sum of their `at_stake`. That assumes that what it called `separate` really is. It doesn't cover a village that has moved away, whose need may still be in the old town's request, unmarked.
-- Several towns are only worked out together if their entries come to at most 200,000, and each such count drops no town that fits. NOTES.md says what an entry is. Counting them is only tested, and so is ending a page by its pledges, shipments and transfers.
+- Several towns are only worked out together if their entries come to at most 200,000, and the check on that takes no fewer than fit. NOTES.md says what an entry is. Counting them is only tested, and so is ending a page by its pledges, shipments and transfers.
 - Pledging an item to a place lowers `open` in the town's total by just that much, up to the place's `can_pledge`. It never lowers `unmet`.
 - The limit on a pledge is the place's `can_pledge`, and on a transfer its `can_receive`. For a pack, it's rounded up to a whole one, by whichever content allows the most. Which of its contents count is only tested.
 - When a village with none of its need included changes towns, the old town's total falls by just that village's row, and the new town's rises by it. The amounts in the towns' own rows stay as they were, though their doubts may change. That a move changes nothing else is only tested.
