@@ -1,6 +1,8 @@
 # Relief Requests Counted Once
 
-An HTTP service for a disaster agency. Villages and towns ask for goods, donors pledge and ship them, and receivers confirm what arrives. Places then send goods on to those that are waiting. The service removes the overlaps that towns declare, counts packs by their contents, releases stale pledges, and publishes what is still needed in each place. It keeps its data in Postgres 14 or later, which any number of copies can share. NOTES.md has the decisions that the brief left open.
+An HTTP service for a disaster agency. Villages and towns ask for goods, donors pledge and ship them, and receivers confirm what arrives. Places then send goods on to those that are waiting. The service removes the overlaps that towns declare, counts packs by their contents, releases stale pledges, and publishes what is still needed in each place. It keeps its data in Postgres 14 or later, which any number of copies can share. NOTES.md has the rules that must always hold, and the finer ones that aren't here.
+
+A place has one request in each disaster. A need that a town includes is counted in the town's row of the advisory, since the town has taken it on. One that the town has said nothing of is counted in both places and marked, because sending too much is safer than sending too little. A pledge lapses 72 hours after it's made, unless the agency gave the disaster other `pledge_hours`.
 
 ## Running it
 
@@ -89,6 +91,8 @@ The last two name the request. Revise it with no overlap for the village, and **
 A town of up to **200,000 each of rows, requests, lines, pledges, shipments and transfers** in a disaster is published, added into the totals and open to pledges and transfers, with any overlaps and doubts that it may have. A row is one place and one plain item that it asks for or has had, from a donor or by a transfer. The rest of the catalog doesn't count. Lines are those of the revisions in force, however many came before, and transfers are those to or from any of its places. A town may have up to **50,000 overlaps**, with its packs opened, which is 50 items for each of 1,000 villages.
 
 Nothing is refused for passing those 200,000. A larger town is served too, so long as a call about it takes no more than 3 GiB of memory and 30 s. One of 538,200 rows is tested. Give each copy at least 4 GiB, since a page of 200,000 rows with the longest texts is 370 MB of JSON, and 8 GiB for a town of millions of rows. A transaction may compute for all of its 30 s, so a copy that freezes holds its locks that long.
+
+Pledges to one town take turns, so some of a crowd may get 503. In a town with 199,500 each of pledges, shipments and transfers, one pledge took 0.6 s. When 16 came at once, 5 of them got 503 after about 30 s.
 
 ## Reading the advisory
 Each town has its `totals`, its `places` with a row for each plain item, and the overlaps that are `for_review`. A place *holds* its `received`, plus `transferred_in`, less `transferred_out`.

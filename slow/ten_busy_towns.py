@@ -40,7 +40,7 @@ def main():
         for shown in pool.map(published, [disaster] * 2):
             assert [town["town_id"] for town in shown] == [town for town, _ in towns]
 
-    # The totals add up all ten towns in one call. NOTES.md asks whether that has to come within 10 s too.
+    # The totals add up all ten towns in one call, so they get longer than a page does.
     full_size.seconds_to_answer = 20
     first = call("GET", f"/disasters/{disaster}/totals")["totals"][0]
     expected = {"need": 5_010_000, "received": 200_000, "transferred_in": 100_000, "delivered": 110_000, "surplus": 90_000}
