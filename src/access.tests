@@ -5,9 +5,9 @@ import server/scenarios { anonymous }
 import server/test_db
 import server/two_worlds
 import ./helpers {
-  account_body, agency, includes, make_items, make_place, make_user, send_arrival, send_delivery,
-  send_move, send_pledge, send_request, send_review, send_revision, send_shipment, send_transfer,
-  set_up_palo, with_rows, with_server,
+  account_body, agency, includes, make_disaster, make_items, make_place, make_user, send_arrival,
+  send_delivery, send_move, send_pledge, send_request, send_review, send_revision, send_shipment,
+  send_transfer, set_up_palo, with_rows, with_server,
 }
 
 with scenarios
@@ -18,21 +18,21 @@ const ids_apart: Sql = """
     setval('pledge_id_seq', 4000), setval('shipment_id_seq', 5000), setval('transfer_id_seq', 6000)
   """
 
-fn add_disaster() {
+fn set_up_disaster() {
   make_items()
-  _ = agency().post("/disasters", `{"name":"Haiyan"}`)
+  _ = make_disaster("Haiyan")
 }
 
 fn with_ids_apart(scene: fn()) {
   with_rows([ids_apart], () => {
-    add_disaster()
+    set_up_disaster()
     scene()
   })
 }
 
 fn with_disaster(scene: fn()) {
   with_server(() => {
-    add_disaster()
+    set_up_disaster()
     scene()
   })
 }

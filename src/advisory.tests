@@ -1,8 +1,8 @@
 import json { Json }
 import server/scenarios { anonymous }
 import ./helpers {
-  Figures, ShownDoubt, shown_town, agency, includes, make_place, need_at, send_request,
-  send_revision, set_up_palo, total_of, with_rows, with_server,
+  Figures, Palo, ShownDoubt, agency, includes, make_disaster, make_place, need_at, send_request,
+  send_revision, set_up_palo, shown_town, total_of, with_rows, with_server,
 }
 
 with scenarios
@@ -48,7 +48,7 @@ test "only the latest revision is counted, and only in its own disaster" {
     _ = send_revision(agency(), id, 1, [("water", 250)])
     expect total_of("water").need == 250 and total_of("tarp").need == 0
 
-    _ = agency().post("/disasters", `{"name":"Rai"}`)
+    _ = make_disaster("Rai")
     expect anonymous().get("/disasters/2/advisory").int_at("towns.size") == 0
     expect agency().get("/disasters/2/totals").int_at("totals.size") == 0
     expect anonymous().get("/disasters/3/advisory").status() == 404

@@ -4,8 +4,9 @@ import server/db
 import server/scenarios { move_clock }
 import server/test_db
 import ./helpers {
-  SentOverlap, agency, includes, make_place, send_arrival, send_review, send_transfer,
-  send_delivery, send_pledge, send_request, send_revision, send_shipment, set_up_palo, with_server,
+  agency, includes, make_disaster, make_place, send_arrival, send_delivery, send_pledge,
+  send_request, send_review, send_revision, send_shipment, send_transfer, set_up_palo, two_zeros,
+  with_server,
 }
 
 with scenarios
@@ -146,7 +147,7 @@ test "only a village moves, and only to a town" {
 
 test "a village and all of its requests move together, with no revision" {
   with_revised_request(() => {
-    _ = agency().post("/disasters", `{"name":"Rai"}`)
+    _ = make_disaster("Rai")
     for disaster_id in [1, 2] {
       _ = send_request(agency(), 3, [("water", 5)], [], disaster_id)
     }
@@ -169,7 +170,7 @@ test "a village and all of its requests move together, with no revision" {
 test "a village can leave once no revision that's in force names it" {
   with_revised_request(() => {
     leave: Sql = "update place set town_id = 4 where id = 2"
-    _ = send_revision(agency(), 1, 2, [], [includes(2, "water", 0)])
+    _ = send_revision(agency(), 1, 2, [], [two_zeros(2, "water")])
     expect outcome([leave]) == "village_leaves_no_overlap"
     _ = send_revision(agency(), 1, 3, [])
     expect outcome([leave]) == "saved"
@@ -179,9 +180,8 @@ test "a village can leave once no revision that's in force names it" {
 test "a village can't leave while its need may be in the lines that a review kept" {
   with_revised_request(() => {
     leave: Sql = "update place set town_id = 4 where id = 2"
-    zeros = SentOverlap { village_id: 2, item: "water", included: 0, separate: 0 }
     for replaces in [2, 3] {
-      _ = send_review(agency(), 1, replaces, [zeros])
+      _ = send_review(agency(), 1, replaces, [two_zeros(2, "water")])
       expect outcome([leave]) == "village_leaves_no_included_need"
     }
 
@@ -286,7 +286,7 @@ fn sending(values: Sql) -> Text { outcome(["insert into transfer values (9, {val
 
 test "a transfer begins in transit, stays between its requests, and is cancelled for good" {
   with_transfers(() => {
-    _ = agency().post("/disasters", `{"name":"Rai"}`)
+    _ = make_disaster("Rai")
     _ = send_request(agency(), 2, [("water", 30)], disaster_id: 2)
     refused: List<Sql> = [
       "1, 1, 'water', 1",

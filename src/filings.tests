@@ -2,8 +2,8 @@ import server/scenarios { move_clock }
 import server/test_db
 import ./counting { Supply }
 import ./helpers {
-  agency, shown_town, includes, leaves_out, send_revision, send_delivery, send_pledge, send_request,
-  send_shipment, send_transfer, send_cancellation, set_up_palo, with_server,
+  agency, donate, includes, keeps_separate, send_cancellation, send_delivery, send_pledge,
+  send_request, send_revision, send_shipment, send_transfer, set_up_palo, shown_town, with_server,
 }
 
 with scenarios
@@ -107,10 +107,7 @@ data Wants { tarps: Few, packs: Few, was_sent_packs: Bool }
 
 fn Wants.file(self, place_id: Int) {
   id = send_request(agency(), place_id, [("water", 100)]).int_at("id")
-  for _ in 0..if @was_sent_packs { 2 } else { 0 } {
-    pledge_id = send_pledge(agency(), id, "water", 1, "family_pack").int_at("id")
-    _ = send_delivery(agency(), send_shipment(agency(), pledge_id, 1).int_at("id"), 1)
-  }
+  for _ in 0..if @was_sent_packs { 2 } else { 0 } { donate(id, "water", 1, item: "family_pack") }
 
   lines = [("tarp", Int(@tarps)), ("family_pack", Int(@packs))].filter(line => line.1 > 0)
   expect send_revision(agency(), id, 1, lines).status() == 201
@@ -134,7 +131,7 @@ test "a town's size goes by its places, rows and overlaps, and not by the catalo
     said = [
       includes(palo.baras, "rice", 1),
       includes(palo.cogon, "rice", 1),
-      leaves_out(palo.cogon, "tarp", 1),
+      keeps_separate(palo.cogon, "tarp", 1),
     ]
     id = send_request(agency(), palo.town, [("rice", 5)], said).int_at("id")
     _ = send_revision(agency(), id, 1, [("rice", 5)], said[..overlap_count])
@@ -152,14 +149,7 @@ test "goods count toward a town's size once at each end of their transfers" {
     palo = set_up_palo()
     _ = send_request(agency(), palo.baras, [("water", 100), ("rice", 100)])
     _ = send_request(agency(), palo.cogon, [("water", 100)])
-    for (item, quantity) in [("water", 100), ("rice", 100)] {
-      pledge_id = send_pledge(agency(), 1, item, quantity).int_at("id")
-      _ = send_delivery(
-        agency(),
-        send_shipment(agency(), pledge_id, quantity).int_at("id"),
-        quantity,
-      )
-    }
+    for item in ["water", "rice"] { donate(1, item, 100) }
 
     with db.Pool = db.new_pool(), db.Db = test_db.of_scene() {
       for (item, entries) in [("water", 5), ("family_pack", 9), ("family_pack", 9)] {

@@ -47,6 +47,10 @@ pub fn make_user(name: Str, role: Str, place_id: Int? = none) -> TestClient {
   with_token(name, agency().post("/accounts/{id}/token", "").text_at("token"))
 }
 
+pub fn make_disaster(name: Str) -> Int {
+  agency().post("/disasters", json.object().put("name", name).finish()).int_at("id")
+}
+
 // Lists water, rice, tarps, and a family pack of 20 liters of water and 6 kg of rice.
 pub fn make_items() {
   for body in [
@@ -66,7 +70,7 @@ pub data Palo { town: Int, baras: Int, cogon: Int }
 // Also makes the items, and the disaster, whose id is 1.
 pub fn set_up_palo() -> Palo {
   make_items()
-  expect agency().post("/disasters", `{"name":"Haiyan"}`).int_at("id") == 1
+  expect make_disaster("Haiyan") == 1
   town = make_place("Palo")
   Palo { town, baras: make_place("Baras", town), cogon: make_place("Cogon", town) }
 }
@@ -85,9 +89,23 @@ pub fn includes(village_id: Int, item: Str, included: Int) -> SentOverlap {
   SentOverlap { village_id, item, included, separate: 0 }
 }
 
-pub fn leaves_out(village_id: Int, item: Str, separate: Int) -> SentOverlap {
+pub fn keeps_separate(village_id: Int, item: Str, separate: Int) -> SentOverlap {
   SentOverlap { village_id, item, included: 0, separate }
 }
+
+pub fn two_zeros(village_id: Int, item: Str) -> SentOverlap {
+  SentOverlap { village_id, item, included: 0, separate: 0 }
+}
+
+pub fn just_included(village_id: Int, item: Str, included: Int) -> SentOverlap {
+  SentOverlap { village_id, item, included }
+}
+
+pub fn just_separate(village_id: Int, item: Str, separate: Int) -> SentOverlap {
+  SentOverlap { village_id, item, separate }
+}
+
+pub fn neither_part(village_id: Int, item: Str) -> SentOverlap { SentOverlap { village_id, item } }
 
 pub fn send_request(
   client: TestClient,
@@ -140,24 +158,50 @@ pub fn figures_for(rows: [Figures], item: Str) -> Figures {
 
 pub data ShownPlace { place_id: Int, needs: List<Figures> }
 pub data ShownDoubt { village_id: Int, item: Text, reason: Text, at_stake: Int }
-pub data ShownTown { totals: List<Figures>, places: List<ShownPlace>, for_review: List<ShownDoubt> }
-pub ShownTown is Json
 
-// The first town of the first disaster.
-pub fn shown_town() -> ShownTown {
-  json.decode<ShownTown>(anonymous().get("/disasters/1/advisory").json_at("towns.0"))
+pub data ShownTown {
+  town_id: Int,
+  totals: List<Figures>,
+  places: List<ShownPlace>,
+  for_review: List<ShownDoubt>,
 }
 
+pub ShownTown is Json
+
+// The JSON of the towns on the advisory's first page, which has every figure but not the time.
+pub fn published(disaster_id: Int = 1) -> Text {
+  anonymous().get("/disasters/{disaster_id}/advisory").json_at("towns")
+}
+
+pub fn shown_towns(disaster_id: Int = 1) -> List<ShownTown> {
+  json.decode<List<ShownTown>>(published(disaster_id))
+}
+
+// The first town of the first disaster.
+pub fn shown_town() -> ShownTown { shown_towns()[0] }
+
 pub fn need_at(place_id: Int, item: Str) -> Figures {
-  towns = json.decode<List<ShownTown>>(anonymous().get("/disasters/1/advisory").json_at("towns"))
-  place = towns.flat_map(town => town.places).first_where(each => each.place_id == place_id)
+  place = shown_towns().flat_map(town => town.places).first_where(each => each.place_id == place_id)
     else panic("it has a request")
   figures_for(place.needs, item)
 }
 
-pub fn total_of(item: Str) -> Figures {
-  totals = agency().get("/disasters/1/totals").json_at("totals")
-  figures_for(json.decode<List<Figures>>(totals), item)
+pub fn shown_totals(disaster_id: Int = 1) -> List<Figures> {
+  json.decode<List<Figures>>(agency().get("/disasters/{disaster_id}/totals").json_at("totals"))
+}
+
+pub fn total_of(item: Str) -> Figures { figures_for(shown_totals(), item) }
+
+// The overlaps in a reply that shows a request.
+pub fn overlaps_in(reply: Reply) -> List<SentOverlap> {
+  json.decode<List<SentOverlap>>(reply.json_at("overlaps"))
+}
+
+data Listed is Json { id: Int }
+
+// The ids on one page of a list.
+pub fn ids_in(page: Reply) -> List<Int> {
+  json.decode<List<Listed>>(page.json_at("items")).map(each => each.id)
 }
 
 pub fn send_review(client: TestClient, id: Int, replaces: Int, overlaps: [SentOverlap]) -> Reply {
@@ -182,6 +226,13 @@ pub fn send_shipment(client: TestClient, pledge_id: Int, quantity: Int) -> Reply
 
 pub fn send_delivery(client: TestClient, shipment_id: Int, quantity: Int) -> Reply {
   client.put("/shipments/{shipment_id}/delivery", json.object().put("quantity", quantity).finish())
+}
+
+// The agency pledges these goods against a line, ships them all and confirms them.
+pub fn donate(request_id: Int, line: Str, quantity: Int, item: Text? = none) {
+  pledge_id = send_pledge(agency(), request_id, line, quantity, item).int_at("id")
+  shipment_id = send_shipment(agency(), pledge_id, quantity).int_at("id")
+  expect send_delivery(agency(), shipment_id, quantity).status() == 200
 }
 
 pub fn send_transfer(

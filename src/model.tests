@@ -1,11 +1,10 @@
 // A slow, plain model of the service, which calls none of its code. It keeps a list with an entry
 // for each unit of need, and ticks them off one at a time.
-import json { Json }
-import server/scenarios { Reply, anonymous, move_clock }
+import server/scenarios { Reply, move_clock }
 import ./helpers {
-  Figures, SentOverlap, ShownDoubt, ShownTown, agency, figures_for, make_place, send_arrival,
-  send_cancellation, send_transfer, send_delivery, send_move, send_pledge, send_request,
-  send_review, send_revision, send_shipment, set_up_palo, with_server,
+  Figures, SentOverlap, ShownDoubt, ShownTown, agency, figures_for, make_place, overlaps_in,
+  send_arrival, send_cancellation, send_delivery, send_move, send_pledge, send_request, send_review,
+  send_revision, send_shipment, send_transfer, set_up_palo, shown_totals, shown_towns, with_server,
 }
 
 with scenarios
@@ -316,7 +315,6 @@ fn Filed.after_saying(self, said: [Said], villages: [Site]) -> Filed? {
 }
 
 fn Filed.check_overlaps(self, reply: Reply) {
-  shown = json.decode<List<SentOverlap>>(reply.json_at("overlaps"))
   spoken = @spoken.map(((village, item), parts) => SentOverlap {
     village_id: village.id(),
     item: item.name,
@@ -324,7 +322,7 @@ fn Filed.check_overlaps(self, reply: Reply) {
     separate: parts.separate,
   })
 
-  expect shown == spoken.sorted_by(each => (each.village_id, each.item[..]))
+  expect overlaps_in(reply) == spoken.sorted_by(each => (each.village_id, each.item[..]))
 }
 
 fn Model.ask(edit self, spot: Spot, asked: Asked, sayings: [Said]) {
@@ -559,9 +557,6 @@ fn Model.check_town(self, town: Spot, shown: ShownTown) {
   })
 }
 
-data ShownAdvisory is Json { towns: List<ShownTown> }
-data ShownTotals is Json { totals: List<Figures> }
-
 fn Model.check(self) {
   places = agency().get("/places")
   for site, town in @towns {
@@ -569,27 +564,27 @@ fn Model.check(self) {
   }
 
   for storm in Storm.all {
-    shown = json.decode<ShownAdvisory>(anonymous().get("/disasters/{storm.id()}/advisory").body)
+    shown = shown_towns(storm.id())
     towns = [Site.palo, :tanauan].filter(town => {
       @filed.any((spot, _) => spot.storm == storm and @town(spot.site) == town)
     })
 
-    expect shown.towns.size == towns.size
-    for at, site in towns { @check_town(Spot { storm, site }, shown.towns[at]) }
+    expect shown.size == towns.size
+    for at, site in towns { @check_town(Spot { storm, site }, shown[at]) }
 
     // No move files a revision, or leaves a town's request with an overlap that isn't its own.
     for site in towns {
       filed = @filed.get(Spot { storm, site }) else continue
       request = agency().get("/requests/{filed.id}")
       expect request.int_at("revision") == filed.revision
-      for overlap in json.decode<List<SentOverlap>>(request.json_at("overlaps")) {
+      for overlap in overlaps_in(request) {
         expect @villages(site).any(village => village.id() == overlap.village_id)
       }
     }
 
-    all = json.decode<ShownTotals>(agency().get("/disasters/{storm.id()}/totals").body)
+    totals = shown_totals(storm.id())
     for item in plain_goods {
-      total = figures_for(all.totals, item.name)
+      total = figures_for(totals, item.name)
       expect total == @figures(storm, Site.all, item)
 
       // Moving goods never makes more.

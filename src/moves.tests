@@ -1,12 +1,11 @@
-// Moving a village to another town. The numbered cases are the ticket's.
-import json { Json }
+// Moving a village to another town.
 import tasks
 import server/scenarios { anonymous }
 import ./helpers {
-  Figures, SentOverlap, ShownDoubt, agency, figures_for, includes, leaves_out, make_items,
-  make_place, make_user, need_at, place_body, send_revision, send_arrival, send_delivery, send_move,
-  send_pledge, send_request, send_review, send_shipment, send_transfer, set_up_palo, total_of,
-  with_server,
+  Figures, Palo, SentOverlap, ShownDoubt, agency, figures_for, ids_in, includes, keeps_separate,
+  make_disaster, make_items, make_place, make_user, need_at, place_body, published, send_arrival,
+  send_delivery, send_move, send_pledge, send_request, send_review, send_revision, send_shipment,
+  send_transfer, set_up_palo, shown_towns, total_of, two_zeros, with_server,
 }
 
 with scenarios
@@ -21,7 +20,7 @@ const tanauan = 4
 fn with_wrong_town(scene: fn()) {
   with_server(() => {
     make_items()
-    expect add_disaster("Haiyan") == 1
+    expect make_disaster("Haiyan") == 1
     for (name, town_id, id) in [
       ("Palo", none, palo),
       ("Baras", some(palo), baras),
@@ -40,65 +39,37 @@ fn with_wrong_town(scene: fn()) {
   })
 }
 
-fn add_disaster(name: Str) -> Int {
-  agency().post("/disasters", json.object().put("name", name).finish()).int_at("id")
-}
-
 fn move_san_jose(town_id: Int) {
   expect send_move(agency(), san_jose, town_id).status() == 200
 }
 
-// The advisory, without its `as_of`.
-fn published(disaster_id: Int = 1) -> Text {
-  anonymous().get("/disasters/{disaster_id}/advisory").json_at("towns")
-}
-
-data ShownPlace { place_id: Int }
-
-data ShownTown is Json {
-  town_id: Int,
-  totals: List<Figures>,
-  places: List<ShownPlace>,
-  for_review: List<ShownDoubt>,
-}
-
-fn towns_in(disaster_id: Int = 1) -> List<ShownTown> {
-  json.decode<List<ShownTown>>(published(disaster_id))
-}
-
 // Each town of the advisory, with its total need for water.
 fn needs_in(disaster_id: Int = 1) -> List<(Int, Int)> {
-  towns_in(disaster_id).map(town => (town.town_id, figures_for(town.totals, "water").need))
+  shown_towns(disaster_id).map(town => (town.town_id, figures_for(town.totals, "water").need))
 }
 
-data Listed is Json { id: Int }
-
-fn ids_in(list: Str) -> List<Int> {
-  json.decode<List<Listed>>(agency().get(list).json_at("items")).map(each => each.id)
-}
-
-test "1: a village is totaled, doubted and listed in its new town" {
+test "a village is totaled, doubted and listed in its new town" {
   with_wrong_town(() => {
     doubt = ShownDoubt { village_id: san_jose, item: "water", reason: "undeclared", at_stake: 200 }
     expect needs_in() == [(palo, 1200), (tanauan, 500)] and total_of("water").need == 1700
-    expect towns_in().map(town => town.for_review) == [[doubt], []]
+    expect shown_towns().map(town => town.for_review) == [[doubt], []]
 
     moved = send_move(agency(), san_jose, tanauan)
     expect moved.status() == 200 and moved.body == `{"id":3,"name":"San Jose","town_id":4}`
     expect needs_in() == [(palo, 1000), (tanauan, 700)] and total_of("water").need == 1700
-    expect towns_in().map(town => town.for_review) == [[], [doubt]]
+    expect shown_towns().map(town => town.for_review) == [[], [doubt]]
 
     expect agency().get("/places?town_id={tanauan}").json_at("items") == "[{moved.body}]"
-    expect ids_in("/places?town_id={palo}") == [baras]
-    expect ids_in("/requests?town_id={tanauan}") == [san_jose, tanauan]
-    expect ids_in("/requests?town_id={palo}") == [palo, baras]
+    expect ids_in(agency().get("/places?town_id={palo}")) == [baras]
+    expect ids_in(agency().get("/requests?town_id={tanauan}")) == [san_jose, tanauan]
+    expect ids_in(agency().get("/requests?town_id={palo}")) == [palo, baras]
     for id in 1..=4 {
       expect agency().get("/requests/{id}").int_at("revision") == 1
     }
   })
 }
 
-test "2: its new town may declare overlaps with it, and its old town may not" {
+test "a village's new town may declare overlaps with it, and its old town may not" {
   with_wrong_town(() => {
     (ann, tom) = (make_user("ann", "officer", palo), make_user("tom", "officer", tanauan))
     said = [includes(san_jose, "water", 200)]
@@ -109,11 +80,11 @@ test "2: its new town may declare overlaps with it, and its old town may not" {
     expect send_review(ann, palo, 1, said).status() == 400
     expect needs_in() == [(palo, 1000), (tanauan, 500)] and total_of("water").need == 1500
     expect need_at(san_jose, "water") is Figures { overlap: 200, waiting: 200, .. }
-    expect towns_in().all(town => town.for_review.is_empty())
+    expect shown_towns().all(town => town.for_review.is_empty())
   })
 }
 
-test "3: its people, pledges, shipments and transfers carry on" {
+test "a moved village's people, pledges, shipments and transfers carry on" {
   with_wrong_town(() => {
     (donor, officer) = (make_user("di", "donor"), make_user("jo", "officer", san_jose))
     (rey, bo) = (make_user("rey", "receiver", san_jose), make_user("bo", "receiver", baras))
@@ -127,7 +98,7 @@ test "3: its people, pledges, shipments and transfers carry on" {
 
     move_san_jose(tanauan)
     expect need_at(san_jose, "water") == row
-    expect towns_in()[1].places.map(place => place.place_id) == [tanauan, san_jose]
+    expect shown_towns()[1].places.map(place => place.place_id) == [tanauan, san_jose]
 
     expect send_delivery(rey, shipment_id, 40).status() == 200
     expect send_shipment(donor, pledge_id, 50).status() == 201
@@ -140,9 +111,9 @@ test "3: its people, pledges, shipments and transfers carry on" {
   })
 }
 
-test "4: it moves in every disaster, and moving it back undoes that" {
+test "a village moves in every disaster, and moving it back undoes that" {
   with_wrong_town(() => {
-    rai = add_disaster("Rai")
+    rai = make_disaster("Rai")
     _ = send_request(agency(), san_jose, [("water", 80)], disaster_id: rai)
     at_first = (published(), published(rai))
     expect needs_in(rai) == [(palo, 80)]
@@ -154,7 +125,7 @@ test "4: it moves in every disaster, and moving it back undoes that" {
   })
 }
 
-test "5: a move that's refused, or is to the same town, changes nothing" {
+test "a move that's refused, or is to the same town, changes nothing" {
   with_wrong_town(() => {
     at_first = published()
     for (client, place_id, town_id, status) in [
@@ -183,7 +154,8 @@ test "5: a move that's refused, or is to the same town, changes nothing" {
     _ = make_place("SAN JOSE", tanauan)
     refused = send_move(agency(), san_jose, tanauan)
     expect refused.status() == 409 and refused.text_at("code") == "name_taken"
-    expect published() == at_first and ids_in("/places?town_id={palo}") == [baras, san_jose]
+    expect published() == at_first
+      and ids_in(agency().get("/places?town_id={palo}")) == [baras, san_jose]
   })
 }
 
@@ -240,16 +212,16 @@ test "a village can't leave a town that includes its need, until the town takes 
 test "any overlap keeps a village in its town, even in a disaster where it hasn't filed" {
   said = each(
     includes(san_jose, "family_pack", 1),
-    leaves_out(san_jose, "water", 5),
-    includes(san_jose, "tarp", 0),
+    keeps_separate(san_jose, "water", 5),
+    two_zeros(san_jose, "tarp"),
   )
 
   with_wrong_town(() => {
-    rai = add_disaster("Rai")
+    rai = make_disaster("Rai")
     id = send_request(agency(), palo, [("family_pack", 9)], [said], rai).int_at("id")
     expect send_move(agency(), san_jose, tanauan).text_at("code") == "overlap_declared"
 
-    expect send_review(agency(), id, 1, [includes(san_jose, said.item, 0)]).status() == 201
+    expect send_review(agency(), id, 1, [two_zeros(san_jose, said.item)]).status() == 201
     if said.item == "family_pack" {
       expect send_move(agency(), san_jose, tanauan).text_at("code") == "revision_needed"
       expect send_revision(agency(), id, 2, [("family_pack", 8)]).status() == 201
@@ -270,7 +242,7 @@ fn with_baras(overlaps: [SentOverlap], scene: fn()) {
 }
 
 fn review_baras(replaces: Int, included: Int) {
-  said = SentOverlap { village_id: baras, item: "water", included, separate: 0 }
+  said = includes(baras, "water", included)
   expect send_review(agency(), palo, replaces, [said]).status() == 201
 }
 
@@ -288,14 +260,14 @@ test "a need that a review took back keeps its village in the town, until the to
       review_baras(replaces, 0)
       check_refused("revision_needed")
       expect needs_in() == [(palo, 1400)] and total_of("water").need == 1400
-      expect towns_in()[0].for_review
+      expect shown_towns()[0].for_review
         == [ShownDoubt { village_id: baras, item: "water", reason: "undeclared", at_stake: 400 }]
     }
 
     expect send_move(agency(), baras, palo).status() == 200
     expect send_revision(agency(), palo, 3, [("water", 600)]).status() == 201
     expect send_move(agency(), baras, tanauan).status() == 200
-    expect total_of("water").need == 1000 and towns_in().all(town => town.for_review.is_empty())
+    expect total_of("water").need == 1000 and shown_towns().all(town => town.for_review.is_empty())
   })
 }
 
@@ -305,7 +277,7 @@ test "only a revision of the request that included it frees a village, even with
     review_baras(2, 0)
     check_refused("revision_needed")
 
-    id = send_request(agency(), palo, [("water", 50)], [], add_disaster("Rai")).int_at("id")
+    id = send_request(agency(), palo, [("water", 50)], [], make_disaster("Rai")).int_at("id")
     expect send_revision(agency(), id, 1, [("water", 40)]).status() == 201
     check_refused("revision_needed")
 
@@ -315,7 +287,7 @@ test "only a revision of the request that included it frees a village, even with
 }
 
 test "what was only ever separate may be taken back by a review" {
-  with_baras([leaves_out(baras, "water", 400)], () => {
+  with_baras([keeps_separate(baras, "water", 400)], () => {
     check_refused("overlap_declared")
     review_baras(1, 0)
     expect send_move(agency(), baras, tanauan).status() == 200
@@ -326,10 +298,10 @@ test "what was only ever separate may be taken back by a review" {
 test "name_taken comes first, and then overlap_declared, whichever disaster it's in" {
   with_baras([includes(baras, "water", 400)], () => {
     review_baras(1, 0)
-    said = [leaves_out(baras, "water", 5)]
+    said = [keeps_separate(baras, "water", 5)]
     check_refused(
       "overlap_declared",
-      send_request(agency(), palo, [], said, add_disaster("Rai")).int_at("id"),
+      send_request(agency(), palo, [], said, make_disaster("Rai")).int_at("id"),
     )
     _ = make_place("Baras", tanauan)
     expect send_move(agency(), baras, tanauan).text_at("code") == "name_taken"
@@ -338,7 +310,7 @@ test "name_taken comes first, and then overlap_declared, whichever disaster it's
 
 // The towns under which this disaster's advisory shows San Jose.
 fn towns_of_san_jose(disaster_id: Int) -> List<Int> {
-  towns_in(disaster_id).flat_map(town => {
+  shown_towns(disaster_id).flat_map(town => {
     town.places.filter(place => place.place_id == san_jose).map(_ => town.town_id)
   })
 }
@@ -347,11 +319,11 @@ fn listed_town() -> Int {
   agency().get("/places").int_at("items.{san_jose - 1}.town_id")
 }
 
-test "6: a request that's filed during a move is in the village's new town" {
+test "a request that's filed during a move is in the village's new town" {
   with_wrong_town(() => {
     officer = make_user("jo", "officer", san_jose)
     statuses = simulate(only: [], () => {
-      rai = add_disaster("Rai")
+      rai = make_disaster("Rai")
       tasks.map_index(2, i => match i {
         0 => send_move(agency(), san_jose, tanauan).status()
         else => send_request(officer, san_jose, [("water", 50)], disaster_id: rai).status()
@@ -401,7 +373,7 @@ test "when three villages of one name come to a town at once, it gets one" {
 
     refusals = replies.filter(reply => reply.status() >= 400).map(reply => reply.text_at("code"))
     expect refusals == ["name_taken", "name_taken"]
-    expect ids_in("/places?town_id={tanauan}").size == 1
+    expect ids_in(agency().get("/places?town_id={tanauan}")).size == 1
   })
 }
 

@@ -1,8 +1,8 @@
-import json
 import server/scenarios
 import ./helpers {
-  Palo, SentOverlap, agency, includes, leaves_out, make_place, make_user, send_review, shown_town,
-  total_of, send_request, send_revision, set_up_palo, with_server,
+  Palo, agency, includes, just_included, just_separate, keeps_separate, make_place, make_user,
+  neither_part, overlaps_in, send_request, send_review, send_revision, set_up_palo, shown_town,
+  total_of, two_zeros, with_server,
 }
 
 with scenarios
@@ -14,7 +14,7 @@ test "a town's overlaps are kept by their contents, until a revision replaces th
       agency(),
       palo.town,
       [("family_pack", 50)],
-      [includes(palo.baras, "family_pack", 10), leaves_out(palo.baras, "water", 7)],
+      [includes(palo.baras, "family_pack", 10), keeps_separate(palo.baras, "water", 7)],
     )
     expect sent.json_at("overlaps")
       == `[{"village_id":2,"item":"rice","included":60,"separate":0},`
@@ -73,30 +73,21 @@ test "a review settles the doubts that it names, and keeps the rest of the reque
     expect send_review(agency(), id, 1, baras).int_at("revision") == 2
     expect shown_town().for_review.size == 1 and total_of("water").need == 1700
 
-    cogon = [leaves_out(palo.cogon, "water", 700)]
+    cogon = [keeps_separate(palo.cogon, "water", 700)]
     expect send_review(agency(), id, 2, [includes(palo.cogon, "water", 700)]).status() == 400
     expect send_review(agency(), id, 1, cogon).status() == 409
     expect send_review(agency(), id, 2, cogon).status() == 201
     expect shown_town().for_review.is_empty() and total_of("water").need == 1700
 
-    expect send_review(agency(), id, 3, [includes(palo.baras, "water", 0)]).int_at("overlaps.size")
+    expect send_review(agency(), id, 3, [two_zeros(palo.baras, "water")]).int_at("overlaps.size")
       == 1
     expect shown_town().for_review.size == 1 and total_of("water").need == 2100
   })
 }
 
-fn just_included(village_id: Int, item: Str, included: Int) -> SentOverlap {
-  SentOverlap { village_id, item, included }
-}
-
-fn just_separate(village_id: Int, item: Str, separate: Int) -> SentOverlap {
-  SentOverlap { village_id, item, separate }
-}
-
 // Each `included` and `separate` that the first request shows, in order of village and item.
 fn shown_parts() -> List<(Int?, Int?)> {
-  shown = json.decode<List<SentOverlap>>(agency().get("/requests/1").json_at("overlaps"))
-  shown.map(each => (each.included, each.separate))
+  overlaps_in(agency().get("/requests/1")).map(each => (each.included, each.separate))
 }
 
 test "a review keeps the part that it leaves out, and a revision doesn't" {
@@ -111,8 +102,7 @@ test "a review keeps the part that it leaves out, and a revision doesn't" {
       (just_included(baras, "water", 250), 250, 1150, 50),
       (just_included(baras, "water", 0), 0, 1400, 300),
     ] {
-      neither = SentOverlap { village_id: baras, item: "water" }
-      expect send_review(agency(), 1, at + 1, [neither]).status() == 400
+      expect send_review(agency(), 1, at + 1, [neither_part(baras, "water")]).status() == 400
       expect send_review(agency(), 1, at + 1, [said]).status() == 201
       expect shown_parts() == [(some(included), some(100))] and total_of("water").need == need
       expect shown_town().for_review.sum(doubt => doubt.at_stake) == at_stake
@@ -142,7 +132,7 @@ test "a part is kept unless one of the entries that share its content gives it" 
 test "a filing may leave out both parts, and nothing may send a null for one" {
   with_server(() => {
     Palo { town, baras, .. } = set_up_palo()
-    _ = send_request(agency(), town, [], [SentOverlap { village_id: baras, item: "water" }])
+    _ = send_request(agency(), town, [], [neither_part(baras, "water")])
     expect shown_parts() == [(some(0), some(0))]
 
     overlaps = `"overlaps":[{"village_id":2,"item":"water","included":null,"separate":1}]}`
@@ -167,7 +157,7 @@ test "what's left to a village is within the limit once its packs are opened" {
   with_server(() => {
     palo = set_up_palo()
     for (packs, status) in [(50_000_001, 400), (50_000_000, 201)] {
-      said = [leaves_out(palo.baras, "family_pack", packs)]
+      said = [keeps_separate(palo.baras, "family_pack", packs)]
       expect send_request(agency(), palo.town, [], said).status() == status
     }
   })

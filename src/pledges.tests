@@ -1,8 +1,8 @@
 import tasks
 import server/scenarios { move_clock }
 import ./helpers {
-  Figures, includes, includes, need_at, total_of, agency, make_user, send_pledge, send_request,
-  send_revision, set_up_palo, with_server,
+  Figures, agency, includes, make_user, need_at, send_pledge, send_request, send_revision,
+  set_up_palo, total_of, with_server,
 }
 
 with scenarios

@@ -1,9 +1,9 @@
 import tasks
 import server/scenarios { TestClient, anonymous, move_clock }
 import ./helpers {
-  Figures, Palo, agency, includes, make_place, make_user, need_at, send_arrival, send_cancellation,
-  send_delivery, send_pledge, send_request, send_revision, send_shipment, send_transfer,
-  set_up_palo, total_of, with_server,
+  Figures, Palo, agency, donate, ids_in, includes, make_disaster, make_place, make_user, need_at,
+  published, send_arrival, send_cancellation, send_delivery, send_pledge, send_request,
+  send_revision, send_transfer, set_up_palo, total_of, with_server,
 }
 
 with scenarios
@@ -18,12 +18,6 @@ const tanauan = 4
 fn revise_palo(lines: [(Str, Int)]) {
   overlaps = [includes(baras, "water", 400), includes(cogon, "water", 300)]
   expect send_revision(agency(), palo, 1, lines, overlaps).status() == 201
-}
-
-fn donate(request_id: Int, item: Str, quantity: Int) {
-  pledge_id = send_pledge(agency(), request_id, item, quantity).int_at("id")
-  shipment_id = send_shipment(agency(), pledge_id, quantity).int_at("id")
-  expect send_delivery(agency(), shipment_id, quantity).status() == 200
 }
 
 fn tanauan_asks(quantity: Int) {
@@ -112,7 +106,7 @@ test "a transfer is from the sender's officer, to another request in its disaste
       expect send_transfer(other, palo, baras, 100).status() == 403
     }
 
-    _ = agency().post("/disasters", `{"name":"Rai"}`)
+    _ = make_disaster("Rai")
     elsewhere = send_request(agency(), baras, [("water", 400)], disaster_id: 2).int_at("id")
     for to in [palo, elsewhere, 99] { expect send_transfer(mayor, palo, to, 100).status() == 400 }
     expect send_transfer(mayor, 99, baras, 100).status() == 400
@@ -241,18 +235,16 @@ test "only the destination's receivers confirm a transfer" {
   })
 }
 
-fn every_figure() -> Text { anonymous().get("/disasters/1/advisory").json_at("towns") }
-
 test "a cancelled transfer counts for nothing, and only the agency cancels a confirmed one" {
   with_water_at_palo(mayor => {
-    (at_first, receiver) = (every_figure(), make_user("cy", "receiver", cogon))
+    (at_first, receiver) = (published(), make_user("cy", "receiver", cogon))
     _ = send_transfer(mayor, palo, cogon, 300)
     for _ in 0..2 {
       cancelled = send_cancellation(mayor, 1)
       expect cancelled.status() == 200 and cancelled.text_at("status") == "cancelled"
     }
 
-    expect every_figure() == at_first
+    expect published() == at_first
     expect send_arrival(receiver, 1, 300).status() == 409
 
     _ = send_transfer(mayor, palo, cogon, 300)
@@ -263,7 +255,7 @@ test "a cancelled transfer counts for nothing, and only the agency cancels a con
     }
 
     expect send_arrival(agency(), 2, 300).text_at("code") == "transfer_cancelled"
-    expect every_figure() == at_first
+    expect published() == at_first
   })
 }
 
@@ -318,8 +310,7 @@ test "when a transfer is cancelled and confirmed at once, one of them stands" {
 }
 
 fn listed_for(client: TestClient, query: Str = "") -> List<Int> {
-  page = client.get("/transfers?{query}")
-  List.filled_by(page.int_at("items.size"), at => page.int_at("items.{at}.id"))
+  ids_in(client.get("/transfers?{query}"))
 }
 
 test "a transfer is shown to its two places' people and the agency, and to nobody else" {
