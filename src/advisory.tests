@@ -1,8 +1,8 @@
 import json { Json }
 import server/scenarios { anonymous }
 import ./helpers {
-  Figures, Palo, ShownDoubt, agency, includes, make_disaster, make_place, need_at, send_request,
-  send_revision, set_up_palo, shown_town, total_of, with_rows, with_server,
+  Figures, ShownDoubt, agency, includes, make_disaster, make_place, need_at, send_request,
+  send_revision, set_up_palo, shown_town, total_of, with_baras, with_rows, with_server,
 }
 
 with scenarios
@@ -90,6 +90,39 @@ test "the advisory comes a few towns at a time, and the totals cover them all" {
   })
 }
 
+data PagedTown { town_id: Int }
+data ShownPage is Json { towns: List<PagedTown>, next: Text? }
+
+// The ids of the towns on each page of the advisory.
+fn paged_towns(query: Str = "") -> List<List<Int>> {
+  var pages = List<List<Int>>(), next: Text? = ""
+  while next is some(after) {
+    reply = anonymous().get("/disasters/1/advisory?after={after}&{query}")
+    expect reply.status() == 200
+    page = json.decode<ShownPage>(reply.body)
+    pages.push(page.towns.map(town => town.town_id))
+    next = page.next
+  }
+
+  pages
+}
+
+test "a reader may ask for up to ten towns at a time, or for one town" {
+  with_baras([], () => {
+    others = List.filled_by(6, i => make_place("Town {i}"))
+    for town in others { _ = send_request(agency(), town, [("water", 10)]) }
+
+    expect paged_towns("limit=3") == [[helpers.palo, 5, 6], [7, 8, 9], [10]]
+    expect paged_towns("limit=7") == [[helpers.palo, 5, 6, 7, 8, 9, 10]]
+    for limit in [0, 11] {
+      expect anonymous().get("/disasters/1/advisory?limit={limit}").status() == 400
+    }
+
+    for id in [helpers.baras, helpers.tanauan] { expect paged_towns("town_id={id}") == [[]] }
+    expect total_of("water").need == 1460
+  })
+}
+
 // Towns 1 to 6 have 101, 1, 49, 50, 1 and 100 villages. Each village asks for 40 packs, which hold
 // 1,999 contents among them, so 100 villages fit together.
 const uneven_towns: Sql = """
@@ -108,19 +141,9 @@ const uneven_towns: Sql = """
   insert into line select id, 1, pack, 1 from filed, generate_series(51, 90) pack
   """
 
-data PagedTown { town_id: Int }
-data ShownPage is Json { towns: List<PagedTown>, next: Text? }
-
 test "a page ends early where its towns are large, and no town is skipped or repeated" {
   with_rows([uneven_towns], () => {
-    var pages = List<List<Int>>(), next: Text? = ""
-    while next is some(after) {
-      page = json.decode<ShownPage>(anonymous().get("/disasters/1/advisory?after={after}").body)
-      pages.push(page.towns.map(town => town.town_id))
-      next = page.next
-    }
-
-    expect pages == [[1], [2, 3, 4], [5], [6]]
+    expect paged_towns() == [[1], [2, 3, 4], [5], [6]]
     expect total_of("1").need == 302 * 40
   })
 }

@@ -129,6 +129,24 @@ pub fn send_revision(
   client.post("/requests/{id}/revisions", body.put("overlaps", overlaps).finish())
 }
 
+// The ids of the places in a scene that makes them in this order. If it files their requests in the
+// same order, those have the same ids.
+pub const palo = 1
+pub const baras = 2
+pub const cogon = 3
+pub const tanauan = 4
+
+// Palo asks for 1,000 liters of water with these overlaps, and its village Baras for 400. The town
+// of Tanauan hasn't filed.
+pub fn with_baras(overlaps: [SentOverlap], scene: fn()) {
+  with_server(() => {
+    expect set_up_palo().baras == baras and make_place("Tanauan") == tanauan
+    expect send_request(agency(), palo, [("water", 1000)], overlaps).int_at("id") == palo
+    expect send_request(agency(), baras, [("water", 400)]).int_at("id") == baras
+    scene()
+  })
+}
+
 // A row of the advisory or of its totals. An item that has no row is all zeros.
 pub data Figures {
   item: Text,

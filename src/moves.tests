@@ -2,19 +2,16 @@
 import tasks
 import server/scenarios { anonymous }
 import ./helpers {
-  Figures, Palo, SentOverlap, ShownDoubt, agency, figures_for, ids_in, includes, keeps_separate,
-  make_disaster, make_items, make_place, make_user, need_at, place_body, published, send_arrival,
-  send_delivery, send_move, send_pledge, send_request, send_review, send_revision, send_shipment,
-  send_transfer, set_up_palo, shown_towns, total_of, two_zeros, with_server,
+  Figures, ShownDoubt, agency, baras, figures_for, ids_in, includes, just_separate, keeps_separate,
+  make_disaster, make_items, make_place, make_user, need_at, palo, place_body, published,
+  send_arrival, send_delivery, send_move, send_pledge, send_request, send_review, send_revision,
+  send_shipment, send_transfer, shown_towns, tanauan, total_of, two_zeros, with_baras, with_server,
 }
 
 with scenarios
 
-// Each is the id of a place, and of its request in the first disaster.
-const palo = 1
-const baras = 2
+// It's made where the other scenes have Cogon.
 const san_jose = 3
-const tanauan = 4
 
 // San Jose is listed as Palo's, and Palo includes just Baras's need.
 fn with_wrong_town(scene: fn()) {
@@ -231,16 +228,6 @@ test "any overlap keeps a village in its town, even in a disaster where it hasn'
   })
 }
 
-// Palo asks for 1,000 with these overlaps, Baras for 400, and Tanauan for nothing.
-fn with_baras(overlaps: [SentOverlap], scene: fn()) {
-  with_server(() => {
-    expect set_up_palo().baras == baras and make_place("Tanauan") == tanauan
-    expect send_request(agency(), palo, [("water", 1000)], overlaps).int_at("id") == palo
-    expect send_request(agency(), baras, [("water", 400)]).status() == 201
-    scene()
-  })
-}
-
 fn review_baras(replaces: Int, included: Int) {
   said = includes(baras, "water", included)
   expect send_review(agency(), palo, replaces, [said]).status() == 201
@@ -292,6 +279,22 @@ test "what was only ever separate may be taken back by a review" {
     review_baras(1, 0)
     expect send_move(agency(), baras, tanauan).status() == 200
     expect total_of("water").need == 1400
+  })
+}
+
+test "a revision that's refused doesn't free a village, but one that keeps its need separate can" {
+  with_baras([includes(baras, "water", 400)], () => {
+    review_baras(1, 0)
+    expect send_revision(agency(), palo, 2, [("water", 0)]).status() == 400
+    check_refused("revision_needed")
+
+    said = [just_separate(baras, "water", 400)]
+    expect send_revision(agency(), palo, 2, [("water", 600)], said).status() == 201
+    check_refused("overlap_declared")
+
+    expect send_review(agency(), palo, 3, [just_separate(baras, "water", 0)]).status() == 201
+    expect send_move(agency(), baras, tanauan).status() == 200
+    expect total_of("water").need == 1000 and shown_towns().all(town => town.for_review.is_empty())
   })
 }
 

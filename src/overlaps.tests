@@ -1,8 +1,8 @@
 import server/scenarios
 import ./helpers {
-  Palo, agency, includes, just_included, just_separate, keeps_separate, make_place, make_user,
-  neither_part, overlaps_in, send_request, send_review, send_revision, set_up_palo, shown_town,
-  total_of, two_zeros, with_server,
+  Palo, SentOverlap, ShownDoubt, agency, includes, just_included, just_separate, keeps_separate,
+  make_place, make_user, neither_part, overlaps_in, send_move, send_request, send_review,
+  send_revision, set_up_palo, shown_town, total_of, two_zeros, with_baras, with_server,
 }
 
 with scenarios
@@ -139,6 +139,57 @@ test "a filing may leave out both parts, and nothing may send a null for one" {
     expect agency().post("/requests/1/reviews", `{"replaces":1,` + overlaps).status() == 400
     expect agency().post("/requests/1/revisions", `{"replaces":1,"lines":[],` + overlaps).status()
       == 400
+  })
+}
+
+test "a filing keeps an overlap of two zeros, and any review drops it" {
+  with_server(() => {
+    Palo { town, baras, .. } = set_up_palo()
+    _ = send_request(agency(), baras, [("water", 400)])
+    said = [neither_part(baras, "water"), just_included(baras, "rice", 30)]
+    filed = send_request(agency(), town, [("water", 1000), ("rice", 300)], said)
+    expect overlaps_in(filed) == [includes(baras, "rice", 30), two_zeros(baras, "water")]
+
+    rice = SentOverlap { village_id: baras, item: "rice", included: 30, separate: 10 }
+    steps: List<(SentOverlap, List<SentOverlap>)> = [
+      (just_separate(baras, "rice", 10), [rice]),
+      (just_separate(baras, "water", 0), [rice]),
+      (just_included(baras, "family_pack", 0), [keeps_separate(baras, "rice", 10)]),
+      (just_separate(baras, "family_pack", 0), []),
+    ]
+
+    for at, (entry, left) in steps {
+      reply = send_review(agency(), filed.int_at("id"), at + 1, [entry])
+      expect reply.status() == 201 and overlaps_in(reply) == left
+    }
+
+    refused = send_move(agency(), baras, make_place("Tanauan"))
+    expect refused.status() == 409 and refused.text_at("code") == "revision_needed"
+  })
+}
+
+test "a review that's refused names its first fault, and changes nothing" {
+  (palo, baras) = (helpers.palo, helpers.baras)
+  with_baras([includes(baras, "water", 300)], () => {
+    (gold, neither) = (just_included(baras, "gold", 1), neither_part(baras, "water"))
+    stale = send_review(agency(), palo, 2, [gold, neither])
+    expect stale.status() == 409 and stale.text_at("code") == "stale_revision"
+
+    faults: List<(List<SentOverlap>, Str)> = [
+      ([gold, neither], "overlaps[1]"),
+      ([gold], "overlaps[0].item"),
+      ([just_included(baras, "water", 1), just_separate(baras, "water", 1)], "overlaps"),
+      ([just_included(baras, "water", 1001)], "overlaps.water"),
+    ]
+
+    for (said, field) in faults {
+      refused = send_review(agency(), palo, 1, said)
+      expect refused.status() == 400 and refused.text_at("field") == field
+    }
+
+    expect agency().get("/requests/{palo}").int_at("revision") == 1
+    expect total_of("water").need == 1100
+    expect shown_town().for_review is [ShownDoubt { at_stake: 100, .. }]
   })
 }
 

@@ -1,6 +1,6 @@
 import tasks
 import server/scenarios { anonymous }
-import ./helpers { Palo, agency, make_place, place_body, with_server }
+import ./helpers { agency, make_place, place_body, with_server }
 
 with scenarios
 

@@ -2,7 +2,7 @@ import tasks
 import server/scenarios { move_clock }
 import ./helpers {
   Figures, agency, includes, make_user, need_at, send_pledge, send_request, send_revision,
-  set_up_palo, total_of, with_server,
+  set_up_palo, total_of, with_baras, with_server,
 }
 
 with scenarios
@@ -142,5 +142,24 @@ test "a retry doesn't pledge twice, even if a reply is lost" {
     _ = simulate(only: [:lost_reply], () => send_pledge(di, id, "water", 100))
     expect send_pledge(di, id, "water", 100).status() == 201
     expect total_of("water").pledged == 100
+  })
+}
+
+test "a key is only spent by a pledge that's made, and only for its own donor" {
+  with_baras([], () => {
+    di = make_user("di", "donor").with_header("idempotency-key", "k")
+    ed = make_user("ed", "donor").with_header("idempotency-key", "k")
+    refused = send_pledge(di, helpers.baras, "water", 401)
+    expect refused.status() == 409 and refused.text_at("code") == "more_than_open"
+
+    first = send_pledge(di, helpers.baras, "water", 100)
+    again = send_pledge(di, helpers.baras, "water", 100)
+    expect first.status() == 201 and (again.status(), again.body) == (201, first.body)
+    changed = send_pledge(di, helpers.baras, "water", 50)
+    expect changed.status() == 409 and changed.text_at("code") == "key_reused"
+
+    other = send_pledge(ed, helpers.baras, "water", 100)
+    expect other.status() == 201 and other.int_at("id") != first.int_at("id")
+    expect total_of("water").pledged == 200
   })
 }

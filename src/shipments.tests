@@ -3,8 +3,8 @@ import server/db
 import server/scenarios { TestClient, kill, move_clock, start }
 import server/test_db
 import ./helpers {
-  Figures, need_at, send_delivery, send_revision, Palo, agency, includes, make_place, make_user,
-  send_pledge, send_request, send_shipment, set_up_palo, total_of, with_server,
+  Figures, Palo, agency, includes, make_place, make_user, need_at, send_delivery, send_pledge,
+  send_request, send_revision, send_shipment, set_up_palo, total_of, with_baras, with_server,
 }
 
 with scenarios
@@ -40,6 +40,23 @@ test "a withdrawal keeps what was shipped, and ends the shipping" {
     _ = donor.post("/pledges/{pledge_id}/withdrawal", "")
     expect send_shipment(donor, pledge_id, 1).text_at("code") == "pledge_closed"
     expect total_of("water") is Figures { in_transit: 100, pledged: 0, open: 300, .. }
+  })
+}
+
+test "a withdrawn pledge accounts for each of its units, and only those that were sent still count" {
+  with_baras([], () => {
+    donor = make_user("di", "donor")
+    id = send_pledge(donor, helpers.baras, "water", 100).int_at("id")
+    expect send_delivery(agency(), send_shipment(donor, id, 60).int_at("id"), 45).status() == 200
+    expect send_shipment(donor, id, 10).status() == 201
+
+    shown = donor.post("/pledges/{id}/withdrawal", "")
+    expect shown.text_at("status") == "withdrawn"
+    expect ["delivered", "in_transit", "pledged", "lost", "released"].map(
+      name => shown.int_at(name)
+    ) == [45, 10, 0, 15, 30]
+    expect need_at(helpers.baras, "water")
+      is Figures { delivered: 45, in_transit: 10, open: 345, can_pledge: 345, can_receive: 345, .. }
   })
 }
 

@@ -1,18 +1,13 @@
 import tasks
 import server/scenarios { TestClient, anonymous, move_clock }
 import ./helpers {
-  Figures, Palo, agency, donate, ids_in, includes, make_disaster, make_place, make_user, need_at,
-  published, send_arrival, send_cancellation, send_delivery, send_pledge, send_request,
-  send_revision, send_transfer, set_up_palo, total_of, with_server,
+  Figures, Palo, agency, baras, cogon, donate, ids_in, includes, make_disaster, make_place,
+  make_user, need_at, palo, published, send_arrival, send_cancellation, send_delivery, send_move,
+  send_pledge, send_request, send_revision, send_shipment, send_transfer, set_up_palo, tanauan,
+  total_of, with_baras, with_server,
 }
 
 with scenarios
-
-// The places and their requests are made in the same order, so they have the same ids.
-const palo = 1
-const baras = 2
-const cogon = 3
-const tanauan = 4
 
 // Palo's request is revised, and still includes both villages in full.
 fn revise_palo(lines: [(Str, Int)]) {
@@ -217,6 +212,26 @@ test "packs are made up and opened, and a row stays once its goods have gone" {
     expect need_at(baras, "rice") is Figures { transferred_in: 120, surplus: 0, .. }
     expect total_of("rice")
       is Figures { received: 150, delivered: 150, transferred_in: 240, transferred_out: 240, .. }
+  })
+}
+
+test "goods for a list that was withdrawn arrive as surplus, and can be sent on from another town" {
+  with_baras([], () => {
+    donor = make_user("di", "donor")
+    id = send_pledge(donor, baras, "water", 400).int_at("id")
+    expect send_revision(agency(), baras, 1, []).status() == 201
+    refused = send_pledge(donor, baras, "water", 1)
+    expect refused.status() == 409 and refused.text_at("code") == "no_such_line"
+
+    expect send_delivery(agency(), send_shipment(donor, id, 400).int_at("id"), 400).status() == 200
+    expect water_at(baras) is Figures { need: 0, received: 400, surplus: 400, .. }
+    expect total_of("water").unmet == 1000
+
+    expect send_move(agency(), baras, tanauan).status() == 200
+    transfer_id = send_transfer(agency(), baras, palo, 400).int_at("id")
+    expect send_arrival(agency(), transfer_id, 400).status() == 200
+    expect total_of("water")
+      is Figures { need: 1000, received: 400, delivered: 400, surplus: 0, unmet: 600, .. }
   })
 }
 
