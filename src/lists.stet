@@ -1,6 +1,6 @@
 // The checks on a list that an officer sends.
 import json { Json }
-import ./catalog { Catalog, Counts, Line }
+import ./catalog { Amount, Catalog, Counts, Line }
 import ./fields { Code, Quantity, max_quantity }
 
 pub data NewLine { item: Code, quantity: Quantity }
@@ -22,9 +22,13 @@ pub fn check_listed(known: Catalog, code: Str, field: Str) {
   if not known.contents.has(code) { fail fields.invalid(field, "isn't in the catalog") }
 }
 
-// The limit on a quantity holds once the packs are opened too, so that totals stay exact.
 pub fn check_size(counts: Counts, field: Str) {
-  if counts.any((_, amount) => amount > max_quantity) {
+  for _, amount in counts { check_amount(amount, field) }
+}
+
+// The limit on a quantity holds once the packs are opened too, so that totals stay exact.
+pub fn check_amount(amount: Amount, field: Str) {
+  if amount > max_quantity {
     fail fields.invalid(field, "comes to more than {max_quantity} of one item")
   }
 }

@@ -170,7 +170,7 @@ fn check_and_save(
 ) -> Revision {
   known = items.load_catalog(edit tx)
   lines = lists.checked_lines(sent_lines, known)
-  declared = overlaps.opened(sent_overlaps, village_ids(edit tx, request), known)
+  declared = overlaps.filed(sent_overlaps, village_ids(edit tx, request), known)
   save_revision(edit tx, user, request, lines, declared, known, is_review: false)
 }
 
