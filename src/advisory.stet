@@ -7,6 +7,7 @@ import server/http { Anyone, SignedIn }
 import server/owned
 import server/verbs { Verbs }
 import ./access { Bearer }
+import ./budget
 import ./database
 import ./disasters { Disaster }
 import ./filings
@@ -16,7 +17,7 @@ import ./sums { Sums }
 
 pub fn add_routes(edit router: http.Router<Bearer>) {
   // These are the longest jobs, and when the server is busy they give way to the officers' writes.
-  router.with(http.Options { ..filings.room_for_a_town, priority: :low }, group => {
+  router.with(http.Options { ..budget.for_a_town, priority: :low }, group => {
     group.query("GET /disasters/:id/advisory", show_advisory)
 
     // Nothing limits how many towns there are. With a time limit of its own, which is the longest

@@ -1,7 +1,6 @@
 // Reads what the places of some towns have filed in one disaster, and what has been sent to them.
 import sql { Row }
 import server/db { Tx }
-import server/http
 import server/row
 import server/row_ids { Id }
 import ./access { Pledges, Requests, Transfers }
@@ -58,10 +57,6 @@ fn requests_in(disaster_id: Int, town_ids: [Int]) -> sql.Rows<Requests> {
 fn standing_transfers() -> sql.Rows<Transfers> {
   access.transfers_to_count().where("status <> 'cancelled'")
 }
-
-// For a route that works out whole towns. With the longest texts, the largest that README.md allows
-// for is far beyond the defaults.
-pub const room_for_a_town = http.Options { cpu: 30s, memory: 3 << 30 }
 
 // Several towns together are never more work than the largest town that README.md allows for.
 const max_entries = 200_000

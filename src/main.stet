@@ -9,6 +9,7 @@ import server/config
 import server/db { Db, Tx }
 import server/http
 import ./access { Bearer, Role }
+import ./budget
 import ./accounts
 import ./database
 import ./shipments
@@ -19,7 +20,6 @@ import ./items
 import ./disasters
 import ./places
 import ./transfers
-import ./filings
 
 fn add_routes(edit router: http.Router<Bearer>) {
   // No route that saves ignores its Idempotency-Key.
@@ -59,7 +59,7 @@ pub fn main() {
 
   // A pledge or a transfer may work out a whole town between two statements. The largest that
   // README.md allows for takes half of the default 3 s, and larger ones are served too.
-  opened.idle_transaction_timeout = filings.room_for_a_town.cpu
+  opened.idle_transaction_timeout = budget.for_a_town.cpu
   opened.migrate<database.Migrations>()
 
   // Up to four cores serve requests. They share what's created above, and the database's

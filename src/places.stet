@@ -7,14 +7,14 @@ import server/http { Created, SignedIn }
 import server/row_ids { Id }
 import server/verbs { Verbs }
 import ./access { Agency, Bearer, Places }
+import ./budget
 import ./fields { Name, Paging }
-import ./filings
 
 pub fn add_routes(edit router: http.Router<Bearer>) {
   router.read("GET /places", list_places)
 
   // These compare a name with those of all of a town's villages.
-  router.with(filings.room_for_a_town, group => {
+  router.with(budget.for_a_town, group => {
     group.change("POST /places", add_place)
     group.change("PUT /places/:id/town", move_village)
   })

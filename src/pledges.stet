@@ -8,6 +8,7 @@ import server/row
 import server/row_ids { Id }
 import server/verbs { Verbs }
 import ./access { Bearer, Pledges, User }
+import ./budget
 import ./catalog { Amount, Catalog, Line }
 import ./database
 import ./disasters { Disaster }
@@ -21,7 +22,7 @@ import ./requests { Request }
 pub fn add_routes(edit router: http.Router<Bearer>) {
   router.query("GET /pledges", list_pledges)
   router.query("GET /pledges/:id", show_pledge)
-  router.with(filings.room_for_a_town, group => group.change("POST /pledges", add_pledge))
+  router.with(budget.for_a_town, group => group.change("POST /pledges", add_pledge))
   router.change("POST /pledges/:id/withdrawal", withdraw)
 }
 

@@ -8,6 +8,7 @@ import server/row
 import server/row_ids { Id }
 import server/verbs { Verbs }
 import ./access { Bearer, Shipments, User }
+import ./budget
 import ./catalog { Amount }
 import ./database
 import ./deliveries { Delivery, Load }
@@ -20,10 +21,7 @@ pub fn add_routes(edit router: http.Router<Bearer>) {
   router.change("POST /pledges/:id/shipments", ship)
 
   // A correction counts all that the place holds.
-  router.with(
-    filings.room_for_a_town,
-    group => group.change("PUT /shipments/:id/delivery", confirm),
-  )
+  router.with(budget.for_a_town, group => group.change("PUT /shipments/:id/delivery", confirm))
 }
 
 data Shipment is Json, Row {

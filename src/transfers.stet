@@ -9,6 +9,7 @@ import server/row
 import server/row_ids { Id }
 import server/verbs { Verbs }
 import ./access { Bearer, Transfers, User }
+import ./budget
 import ./catalog { Amount, Line }
 import ./deliveries { Delivery, Load }
 import ./fields { Code, Paging, Quantity }
@@ -20,7 +21,7 @@ import ./requests { Request }
 pub fn add_routes(edit router: http.Router<Bearer>) {
   router.query("GET /transfers", list_transfers)
   router.query("GET /transfers/:id", find)
-  router.with(filings.room_for_a_town, group => {
+  router.with(budget.for_a_town, group => {
     group.change("POST /transfers", send)
     group.change("PUT /transfers/:id/delivery", confirm)
     group.change("POST /transfers/:id/cancellation", cancel)
