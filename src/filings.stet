@@ -7,6 +7,7 @@ import ./access { Pledges, Requests, Transfers }
 import ./catalog { Catalog, Line }
 import ./database
 import ./disasters { Disaster }
+import ./in_force { LineRow, OverlapRow }
 import ./overlaps { Overlap }
 import ./pledges { Pledge }
 import ./progress { Progress }
@@ -27,15 +28,11 @@ pub fn sizes(edit tx: Tx, disaster_id: Int, town_ids: [Int]) -> List<TownSize> {
     select town_id as id, sum(entries)::bigint as entries from (
       select town_id, count(*) as entries from {requests} group by town_id
       union all
-      select town_id, count(*) from {requests}
-      join {access.overlaps()}
-        on overlap.request_id = request.id and overlap.revision = request.revision
-      group by town_id
+      select town_id, count(*) from {in_force.overlaps_of(requests)} overlap group by town_id
       union all
       select town_id, count(*) * (select count(*) from {access.contents()} where code = goods.item)
       from (
-        select town_id, request_id, item from {requests}
-        join {access.lines()} on line.request_id = request.id and line.revision = request.revision
+        select town_id, request_id, item from {in_force.lines_of(requests)} line
         union
         select distinct town_id, request.id, item from {requests}
         join {access.pledges_to_count()} on pledge.request_id = request.id
@@ -92,10 +89,7 @@ fn Record.at(self, requests: sql.Rows<Requests>) -> sql.Rows<InTown> {
   (made, sent) = (access.pledges_to_count(), access.transfers_to_count())
   match self {
     :request => "select town_id from {requests}"
-    :line => """
-      select town_id from {requests}
-      join {access.lines()} on line.request_id = request.id and line.revision = request.revision
-      """
+    :line => "select town_id from {in_force.lines_of(requests)} line"
     :pledge => "select town_id from {requests} join {made} on request_id = request.id"
     :transfer_out => "select town_id from {requests} join {sent} on from_request_id = request.id"
     :transfer_in => "select town_id from {requests} join {sent} on to_request_id = request.id"
@@ -175,9 +169,6 @@ data Heading is Row {
   town_name: Text,
 }
 
-data LineRow is Row { request_id: Int, line: Line }
-data OverlapRow is Row { request_id: Int, overlap: Overlap }
-
 data Lot is Row { request_id: Int, item: Text, progress: Progress }
 
 // Nothing limits how many pledges a request has had, so the database adds up those that count
@@ -221,11 +212,7 @@ fn transfer_ends(requests: sql.Rows<Requests>) -> sql.Rows<MovedRow> {
 fn load(edit tx: Tx, disaster_id: Int, town_ids: [Int], now: Moment) -> List<TownFilings> {
   requests = requests_in(disaster_id, town_ids)
   var declared = Map<Int, List<Overlap>>()
-  for each in tx.all<OverlapRow>("""
-    select overlap.* from {requests}
-    join {access.overlaps()}
-      on overlap.request_id = request.id and overlap.revision = request.revision
-    """) {
+  for each in tx.all<OverlapRow>("select * from {in_force.overlaps_of(requests)} overlap") {
     declared.get_or_insert(each.request_id, []).push(each.overlap)
   }
 
@@ -261,10 +248,7 @@ fn load_without_overlaps(
     """)
 
   var lines = Map<Int, List<Line>>()
-  for each in tx.all<LineRow>("""
-    select line.* from {requests}
-    join {access.lines()} on line.request_id = request.id and line.revision = request.revision
-    """) {
+  for each in tx.all<LineRow>("select * from {in_force.lines_of(requests)} line") {
     lines.get_or_insert(each.request_id, []).push(each.line)
   }
 

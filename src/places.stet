@@ -9,6 +9,7 @@ import server/verbs { Verbs }
 import ./access { Agency, Bearer, Places }
 import ./budget
 import ./fields { Name, Paging }
+import ./in_force
 
 pub fn add_routes(edit router: http.Router<Bearer>) {
   router.read("GET /places", list_places)
@@ -72,11 +73,10 @@ fn move_village(agency: Agency, edit tx: Tx, id: Int, move: Move) -> Place {
 // A move files no revision. So a need that the town has included would then be counted in both
 // towns, and its request would show an overlap, of any kind, that it couldn't send again.
 fn check_has_no_overlap(edit tx: Tx, village_id: Int, town_id: Int) {
+  declared = in_force.overlaps_of(access.requests().where("place_id = {town_id}"))
   request_id = tx.one<Int>("""
-    select request.id from {access.requests()}
-    join {access.overlaps()}
-      on overlap.request_id = request.id and overlap.revision = request.revision
-    where place_id = {town_id} and village_id = {village_id} order by request.id limit 1
+    select request_id from {declared} overlap
+    where village_id = {village_id} order by request_id limit 1
     """)
     else return
 
