@@ -235,7 +235,7 @@ fn pledges_of(user: User) -> sql.Writable<Pledges, sql.Everyone> {
 // A donor sees their own pledges, and a place's people see those that were made to it.
 pub fn visible_pledges(user: User) -> sql.Rows<Pledges> { pledges_of(user).read_only() }
 
-// Everyone's, for the advisory. package.stet lets only filings.stet call this.
+// Everyone's, for the advisory. package.stet lets only filings.stet and its parts call this.
 pub fn pledges_to_count() -> sql.Rows<Pledges> { Pledges.rows().read_only() }
 
 pub fn pledges_to_write(user: User) -> sql.Writable<Pledges, sql.Everyone> {
@@ -302,7 +302,7 @@ pub fn visible_transfers(user: User) -> sql.Rows<Transfers> {
   ])
 }
 
-// Everyone's, for the advisory. package.stet lets only filings.stet call this.
+// Everyone's, for the advisory. package.stet lets only filings.stet and its parts call this.
 pub fn transfers_to_count() -> sql.Rows<Transfers> { Transfers.rows().read_only() }
 
 pub fn transfers_to_send(user: User) -> sql.Writable<Transfers, sql.Everyone> {
