@@ -34,13 +34,32 @@ pub fn sizes(edit tx: Tx, disaster_id: Int, town_ids: [Int]) -> List<TownSize> {
     """)
 }
 
-// Several towns together are never more work than the largest town that README.md allows for.
-const max_entries = 200_000
+// Several towns together are never more work than the largest town that README.md allows for. That
+// goes for their entries, and for each kind of record.
+const max_together = 200_000
 
-// Whether these towns can be worked out together. A town can't be split, so one alone is always
-// tried.
+// Whether towns with these counts of something can be worked out together. A town can't be split,
+// so one alone is always tried.
+spec fn are_within_limit(counts: [Size]) -> Bool {
+  counts.size <= 1 or counts.sum() <= max_together
+}
+
+// How many of the first towns stay within the limit, given each one's count of something.
+fn count_within_limit(counts: [Size]) -> Size {
+  claim result <= counts.size and are_within_limit(counts[..result])
+  claim result == counts.size or not are_within_limit(counts[..result + 1])
+
+  var so_far = 0
+  for at, count in counts {
+    so_far += count
+    if at > 0 and so_far > max_together { return at }
+  }
+
+  counts.size
+}
+
 pub spec fn fit_together(towns: [TownSize]) -> Bool {
-  towns.size <= 1 or towns.sum(town => town.entries) <= max_entries
+  are_within_limit(towns.map(town => town.entries))
 }
 
 // How many of the first towns fit together.
@@ -48,13 +67,7 @@ pub fn count_that_fit(towns: [TownSize]) -> Size {
   claim result <= towns.size and fit_together(towns[..result])
   claim result == towns.size or not fit_together(towns[..result + 1])
 
-  var entries = 0
-  for at, town in towns {
-    entries += town.entries
-    if at > 0 and entries > max_entries { return at }
-  }
-
-  towns.size
+  count_within_limit(towns.map(town => town.entries))
 }
 
 // What the database goes through one by one to read a town, with the quickest to count first. Most
@@ -79,21 +92,23 @@ fn Record.at(self, requests: sql.Rows<Requests>) -> sql.Rows<InTown> {
   }
 }
 
+data RecordCount is Row { town_id: Int, records: Size }
+
 // Returns the sizes of as many of the first towns as can be read while a caller waits. They have to
-// fit together by their entries, and also with each kind of record counted as the entries. Towns
-// are dropped after each count, since counting all that ten busy ones have would itself be slow.
+// be within the limit for each kind of record, and for their entries. Towns are dropped after each
+// count, since counting all that ten busy ones have would itself be slow.
 pub fn first_that_fit(edit tx: Tx, disaster_id: Int, town_ids: [Int]) -> List<TownSize> {
   claim if succeeds { fit_together(result) }
 
   var kept = copy town_ids
   for record in Record.all {
     if kept.size <= 1 { break }
-    counts = tx.all<TownSize>("""
-      select town_id as id, count(*) as entries
+    counts = tx.all<RecordCount>("""
+      select town_id, count(*) as records
       from {record.at(requests_in(disaster_id, kept))} record group by town_id order by town_id
       """)
-    first_left_out = counts.get(count_that_fit(counts)) else continue
-    kept.retain(id => id < first_left_out.id)
+    first_left_out = counts.get(count_within_limit(counts.map(town => town.records))) else continue
+    kept.retain(id => id < first_left_out.town_id)
   }
 
   towns = sizes(edit tx, disaster_id, kept)
