@@ -17,8 +17,8 @@ pub data Ledger { received: Amount = 0, transferred_in: Amount = 0, transferred_
 
 pub spec fn Ledger.held(self) -> Int { @received + @transferred_in - @transferred_out }
 
-// The town says that its own request includes `included` of the village's need, and leaves out
-// `separate`.
+// The town says that `included` of the village's need is in its own request, and that `separate`
+// isn't.
 pub data Village {
   requested: Amount,
   included: Amount = 0,

@@ -154,7 +154,8 @@ pub Migrations is db.Schema {
             check (num_nulls(delivered, confirmed_by, confirmed_at) in (0, 3))
         """,
     ),
-    // A request is at its latest revision, and stays with its place and its town.
+    // A request is at its latest revision, and stays with its place. It follows its village to
+    // another town, so request_moves_on_or_changes_town has since replaced request_only_moves_on.
     db_rules.always(
       "request_is_at_latest_revision",
       "request",
@@ -191,10 +192,11 @@ pub Migrations is db.Schema {
       "overlap",
       "now() = (select made_at from revision where request_id = new.request_id and number = new.revision)",
     ).ignorable(),
-    // The proof that no need is dropped relies on this. Once for each revision is enough, since
-    // neither its lists nor what they refer to can change. It isn't one of db_rules, because a rule
-    // of those that reads `content` has all of the places take turns to file. It fails with
-    // their code, so the log names the rule that was broken.
+    // The proof that no need is dropped relies on this. Once for each revision is enough, since its
+    // lists and the packs in them can't change, and check_village_move keeps a village in a town
+    // whose overlaps name it. It isn't one of db_rules, because a rule of those that reads
+    // `content` has all of the places take turns to file. It fails with their code, so the log
+    // names the rule that was broken.
     db.step(
       "check_overlaps",
       """
@@ -228,6 +230,7 @@ pub Migrations is db.Schema {
           deferrable initially deferred for each row execute function check_overlaps()
         """,
     ).ignorable(),
+    // check_village_move has since replaced this.
     db_rules.on_update(
       "place_stays_in_its_town",
       "place",

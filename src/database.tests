@@ -38,17 +38,17 @@ fn with_revised_request(scene: fn()) {
   })
 }
 
-const move_on: Sql = "update request set revision = 3"
+const renumber: Sql = "update request set revision = 3"
 const file_third: Sql = "insert into revision (request_id, number, author_id) values (1, 3, 1)"
 
 test "a request is at its latest revision, and never goes back" {
   with_revised_request(() => {
-    expect outcome([move_on]) == "request_is_at_latest_revision"
+    expect outcome([renumber]) == "request_is_at_latest_revision"
     expect outcome([file_third]) == "request_is_at_latest_revision"
     expect outcome(["insert into request values (9, 1, 2, 1, 1)"])
       == "request_is_at_latest_revision"
     expect outcome(["update request set revision = 1"]) == "request_is_at_latest_revision"
-    expect outcome([move_on, file_third]) == "saved"
+    expect outcome([renumber, file_third]) == "saved"
   })
 }
 
@@ -93,7 +93,7 @@ test "a revision stays as it was filed, whether or not it's in force" {
 // Palo's third revision asks for 2 family packs and 5 more liters of water, so 45 liters in all.
 fn declaring(overlaps: Sql) -> Text {
   outcome([
-    move_on,
+    renumber,
     file_third,
     "insert into line values (1, 3, 'family_pack', 2), (1, 3, 'water', 5)",
     "insert into overlap select 1, 3, *, 1000 from (values {overlaps}) said",
@@ -119,7 +119,7 @@ test "an overlap is with one of the town's own villages" {
   })
 }
 
-test "what a request refers to can't change under it" {
+test "a request's packs can't change under it, nor can a village that it names leave" {
   with_revised_request(() => {
     expect outcome(["update place set town_id = 4 where id = 2"]) == "village_leaves_no_overlap"
     expect outcome(["update content set quantity = 1 where quantity = 20"]) == "content_is_final"

@@ -10,10 +10,10 @@ type Flow = received | transferred_in | transferred_out | in_transit | pledged
 spec fn Filing.has(self, flow: Flow, item: Str, known: Catalog) -> Int {
   match flow {
     :received => @promised.sum(each => each.supply.delivered * known.per_unit(each.item, item))
-    :transferred_in => @moved.sum(each => each.arrived * known.per_unit(each.item, item))
-    :transferred_out => @moved.sum(each => each.sent * known.per_unit(each.item, item))
+    :transferred_in => @transferred.sum(each => each.arrived * known.per_unit(each.item, item))
+    :transferred_out => @transferred.sum(each => each.sent * known.per_unit(each.item, item))
     :in_transit => @promised.sum(each => each.supply.in_transit * known.per_unit(each.item, item))
-      + @moved.sum(each => each.arriving * known.per_unit(each.item, item))
+      + @transferred.sum(each => each.arriving * known.per_unit(each.item, item))
     :pledged => @promised.sum(each => each.supply.pledged * known.per_unit(each.item, item))
   }
 }
@@ -148,10 +148,10 @@ fn Filing.count(self, flow: Flow, known: Catalog) -> Counts {
 
   lines = match flow {
     :received => @promised.map(each => Line { item: each.item, quantity: each.supply.delivered })
-    :transferred_in => @moved.map(each => Line { item: each.item, quantity: each.arrived })
-    :transferred_out => @moved.map(each => Line { item: each.item, quantity: each.sent })
+    :transferred_in => @transferred.map(each => Line { item: each.item, quantity: each.arrived })
+    :transferred_out => @transferred.map(each => Line { item: each.item, quantity: each.sent })
     :in_transit => @promised.map(each => Line { item: each.item, quantity: each.supply.in_transit })
-      + @moved.map(each => Line { item: each.item, quantity: each.arriving })
+      + @transferred.map(each => Line { item: each.item, quantity: each.arriving })
     :pledged => @promised.map(each => Line { item: each.item, quantity: each.supply.pledged })
   }
 

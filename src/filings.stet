@@ -17,7 +17,7 @@ import ./in_force { LineRow, OverlapRow }
 import ./overlaps { Overlap }
 import ./pledges { Pledge }
 import ./progress { Progress }
-import ./reconcile { Filing, Moved, Promised, TownFilings, TownReport }
+import ./reconcile { Filing, Transferred, Promised, TownFilings, TownReport }
 import ./requests { Request }
 
 // Returns their parts of the advisory, in order of id.
@@ -74,10 +74,10 @@ fn in_lots(made: sql.Rows<Pledges>, now: Moment) -> sql.Rows<Lot> {
     """
 }
 
-data MovedRow is Row { request_id: Int, moved: Moved }
+data TransferredRow is Row { request_id: Int, transferred: Transferred }
 
 // Adds up what each of these requests has sent, and apart from that, what it has been sent.
-fn transfer_ends(requests: sql.Rows<Requests>) -> sql.Rows<MovedRow> {
+fn transfer_ends(requests: sql.Rows<Requests>) -> sql.Rows<TransferredRow> {
   """
     select request.id as request_id, item, sum(quantity) as sent, 0 as arriving, 0 as arrived
     from {requests} join {standing_transfers()} on from_request_id = request.id
@@ -141,13 +141,13 @@ fn load_without_overlaps(
     promised.get_or_insert(lot.request_id, []).push(Promised { item: lot.item, supply })
   }
 
-  var moved = Map<Int, List<Moved>>()
-  for each in tx.all<MovedRow>("""
+  var transferred = Map<Int, List<Transferred>>()
+  for each in tx.all<TransferredRow>("""
     select request_id, item, sum(sent)::bigint as sent, sum(arriving)::bigint as arriving,
       sum(arrived)::bigint as arrived
     from {transfer_ends(requests)} ends group by request_id, item
     """) {
-    moved.get_or_insert(each.request_id, []).push(each.moved)
+    transferred.get_or_insert(each.request_id, []).push(each.transferred)
   }
 
   var towns = Map<Int, TownFilings>()
@@ -160,7 +160,7 @@ fn load_without_overlaps(
       name,
       lines: lines.swap_remove(id) else [],
       promised: promised.swap_remove(id) else [],
-      moved: moved.swap_remove(id) else [],
+      transferred: transferred.swap_remove(id) else [],
     }
 
     edit town = towns.get_or_insert(town_id, TownFilings { town_id, name: town_name })

@@ -88,7 +88,7 @@ data Promise { id: Int, spot: Spot, goods: Goods, unshipped: Int, lapses_in_hour
 data Load { id: Int, spot: Spot, goods: Goods, quantity: Int, arrived: Int? = none }
 
 // A transfer is a load that comes from another place.
-data Move { from: Spot, load: Load, is_cancelled: Bool = false }
+data Transfer { from: Spot, load: Load, is_cancelled: Bool = false }
 
 data Model {
   towns: Map<Site, Site> =
@@ -96,7 +96,7 @@ data Model {
   filed: Map<Spot, Filed> = Map(),
   promises: List<Promise> = [],
   loads: List<Load> = [],
-  moves: List<Move> = [],
+  transfers: List<Transfer> = [],
 }
 
 fn Model.town(self, site: Site) -> Site { @towns.get(site) else site }
@@ -144,16 +144,20 @@ fn brought_by(loads: [Load], spot: Spot, item: Goods, counting: Counting) -> Int
   })
 }
 
-fn Model.live_moves(self) -> List<Move> { @moves.filter(move => not move.is_cancelled) }
-fn Model.moved_loads(self) -> List<Load> { @live_moves().map(move => move.load) }
+fn Model.live_transfers(self) -> List<Transfer> {
+  @transfers.filter(transfer => not transfer.is_cancelled)
+}
 
-fn Model.moved_out(self, spot: Spot, item: Goods) -> Int {
-  moves = @live_moves().filter(move => move.from == spot)
-  moves.sum(move => move.load.quantity * holds(move.load.goods, item))
+fn Model.transferred_loads(self) -> List<Load> { @live_transfers().map(transfer => transfer.load) }
+
+fn Model.transferred_out(self, spot: Spot, item: Goods) -> Int {
+  transfers = @live_transfers().filter(transfer => transfer.from == spot)
+  transfers.sum(transfer => transfer.load.quantity * holds(transfer.load.goods, item))
 }
 
 fn Model.stock(self, spot: Spot, item: Goods, counting: Counting) -> Int {
-  sent = brought_by(@loads + @moved_loads(), spot, item, counting) - @moved_out(spot, item)
+  sent =
+    brought_by(@loads + @transferred_loads(), spot, item, counting) - @transferred_out(spot, item)
   if counting != :promised { return sent }
   live = @promises.filter(each => each.spot == spot and each.lapses_in_hours > 0)
   sent + live.sum(each => each.unshipped * holds(each.goods, item))
@@ -263,7 +267,7 @@ fn Said.about(self, villages: [Site]) -> Site {
   if @village == 9 or villages.is_empty() { :baras } else { villages[@village % villages.size] }
 }
 
-// The first number of an `ask`, a `review`, a `pledge` or a `move_place` is its place in `spots`,
+// The first number of an `ask`, a `review`, a `pledge` or a `move` is its place in `spots`,
 // and so are the first two of a `transfer`.
 type Action =
   | ask(Few, Asked, Sayings)
@@ -276,7 +280,7 @@ type Action =
   | transfer(Few, Few, Goods, Few)
   | arrive(Few, Few)
   | cancel(Few)
-  | move_place(Few, to_tanauan: Bool)
+  | move(Few, to_tanauan: Bool)
 
 type Actions = List<Action> where it.size <= 16
 
@@ -360,7 +364,7 @@ fn Model.review(edit self, town: Spot, said: [Said]) {
 }
 
 // Nothing changes but which town it's in.
-fn Model.move_place(edit self, site: Site, town: Site) {
+fn Model.move(edit self, site: Site, town: Site) {
   reply = send_move(agency(), site.id(), town.id())
   is_spoken_of = @filed.any((_, filed) => filed.spoken.any((about, _) => about.0 == site))
   if site.is_town() {
@@ -417,21 +421,21 @@ fn Model.transfer(edit self, from: Spot, to: Spot, goods: Goods, quantity: Int) 
   sender = @filed.get(from) else return
   destination = @filed.get(to) else return
   reply = send_transfer(agency(), sender.id, destination.id, quantity, goods.name)
-  var move = Move { from, load: Load { id: 0, spot: to, goods, quantity } }
+  var transfer = Transfer { from, load: Load { id: 0, spot: to, goods, quantity } }
   is_last_one_needed = plain_goods.any(item => {
     holds(goods, item) > 0 and (quantity - 1) * holds(goods, item) < @can_receive(to, item)
   })
 
   if from == to or from.storm != to.storm {
     expect reply.status() == 400
-  } else if (Model { ..self, moves: @moves + [move] }).is_overdrawn() {
+  } else if (Model { ..self, transfers: @transfers + [transfer] }).is_overdrawn() {
     expect reply.text_at("code") == "more_than_held"
   } else if not is_last_one_needed {
     expect reply.text_at("code") == "more_than_needed"
   } else {
     expect reply.status() == 201
-    move.load.id = reply.int_at("id")
-    @moves.push(move)
+    transfer.load.id = reply.int_at("id")
+    @transfers.push(transfer)
   }
 }
 
@@ -461,19 +465,19 @@ fn Model.take_step(edit self, action: Action) {
       @settle(next, reply)
     }
     :transfer(from, to, goods, few) => @transfer(spots[from], spots[to], goods, few + 1)
-    :arrive(which, lost) => if not @moves.is_empty() {
+    :arrive(which, lost) => if not @transfers.is_empty() {
       var next = copy self
-      edit move = next.moves[which % @moves.size]
-      arrived = max(move.load.quantity - lost / 3, 0)
-      move.load.arrived = arrived
-      reply = send_arrival(agency(), move.load.id, arrived)
-      if move.is_cancelled { expect reply.status() == 409 } else { @settle(next, reply) }
+      edit transfer = next.transfers[which % @transfers.size]
+      arrived = max(transfer.load.quantity - lost / 3, 0)
+      transfer.load.arrived = arrived
+      reply = send_arrival(agency(), transfer.load.id, arrived)
+      if transfer.is_cancelled { expect reply.status() == 409 } else { @settle(next, reply) }
     }
-    :cancel(which) => if not @moves.is_empty() {
+    :cancel(which) => if not @transfers.is_empty() {
       var next = copy self
-      edit move = next.moves[which % @moves.size]
-      move.is_cancelled = true
-      reply = send_cancellation(agency(), move.load.id)
+      edit transfer = next.transfers[which % @transfers.size]
+      transfer.is_cancelled = true
+      reply = send_cancellation(agency(), transfer.load.id)
       @settle(next, reply)
     }
     :withdraw(which) => if not @promises.is_empty() {
@@ -481,8 +485,7 @@ fn Model.take_step(edit self, action: Action) {
       expect agency().post("/pledges/{promise.id}/withdrawal", "").status() == 200
       promise.unshipped = 0
     }
-    :move_place(spot, to_tanauan) =>
-      @move_place(spots[spot].site, if to_tanauan { :tanauan } else { :palo })
+    :move(spot, to_tanauan) => @move(spots[spot].site, if to_tanauan { :tanauan } else { :palo })
     :wait_40_hours => {
       move_clock(40h)
       for edit promise in @promises { promise.lapses_in_hours -= 40 }
@@ -518,9 +521,9 @@ fn Model.figures(self, storm: Storm, sites: [Site], item: Goods) -> Figures {
     received: sites.sum(site => brought_by(@loads, Spot { storm, site }, item, :arrived)),
     surplus: towns.sum(town => @left(town, item, :arrived).spare.count(site => sites.has(site))),
     transferred_in: sites.sum(
-      site => brought_by(@moved_loads(), Spot { storm, site }, item, :arrived)
+      site => brought_by(@transferred_loads(), Spot { storm, site }, item, :arrived)
     ),
-    transferred_out: sites.sum(site => @moved_out(Spot { storm, site }, item)),
+    transferred_out: sites.sum(site => @transferred_out(Spot { storm, site }, item)),
     waiting,
   }
 }
@@ -587,10 +590,12 @@ fn Model.check(self) {
       total = figures_for(totals, item.name)
       expect total == @figures(storm, Site.all, item)
 
-      // Moving goods never makes more.
-      on_the_road_or_lost = @moved_loads().filter(load => load.spot.storm == storm).sum(load => {
-        (load.quantity - (load.arrived else 0)) * holds(load.goods, item)
-      })
+      // Transfers never make more goods.
+      on_the_road_or_lost = @transferred_loads()
+        .filter(load => load.spot.storm == storm)
+        .sum(load => {
+          (load.quantity - (load.arrived else 0)) * holds(load.goods, item)
+        })
 
       expect total.received == total.delivered + total.surplus + on_the_road_or_lost
     }
@@ -628,7 +633,7 @@ fn check_after_each(actions: [Action], before: [Action] = []) {
     for action in opening { model.take_step(action) }
     expect model.filed.size == 5 and model.loads.size == 5
     for action in before { model.take_step(action) }
-    expect model.moves.size == before.count(action => action is :transfer(_, _, _, _))
+    expect model.transfers.size == before.count(action => action is :transfer(_, _, _, _))
     model.check()
     for action in actions {
       model.take_step(action)
@@ -668,7 +673,7 @@ test "it agrees through deliveries, reviews, revisions and lapses" {
 }
 
 // Every place in Palo then holds goods, and Cogon has sent on most of what a transfer brought it.
-const goods_on_the_move: List<Action> = [
+const goods_sent_on: List<Action> = [
   :confirm(0, 0),
   :confirm(2, 0),
   :confirm(3, 0),
@@ -681,7 +686,7 @@ const goods_on_the_move: List<Action> = [
 
 test "it agrees while goods are sent from place to place" (actions: Actions) {
   set_time_limit(5m)
-  check_after_each(actions, before: goods_on_the_move)
+  check_after_each(actions, before: goods_sent_on)
 }
 
 test "it agrees through transfers, their losses, corrections and cancellations" {
@@ -706,14 +711,14 @@ test "it agrees through transfers, their losses, corrections and cancellations" 
     :ask(0, Asked {}, []),
   ]
 
-  check_after_each(actions, before: goods_on_the_move)
+  check_after_each(actions, before: goods_sent_on)
 }
 
 // Baras has left for Tanauan with goods on the way to it and from it, and Calogcog for Palo.
-const villages_swapped: List<Action> = goods_on_the_move + [
+const villages_swapped: List<Action> = goods_sent_on + [
   :ask(0, Asked { water: 4, rice: 3, kits: 9 }, []),
-  :move_place(1, to_tanauan: true),
-  :move_place(4, to_tanauan: false),
+  :move(1, to_tanauan: true),
+  :move(4, to_tanauan: false),
 ]
 
 test "it agrees while villages are moved from town to town" (actions: Actions) {
@@ -723,23 +728,23 @@ test "it agrees while villages are moved from town to town" (actions: Actions) {
 
 test "it agrees through moves, their refusals, and the overlaps that they allow" {
   actions: List<Action> = [
-    :move_place(0, to_tanauan: true),
+    :move(0, to_tanauan: true),
     :review(0, [Said { village: 9, goods: :water, included: 1, separate: 0 }]),
     :ask(3, Asked { kits: 5 }, [Said { village: 0, goods: :kit, included: 4, separate: 2 }]),
-    :move_place(1, to_tanauan: false),
-    :move_place(1, to_tanauan: true),
+    :move(1, to_tanauan: false),
+    :move(1, to_tanauan: true),
     :arrive(2, 0),
     :ship(0, 1),
     :confirm(5, 0),
     :ask(5, Asked { rice: 9 }, [Said { village: 0, goods: :rice, included: 0, separate: 0 }]),
-    :move_place(2, to_tanauan: true),
+    :move(2, to_tanauan: true),
     :review(5, []),
-    :move_place(2, to_tanauan: true),
-    :move_place(4, to_tanauan: true),
+    :move(2, to_tanauan: true),
+    :move(4, to_tanauan: true),
     :review(3, [Said { village: 0, goods: :kit, included: 0, separate: 0 }]),
-    :move_place(1, to_tanauan: false),
+    :move(1, to_tanauan: false),
     :ask(3, Asked { kits: 1 }, []),
-    :move_place(1, to_tanauan: false),
+    :move(1, to_tanauan: false),
     :wait_40_hours,
     :wait_40_hours,
     :pledge(1, :water, :water, 0),
@@ -784,7 +789,7 @@ test "a village may leave just when none of its need can be in its old town's li
         for spot in [0, 5] { model.review(spots[spot], [zeros]) }
       }
 
-      for town in [Site.tanauan, :palo] { model.move_place(:baras, town) }
+      for town in [Site.tanauan, :palo] { model.move(:baras, town) }
     }
   })
 }

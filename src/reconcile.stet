@@ -15,8 +15,8 @@ pub data Promised { item: Text, supply: Supply }
 
 // A place's transfers of one item or pack, without any that were cancelled. `sent` is all that has
 // left it. The others are of the transfers to it.
-pub data Moved { item: Text, sent: Amount = 0, arriving: Amount = 0, arrived: Amount = 0 }
-pub Moved is Row
+pub data Transferred { item: Text, sent: Amount = 0, arriving: Amount = 0, arrived: Amount = 0 }
+pub Transferred is Row
 
 // One place's request, at the revision that's in force, and the pledges and transfers of any of its
 // revisions.
@@ -27,7 +27,7 @@ pub data Filing {
   name: Text,
   lines: List<Line>,
   promised: List<Promised>,
-  moved: List<Moved> = [],
+  transferred: List<Transferred> = [],
 }
 
 // `own` is the town's own request, which may not have come yet. `overlaps` are part of it.

@@ -80,7 +80,7 @@ test "it does for lists, deliveries, pledges and overlaps alike" {
 }
 
 // Manila asks for 10 kits, and has had them. It includes its one village's 4 of the item "i0".
-fn rows_after(at_town: Moved, at_village: Moved) -> List<List<Need>> {
+fn rows_after(at_town: Transferred, at_village: Transferred) -> List<List<Need>> {
   own = Filing {
     request_id: 0,
     revision: 1,
@@ -88,18 +88,19 @@ fn rows_after(at_town: Moved, at_village: Moved) -> List<List<Need>> {
     name: "Manila",
     lines: [Line { item: "kit0", quantity: 10 }],
     promised: [Promised { item: "kit0", supply: Supply { delivered: 10 } }],
-    moved: [at_town],
+    transferred: [at_town],
   }
 
   lines: List<Line> = [Line { item: "i0", quantity: 4 }]
-  village = Filing { ..own, place_id: 1, lines, promised: [], moved: [at_village] }
+  village = Filing { ..own, place_id: 1, lines, promised: [], transferred: [at_village] }
   said = Overlap { village_id: 1, item: "i0", included: 4, separate: 0 }
   town = TownFilings { town_id: 0, name: "Manila", own, overlaps: [said], villages: [village] }
   report(town, wide_catalog()).places.map(place => place.needs)
 }
 
 test "goods leave the sender at once, and are in transit until they're confirmed" {
-  rows = rows_after(Moved { item: "kit0", sent: 3 }, Moved { item: "kit0", arriving: 3 })
+  rows =
+    rows_after(Transferred { item: "kit0", sent: 3 }, Transferred { item: "kit0", arriving: 3 })
   expect rows[0][0].balance.value
     is Balance { received: 10, transferred_out: 3, delivered: 7, in_transit: 3, open: 0, .. }
   expect rows[0][1].balance.value is Balance { delivered: 7, in_transit: 0, open: 3, .. }
@@ -107,7 +108,7 @@ test "goods leave the sender at once, and are in transit until they're confirmed
 }
 
 test "what a transfer brings meets needs or is surplus, and each of its contents has a row" {
-  rows = rows_after(Moved { item: "kit0", sent: 3 }, Moved { item: "kit0", arrived: 2 })
+  rows = rows_after(Transferred { item: "kit0", sent: 3 }, Transferred { item: "kit0", arrived: 2 })
   expect rows[0][0].balance.value is Balance { delivered: 9, in_transit: 0, open: 1, .. }
   expect rows[1].size == 50
   expect rows[1][0].balance.value is Balance { received: 0, transferred_in: 2, waiting: 2, .. }
@@ -115,7 +116,7 @@ test "what a transfer brings meets needs or is surplus, and each of its contents
 }
 
 test "a row stays once its goods have been sent on" {
-  there_and_back = Moved { item: "i1", sent: 3, arrived: 3 }
+  there_and_back = Transferred { item: "i1", sent: 3, arrived: 3 }
   expect rows_after(there_and_back, there_and_back)[1][1].balance.value
     is Balance { transferred_in: 3, transferred_out: 3, surplus: 0, .. }
 }

@@ -147,7 +147,7 @@ fn review(user: User, edit tx: Tx, id: Int, new: Review) -> Created<Revision> {
   Created(save_revision(edit tx, user, request, lines, declared, known, is_review: true))
 }
 
-// Moves the request on to its next number. The caller says which revision they're replacing, so
+// Gives the request its next number. The caller says which revision they're replacing, so
 // that a list that arrives late can't undo a newer one.
 fn begin_revision(edit tx: Tx, user: User, id: Int, replaces: Int) -> Request {
   before = error.found(tx.find<Request>(access.requests(), id))

@@ -82,9 +82,9 @@ pub proof fn only_deliveries_count(
   total_is_sum(totals, item, town, :unmet)
 }
 
-// Moving goods never makes more. What donors have delivered is all still there, but for what has
+// Transfers never make more goods. What donors have delivered is all still there, but for what has
 // been sent out and hasn't come in.
-pub proof fn moving_makes_no_more(
+pub proof fn transfers_make_no_more(
   shown: TownReport,
   filings: TownFilings,
   known: Catalog,
