@@ -6,10 +6,10 @@
 import json { Json }
 import ./catalog { Amount }
 
-pub spec type Stage = delivered | in_transit | pledged
+pub spec type Stage = held | in_transit | pledged
 
 // What a place holds, and what's coming to it. Each unit is at one stage.
-pub data Supply { delivered: Amount = 0, in_transit: Amount = 0, pledged: Amount = 0 }
+pub data Supply { held: Amount = 0, in_transit: Amount = 0, pledged: Amount = 0 }
 
 // How a place came by what it holds. That's what donors delivered and what transfers brought, less
 // all that it has sent, arrived or not.
@@ -113,9 +113,9 @@ pub fn Balance.plus(self, other: Balance) -> Balance {
 
 // The units that go toward a need of this size. The surest are used first.
 fn Supply.toward(self, need: Amount) -> Supply {
-  delivered = min(@delivered, need)
-  in_transit = min(@in_transit, need - delivered)
-  Supply { delivered, in_transit, pledged: min(@pledged, need - delivered - in_transit) }
+  held = min(@held, need)
+  in_transit = min(@in_transit, need - held)
+  Supply { held, in_transit, pledged: min(@pledged, need - held - in_transit) }
 }
 
 // A town can't take more off a village than the village asks for.
@@ -124,7 +124,7 @@ pub fn Village.overlap(self) -> Amount { min(@included, @requested) }
 // A village that takes no part in an item has no row for it, and changes none of its town's
 // figures.
 pub fn Village.takes_part(self) -> Bool {
-  @requested > 0 or @supply.delivered > 0 or @included > 0 or @ledger != Ledger {}
+  @requested > 0 or @supply.held > 0 or @included > 0 or @ledger != Ledger {}
 }
 
 fn Village.own_need(self) -> Amount { @requested - @overlap() }
@@ -133,7 +133,7 @@ fn Village.own_need(self) -> Amount { @requested - @overlap() }
 fn Village.toward_overlap(self) -> Supply {
   own = @supply.toward(@own_need())
   rest = Supply {
-    delivered: @supply.delivered - own.delivered,
+    held: @supply.held - own.held,
     in_transit: @supply.in_transit - own.in_transit,
     pledged: @supply.pledged - own.pledged,
   }
@@ -154,11 +154,11 @@ fn balance(
     requested: need + overlap,
     overlap,
     need,
-    delivered: used.delivered,
-    unmet: need - used.delivered,
+    delivered: used.held,
+    unmet: need - used.held,
     in_transit: used.in_transit,
     pledged: used.pledged,
-    open: need - used.delivered - used.in_transit - used.pledged,
+    open: need - used.held - used.in_transit - used.pledged,
     received: ledger.received,
     surplus,
     transferred_in: ledger.transferred_in,
@@ -170,8 +170,8 @@ fn balance(
 pub fn Village.balance(self) -> Balance {
   claim every column: Column { result.at(column) == @row(column) }
 
-  surplus = max(@supply.delivered - @requested, 0)
-  waiting = (@requested - @supply.delivered).clamp(0, @overlap())
+  surplus = max(@supply.held - @requested, 0)
+  waiting = (@requested - @supply.held).clamp(0, @overlap())
   balance(@own_need(), @overlap(), @supply, @ledger, surplus, waiting)
 }
 
@@ -180,12 +180,12 @@ pub fn Town.balance(self) -> Balance {
 
   proof villages_add_up(@villages)
   supply = Supply {
-    delivered: @supply.delivered + @villages.sum(village => village.toward_overlap().delivered),
+    held: @supply.held + @villages.sum(village => village.toward_overlap().held),
     in_transit: @supply.in_transit + @villages.sum(village => village.toward_overlap().in_transit),
     pledged: @supply.pledged + @villages.sum(village => village.toward_overlap().pledged),
   }
 
-  surplus = max(supply.delivered - @requested, 0)
+  surplus = max(supply.held - @requested, 0)
   balance(@requested, 0, supply, @ledger, surplus, waiting: 0)
 }
 
@@ -194,7 +194,7 @@ pub fn Town.balance(self) -> Balance {
 pub fn Village.room(self, town: Balance) -> Amount {
   claim result == @could_use(town.open)
 
-  lacking = max(@requested - @supply.delivered - @supply.in_transit - @supply.pledged, 0)
+  lacking = max(@requested - @supply.held - @supply.in_transit - @supply.pledged, 0)
   min(lacking, @balance().open + town.open)
 }
 
@@ -202,7 +202,7 @@ pub fn Village.room(self, town: Balance) -> Amount {
 pub fn Village.can_receive(self) -> Amount {
   claim result == @lacks(:in_transit)
 
-  max(@requested - @supply.delivered - @supply.in_transit, 0)
+  max(@requested - @supply.held - @supply.in_transit, 0)
 }
 
 // The town's balance and its villages', added up.
@@ -214,15 +214,16 @@ pub fn Town.total(self) -> Balance {
   claim result.need
     == @requested + @villages.sum(village => max(village.requested - village.included, 0))
 
-  // Only deliveries meet a need. Whatever is on its way or pledged only makes it less open.
-  claim result.unmet == @lacks(:delivered)
+  // Only goods that are held meet a need. Whatever is on its way or pledged only makes it less
+  // open.
+  claim result.unmet == @lacks(:held)
   claim result.pledged + result.open == @lacks(:in_transit)
   claim result.open == @lacks(:pledged)
 
   // Each unit that donors have delivered is counted once, and so is each that's held.
   claim result.received == @ledger.received + @villages.sum(village => village.ledger.received)
   claim result.delivered + result.surplus
-    == @supply.delivered + @villages.sum(village => village.supply.delivered)
+    == @supply.held + @villages.sum(village => village.supply.held)
 
   proof villages_add_up(@villages)
   var total = @balance()
@@ -231,8 +232,7 @@ pub fn Town.total(self) -> Balance {
       total.at(column) == @row(column) + @villages[..at].sum(each => each.row(column))
     }
 
-    invariant total.unmet
-      == @balance().unmet + @villages[..at].sum(each => each.beyond_town(:delivered))
+    invariant total.unmet == @balance().unmet + @villages[..at].sum(each => each.beyond_town(:held))
     invariant total.pledged + total.open
       == @balance().pledged
         + @balance().open
@@ -242,7 +242,7 @@ pub fn Town.total(self) -> Balance {
     invariant total.delivered + total.surplus
       == @balance().delivered
         + @balance().surplus
-        + @villages[..at].sum(each => each.supply.delivered - each.toward_overlap().delivered)
+        + @villages[..at].sum(each => each.supply.held - each.toward_overlap().held)
 
     total = total.plus(village.balance())
   }
@@ -253,9 +253,9 @@ pub fn Town.total(self) -> Balance {
 // How many units have got at least as far as this stage.
 spec fn Supply.reached(self, stage: Stage) -> Int {
   match stage {
-    :delivered => @delivered
-    :in_transit => @delivered + @in_transit
-    :pledged => @delivered + @in_transit + @pledged
+    :held => @held
+    :in_transit => @held + @in_transit
+    :pledged => @held + @in_transit + @pledged
   }
 }
 
@@ -287,16 +287,16 @@ pub spec fn Village.row(self, column: Column) -> Int {
     :requested => @requested
     :overlap => min(@included, @requested)
     :need => need
-    :delivered => min(@supply.delivered, need)
-    :unmet => @beyond_town(:delivered)
-    :in_transit => @beyond_town(:delivered) - @beyond_town(:in_transit)
+    :delivered => min(@supply.held, need)
+    :unmet => @beyond_town(:held)
+    :in_transit => @beyond_town(:held) - @beyond_town(:in_transit)
     :pledged => @beyond_town(:in_transit) - @beyond_town(:pledged)
     :open => @beyond_town(:pledged)
     :received => @ledger.received
-    :surplus => max(@supply.delivered - @requested, 0)
+    :surplus => max(@supply.held - @requested, 0)
     :transferred_in => @ledger.transferred_in
     :transferred_out => @ledger.transferred_out
-    :waiting => @from_town(:delivered)
+    :waiting => @from_town(:held)
   }
 }
 
@@ -309,13 +309,13 @@ pub spec fn Town.row(self, column: Column) -> Int {
   match column {
     :requested | :need => @requested
     :overlap | :waiting => 0
-    :delivered => @requested - @short_by(:delivered)
-    :unmet => @short_by(:delivered)
-    :in_transit => @short_by(:delivered) - @short_by(:in_transit)
+    :delivered => @requested - @short_by(:held)
+    :unmet => @short_by(:held)
+    :in_transit => @short_by(:held) - @short_by(:in_transit)
     :pledged => @short_by(:in_transit) - @short_by(:pledged)
     :open => @short_by(:pledged)
     :received => @ledger.received
-    :surplus => max(@supply.delivered - @looked_to_for(:delivered), 0)
+    :surplus => max(@supply.held - @looked_to_for(:held), 0)
     :transferred_in => @ledger.transferred_in
     :transferred_out => @ledger.transferred_out
   }
@@ -328,13 +328,13 @@ pub spec fn Town.sum(self, column: Column) -> Int {
 // Each unit of an overlap is either supplied at the village, or looked for from the town.
 proof fn villages_add_up(villages: [Village]) {
   spec overlaps = villages.sum(village => min(village.included, village.requested))
-  spec delivered = villages.sum(village => village.toward_overlap().delivered)
+  spec held = villages.sum(village => village.toward_overlap().held)
   spec in_transit = villages.sum(village => village.toward_overlap().in_transit)
   spec pledged = villages.sum(village => village.toward_overlap().pledged)
-  claim overlaps == delivered + villages.sum(village => village.from_town(:delivered))
-  claim overlaps == delivered + in_transit + villages.sum(village => village.from_town(:in_transit))
+  claim overlaps == held + villages.sum(village => village.from_town(:held))
+  claim overlaps == held + in_transit + villages.sum(village => village.from_town(:in_transit))
   claim overlaps
-    == delivered + in_transit + pledged + villages.sum(village => village.from_town(:pledged))
+    == held + in_transit + pledged + villages.sum(village => village.from_town(:pledged))
 }
 
 pub spec fn Town.is_short_for(self, whole: Town) -> Bool {
@@ -355,8 +355,8 @@ pub spec fn Town.includes_no_more_than_it_asks(self) -> Bool {
 
 // If each place's supply begins with what its ledger says that it holds, the town's sums agree too.
 pub proof fn held_is_delivered_or_surplus(town: Town) {
-  require town.supply.delivered == town.ledger.held()
-  require every village in town.villages { village.supply.delivered == village.ledger.held() }
+  require town.supply.held == town.ledger.held()
+  require every village in town.villages { village.supply.held == village.ledger.held() }
 
   claim town.sum(:delivered) + town.sum(:surplus)
     == town.sum(:received) + town.sum(:transferred_in) - town.sum(:transferred_out)
@@ -371,8 +371,8 @@ pub proof fn no_need_is_hidden(town: Town) {
   claim town.total().need >= town.villages.sum(village => village.requested)
 
   // One village's plenty doesn't cover for another. Only what reached the town can.
-  claim town.total().unmet + town.supply.delivered
-    >= town.villages.sum(village => max(village.requested - village.supply.delivered, 0))
+  claim town.total().unmet + town.supply.held
+    >= town.villages.sum(village => max(village.requested - village.supply.held, 0))
 }
 
 // A pledge to a village makes the total less open for as long as the village has room, and no
@@ -436,7 +436,5 @@ pub proof fn moving_loses_nothing(
 }
 
 spec fn Supply.is_after_pledging(self, before: Supply, extra: Int) -> Bool {
-  @delivered == before.delivered
-    and @in_transit == before.in_transit
-    and @pledged == before.pledged + extra
+  @held == before.held and @in_transit == before.in_transit and @pledged == before.pledged + extra
 }

@@ -1,4 +1,4 @@
-fn delivered(amount: Amount) -> Supply { Supply { delivered: amount } }
+fn holding(amount: Amount) -> Supply { Supply { held: amount } }
 
 // The town asks for 1,000, which includes 300 of the 400 that its village asks for.
 fn palo(at_town: Supply, at_village: Supply) -> Town {
@@ -13,18 +13,18 @@ test "an included need is counted once, in the town's row" {
 }
 
 test "an included need can be met at either place" {
-  expect palo(delivered(1000), delivered(100)).total().unmet == 0
-  expect palo(delivered(700), delivered(400)).total().unmet == 0
-  expect palo(delivered(1000), delivered(400)).total() is Balance { unmet: 0, surplus: 300, .. }
+  expect palo(holding(1000), holding(100)).total().unmet == 0
+  expect palo(holding(700), holding(400)).total().unmet == 0
+  expect palo(holding(1000), holding(400)).total() is Balance { unmet: 0, surplus: 300, .. }
 }
 
 test "a surplus doesn't meet a need that wasn't included" {
-  expect palo(delivered(5000), Supply {}).total() is Balance { unmet: 100, surplus: 4000, .. }
-  expect palo(Supply {}, delivered(5000)).total() is Balance { unmet: 700, surplus: 4600, .. }
+  expect palo(holding(5000), Supply {}).total() is Balance { unmet: 100, surplus: 4000, .. }
+  expect palo(Supply {}, holding(5000)).total() is Balance { unmet: 700, surplus: 4600, .. }
 }
 
 test "a delivery displaces a pledge, and never the other way" {
-  total = palo(Supply { pledged: 1000, in_transit: 50 }, delivered(250)).total()
+  total = palo(Supply { pledged: 1000, in_transit: 50 }, holding(250)).total()
   expect total is Balance { delivered: 250, unmet: 850, in_transit: 50, pledged: 800, open: 0, .. }
 }
 
@@ -34,10 +34,10 @@ test "a town that includes more than the village asks for keeps its own figure" 
 }
 
 type Few = Int where 0 <= it <= 12
-data Drawn { requested: Few, included: Few, delivered: Few, in_transit: Few, pledged: Few }
+data Drawn { requested: Few, included: Few, held: Few, in_transit: Few, pledged: Few }
 
 fn Drawn.village(self) -> Village {
-  supply = Supply { delivered: @delivered / 3, in_transit: @in_transit / 3, pledged: @pledged / 3 }
+  supply = Supply { held: @held / 3, in_transit: @in_transit / 3, pledged: @pledged / 3 }
   Village { requested: @requested, included: @included, supply }
 }
 
@@ -55,13 +55,13 @@ test "a pledge to a village helps for as long as there's room, and no longer" (
 }
 
 test "a village waits for its overlap until it's there, whatever its town has" {
-  expect palo(delivered(1000), Supply {}).total() is Balance { unmet: 100, waiting: 300, .. }
-  expect palo(Supply {}, delivered(100)).total().waiting == 300
-  expect palo(Supply {}, Supply { delivered: 250, in_transit: 150 }).total().waiting == 150
-  expect palo(Supply {}, delivered(5000)).total().waiting == 0
+  expect palo(holding(1000), Supply {}).total() is Balance { unmet: 100, waiting: 300, .. }
+  expect palo(Supply {}, holding(100)).total().waiting == 300
+  expect palo(Supply {}, Supply { held: 250, in_transit: 150 }).total().waiting == 150
+  expect palo(Supply {}, holding(5000)).total().waiting == 0
 }
 
 test "goods on the road lower what a village can receive, and pledges don't" {
-  supply = Supply { delivered: 100, in_transit: 50, pledged: 250 }
-  expect palo(delivered(1000), supply).villages[0].can_receive() == 250
+  supply = Supply { held: 100, in_transit: 50, pledged: 250 }
+  expect palo(holding(1000), supply).villages[0].can_receive() == 250
 }

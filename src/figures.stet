@@ -9,12 +9,12 @@ type Flow = received | transferred_in | transferred_out | in_transit | pledged
 // Pledges and transfers count by their contents. On the road, one is as good as the other.
 spec fn Filing.has(self, flow: Flow, item: Str, known: Catalog) -> Int {
   match flow {
-    :received => @promised.sum(each => each.supply.delivered * known.per_unit(each.item, item))
+    :received => @promised.sum(each => each.donation.delivered * known.per_unit(each.item, item))
     :transferred_in => @transferred.sum(each => each.arrived * known.per_unit(each.item, item))
     :transferred_out => @transferred.sum(each => each.sent * known.per_unit(each.item, item))
-    :in_transit => @promised.sum(each => each.supply.in_transit * known.per_unit(each.item, item))
+    :in_transit => @promised.sum(each => each.donation.in_transit * known.per_unit(each.item, item))
       + @transferred.sum(each => each.arriving * known.per_unit(each.item, item))
-    :pledged => @promised.sum(each => each.supply.pledged * known.per_unit(each.item, item))
+    :pledged => @promised.sum(each => each.donation.pledged * known.per_unit(each.item, item))
   }
 }
 
@@ -25,7 +25,7 @@ spec fn Filing.holds(self, item: Str, known: Catalog) -> Int {
 }
 
 spec fn Filing.has_goods(self, supply: Supply, ledger: Ledger, item: Str, known: Catalog) -> Bool {
-  supply.delivered == @holds(item, known)
+  supply.held == @holds(item, known)
     and supply.in_transit == @has(:in_transit, item, known)
     and supply.pledged == @has(:pledged, item, known)
     and ledger.received == @has(:received, item, known)
@@ -63,10 +63,10 @@ pub spec fn TownFilings.come_to(self, town: Town, item: Str, known: Catalog) -> 
 // Nobody asks for the item, and none of it has arrived.
 spec fn is_unheard_of(town: Town) -> Bool {
   town.requested == 0
-    and town.supply.delivered == 0
+    and town.supply.held == 0
     and town.ledger == Ledger {}
     and every village in town.villages {
-      village.requested == 0 and village.supply.delivered == 0 and village.ledger == Ledger {}
+      village.requested == 0 and village.supply.held == 0 and village.ledger == Ledger {}
     }
 }
 
@@ -147,12 +147,14 @@ fn Filing.count(self, flow: Flow, known: Catalog) -> Counts {
   claim every item: Text { amount_of(result, item) == @has(flow, item, known) }
 
   lines = match flow {
-    :received => @promised.map(each => Line { item: each.item, quantity: each.supply.delivered })
+    :received => @promised.map(each => Line { item: each.item, quantity: each.donation.delivered })
     :transferred_in => @transferred.map(each => Line { item: each.item, quantity: each.arrived })
     :transferred_out => @transferred.map(each => Line { item: each.item, quantity: each.sent })
-    :in_transit => @promised.map(each => Line { item: each.item, quantity: each.supply.in_transit })
-      + @transferred.map(each => Line { item: each.item, quantity: each.arriving })
-    :pledged => @promised.map(each => Line { item: each.item, quantity: each.supply.pledged })
+    :in_transit => @promised.map(each => Line {
+      item: each.item,
+      quantity: each.donation.in_transit,
+    }) + @transferred.map(each => Line { item: each.item, quantity: each.arriving })
+    :pledged => @promised.map(each => Line { item: each.item, quantity: each.donation.pledged })
   }
 
   // Without this step, the search reaches its limit.
@@ -163,7 +165,7 @@ fn Filing.count(self, flow: Flow, known: Catalog) -> Counts {
 
 fn Opened.supply(self, item: Str) -> Supply {
   Supply {
-    delivered: amount_of(@stock.held, item),
+    held: amount_of(@stock.held, item),
     in_transit: amount_of(@in_transit, item),
     pledged: amount_of(@pledged, item),
   }

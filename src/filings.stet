@@ -137,8 +137,8 @@ fn load_without_overlaps(
   made = access.pledges_to_count().where("request_id = any({headings.map(heading => heading.id)})")
   var promised = Map<Int, List<Promised>>()
   for lot in tx.all<Lot>("select * from {in_lots(made, now)} lot") {
-    supply = lot.progress.supply(now)
-    promised.get_or_insert(lot.request_id, []).push(Promised { item: lot.item, supply })
+    donation = lot.progress.donation(now)
+    promised.get_or_insert(lot.request_id, []).push(Promised { item: lot.item, donation })
   }
 
   var transferred = Map<Int, List<Transferred>>()

@@ -1,6 +1,6 @@
 import server/scenarios { move_clock }
 import server/test_db
-import ./counting { Supply }
+import ./progress { Donation }
 import ./helpers {
   agency, donate, includes, keeps_separate, send_cancellation, send_delivery, send_pledge,
   send_request, send_revision, send_shipment, send_transfer, set_up_palo, shown_town, with_server,
@@ -39,11 +39,11 @@ fn Story.play(self) {
   move_clock(24h * @days + 1s)
 }
 
-fn in_all(supplies: [Supply]) -> Supply {
-  Supply {
-    delivered: supplies.sum(each => each.delivered),
-    in_transit: supplies.sum(each => each.in_transit),
-    pledged: supplies.sum(each => each.pledged),
+fn in_all(donations: [Donation]) -> Donation {
+  Donation {
+    delivered: donations.sum(each => each.delivered),
+    in_transit: donations.sum(each => each.in_transit),
+    pledged: donations.sum(each => each.pledged),
   }
 }
 
@@ -69,8 +69,8 @@ fn check_reading(stories: [Story]) {
           found = own.promised.filter(each => each.item == item)
           made = all.filter(each => each.item == item)
           expect found.size <= 4
-          expect in_all(found.map(each => each.supply))
-            == in_all(made.map(each => each.progress.supply(now)))
+          expect in_all(found.map(each => each.donation))
+            == in_all(made.map(each => each.progress.donation(now)))
         }
       }
     }

@@ -92,7 +92,7 @@ data Shown is Json {
 
 fn Pledge.shown(self, now: Moment) -> Shown {
   Progress { quantity, shipped, lapses_at, .. } = @progress
-  supply = @progress.supply(now)
+  donation = @progress.donation(now)
   Shown {
     id: @id,
     request_id: @request_id,
@@ -102,11 +102,11 @@ fn Pledge.shown(self, now: Moment) -> Shown {
     status: @progress.status(now),
     lapses_at,
     quantity,
-    delivered: supply.delivered,
-    in_transit: supply.in_transit,
-    pledged: supply.pledged,
-    lost: shipped - supply.delivered - supply.in_transit,
-    released: quantity - shipped - supply.pledged,
+    delivered: donation.delivered,
+    in_transit: donation.in_transit,
+    pledged: donation.pledged,
+    lost: shipped - donation.delivered - donation.in_transit,
+    released: quantity - shipped - donation.pledged,
   }
 }
 

@@ -3,7 +3,6 @@
 import json { Json }
 import sql { Row }
 import ./catalog { Amount }
-import ./counting { Supply }
 
 // The amounts are in the pledge's own item or pack.
 pub data Progress {
@@ -26,7 +25,10 @@ pub fn Progress.status(self, now: Moment) -> Status {
   if now >= @lapses_at { :lapsed } else { :active }
 }
 
-pub fn Progress.supply(self, now: Moment) -> Supply {
+// What a pledge counts for: what the donor has delivered, has on the road and still promises.
+pub data Donation { delivered: Amount = 0, in_transit: Amount = 0, pledged: Amount = 0 }
+
+pub fn Progress.donation(self, now: Moment) -> Donation {
   // A pledge never counts as delivered, and what has been shipped doesn't lapse.
   claim result.delivered == @delivered and result.in_transit == @in_transit
 
@@ -38,5 +40,5 @@ pub fn Progress.supply(self, now: Moment) -> Supply {
   claim result.delivered + result.in_transit + result.pledged <= @quantity
 
   pledged = if @status(now) is :active { @quantity - @shipped } else { 0 }
-  Supply { delivered: @delivered, in_transit: @in_transit, pledged }
+  Donation { delivered: @delivered, in_transit: @in_transit, pledged }
 }

@@ -9,8 +9,8 @@ test "a pledge lapses at its time exactly, and keeps what was shipped" {
     is_withdrawn: false,
   }
 
-  expect pledge.supply(lapses_at - 1us) == Supply { delivered: 25, in_transit: 20, pledged: 50 }
-  expect pledge.supply(lapses_at) == Supply { delivered: 25, in_transit: 20, pledged: 0 }
+  expect pledge.donation(lapses_at - 1us) == Donation { delivered: 25, in_transit: 20, pledged: 50 }
+  expect pledge.donation(lapses_at) == Donation { delivered: 25, in_transit: 20, pledged: 0 }
   expect pledge.status(lapses_at) == :lapsed
   expect Progress { ..pledge, is_withdrawn: true }.status(lapses_at) == :withdrawn
   expect Progress { ..pledge, shipped: 100 }.status(lapses_at) == :shipped

@@ -9,9 +9,10 @@ import ./catalog { Amount, Catalog, Counts, Line, amount_of }
 import ./counting { Balance, Column, Ledger, Supply, Town, Village }
 import ./doubts { Doubt }
 import ./overlaps { Overlap }
+import ./progress { Donation }
 
 // What some pledges of one item or pack count for now.
-pub data Promised { item: Text, supply: Supply }
+pub data Promised { item: Text, donation: Donation }
 
 // A place's transfers of one item or pack, without any that were cancelled. `sent` is all that has
 // left it. The others are of the transfers to it.

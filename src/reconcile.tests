@@ -32,11 +32,11 @@ fn town_with(habits: Habits, own_kits: Few) -> TownFilings {
   for id in 1..=village_count {
     Habit { asks, received, awaits, included } = habits[id % habits.size]
     arrived = List.filled_by(received, n => {
-      Promised { item: code(7 * id + n), supply: Supply { delivered: 1 } }
+      Promised { item: code(7 * id + n), donation: Donation { delivered: 1 } }
     })
 
     awaited = List.filled_by(2 * awaits, n => {
-      Promised { item: "kit{n}", supply: Supply { in_transit: 1, pledged: 1 } }
+      Promised { item: "kit{n}", donation: Donation { in_transit: 1, pledged: 1 } }
     })
 
     town.villages.push(Filing {
@@ -87,7 +87,7 @@ fn rows_after(at_town: Transferred, at_village: Transferred) -> List<List<Need>>
     place_id: 0,
     name: "Manila",
     lines: [Line { item: "kit0", quantity: 10 }],
-    promised: [Promised { item: "kit0", supply: Supply { delivered: 10 } }],
+    promised: [Promised { item: "kit0", donation: Donation { delivered: 10 } }],
     transferred: [at_town],
   }
 

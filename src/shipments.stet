@@ -73,7 +73,7 @@ fn ship(user: User, edit tx: Tx, id: Int, new: NewShipment) -> Created<Shipment>
     fail error.conflict("the pledge is {progress.status(now)}", code: "pledge_closed")
   }
 
-  left = progress.supply(now).pledged
+  left = progress.donation(now).pledged
   if new.quantity > left {
     fail error.conflict("the pledge has {left} left to ship", code: "more_than_pledged")
   }

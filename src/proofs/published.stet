@@ -72,9 +72,9 @@ pub proof fn only_deliveries_count(
 
   spec totals = shown.totals
   claim figure_in(totals, item, :delivered) + figure_in(totals, item, :surplus)
-    == town.supply.delivered + town.villages.sum(village => village.supply.delivered)
-  claim figure_in(totals, item, :unmet) + town.supply.delivered
-    >= town.villages.sum(village => max(village.requested - village.supply.delivered, 0))
+    == town.supply.held + town.villages.sum(village => village.supply.held)
+  claim figure_in(totals, item, :unmet) + town.supply.held
+    >= town.villages.sum(village => max(village.requested - village.supply.held, 0))
 
   overlaps_fit(filings, known, item, town)
   total_is_sum(totals, item, town, :delivered)
@@ -191,7 +191,7 @@ proof fn row_is_only_one(place: PlaceReport, item: Str, column: Column, at: Size
 }
 
 proof fn empty_town_row(town: Town, column: Column) {
-  require town.includes_no_more_than_it_asks(), town.requested == 0, town.supply.delivered == 0
+  require town.includes_no_more_than_it_asks(), town.requested == 0, town.supply.held == 0
   require town.ledger == Ledger {}
   claim town.row(column) == 0
 }
