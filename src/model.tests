@@ -29,6 +29,17 @@ data Spot { storm: Storm, site: Site }
 
 fn Spot.at(self, site: Site) -> Spot { Spot { storm: @storm, site } }
 
+const palo = Spot { storm: :haiyan, site: :palo }
+const baras = Spot { storm: :haiyan, site: :baras }
+const cogon = Spot { storm: :haiyan, site: :cogon }
+const tanauan = Spot { storm: :haiyan, site: :tanauan }
+const calogcog = Spot { storm: :haiyan, site: :calogcog }
+const palo_in_rai = Spot { storm: :rai, site: :palo }
+const baras_in_rai = Spot { storm: :rai, site: :baras }
+
+// No run does anything anywhere else.
+const spots: List<Spot> = [palo, baras, cogon, tanauan, calogcog, palo_in_rai, baras_in_rai]
+
 // The kit is small, so that amounts often tie.
 type Goods = water | rice | kit | family_pack
 const plain_goods: List<Goods> = [:water, :rice]
@@ -54,16 +65,14 @@ fn set_up_world() {
 
 // ## What's needed
 
-type Few = Int where 0 <= it <= 9
-
-data Asked { water: Few = 0, rice: Few = 0, kits: Few = 0, packs: Few = 0 }
+data Asked { water: Int = 0, rice: Int = 0, kits: Int = 0, packs: Int = 0 }
 
 fn Asked.of(self, goods: Goods) -> Int {
   match goods {
-    :water => @water * 3
+    :water => @water
     :rice => @rice
     :kit => @kits
-    :family_pack => @packs / 3
+    :family_pack => @packs
   }
 }
 
@@ -244,64 +253,27 @@ fn Model.doubt(self, village: Spot, item: Goods) -> ShownDoubt? {
 
 // ## What people do
 
-// Most of what happens is in one town, so that it piles up.
-const spots: List<Spot> = [
-  Spot { storm: :haiyan, site: :palo },
-  Spot { storm: :haiyan, site: :baras },
-  Spot { storm: :haiyan, site: :cogon },
-  Spot { storm: :haiyan, site: :tanauan },
-  Spot { storm: :haiyan, site: :calogcog },
-  Spot { storm: :rai, site: :palo },
-  Spot { storm: :rai, site: :baras },
-  Spot { storm: :haiyan, site: :palo },
-  Spot { storm: :haiyan, site: :baras },
-  Spot { storm: :haiyan, site: :cogon },
-]
+// One entry that a town sends. A part that's none is left out.
+data Said { village: Site, goods: Goods, included: Int?, separate: Int? }
 
-// A part that's none is left out.
-data Said { village: Few, goods: Goods, included: Few?, separate: Few? }
-type Sayings = List<Said> where it.size <= 3
-
-// It's mostly one of the town's own villages, and otherwise Baras, wherever that is.
-fn Said.about(self, villages: [Site]) -> Site {
-  if @village == 9 or villages.is_empty() { :baras } else { villages[@village % villages.size] }
-}
-
-// The first number of an `ask`, a `review`, a `pledge` or a `move` is its place in `spots`,
-// and so are the first two of a `transfer`.
-type Action =
-  | ask(Few, Asked, Sayings)
-  | review(Few, Sayings)
-  | pledge(Few, line: Goods, goods: Goods, Few)
-  | ship(Few, Few)
-  | confirm(Few, Few)
-  | withdraw(Few)
-  | wait_40_hours
-  | transfer(Few, Few, Goods, Few)
-  | arrive(Few, Few)
-  | cancel(Few)
-  | move(Few, to_tanauan: Bool)
-
-type Actions = List<Action> where it.size <= 16
-
-fn as_sent(said: [Said], villages: [Site]) -> List<SentOverlap> {
+fn as_sent(said: [Said]) -> List<SentOverlap> {
   said.map(each => SentOverlap {
-    village_id: each.about(villages).id(),
+    village_id: each.village.id(),
     item: each.goods.name,
-    included: each.included.map(few => Int(few)),
-    separate: each.separate.map(few => Int(few)),
+    included: each.included,
+    separate: each.separate,
   })
 }
 
 // Returns the request once the town has said this too, or none if that has to be refused.
 fn Filed.after_saying(self, said: [Said], villages: [Site]) -> Filed? {
-  if said.any(each => not villages.has(each.about(villages))) { return none }
-  if Set.of(said.map(each => (each.about(villages), each.goods))).size < said.size { return none }
+  if said.any(each => not villages.has(each.village)) { return none }
+  if Set.of(said.map(each => (each.village, each.goods))).size < said.size { return none }
 
   var spoken = copy @spoken, asked_for = copy @asked_for
   for item in plain_goods {
     for village in villages {
-      about = said.filter(each => each.about(villages) == village and holds(each.goods, item) > 0)
+      about = said.filter(each => each.village == village and holds(each.goods, item) > 0)
       if about.is_empty() { continue }
       included = about.filter_map(each => (try each.included) * holds(each.goods, item))
       separate = about.filter_map(each => (try each.separate) * holds(each.goods, item))
@@ -329,19 +301,17 @@ fn Filed.check_overlaps(self, reply: Reply) {
   expect overlaps_in(reply) == spoken.sorted_by(each => (each.village_id, each.item[..]))
 }
 
-fn Model.ask(edit self, spot: Spot, asked: Asked, sayings: [Said]) {
-  said = sayings.filter(_ => spot.site.is_town())
-  villages = @villages(spot.site)
+fn Model.ask(edit self, spot: Spot, asked: Asked, said: [Said]) {
   lines = Goods.all.map(goods => (goods.name, asked.of(goods))).filter(line => line.1 > 0)
   earlier = @filed.get(spot)
   reply = if earlier is some(filed) {
-    send_revision(agency(), filed.id, filed.revision, lines, as_sent(said, villages))
+    send_revision(agency(), filed.id, filed.revision, lines, as_sent(said))
   } else {
-    send_request(agency(), spot.site.id(), lines, as_sent(said, villages), spot.storm.id())
+    send_request(agency(), spot.site.id(), lines, as_sent(said), spot.storm.id())
   }
 
   blank = Filed { id: 0, revision: earlier?.revision else 0, asked, spoken: Map() }
-  next = blank.after_saying(said, villages)
+  next = blank.after_saying(said, @villages(spot.site))
   expect reply.status() == if next is none { 400 } else { 201 }
   if next is some(filed) {
     filed.check_overlaps(reply)
@@ -351,10 +321,9 @@ fn Model.ask(edit self, spot: Spot, asked: Asked, sayings: [Said]) {
 
 fn Model.review(edit self, town: Spot, said: [Said]) {
   filed = @filed.get(town) else return
-  villages = @villages(town.site)
-  reply = send_review(agency(), filed.id, filed.revision, as_sent(said, villages))
+  reply = send_review(agency(), filed.id, filed.revision, as_sent(said))
   says_nothing = said.any(each => each.included is none and each.separate is none)
-  next = if says_nothing { none } else { filed.after_saying(said, villages) }
+  next = if says_nothing { none } else { filed.after_saying(said, @villages(town.site)) }
   expect reply.status() == if next is none { 400 } else { 201 }
   if next is some(reviewed) {
     @filed[town] = reviewed
@@ -405,9 +374,19 @@ fn Model.pledge(edit self, spot: Spot, line: Goods, goods: Goods, quantity: Int)
   }
 }
 
+fn Model.withdraw(edit self, which: Size) {
+  edit promise = @promises[which]
+  expect agency().post("/pledges/{promise.id}/withdrawal", "").status() == 200
+  promise.unshipped = 0
+}
+
+fn Model.wait_40_hours(edit self) {
+  move_clock(40h)
+  for edit promise in @promises { promise.lapses_in_hours -= 40 }
+}
+
 fn Model.ship(edit self, which: Size, quantity: Int) {
-  if @promises.is_empty() { return }
-  edit promise = @promises[which % @promises.size]
+  edit promise = @promises[which]
   reply = send_shipment(agency(), promise.id, quantity)
   is_allowed = promise.lapses_in_hours > 0 and quantity <= promise.unshipped
   expect reply.status() == if is_allowed { 201 } else { 409 }
@@ -449,48 +428,23 @@ fn Model.settle(edit self, take next: Model, reply: Reply) {
   }
 }
 
-fn Model.take_step(edit self, action: Action) {
-  match action {
-    :ask(spot, asked, said) => @ask(spots[spot], asked, said)
-    :review(spot, said) => @review(@town_around(spots[spot]), said)
-    :pledge(spot, line, goods, few) =>
-      @pledge(spots[spot], line, goods, if goods == :water { few * 5 + 1 } else { few + 1 })
-    :ship(which, few) => @ship(which, few + 1)
-    :confirm(which, lost) => if not @loads.is_empty() {
-      var next = copy self
-      edit load = next.loads[which % @loads.size]
-      arrived = max(load.quantity - lost / 3, 0)
-      load.arrived = arrived
-      reply = send_delivery(agency(), load.id, arrived)
-      @settle(next, reply)
-    }
-    :transfer(from, to, goods, few) => @transfer(spots[from], spots[to], goods, few + 1)
-    :arrive(which, lost) => if not @transfers.is_empty() {
-      var next = copy self
-      edit transfer = next.transfers[which % @transfers.size]
-      arrived = max(transfer.load.quantity - lost / 3, 0)
-      transfer.load.arrived = arrived
-      reply = send_arrival(agency(), transfer.load.id, arrived)
-      if transfer.is_cancelled { expect reply.status() == 409 } else { @settle(next, reply) }
-    }
-    :cancel(which) => if not @transfers.is_empty() {
-      var next = copy self
-      edit transfer = next.transfers[which % @transfers.size]
-      transfer.is_cancelled = true
-      reply = send_cancellation(agency(), transfer.load.id)
-      @settle(next, reply)
-    }
-    :withdraw(which) => if not @promises.is_empty() {
-      edit promise = @promises[which % @promises.size]
-      expect agency().post("/pledges/{promise.id}/withdrawal", "").status() == 200
-      promise.unshipped = 0
-    }
-    :move(spot, to_tanauan) => @move(spots[spot].site, if to_tanauan { :tanauan } else { :palo })
-    :wait_40_hours => {
-      move_clock(40h)
-      for edit promise in @promises { promise.lapses_in_hours -= 40 }
-    }
-  }
+fn Model.confirm_shipment(edit self, which: Size, arrived: Int) {
+  var next = copy self
+  next.loads[which].arrived = arrived
+  @settle(next, send_delivery(agency(), @loads[which].id, arrived))
+}
+
+fn Model.confirm_transfer(edit self, which: Size, arrived: Int) {
+  var next = copy self
+  next.transfers[which].load.arrived = arrived
+  reply = send_arrival(agency(), @transfers[which].load.id, arrived)
+  if @transfers[which].is_cancelled { expect reply.status() == 409 } else { @settle(next, reply) }
+}
+
+fn Model.cancel(edit self, which: Size) {
+  var next = copy self
+  next.transfers[which].is_cancelled = true
+  @settle(next, send_cancellation(agency(), @transfers[which].load.id))
 }
 
 // ## What's published
@@ -602,169 +556,328 @@ fn Model.check(self) {
   }
 }
 
-// Few random runs would get as far as a delivery, so each begins with goods on the way to every
+// ## Written runs
+
+// Each number is the quantity that's sent to the server. A step about a pledge, a shipment or a
+// transfer means the latest one to that place, or between those two.
+type Step =
+  | ask(Spot, Asked, List<Said>)
+  | review(Spot, List<Said>)
+  | pledge(Int, Goods, to: Spot, line: Goods)
+  | withdraw_pledge(to: Spot)
+  | ship(Int, to: Spot)
+  | confirm_shipment(Int, to: Spot)
+  | transfer(Int, Goods, from: Spot, to: Spot)
+  | confirm_transfer(Int, from: Spot, to: Spot)
+  | cancel_transfer(from: Spot, to: Spot)
+  | move(Site, to: Site)
+  | wait_40_hours
+  | refused(Step)
+
+fn Model.latest_promise(self, to: Spot) -> Size {
+  @promises.find_last_where(promise => promise.spot == to) else panic("it has had a pledge")
+}
+
+fn Model.latest_load(self, to: Spot) -> Size {
+  @loads.find_last_where(load => load.spot == to) else panic("it has had a shipment")
+}
+
+fn Model.latest_transfer(self, from: Spot, to: Spot) -> Size {
+  @transfers.find_last_where(each => each.from == from and each.load.spot == to)
+    else panic("they've had a transfer")
+}
+
+fn Model.take_step(edit self, step: Step) {
+  match step {
+    :ask(spot, asked, said) => @ask(spot, asked, said)
+    :review(town, said) => @review(town, said)
+    :pledge(quantity, goods, to, line) => @pledge(to, line, goods, quantity)
+    :withdraw_pledge(to) => @withdraw(@latest_promise(to))
+    :ship(quantity, to) => @ship(@latest_promise(to), quantity)
+    :confirm_shipment(arrived, to) => @confirm_shipment(@latest_load(to), arrived)
+    :transfer(quantity, goods, from, to) => @transfer(from, to, goods, quantity)
+    :confirm_transfer(arrived, from, to) => @confirm_transfer(@latest_transfer(from, to), arrived)
+    :cancel_transfer(from, to) => @cancel(@latest_transfer(from, to))
+    :move(site, to) => @move(site, to)
+    :wait_40_hours => @wait_40_hours()
+    :refused(attempt) => {
+      before = copy self
+      @take_step(attempt)
+      expect self == before
+    }
+  }
+}
+
+// Few drawn runs would get as far as a delivery, so every run begins with goods on the way to each
 // place in one town, and to one in the other town and in the other disaster.
-const opening: List<Action> = [
-  :ask(1, Asked { water: 3, kits: 4, packs: 3 }, []),
-  :ask(2, Asked { rice: 2, kits: 5 }, []),
-  :ask(0, Asked { water: 4, rice: 3, kits: 9, packs: 6 }, [
-    Said { village: 0, goods: :family_pack, included: 1, separate: 0 },
-    Said { village: 0, goods: :water, included: 5, separate: 9 },
-    Said { village: 1, goods: :kit, included: 3, separate: 2 },
+const opening: List<Step> = [
+  :ask(baras, Asked { water: 9, kits: 4, packs: 1 }, []),
+  :ask(cogon, Asked { rice: 2, kits: 5 }, []),
+  :ask(palo, Asked { water: 12, rice: 3, kits: 9, packs: 2 }, [
+    Said { village: :baras, goods: :family_pack, included: 1, separate: 0 },
+    Said { village: :baras, goods: :water, included: 5, separate: 9 },
+    Said { village: :cogon, goods: :kit, included: 3, separate: 2 },
   ]),
-  :ask(4, Asked { water: 5, kits: 2 }, []),
-  :ask(6, Asked { water: 2, rice: 4, kits: 3 }, []),
-  :pledge(1, :water, :kit, 8),
-  :pledge(2, :kit, :kit, 3),
-  :pledge(0, :kit, :family_pack, 1),
-  :pledge(4, :kit, :water, 2),
-  :pledge(6, :rice, :kit, 2),
-  :ship(0, 5),
-  :ship(1, 2),
-  :ship(2, 0),
-  :ship(3, 3),
-  :ship(4, 0),
+  :ask(calogcog, Asked { water: 15, kits: 2 }, []),
+  :ask(baras_in_rai, Asked { water: 6, rice: 4, kits: 3 }, []),
+  :pledge(9, :kit, to: baras, line: :water),
+  :pledge(4, :kit, to: cogon, line: :kit),
+  :pledge(2, :family_pack, to: palo, line: :kit),
+  :pledge(11, :water, to: calogcog, line: :kit),
+  :pledge(3, :kit, to: baras_in_rai, line: :rice),
+  :ship(6, to: baras),
+  :ship(3, to: cogon),
+  :ship(1, to: palo),
+  :ship(4, to: calogcog),
+  :ship(1, to: baras_in_rai),
 ]
 
-fn check_after_each(actions: [Action], before: [Action] = []) {
+// Baras, Palo and Calogcog have had their shipments. Cogon has sent on most of what a transfer
+// brought it, and two other transfers are on the road.
+const goods_sent_on: List<Step> = [
+  :confirm_shipment(6, to: baras),
+  :confirm_shipment(1, to: palo),
+  :confirm_shipment(4, to: calogcog),
+  :transfer(2, :kit, from: baras, to: cogon),
+  :confirm_transfer(2, from: baras, to: cogon),
+  :transfer(5, :water, from: cogon, to: calogcog),
+  :transfer(9, :water, from: palo, to: baras),
+  :transfer(2, :water, from: calogcog, to: palo),
+]
+
+// Baras has then left for Tanauan with goods on the way to it, and Calogcog for Palo.
+const villages_swapped: List<Step> = goods_sent_on + [
+  :ask(palo, Asked { water: 12, rice: 3, kits: 9 }, []),
+  :move(:baras, to: :tanauan),
+  :move(:calogcog, to: :palo),
+]
+
+// Returns the model once the opening and then these steps have been taken, on an empty server.
+fn begin_run(before: [Step]) -> Model {
+  set_up_world()
+  var model = Model {}
+  for step in opening { model.take_step(step) }
+  expect model.filed.size == 5 and model.loads.size == 5
+  for step in before { model.take_step(step) }
+  expect model.transfers.size == before.count(step => step is :transfer(_, _, _, _))
+  model.check()
+  model
+}
+
+fn check_steps(steps: [Step], before: [Step] = []) {
   with_server(() => {
-    set_up_world()
-    var model = Model {}
-    for action in opening { model.take_step(action) }
-    expect model.filed.size == 5 and model.loads.size == 5
-    for action in before { model.take_step(action) }
-    expect model.transfers.size == before.count(action => action is :transfer(_, _, _, _))
-    model.check()
-    for action in actions {
-      model.take_step(action)
+    var model = begin_run(before)
+    for step in steps {
+      model.take_step(step)
       model.check()
     }
   })
 }
 
-test "the advisory agrees with a list of every unit of need" (actions: Actions) {
-  set_time_limit(5m)
-  check_after_each(actions)
-}
-
-// A quick run of the tests only draws a few lists, so this one has each kind of step.
-test "it agrees through deliveries, reviews, revisions and lapses" {
-  check_after_each([
-    :confirm(0, 0),
-    :confirm(2, 0),
-    :confirm(3, 3),
-    :review(0, [Said { village: 0, goods: :kit, included: 9, separate: 5 }]),
-    :review(0, [Said { village: 1, goods: :family_pack, included: 3, separate: 0 }]),
-    :review(0, [Said { village: 1, goods: :rice, included: 0, separate: 0 }]),
-    :ask(3, Asked { kits: 5 }, [Said { village: 0, goods: :water, included: 9, separate: 2 }]),
-    :ask(5, Asked { rice: 9 }, [Said { village: 1, goods: :rice, included: 4, separate: 0 }]),
-    :ask(1, Asked { rice: 4 }, []),
-    :pledge(1, :rice, :water, 0),
-    :pledge(1, :water, :water, 0),
-    :pledge(3, :kit, :rice, 9),
-    :pledge(3, :kit, :rice, 0),
+// A quick run of the tests only draws a few lists, so these three have each kind of step.
+test "the advisory agrees through deliveries, reviews, revisions and lapses" {
+  check_steps([
+    :confirm_shipment(6, to: baras),
+    :confirm_shipment(1, to: palo),
+    :confirm_shipment(3, to: calogcog),
+    :review(palo, [Said { village: :baras, goods: :kit, included: 9, separate: 5 }]),
+    :refused(:review(palo, [
+      Said { village: :cogon, goods: :family_pack, included: 3, separate: 0 },
+    ])),
+    :review(palo, [Said { village: :cogon, goods: :rice, included: 0, separate: 0 }]),
+    :ask(tanauan, Asked { kits: 5 }, [
+      Said { village: :calogcog, goods: :water, included: 9, separate: 2 },
+    ]),
+    :ask(palo_in_rai, Asked { rice: 9 }, [
+      Said { village: :cogon, goods: :rice, included: 4, separate: 0 },
+    ]),
+    :ask(baras, Asked { rice: 4 }, []),
+    :refused(:pledge(1, :water, to: baras, line: :rice)),
+    :refused(:pledge(1, :water, to: baras, line: :water)),
+    :pledge(10, :rice, to: tanauan, line: :kit),
+    :refused(:pledge(1, :rice, to: tanauan, line: :kit)),
     :wait_40_hours,
-    :withdraw(1),
-    :ask(0, Asked { water: 2 }, []),
+    :withdraw_pledge(to: cogon),
+    :ask(palo, Asked { water: 6 }, []),
     :wait_40_hours,
-    :ship(0, 0),
-    :ask(4, Asked {}, []),
+    :refused(:ship(1, to: baras)),
+    :ask(calogcog, Asked {}, []),
   ])
 }
 
-// Every place in Palo then holds goods, and Cogon has sent on most of what a transfer brought it.
-const goods_sent_on: List<Action> = [
-  :confirm(0, 0),
-  :confirm(2, 0),
-  :confirm(3, 0),
-  :transfer(1, 2, :kit, 1),
-  :arrive(0, 0),
-  :transfer(2, 4, :water, 4),
-  :transfer(0, 1, :water, 8),
-  :transfer(4, 0, :water, 1),
-]
-
-test "it agrees while goods are sent from place to place" (actions: Actions) {
-  set_time_limit(5m)
-  check_after_each(actions, before: goods_sent_on)
-}
-
 test "it agrees through transfers, their losses, corrections and cancellations" {
-  actions: List<Action> = [
-    :arrive(0, 3),
-    :cancel(0),
-    :transfer(0, 1, :family_pack, 0),
-    :transfer(1, 6, :water, 0),
-    :transfer(1, 4, :kit, 3),
-    :transfer(1, 4, :kit, 1),
-    :confirm(0, 9),
-    :confirm(0, 6),
-    :arrive(2, 6),
-    :arrive(4, 0),
-    :ask(1, Asked {}, []),
-    :transfer(0, 1, :rice, 0),
-    :transfer(1, 0, :water, 9),
+  steps: List<Step> = [
+    :refused(:confirm_transfer(1, from: baras, to: cogon)),
+    :refused(:cancel_transfer(from: baras, to: cogon)),
+    :refused(:transfer(1, :family_pack, from: palo, to: baras)),
+    :refused(:transfer(1, :water, from: baras, to: baras_in_rai)),
+    :transfer(4, :kit, from: baras, to: calogcog),
+    :refused(:transfer(2, :kit, from: baras, to: calogcog)),
+    :refused(:confirm_shipment(3, to: baras)),
+    :refused(:confirm_shipment(4, to: baras)),
+    :confirm_transfer(7, from: palo, to: baras),
+    :confirm_transfer(4, from: baras, to: calogcog),
+    :ask(baras, Asked {}, []),
+    :refused(:transfer(1, :rice, from: palo, to: baras)),
+    :refused(:transfer(10, :water, from: baras, to: palo)),
     :wait_40_hours,
-    :cancel(1),
-    :arrive(1, 0),
-    :cancel(0),
-    :ask(0, Asked {}, []),
+    :cancel_transfer(from: cogon, to: calogcog),
+    :refused(:confirm_transfer(5, from: cogon, to: calogcog)),
+    :cancel_transfer(from: baras, to: cogon),
+    :ask(palo, Asked {}, []),
   ]
 
-  check_after_each(actions, before: goods_sent_on)
-}
-
-// Baras has left for Tanauan with goods on the way to it and from it, and Calogcog for Palo.
-const villages_swapped: List<Action> = goods_sent_on + [
-  :ask(0, Asked { water: 4, rice: 3, kits: 9 }, []),
-  :move(1, to_tanauan: true),
-  :move(4, to_tanauan: false),
-]
-
-test "it agrees while villages are moved from town to town" (actions: Actions) {
-  set_time_limit(5m)
-  check_after_each(actions, before: villages_swapped)
+  check_steps(steps, before: goods_sent_on)
 }
 
 test "it agrees through moves, their refusals, and the overlaps that they allow" {
-  actions: List<Action> = [
-    :move(0, to_tanauan: true),
-    :review(0, [Said { village: 9, goods: :water, included: 1, separate: 0 }]),
-    :ask(3, Asked { kits: 5 }, [Said { village: 0, goods: :kit, included: 4, separate: 2 }]),
-    :move(1, to_tanauan: false),
-    :move(1, to_tanauan: true),
-    :arrive(2, 0),
-    :ship(0, 1),
-    :confirm(5, 0),
-    :ask(5, Asked { rice: 9 }, [Said { village: 0, goods: :rice, included: 0, separate: 0 }]),
-    :move(2, to_tanauan: true),
-    :review(5, []),
-    :move(2, to_tanauan: true),
-    :move(4, to_tanauan: true),
-    :review(3, [Said { village: 0, goods: :kit, included: 0, separate: 0 }]),
-    :move(1, to_tanauan: false),
-    :ask(3, Asked { kits: 1 }, []),
-    :move(1, to_tanauan: false),
+  steps: List<Step> = [
+    :refused(:move(:palo, to: :tanauan)),
+    :refused(:review(palo, [Said { village: :baras, goods: :water, included: 1, separate: 0 }])),
+    :ask(tanauan, Asked { kits: 5 }, [
+      Said { village: :baras, goods: :kit, included: 4, separate: 2 },
+    ]),
+    :refused(:move(:baras, to: :palo)),
+    :move(:baras, to: :tanauan),
+    :confirm_transfer(9, from: palo, to: baras),
+    :ship(2, to: baras),
+    :confirm_shipment(2, to: baras),
+    :ask(palo_in_rai, Asked { rice: 9 }, [
+      Said { village: :cogon, goods: :rice, included: 0, separate: 0 },
+    ]),
+    :refused(:move(:cogon, to: :tanauan)),
+    :review(palo_in_rai, []),
+    :move(:cogon, to: :tanauan),
+    :move(:calogcog, to: :tanauan),
+    :review(tanauan, [Said { village: :baras, goods: :kit, included: 0, separate: 0 }]),
+    :refused(:move(:baras, to: :palo)),
+    :ask(tanauan, Asked { kits: 1 }, []),
+    :move(:baras, to: :palo),
     :wait_40_hours,
     :wait_40_hours,
-    :pledge(1, :water, :water, 0),
+    :pledge(1, :water, to: baras, line: :water),
   ]
 
-  check_after_each(actions, before: villages_swapped)
+  check_steps(steps, before: villages_swapped)
+}
+
+// ## Drawn runs
+
+// Every number is drawn small, and is then scaled or used as a position in a list.
+type Few = Int where 0 <= it <= 9
+
+// Most of what happens is in one town, so that it piles up.
+const drawn_spots: List<Spot> = spots + [palo, baras, cogon]
+
+data DrawnAsked { water: Few, rice: Few, kits: Few, packs: Few }
+
+fn DrawnAsked.asked(self) -> Asked {
+  Asked { water: @water * 3, rice: @rice, kits: @kits, packs: @packs / 3 }
+}
+
+data DrawnSaid { village: Few, goods: Goods, included: Few?, separate: Few? }
+type DrawnSayings = List<DrawnSaid> where it.size <= 3
+
+// Each is mostly about one of the town's own villages, and otherwise Baras, wherever that is.
+fn Model.said_by(self, spot: Spot, drawn: [DrawnSaid]) -> List<Said> {
+  if not spot.site.is_town() { return [] }
+  own = @villages(spot.site)
+  drawn.map(each => Said {
+    village: if each.village == 9 or own.is_empty() {
+      :baras
+    } else {
+      own[each.village % own.size]
+    },
+    goods: each.goods,
+    included: each.included.map(few => Int(few)),
+    separate: each.separate.map(few => Int(few)),
+  })
+}
+
+// `spot`, `from` and `to` are positions in `drawn_spots`. `which` picks any of the pledges,
+// shipments or transfers so far.
+type Draw =
+  | ask(spot: Few, asked: DrawnAsked, said: DrawnSayings)
+  | review(spot: Few, said: DrawnSayings)
+  | pledge(spot: Few, line: Goods, goods: Goods, size: Few)
+  | ship(which: Few, size: Few)
+  | confirm_shipment(which: Few, loss: Few)
+  | withdraw_pledge(which: Few)
+  | wait_40_hours
+  | transfer(from: Few, to: Few, goods: Goods, size: Few)
+  | confirm_transfer(which: Few, loss: Few)
+  | cancel_transfer(which: Few)
+  | move(spot: Few, to_tanauan: Bool)
+
+type Draws = List<Draw> where it.size <= 16
+
+fn Load.after_loss(self, loss: Few) -> Int { max(@quantity - loss / 3, 0) }
+
+fn Model.take_draw(edit self, draw: Draw) {
+  match draw {
+    :ask(spot, asked, said) =>
+      @ask(drawn_spots[spot], asked.asked(), @said_by(drawn_spots[spot], said))
+    :review(spot, said) => {
+      town = @town_around(drawn_spots[spot])
+      @review(town, @said_by(town, said))
+    }
+    :pledge(spot, line, goods, size) =>
+      @pledge(drawn_spots[spot], line, goods, if goods == :water { size * 5 + 1 } else { size + 1 })
+    :ship(which, size) => @ship(which % @promises.size, size + 1)
+    :confirm_shipment(which, loss) => {
+      at = which % @loads.size
+      @confirm_shipment(at, @loads[at].after_loss(loss))
+    }
+    :withdraw_pledge(which) => @withdraw(which % @promises.size)
+    :wait_40_hours => @wait_40_hours()
+    :transfer(from, to, goods, size) =>
+      @transfer(drawn_spots[from], drawn_spots[to], goods, size + 1)
+    :confirm_transfer(which, loss) => if not @transfers.is_empty() {
+      at = which % @transfers.size
+      @confirm_transfer(at, @transfers[at].load.after_loss(loss))
+    }
+    :cancel_transfer(which) => if not @transfers.is_empty() { @cancel(which % @transfers.size) }
+    :move(spot, to_tanauan) =>
+      @move(drawn_spots[spot].site, if to_tanauan { :tanauan } else { :palo })
+  }
+}
+
+fn check_draws(draws: [Draw], before: [Step] = []) {
+  with_server(() => {
+    var model = begin_run(before)
+    for draw in draws {
+      model.take_draw(draw)
+      model.check()
+    }
+  })
+}
+
+test "the advisory agrees with a list of every unit of need" (draws: Draws) {
+  set_time_limit(5m)
+  check_draws(draws)
+}
+
+test "it agrees while goods are sent from place to place" (draws: Draws) {
+  set_time_limit(5m)
+  check_draws(draws, before: goods_sent_on)
+}
+
+test "it agrees while villages are moved from town to town" (draws: Draws) {
+  set_time_limit(5m)
+  check_draws(draws, before: villages_swapped)
 }
 
 // Palo says something of Baras or of Cogon.
 type Bit = Int where 0 <= it <= 1
-data Remark { village: Bit, is_kit: Bool, included: Bit?, separate: Bit? }
+data Remark { is_of_cogon: Bool, is_kit: Bool, included: Bit?, separate: Bit? }
 type Remarks = List<Remark> where it.size <= 2
 
 fn Remark.said(self) -> Said {
-  goods: Goods = if @is_kit { :kit } else { :water }
   Said {
-    village: @village,
-    goods,
-    included: @included.map(bit => Few(bit)),
-    separate: @separate.map(bit => Few(bit)),
+    village: if @is_of_cogon { :cogon } else { :baras },
+    goods: if @is_kit { :kit } else { :water },
+    included: @included.map(bit => Int(bit)),
+    separate: @separate.map(bit => Int(bit)),
   }
 }
 
@@ -779,14 +892,14 @@ test "a village may leave just when none of its need can be in its old town's li
     set_up_world()
     var model = Model {}
     asked = Asked { kits: 9 }
-    for spot in [0, 5] { model.ask(spots[spot], asked, []) }
+    for town in [palo, palo_in_rai] { model.ask(town, asked, []) }
     for turn in turns {
-      palo = spots[if turn.is_in_rai { 5 } else { 0 }]
+      speaker = if turn.is_in_rai { palo_in_rai } else { palo }
       said = turn.remarks.map(remark => remark.said())
-      if turn.sends_lines { model.ask(palo, asked, said) } else { model.review(palo, said) }
+      if turn.sends_lines { model.ask(speaker, asked, said) } else { model.review(speaker, said) }
       if turn.then_takes_back {
-        zeros = Said { village: 0, goods: :kit, included: 0, separate: 0 }
-        for spot in [0, 5] { model.review(spots[spot], [zeros]) }
+        zeros = Said { village: :baras, goods: :kit, included: 0, separate: 0 }
+        for town in [palo, palo_in_rai] { model.review(town, [zeros]) }
       }
 
       for town in [Site.tanauan, :palo] { model.move(:baras, town) }
@@ -801,8 +914,8 @@ test "a review changes only the figures that it gives" (reviews: Reviews) {
   with_server(() => {
     set_up_world()
     var model = Model {}
-    at_first = [Said { village: 0, goods: :kit, included: 2, separate: 3 }]
-    model.ask(spots[0], Asked { kits: 9 }, at_first)
-    for remarks in reviews { model.review(spots[0], remarks.map(remark => remark.said())) }
+    at_first = [Said { village: :baras, goods: :kit, included: 2, separate: 3 }]
+    model.ask(palo, Asked { kits: 9 }, at_first)
+    for remarks in reviews { model.review(palo, remarks.map(remark => remark.said())) }
   })
 }
