@@ -7,10 +7,11 @@ import os
 import sys
 
 sys.path.append(os.path.join(os.path.dirname(__file__), "../test"))
-from full_size import add_request, call, send, with_servers
-from largest_city import as_lines, pledge, totals
-from last_mile import transfer
-from seeds import add_disaster, add_items, add_town, sql_unchecked
+from helpers import routes
+from helpers.routes import as_lines
+from helpers.seeds import add_disaster, add_items, add_town, sql_unchecked
+from helpers.servers import call, in_turn, outcomes, send, with_servers
+from helpers.steps import add_request, totals
 
 ITEMS = [f"i{n}" for n in range(1000)]
 KITS = {f"kit{n}": ITEMS[50 * n : 50 * n + 50] for n in range(20)}
@@ -25,7 +26,7 @@ def most_rows_ever_served():
     status, page = send("GET", f"/disasters/{disaster}/advisory")
     assert (status, page.count(b'"can_receive"')) == (200, 5_800_000)
     assert set(totals(disaster).values()) == {5800}
-    assert pledge(requests[villages[0]], "kit0", 1) == 201
+    assert outcomes(in_turn(routes.pledge(requests[villages[0]], "kit0", 1))) == [201]
 
 
 def longest_to_work_out():
@@ -46,8 +47,8 @@ def longest_to_work_out():
 
     assert set(totals(disaster, "transferred_out").values()) == {600_000}
     village, pack = requests[villages[0]], min(ALIKE)
-    assert pledge(village, pack, 1) == 201
-    call(*transfer(village, own, pack, 1))
+    assert outcomes(in_turn(routes.pledge(village, pack, 1))) == [201]
+    call(*routes.transfer(village, own, pack, 1))
 
 
 def main():

@@ -4,11 +4,13 @@
     DATA=$(mktemp -d) PORT=8090 PROGRAM=tmp/main kit/bin/with-database slow/pile_of_pledges.py
 """
 import os
-import subprocess
 import sys
 
 sys.path.append(os.path.join(os.path.dirname(__file__), "../test"))
-from full_size import add_request, call, with_servers
+from helpers import routes
+from helpers.seeds import sql_unchecked
+from helpers.servers import call, with_servers
+from helpers.steps import add_request
 
 
 def pile_of_pledges():
@@ -18,17 +20,13 @@ def pile_of_pledges():
     town = call("POST", "/places", {"name": "Palo"})["id"]
     request = add_request(town, [{"item": "water", "quantity": 5}])
 
-    # The routes would take too long, and so would checking the database's rules for each row.
-    pile = f"""
-        alter table pledge disable trigger user;
+    sql_unchecked(["pledge"], f"""
         insert into pledge (request_id, donor_id, line, item, quantity, lapses_at, is_withdrawn)
         select {request}, 1, 'water', 'water', 1, now() - n * interval '1 ms', true
-        from generate_series(1, 1500000) n;
-        alter table pledge enable trigger user
-    """
-    subprocess.run(["psql", "-qc", pile, os.environ["DATABASE_URL"]], check=True)
+        from generate_series(1, 1500000) n
+    """)
 
-    call("POST", "/pledges", {"request_id": request, "line": "water", "quantity": 2})
+    call(*routes.pledge(request, "water", 2))
     [report] = call("GET", "/disasters/1/advisory")["towns"]
     assert report["totals"][0]["open"] == 3
     assert call("GET", "/disasters/1/totals")["totals"] == report["totals"]

@@ -9,10 +9,9 @@ import sys
 from concurrent.futures import ThreadPoolExecutor
 
 sys.path.append(os.path.join(os.path.dirname(__file__), "../test"))
-import full_size
-from full_size import call, with_servers
-from largest_city import published
-from seeds import add_disaster, add_items, add_town, sql_unchecked, vacuum_and_analyze
+from helpers.seeds import add_disaster, add_items, add_town, sql_unchecked, vacuum_and_analyze
+from helpers.servers import call, time_limit, with_servers
+from helpers.steps import published
 
 ITEMS = [f"i{n:02}" for n in range(20)]
 
@@ -35,14 +34,13 @@ def main():
     """)
     vacuum_and_analyze()
 
-    full_size.seconds_to_answer = 10
-    with ThreadPoolExecutor(2) as pool:
+    with time_limit(10), ThreadPoolExecutor(2) as pool:
         for shown in pool.map(published, [disaster] * 2):
             assert [town["town_id"] for town in shown] == [town for town, _ in towns]
 
     # The totals add up all ten towns in one call, so they get longer than a page does.
-    full_size.seconds_to_answer = 20
-    first = call("GET", f"/disasters/{disaster}/totals")["totals"][0]
+    with time_limit(20):
+        first = call("GET", f"/disasters/{disaster}/totals")["totals"][0]
     expected = {"need": 5_010_000, "received": 200_000, "transferred_in": 100_000, "delivered": 110_000, "surplus": 90_000}
     assert {column: first[column] for column in expected} == expected
 

@@ -8,10 +8,9 @@ import os
 import sys
 
 sys.path.append(os.path.join(os.path.dirname(__file__), "../test"))
-import full_size
-from full_size import with_servers
-from settled_city import before_and_after, pledge_and_read
+from helpers.servers import time_limit, with_servers
+from helpers.settling import before_and_after, pledge_and_read
 
-full_size.seconds_to_answer = 10
-before, after = before_and_after(897, lambda settled: with_servers(lambda: pledge_and_read(settled, 16)))
+with time_limit(10):
+    before, after = before_and_after(897, lambda settled: with_servers(lambda: pledge_and_read(settled, 16)))
 assert all(now < 2 * then + 0.5 for then, now in zip(before, after)), (before, after)

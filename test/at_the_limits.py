@@ -1,8 +1,11 @@
 #!/usr/bin/env python3
-"""Runs the built server on a town that's at every limit at once, with the longest texts and numbers."""
-from full_size import MOST, add_request, call, with_servers
-from largest_city import as_lines, includes, pages, pledge, rows_in, totals
-from seeds import add_disaster, add_items, add_town
+"""Runs the built server on towns that have the most overlaps and the most rows, with the longest texts and numbers.
+It ends with a town that has more rows than that."""
+from helpers import routes
+from helpers.routes import MOST, as_lines, includes
+from helpers.seeds import add_disaster, add_items, add_town
+from helpers.servers import call, in_turn, outcomes, with_servers
+from helpers.steps import add_request, pages, rows_in, totals
 
 ITEMS = [f"item_{n:035}" for n in range(250)]
 PACKS = {f"pack_{n}": ITEMS[50 * n : 50 * n + 50] for n in range(5)}
@@ -49,7 +52,8 @@ def most_rows():
     for town in (first, second):
         assert (rows_in(town), len(town["for_review"])) == (200_000, 199_750 + 50_000)
     assert totals(disaster) == dict(zip(ITEMS, [2000 * MOST] * 150 + [1998 * MOST] * 50 + [2 * MOST] * 50))
-    assert [pledge(requests[towns[0][1][2]], "pack_0", quantity) for quantity in (MOST, 1)] == [201, 409]
+    pledges = [routes.pledge(requests[towns[0][1][2]], "pack_0", quantity) for quantity in (MOST, 1)]
+    assert outcomes(in_turn(*pledges)) == [201, "more_than_open"]
 
 
 def larger_town():
@@ -59,7 +63,7 @@ def larger_town():
     [[town]] = pages(disaster)
     assert rows_in(town) == 538_200
     assert set(totals(disaster).values()) == {897}
-    assert pledge(requests[villages[0]], "kit0", 1) == 201
+    assert outcomes(in_turn(routes.pledge(requests[villages[0]], "kit0", 1))) == [201]
 
 
 def main():

@@ -1,8 +1,9 @@
 #!/usr/bin/env python3
 """A page of the advisory never has more of anything than one town at the limit, and ends no sooner than that needs."""
-from full_size import MOST, with_servers
-from largest_city import pages
-from seeds import add_disaster, add_items, add_town, sql_unchecked
+from helpers.routes import MOST
+from helpers.seeds import add_disaster, add_items, add_town, sql_unchecked
+from helpers.servers import with_servers
+from helpers.steps import pages
 
 # How many each of the first towns has, so that just three fit on a page.
 COUNTS = [1, 0, 199_999, 1]

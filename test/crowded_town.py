@@ -1,9 +1,10 @@
 #!/usr/bin/env python3
 """Runs the built server on a town with about 200,000 each of rows, requests, lines, pledges, shipments and transfers."""
-from full_size import add_request, call, send, with_servers
-from largest_city import as_lines, includes, pledge, published, rows_in, totals
-from last_mile import arrival, donate, outcomes, transfer
-from seeds import add_items, add_town, sql, sql_unchecked
+from helpers import routes
+from helpers.routes import as_lines, includes
+from helpers.seeds import add_items, add_town, sql, sql_unchecked
+from helpers.servers import call, in_turn, outcomes, with_servers
+from helpers.steps import add_request, donate, published, rows_in, totals
 
 KIT = [f"item_{n:035}" for n in range(50)]
 VILLAGES = 199_950
@@ -37,17 +38,17 @@ def main():
     sql("analyze request, line, overlap, pledge, shipment, transfer")
     assert totals(disaster, "in_transit") == {**dict.fromkeys(KIT, 0), KIT[0]: 2 * VILLAGES}
     village = villages[0]
-    assert pledge(village, KIT[0], 97) == 201
-    assert outcomes([send(*transfer(own, village, "kit", 99))]) == ["more_than_needed"]
-    there = call(*transfer(own, village, "kit", 98))["id"]
-    call(*arrival(there, 98))
-    back = call(*transfer(village, own, "kit", 1))["id"]
-    assert outcomes([send("POST", f"/transfers/{there}/cancellation")]) == ["already_sent_on"]
-    call("POST", f"/transfers/{back}/cancellation")
+    assert outcomes(in_turn(routes.pledge(village, KIT[0], 97))) == [201]
+    assert outcomes(in_turn(routes.transfer(own, village, "kit", 99))) == ["more_than_needed"]
+    there = call(*routes.transfer(own, village, "kit", 98))["id"]
+    call(*routes.arrival(there, 98))
+    back = call(*routes.transfer(village, own, "kit", 1))["id"]
+    assert outcomes(in_turn(routes.cancellation(there))) == ["already_sent_on"]
+    call(*routes.cancellation(back))
     assert [each["id"] for each in call("GET", f"/transfers?request_id={own}&status=cancelled")["items"]] == [back]
 
-    corrections = [("PUT", f"/shipments/{shipment}/delivery", {"quantity": VILLAGES + n}) for n in (97, 98)]
-    assert outcomes([send(*each) for each in corrections]) == ["already_sent_on", 200]
+    corrections = [routes.delivery(shipment, VILLAGES + n) for n in (97, 98)]
+    assert outcomes(in_turn(*corrections)) == ["already_sent_on", 200]
 
 
 with_servers(main)

@@ -1,61 +1,20 @@
 #!/usr/bin/env python3
 """Runs two copies of the built server on one database, with long lists and racing callers."""
 import json
-import os
-import subprocess
-import time
-import urllib.error
-import urllib.request
 from concurrent.futures import ThreadPoolExecutor
 
-TOKEN = "the-admin-token-for-tests"
-PORTS = [int(os.environ["PORT"]), int(os.environ["PORT"]) + 1]
-MOST = 1_000_000_000
+from helpers import routes
+from helpers.routes import MOST
+from helpers.servers import at_once, call, send, with_servers
+from helpers.steps import add_request, donate, published
+
 ITEMS = [f"item_{n:035}" for n in range(200)]
-seconds_to_answer = 60
-opener = urllib.request.build_opener(urllib.request.ProxyHandler({}))
-
-
-def send(method, path, body=None, copy=0, token=TOKEN):
-    request = urllib.request.Request(
-        f"http://127.0.0.1:{PORTS[copy]}{path}",
-        None if body is None else json.dumps(body).encode(),
-        {"authorization": f"Bearer {token}", "content-type": "application/json"},
-        method=method,
-    )
-    try:
-        with opener.open(request, timeout=seconds_to_answer) as reply:
-            return reply.status, reply.read()
-    except urllib.error.HTTPError as reply:
-        return reply.code, reply.read()
-
-
-def call(method, path, body=None):
-    status, reply = send(method, path, body)
-    assert status in (200, 201), (method, path, status, reply)
-    return json.loads(reply)
-
-
-def wait_until_up(copy):
-    for _ in range(300):
-        try:
-            if send("GET", "/healthz", copy=copy)[0] == 200:
-                return
-        except OSError:
-            pass
-        time.sleep(0.1)
-    raise TimeoutError("the server didn't start")
-
-
-def add_request(place, lines, overlaps=(), disaster=1):
-    body = {"disaster_id": disaster, "place_id": place, "lines": lines, "overlaps": overlaps}
-    return call("POST", "/requests", body)["id"]
 
 
 def largest_lists():
     """A town and 200 villages each ask for 200 items, and the town declares 10,000 overlaps."""
     town = call("POST", "/places", {"name": "Large"})["id"]
-    villages = [call("POST", "/places", {"name": f"V{n}", "town_id": town})["id"] for n in range(200)]
+    villages = [call(*routes.new_village(f"V{n}", town))["id"] for n in range(200)]
     lines = [{"item": item, "quantity": MOST} for item in ITEMS]
     for village in villages:
         add_request(village, lines)
@@ -71,10 +30,7 @@ def largest_lists():
     call("POST", f"/requests/{request}/reviews", {"replaces": 2, "overlaps": overlaps})
     assert len(call("GET", f"/requests/{request}")["overlaps"]) == 10_000
 
-    body = {"request_id": request, "line": ITEMS[0], "item": "pack", "quantity": 10_000}
-    pledge = call("POST", "/pledges", body)["id"]
-    shipment = call("POST", f"/pledges/{pledge}/shipments", {"quantity": 10_000})["id"]
-    call("PUT", f"/shipments/{shipment}/delivery", {"quantity": 10_000})
+    donate(request, ITEMS[0], 10_000, item="pack")
 
     [report] = call("GET", "/disasters/1/advisory")["towns"]
     assert len(report["for_review"]) == 200 * 150
@@ -85,24 +41,17 @@ def largest_lists():
 def racing_donors():
     """Forty pledges of 10 go to both copies at once, for a need of 100 that two places have listed."""
     town = call("POST", "/places", {"name": "Small"})["id"]
-    village = call("POST", "/places", {"name": "V", "town_id": town})["id"]
+    village = call(*routes.new_village("V", town))["id"]
     lines = [{"item": ITEMS[0], "quantity": 100}]
     overlaps = [{"village_id": village, "item": ITEMS[0], "included": 100}]
     requests = [add_request(village, lines), add_request(town, lines, overlaps)]
 
-    def pledge(n):
-        body = {"request_id": requests[n % 2], "line": ITEMS[0], "quantity": 10}
-        return send("POST", "/pledges", body, copy=n // 2 % 2)[0]
+    def try_pledge(n):
+        return send(*routes.pledge(requests[n % 2], ITEMS[0], 10), copy=n // 2 % 2)[0]
 
     with ThreadPoolExecutor(16) as pool:
-        statuses = sorted(pool.map(pledge, range(40)))
+        statuses = sorted(pool.map(try_pledge, range(40)))
     assert statuses == [201] * 10 + [409] * 30, statuses
-
-
-def at_once(*calls, token=TOKEN):
-    """Sends the calls to the two copies in turn, all at the same time."""
-    with ThreadPoolExecutor(len(calls)) as pool:
-        return list(pool.map(lambda n: send(*calls[n], copy=n % 2, token=token), range(len(calls))))
 
 
 def winner(replies, status):
@@ -115,20 +64,18 @@ def racing_at_each_step():
     """A hundred times over, four calls race to pledge a need, to ship it, and to confirm it."""
     for n in range(100):
         town = call("POST", "/places", {"name": f"Race {n}"})["id"]
-        village = call("POST", "/places", {"name": "V", "town_id": town})["id"]
+        village = call(*routes.new_village("V", town))["id"]
         lines = [{"item": ITEMS[0], "quantity": 10}]
         overlaps = [{"village_id": village, "item": ITEMS[0], "included": 10}]
         requests = [add_request(village, lines), add_request(town, lines, overlaps)]
 
-        bodies = [{"request_id": request, "line": ITEMS[0], "quantity": 10} for request in requests * 2]
-        pledge = winner(at_once(*[("POST", "/pledges", body) for body in bodies]), 201)
-        ship = ("POST", f"/pledges/{pledge['id']}/shipments", {"quantity": 6})
-        shipment = winner(at_once(*[ship] * 4), 201)["id"]
+        pledge = winner(at_once(*[routes.pledge(request, ITEMS[0], 10) for request in requests * 2]), 201)
+        shipment = winner(at_once(*[routes.shipment(pledge["id"], 6)] * 4), 201)["id"]
 
         place = village if pledge["request_id"] == requests[0] else town
         receiver = call("POST", "/accounts", {"name": "Rey", "role": "receiver", "place_id": place})
         token = call("POST", f"/accounts/{receiver['id']}/token")["token"]
-        counts = [("PUT", f"/shipments/{shipment}/delivery", {"quantity": count}) for count in range(4)]
+        counts = [routes.delivery(shipment, count) for count in range(4)]
         delivered = winner(at_once(*counts, token=token), 200)["delivered"]
 
         [total] = call("GET", f"/disasters/1/advisory?town_id={town}")["towns"][0]["totals"]
@@ -148,17 +95,13 @@ def many_large_towns():
     towns = [call("POST", "/places", {"name": f"Town {n}"})["id"] for n in range(10)]
     for town in towns:
         for n in range(200):
-            village = call("POST", "/places", {"name": f"V{n}", "town_id": town})["id"]
+            village = call(*routes.new_village(f"V{n}", town))["id"]
             add_request(village, lines, disaster=disaster)
 
     totals = call("GET", f"/disasters/{disaster}/totals")["totals"]
     assert [total["unmet"] for total in totals] == [2000] * 600
 
-    shown, after = [], ""
-    while after is not None:
-        page = call("GET", f"/disasters/{disaster}/advisory?after={after}")
-        shown += [(town["town_id"], len(town["places"])) for town in page["towns"]]
-        after = page.get("next")
+    shown = [(town["town_id"], len(town["places"])) for town in published(disaster)]
     assert shown == [(town, 200) for town in towns]
 
 
@@ -174,20 +117,4 @@ def main():
     many_large_towns()
 
 
-def with_servers(scene):
-    servers = [
-        subprocess.Popen([os.environ["PROGRAM"]], env={**os.environ, "PORT": str(port), "ADMIN_TOKEN": TOKEN})
-        for port in PORTS
-    ]
-    try:
-        wait_until_up(0)
-        wait_until_up(1)
-        return scene()
-    finally:
-        for server in servers:
-            server.terminate()
-            server.wait()
-
-
-if __name__ == "__main__":
-    with_servers(main)
+with_servers(main)

@@ -2,41 +2,14 @@
 """Runs the built server on Manila, which has 897 villages, with a catalog of 3,000 items."""
 import json
 
-import full_size
-from full_size import add_request, call, send, with_servers
-from seeds import add_disaster, add_items, add_town, sql
+from helpers import routes
+from helpers.routes import as_lines, includes
+from helpers.seeds import add_disaster, add_items, add_town, sql
+from helpers.servers import call, in_turn, outcomes, send, time_limit, with_servers
+from helpers.steps import add_request, pages, published, rows_in, totals
 
 ITEMS = [f"i{n}" for n in range(3000)]
 KITS = {f"kit{n}": ITEMS[50 * n : 50 * n + 50] for n in range(60)}
-
-
-def as_lines(quantities):
-    return [{"item": item, "quantity": quantity} for item, quantity in quantities.items()]
-
-
-def pages(disaster):
-    """Yields each page's towns."""
-    after = ""
-    while after is not None:
-        page = call("GET", f"/disasters/{disaster}/advisory?after={after}")
-        yield page["towns"]
-        after = page.get("next")
-
-
-def published(disaster):
-    return [town for page in pages(disaster) for town in page]
-
-
-def rows_in(town):
-    return sum(len(place["needs"]) for place in town["places"])
-
-
-def totals(disaster, column="need"):
-    return {total["item"]: total[column] for total in call("GET", f"/disasters/{disaster}/totals")["totals"]}
-
-
-def pledge(request, line, quantity):
-    return send("POST", "/pledges", {"request_id": request, "line": line, "quantity": quantity})[0]
 
 
 def one_village_asks_for_everything(manila, villages, palo):
@@ -46,7 +19,8 @@ def one_village_asks_for_everything(manila, villages, palo):
 
     assert [(town["town_id"], rows_in(town)) for town in published(disaster)] == [(manila, 3897), (palo, 1)]
     assert totals(disaster) == {"water": 89_800, **dict.fromkeys(ITEMS, 1)}
-    assert [pledge(requests[villages[1]], "water", quantity) for quantity in (100, 1)] == [201, 409]
+    pledges = [routes.pledge(requests[villages[1]], "water", quantity) for quantity in (100, 1)]
+    assert outcomes(in_turn(*pledges)) == [201, "more_than_open"]
 
 
 def each_village_asks_for_its_own(manila, villages):
@@ -59,10 +33,6 @@ def each_village_asks_for_its_own(manila, villages):
     assert totals(disaster) == {item: need + 1000 for item, need in needs.items()}
     [town] = published(disaster)
     assert [(doubt["reason"], doubt["at_stake"]) for doubt in town["for_review"]] == [("undeclared", 10)] * 17_940
-
-
-def includes(villages, item, quantity):
-    return [{"village_id": village, "item": item, "included": quantity} for village in villages]
 
 
 def city_includes_packs(manila, villages, pack, contents):
@@ -128,7 +98,6 @@ def many_small_towns():
 
 
 def main():
-    full_size.seconds_to_answer = 10
     add_items(["water"] + ITEMS, {**KITS, "family": ITEMS[:12]})
     manila, villages = add_town("Manila", 897)
     palo, _ = add_town("Palo", 0)
@@ -143,5 +112,5 @@ def main():
     one_overlap_too_many()
 
 
-if __name__ == "__main__":
+with time_limit(10):
     with_servers(main)

@@ -1,42 +1,21 @@
 #!/usr/bin/env python3
 """Runs two copies of the built server, with racing transfers and a city that supplies 897 villages."""
-import json
 from concurrent.futures import ThreadPoolExecutor
 
-import full_size
-from full_size import add_request, at_once, call, send, with_servers
-from largest_city import as_lines, includes, totals
-from seeds import add_disaster, add_items, add_town
+from helpers import routes
+from helpers.routes import as_lines, includes
+from helpers.seeds import add_disaster, add_items, add_town
+from helpers.servers import at_once, call, in_turn, outcomes, time_limit, with_servers
+from helpers.steps import add_request, donate, totals
 
 KIT = [f"i{n}" for n in range(50)]
-
-
-def donate(request, item, quantity):
-    """Returns the shipment."""
-    pledge = call("POST", "/pledges", {"request_id": request, "line": item, "quantity": quantity})["id"]
-    shipment = call("POST", f"/pledges/{pledge}/shipments", {"quantity": quantity})["id"]
-    call("PUT", f"/shipments/{shipment}/delivery", {"quantity": quantity})
-    return shipment
-
-
-def transfer(sender, destination, item, quantity):
-    body = {"from_request_id": sender, "to_request_id": destination, "item": item, "quantity": quantity}
-    return "POST", "/transfers", body
-
-
-def arrival(transfer_id, quantity):
-    return "PUT", f"/transfers/{transfer_id}/delivery", {"quantity": quantity}
-
-
-def outcomes(replies):
-    return [json.loads(body).get("code", status) for status, body in replies]
 
 
 def twenty_at_once(palo, baras, tanauan):
     disaster, requests = add_disaster("Haiyan", {palo: {"water": 1000}, baras: {"water": 400}, tanauan: {"water": 5000}})
     donate(requests[palo], "water", 1000)
-    call(*transfer(requests[palo], requests[baras], "water", 100))
-    found = outcomes(at_once(*[transfer(requests[palo], requests[tanauan], "water", 100)] * 20))
+    call(*routes.transfer(requests[palo], requests[baras], "water", 100))
+    found = outcomes(at_once(*[routes.transfer(requests[palo], requests[tanauan], "water", 100)] * 20))
     assert (found.count(201), found.count("more_than_held")) == (9, 11), found
     assert totals(disaster, "in_transit") == {"water": 1000}
 
@@ -47,14 +26,14 @@ def racing_for_the_same_goods(palo, baras, tanauan):
         disaster, requests = add_disaster(f"Race {n}", {place: {"water": 20} for place in (palo, baras, tanauan)})
         donate(requests[palo], "water", 10)
         shipment = donate(requests[baras], "water", 10)
-        brought = call(*transfer(requests[palo], requests[baras], "water", 10))["id"]
-        call(*arrival(brought, 10))
+        brought = call(*routes.transfer(requests[palo], requests[baras], "water", 10))["id"]
+        call(*routes.arrival(brought, 10))
 
         found = outcomes(at_once(
-            transfer(requests[baras], requests[tanauan], "water", 10),
-            ("PUT", f"/shipments/{shipment}/delivery", {"quantity": 0}),
-            arrival(brought, 0) if n % 2 else ("POST", f"/transfers/{brought}/cancellation"),
-            transfer(requests[baras], requests[palo], "water", 10),
+            routes.transfer(requests[baras], requests[tanauan], "water", 10),
+            routes.delivery(shipment, 0),
+            routes.arrival(brought, 0) if n % 2 else routes.cancellation(brought),
+            routes.transfer(requests[baras], requests[palo], "water", 10),
         ))
         assert sum(each in ("more_than_held", "already_sent_on") for each in found) == 2, found
         assert sum(each in (200, 201) for each in found) == 2, found
@@ -72,16 +51,15 @@ def city_supplies_its_villages():
     assert totals(disaster, "waiting") == dict.fromkeys(KIT, 89_700)
 
     with ThreadPoolExecutor(8) as pool:
-        sent = list(pool.map(lambda village: call(*transfer(own, requests[village], "kit", 100)), villages))
-        list(pool.map(lambda each: call(*arrival(each["id"], 100)), sent[1:]))
+        sent = list(pool.map(lambda village: call(*routes.transfer(own, requests[village], "kit", 100)), villages))
+        list(pool.map(lambda each: call(*routes.arrival(each["id"], 100)), sent[1:]))
 
     for column, figure in {"received": 100_000, "delivered": 99_900, "in_transit": 100, "open": 0, "waiting": 100}.items():
         assert totals(disaster, column) == dict.fromkeys(KIT, figure)
-    assert outcomes([send(*transfer(requests[villages[1]], own, "kit", 1))]) == ["more_than_needed"]
+    assert outcomes(in_turn(routes.transfer(requests[villages[1]], own, "kit", 1))) == ["more_than_needed"]
 
 
 def main():
-    full_size.seconds_to_answer = 10
     add_items(["water"] + KIT, {"kit": KIT})
     palo, [baras] = add_town("Palo", 1)
     tanauan, _ = add_town("Tanauan", 0)
@@ -90,5 +68,5 @@ def main():
     city_supplies_its_villages()
 
 
-if __name__ == "__main__":
+with time_limit(10):
     with_servers(main)

@@ -2,11 +2,11 @@
 """However often anything was revised, no call about what's in force goes through the earlier revisions."""
 import itertools
 
-from full_size import add_request, call, send, with_servers
-from largest_city import as_lines, includes, published, totals
-from last_mile import arrival, donate, outcomes, transfer
-from seeds import add_disaster, add_items, add_town, rows_read, sql, sql_unchecked
-from wrong_town import move
+from helpers import routes
+from helpers.routes import as_lines, includes
+from helpers.seeds import add_disaster, add_items, add_town, rows_read, sql, sql_unchecked
+from helpers.servers import call, in_turn, outcomes, with_servers
+from helpers.steps import add_request, donate, published, totals
 
 ITEMS = [f"i{n}" for n in range(10)]
 TABLES = ["revision", "line", "overlap"]
@@ -48,14 +48,15 @@ def call_each_route(disaster, palo, tanauan, villages):
         body = {"replaces": shown["revision"], "overlaps": shown["overlaps"]}
         call("POST", f"/requests/{request}/revisions", {**body, "lines": shown["lines"]})
         call("POST", f"/requests/{request}/reviews", {**body, "replaces": shown["revision"] + 1})
-        call("PUT", f"/shipments/{donate(request, ITEMS[0], 10)}/delivery", {"quantity": 9})
+        call(*routes.delivery(donate(request, ITEMS[0], 10), 9))
 
     for sender, destination in [(own, village), (village, own)]:
-        sent = call(*transfer(sender, destination, ITEMS[0], 1))["id"]
-        call(*arrival(sent, 1))
-        call("POST", f"/transfers/{sent}/cancellation")
+        sent = call(*routes.transfer(sender, destination, ITEMS[0], 1))["id"]
+        call(*routes.arrival(sent, 1))
+        call(*routes.cancellation(sent))
 
-    assert outcomes([send(*move(villages[at], tanauan)) for at in (1, -1)]) == ["overlap_declared", 200]
+    moves = [routes.move(villages[at], tanauan) for at in (1, -1)]
+    assert outcomes(in_turn(*moves)) == ["overlap_declared", 200]
     assert len(published(disaster)) == 2
     assert totals(disaster) == dict.fromkeys(ITEMS, 2550)
 

@@ -2,19 +2,13 @@
 """Runs two copies of the built server, and moves villages while others race, and between the largest towns."""
 from concurrent.futures import ThreadPoolExecutor
 
-import full_size
-from full_size import add_request, at_once, call, send, with_servers
-from largest_city import as_lines, includes, published
-from last_mile import KIT, outcomes
-from seeds import add_items, add_town, sql, sql_unchecked
+from helpers import routes
+from helpers.routes import as_lines, includes
+from helpers.seeds import add_items, add_town, sql, sql_unchecked
+from helpers.servers import at_once, call, in_turn, outcomes, send, time_limit, with_servers
+from helpers.steps import add_request, published
 
-
-def move(village, town):
-    return "PUT", f"/places/{village}/town", {"town_id": town}
-
-
-def add_village(name, town):
-    return "POST", "/places", {"name": name, "town_id": town}
+KIT = [f"i{n}" for n in range(50)]
 
 
 def shown_under(disaster, village):
@@ -26,17 +20,17 @@ def listed_under(towns, village):
 
 
 def filing_during_a_move(towns):
-    """The ticket's sixth case."""
-    village = call(*add_village("San Jose", towns[0]))["id"]
+    """A village's officer files its first request in a disaster, just as the village is moved."""
+    village = call(*routes.new_village("San Jose", towns[0]))["id"]
     officer = call("POST", "/accounts", {"name": "Jo", "role": "officer", "place_id": village})["id"]
     token = call("POST", f"/accounts/{officer}/token")["token"]
     disasters = []
     for n in range(1, 21):
         disasters.append(call("POST", "/disasters", {"name": f"Storm {n}"})["id"])
-        body = {"disaster_id": disasters[-1], "place_id": village, "lines": as_lines({"water": 50})}
+        filing = routes.filing(village, as_lines({"water": 50}), disaster=disasters[-1])
         with ThreadPoolExecutor(2) as pool:
-            moved = pool.submit(send, *move(village, towns[n % 2]))
-            filed = pool.submit(send, "POST", "/requests", body, copy=1, token=token)
+            moved = pool.submit(send, *routes.move(village, towns[n % 2]))
+            filed = pool.submit(send, *filing, copy=1, token=token)
 
         assert outcomes([moved.result(), filed.result()]) == [200, 201]
         assert listed_under(towns, village) == [towns[n % 2]]
@@ -46,20 +40,20 @@ def filing_during_a_move(towns):
 def declaring_during_a_move(towns):
     """The old town's first request in a disaster includes the village, just as that's moved."""
     for n in range(40):
-        village = call(*add_village(f"Declared {n}", towns[0]))["id"]
+        village = call(*routes.new_village(f"Declared {n}", towns[0]))["id"]
         disaster = call("POST", "/disasters", {"name": f"Flood {n}"})["id"]
         lines = as_lines({"water": 50})
         add_request(village, lines, disaster=disaster)
-        body = {"disaster_id": disaster, "place_id": towns[0], "lines": lines, "overlaps": includes([village], "water", 50)}
+        filing = routes.filing(towns[0], lines, includes([village], "water", 50), disaster)
 
-        found = outcomes(at_once(move(village, towns[1]), ("POST", "/requests", body)))
+        found = outcomes(at_once(routes.move(village, towns[1]), filing))
         assert (found, shown_under(disaster, village)) in [([200, 400], towns[1:]), (["overlap_declared", 201], towns[:1])]
 
 
 def listing_during_a_move(towns):
     for n in range(40):
-        village = call(*add_village(f"Twin {n}", towns[0]))["id"]
-        found = outcomes(at_once(move(village, towns[1]), add_village(f"TWIN {n}", towns[1])))
+        village = call(*routes.new_village(f"Twin {n}", towns[0]))["id"]
+        found = outcomes(at_once(routes.move(village, towns[1]), routes.new_village(f"TWIN {n}", towns[1])))
         assert found in ([200, "name_taken"], ["name_taken", 201]), found
 
 
@@ -75,15 +69,15 @@ def between_the_largest_towns():
     """)
     add_request(manila, as_lines({"kit": 1000}), includes(included, "kit", 1), disasters[0])
 
-    twin = call(*add_village("n\u0303" + "ñ" * 93 + "1", manila))["id"]
-    calls = [move(twin, crowded), move(included[-1], crowded), move(village, crowded), add_village("Last", crowded)]
-    full_size.seconds_to_answer = 30
-    assert outcomes([send(*each) for each in calls]) == ["name_taken", "overlap_declared", 200, 201]
+    twin = call(*routes.new_village("n\u0303" + "ñ" * 93 + "1", manila))["id"]
+    moves = [routes.move(each, crowded) for each in (twin, included[-1], village)]
+    with time_limit(30):
+        found = outcomes(in_turn(*moves, routes.new_village("Last", crowded)))
+    assert found == ["name_taken", "overlap_declared", 200, 201]
     assert sql(f"select distinct town_id from request where place_id = {village}") == [crowded]
 
 
 def main():
-    full_size.seconds_to_answer = 10
     add_items(["water"] + KIT, {"kit": KIT})
     towns = [add_town(name, 0)[0] for name in ("Palo", "Tanauan")]
     filing_during_a_move(towns)
@@ -92,5 +86,5 @@ def main():
     between_the_largest_towns()
 
 
-if __name__ == "__main__":
+with time_limit(10):
     with_servers(main)

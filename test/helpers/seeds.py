@@ -3,7 +3,7 @@ import os
 import subprocess
 import time
 
-from full_size import call, with_servers
+from .servers import call, with_servers
 
 
 def sql(text):
