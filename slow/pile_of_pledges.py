@@ -1,5 +1,6 @@
 #!/usr/bin/env python3
-"""The gate doesn't run this, which needs psql and 400 MB of disk. After `stet build`, run:
+"""A request that has had 1,500,000 pledges is still served.
+The gate doesn't run this, which needs psql and 400 MB of disk. After `stet build`, run:
 
     DATA=$(mktemp -d) PORT=8090 PROGRAM=tmp/main kit/bin/with-database slow/pile_of_pledges.py
 """
